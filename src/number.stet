@@ -48,6 +48,8 @@ pub fn Number.divided_by(self, other: Number) -> Number? {
   reduced(@numerator.mul(other.denominator), @denominator.mul(other.numerator))
 }
 
+pub fn Number.is_whole(self) -> Bool { @denominator.to_int() == 1 }
+
 pub fn Number.sign(self) -> Int { @numerator.sign() }
 
 // Returns -1, 0 or 1, as this is less than, equal to or greater than `other`.

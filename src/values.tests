@@ -1,0 +1,71 @@
+fn values_of(list: Str) -> List<Value> {
+  var input = scan.new(list)
+  read_list(edit input)
+}
+
+// Returns the list's values with bars between them, or why it's refused.
+fn expanded(list: Str) -> Text {
+  values_of(list).map(value => value.text).join("|") catch e { e.message }
+}
+
+test "values are kept as they're typed" {
+  expect expanded(`1.0e5 , cg,4 4 4, ../mesh, 'x' }} 7`) == "1.0e5|cg|4 4 4|../mesh|'x'"
+  expect expanded(`"a, b", "", "say ""hi""", "1..2", "}}"`) == `a, b||say "hi"|1..2|}}`
+}
+
+test "ranges are exact, and include their end if a step lands on it" {
+  expect expanded("1..3, 10, 2..-1") == "1|2|3|10|2|1|0|-1"
+  expect expanded("0.1..0.3 by 0.1") == "0.1|0.2|0.3"
+  expect expanded("0.0 .. 1.1 by 0.25") == "0.0|0.25|0.5|0.75|1.0"
+  expect expanded("10..0 by -4") == "10|6|2"
+  expect expanded("08..10, 5..5") == "08|09|10|5"
+}
+
+test "a range can multiply" {
+  expect expanded("1..20 times 2") == "1|2|4|8|16"
+  expect expanded("1e-3..1e-5 times 0.1") == "1e-3|1e-4|1e-5"
+  expect expanded("-1..-9 times 3") == "-1|-3|-9"
+}
+
+test "a range of whole numbers agrees with a loop" (first: i8, last: i8, step: u8) {
+  stride = (Int(step) + 1) * if last < first { -1 } else { 1 }
+  var expected = List<Text>(), number = Int(first)
+  while min(first, last) <= number <= max(first, last) {
+    expected.push("{number}")
+    number += stride
+  }
+
+  expect expanded("{first}..{last} by {stride}") == expected.join("|")
+}
+
+test "a range that would never end is refused" {
+  range = each(
+    "1..5 by 0",
+    "1..5 by -1",
+    "5..1 by 1",
+    "1..5 times 1",
+    "0..5 times 2",
+    "1..0 times 0.5",
+    "1..0.1 times 0",
+    "1..-8 times -2",
+  )
+  expect expanded(range) == RangeError.never_ends.message
+}
+
+test "other mistakes are refused" {
+  expect expanded(each("1..", "0...5", "1..5 by", "1..5 step 2")) == RangeError.malformed.message
+  expect expanded("0.1..0.5") == RangeError.needs_step.message
+  expect expanded("1..2 times 1.0001") == RangeError.too_precise.message
+  expect expanded(each("", "1,,2", "1, ")).starts_with("expected a value")
+  expect expanded("\"a\nb\"") == "this quote isn't closed"
+}
+
+test "a huge range is refused" {
+  set_time_limit(120s)
+  expect expanded("1..1e30") == RangeError.too_long.message
+}
+
+test "a number's spelling isn't part of its identity, unless it's quoted" {
+  expect values_of(`3.1, 3.10, 31e-1, "3.10"`).map(value => value.id)
+    == ["3.1", "3.1", "3.1", "3.10"]
+}
