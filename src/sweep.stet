@@ -1,0 +1,106 @@
+// What a sweep's text means: its axes, and the file that each combination of their steps makes.
+import scan { Scanner }
+import ./axis { Axis }
+import ./template { Choice, Piece, Reference, Span, Template }
+import ./values { Value }
+
+// A combination has a step for each axis, and is passed around as `steps`.
+pub type Sweep {
+  pub readonly axes: List<Axis>,
+  pub readonly places: Map<Text, Place>,  // These are by name, in the order of the text.
+  pub readonly references: List<Reference>,
+  pub readonly ties: List<Tie>,
+  pieces: List<Piece>,
+}
+
+// Which axis a list belongs to, and which of that axis's lists it is.
+pub data Place { axis: Size, member: Size }
+
+pub data Tie { names: List<Text>, span: Span }
+
+pub fn Sweep.parse(text: Str) -> Sweep {
+  Template { pieces, choices, references, directives } = Template.parse(text)
+  var ties = List<Tie>()
+  for span in directives {
+    // The text above the line is kept, so that an error has the right line number.
+    var input = scan.new(text[..span.end])
+    _ = input.eat(text[..span.start])
+    input.expect_token("@@")
+    match template.read_name(edit input) {
+      "tie" => ties.push(Tie { names: read_tied_names(edit input, choices), span })
+      else => fail input.error_at(span.start, "expected @@tie")
+    }
+  }
+
+  axes = make_axes(choices, ties, scan.new(text))
+  places = Map.of(choices, choice => (choice.name, find_place(axes, choice.name)))
+  Sweep { axes, places, references, ties, pieces }
+}
+
+fn read_tied_names(edit input: Scanner, choices: [Choice]) -> List<Text> {
+  var names = List<Text>()
+  while input.skip_to_token() is not none {
+    start = input.offset()
+    name = template.read_name(edit input)
+    if template.find_choice(choices, name) is none {
+      fail input.error_at(start, template.unknown_name(name))
+    }
+
+    names.push_unique(name)
+    _ = input.eat_token(",")
+  }
+
+  if names.size < 2 { fail input.error("name two or more lists to tie") }
+  names
+}
+
+// Ties chain, so tying a to b and b to c puts all three on one axis.
+fn make_axes(choices: [Choice], ties: [Tie], source: Scanner) -> List<Axis> {
+  var axes = List<Axis>()
+  for choice in choices {
+    axes.push(Axis.new([choice]) catch _ { panic("one list has one length") })
+  }
+
+  for tie in ties {
+    tied = axes.filter(axis => tie.includes(axis)).flat_map(axis => axis.choices)
+    axes.retain(axis => not tie.includes(axis))
+    axes.push(Axis.new(tied) catch _ {
+      lengths = tied.map(choice => "{choice.name} has {choice.values.size}").join(", ")
+      fail source.error_at(tie.span.start, "tied lists need equal lengths: {lengths}")
+    })
+  }
+
+  axes
+}
+
+fn Tie.includes(self, axis: Axis) -> Bool { axis.choices.any(choice => @names.has(choice.name)) }
+
+fn find_place(axes: [Axis], name: Str) -> Place {
+  for index, axis in axes {
+    if template.find_choice(axis.choices, name) is some(member) {
+      return Place { axis: index, member }
+    }
+  }
+
+  panic("every list is on an axis")
+}
+
+pub fn Sweep.sizes(self) -> List<Size> { @axes.map(axis => axis.size()) }
+
+pub fn Sweep.value(self, name: Str, steps: [Size]) -> read Value {
+  place = @places[name]
+  @axes[place.axis].value(place.member, steps[place.axis])
+}
+
+// Returns the input file of a combination.
+pub fn Sweep.render(self, steps: [Size]) -> Text {
+  var file = ""
+  for piece in @pieces {
+    match piece {
+      :fixed(text) => file.add(text)
+      :value(name) => file.add(@value(name, steps).text)
+    }
+  }
+
+  file
+}

@@ -1,0 +1,39 @@
+fn parse_lines(lines: [Str]) -> Sweep { Sweep.parse(lines.join("\n")) }
+
+fn problem_with(lines: [Str]) -> Text {
+  _ = parse_lines(lines) catch e { return "{e.line}:{e.column} {e.message}" }
+  "none"
+}
+
+test "a file has each list's value wherever the list or its name is" {
+  sweep = parse_lines([`out_{{=T}}`, `T = {{300, 350}}, P = {{1..3}}`])
+  expect sweep.sizes() == [2, 3]
+  expect sweep.render([1, 2]) == "out_350\nT = 350, P = 3"
+}
+
+test "a repeated value is one step, and keeps its first spelling" {
+  sweep = parse_lines([`n {{2.0, 1..3, 1}}`])
+  expect sweep.sizes() == [3]
+  expect [0, 1, 2].map(step => sweep.render([step])) == ["n 2.0", "n 1", "n 3"]
+}
+
+test "tied lists advance together, and only a whole row can be a repeat" {
+  sweep = parse_lines(["@@tie a, b", `{{a: 1, 1, 2, 1}}{{b: x, y, x, x}}`])
+  expect sweep.sizes() == [3]
+  expect [0, 1, 2].map(step => sweep.render([step])) == ["1x", "1y", "2x"]
+}
+
+test "ties chain" {
+  lists = `{{a: 1, 2}}{{b: 3, 4}}{{c: 5, 6}}{{d: 7, 8}}`
+  sweep = parse_lines(["@@tie a b", "@@tie c d", "@@tie d a", "@@tie b c", lists])
+  expect sweep.sizes() == [2] and sweep.render([1]) == "2468"
+}
+
+test "a faulty tie is refused" {
+  lists = `a {{1, 2}} b {{1, 2, 2}}`
+  expect problem_with([lists, "@@tie a b"]) == "2:1 tied lists need equal lengths: a has 2, b has 3"
+  expect problem_with([lists, "@@tie a c"]) == "2:9 no list is named c"
+  expect problem_with([lists, "@@tie a + b"]) == "2:9 expected a list's name"
+  expect problem_with([lists, "@@tie a a"]) == "2:10 name two or more lists to tie"
+  expect problem_with([lists, "@@tye a b"]).starts_with("2:1 expected @@tie")
+}
