@@ -22,13 +22,19 @@ pub type Style {
 // Returns none unless the whole text is a number.
 pub fn Numeral.parse(text: Str) -> Numeral? {
   var input = scan.new(text)
+  numeral = Numeral.read(edit input)
+  if input.is_at_end() { numeral } else { none }
+}
+
+// Reads the number that comes next. It may consume some of the input even if it returns none.
+pub fn Numeral.read(edit input: scan.Scanner) -> Numeral? {
   sign = eat_sign(edit input)
   whole = input.eat_while(decimal_digits)
   has_point = input.eat(".")
   fraction = input.eat_while(decimal_digits)
   exponent_letter = input.eat_while(exponent_letters)
   exponent = if exponent_letter.is_empty() { 0 } else { try eat_exponent(edit input) }
-  if exponent_letter.size > 1 or not input.is_at_end() { return none }
+  if exponent_letter.size > 1 { return none }
 
   digits = try Integer.parse_decimal(whole + fraction)
   whole_digits = if whole.starts_with("0") { whole.size } else { 1 }

@@ -40,13 +40,7 @@ pub fn Sweep.parse(text: Str) -> Sweep {
 fn read_tied_names(edit input: Scanner, choices: [Choice]) -> List<Text> {
   var names = List<Text>()
   while input.skip_to_token() is not none {
-    start = input.offset()
-    name = template.read_name(edit input)
-    if template.find_choice(choices, name) is none {
-      fail input.error_at(start, template.unknown_name(name))
-    }
-
-    names.push_unique(name)
+    names.push_unique(template.read_list_name(edit input, choices))
     _ = input.eat_token(",")
   }
 

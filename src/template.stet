@@ -52,11 +52,19 @@ pub fn find_choice(choices: [Choice], name: Str) -> Size? {
   choices.find_where(choice => choice.name == name)
 }
 
-pub fn unknown_name(name: Str) -> Text {
+// Reads the name of one of these lists.
+pub fn read_list_name(edit input: Scanner, choices: [Choice]) -> Text {
+  start = input.offset()
+  name = read_name(edit input)
+  if find_choice(choices, name) is none { fail input.error_at(start, unknown_name(name)) }
+  name
+}
+
+fn unknown_name(name: Str) -> Text {
   if name.is_empty() { "expected a list's name" } else { "no list is named {name}" }
 }
 
-pub fn is_name_char(c: Char) -> Bool { unicode.is_letter(c) or c.is_digit() or c == '_' }
+fn is_name_char(c: Char) -> Bool { unicode.is_letter(c) or c.is_digit() or c == '_' }
 
 // Returns an empty text if no name comes next.
 pub fn read_name(edit input: Scanner) -> Text {
