@@ -1,6 +1,7 @@
 // What a sweep's text means: its axes, and the file that each combination of their steps makes.
 import scan { Scanner }
 import ./axis { Axis }
+import ./condition { Condition, Operand }
 import ./template { Choice, Piece, Reference, Span, Template }
 import ./values { Value }
 
@@ -10,6 +11,7 @@ pub type Sweep {
   pub readonly places: Map<Text, Place>,  // These are by name, in the order of the text.
   pub readonly references: List<Reference>,
   pub readonly ties: List<Tie>,
+  pub readonly exclusions: List<Exclusion>,
   pieces: List<Piece>,
 }
 
@@ -17,10 +19,14 @@ pub type Sweep {
 pub data Place { axis: Size, member: Size }
 
 pub data Tie { names: List<Text>, span: Span }
+pub data Exclusion { condition: Condition, span: Span }
+
+// `exclusion` is a position in the sweep's exclusions.
+pub type Verdict = permitted | excluded(exclusion: Size) | undefined(exclusion: Size, reason: Text)
 
 pub fn Sweep.parse(text: Str) -> Sweep {
   Template { pieces, choices, references, directives } = Template.parse(text)
-  var ties = List<Tie>()
+  var ties = List<Tie>(), exclusions = List<Exclusion>()
   for span in directives {
     // The text above the line is kept, so that an error has the right line number.
     var input = scan.new(text[..span.end])
@@ -28,13 +34,15 @@ pub fn Sweep.parse(text: Str) -> Sweep {
     input.expect_token("@@")
     match template.read_name(edit input) {
       "tie" => ties.push(Tie { names: read_tied_names(edit input, choices), span })
-      else => fail input.error_at(span.start, "expected @@tie")
+      "exclude" =>
+        exclusions.push(Exclusion { condition: Condition.read(edit input, choices), span })
+      else => fail input.error_at(span.start, "expected @@tie or @@exclude")
     }
   }
 
   axes = make_axes(choices, ties, scan.new(text))
   places = Map.of(choices, choice => (choice.name, find_place(axes, choice.name)))
-  Sweep { axes, places, references, ties, pieces }
+  Sweep { axes, places, references, ties, exclusions, pieces }
 }
 
 fn read_tied_names(edit input: Scanner, choices: [Choice]) -> List<Text> {
@@ -64,7 +72,7 @@ fn make_axes(choices: [Choice], ties: [Tie], source: Scanner) -> List<Axis> {
     })
   }
 
-  axes
+  axes.sorted_by(axis => axis.choices.map(choice => choice.span.start).sorted())
 }
 
 fn Tie.includes(self, axis: Axis) -> Bool { axis.choices.any(choice => @names.has(choice.name)) }
@@ -84,6 +92,21 @@ pub fn Sweep.sizes(self) -> List<Size> { @axes.map(axis => axis.size()) }
 pub fn Sweep.value(self, name: Str, steps: [Size]) -> read Value {
   place = @places[name]
   @axes[place.axis].value(place.member, steps[place.axis])
+}
+
+// One exclusion that holds settles it, even if another is undefined, so their order doesn't matter.
+pub fn Sweep.judge(self, steps: [Size]) -> Verdict {
+  var verdict = Verdict.permitted
+  for index, exclusion in @exclusions {
+    holds = exclusion.condition.holds(name => Operand.of(@value(name, steps))) catch e {
+      verdict = :undefined(index, e.reason)
+      continue
+    }
+
+    if holds { return :excluded(index) }
+  }
+
+  verdict
 }
 
 // Returns the input file of a combination.

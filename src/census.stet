@@ -1,0 +1,65 @@
+// Finds the combinations that a sweep permits.
+import ./grid { is_before, is_combination }
+import ./sweep { Sweep }
+
+pub data Census {
+  permitted: List<List<Size>>,
+  // For each exclusion, how many combinations it rules out that those above it don't.
+  excluded: List<Int>,
+}
+
+pub type NoCensus = too_many | undefined(exclusion: Size, reason: Text)
+
+pub fn Census.of(sweep: Sweep, max_runs: Size) -> Census {
+  // It has all of the permitted combinations, and no others.
+  claim if succeeds {
+    every steps: List<Size> {
+      result.permitted.has(steps)
+        == (is_combination(steps, sweep.sizes()) and sweep.judge(steps) is :permitted)
+    }
+  }
+
+  // None is counted twice.
+  claim if succeeds { has_no_repeats(result.permitted) }
+
+  sizes = sweep.sizes()
+  var permitted = List<List<Size>>(), excluded = List.filled(sweep.exclusions.size, 0)
+  var upcoming = grid.first(sizes)
+  while upcoming is some(steps) {
+    invariant if upcoming is some(at) { is_combination(at, sizes) }
+    invariant has_no_repeats(permitted)
+    invariant every other: List<Size> {
+      permitted.has(other)
+        == (is_combination(other, sizes)
+          and is_visited(other, upcoming)
+          and sweep.judge(other) is :permitted)
+    }
+
+    match sweep.judge(steps) {
+      :permitted if permitted.size == max_runs => fail NoCensus.too_many
+      :permitted => permitted.push(steps)
+      :excluded(exclusion) => excluded[exclusion] += 1
+      :undefined(exclusion, reason) => fail NoCensus.undefined(exclusion, reason)
+    }
+
+    upcoming = grid.next(steps, sizes)
+  }
+
+  Census { permitted, excluded }
+}
+
+spec fn is_visited(steps: [Size], upcoming: List<Size>?) -> Bool {
+  if upcoming is some(at) { is_before(steps, at) } else { true }
+}
+
+spec fn has_no_repeats(items: [List<Size>]) -> Bool {
+  every i in 0..items.size {
+    every j in 0..i { items[i] != items[j] }
+  }
+}
+
+// Returns how many runs there would be without this axis, which is how many combinations of the
+// other axes are run at all. The axis multiplies that by its size, or by less if some are excluded.
+pub fn Census.count_without(self, axis: Size) -> Size {
+  Set.of(@permitted.map(steps => steps[..axis] + steps[axis + 1..])).size
+}

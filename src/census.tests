@@ -1,0 +1,69 @@
+fn census_of(lines: [Str]) -> Census { Census.of(Sweep.parse(lines.join("\n")), 1000) }
+
+const grid_of_12 = `a {{1..3}} b {{0..3}}`
+
+test "a file with no lists is one run, unless that's excluded" {
+  expect census_of(["plain"]).permitted.size == 1
+  expect census_of(["@@exclude 1 < 2"]).permitted.size == 0
+}
+
+test "a combination that two lines exclude is only taken off once" {
+  census = census_of([grid_of_12, "@@exclude a == 1", "@@exclude b == 0"])
+  expect census.permitted.size == 6 and census.excluded == [4, 2]
+}
+
+test "an axis multiplies the total by its size, or less with exclusions" {
+  expect [0, 1].map(axis => census_of([grid_of_12]).count_without(axis)) == [4, 3]
+  census = census_of([grid_of_12, "@@exclude a > b"])
+  expect census.permitted.size == 6 and [0, 1].map(axis => census.count_without(axis)) == [3, 3]
+}
+
+test "an undefined condition stops the count, unless another line excludes that combination" {
+  expect census_of([grid_of_12, "@@exclude a / b > 1"]) fails NoCensus.undefined(
+    0,
+    "this divides by zero",
+  )
+  expect census_of([grid_of_12, "@@exclude a / b > 1", "@@exclude b == 0"]).permitted.size == 6
+}
+
+test "it gives up only when there are more runs than the limit" {
+  sweep = Sweep.parse(grid_of_12 + "\n@@exclude a == 3")
+  expect Census.of(sweep, 8).permitted.size == 8
+  expect Census.of(sweep, 7) fails NoCensus.too_many
+}
+
+type Digit = Int where 0 <= it <= 3
+type Digits = List<Digit> where 1 <= it.size <= 5
+type Pairs = List<(Digit, Digit)> where 1 <= it.size <= 5
+
+fn listed(name: Str, digits: [Digit]) -> Text {
+  "\{\{{name}: {digits.map(digit => "{digit}").join(", ")}}}"
+}
+
+test "the runs are those that nested loops find" (
+  xs: Digits,
+  tied: Pairs,
+  ys: Digits,
+  limit: Digit,
+) {
+  var expected = Set<Text>()
+  for x in xs {
+    for (p, q) in tied {
+      for y in ys {
+        if not (x + p > y + limit) and not (q == y and x != limit) { expected.add("{p}{x}{q}{y}") }
+      }
+    }
+  }
+
+  sweep = Sweep.parse(
+    [
+      "@@exclude x + p > y + {limit}\n@@tie q p\n@@exclude q == y and x != {limit}\n",
+      listed("p", tied.map(pair => pair.0)),
+      listed("x", xs),
+      listed("q", tied.map(pair => pair.1)),
+      listed("y", ys),
+    ].join("")
+  )
+  files = Census.of(sweep, 1000).permitted.map(steps => sweep.render(steps))
+  expect files.sorted() == expected.keys().sorted()
+}
