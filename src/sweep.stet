@@ -2,6 +2,7 @@
 import scan { Scanner }
 import ./axis { Axis }
 import ./condition { Condition, Operand }
+import ./ledger { Combination }
 import ./template { Choice, Piece, Reference, Span, Template }
 import ./values { Value }
 
@@ -107,6 +108,11 @@ pub fn Sweep.judge(self, steps: [Size]) -> Verdict {
   }
 
   verdict
+}
+
+pub fn Sweep.combination(self, steps: [Size]) -> Combination {
+  names = @places.keys().sorted()
+  Combination { ids: names.map(name => @value(name, steps).id), names }
 }
 
 // Returns the input file of a combination.

@@ -1,0 +1,116 @@
+// The record of which run number each combination was exported under.
+import codec
+import sha256
+
+pub type RunNumber = Int where it >= 1
+
+// Says which value each list has, and nothing about where those stand in the text. `names` is
+// sorted, and `ids` has a value's id for each.
+pub data Combination { names: List<Text>, ids: List<Text> }
+
+pub type Ledger {
+  // The digest of each run's file, from run 1 on. A run is never dropped, so no number is reused.
+  pub readonly digests: List<Text> = [],
+  pub readonly numbers: Map<Combination, RunNumber> = Map(),
+  // The reverse of `numbers`. A run can have a combination for each set of names, as it does once
+  // a fixed value has been made into a list.
+  holders: Map<(List<Text>, RunNumber), List<Text>> = Map(),
+  // The runs that have, or once had, each digest.
+  by_digest: Map<Text, List<RunNumber>> = Map(),
+}
+  claim every combination, number in @numbers {
+    number <= @digests.size and @holders.get((combination.names, number)) == combination.ids
+  }
+
+// No two combinations of the same lists share a run number.
+pub proof fn numbers_are_not_shared(ledger: Ledger, a: Combination, b: Combination) {
+  require a.names == b.names and a.ids != b.ids and ledger.numbers.has(a)
+
+  claim ledger.numbers.get(a) != ledger.numbers.get(b)
+}
+
+pub fn Ledger.new() -> Ledger { Ledger {} }
+
+pub fn digest_of(file: Str) -> Text { codec.hex(sha256.sha256(file)) }
+
+pub fn Ledger.has_file(self, number: RunNumber, digest: Str) -> Bool {
+  number <= @digests.size and @digests[number - 1] == digest
+}
+
+// Returns the run number of a combination whose file has this digest, and records it.
+pub fn Ledger.enter(edit self, combination: Combination, digest: Str) -> RunNumber {
+  claim @numbers.get(combination) == result
+  claim every other: Combination {
+    other == combination or @numbers.get(other) == (old @numbers).get(other)
+  }
+
+  // A combination keeps its number, unless its file has been edited into exactly another run's.
+  claim if (old @numbers).get(combination) is some(earlier) and result != earlier {
+    not (old self).has_file(earlier, digest) and (old self).has_file(result, digest)
+  }
+
+  // A number that's been used only goes to a new combination that has the very same file.
+  claim if not (old @numbers).has(combination) {
+    result == (old @digests).size + 1 or (old self).has_file(result, digest)
+  }
+
+  claim @digests
+    == if result > (old @digests).size { old @digests + [digest] } else { old @digests }
+
+  earlier = @numbers.get(combination)
+  if earlier is some(number) and @has_file(number, digest) { return number }
+
+  if @find_twin(combination.names, digest) is some(twin) {
+    @assign(combination, twin)
+    return twin
+  }
+
+  if earlier is some(number) { return number }
+
+  fresh = @add_run(digest)
+  @assign(combination, fresh)
+  fresh
+}
+
+// Finds a run with this file that was exported from other lists than these. That's how runs are
+// recognized after a list is renamed, a fixed value is made into a list, or a list into a fixed
+// one.
+fn Ledger.find_twin(self, names: List<Text>, digest: Str) -> RunNumber? {
+  candidates = try @by_digest.get(digest)
+  candidates.first_where(number => @has_file(number, digest) and @is_free(names, number))
+}
+
+// Whether no combination of these lists has the number.
+pub fn Ledger.is_free(self, names: List<Text>, number: RunNumber) -> Bool {
+  not @holders.has((names, number))
+}
+
+pub fn Ledger.assign(edit self, combination: Combination, number: RunNumber) {
+  proved require number <= @digests.size
+  proved require every other, held in @numbers {
+    held != number or other.names != combination.names
+  }
+
+  if @numbers.get(combination) is some(earlier) {
+    _ = @holders.swap_remove((combination.names, earlier))
+  }
+
+  @numbers[combination] = number
+  @holders[(combination.names, number)] = combination.ids
+}
+
+pub fn Ledger.add_run(edit self, digest: Str) -> RunNumber {
+  @digests.push(digest)
+  @by_digest.get_or_insert(digest, []).push(@digests.size)
+  @digests.size
+}
+
+// Records that a run's file has been replaced.
+pub fn Ledger.replace_file(edit self, number: RunNumber, digest: Str) {
+  require number <= @digests.size
+
+  claim identical(@numbers, old @numbers) and @digests.size == (old @digests).size
+
+  @digests[number - 1] = digest
+  @by_digest.get_or_insert(digest, []).push_unique(number)
+}

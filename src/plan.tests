@@ -1,0 +1,92 @@
+fn plan_for(sweep: Sweep, earlier: Exports) -> Plan {
+  Plan.of(sweep, Census.of(sweep, 1000), earlier)
+}
+
+fn Exports.record(edit self, plan: Plan) {
+  @ledger = plan.ledger
+  for run in plan.runs { @present.add(run.number) }
+}
+
+// Exports each text in turn, and describes the runs of the last.
+fn runs_after(texts: [Str]) -> Text {
+  var exports = Exports {}, described = ""
+  for text in texts {
+    sweep = Sweep.parse(text)
+    plan = plan_for(sweep, exports)
+    exports.record(plan)
+    described = plan.runs.map(run => "{run.number} {run.status.name}").join(", ")
+  }
+
+  described
+}
+
+test "numbers survive when lists are extended and reordered" {
+  expect runs_after([`a {{1, 2}} b {{x, y}}`, `a {{2, 0, 1}} b {{y, x}}`])
+    == "4 exported, 3 exported, 5 new, 6 new, 2 exported, 1 exported"
+  expect runs_after([`a {{0..1 by 0.5}}`, `a {{0..1 by 0.25}}`])
+    == "1 exported, 4 new, 2 exported, 5 new, 3 exported"
+}
+
+test "a dropped run's number is kept for it" {
+  expect runs_after([`a {{1, 2}}`, `a {{1, 3}}`]) == "1 exported, 3 new"
+  expect runs_after([`a {{1, 2}}`, `a {{1, 3}}`, `a {{2}}`]) == "2 exported"
+}
+
+test "numbers survive when a tie is removed" {
+  lists = `a {{1, 2}} b {{x, y}}`
+  expect runs_after(["@@tie a b\n" + lists, lists]) == "1 exported, 3 new, 4 new, 2 exported"
+}
+
+test "a run whose file would differ is outdated, and keeps its number" {
+  expect runs_after([`a {{1, 2}}`, `a {{2, 1}} # note`]) == "2 outdated, 1 outdated"
+  expect runs_after([`a {{1, 2}}`, `a {{1, 2.0}}`]) == "1 exported, 2 outdated"
+
+  // Runs 2 and 3 now have each other's files, but they're still the same combinations.
+  expect runs_after([`{{a: 1, 2}} {{b: 1, 2}}`, `{{b: 1, 2}} {{a: 1, 2}}`])
+    == "1 exported, 3 outdated, 2 outdated, 4 exported"
+}
+
+test "a run is known by its file when a list is renamed, added or removed" {
+  (fixed, listed) = (`a {{1, 2}} dt 5`, `a {{1, 2}} dt {{5, 6}}`)
+  expect runs_after([fixed, `a {{size: 2, 1}} dt 5`]) == "2 exported, 1 exported"
+  expect runs_after([fixed, listed]) == "1 exported, 3 new, 2 exported, 4 new"
+  expect runs_after([fixed, listed, `a {{1, 2}} dt 6`]) == "3 exported, 4 exported"
+  expect runs_after([fixed, listed, `a {{1, 2}} dt 6`, fixed]) == "1 exported, 2 exported"
+  expect runs_after([fixed, listed, listed + "!"])
+    == "1 outdated, 3 outdated, 2 outdated, 4 outdated"
+}
+
+test "two combinations that happen to make the same file are still two runs" {
+  expect runs_after([`{{a: 1, 11}}{{b: 1, 11}}`, `{{a: 11, 1}}{{b: 1, 11}}`])
+    == "3 exported, 4 exported, 1 exported, 2 exported"
+}
+
+type Digit = Int where 0 <= it <= 3
+type Digits = List<Digit> where 1 <= it.size <= 4
+type Draft { xs: Digits, ys: Digits, excluded_sum: Digit, is_swapped: Bool }
+
+fn Draft.text(self) -> Text {
+  var lines = [("x", @xs), ("y", @ys)].map(((name, digits)) => {
+    "{name} = \{\{{digits.map(digit => "{digit}").join(",")}}}\n"
+  })
+
+  if @is_swapped { lines.reverse() }
+  lines.join("") + "@@exclude x + y == {@excluded_sum}"
+}
+
+test "through any edits, each pair of values has the number that it first got" (
+  drafts: List<Draft>,
+) {
+  var exports = Exports {}, first_numbers = Map<Text, Int>()
+  for draft in drafts {
+    sweep = Sweep.parse(draft.text())
+    plan = plan_for(sweep, exports)
+    for run in plan.runs {
+      pair = sweep.value("x", run.steps).text + sweep.value("y", run.steps).text
+      expect (run.status is :new) == not first_numbers.has(pair)
+      expect run.number == first_numbers.get_or_insert(pair, first_numbers.size + 1)
+    }
+
+    exports.record(plan)
+  }
+}
