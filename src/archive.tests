@@ -1,0 +1,74 @@
+import sim
+import system { FakeDisk, FakeLog }
+import tasks
+
+with Fs, Disk, FileInfo, FileControl = FakeDisk.new(), Log = FakeLog.new()
+
+fn out() -> Archive { Archive { path: "out", extension: ".in" } }
+
+fn export_text(text: Str, wanted: Wanted = Wanted {}) -> List<Int> {
+  sweep = Sweep.parse(text)
+  out().export(sweep, Census.of(sweep, 1000), wanted)
+}
+
+fn file(name: Str) -> Text? { Fs.files.get("out/{name}")?.utf8_lossy() }
+
+test "a second export writes only the new runs, and leaves the others alone" {
+  expect export_text(`T {{300, 350}}`) == [1, 2]
+  io.save("out/run-0001.in", "edited by hand")
+
+  expect export_text(`T {{250, 350, 300}}`) == [3]
+  expect file("run-0001.in") == "edited by hand"
+  expect file("run-0002.in") == "T 350" and file("run-0003.in") == "T 250"
+  expect export_text(`T {{250, 350, 300}}`).is_empty()
+}
+
+test "a missing file is written under its old number, unless that's declined" {
+  _ = export_text(`T {{300, 350}}`)
+  io.remove("out/run-0001.in")
+  expect export_text(`T {{350, 300, 400}}`, Wanted { missing: false }) == [3]
+  expect export_text(`T {{350, 300, 400}}`) == [1] and file("run-0001.in") == "T 300"
+}
+
+test "an outdated file is replaced only on request, and every old version is kept" {
+  _ = export_text(`T {{300}} a`)
+  expect export_text(`T {{300}} b`).is_empty() and file("run-0001.in") == "T 300 a"
+
+  expect export_text(`T {{300}} b`, Wanted { outdated: true }) == [1]
+  expect export_text(`T {{300}} c`, Wanted { outdated: true }) == [1]
+  expect export_text(`T {{300}} c`, Wanted { outdated: true }).is_empty()
+  expect file("run-0001.in") == "T 300 c"
+  expect file("replaced/run-0001.in.1") == "T 300 a" and file("replaced/run-0001.in.2") == "T 300 b"
+}
+
+test "nothing is written if the ledger is lost or damaged" {
+  _ = export_text(`T {{300}}`)
+  if each(true, false) { io.remove("out/ledger.json") } else { io.save("out/ledger.json", "[") }
+
+  before = copy Fs.files
+  expect export_text(`T {{250, 300}}`) fails error.Error { .. }
+  expect Fs.files == before
+}
+
+test "editors that export at the same time don't give out a number twice" {
+  written = tasks.map([`T {{1, 2}}`, `T {{3, 2}}`, `T {{4, 1}}`], text => export_text(text))
+  expect written.flat_map(numbers => numbers).sorted() == [1, 2, 3, 4]
+  expect [1, 2, 3, 4].filter_map(n => file(out().file_name(n))).sorted()
+    == ["T 1", "T 2", "T 3", "T 4"]
+}
+
+test "whatever fails during an export, the next one finishes it and no file changes its number" {
+  _ = export_text(`T {{1}} a`)
+  simulate(() => sim.with_crashes(() => {
+    _ = export_text(`T {{1, 2, 3}} b`, Wanted { outdated: true }) catch _ { [] }
+  }))
+
+  Disk.restart(Sim.below(9))
+  seen = [file("run-0002.in"), file("run-0003.in")]
+
+  _ = export_text(`T {{3, 2, 1}} b`, Wanted { outdated: true })
+  finished = [file("run-0002.in"), file("run-0003.in")]
+  expect finished.filter_map(text => text).sorted() == ["T 2 b", "T 3 b"]
+  expect [0, 1].all(i => seen[i] is none or seen[i] == finished[i])
+  expect file("run-0001.in") == "T 1 b" and file("replaced/run-0001.in.1") == "T 1 a"
+}

@@ -1,0 +1,32 @@
+type Entry { has_two_lists: Bool, id: Text, digest: Bool }
+
+test "a ledger reads back as it was written" (entries: List<Entry>) {
+  var written = Ledger.new()
+  for entry in entries {
+    names: List<Text> = if entry.has_two_lists { ["a", "b"] } else { ["a"] }
+    _ = written.enter(
+      Combination { ids: names.map(name => name + entry.id), names },
+      "{entry.digest}",
+    )
+  }
+
+  restored = decode(encode(written))
+  expect restored.numbers == written.numbers and restored.digests == written.digests
+}
+
+test "the format" {
+  var written = Ledger.new()
+  _ = written.enter(Combination { names: ["T"], ids: ["300"] }, "ab")
+  expect encode(written).lines()
+    == [`{"runs":[`, `{"number":1,"values":[{"T":"300"}],"sha256":"ab"}`, `]}`]
+}
+
+test "a ledger that would muddle the numbers is refused" {
+  first = `{"number":1,"values":[{"T":"1"}],"sha256":"ab"}`
+  second = each(
+    `{"number":3,"values":[{"T":"2"}],"sha256":"cd"}`,
+    `{"number":2,"values":[{"T":"1"}],"sha256":"cd"}`,
+    `{"number":2,"values":[{"T":"2"},{"T":"3"}],"sha256":"cd"}`,
+  )
+  expect decode(`{"runs":[` + first + "," + second + `]}`) fails error.Error { .. }
+}
