@@ -29,6 +29,13 @@ pub fn Wanted.includes(self, status: Status) -> Bool {
   }
 }
 
+// The runs' files get the extension of the sweep's own file.
+pub fn Archive.new(take path: Path, sweep_file: Str) -> Archive {
+  (_, ending) = sweep_file.cut_last('.')
+  extension = if ending is some(letters) and not letters.has('/') { ".{letters}" } else { "" }
+  Archive { path, extension }
+}
+
 pub fn Archive.file_name(self, number: Int) -> Text { "run-{number.zero_pad(4)}{@extension}" }
 
 pub fn Archive.load(self) -> Exports {
@@ -92,9 +99,13 @@ fn set_aside(folder: Folder, name: Str) {
   if not folder.exists(name) { return }
 
   folder.make_folders(replaced_folder)
+  folder.rename_new(name, unused_name(folder, "{replaced_folder}/{name}"))
+}
+
+fn unused_name(folder: Folder, stem: Str) -> Text {
   var version = 1
-  while folder.exists("{replaced_folder}/{name}.{version}") { version += 1 }
-  folder.rename_new(name, "{replaced_folder}/{name}.{version}")
+  while folder.exists("{stem}.{version}") { version += 1 }
+  "{stem}.{version}"
 }
 
 fn save_ledger(folder: Folder, recorded: Ledger) {
@@ -108,4 +119,12 @@ fn Archive.write_files(self, folder: Folder, sweep: Sweep, runs: [Run]) {
       batch.stage(folder, @file_name(run.number), options, add => add(sweep.render(run.steps)))
     }
   })
+}
+
+// Keeps a sweep's text that the user had no chance to save, and returns where it is.
+pub fn Archive.rescue(self, text: Str) -> Text {
+  folder = Folder.open_or_create(@path)
+  name = unused_name(folder, "unsaved")
+  folder.save_new(name, text)
+  folder.name_of(name)
 }

@@ -72,3 +72,8 @@ test "whatever fails during an export, the next one finishes it and no file chan
   expect [0, 1].all(i => seen[i] is none or seen[i] == finished[i])
   expect file("run-0001.in") == "T 1 b" and file("replaced/run-0001.in.1") == "T 1 a"
 }
+
+test "a run's file has the sweep's extension, if it has one" {
+  expect Archive.new("out", "a/melt.v2.in").file_name(7) == "run-0007.in"
+  expect Archive.new("out", each("INCAR", "./INCAR")).file_name(12345) == "run-12345"
+}

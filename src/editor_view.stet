@@ -1,0 +1,44 @@
+// The pane in which the text is edited.
+import extra/term_ui as ui
+import extra/tui { Frame, Style }
+import ./app { App }
+
+pub fn show(edit app: App) {
+  ui.with_size((_, rows) => {
+    ui.canvas((edit frame) => draw(edit app, edit frame))
+    ui.on_event(event => app.document.handle(event, page_lines: rows))
+  })
+}
+
+fn draw(edit app: App, edit frame: Frame) {
+  text = app.document.text()
+  lines = text.split('\n').list()
+  margin = "{lines.size} ".size
+  var page = Frame.new((frame.columns - margin, frame.rows))
+
+  (caret_line, caret_column) = (app.document.caret_line(), app.document.caret_column())
+  app.top_line = scrolled(app.top_line, caret_line, page.rows)
+  app.left_column = if caret_column < page.columns {
+    0
+  } else {
+    scrolled(app.left_column, caret_column, page.columns)
+  }
+
+  for index, line in lines {
+    row = index - app.top_line
+    if 0 <= row < page.rows {
+      frame.put(0, row, "{index + 1} ".pad_start(margin), Style { dim: index != caret_line })
+      page.put(-app.left_column, row, line, Style {})
+    }
+  }
+
+  frame.put_frame(margin, 0, page)
+  if app.dialog is none {
+    frame.cursor = (margin + caret_column - app.left_column, caret_line - app.top_line)
+  }
+}
+
+// Moves a window that starts at `first` just far enough to show `target`.
+fn scrolled(first: Size, target: Size, window: Size) -> Size {
+  min(max(first, target + 1 - window), target)
+}
