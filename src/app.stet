@@ -1,6 +1,10 @@
 // The state of the interface, and what the user can do to it. It knows nothing about the screen.
+import extra/tui { Event }
 import ./archive { Archive }
 import ./document { Document }
+import ./plan { Exports }
+import ./survey { Outcome, Problem }
+import ./sweep { Sweep }
 
 pub type Dialog = quit | overwrite
 
@@ -8,6 +12,9 @@ pub data App {
   path: Path,
   archive: Archive,
   document: Document,
+  exports: Frozen<Exports>,
+  sweep: Frozen<Sweep>? = none,  // This is none if the text can't be parsed.
+  outcome: Outcome = :too_many,
   dialog: Dialog? = none,
   notice: Text = "",  // This lasts until the next key.
   // The first line and column of the text that are on the screen.
@@ -16,7 +23,31 @@ pub data App {
 }
 
 pub fn App.open(take path: Path, take archive: Archive) -> App {
-  App { document: Document.open(path), path, archive }
+  var app = App { document: Document.open(path), exports: Frozen.of(archive.load()), path, archive }
+  app.recount()
+  app
+}
+
+// Returns the sweep, which is there unless the outcome is faulty.
+pub fn App.parsed(self) -> Frozen<Sweep> { @sweep else panic("the text has been parsed") }
+
+// Returns false if the event has nothing to do with editing.
+pub fn App.edit_text(edit self, event: Event, page_lines: Size) -> Bool {
+  before = @document.text()
+  is_handled = @document.handle(event, page_lines)
+  if @document.text() != before { @recount() }
+  is_handled
+}
+
+fn App.recount(edit self) {
+  sweep = Sweep.parse(@document.text(), @document.line_break) catch e {
+    @sweep = none
+    @outcome = :faulty(Problem { offset: e.offset, message: e.message })
+    return
+  }
+
+  @outcome = Outcome.of(sweep, @exports)
+  @sweep = Frozen.of(sweep)
 }
 
 // Returns whether the text was saved.

@@ -1,12 +1,14 @@
 // The pane in which the text is edited.
 import extra/term_ui as ui
-import extra/tui { Frame, Style }
+import extra/tui { Frame, Style, StyledRange }
 import ./app { App }
+import ./palette
+import ./template { Span }
 
 pub fn show(edit app: App) {
   ui.with_size((_, rows) => {
     ui.canvas((edit frame) => draw(edit app, edit frame))
-    ui.on_event(event => app.document.handle(event, page_lines: rows))
+    ui.on_event(event => app.edit_text(event, page_lines: rows))
   })
 }
 
@@ -24,18 +26,49 @@ fn draw(edit app: App, edit frame: Frame) {
     scrolled(app.left_column, caret_column, page.columns)
   }
 
+  styles = highlights(app)
+  var offset = 0
   for index, line in lines {
     row = index - app.top_line
     if 0 <= row < page.rows {
       frame.put(0, row, "{index + 1} ".pad_start(margin), Style { dim: index != caret_line })
-      page.put(-app.left_column, row, line, Style {})
+      page.put_row(-app.left_column, row, tui.styled_runs(line, styles, offset))
     }
+
+    offset += line.size + 1
   }
 
   frame.put_frame(margin, 0, page)
   if app.dialog is none {
     frame.cursor = (margin + caret_column - app.left_column, caret_line - app.top_line)
   }
+}
+
+fn highlights(app: App) -> List<StyledRange> {
+  if app.outcome is :faulty(problem) {
+    // The whole line is colored, since what's wrong may be that something is missing from its end.
+    text = app.document.text()
+    start = text[..problem.offset].find_last('\n') else 0
+    end = problem.offset + text[problem.offset..].find_or_end('\n')
+    return [
+      StyledRange { start, end, style: palette.problem },
+      StyledRange {
+        start: problem.offset,
+        end,
+        style: Style { ..palette.problem, underline: true },
+      },
+    ]
+  }
+
+  sweep = app.parsed()
+  sweep.places.map((name, _) => styled(sweep.choice(name).span, palette.list))
+    + sweep.references.map(reference => styled(reference.span, palette.list))
+    + sweep.ties.map(tie => styled(tie.span, palette.directive))
+    + sweep.exclusions.map(exclusion => styled(exclusion.span, palette.directive))
+}
+
+fn styled(span: Span, style: Style) -> StyledRange {
+  StyledRange { start: span.start, end: span.end, style }
 }
 
 // Moves a window that starts at `first` just far enough to show `target`.

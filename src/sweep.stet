@@ -1,4 +1,5 @@
 // What a sweep's text means: its axes, and the file that each combination of their steps makes.
+import big { Nat }
 import scan { Scanner }
 import ./axis { Axis }
 import ./condition { Condition, Operand }
@@ -25,8 +26,9 @@ pub data Exclusion { condition: Condition, span: Span }
 // `exclusion` is a position in the sweep's exclusions.
 pub type Verdict = permitted | excluded(exclusion: Size) | undefined(exclusion: Size, reason: Text)
 
-pub fn Sweep.parse(text: Str) -> Sweep {
-  Template { pieces, choices, references, directives } = Template.parse(text)
+// `line_break` is what each LF of the text becomes in a run's file.
+pub fn Sweep.parse(text: Str, line_break: Str = "\n") -> Sweep {
+  Template { pieces, choices, references, directives } = Template.parse(text, line_break)
   var ties = List<Tie>(), exclusions = List<Exclusion>()
   for span in directives {
     // The text above the line is kept, so that an error has the right line number.
@@ -89,6 +91,29 @@ fn find_place(axes: [Axis], name: Str) -> Place {
 }
 
 pub fn Sweep.sizes(self) -> List<Size> { @axes.map(axis => axis.size()) }
+
+// Returns the number of combinations before exclusions.
+pub fn Sweep.combination_count(self) -> Nat {
+  var product = Nat.from_u64(1)
+  for size in @sizes() { product = product.mul(Nat.from_u64(u64(size))) }
+  product
+}
+
+pub fn Sweep.has_at_most(self, combinations: Size) -> Bool {
+  @combination_count().compare(Nat.from_u64(u64(combinations))) <= 0
+}
+
+pub fn Sweep.choice(self, name: Str) -> read Choice {
+  place = @places[name]
+  @axes[place.axis].choices[place.member]
+}
+
+// Returns the name of the list that's written, repeated or tied at this offset of the text.
+pub fn Sweep.name_at(self, offset: Size) -> Text? {
+  @places.keys().last_where(name => @choice(name).span.touches(offset))
+    else @references.first_where(reference => reference.span.touches(offset))?.name
+    else @ties.first_where(tie => tie.span.touches(offset)).map(tie => tie.names[0])
+}
 
 pub fn Sweep.value(self, name: Str, steps: [Size]) -> read Value {
   place = @places[name]

@@ -25,7 +25,7 @@ pub data Reference { name: Text, span: Span }
 // A caret that's just before or just after the text touches it too.
 pub fn Span.touches(self, offset: Size) -> Bool { @start <= offset <= @end }
 
-pub fn Template.parse(text: Str) -> Template {
+pub fn Template.parse(text: Str, line_break: Str = "\n") -> Template {
   var template = Template {}, input = scan.new(text)
   while not input.is_at_end() {
     if input.rest[input.rest.skip(0, blanks)..].starts_with("@@") {
@@ -36,6 +36,7 @@ pub fn Template.parse(text: Str) -> Template {
       _ = input.eat("\n")
     } else {
       template.read_line(edit input)
+      if input.eat("\n") { template.add_fixed(line_break) }
     }
   }
 
@@ -81,8 +82,7 @@ fn Template.read_line(edit self, edit input: Scanner) {
   loop {
     before = read_fixed(edit input)
     @add_fixed(before)
-    if input.eat("\n") { return @add_fixed("\n") }
-    if input.is_at_end() { return }
+    if input.peek() is none | some('\n') { return }
     @read_braces(edit input, before)
   }
 }

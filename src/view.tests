@@ -7,7 +7,9 @@ with Fs, Disk, FileInfo, FileControl = FakeDisk.new(), Log = FakeLog.new()
 
 const escape = "\x1b"
 const down = "\x1b[B"
+const left = "\x1b[D"
 const end = "\x1b[F"
+const ctrl_g = "\x07"
 const ctrl_q = "\x11"
 const ctrl_s = "\x13"
 
@@ -52,4 +54,27 @@ test "saving asks before it overwrites another program's change" {
   io.save("melt.in", "theirs")
   expect desk.press("b" + ctrl_s).contains("Another program") and Fs.files["melt.in"] == "theirs"
   expect desk.press("o").contains("Saved.") and Fs.files["melt.in"] == "ba"
+}
+
+test "the count and the caret's factor follow each edit" {
+  var desk = Desk(`P {{1..3}} T {{300, 350}}`)
+  expect desk.press("").starts_with(" 6 runs   6 new")
+
+  screen = desk.press(end + left + left + ", 400")
+  expect screen.starts_with(" 9 runs   9 new") and screen.contains("T ×3, from 3 to 9")
+  expect desk.press(end + "\r@@exclude T * P > 1000")
+    .starts_with(" 7 runs   7 new   (2 more excluded)")
+}
+
+test "no count is shown while there's a mistake, and a key goes to it" {
+  var desk = Desk("title\n" + `T {{300, 350}`)
+  screen = desk.press("")
+  expect screen.starts_with(" No count") and screen.contains("Line 2: expected }}")
+  expect desk.press(ctrl_g + "}").starts_with(" 2 runs")
+  expect desk.press("\r@@exclude T / 0 > 1").contains("Line 3: this divides by zero")
+}
+
+test "a sweep that's too large to list still has an exact count" {
+  var desk = Desk(List.filled_by(20, i => "n{i} " + `{{1..10}}`).join("\n"))
+  expect desk.press("").starts_with(" 100,000,000,000,000,000,000 runs   too many")
 }

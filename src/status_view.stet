@@ -1,0 +1,72 @@
+// The lines above and below the text: the count, and what's at the caret.
+import scan
+import extra/term_ui as ui
+import extra/tui { Run, Style }
+import ./app { App }
+import ./caret
+import ./palette
+import ./plan { Status }
+import ./survey { Survey, max_runs }
+import ./sweep { Sweep }
+
+const hint = `Type a list where a value belongs, as in {{1, 2, 5}} or {{0..1 by 0.25}}`
+
+pub fn show_count(app: App) {
+  ui.styled_text(match app.outcome {
+    :surveyed(survey) => totals(survey)
+    :too_many => oversized(app.parsed())
+    :faulty(_) => [Run { text: " No count until the mistake is mended", style: palette.problem }]
+  })
+}
+
+fn totals(survey: Survey) -> List<Run> {
+  noun = if survey.runs.size == 1 { "run" } else { "runs" }
+  var parts: List<Run> = [headline("{survey.runs.size.with_commas()} {noun}")]
+  for status in Status.all {
+    if status is :new or survey.count(status) > 0 {
+      parts.push(
+        detail("{survey.count(status).with_commas()} {status.name}", palette.of_status(status))
+      )
+    }
+  }
+
+  excluded = survey.census.excluded.sum()
+  if excluded > 0 {
+    parts.push(detail("({excluded.with_commas()} more excluded)", palette.muted))
+  }
+
+  parts
+}
+
+fn oversized(sweep: Sweep) -> List<Run> {
+  count = if sweep.exclusions.is_empty() {
+    with_commas(sweep.combination_count().decimal())
+  } else {
+    "More than {max_runs.with_commas()}"
+  }
+
+  [headline("{count} runs"), detail("too many to list or export", palette.problem)]
+}
+
+fn with_commas(digits: Str) -> Text {
+  if digits.size <= 3 { return digits }
+  "{with_commas(digits[..digits.size - 3])},{digits.last_bytes(3)}"
+}
+
+fn headline(text: Str) -> Run { Run { text: " {text}", style: Style { bold: true } } }
+
+fn detail(text: Str, style: Style) -> Run { Run { text: "   {text}", style } }
+
+pub fn show_message(app: App) {
+  if not app.notice.is_empty() { return ui.text(app.notice, Style { bold: true }) }
+
+  if app.outcome is :faulty(problem) {
+    line = scan.position(app.document.text(), problem.offset).line
+    return ui.text("Line {line}: {problem.message}", palette.problem)
+  }
+
+  match caret.describe(app.parsed(), app.outcome, app.document.caret()) {
+    some(description) => ui.text(description, palette.list)
+    none => ui.label(hint, palette.muted)
+  }
+}
