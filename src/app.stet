@@ -2,11 +2,11 @@
 import extra/tui { Event }
 import ./archive { Archive }
 import ./document { Document }
-import ./plan { Exports }
+import ./plan { Exports, Run }
 import ./survey { Outcome, Problem }
 import ./sweep { Sweep }
 
-pub type Dialog = quit | overwrite
+pub type Dialog = quit | overwrite | go_to(typed: Text)
 
 pub data App {
   path: Path,
@@ -15,6 +15,8 @@ pub data App {
   exports: Frozen<Exports>,
   sweep: Frozen<Sweep>? = none,  // This is none if the text can't be parsed.
   outcome: Outcome = :too_many,
+  selected: Size = 0,         // The previewed run's position among the runs.
+  is_browsing: Bool = false,  // Whether the table of runs is shown in place of the text.
   dialog: Dialog? = none,
   notice: Text = "",  // This lasts until the next key.
   // The first line and column of the text that are on the screen.
@@ -46,8 +48,39 @@ fn App.recount(edit self) {
     return
   }
 
-  @outcome = Outcome.of(sweep, @exports)
+  @set_outcome(Outcome.of(sweep, @exports))
   @sweep = Frozen.of(sweep)
+}
+
+fn App.set_outcome(edit self, take outcome: Outcome) {
+  @outcome = outcome
+  if not @runs().is_empty() { @selected = min(@selected, @runs().size - 1) }
+}
+
+pub fn App.runs(self) -> [Run] {
+  if @outcome is :surveyed(survey) { survey.runs } else { [] }
+}
+
+// The selection goes round from the last run to the first.
+pub fn App.move_selection(edit self, distance: Int) {
+  if not @runs().is_empty() { @selected = (@selected + distance).floor_mod(@runs().size) }
+}
+
+pub fn App.select_next_needed(edit self) {
+  for _ in 0..@runs().size {
+    @move_selection(1)
+    if @runs()[@selected].status is not :exported { return }
+  }
+
+  @notice = "No file is needed."
+}
+
+pub fn App.select_number(edit self, typed: Str) {
+  number = typed.trim().to_int()
+  match @runs().find_where(run => number == run.number) {
+    some(position) => @selected = position
+    none => @notice = "This sweep has no run {typed}."
+  }
 }
 
 // Returns whether the text was saved.

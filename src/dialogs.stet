@@ -1,4 +1,4 @@
-// The questions that the editor asks, each of which is answered with one key.
+// The questions that the editor asks.
 import extra/term_ui as ui
 import ./app { App }
 
@@ -6,6 +6,7 @@ pub fn show(edit app: App) {
   match app.dialog else return {
     :quit => ask(edit app, "Unsaved changes", ask_to_quit)
     :overwrite => ask(edit app, "The file has changed", ask_to_overwrite)
+    :go_to(_) => ask(edit app, "Go to a run", ask_for_number)
   }
 }
 
@@ -27,4 +28,12 @@ fn ask_to_quit(edit app: App) {
 fn ask_to_overwrite(edit app: App) {
   ui.text("Another program has changed {app.path.display()} since you opened it.")
   if ui.is_pressed(:char('o'), help: "overwrite it") { _ = app.save(overwrites: true) }
+}
+
+fn ask_for_number(edit app: App) {
+  some(:go_to(typed)) = edit app.dialog else return
+  if ui.text_input("number", edit typed, placeholder: "Type its number, and press Enter") {
+    app.select_number(copy typed)
+    app.dialog = none
+  }
 }

@@ -3,7 +3,6 @@ import extra/term_ui as ui
 import extra/tui { Frame, Style, StyledRange }
 import ./app { App }
 import ./palette
-import ./template { Span }
 
 pub fn show(edit app: App) {
   ui.with_size((_, rows) => {
@@ -61,14 +60,10 @@ fn highlights(app: App) -> List<StyledRange> {
   }
 
   sweep = app.parsed()
-  sweep.places.map((name, _) => styled(sweep.choice(name).span, palette.list))
-    + sweep.references.map(reference => styled(reference.span, palette.list))
-    + sweep.ties.map(tie => styled(tie.span, palette.directive))
-    + sweep.exclusions.map(exclusion => styled(exclusion.span, palette.directive))
-}
-
-fn styled(span: Span, style: Style) -> StyledRange {
-  StyledRange { start: span.start, end: span.end, style }
+  sweep.places.map((name, _) => palette.paint(sweep.choice(name).span, palette.list))
+    + sweep.references.map(reference => palette.paint(reference.span, palette.list))
+    + sweep.ties.map(tie => palette.paint(tie.span, palette.directive))
+    + sweep.exclusions.map(exclusion => palette.paint(exclusion.span, palette.directive))
 }
 
 // Moves a window that starts at `first` just far enough to show `target`.

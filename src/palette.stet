@@ -1,6 +1,7 @@
 // The styles that several parts of the screen share.
-import extra/tui { Style }
+import extra/tui { Style, StyledRange }
 import ./plan { Status }
+import ./template { Span }
 
 pub const list = Style { color: :cyan, bold: true }
 pub const directive = Style { color: :magenta }
@@ -12,4 +13,8 @@ pub table of_status(status: Status) -> Style {
   :exported => Style {}
   :missing  => Style { color: :yellow }
   :outdated => Style { color: :red }
+}
+
+pub fn paint(span: Span, style: Style) -> StyledRange {
+  StyledRange { start: span.start, end: span.end, style }
 }

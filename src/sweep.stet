@@ -152,3 +152,25 @@ pub fn Sweep.render(self, steps: [Size]) -> Text {
 
   file
 }
+
+// Returns where the lists' values are in what `render` returns.
+pub fn Sweep.value_spans(self, steps: [Size]) -> List<Span> {
+  var spans = List<Span>(), offset = 0
+  for piece in @pieces {
+    match piece {
+      :fixed(text) => offset += text.size
+      :value(name) => {
+        start = offset
+        offset += @value(name, steps).text.size
+        spans.push(Span { start, end: offset })
+      }
+    }
+  }
+
+  spans
+}
+
+// Counts the @@ lines above this offset of the text, which a run's file doesn't have.
+pub fn Sweep.directives_above(self, offset: Size) -> Size {
+  @ties.count(tie => tie.span.end < offset) + @exclusions.count(line => line.span.end < offset)
+}

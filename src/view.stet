@@ -3,7 +3,11 @@ import extra/term_ui as ui
 import ./app { App }
 import ./dialogs
 import ./editor_view
+import ./runs_view
 import ./status_view
+
+// On a narrower screen, the preview goes below the text and not beside it.
+const min_columns_side_by_side = 100
 
 pub fn show(edit app: App) {
   ui.intercept_keys(_ => {
@@ -11,24 +15,61 @@ pub fn show(edit app: App) {
     false
   })
 
-  handle_shortcuts(edit app)
+  if app.is_browsing { handle_browsing_keys(edit app) } else { handle_editing_keys(edit app) }
+  handle_common_keys(edit app)
 
   status_view.show_count(app)
-  mark = if app.document.is_modified() { " (modified)" } else { "" }
-  ui.panel(app.path.display() + mark, () => editor_view.show(edit app))
+  ui.with_size((columns, _) => {
+    if columns >= min_columns_side_by_side {
+      ui.row(height: :fill, () => show_panes(edit app))
+    } else {
+      show_panes(edit app)
+    }
+  })
+
   status_view.show_message(app)
   ui.key_help()
   dialogs.show(edit app)
 }
 
-fn handle_shortcuts(edit app: App) {
-  if app.outcome is :faulty(problem) and ui.is_pressed(:char('g'), :ctrl, "go to the mistake") {
-    app.document.move_caret(problem.offset)
+fn show_panes(edit app: App) {
+  if app.is_browsing {
+    ui.panel("Runs", :fill, :fill, () => runs_view.show_table(edit app))
+  } else {
+    mark = if app.document.is_modified() { " (modified)" } else { "" }
+    ui.panel(app.path.display() + mark, () => editor_view.show(edit app))
   }
 
+  runs_view.show_preview(app)
+}
+
+fn handle_editing_keys(edit app: App) {
+  if app.outcome is :faulty(problem) {
+    if ui.is_pressed(:char('g'), :ctrl, "go to the mistake") {
+      app.document.move_caret(problem.offset)
+    }
+  } else if ui.is_pressed(:char('r'), :ctrl, "runs") {
+    app.is_browsing = true
+  }
+}
+
+fn handle_browsing_keys(edit app: App) {
+  if ui.is_pressed(:escape, help: "edit") { app.is_browsing = false }
+  if ui.is_pressed(:enter) or ui.is_pressed(:char('r'), :ctrl) { app.is_browsing = false }
+  if ui.is_pressed(:char('n'), help: "next needed") { app.select_next_needed() }
+  if ui.is_pressed(:char('g'), help: "go to") { app.dialog = :go_to("") }
+
+  // The preview follows the caret.
+  if ui.is_pressed(:char('j')) { _ = app.edit_text(:key(:page_down, :plain), page_lines: 5) }
+  if ui.is_pressed(:char('k')) { _ = app.edit_text(:key(:page_up, :plain), page_lines: 5) }
+}
+
+fn handle_common_keys(edit app: App) {
   if ui.is_pressed(:char('s'), :ctrl, "save") { _ = app.save() }
   if ui.is_pressed(:char('q'), :ctrl, "quit") { quit(edit app) }
   if ui.is_pressed(:char('c'), :ctrl) { quit(edit app) }
+  if ui.is_pressed(:char('n'), :ctrl, "next run") { app.move_selection(1) }
+  if ui.is_pressed(:char('p'), :ctrl) { app.move_selection(-1) }
 }
 
 fn quit(edit app: App) {

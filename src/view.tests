@@ -10,7 +10,10 @@ const down = "\x1b[B"
 const left = "\x1b[D"
 const end = "\x1b[F"
 const ctrl_g = "\x07"
+const ctrl_n = "\x0e"
+const ctrl_p = "\x10"
 const ctrl_q = "\x11"
+const ctrl_r = "\x12"
 const ctrl_s = "\x13"
 
 type Desk { app: App, session: ui.Session }
@@ -77,4 +80,29 @@ test "no count is shown while there's a mistake, and a key goes to it" {
 test "a sweep that's too large to list still has an exact count" {
   var desk = Desk(List.filled_by(20, i => "n{i} " + `{{1..10}}`).join("\n"))
   expect desk.press("").starts_with(" 100,000,000,000,000,000,000 runs   too many")
+}
+
+test "the preview steps through the permitted runs, and goes round" {
+  var desk = Desk(`T={{300..303}} K` + "\n@@exclude T == 301", each((100, 24), (60, 24)))
+  expect desk.press("").contains("T=300 K")
+
+  screen = desk.press(ctrl_n)
+  expect screen.contains("run-0002.in · new · 2 of 3") and screen.contains("T=302 K")
+  expect desk.press(ctrl_p + ctrl_p).contains("T=303 K")
+}
+
+test "the preview follows the caret, and can be scrolled from the table" {
+  var desk = Desk("top\n" + "@@exclude 1 > 2\n\n".repeat(40) + `n={{7, 8}}`)
+  expect not desk.press("").contains("n=7")
+  expect desk.press(each(down.repeat(80), ctrl_r + "j".repeat(16))).contains("n=7")
+}
+
+test "any run can be chosen from the table" {
+  var desk = Desk(`a={{1..30}} b={{1..20}}`)
+  expect desk.press(ctrl_r + down).contains("a=1 b=2")
+  expect desk.press(end).contains("a=30 b=20")
+  expect desk.press("g41\r").contains("a=3 b=1")
+  expect desk.press("g601\r").contains("This sweep has no run 601.")
+  _ = desk.press(escape)
+  expect desk.press("# ").contains("# a=3 b=1")
 }

@@ -1,0 +1,57 @@
+// The table of runs, and the preview of the one that's selected.
+import extra/term_ui as ui
+import extra/tui { Frame, Run }
+import ./app { App }
+import ./palette
+import ./sweep { Sweep }
+
+pub fn show_table(edit app: App) {
+  :surveyed(survey) = copy app.outcome else return
+  sweep = app.parsed()
+  names = sweep.places.keys()
+  var columns: List<ui.TableColumn> = [
+    ui.TableColumn { title: "Run", width: :fixed(6), align: :right },
+    ui.TableColumn { title: "Status", width: :fixed(9) },
+  ]
+  for name in names { columns.push(ui.TableColumn { title: name }) }
+
+  app.selected = ui.table_list("runs", columns, survey.runs.size, app.selected, (row, column) => {
+    run = survey.runs[row]
+    match column {
+      0 => ui.label("{run.number}", align: :right)
+      1 => ui.label(run.status.name, palette.of_status(run.status))
+      else => ui.label(sweep.value(names[column - 2], run.steps).text)
+    }
+  })
+}
+
+pub fn show_preview(app: App) {
+  run = app.runs().get(app.selected)
+    else return ui.panel("Preview", :fill, :fill, () => ui.label("No run to show", palette.muted))
+
+  position = "{(app.selected + 1).with_commas()} of {app.runs().size.with_commas()}"
+  ui.panel("{app.archive.file_name(run.number)} · {run.status.name} · {position}", () => {
+    ui.canvas((edit frame) => draw_file(edit frame, app, app.parsed(), run.steps))
+  })
+}
+
+// Draws the part of a run's file that's around the caret's line.
+fn draw_file(edit frame: Frame, app: App, sweep: Sweep, steps: [Size]) {
+  file = sweep.render(steps)
+  styles = sweep.value_spans(steps).map(span => palette.paint(span, palette.list))
+  target = app.document.caret_line() - sweep.directives_above(app.document.caret())
+
+  var rows = List<List<Run>>(), target_row = 0, offset = 0
+  for index, line in file.split('\n').list() {
+    if index == target { target_row = rows.size }
+    if (index - target).abs() < frame.rows {
+      wrapped = tui.wrap(tui.styled_runs(line.trim_suffix("\r"), styles, offset), frame.columns)
+      if wrapped.is_empty() { rows.push([]) } else { rows.append(wrapped) }
+    }
+
+    offset += line.size + 1
+  }
+
+  top = max(min(target_row - frame.rows / 2, rows.size - frame.rows), 0)
+  for index, row in rows { frame.put_row(0, index - top, row) }
+}
