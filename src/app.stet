@@ -1,12 +1,12 @@
 // The state of the interface, and what the user can do to it. It knows nothing about the screen.
 import extra/tui { Event }
-import ./archive { Archive }
+import ./archive { Archive, Wanted }
 import ./document { Document }
 import ./plan { Exports, Run }
 import ./survey { Outcome, Problem }
 import ./sweep { Sweep }
 
-pub type Dialog = quit | overwrite | go_to(typed: Text)
+pub type Dialog = quit | overwrite | go_to(typed: Text) | export(Wanted)
 
 pub data App {
   path: Path,
@@ -94,3 +94,51 @@ pub fn App.save(edit self, overwrites: Bool = false) -> Bool {
   @notice = "Saved."
   true
 }
+
+pub fn App.ask_to_export(edit self) {
+  @reload_exports() catch e { return @notice.add("Can't export: {e}") }
+  match @outcome {
+    :surveyed(_) => @dialog = :export(Wanted {})
+    :too_many => @notice = "There are too many runs to export."
+    :faulty(_) => @notice = "Mend the mistake before you export."
+  }
+}
+
+pub fn App.export(edit self, wanted: Wanted) {
+  :surveyed(survey) = @outcome else return
+  @dialog = none
+  @notice = @describe_export(@archive.export(@parsed(), survey.census, wanted)) catch e {
+    "The export stopped: {e}"
+  }
+
+  // Even an export that stopped may have written some files.
+  @reload_exports() catch e { @notice.add(" (can't read the folder: {e})") }
+}
+
+// Files may have been moved, or exported by another editor, since the folder was last read.
+fn App.reload_exports(edit self) {
+  current = @archive.load()
+  if current != @exports.value {
+    @exports = Frozen.of(current)
+    @recount()
+  }
+}
+
+fn App.describe_export(self, numbers: [Int]) -> Text {
+  if numbers.is_empty() { return "No file was written." }
+  "Wrote {numbers.size.with_noun("file", "files")} to {@archive.path.display()}: {as_ranges(numbers)}"
+}
+
+// Writes rising numbers the way that a scheduler's job array takes them.
+fn as_ranges(numbers: [Int]) -> Text {
+  var ranges = List<Text>(), start = 0
+  for index, number in numbers {
+    if numbers.get(index + 1) == number + 1 { continue }
+    ranges.push(if index == start { "{number}" } else { "{numbers[start]}-{number}" })
+    start = index + 1
+  }
+
+  ranges.join(",")
+}
+
+expect as_ranges([1, 2, 3, 7, 9, 10]) == "1-3,7,9-10"

@@ -1,12 +1,15 @@
 // The questions that the editor asks.
 import extra/term_ui as ui
 import ./app { App }
+import ./palette
+import ./plan { Status }
 
 pub fn show(edit app: App) {
   match app.dialog else return {
     :quit => ask(edit app, "Unsaved changes", ask_to_quit)
     :overwrite => ask(edit app, "The file has changed", ask_to_overwrite)
     :go_to(_) => ask(edit app, "Go to a run", ask_for_number)
+    :export(_) => ask(edit app, "Export to {app.archive.path.display()}", ask_to_export)
   }
 }
 
@@ -36,4 +39,40 @@ fn ask_for_number(edit app: App) {
     app.select_number(copy typed)
     app.dialog = none
   }
+}
+
+table explain(status: Status) -> Str {
+  :new      => "never exported"
+  :exported => "already in the folder"
+  :missing  => "exported, but no longer in the folder"
+  :outdated => "the text has changed; old files go to replaced/"
+}
+
+fn ask_to_export(edit app: App) {
+  :surveyed(survey) = app.outcome else return
+  some(:export(wanted)) = edit app.dialog else return
+
+  var total = 0
+  for status in Status.all {
+    (count, is_written) = (survey.count(status), wanted.includes(status))
+    if count == 0 { continue }
+    if is_written { total += count }
+
+    line = "{count.with_commas().pad_start(7)} {status.name.pad_end(9)} {explain(status)}"
+    if is_written {
+      ui.label("write {line}", palette.of_status(status))
+    } else {
+      ui.label("skip  {line}", palette.muted)
+    }
+  }
+
+  is_confirmed = ui.is_pressed(:enter, help: "write {total.with_noun("file", "files")}")
+  if survey.count(:missing) > 0 { offer_switch('m', :missing, edit wanted.missing) }
+  if survey.count(:outdated) > 0 { offer_switch('o', :outdated, edit wanted.outdated) }
+  if is_confirmed { app.export(copy wanted) }
+}
+
+fn offer_switch(key: Char, status: Status, edit is_written: Bool) {
+  verb = if is_written { "skip" } else { "write" }
+  if ui.is_pressed(:char(key), help: "{verb} {status.name}") { is_written = not is_written }
 }

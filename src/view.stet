@@ -27,7 +27,7 @@ pub fn show(edit app: App) {
     }
   })
 
-  status_view.show_message(app)
+  ui.column(height: :at_most(3), () => status_view.show_message(app))
   ui.key_help()
   dialogs.show(edit app)
 }
@@ -65,6 +65,7 @@ fn handle_browsing_keys(edit app: App) {
 }
 
 fn handle_common_keys(edit app: App) {
+  if ui.is_pressed(:char('x'), :ctrl, "export") { app.ask_to_export() }
   if ui.is_pressed(:char('s'), :ctrl, "save") { _ = app.save() }
   if ui.is_pressed(:char('q'), :ctrl, "quit") { quit(edit app) }
   if ui.is_pressed(:char('c'), :ctrl) { quit(edit app) }

@@ -15,6 +15,7 @@ const ctrl_p = "\x10"
 const ctrl_q = "\x11"
 const ctrl_r = "\x12"
 const ctrl_s = "\x13"
+const ctrl_x = "\x18"
 
 type Desk { app: App, session: ui.Session }
 
@@ -105,4 +106,45 @@ test "any run can be chosen from the table" {
   expect desk.press("g601\r").contains("This sweep has no run 601.")
   _ = desk.press(escape)
   expect desk.press("# ").contains("# a=3 b=1")
+}
+
+test "an export writes the previewed files, and the next one only what's new" {
+  var desk = Desk(`P={{1, 2}} T={{300}}`)
+  expect desk.press("").contains("P=1 T=300")
+
+  screen = desk.press(ctrl_x + "\r")
+  expect screen.starts_with(" 2 runs   0 new   2 exported")
+  expect screen.contains("Wrote 2 files to out: 1-2") and Fs.files["out/run-0001.in"] == "P=1 T=300"
+  expect desk.press(ctrl_r + "n").contains("No file is needed.")
+
+  expect desk.press("\r" + end + left + left + ", 350").starts_with(" 4 runs   2 new   2 exported")
+  expect desk.press(ctrl_r + "nn").contains("run-0004.in · new")
+  expect desk.press(ctrl_x).contains("write 2 files")
+  expect desk.press("\r").contains(": 3-4") and Fs.files["out/run-0004.in"] == "P=2 T=350"
+}
+
+test "the user chooses whether missing and outdated files are written" {
+  var desk = Desk(`T={{1..3}}`)
+  _ = desk.press(ctrl_x + "\r")
+  io.remove("out/run-0002.in")
+  expect desk.press(ctrl_x + "m\r").starts_with(" 3 runs   0 new   2 exported   1 missing")
+  expect desk.press(ctrl_x + "\r").contains("Wrote 1 file to out: 2")
+
+  expect desk.press("#").starts_with(" 3 runs   0 new   3 outdated")
+  expect desk.press(ctrl_x + "\r").contains("No file was written.")
+  expect desk.press(ctrl_x + "o\r").starts_with(" 3 runs   0 new   3 exported")
+}
+
+test "a Windows file's runs have its line endings" {
+  var desk = Desk(`T={{1, 2}}` + "\r\n@@exclude T == 1\r\nend\r\n")
+  _ = desk.press(ctrl_x + "\r")
+  expect Fs.files["out/run-0001.in"] == "T=2\r\nend\r\n"
+}
+
+test "it says why it can't export" {
+  var desk = Desk(`T={{1, 2}}`)
+  Fs.free_bytes = 0
+  screen = desk.press(ctrl_x + "\r")
+  expect screen.contains("The export stopped") and screen.starts_with(" 2 runs   2 new")
+  expect desk.press(`{{x` + ctrl_x).contains("Mend the mistake")
 }
