@@ -3,7 +3,7 @@ import extra/tui { Event }
 import ./archive { Archive, Wanted }
 import ./document { Document }
 import ./plan { Exports, Run }
-import ./survey { Outcome, Problem }
+import ./survey { Outcome, Problem, Request }
 import ./sweep { Sweep }
 
 pub type Dialog = quit | overwrite | go_to(typed: Text) | export(Wanted)
@@ -14,7 +14,8 @@ pub data App {
   document: Document,
   exports: Frozen<Exports>,
   sweep: Frozen<Sweep>? = none,  // This is none if the text can't be parsed.
-  outcome: Outcome = :too_many,
+  outcome: Outcome = :pending,
+  revision: Int = 0,          // This goes up whenever the outcome has to be worked out again.
   selected: Size = 0,         // The previewed run's position among the runs.
   is_browsing: Bool = false,  // Whether the table of runs is shown in place of the text.
   dialog: Dialog? = none,
@@ -42,23 +43,32 @@ pub fn App.edit_text(edit self, event: Event, page_lines: Size) -> Bool {
 }
 
 fn App.recount(edit self) {
+  @revision += 1
   sweep = Sweep.parse(@document.text(), @document.line_break) catch e {
     @sweep = none
     @outcome = :faulty(Problem { offset: e.offset, message: e.message })
     return
   }
 
-  @set_outcome(Outcome.of(sweep, @exports))
+  is_quick = survey.is_quick(sweep, @document.text().size)
+  @set_outcome(if is_quick { Outcome.of(sweep, @exports) } else { :pending })
   @sweep = Frozen.of(sweep)
 }
 
-fn App.set_outcome(edit self, take outcome: Outcome) {
+// Returns the survey that's been left to the background, if there is one.
+pub fn App.pending_request(self) -> Request? {
+  if @outcome is not :pending { return none }
+  Request { revision: @revision, sweep: @parsed(), exports: @exports }
+}
+
+pub fn App.set_outcome(edit self, take outcome: Outcome) {
   @outcome = outcome
+  if @dialog is some(:export(_)) and @outcome is :too_many | :faulty(_) { @dialog = none }
   if not @runs().is_empty() { @selected = min(@selected, @runs().size - 1) }
 }
 
 pub fn App.runs(self) -> [Run] {
-  if @outcome is :surveyed(survey) { survey.runs } else { [] }
+  if @outcome is :surveyed(found) { found.runs } else { [] }
 }
 
 // The selection goes round from the last run to the first.
@@ -98,16 +108,16 @@ pub fn App.save(edit self, overwrites: Bool = false) -> Bool {
 pub fn App.ask_to_export(edit self) {
   @reload_exports() catch e { return @notice.add("Can't export: {e}") }
   match @outcome {
-    :surveyed(_) => @dialog = :export(Wanted {})
+    :surveyed(_) | :pending => @dialog = :export(Wanted {})
     :too_many => @notice = "There are too many runs to export."
     :faulty(_) => @notice = "Mend the mistake before you export."
   }
 }
 
 pub fn App.export(edit self, wanted: Wanted) {
-  :surveyed(survey) = @outcome else return
+  :surveyed(found) = @outcome else return
   @dialog = none
-  @notice = @describe_export(@archive.export(@parsed(), survey.census, wanted)) catch e {
+  @notice = @describe_export(@archive.export(@parsed(), found.census, wanted)) catch e {
     "The export stopped: {e}"
   }
 

@@ -49,7 +49,7 @@ table explain(status: Status) -> Str {
 }
 
 fn ask_to_export(edit app: App) {
-  :surveyed(survey) = app.outcome else return
+  :surveyed(survey) = app.outcome else return ui.spinner("Counting")
   some(:export(wanted)) = edit app.dialog else return
 
   var total = 0

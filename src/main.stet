@@ -4,10 +4,12 @@
 import cli
 import io
 import screen_io { ScreenIo }
+import tasks
 import terminal
 import extra/term_ui as ui
 import ./app { App }
 import ./archive { Archive }
+import ./background { Mailbox, Surveyor }
 import ./view
 
 // Edits an input file that holds lists and ranges, and exports a file for each run.
@@ -21,14 +23,29 @@ Options is cli.Cli { file as "FILE", out as "--out FOLDER" }
 // How long the program has to finish after a signal such as SIGTERM.
 const time_to_stop = 5s
 
+const poll_interval = 30ms
+
+fn run_view(edit app: App) -> ui.Ending {
+  options = ui.Options { uses_mouse: false }
+  ui.run(edit app, options, (edit draft, edit provider) => with ui.View = edit provider {
+    collect_survey(edit draft)
+    view.show(edit draft)
+  })
+}
+
+fn collect_survey(edit app: App) {
+  answer = Surveyor.ask(app.pending_request())
+  if app.outcome is :pending and ui.every("survey", poll_interval) and answer is some(outcome) {
+    app.set_outcome(outcome)
+  }
+}
+
 // Takes over the terminal, runs the view until it ends, and then puts the terminal back.
 fn run_on_screen(edit app: App) -> ui.Ending {
   (ending, received) = terminal.full_screen(time_to_stop, screen => with ScreenIo = screen.io() {
-    ui.run(
-      edit app,
-      ui.Options { uses_mouse: false },
-      (edit draft, edit provider) => with ui.View = edit provider { view.show(edit draft) },
-    )
+    with Surveyor = Mailbox.new() {
+      tasks.cancel_when(() => run_view(edit app), background.serve)
+    }
   })
 
   // If a signal stopped the program, it exits by that signal once main has returned.

@@ -13,6 +13,7 @@ with Env = FakeEnv { vars: Map(), arguments: ["melt.in"] },
   Terminal = FakeTerminal.new()
 
 const save = "\x13"
+const export = "\x18\r"
 const quit = "\x11"
 
 test "a new file is typed and saved, and the terminal is put back" {
@@ -20,6 +21,15 @@ test "a new file is typed and saved, and the terminal is put back" {
   Stdin.after(1s, "T = 300\r" + save + quit)
   expect main() == 0 and Terminal.mode is :normal
   expect Fs.files["melt.in"] == "T = 300\n"
+}
+
+test "a large sweep is counted in the background, and then exported" {
+  run_as_written()
+  Fs.write_file("melt.in", `a={{1..60}} b={{1..60}}` + "\n@@exclude a + b < 119")
+  Stdin.after(1s, "# ")
+  Stdin.after(1m, export + save + quit)
+  expect main() == 0 and Stdout.out.contains("3,600 combinations to check")
+  expect Fs.files["melt.in.runs/run-0003.in"] == "# a=60 b=60\n"
 }
 
 test "unsaved text is kept after a signal, without touching the file" {

@@ -14,6 +14,10 @@ const hint = `Type a list where a value belongs, as in {{1, 2, 5}} or {{0..1 by 
 pub fn show_count(app: App) {
   ui.styled_text(match app.outcome {
     :surveyed(survey) => totals(survey)
+    :pending => [
+      headline("Counting…"),
+      detail("{combinations(app.parsed())} combinations to check", palette.muted),
+    ]
     :too_many => oversized(app.parsed())
     :faulty(_) => [Run { text: " No count until the mistake is mended", style: palette.problem }]
   })
@@ -40,13 +44,15 @@ fn totals(survey: Survey) -> List<Run> {
 
 fn oversized(sweep: Sweep) -> List<Run> {
   count = if sweep.exclusions.is_empty() {
-    with_commas(sweep.combination_count().decimal())
+    combinations(sweep)
   } else {
     "More than {max_runs.with_commas()}"
   }
 
   [headline("{count} runs"), detail("too many to list or export", palette.problem)]
 }
+
+fn combinations(sweep: Sweep) -> Text { with_commas(sweep.combination_count().decimal()) }
 
 fn with_commas(digits: Str) -> Text {
   if digits.size <= 3 { return digits }

@@ -7,6 +7,10 @@ import ./sweep { Sweep }
 // to billions.
 pub const max_runs = 100_000
 
+// About how much text takes 10 ms, and how much takes as long as the rest of one run's work.
+const quick_bytes = 2_000_000
+const overhead_bytes = 1000
+
 pub data Survey {
   census: Census,
   runs: List<Run>,
@@ -17,10 +21,22 @@ pub data Survey {
 // A mistake in the sweep's text, at a byte of it.
 pub data Problem { offset: Size, message: Text }
 
-pub type Outcome = surveyed(Frozen<Survey>) | too_many | faulty(Problem)
+// A survey that's still to be made. `revision` tells it from those of earlier texts.
+pub data Request { revision: Int, sweep: Frozen<Sweep>, exports: Frozen<Exports> }
+
+pub type Outcome = pending | surveyed(Frozen<Survey>) | too_many | faulty(Problem)
+
+// Whether a sweep can be surveyed between two keys. Each run's file has to be made and hashed.
+pub fn is_quick(sweep: Sweep, text_bytes: Size) -> Bool {
+  sweep.has_at_most(quick_bytes / (text_bytes + overhead_bytes)) or plainly_exceeds(sweep, max_runs)
+}
+
+fn plainly_exceeds(sweep: Sweep, limit: Size) -> Bool {
+  sweep.exclusions.is_empty() and not sweep.has_at_most(limit)
+}
 
 pub fn Outcome.of(sweep: Sweep, exports: Exports, limit: Size = max_runs) -> Outcome {
-  if sweep.exclusions.is_empty() and not sweep.has_at_most(limit) { return :too_many }
+  if plainly_exceeds(sweep, limit) { return :too_many }
 
   census = Census.of(sweep, limit) catch e {
     :undefined(exclusion, reason) = e else return :too_many
