@@ -6,7 +6,7 @@ import ./plan { Exports, Run }
 import ./survey { Outcome, Problem, Request }
 import ./sweep { Sweep }
 
-pub type Dialog = quit | overwrite | go_to(typed: Text) | export(Wanted)
+pub type Dialog = help | quit | overwrite | go_to(typed: Text) | export(Wanted)
 
 pub data App {
   path: Path,
@@ -27,6 +27,10 @@ pub data App {
 
 pub fn App.open(take path: Path, take archive: Archive) -> App {
   var app = App { document: Document.open(path), exports: Frozen.of(archive.load()), path, archive }
+  if app.archive.find_rescued() is some(name) {
+    app.notice = "Text that you didn't save is in {name}"
+  }
+
   app.recount()
   app
 }

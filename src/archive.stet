@@ -10,6 +10,7 @@ import ./sweep { Sweep }
 
 const ledger_name = "ledger.json"
 const replaced_folder = "replaced"
+const rescued_stem = "unsaved"
 
 // How long to wait for another editor that's exporting to the same folder.
 const lock_wait = 5s
@@ -124,7 +125,14 @@ fn Archive.write_files(self, folder: Folder, sweep: Sweep, runs: [Run]) {
 // Keeps a sweep's text that the user had no chance to save, and returns where it is.
 pub fn Archive.rescue(self, text: Str) -> Text {
   folder = Folder.open_or_create(@path)
-  name = unused_name(folder, "unsaved")
+  name = unused_name(folder, rescued_stem)
   folder.save_new(name, text)
   folder.name_of(name)
+}
+
+// Returns where the latest text that `rescue` kept is, until the user removes it.
+pub fn Archive.find_rescued(self) -> Text? {
+  folder = Folder.open_to_read(@path) catch io.Error { reason: :missing, .. } { return none }
+  names = folder.list_names().filter(name => name.starts_with("{rescued_stem}."))
+  folder.name_of(try names.max_by(name => (name.size, name[..])))
 }

@@ -1,11 +1,14 @@
-// The questions that the editor asks.
+// The help, and the questions that the editor asks.
 import extra/term_ui as ui
 import ./app { App }
 import ./palette
 import ./plan { Status }
 
+const help_text: Str = embed "help.txt"
+
 pub fn show(edit app: App) {
   match app.dialog else return {
+    :help => ask(edit app, "Help", show_help)
     :quit => ask(edit app, "Unsaved changes", ask_to_quit)
     :overwrite => ask(edit app, "The file has changed", ask_to_overwrite)
     :go_to(_) => ask(edit app, "Go to a run", ask_for_number)
@@ -19,6 +22,12 @@ fn ask(edit app: App, title: Str, question: fn(edit App)) {
     if ui.is_pressed(:escape, help: "go back") { app.dialog = none }
     ui.label("")
     ui.key_help()
+  })
+}
+
+fn show_help(edit _app: App) {
+  ui.scroll("help", height: :at_most(help_text.lines().size), () => {
+    for line in help_text.lines() { ui.label(line) }
   })
 }
 

@@ -68,6 +68,10 @@ fn main() -> u8 {
   path = options.file.path()
   folder: Path = if options.out is some(out) { out.path() } else { "{path}.runs" }
   var app = App.open(path, Archive.new(folder, options.file.text())) catch e {
+    if e is io.Error { reason: :denied, .. } and options.out is none {
+      return io.report(1, "sweep: {e} (for a file outside the working folder, give --out)")
+    }
+
     return io.report(1, "sweep: {e}")
   }
 

@@ -53,3 +53,9 @@ test "a file that isn't text is refused" {
   Fs.write_file("melt.in", [0xff])
   expect main() == 1 and Log.lines.any(line => line.contains("UTF-8"))
 }
+
+test "a damaged ledger is refused, and isn't taken for an empty one" {
+  run_as_written()
+  Fs.write_file("melt.in.runs/ledger.json", "[")
+  expect main() == 1 and Log.lines.any(line => line.contains("is damaged"))
+}

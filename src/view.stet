@@ -6,7 +6,8 @@ import ./editor_view
 import ./runs_view
 import ./status_view
 
-// On a narrower screen, the preview goes below the text and not beside it.
+// On a narrower screen, the preview goes below the text and not beside it. It always goes below
+// the table of runs, which needs the width.
 const min_columns_side_by_side = 100
 
 pub fn show(edit app: App) {
@@ -20,7 +21,7 @@ pub fn show(edit app: App) {
 
   status_view.show_count(app)
   ui.with_size((columns, _) => {
-    if columns >= min_columns_side_by_side {
+    if columns >= min_columns_side_by_side and not app.is_browsing {
       ui.row(height: :fill, () => show_panes(edit app))
     } else {
       show_panes(edit app)
@@ -65,11 +66,14 @@ fn handle_browsing_keys(edit app: App) {
 }
 
 fn handle_common_keys(edit app: App) {
+  if ui.is_pressed(:function(1), help: "help") { app.dialog = :help }
   if ui.is_pressed(:char('x'), :ctrl, "export") { app.ask_to_export() }
   if ui.is_pressed(:char('s'), :ctrl, "save") { _ = app.save() }
   if ui.is_pressed(:char('q'), :ctrl, "quit") { quit(edit app) }
   if ui.is_pressed(:char('c'), :ctrl) { quit(edit app) }
-  if ui.is_pressed(:char('n'), :ctrl, "next run") { app.move_selection(1) }
+
+  next_help = if app.runs().is_empty() { "" } else { "next run" }
+  if ui.is_pressed(:char('n'), :ctrl, next_help) { app.move_selection(1) }
   if ui.is_pressed(:char('p'), :ctrl) { app.move_selection(-1) }
 }
 

@@ -148,3 +148,25 @@ test "it says why it can't export" {
   expect screen.contains("The export stopped") and screen.starts_with(" 2 runs   2 new")
   expect desk.press(`{{x` + ctrl_x).contains("Mend the mistake")
 }
+
+test "the help can be read to its end on a small screen" {
+  var desk = Desk("", (80, 24))
+  screen = desk.press("\x1bOP")
+  expect screen.contains("These lists advance together") and screen.contains("go back")
+  expect desk.press(end).contains("Scroll the preview")
+}
+
+test "text that was rescued is mentioned at the next start" {
+  _ = Archive.new("out", "melt.in").rescue("lost")
+  expect Desk("").press("").contains("is in out/unsaved.1")
+}
+
+const fragments: List<Text> =
+  `{{|}}|{{=a}}|..|,|"|1|-| by | |é|字|@@tie a b|@@exclude a > |g|n|o`.split('|')
+      .map(text => "{text}")
+    + ["\r", "\t", "\x7f", "\x1a", escape, down, left, end, ctrl_g, ctrl_n, ctrl_r, ctrl_x]
+
+test "no keys upset the screen, whatever its size" (picks: List<u8>, columns: u8, rows: u8) {
+  var desk = Desk(`a {{1, 2}} b {{3, x}}` + "\n", (columns, rows % 30))
+  for pick in picks { expect desk.press(fragments[pick % fragments.size]) succeeds }
+}
