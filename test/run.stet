@@ -1,21 +1,27 @@
-// Types into the built program, PROGRAM, on a terminal of its own, and checks what it draws.
-//
-// Keep this to starting, a key or two and quitting. Test whole screens with a ui.Session.
+// Types into the built program, PROGRAM, on a terminal of its own, and checks what it draws and
+// writes.
 import exec
+import io
 import net
 import settings
 import tasks
 import extra/tui
 
+const before_closing_braces = "\x1b[F\x1b[D\x1b[D"
+const export = "\x18"
+const save = "\x13"
+const quit = "\x11"
+
 // Plays the program's output on `screen`, which is a terminal emulator, until that shows `text`.
 fn wait_for(terminal: net.Conn, edit screen: tui.Pane, text: Str) {
   while not screen.frame(0).text().contains(text) {
-    output = tasks.limit_waits(10s, () => terminal.next()) catch _ { none }
+    output = tasks.limit_waits(60s, () => terminal.next()) catch _ { none }
     _ = screen.push(output else panic("it didn't show {text}, but {screen.frame(0).text()}"))
   }
 }
 
-fn main() {
+// Opens melt.in, takes these steps and quits. A step has keys to type, and a text to wait for.
+fn edit_sweep(steps: [(Str, Str)]) {
   program = settings.program("PROGRAM") else panic("PROGRAM isn't set")
   options = exec.Start {
     input: :terminal,
@@ -28,12 +34,53 @@ fn main() {
   :started(child) = exec.start("{program} melt.in", options) else panic("it didn't start")
   terminal = Exec.stream(child, :input) else panic("it has no terminal")
   var screen = tui.Pane.new(80, 24, 0)
-  wait_for(terminal, edit screen, "melt.in")
-  terminal.add("T = 300\x13".bytes)
-  wait_for(terminal, edit screen, "Saved.")
-  terminal.add("\x11".bytes)
+  for (keys, text) in steps {
+    terminal.add(keys.bytes)
+    wait_for(terminal, edit screen, text)
+  }
+
+  terminal.add((save + quit).bytes)
 
   // Read to the end, since it can't end while the terminal's buffer is full.
-  while tasks.limit_waits(10s, () => terminal.next()) is not none {}
+  while tasks.limit_waits(60s, () => terminal.next()) is not none {}
   if not exec.wait_for_end(child) is :exited(0) { panic("it didn't end cleanly") }
+}
+
+fn check_run(number: Str, expected: Str) {
+  found = io.read_text("melt.in.runs/run-{number}.in")
+  if found != expected { panic("run {number} is {found}") }
+}
+
+fn numbers_last_from_one_session_to_the_next() {
+  io.save("melt.in", `P={{1..200}} T={{300, 350}}`)
+  edit_sweep([("", "400 runs   400 new"), (export, "write 400 files"), ("\r", ": 1-400")])
+
+  io.save("melt.in", `P={{200..1}} T={{350, 300}}`)
+  edit_sweep([
+    ("", "400 runs   0 new"),
+    (before_closing_braces, "T ×2"),
+    (", 400", "600 runs   200 new   400 exported"),
+    (export, "write 200 files"),
+    ("\r", ": 401-600"),
+  ])
+  check_run("0001", "P=1 T=300")
+  check_run("0401", "P=200 T=400")
+}
+
+fn the_largest_sweep_is_listed() {
+  io.save("melt.in", `a={{1..1000}} b={{1..101}}` + "\n@@exclude b == 7")
+  edit_sweep([("", "100,000 runs   100,000 new"), ("\x10", "a=1000 b=101")])
+}
+
+fn a_count_that_would_take_days_gives_way() {
+  endless = "@@exclude a > 0\n" + `a={{1..1000}} b={{1..1000}} c={{1..1000}} d={{1..1000}}`
+  io.save("melt.in", endless)
+  edit_sweep([("", "Counting")])
+  edit_sweep([("", "Counting"), ("\x1b[F + 5", "More than 100,000 runs")])
+}
+
+fn main() {
+  numbers_last_from_one_session_to_the_next()
+  the_largest_sweep_is_listed()
+  a_count_that_would_take_days_gives_way()
 }
