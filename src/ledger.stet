@@ -21,6 +21,11 @@ pub type Ledger {
   claim every combination, number in @numbers {
     number <= @digests.size and @holders.get((combination.names, number)) == combination.ids
   }
+  // Nothing changes a combination's number, or drops a run.
+  claim every method {
+    @digests.size >= (old @digests).size
+      and every combination, number in old @numbers { @numbers.get(combination) == number }
+  }
 
 // No two combinations of the same lists share a run number.
 pub proof fn numbers_are_not_shared(ledger: Ledger, a: Combination, b: Combination) {
@@ -40,14 +45,6 @@ pub fn Ledger.has_file(self, number: RunNumber, digest: Str) -> Bool {
 // Returns the run number of a combination whose file has this digest, and records it.
 pub fn Ledger.enter(edit self, combination: Combination, digest: Str) -> RunNumber {
   claim @numbers.get(combination) == result
-  claim every other: Combination {
-    other == combination or @numbers.get(other) == (old @numbers).get(other)
-  }
-
-  // A combination keeps its number, unless its file has been edited into exactly another run's.
-  claim if (old @numbers).get(combination) is some(earlier) and result != earlier {
-    not (old self).has_file(earlier, digest) and (old self).has_file(result, digest)
-  }
 
   // A number that's been used only goes to a new combination that has the very same file.
   claim if not (old @numbers).has(combination) {
@@ -57,19 +54,11 @@ pub fn Ledger.enter(edit self, combination: Combination, digest: Str) -> RunNumb
   claim @digests
     == if result > (old @digests).size { old @digests + [digest] } else { old @digests }
 
-  earlier = @numbers.get(combination)
-  if earlier is some(number) and @has_file(number, digest) { return number }
+  if @numbers.get(combination) is some(earlier) { return earlier }
 
-  if @find_twin(combination.names, digest) is some(twin) {
-    @assign(combination, twin)
-    return twin
-  }
-
-  if earlier is some(number) { return number }
-
-  fresh = @add_run(digest)
-  @assign(combination, fresh)
-  fresh
+  number = @find_twin(combination.names, digest) else @add_run(digest)
+  @assign(combination, number)
+  number
 }
 
 // Finds a run with this file that was exported from other lists than these. That's how runs are
@@ -86,13 +75,9 @@ pub fn Ledger.is_free(self, names: List<Text>, number: RunNumber) -> Bool {
 }
 
 pub fn Ledger.assign(edit self, combination: Combination, number: RunNumber) {
-  proved require number <= @digests.size
+  proved require number <= @digests.size and not @numbers.has(combination)
   proved require every other, held in @numbers {
     held != number or other.names != combination.names
-  }
-
-  if @numbers.get(combination) is some(earlier) {
-    _ = @holders.swap_remove((combination.names, earlier))
   }
 
   @numbers[combination] = number

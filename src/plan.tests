@@ -50,10 +50,16 @@ test "a run is known by its file when a list is renamed, added or removed" {
   (fixed, listed) = (`a {{1, 2}} dt 5`, `a {{1, 2}} dt {{5, 6}}`)
   expect runs_after([fixed, `a {{size: 2, 1}} dt 5`]) == "2 exported, 1 exported"
   expect runs_after([fixed, listed]) == "1 exported, 3 new, 2 exported, 4 new"
-  expect runs_after([fixed, listed, `a {{1, 2}} dt 6`]) == "3 exported, 4 exported"
+  expect runs_after([listed, `a {{1, 2}} dt 6`]) == "2 exported, 4 exported"
   expect runs_after([fixed, listed, `a {{1, 2}} dt 6`, fixed]) == "1 exported, 2 exported"
   expect runs_after([fixed, listed, listed + "!"])
     == "1 outdated, 3 outdated, 2 outdated, 4 outdated"
+}
+
+test "a combination keeps its number even if its file comes to match another run's" {
+  expect runs_after(["a 1.0", `a {{1..2}}`, `a {{0.5..1 by 0.5}}`]) == "4 new, 2 outdated"
+  expect runs_after([`a {{1, 2}} dt 5`, `a {{1, 2}} dt {{5, 6}}`, `a {{1, 2}} dt 6`])
+    == "1 outdated, 2 outdated"
 }
 
 test "two combinations that happen to make the same file are still two runs" {
