@@ -65,6 +65,11 @@ fn Archive.read_exports(self, folder: Folder) -> Exports {
 // one that the ledger describes. The next export then finds the absent ones missing.
 pub fn Archive.export(self, sweep: Sweep, census: Census, wanted: Wanted) -> List<Int> {
   claim before Archive.write_files(_) { save_ledger returned _ }
+  claim before Archive.write_files(_, _, _, runs) {
+    every run in runs { run.status is not :exported }
+  }
+
+  claim if not wanted.outdated { set_aside never called }
 
   folder = Folder.open_or_create(@path)
   _lock = folder.lock(lock_wait)

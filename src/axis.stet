@@ -4,6 +4,7 @@ import ./values { Value }
 
 // `positions` are the places in the lists that the axis steps through, which leaves out repeats.
 pub type Axis { pub readonly choices: List<Choice>, pub readonly positions: List<Size> }
+  claim every choice in @choices { choice.values.size == @choices[0].values.size }
 
 pub data UnequalLengths {}
 
@@ -11,12 +12,32 @@ pub fn Axis.new(take choices: List<Choice>) -> Axis {
   require choices.size > 0
 
   claim fails == any choice in choices { choice.values.size != choices[0].values.size }
+  claim if succeeds { result.choices == old choices }
+
+  // Any two steps differ in some list, and every place in the lists is the same as some step.
+  claim if succeeds {
+    every i in 0..result.positions.size {
+      every j in 0..i {
+        not are_alike(result.choices, result.positions[i], result.positions[j])
+      }
+    }
+  }
+
+  claim if succeeds {
+    every place in 0..result.choices[0].values.size {
+      any position in result.positions { are_alike(result.choices, position, place) }
+    }
+  }
 
   length = choices[0].values.size
   if choices.any(choice => choice.values.size != length) { fail UnequalLengths {} }
 
   rows = List.filled_by(length, position => choices.map(choice => choice.values[position].id))
   Axis { choices, positions: first_occurrences(rows) }
+}
+
+spec fn are_alike(choices: [Choice], a: Int, b: Int) -> Bool {
+  every choice in choices { choice.values.get(a)?.id == choice.values.get(b)?.id }
 }
 
 pub fn Axis.size(self) -> Size { @positions.size }
