@@ -1,14 +1,31 @@
 # Notes
 
 ## Open questions
-- SPEC.md doesn't say what happens when the text around the lists changes after an export. Here a combination keeps its number, its run is called *outdated*, and its file is replaced only if the user asks.
+- SPEC.md doesn't say what happens when the text around the lists changes after an export. Here a combination keeps its number, its run is called *outdated*, and its file is replaced only if the user asks. Should a changed fixed value make new runs instead?
 - Is a file still needed if it was exported and has since left the folder? It may have been lost, or moved to the cluster. Here it's called *missing*, and is written again unless the user says not to.
+- SPEC.md speaks of hundreds of runs, and gives no limit. A slip of the finger can mean billions, so at most 100,000 are listed or exported. Above that the count is exact if there are no exclusions, and otherwise reads "More than 100,000". A range may have 100,000 values, of 100 characters each. Is that enough?
 
 ## Rules that must always hold
 1. The count that I see is the number of different combinations that my exclusions permit.
 2. Lists that I tie advance together, and tied lists of different lengths are refused.
 3. A combination that I've exported keeps its run number, however I extend or reorder the lists.
-4. No two combinations of a sweep share a run number, and the number of a run that I dropped isn't given to another.
+4. No two combinations of a sweep share a run number, and the number of a run that I dropped isn't given to a different file.
 5. An export writes only the files that are still needed, and never destroys one.
 6. The file that's exported is the one that I previewed.
-7. What I've typed isn't lost unless I say so.
+7. What I've typed isn't lost when I quit or my connection drops, unless I say so.
+
+## Other rules
+- A combination is its lists' names and values. One that the ledger doesn't know takes over an earlier run's number if it makes exactly that run's file, and no combination of the same names has that number. So renaming a list, or turning a fixed value into a list or back, doesn't repeat runs. The next export records the match, even if it writes nothing. If other text changes before that, the runs are new.
+- Numbers are the same value however they're spelled (0.5, 0.50, 5e-1, 5d-1), and the first spelling in a list is written. A quoted value is text, so `"3.1"` and `"3.10"` differ. Inside quotes, `""` is one quote.
+- A range's values are written like its first number, with at least its decimals and leading zeros, and its exponent letter. Respelling a value keeps its runs' numbers, and makes them outdated.
+- A range includes its end only if a step lands on it. One whose ends aren't whole needs a step.
+- Tied lists are measured with their repeats, and only a whole repeated row is dropped. Ties that share a list join up.
+- A list stays on one line, and no two have the same name.
+- In a condition, a word that's compared with a list is one of that list's values if it has that value, and otherwise a list's name. Any other text needs quotes.
+- A condition that divides by zero, or orders or adds text, is a mistake, unless another line excludes those combinations. While there's a mistake, there's no count, preview or export.
+- The factor at the caret is the total, divided by the number of combinations of the other lists that are run at all. With exclusions it can be a fraction.
+- A new run's number is provisional until it's exported. New runs are numbered with the last list changing fastest.
+- An export uses the text on the screen, and doesn't save it. It doesn't notice hand edits to exported files, and refuses to go on if a new run's file name is taken.
+- The folder is read at the start, and before and after each export. A damaged ledger keeps the editor from starting, as does a file that isn't UTF-8.
+- A file that has only CR LF line endings keeps them, and so do its runs.
+- After a signal or a dropped connection, unsaved text goes to unsaved.N in the folder of runs, and each start mentions it until it's removed.
