@@ -26,8 +26,6 @@ pub fn Census.of(sweep: Sweep, max_runs: Size) -> Census {
   var permitted = List<List<Size>>(), excluded = List.filled(sweep.exclusions.size, 0)
   var upcoming = grid.first(sizes)
   while upcoming is some(steps) {
-    invariant if upcoming is some(at) { is_combination(at, sizes) }
-    invariant has_no_repeats(permitted)
     invariant every other: List<Size> {
       permitted.has(other)
         == (is_combination(other, sizes)

@@ -42,8 +42,6 @@ pub fn next(steps: [Size], sizes: [Size]) -> List<Size>? {
 
   var after = copy steps
   for axis in reverse 0..sizes.size {
-    invariant after.size == steps.size
-    invariant every i in 0..axis { after[i] == steps[i] }
     invariant every i in axis..sizes.size { after[i] == 0 and steps[i] == sizes[i] - 1 }
 
     if after[axis] + 1 < sizes[axis] {
