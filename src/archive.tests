@@ -41,6 +41,15 @@ test "an outdated file is replaced only on request, and every old version is kep
   expect file("replaced/run-0001.in.1") == "T 300 a" and file("replaced/run-0001.in.2") == "T 300 b"
 }
 
+test "an export that writes no file still records a renamed list" {
+  _ = export_text(`T {{300, 350}} a`)
+  expect export_text(`T {{heat: 300, 350}} a`).is_empty()
+
+  // No file matches now, so only the record can say which runs these are.
+  expect export_text(`T {{heat: 350, 300}} b`, Wanted { outdated: true }) == [1, 2]
+  expect file("run-0001.in") == "T 300 b"
+}
+
 test "nothing is written if the ledger is lost or damaged" {
   _ = export_text(`T {{300}}`)
   if each(true, false) { io.remove("out/ledger.json") } else { io.save("out/ledger.json", "[") }

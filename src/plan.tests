@@ -27,6 +27,11 @@ test "numbers survive when lists are extended and reordered" {
     == "1 exported, 4 new, 2 exported, 5 new, 3 exported"
 }
 
+test "numbers survive when a range's values are typed out" {
+  expect runs_after([`tol {{1e-6..1e-3 times 10}}`, `tol {{0.001, 1e-5, 0.01}}`])
+    == "4 outdated, 2 exported, 5 new"
+}
+
 test "a dropped run's number is kept for it" {
   expect runs_after([`a {{1, 2}}`, `a {{1, 3}}`]) == "1 exported, 3 new"
   expect runs_after([`a {{1, 2}}`, `a {{1, 3}}`, `a {{2}}`]) == "2 exported"
@@ -54,6 +59,15 @@ test "a run is known by its file when a list is renamed, added or removed" {
   expect runs_after([fixed, listed, `a {{1, 2}} dt 6`, fixed]) == "1 exported, 2 exported"
   expect runs_after([fixed, listed, listed + "!"])
     == "1 outdated, 3 outdated, 2 outdated, 4 outdated"
+}
+
+test "a replaced file is known by what it holds now, when its list is renamed" {
+  var exports = Exports {}
+  exports.record(plan_for(Sweep.parse(`a {{1}} old`), exports))
+  exports.ledger.replace_file(1, ledger.digest_of("a 1 new"))
+
+  (text, number) = each((`a {{b: 1}} new`, 1), (`a {{b: 1}} old`, 2))
+  expect plan_for(Sweep.parse(text), exports).runs[0].number == number
 }
 
 test "a combination keeps its number even if its file comes to match another run's" {

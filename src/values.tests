@@ -69,3 +69,9 @@ test "a number's spelling isn't part of its identity, unless it's quoted" {
   expect values_of(`3.1, 3.10, 31e-1, "3.10"`).map(value => value.id)
     == ["3.1", "3.1", "3.1", "3.10"]
 }
+
+test "a range's values are the same as those that are typed, however it's spelled" {
+  range =
+    each("1e-3..1e0 times 10", "1.0D-03..1 times 1e1", "0.0010..1 times 10", "+00.001..1 times 10")
+  expect values_of(range).map(value => value.id) == ["0.001", "0.01", "0.1", "1"]
+}
