@@ -55,12 +55,34 @@ fn run_on_screen(edit app: App) -> ui.Ending {
 
 // A dropped connection gives the user no chance to save.
 fn rescue_text(app: App) {
+  // Unsaved text goes to the folder of runs, or else to standard error.
+  claim if app.document.is_modified() {
+    any Archive.rescue(_, text) returned _ { text == app.document.contents() }
+      or (Archive.rescue failed _ and io.print_error called)
+  }
+
   if not app.document.is_modified() { return }
   name = app.archive.rescue(app.document.contents()) catch e {
     return io.print_error("{app.document.text()}\nsweep: can't keep the unsaved text above: {e}")
   }
 
   io.print_error("sweep: your unsaved text is in {name}")
+}
+
+// Returns the exit code.
+fn edit_until_done(edit app: App) -> u8 {
+  // However the editor ends, unless the user quit it, the latest text is rescued.
+  claim run_on_screen returned :quit
+    or any rescue_text(left) returned _ { identical(left.document, app.document) }
+
+  ending = run_on_screen(edit app) catch e {
+    rescue_text(app)
+    return io.report(1, "sweep: can't use the terminal: {e}")
+  }
+
+  if ending is :quit { return 0 }
+  rescue_text(app)
+  130  // This is how a shell reports Ctrl-C.
 }
 
 fn main() -> u8 {
@@ -75,12 +97,5 @@ fn main() -> u8 {
     return io.report(1, "sweep: {e}")
   }
 
-  ending = run_on_screen(edit app) catch e {
-    rescue_text(app)
-    return io.report(1, "sweep: can't use the terminal: {e}")
-  }
-
-  if ending is :quit { return 0 }
-  rescue_text(app)
-  130  // This is how a shell reports Ctrl-C.
+  edit_until_done(edit app)
 }

@@ -2,12 +2,13 @@
 // They run as written, since the program would rightly keep running if a key or a signal were lost.
 import sockets { FakeSignals }
 import system { FakeDisk, FakeEnv, FakeLog, FakeStdin, FakeStdout }
-import unix { FakeTerminal }
+import unix { FakeStderr, FakeTerminal }
 
 with Env = FakeEnv { vars: Map(), arguments: ["melt.in"] },
   Fs, Disk, FileInfo, FileControl = FakeDisk.new(),
   Log = FakeLog.new(),
   Signals = FakeSignals.new(),
+  Stderr = FakeStderr {},
   Stdin = FakeStdin { input: [], stays_open: true },
   Stdout, Console = FakeStdout.new(),
   Terminal = FakeTerminal.new()
@@ -41,6 +42,40 @@ test "unsaved text is kept after a signal, without touching the file" {
   _ = main()
   expect Terminal.mode is :normal and Signals.exit_signal == :term
   expect Fs.files["melt.in"] == "old" and Fs.files["melt.in.runs/unsaved.2"] == "new old"
+}
+
+test "unsaved text is kept when the input ends, even with a dialog open" {
+  run_as_written()
+  Stdin.stays_open = false
+  Stdin.after(1s, "new" + each("", quit))
+  expect main() == 130 and Fs.files["melt.in.runs/unsaved.1"] == "new"
+  expect Stderr.bytes.contains("melt.in.runs/unsaved.1")
+}
+
+// The fake terminal can only fail at the start, so the text is typed beforehand.
+test "unsaved text is kept if the terminal fails" {
+  run_as_written()
+  var app = App.open("melt.in", Archive.new("out", "melt.in"))
+  _ = app.edit_text(:paste("new"), page_lines: 1)
+  Terminal.attached = false
+  expect edit_until_done(edit app) == 1 and Fs.files["out/unsaved.1"] == "new"
+}
+
+test "unsaved text is printed if the disk can't take it" {
+  run_as_written()
+  Fs.free_bytes = 0
+  Stdin.after(1s, "T = 300")
+  Signals.after(2s, :hup)
+  _ = main()
+  expect Stderr.bytes.starts_with("T = 300\n")
+}
+
+test "nothing is rescued that was saved or discarded" {
+  run_as_written()
+  Stdin.stays_open = false
+  (keys, code) = each((save, 130), (quit + "d", 0))
+  Stdin.after(1s, "new" + keys)
+  expect main() == code and not Fs.files.has("melt.in.runs/unsaved.1")
 }
 
 test "it says so if there's no terminal" {
