@@ -21,6 +21,12 @@ pub type Ledger {
   claim every combination, number in @numbers {
     number <= @digests.size and @holders.get((combination.names, number)) == combination.ids
   }
+  claim every (names, number), ids in @holders {
+    @numbers.get(Combination { names, ids }) == number
+  }
+  claim every index, digest in @digests {
+    @by_digest.get(digest) is some(runs) and runs.has(index + 1)
+  }
   // Nothing changes a combination's number, or drops a run.
   claim every method {
     @digests.size >= (old @digests).size
@@ -39,6 +45,8 @@ pub fn Ledger.new() -> Ledger { Ledger {} }
 pub fn digest_of(file: Str) -> Text { codec.hex(sha256.sha256(file)) }
 
 pub fn Ledger.has_file(self, number: RunNumber, digest: Str) -> Bool {
+  claim result == (@digests.get(number - 1) == digest)
+
   number <= @digests.size and @digests[number - 1] == digest
 }
 
@@ -51,6 +59,17 @@ pub fn Ledger.enter(edit self, combination: Combination, digest: Str) -> RunNumb
     result == (old @digests).size + 1 or (old self).has_file(result, digest)
   }
 
+  // And it always does, unless another combination of the same lists has that number.
+  claim every number in 1..=(old @digests).size {
+    if (old self).could_take_over(combination.names, number, digest) {
+      result <= (old @digests).size
+    }
+  }
+
+  claim every other: Combination {
+    other == combination or @numbers.get(other) == (old @numbers).get(other)
+  }
+
   claim @digests
     == if result > (old @digests).size { old @digests + [digest] } else { old @digests }
 
@@ -59,6 +78,11 @@ pub fn Ledger.enter(edit self, combination: Combination, digest: Str) -> RunNumb
   number = @find_twin(combination.names, digest) else @add_run(digest)
   @assign(combination, number)
   number
+}
+
+pub spec fn Ledger.could_take_over(self, names: [Text], number: Int, digest: Str) -> Bool {
+  @digests.get(number - 1) == digest
+    and every other, held in @numbers { held != number or other.names != names }
 }
 
 // Finds a run with this file that was exported from other lists than these. That's how runs are
@@ -94,7 +118,8 @@ pub fn Ledger.add_run(edit self, digest: Str) -> RunNumber {
 pub fn Ledger.replace_file(edit self, number: RunNumber, digest: Str) {
   require number <= @digests.size
 
-  claim identical(@numbers, old @numbers) and @digests.size == (old @digests).size
+  claim identical(@numbers, old @numbers)
+  claim @digests == (old @digests).with_item_at(number - 1, digest)
 
   @digests[number - 1] = digest
   @by_digest.get_or_insert(digest, []).push_unique(number)
