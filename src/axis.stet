@@ -4,7 +4,16 @@ import ./values { Value }
 
 // `positions` are the places in the lists that the axis steps through, which leaves out repeats.
 pub type Axis { pub readonly choices: List<Choice>, pub readonly positions: List<Size> }
+  claim @choices.size > 0
   claim every choice in @choices { choice.values.size == @choices[0].values.size }
+  claim every position in @positions { position < @choices[0].values.size }
+  // Any two steps differ in some list, and every place in the lists is the same as some step.
+  claim every i in 0..@positions.size {
+    every j in 0..i { not are_alike(@choices, @positions[i], @positions[j]) }
+  }
+  claim every place in 0..@choices[0].values.size {
+    any position in @positions { are_alike(@choices, position, place) }
+  }
 
 pub data UnequalLengths {}
 
@@ -13,21 +22,6 @@ pub fn Axis.new(take choices: List<Choice>) -> Axis {
 
   claim fails == any choice in choices { choice.values.size != choices[0].values.size }
   claim if succeeds { result.choices == old choices }
-
-  // Any two steps differ in some list, and every place in the lists is the same as some step.
-  claim if succeeds {
-    every i in 0..result.positions.size {
-      every j in 0..i {
-        not are_alike(result.choices, result.positions[i], result.positions[j])
-      }
-    }
-  }
-
-  claim if succeeds {
-    every place in 0..result.choices[0].values.size {
-      any position in result.positions { are_alike(result.choices, position, place) }
-    }
-  }
 
   length = choices[0].values.size
   if choices.any(choice => choice.values.size != length) { fail UnequalLengths {} }

@@ -1,10 +1,11 @@
 // What a sweep's text means: its axes, and the file that each combination of their steps makes.
 import big { Nat }
-import scan { Scanner }
+import scan
 import ./axis { Axis }
 import ./condition { Condition, Operand }
 import ./ledger { Combination }
 import ./template { Choice, Piece, Reference, Span, Template }
+import ./tying { Tie }
 import ./values { Value }
 
 // A combination has a step for each axis, and is passed around as `steps`.
@@ -20,7 +21,6 @@ pub type Sweep {
 // Which axis a list belongs to, and which of that axis's lists it is.
 pub data Place { axis: Size, member: Size }
 
-pub data Tie { names: List<Text>, span: Span }
 pub data Exclusion { condition: Condition, span: Span }
 
 // `exclusion` is a position in the sweep's exclusions.
@@ -36,49 +36,17 @@ pub fn Sweep.parse(text: Str, line_break: Str = "\n") -> Sweep {
     _ = input.eat(text[..span.start])
     input.expect_token("@@")
     match template.read_name(edit input) {
-      "tie" => ties.push(Tie { names: read_tied_names(edit input, choices), span })
+      "tie" => ties.push(Tie { names: tying.read_names(edit input, choices), span })
       "exclude" =>
         exclusions.push(Exclusion { condition: Condition.read(edit input, choices), span })
       else => fail input.error_at(span.start, "expected @@tie or @@exclude")
     }
   }
 
-  axes = make_axes(choices, ties, scan.new(text))
+  axes = tying.make_axes(choices, ties, scan.new(text))
   places = Map.of(choices, choice => (choice.name, find_place(axes, choice.name)))
   Sweep { axes, places, references, ties, exclusions, pieces }
 }
-
-fn read_tied_names(edit input: Scanner, choices: [Choice]) -> List<Text> {
-  var names = List<Text>()
-  while input.skip_to_token() is not none {
-    names.push_unique(template.read_list_name(edit input, choices))
-    _ = input.eat_token(",")
-  }
-
-  if names.size < 2 { fail input.error("name two or more lists to tie") }
-  names
-}
-
-// Ties chain, so tying a to b and b to c puts all three on one axis.
-fn make_axes(choices: [Choice], ties: [Tie], source: Scanner) -> List<Axis> {
-  var axes = List<Axis>()
-  for choice in choices {
-    axes.push(Axis.new([choice]) catch _ { panic("one list has one length") })
-  }
-
-  for tie in ties {
-    tied = axes.filter(axis => tie.includes(axis)).flat_map(axis => axis.choices)
-    axes.retain(axis => not tie.includes(axis))
-    axes.push(Axis.new(tied) catch _ {
-      lengths = tied.map(choice => "{choice.name} has {choice.values.size}").join(", ")
-      fail source.error_at(tie.span.start, "tied lists need equal lengths: {lengths}")
-    })
-  }
-
-  axes.sorted_by(axis => axis.choices.map(choice => choice.span.start).sorted())
-}
-
-fn Tie.includes(self, axis: Axis) -> Bool { axis.choices.any(choice => @names.has(choice.name)) }
 
 fn find_place(axes: [Axis], name: Str) -> Place {
   for index, axis in axes {

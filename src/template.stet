@@ -26,6 +26,8 @@ pub data Reference { name: Text, span: Span }
 pub fn Span.touches(self, offset: Size) -> Bool { @start <= offset <= @end }
 
 pub fn Template.parse(text: Str, line_break: Str = "\n") -> Template {
+  claim if succeeds { has_distinct_names(result.choices) }
+
   var template = Template {}, input = scan.new(text)
   while not input.is_at_end() {
     if input.rest[input.rest.skip(0, blanks)..].starts_with("@@") {
@@ -49,12 +51,20 @@ pub fn Template.parse(text: Str, line_break: Str = "\n") -> Template {
   template
 }
 
+pub spec fn has_distinct_names(choices: [Choice]) -> Bool {
+  choices.all_distinct(choice => choice.name)
+}
+
 pub fn find_choice(choices: [Choice], name: Str) -> Size? {
   choices.find_where(choice => choice.name == name)
 }
 
 // Reads the name of one of these lists.
 pub fn read_list_name(edit input: Scanner, choices: [Choice]) -> Text {
+  claim if succeeds {
+    any choice in choices { choice.name == result }
+  }
+
   start = input.offset()
   name = read_name(edit input)
   if find_choice(choices, name) is none { fail input.error_at(start, unknown_name(name)) }
