@@ -3,6 +3,7 @@ import big { Nat }
 import scan
 import ./axis { Axis }
 import ./condition { Condition, Operand }
+import ./grid { is_combination }
 import ./ledger { Combination }
 import ./template { Choice, Piece, Reference, Span, Template }
 import ./tying { Tie }
@@ -15,8 +16,17 @@ pub type Sweep {
   pub readonly references: List<Reference>,
   pub readonly ties: List<Tie>,
   pub readonly exclusions: List<Exclusion>,
-  pieces: List<Piece>,
+  pub readonly pieces: List<Piece>,
 }
+  claim are_places_of(@places, @axes)
+  // The lists of a tie are on one axis.
+  claim every tie in @ties {
+    every a in tie.names {
+      every b in tie.names {
+        @places.has(a) and @places.get(a)?.axis == @places.get(b)?.axis
+      }
+    }
+  }
 
 // Which axis a list belongs to, and which of that axis's lists it is.
 pub data Place { axis: Size, member: Size }
@@ -28,27 +38,103 @@ pub type Verdict = permitted | excluded(exclusion: Size) | undefined(exclusion: 
 
 // `line_break` is what each LF of the text becomes in a run's file.
 pub fn Sweep.parse(text: Str, line_break: Str = "\n") -> Sweep {
-  Template { pieces, choices, references, directives } = Template.parse(text, line_break)
-  var ties = List<Tie>(), exclusions = List<Exclusion>()
-  for span in directives {
-    // The text above the line is kept, so that an error has the right line number.
-    var input = scan.new(text[..span.end])
-    _ = input.eat(text[..span.start])
-    input.expect_token("@@")
-    match template.read_name(edit input) {
-      "tie" => ties.push(Tie { names: tying.read_names(edit input, choices), span })
-      "exclude" =>
-        exclusions.push(Exclusion { condition: Condition.read(edit input, choices), span })
-      else => fail input.error_at(span.start, "expected @@tie or @@exclude")
-    }
+  // It has the lists that were typed, and no others.
+  claim if succeeds {
+    Template.parse(text, line_break) returns typed
+      and result.pieces == typed.pieces
+      and (every choice in typed.choices {
+        result.places.has(choice.name) and result.choice(choice.name) == choice
+      })
+      and every name, _ in result.places {
+        any choice in typed.choices { choice.name == name }
+      }
   }
 
+  // Its ties and exclusions are those of the @@ lines.
+  claim if succeeds {
+    Template.parse(text, line_break) returns typed
+      and read_directives(text, typed.directives, typed.choices) == (result.ties, result.exclusions)
+  }
+
+  // Lists that no chain of ties links are on different axes.
+  claim if succeeds {
+    every axis in result.axes { tying.are_chained(axis.choices, result.ties) }
+  }
+
+  Template { pieces, choices, references, directives } = Template.parse(text, line_break)
+  (ties, exclusions) = read_directives(text, directives, choices)
   axes = tying.make_axes(choices, ties, scan.new(text))
-  places = Map.of(choices, choice => (choice.name, find_place(axes, choice.name)))
+  places = find_places(axes, choices)
   Sweep { axes, places, references, ties, exclusions, pieces }
 }
 
+fn read_directives(text: Str, spans: [Span], choices: [Choice]) -> (List<Tie>, List<Exclusion>) {
+  claim if succeeds {
+    every tie in result.0 { tie.is_among(choices) }
+  }
+
+  var ties = List<Tie>(), exclusions = List<Exclusion>()
+  for span in spans {
+    match read_directive(text, span, choices) {
+      :tie(tie) => ties.push(tie)
+      :exclusion(exclusion) => exclusions.push(exclusion)
+    }
+  }
+
+  (ties, exclusions)
+}
+
+type Directive = tie(Tie) | exclusion(Exclusion)
+
+fn read_directive(text: Str, span: Span, choices: [Choice]) -> Directive {
+  claim if succeeds and result is :tie(tie) { tie.is_among(choices) }
+
+  // The text above the line is kept, so that an error has the right line number.
+  var input = scan.new(text[..span.end])
+  _ = input.eat(text[..span.start])
+  input.expect_token("@@")
+  match template.read_name(edit input) {
+    "tie" => :tie(Tie { names: tying.read_names(edit input, choices), span })
+    "exclude" => :exclusion(Exclusion { condition: Condition.read(edit input, choices), span })
+    else => fail input.error_at(span.start, "expected @@tie or @@exclude")
+  }
+}
+
+fn find_places(axes: [Axis], choices: [Choice]) -> Map<Text, Place> {
+  proved require template.has_distinct_names(choices) and tying.has_each_on_one(axes, choices)
+
+  claim are_places_of(result, axes)
+
+  var places = Map<Text, Place>()
+  for at, choice in choices {
+    invariant every name, place in places { listed_at(axes, place)?.name == name }
+    invariant every done in choices[..at] { places.has(done.name) }
+
+    places[choice.name] = find_place(axes, choice.name)
+  }
+
+  places
+}
+
+// Whether `places` says where each list of each axis is, and has nothing else.
+spec fn are_places_of(places: Map<Text, Place>, axes: [Axis]) -> Bool {
+  (every name, place in places { listed_at(axes, place)?.name == name })
+    and every index, axis in axes {
+      every choice in axis.choices {
+        places.get(choice.name) is some(place)
+          and place.axis == index
+          and listed_at(axes, place) == choice
+      }
+    }
+}
+
+spec fn listed_at(axes: [Axis], place: Place) -> Choice? {
+  axes.get(place.axis)?.choices.get(place.member)
+}
+
 fn find_place(axes: [Axis], name: Str) -> Place {
+  claim listed_at(axes, result)?.name == name
+
   for index, axis in axes {
     if template.find_choice(axis.choices, name) is some(member) {
       return Place { axis: index, member }
@@ -58,7 +144,11 @@ fn find_place(axes: [Axis], name: Str) -> Place {
   panic("every list is on an axis")
 }
 
-pub fn Sweep.sizes(self) -> List<Size> { @axes.map(axis => axis.size()) }
+pub fn Sweep.sizes(self) -> List<Size> {
+  claim result.size == @axes.size and every i, axis in @axes { result[i] == axis.positions.size }
+
+  @axes.map(axis => axis.size())
+}
 
 // Returns the number of combinations before exclusions.
 pub fn Sweep.combination_count(self) -> Nat {
@@ -83,7 +173,30 @@ pub fn Sweep.name_at(self, offset: Size) -> Text? {
     else @ties.first_where(tie => tie.span.touches(offset)).map(tie => tie.names[0])
 }
 
+// Where in a list a combination is, counting the list's values as they were typed.
+pub spec fn Sweep.position(self, name: Str, steps: [Size]) -> Int? {
+  place = try @places.get(name)
+  (try @axes.get(place.axis)).positions.get(try steps.get(place.axis))
+}
+
+pub spec fn Sweep.value_at(self, name: Str, steps: [Size]) -> Value? {
+  (try listed_at(@axes, try @places.get(name))).values.get(try @position(name, steps))
+}
+
+// Tied lists have one length, and every combination is at the same place in all of them.
+pub proof fn tied_lists_advance_together(sweep: Sweep, tie: Tie, a: Text, b: Text, steps: [Size]) {
+  require sweep.ties.has(tie), tie.names.has(a), tie.names.has(b)
+  require is_combination(steps, sweep.sizes())
+
+  claim sweep.choice(a).values.size == sweep.choice(b).values.size
+  claim sweep.position(a, steps) is some(position)
+    and sweep.value_at(a, steps) == sweep.choice(a).values[position]
+    and sweep.value_at(b, steps) == sweep.choice(b).values[position]
+}
+
 pub fn Sweep.value(self, name: Str, steps: [Size]) -> read Value {
+  claim @value_at(name, steps) == result
+
   place = @places[name]
   @axes[place.axis].value(place.member, steps[place.axis])
 }
@@ -110,8 +223,12 @@ pub fn Sweep.combination(self, steps: [Size]) -> Combination {
 
 // Returns the input file of a combination.
 pub fn Sweep.render(self, steps: [Size]) -> Text {
+  claim result.bytes == @file_at(steps)
+
   var file = ""
-  for piece in @pieces {
+  for at, piece in @pieces {
+    invariant file.bytes == @pieces[..at].flat_map(done => @filled_in(done, steps))
+
     match piece {
       :fixed(text) => file.add(text)
       :value(name) => file.add(@value(name, steps).text)
@@ -119,6 +236,17 @@ pub fn Sweep.render(self, steps: [Size]) -> Text {
   }
 
   file
+}
+
+pub spec fn Sweep.file_at(self, steps: [Size]) -> [u8] {
+  @pieces.flat_map(piece => @filled_in(piece, steps))
+}
+
+spec fn Sweep.filled_in(self, piece: Piece, steps: [Size]) -> [u8] {
+  match piece {
+    :fixed(text) => text.bytes
+    :value(name) => if @value_at(name, steps) is some(value) { value.text.bytes } else { [] }
+  }
 }
 
 // Returns where the lists' values are in what `render` returns.

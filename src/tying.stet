@@ -7,6 +7,12 @@ pub data Tie { names: List<Text>, span: Span }
 
 // Reads what follows @@tie.
 pub fn read_names(edit input: Scanner, choices: [Choice]) -> List<Text> {
+  claim if succeeds {
+    every name in result {
+      any choice in choices { choice.name == name }
+    }
+  }
+
   var names = List<Text>()
   while input.skip_to_token() is not none {
     names.push_unique(template.read_list_name(edit input, choices))
@@ -127,6 +133,12 @@ pub spec fn has_each_on_one(axes: [Axis], choices: [Choice]) -> Bool {
 
 pub spec fn are_apart(a: Axis, b: Axis) -> Bool {
   every choice in a.choices { not b.choices.has(choice) }
+}
+
+pub spec fn Tie.is_among(self, choices: [Choice]) -> Bool {
+  every name in @names {
+    any choice in choices { choice.name == name }
+  }
 }
 
 pub spec fn Tie.has_equal_lengths(self, choices: [Choice]) -> Bool {
