@@ -34,6 +34,15 @@ spec fn are_alike(choices: [Choice], a: Int, b: Int) -> Bool {
   every choice in choices { choice.values.get(a)?.id == choice.values.get(b)?.id }
 }
 
+// The step that stands for a place in the lists.
+pub spec fn Axis.step_for(self, place: Int) -> Size {
+  claim if 0 <= place < @choices[0].values.size {
+    result < @positions.size and are_alike(@choices, @positions[result], place)
+  }
+
+  @positions.find_where(position => are_alike(@choices, position, place)) else 0
+}
+
 pub fn Axis.size(self) -> Size { @positions.size }
 
 // Returns the value of one of the axis's lists, at one of its steps.

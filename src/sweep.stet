@@ -9,6 +9,8 @@ import ./template { Choice, Piece, Reference, Span, Template }
 import ./tying { Tie }
 import ./values { Value }
 
+part sweep_rules
+
 // A combination has a step for each axis, and is passed around as `steps`.
 pub type Sweep {
   pub readonly axes: List<Axis>,
@@ -183,17 +185,6 @@ pub spec fn Sweep.value_at(self, name: Str, steps: [Size]) -> Value? {
   (try listed_at(@axes, try @places.get(name))).values.get(try @position(name, steps))
 }
 
-// Tied lists have one length, and every combination is at the same place in all of them.
-pub proof fn tied_lists_advance_together(sweep: Sweep, tie: Tie, a: Text, b: Text, steps: [Size]) {
-  require sweep.ties.has(tie), tie.names.has(a), tie.names.has(b)
-  require is_combination(steps, sweep.sizes())
-
-  claim sweep.choice(a).values.size == sweep.choice(b).values.size
-  claim sweep.position(a, steps) is some(position)
-    and sweep.value_at(a, steps) == sweep.choice(a).values[position]
-    and sweep.value_at(b, steps) == sweep.choice(b).values[position]
-}
-
 pub fn Sweep.value(self, name: Str, steps: [Size]) -> read Value {
   claim @value_at(name, steps) == result
 
@@ -217,8 +208,18 @@ pub fn Sweep.judge(self, steps: [Size]) -> Verdict {
 }
 
 pub fn Sweep.combination(self, steps: [Size]) -> Combination {
+  claim @is_known_as(steps, result)
+
   names = @places.keys().sorted()
   Combination { ids: names.map(name => @value(name, steps).id), names }
+}
+
+// Whether the combination has each list's name and value, in the order of the names.
+pub spec fn Sweep.is_known_as(self, steps: [Size], known: Combination) -> Bool {
+  known.names.strictly_sorted((a, b) => a < b)
+    and (every name, _ in @places { known.names.has(name) })
+    and known.ids.size == known.names.size
+    and every i, name in known.names { @value_at(name, steps)?.id == known.ids[i] }
 }
 
 // Returns the input file of a combination.
