@@ -20,7 +20,7 @@ pub fn Census.of(sweep: Sweep, max_runs: Size) -> Census {
   }
 
   // None is counted twice.
-  claim if succeeds { has_no_repeats(result.permitted) }
+  claim if succeeds { result.lists_steps_of(sweep) }
 
   sizes = sweep.sizes()
   var permitted = List<List<Size>>(), excluded = List.filled(sweep.exclusions.size, 0)
@@ -48,6 +48,11 @@ pub fn Census.of(sweep: Sweep, max_runs: Size) -> Census {
 
 spec fn is_visited(steps: [Size], upcoming: List<Size>?) -> Bool {
   if upcoming is some(at) { is_before(steps, at) } else { true }
+}
+
+// Whether it lists only combinations of this sweep, and none of them twice.
+pub spec fn Census.lists_steps_of(self, sweep: Sweep) -> Bool {
+  has_no_repeats(@permitted) and every steps in @permitted { is_combination(steps, sweep.sizes()) }
 }
 
 spec fn has_no_repeats(items: [List<Size>]) -> Bool {

@@ -40,6 +40,15 @@ pub proof fn numbers_are_not_shared(ledger: Ledger, a: Combination, b: Combinati
   claim ledger.numbers.get(a) != ledger.numbers.get(b)
 }
 
+pub spec fn Ledger.keeps_numbers_of(self, earlier: Ledger) -> Bool {
+  every combination, number in earlier.numbers { @numbers.get(combination) == number }
+}
+
+// Whether this is the earlier ledger with only additions.
+pub spec fn Ledger.builds_on(self, earlier: Ledger) -> Bool {
+  @keeps_numbers_of(earlier) and earlier.digests.is_prefix_of(@digests)
+}
+
 pub fn Ledger.new() -> Ledger { Ledger {} }
 
 pub fn digest_of(file: Str) -> Text { codec.hex(sha256.sha256(file)) }

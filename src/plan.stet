@@ -1,7 +1,10 @@
 // Compares a sweep with what's been exported: each run's number, and whether its file is needed.
 import ./census { Census }
-import ./ledger { Ledger, RunNumber }
-import ./sweep { Sweep }
+import ./grid { is_combination }
+import ./ledger { Combination, Ledger, RunNumber }
+import ./sweep { Sweep, have_same_values, steps_are_not_alike, values_make_the_combination }
+
+part plan_rules
 
 // What the folder of exports holds. `present` has the runs whose files are there.
 pub data Exports { ledger: Ledger = Ledger.new(), present: Set<Int> = Set() }
@@ -21,16 +24,67 @@ pub fn Plan.of(sweep: Sweep, census: Census, earlier: Exports) -> Plan {
   claim result.runs.size == census.permitted.size
   claim every i, run in result.runs { run.steps == census.permitted[i] }
 
+  // Each run has the number that the ledger has for its combination.
+  claim every run in result.runs { run.is_entered_in(result.ledger, sweep) }
+  claim result.ledger.builds_on(earlier.ledger)
+
+  // Each run's status compares its own file with the one that was exported under its number.
+  claim every run in result.runs { earlier.bears_out(run, digest_at(sweep, run.steps)) }
+
+  // Unless a combination had its number already, that run is recorded with the very same file. So a
+  // dropped run's number never goes to a different one.
+  claim if census.lists_steps_of(sweep) {
+    every run in result.runs { run.is_accounted_for(sweep, earlier.ledger, result.ledger) }
+  }
+
   var runs = List<Run>(), updated = earlier.ledger
   for index, steps in census.permitted {
     invariant runs.size == index and every i, run in runs { run.steps == census.permitted[i] }
+    invariant every run in runs { run.is_entered_in(updated, sweep) }
+    invariant updated.builds_on(earlier.ledger)
+    invariant every run in runs { earlier.bears_out(run, digest_at(sweep, run.steps)) }
+    invariant every known, _ in updated.numbers {
+      earlier.ledger.numbers.has(known) or any run in runs { sweep.is_known_as(run.steps, known) }
+    }
+
+    invariant if census.lists_steps_of(sweep) {
+      every run in runs { run.is_accounted_for(sweep, earlier.ledger, updated) }
+    }
 
     digest = ledger.digest_of(sweep.render(steps))
-    number = updated.enter(sweep.combination(steps), digest)
+    combination = sweep.combination(steps)
+    prove every run in runs {
+      if census.lists_steps_of(sweep) { not sweep.is_known_as(run.steps, combination) }
+    } by {
+      combinations_differ(sweep, run.steps, steps, combination)
+    }
+
+    number = updated.enter(combination, digest)
     runs.push(Run { number, status: earlier.status(number, digest), steps })
   }
 
   Plan { runs, ledger: updated }
+}
+
+pub spec fn digest_at(sweep: Sweep, steps: [Size]) -> Text { ledger.digest_of(sweep.render(steps)) }
+
+pub spec fn Run.is_entered_in(self, recorded: Ledger, sweep: Sweep) -> Bool {
+  any known, number in recorded.numbers { number == @number and sweep.is_known_as(@steps, known) }
+}
+
+pub spec fn Run.is_accounted_for(self, sweep: Sweep, earlier: Ledger, updated: Ledger) -> Bool {
+  @is_entered_in(earlier, sweep) or updated.digests.get(@number - 1) == digest_at(sweep, @steps)
+}
+
+// Whether a run whose file has this digest has the right status.
+pub spec fn Exports.bears_out(self, run: Run, digest: Str) -> Bool {
+  recorded = @ledger.digests.get(run.number - 1)
+  match run.status {
+    :new => recorded is none
+    :exported => recorded == digest and @present.has(run.number)
+    :missing => recorded == digest and not @present.has(run.number)
+    :outdated => recorded is some(other) and other != digest
+  }
 }
 
 fn Exports.status(self, number: RunNumber, digest: Str) -> Status {
