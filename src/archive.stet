@@ -1,6 +1,6 @@
 // The folder of exported files, with its ledger.
 import error
-import file_changes { SaveOptions }
+import file_changes { SaveBatch, SaveOptions }
 import io { Folder }
 import ./census { Census }
 import ./ledger { Ledger }
@@ -45,6 +45,12 @@ pub fn Archive.load(self) -> Exports {
 }
 
 fn Archive.read_exports(self, folder: Folder) -> Exports {
+  // Only a ledger that isn't there is taken for an empty one.
+  claim if succeeds {
+    Folder.read failed io.Error { reason: :missing, .. }
+      or (last ledger_file.decode returned decoded and identical(result.ledger, decoded))
+  }
+
   contents = folder.read(ledger_name) catch io.Error { reason: :missing, .. } { return Exports {} }
   recorded = ledger_file.decode(contents) catch e {
     fail error.other("{folder.name_of(ledger_name)} is damaged: {e}")
@@ -64,6 +70,7 @@ fn Archive.read_exports(self, folder: Folder) -> Exports {
 // The steps are ordered so that, wherever a crash falls, each run's file is either absent or the
 // one that the ledger describes. The next export then finds the absent ones missing.
 pub fn Archive.export(self, sweep: Sweep, census: Census, wanted: Wanted) -> List<Int> {
+  claim before save_ledger(_) { Archive.retire_outdated returned _ }
   claim before Archive.write_files(_) { save_ledger returned _ }
   claim before Archive.write_files(_, _, _, runs) {
     every run in runs { run.status is not :exported }
@@ -71,23 +78,131 @@ pub fn Archive.export(self, sweep: Sweep, census: Census, wanted: Wanted) -> Lis
 
   claim if not wanted.outdated { set_aside never called }
 
+  // The plan is made once, from what the folder holds after it's been locked.
+  claim Plan.of.calls.size <= 1
+  claim before Archive.read_exports(_) { Folder.lock returned _ }
+  claim before Plan.of(planned, counted, earlier) {
+    identical(planned, sweep)
+      and counted == census
+      and last Archive.read_exports returned found
+      and identical(found, earlier)
+  }
+
+  // The ledger that's saved is the plan's, even if there's no file to write.
+  claim if succeeds { save_ledger returned _ }
+  claim before save_ledger(_, saved) {
+    last Plan.of returned fresh and differ_only_in(saved, fresh.ledger, needed_in(fresh, wanted))
+  }
+
+  // It describes each file that's about to be written.
+  claim before save_ledger(_, saved) {
+    if census.lists_steps_of(sweep) {
+      last Plan.of returned fresh
+        and every run in needed_in(fresh, wanted) { describes(saved, run, sweep) }
+    }
+  }
+
+  // It writes the file of each run that's wanted, and no other, and reports those.
+  claim before Archive.write_files(archive, _, source, runs) {
+    identical(source, sweep)
+      and archive.extension == @extension
+      and last Plan.of returned fresh
+      and runs == needed_in(fresh, wanted)
+  }
+
+  claim if succeeds {
+    any Archive.write_files(_, _, _, runs) returned _ {
+      is_permutation(result, runs.map(run => Int(run.number)))
+    }
+  }
+
+  // Nothing else changes the folder.
+  claim never uses files except [
+    files.read,
+    Folder.open_or_create,
+    Folder.lock,
+    set_aside,
+    save_ledger,
+    Archive.write_files,
+  ]
+
   folder = Folder.open_or_create(@path)
   _lock = folder.lock(lock_wait)
 
   // Another editor may have exported since this one last looked.
-  var fresh = Plan.of(sweep, census, @read_exports(folder))
-  needed = fresh.runs.filter(run => wanted.includes(run.status))
-  @refuse_strangers(folder, needed)
-
-  for run in needed {
-    if run.status is not :outdated { continue }
-    set_aside(folder, @file_name(run.number))
-    fresh.ledger.replace_file(run.number, ledger.digest_of(sweep.render(run.steps)))
+  earlier = @read_exports(folder)
+  var fresh = Plan.of(sweep, census, earlier)
+  prove if census.lists_steps_of(sweep) { fresh.runs.all_distinct(run => run.number) } by {
+    plan.numbers_differ(sweep, census, earlier)
   }
 
+  needed = fresh.runs.filter(run => wanted.includes(run.status))
+  @refuse_strangers(folder, needed)
+  @retire_outdated(folder, sweep, needed, edit fresh.ledger)
   save_ledger(folder, fresh.ledger)
   @write_files(folder, sweep, needed)
   needed.map(run => Int(run.number)).sorted()
+}
+
+spec fn needed_in(fresh: Plan, wanted: Wanted) -> [Run] {
+  fresh.runs.filter(
+    run => run.status is :new
+      or (run.status is :missing and wanted.missing)
+      or (run.status is :outdated and wanted.outdated)
+  )
+}
+
+// Whether the ledger has the digest of the run's file.
+spec fn describes(recorded: Ledger, run: Run, sweep: Sweep) -> Bool {
+  recorded.digests.get(run.number - 1) == plan.digest_at(sweep, run.steps)
+}
+
+// Whether two ledgers differ at most in the digests of these runs.
+spec fn differ_only_in(a: Ledger, b: Ledger, runs: [Run]) -> Bool {
+  identical(a.numbers, b.numbers)
+    and a.digests.size == b.digests.size
+    and every index, digest in a.digests {
+      digest == b.digests[index] or any run in runs { run.number == index + 1 }
+    }
+}
+
+// Sets aside the files of the runs that are outdated, and records the ones that will replace them.
+fn Archive.retire_outdated(self, folder: Folder, sweep: Sweep, runs: [Run], edit recorded: Ledger) {
+  claim before set_aside(_, name) {
+    any run in runs { run.status is :outdated and name == @file_name(run.number) }
+  }
+
+  claim if succeeds {
+    every run in runs {
+      if run.status is :outdated {
+        any set_aside(_, name) returned _ { name == @file_name(run.number) }
+      }
+    }
+  }
+
+  claim differ_only_in(recorded, old recorded, runs)
+  claim if succeeds and runs.all_distinct(run => run.number) {
+    every run in runs {
+      if run.status is :outdated or describes(old recorded, run, sweep) {
+        describes(recorded, run, sweep)
+      }
+    }
+  }
+
+  for at, run in runs {
+    invariant differ_only_in(recorded, old recorded, runs[..at])
+    invariant if runs.all_distinct(each => each.number) {
+      every done in runs[..at] {
+        if done.status is :outdated or describes(old recorded, done, sweep) {
+          describes(recorded, done, sweep)
+        }
+      }
+    }
+
+    if run.status is not :outdated { continue }
+    set_aside(folder, @file_name(run.number))
+    recorded.replace_file(run.number, ledger.digest_of(sweep.render(run.steps)))
+  }
 }
 
 // A file that the ledger doesn't know would be taken for the new run that gets its name.
@@ -102,6 +217,8 @@ fn Archive.refuse_strangers(self, folder: Folder, runs: [Run]) {
 
 // Keeps a file that's about to be replaced, since there may be results that came from it.
 fn set_aside(folder: Folder, name: Str) {
+  claim never uses files except [files.read, Folder.make_folders, Folder.rename_new]
+
   if not folder.exists(name) { return }
 
   folder.make_folders(replaced_folder)
@@ -115,16 +232,49 @@ fn unused_name(folder: Folder, stem: Str) -> Text {
 }
 
 fn save_ledger(folder: Folder, recorded: Ledger) {
+  claim never uses files except [Folder.save]
+  claim Folder.save.calls.size <= 1
+  claim if succeeds {
+    any Folder.save(_, name, contents) returned _ {
+      name == ledger_name and contents == ledger_file.encode(recorded).bytes
+    }
+  }
+
   folder.save(ledger_name, ledger_file.encode(recorded))
 }
 
 fn Archive.write_files(self, folder: Folder, sweep: Sweep, runs: [Run]) {
-  options = SaveOptions { mode: 0o666, overwrite: :nothing }
+  claim never uses files except [file_changes.save_many, SaveBatch.stage]
+  claim if succeeds { file_changes.save_many returned _ }
+  claim before stage_file(_, _, name, contents) {
+    any run in runs {
+      name == @file_name(run.number) and contents == sweep.render(run.steps)
+    }
+  }
+
+  claim if succeeds {
+    every run in runs {
+      any stage_file(_, _, name, contents) returned _ {
+        name == @file_name(run.number) and contents == sweep.render(run.steps)
+      }
+    }
+  }
+
   file_changes.save_many((edit batch) => {
     for run in runs {
-      batch.stage(folder, @file_name(run.number), options, add => add(sweep.render(run.steps)))
+      stage_file(edit batch, folder, @file_name(run.number), sweep.render(run.steps))
     }
   })
+}
+
+fn stage_file(edit batch: SaveBatch, folder: Folder, name: Str, contents: Str) {
+  claim before SaveBatch.stage(_, _, staged, options) {
+    staged == name and options.overwrite is :nothing
+  }
+
+  claim if succeeds { SaveBatch.stage returned _ }
+
+  batch.stage(folder, name, SaveOptions { mode: 0o666, overwrite: :nothing }, add => add(contents))
 }
 
 // Keeps a sweep's text that the user had no chance to save, and returns where it is.
