@@ -22,6 +22,26 @@ pub fn Census.of(sweep: Sweep, max_runs: Size) -> Census {
   // None is counted twice.
   claim if succeeds { result.lists_steps_of(sweep) }
 
+  // It gives up only if there really are too many, or a condition can't be judged.
+  claim if succeeds { result.permitted.size <= max_runs }
+  claim if fails NoCensus.too_many {
+    any found: List<List<Size>> {
+      any another: List<Size> {
+        found.size == max_runs
+          and has_no_repeats(found)
+          and not found.has(another)
+          and is_run(sweep, another)
+          and every steps in found { is_run(sweep, steps) }
+      }
+    }
+  }
+
+  claim if fails NoCensus.undefined(_, _) {
+    any steps: List<Size> {
+      is_combination(steps, sweep.sizes()) and sweep.judge(steps) is :undefined(_, _)
+    }
+  }
+
   sizes = sweep.sizes()
   var permitted = List<List<Size>>(), excluded = List.filled(sweep.exclusions.size, 0)
   var upcoming = grid.first(sizes)
@@ -44,6 +64,10 @@ pub fn Census.of(sweep: Sweep, max_runs: Size) -> Census {
   }
 
   Census { permitted, excluded }
+}
+
+spec fn is_run(sweep: Sweep, steps: [Size]) -> Bool {
+  is_combination(steps, sweep.sizes()) and sweep.judge(steps) is :permitted
 }
 
 spec fn is_visited(steps: [Size], upcoming: List<Size>?) -> Bool {

@@ -4,6 +4,10 @@ pub spec fn is_combination(steps: [Size], sizes: [Size]) -> Bool {
   steps.size == sizes.size and every axis in 0..sizes.size { steps[axis] < sizes[axis] }
 }
 
+pub spec fn count(sizes: [Size]) -> Int {
+  if sizes.last() is some(last) { count(sizes[..sizes.size - 1]) * last } else { 1 }
+}
+
 // Whether `a` comes before `b`, because of the first axis on which they differ.
 pub spec fn is_before(a: [Size], b: [Size]) -> Bool {
   any axis in 0..a.size { falls_behind_at(a, b, axis) }

@@ -12,6 +12,16 @@ import ./sweep { Sweep }
 const hint = `Type a list where a value belongs, as in {{1, 2, 5}} or {{0..1 by 0.25}}`
 
 pub fn show_count(app: App) {
+  // The line begins with the number of runs that were found.
+  claim before ui.styled_text(parts) {
+    if app.outcome is :surveyed(survey) {
+      parts.first() is some(first)
+        and first.text.starts_with(" {survey.runs.size.with_commas()} run")
+    }
+  }
+
+  claim ui.styled_text called
+
   ui.styled_text(match app.outcome {
     :surveyed(survey) => totals(survey)
     :pending => [

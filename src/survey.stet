@@ -1,5 +1,6 @@
 // All that the screen says about a sweep's runs.
 import ./census { Census }
+import ./grid
 import ./plan { Exports, Plan, Run, Status }
 import ./sweep { Sweep }
 
@@ -36,6 +37,24 @@ fn plainly_exceeds(sweep: Sweep, limit: Size) -> Bool {
 }
 
 pub fn Outcome.of(sweep: Sweep, exports: Exports, limit: Size = max_runs) -> Outcome {
+  // A survey has a run for each combination that's found, and counts those of each status.
+  claim if result is :surveyed(survey) {
+    Census.of(sweep, limit) returns found
+      and survey.census == found
+      and survey.runs.size == found.permitted.size
+      and survey.runs == Plan.of(sweep, found, exports).runs
+      and every status: Status {
+        survey.count(status) == survey.runs.count(run => run.status == status)
+      }
+  }
+
+  // There's a survey unless the search gives up, or the lists alone multiply to more than the
+  // limit.
+  claim result is not :pending
+  claim if result is not :surveyed(_) {
+    (sweep.exclusions.is_empty() and grid.count(sweep.sizes()) > limit) or Census.of failed _
+  }
+
   if plainly_exceeds(sweep, limit) { return :too_many }
 
   census = Census.of(sweep, limit) catch e {

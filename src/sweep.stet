@@ -154,12 +154,22 @@ pub fn Sweep.sizes(self) -> List<Size> {
 
 // Returns the number of combinations before exclusions.
 pub fn Sweep.combination_count(self) -> Nat {
+  claim result.value() == grid.count(@sizes())
+
+  sizes = @sizes()
   var product = Nat.from_u64(1)
-  for size in @sizes() { product = product.mul(Nat.from_u64(u64(size))) }
+  for at, size in sizes {
+    invariant product.value() == grid.count(sizes[..at])
+
+    product = product.mul(Nat.from_u64(u64(size)))
+  }
+
   product
 }
 
 pub fn Sweep.has_at_most(self, combinations: Size) -> Bool {
+  claim result == (grid.count(@sizes()) <= combinations)
+
   @combination_count().compare(Nat.from_u64(u64(combinations))) <= 0
 }
 
@@ -194,9 +204,14 @@ pub fn Sweep.value(self, name: Str, steps: [Size]) -> read Value {
 
 // One exclusion that holds settles it, even if another is undefined, so their order doesn't matter.
 pub fn Sweep.judge(self, steps: [Size]) -> Verdict {
+  claim (result is :permitted)
+    == every exclusion in @exclusions { @meets(exclusion.condition, steps) returns false }
+  claim (result is :excluded(_))
+    == any exclusion in @exclusions { @meets(exclusion.condition, steps) returns true }
+
   var verdict = Verdict.permitted
   for index, exclusion in @exclusions {
-    holds = exclusion.condition.holds(name => Operand.of(@value(name, steps))) catch e {
+    holds = @meets(exclusion.condition, steps) catch e {
       verdict = :undefined(index, e.reason)
       continue
     }
@@ -205,6 +220,10 @@ pub fn Sweep.judge(self, steps: [Size]) -> Verdict {
   }
 
   verdict
+}
+
+pub fn Sweep.meets(self, condition: Condition, steps: [Size]) -> Bool {
+  condition.holds(name => Operand.of(@value(name, steps)))
 }
 
 pub fn Sweep.combination(self, steps: [Size]) -> Combination {
