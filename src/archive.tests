@@ -1,6 +1,7 @@
 import sim
 import system { FakeDisk, FakeLog }
 import tasks
+import ./model { Draft, Edit, ModelFolder }
 
 with Fs, Disk, FileInfo, FileControl = FakeDisk.new(), Log = FakeLog.new()
 
@@ -85,4 +86,57 @@ test "whatever fails during an export, the next one finishes it and no file chan
 test "a run's file has the sweep's extension, if it has one" {
   expect Archive.new("out", "a/melt.v2.in").file_name(7) == "run-0007.in"
   expect Archive.new("out", each("INCAR", "./INCAR")).file_name(12345) == "run-12345"
+}
+
+type LowNumber = Int where 1 <= it <= 6
+type Edits = List<Edit> where it.size <= 2
+type Session { edits: Edits, wanted: Wanted, moved_away: LowNumber? }
+type History = List<Session> where it.size <= 10
+
+// Every session reads the ledger back from the folder.
+test "through any history of edits and exports, the folder agrees with a model" (
+  first: Draft,
+  history: History,
+) {
+  set_time_limit(120s)
+  var draft = first, folder = ModelFolder.new()
+  for Session { edits, wanted, moved_away } in history {
+    for change in edits { draft.apply(change) }
+    expected = draft.runs() else {
+      expect Sweep.parse(draft.text()) fails _
+      continue
+    }
+
+    sweep = Sweep.parse(draft.text())
+    census = Census.of(sweep, 1000)
+    previewed = Plan.of(sweep, census, out().load()).runs
+    expect previewed.map(run => sweep.render(run.steps)) == expected.map(run => run.file)
+
+    var written = List<Int>()
+    for index, run in expected {
+      (number, status) = folder.enter(run)
+      expect previewed[index].number == number and previewed[index].status.name == status
+      if status == "new"
+          or (status == "missing" and wanted.missing)
+          or (status == "outdated" and wanted.outdated) {
+        folder.write(number, run.file)
+        written.push(number)
+      }
+    }
+
+    expect out().export(sweep, census, wanted) == written.sorted()
+    files = folder.files() + [none]
+    expect List.filled_by(files.size, index => file(out().file_name(index + 1))) == files
+    expect files_set_aside() == folder.set_aside.sorted()
+
+    if moved_away is some(number) {
+      io.remove("out/{out().file_name(number)}")
+      folder.remove(number)
+    }
+  }
+}
+
+fn files_set_aside() -> List<Text> {
+  names = Fs.files.keys().filter(name => name.starts_with("out/replaced/"))
+  names.map(name => Fs.files[name].utf8_lossy()).sorted()
 }

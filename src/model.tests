@@ -1,0 +1,167 @@
+// A slow, plain model of sweeps and exports, written from the spec and NOTES.md. It mustn't call
+// the program's code, or one slip would change both.
+
+// `value` is the same for all of the spellings of one number.
+data Spelling { text: Text, value: Text }
+
+// These overlap, so that one value often turns up in several spellings.
+table Item      | typed: Str        | expansion: Str {
+  one           | "1"               | "1=1"
+  one_and_two   | "1..2"            | "1=1 2=2"
+  two_down      | "2.0..1 by -1"    | "2.0=2 1.0=1"
+  halves        | "0.5..1.2 by 0.5" | "0.5=0.5 1.0=1"
+  powers        | "5e-1..1 times 2" | "5e-1=0.5 1e0=1"
+  fortran       | "20D-1"           | "20D-1=2"
+  word          | "cg"              | "cg=cg"
+  quoted_word   | `"cg"`            | "cg=cg"
+  quoted_number | `"1.0"`           | "1.0=text"
+}
+
+type Items = List<Item> where 1 <= it.size <= 2
+
+// A line of the text, which has a list or else the list's first value as fixed text.
+type Slot { items: Items, form: Form }
+type Form = list | renamed_list | fixed
+
+// One version of a sweep's text.
+pub type Draft { x: Slot, y: Slot, z: Slot, ties_x_to_z: Bool, excludes_ones: Bool, layout: Layout }
+
+type Layout = plain | with_note | reversed
+
+type Which = x | y | z
+
+pub type Edit =
+  | retype(Which, Items)
+  | reverse(Which)
+  | change_form(Which, Form)
+  | switch_tie
+  | switch_exclusion
+  | lay_out(Layout)
+
+pub fn Draft.apply(edit self, change: Edit) {
+  match change {
+    :retype(which, items) => @slot(which).items = items
+    :reverse(which) => @slot(which).items = @slot(which).items.reversed()
+    :change_form(which, form) => @slot(which).form = form
+    :switch_tie => @ties_x_to_z = not @ties_x_to_z
+    :switch_exclusion => @excludes_ones = not @excludes_ones
+    :lay_out(layout) => @layout = layout
+  }
+}
+
+fn Draft.slot(self, which: Which) -> edit Slot {
+  match which {
+    :x => @x
+    :y => @y
+    :z => @z
+  }
+}
+
+data Line { word: Text, name: Text?, typed: Text, spellings: List<Spelling> }
+
+// `values` has each list's name and value.
+pub data ModelRun { values: Map<Text, Text>, file: Text }
+
+fn Slot.line(self, word: Str) -> Line {
+  spellings = @items.flat_map(item => item.expansion.words().map(pair => {
+    (text, value) = pair.cut('=')
+    Spelling { text, value: value else panic("each has a value") }
+  }))
+
+  typed = @items.map(item => item.typed).join(", ")
+  match @form {
+    :list => Line { word, name: "{word}", typed: "\{\{{typed}}}", spellings }
+    :renamed_list => Line { word, name: "{word}2", typed: "\{\{{word}2: {typed}}}", spellings }
+    :fixed => Line { word, name: none, typed: spellings[0].text, spellings: [spellings[0]] }
+  }
+}
+
+fn Draft.lines(self) -> List<Line> {
+  lines: List<Line> = [@x.line("x"), @y.line("y"), @z.line("z")]
+  if @layout is :reversed { lines.reversed() } else { lines }
+}
+
+fn Draft.note(self) -> Str {
+  if @layout is :with_note { "# note\n" } else { "" }
+}
+
+fn Draft.has_tie(self) -> Bool {
+  @ties_x_to_z and @x.form is not :fixed and @z.form is not :fixed
+}
+
+fn Draft.has_exclusion(self) -> Bool { @excludes_ones and @x.form is :list and @y.form is :list }
+
+pub fn Draft.text(self) -> Text {
+  var text = @note() + @lines().map(line => "{line.word} = {line.typed}\n").join("")
+  if @has_tie() {
+    text.add("@@tie {@z.line("z").name else ""} {@x.line("x").name else ""}\n")
+  }
+
+  if @has_exclusion() { text.add("@@exclude x == 1 and y != 1\n") }
+  text
+}
+
+// Returns none if the tied lists differ in length.
+pub fn Draft.runs(self) -> List<ModelRun>? {
+  [top, middle, bottom] = @lines() else panic("there are three lines")
+  if @has_tie() and top.spellings.size != bottom.spellings.size { return none }
+
+  var runs = List<ModelRun>()
+  for i, a in top.spellings {
+    for b in middle.spellings {
+      for k, c in bottom.spellings {
+        if @has_tie() and i != k { continue }
+
+        var run = ModelRun { values: Map(), file: @note() }
+        for (line, spelling) in [(top, a), (middle, b), (bottom, c)] {
+          if line.name is some(name) { run.values[name] = spelling.value }
+          run.file.add("{line.word} = {spelling.text}\n")
+        }
+
+        is_excluded = @has_exclusion() and run.values["x"] == "1" and run.values["y"] != "1"
+        if not is_excluded and runs.all(other => other.values != run.values) { runs.push(run) }
+      }
+    }
+  }
+
+  runs
+}
+
+// What's been exported under one number. `held_by` has the values of each combination that has it.
+data Exported { file: Text, is_present: Bool, held_by: List<Map<Text, Text>> }
+
+pub type ModelFolder { exported: List<Exported> = [], pub readonly set_aside: List<Text> = [] }
+
+pub fn ModelFolder.new() -> ModelFolder { ModelFolder {} }
+
+// Returns the run's number and its status, and counts it as exported if it's new.
+pub fn ModelFolder.enter(edit self, run: ModelRun) -> (Int, Text) {
+  names = run.values.keys().sorted()
+  index = @exported.find_where(earlier => earlier.held_by.has(run.values))
+    else @exported.find_where(earlier => {
+      earlier.file == run.file and earlier.held_by.all(values => values.keys().sorted() != names)
+    }) else {
+      @exported.push(Exported { file: run.file, is_present: false, held_by: [run.values] })
+      return (@exported.size, "new")
+    }
+
+  edit earlier = @exported[index]
+  earlier.held_by.push_unique(run.values)
+  if earlier.file != run.file { return (index + 1, "outdated") }
+  (index + 1, if earlier.is_present { "exported" } else { "missing" })
+}
+
+pub fn ModelFolder.write(edit self, number: Int, file: Str) {
+  edit earlier = @exported[number - 1]
+  if earlier.is_present { @set_aside.push(earlier.file) }
+  (earlier.file, earlier.is_present) = (file, true)
+}
+
+pub fn ModelFolder.remove(edit self, number: Int) {
+  if edit @exported.get(number - 1) is some(earlier) { earlier.is_present = false }
+}
+
+// Returns each run's file, from run 1 on, or none where it isn't in the folder.
+pub fn ModelFolder.files(self) -> List<Text?> {
+  @exported.map(earlier => if earlier.is_present { some(earlier.file) } else { none })
+}
