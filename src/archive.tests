@@ -40,6 +40,9 @@ test "an outdated file is replaced only on request, and every old version is kep
   expect export_text(`T {{300}} c`, Wanted { outdated: true }).is_empty()
   expect file("run-0001.in") == "T 300 c"
   expect file("replaced/run-0001.in.1") == "T 300 a" and file("replaced/run-0001.in.2") == "T 300 b"
+
+  expect export_text(`T {{300}} d`, Wanted { outdated: true }) == [1]
+  expect file("replaced/run-0001.in.3") == "T 300 c"
 }
 
 test "an export that writes no file still records a renamed list" {
@@ -58,6 +61,21 @@ test "nothing is written if the ledger is lost or damaged" {
   before = copy Fs.files
   expect export_text(`T {{250, 300}}`) fails error.Error { .. }
   expect Fs.files == before
+}
+
+test "a ledger that can't be read isn't taken for an empty one" {
+  io.make_folders("out/ledger.json")
+  expect out().load() fails io.Error { reason: :is_folder, .. }
+}
+
+test "a run whose number outgrows four digits is found in the folder" {
+  set_time_limit(120s)
+  var recorded = Ledger.new()
+  for _ in 1..=9999 { _ = recorded.add_run("") }
+  save_ledger(Folder.open_or_create("out"), recorded)
+
+  expect export_text(`T {{300}}`) == [10_000] and file("run-10000.in") == "T 300"
+  expect export_text(`T {{300}}`).is_empty()
 }
 
 test "editors that export at the same time don't give out a number twice" {

@@ -1,3 +1,5 @@
+import ./sweep { Sweep }
+
 type Entry { has_two_lists: Bool, id: Text, digest: Bool }
 
 test "a ledger reads back as it was written" (entries: List<Entry>) {
@@ -19,6 +21,21 @@ test "the format" {
   _ = written.enter(Combination { names: ["T"], ids: ["300"] }, "ab")
   expect encode(written).lines()
     == [`{"runs":[`, `{"number":1,"values":[{"T":"300"}],"sha256":"ab"}`, `]}`]
+}
+
+// This pins the ids and the digest. The second run's keys are out of order, as a script may leave
+// them.
+test "a ledger that's already in use still gives its runs" {
+  recorded = decode(
+    [
+      `{"runs":[{"number":1,"values":[{"T":"0.001","mode":"cg"}],"sha256":"ab"},`,
+      `{"number":2,"values":[{"mode":"cg","T":"300"}],`,
+      `"sha256":"ba7816bf8f01cfea414140de5dae2223b00361a396177a9cb410ff61f20015ad"}]}`,
+    ].join("")
+  )
+  sweep = Sweep.parse(`mode {{cg}} T {{3e2, 1e-3}}`)
+  expect [0, 1].map(step => recorded.numbers[sweep.combination([0, step])]) == [2, 1]
+  expect recorded.has_file(2, ledger.digest_of("abc"))
 }
 
 test "a ledger that would muddle the numbers is refused" {

@@ -51,6 +51,11 @@ test "a run whose file would differ is outdated, and keeps its number" {
     == "1 exported, 3 outdated, 2 outdated, 4 exported"
 }
 
+test "any change to a file's bytes makes it outdated" {
+  changed = each(`a {{1}} X`, `a {{1}} x `, `a {{1}}  x`, `a {{1}} x` + "\n")
+  expect runs_after([`a {{1}} x`, changed]) == "1 outdated"
+}
+
 test "a run is known by its file when a list is renamed, added or removed" {
   (fixed, listed) = (`a {{1, 2}} dt 5`, `a {{1, 2}} dt {{5, 6}}`)
   expect runs_after([fixed, `a {{size: 2, 1}} dt 5`]) == "2 exported, 1 exported"

@@ -29,6 +29,17 @@ test "ties chain" {
   expect sweep.sizes() == [2] and sweep.render([1]) == "2468"
 }
 
+test "one line can tie more than two lists" {
+  sweep = parse_lines(["@@tie c a b", `{{a: 1, 2}}{{d: x, y, z}}{{b: 3, 4}}{{c: 5, 6}}`])
+  expect sweep.sizes() == [2, 3] and sweep.render([1, 2]) == "2z46"
+}
+
+test "@@ lines are obeyed in a file with mixed line endings" {
+  sweep = parse_lines(["@@tie a b\r", "@@exclude a == x\r", `{{a: x, y}}{{b: 3, 4}}`])
+  expect sweep.sizes() == [2]
+    and [0, 1].map(step => sweep.judge([step])) == [:excluded(0), :permitted]
+}
+
 test "a faulty tie is refused" {
   lists = `a {{1, 2}} b {{1, 2, 2}}`
   expect problem_with([lists, "@@tie a b"]) == "2:1 tied lists need equal lengths: a has 2, b has 3"

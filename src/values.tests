@@ -75,3 +75,18 @@ test "a range's values are the same as those that are typed, however it's spelle
     each("1e-3..1e0 times 10", "1.0D-03..1 times 1e1", "0.0010..1 times 10", "+00.001..1 times 10")
   expect values_of(range).map(value => value.id) == ["0.001", "0.01", "0.1", "1"]
 }
+
+test "a number's id is that number, so no other has it" (digits: Int, exponent: i8) {
+  value = Value.of_word("{digits}e{exponent}")
+  expect value.number is not none and Value.of_word(value.id).number == value.number
+}
+
+test "values that are nearly alike are different" {
+  list = `cg, CG, " cg", "cg ", 1, -1, 1., "1.", 0.1, 0.1000000000000000000001, 1e-999, 0, -0.0`
+  expect Set.of(values_of(list).map(value => value.id)).size == 11  // 1. is 1, and -0.0 is 0.
+}
+
+// Saved ledgers have these ids, so a change to them would renumber runs.
+test "quotes around a number's shortest spelling don't make it another value" {
+  expect values_of(`"3.1", 3.10, "3", 3.0`).map(value => value.id) == ["3.1", "3.1", "3", "3"]
+}
