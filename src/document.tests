@@ -41,3 +41,17 @@ test "a save doesn't overwrite another program's change" {
   document.overwrite("a.in")
   expect Fs.files["a.in"] == "x"
 }
+
+test "a Windows file keeps its line endings when it's saved or overwritten" {
+  io.save("a.in", "a\r\n")
+  var document = Document.open("a.in")
+  document.press(:enter)
+  if each(true, false) { document.save("a.in") } else { document.overwrite("a.in") }
+  expect Fs.files["a.in"] == "\r\na\r\n" and not document.is_modified()
+}
+
+test "a file that can't be read isn't taken for a new one" {
+  io.save("a.in", "a")
+  Fs.denied = ["a.in"]
+  expect Document.open("a.in") fails io.Error { reason: :denied, .. }
+}

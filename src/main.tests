@@ -33,6 +33,15 @@ test "a large sweep is counted in the background, and then exported" {
   expect Fs.files["melt.in.runs/run-0003.in"] == "# a=60 b=60\n"
 }
 
+test "the export is of the latest text, even if it was typed while another was being counted" {
+  run_as_written()
+  Fs.write_file("melt.in", "@@exclude a + b < 11\n" + `a={{1..60}} b={{1..60}}`)
+  Stdin.after(1s, "\x1b[F9" + "\x7f\x7f20")  // The bound becomes 119, and then 120.
+  Stdin.after(1m, export + save + quit)
+  expect main() == 0 and Fs.files["melt.in.runs/run-0001.in"] == "a=60 b=60"
+  expect not Fs.files.has("melt.in.runs/run-0002.in")
+}
+
 test "unsaved text is kept after a signal, without touching the file" {
   run_as_written()
   Fs.write_file("melt.in", "old")
@@ -42,6 +51,14 @@ test "unsaved text is kept after a signal, without touching the file" {
   _ = main()
   expect Terminal.mode is :normal and Signals.exit_signal == :term
   expect Fs.files["melt.in"] == "old" and Fs.files["melt.in.runs/unsaved.2"] == "new old"
+}
+
+test "a Windows file's unsaved text is kept with its line endings" {
+  run_as_written()
+  Fs.write_file("melt.in", "old\r\n")
+  Stdin.stays_open = false
+  Stdin.after(1s, "new\r")
+  expect main() == 130 and Fs.files["melt.in.runs/unsaved.1"] == "new\r\nold\r\n"
 }
 
 test "unsaved text is kept when the input ends, even with a dialog open" {

@@ -9,6 +9,7 @@ const escape = "\x1b"
 const down = "\x1b[B"
 const left = "\x1b[D"
 const end = "\x1b[F"
+const ctrl_c = "\x03"
 const ctrl_g = "\x07"
 const ctrl_n = "\x0e"
 const ctrl_p = "\x10"
@@ -47,6 +48,12 @@ test "quitting asks about unsaved changes" {
   expect desk.session.has_quit() and Fs.files["melt.in"] == saved
 }
 
+test "even a blank is an unsaved change, and Ctrl-C asks about it too" {
+  var desk = Desk("a")
+  expect desk.press(each(" ", "\r") + each(ctrl_q, ctrl_c)).contains("Save your changes")
+  expect not desk.session.has_quit()
+}
+
 test "it doesn't quit if the save fails" {
   var desk = Desk("a")
   Fs.free_bytes = 0
@@ -58,6 +65,15 @@ test "saving asks before it overwrites another program's change" {
   io.save("melt.in", "theirs")
   expect desk.press("b" + ctrl_s).contains("Another program") and Fs.files["melt.in"] == "theirs"
   expect desk.press("o").contains("Saved.") and Fs.files["melt.in"] == "ba"
+}
+
+test "text is still unsaved if overwriting fails" {
+  var desk = Desk("a")
+  io.save("melt.in", "theirs")
+  _ = desk.press("b" + ctrl_s)
+  Fs.free_bytes = 0
+  expect desk.press("o").contains("Not saved")
+  expect desk.press(ctrl_q).contains("Save your changes")
 }
 
 test "the count and the caret's factor follow each edit" {
@@ -81,6 +97,23 @@ test "no count is shown while there's a mistake, and a key goes to it" {
 test "a sweep that's too large to list still has an exact count" {
   var desk = Desk(List.filled_by(20, i => "n{i} " + `{{1..10}}`).join("\n"))
   expect desk.press("").starts_with(" 100,000,000,000,000,000,000 runs   too many")
+}
+
+test "an earlier count isn't shown, or exported, while a large sweep is being counted" {
+  var desk = Desk(`a {{1..60}} b {{1..6}}`)
+  expect desk.press("").starts_with(" 360 runs")
+  expect desk.press(end + left + left + "0").starts_with(" Counting…")
+  expect not desk.press(ctrl_x + "\r").contains("write") and Fs.files.keys() == ["melt.in"]
+}
+
+test "a count that gave up isn't shown as exact, and can't be exported" {
+  var desk = Desk(`a {{1..1000}} b {{1..1000}}` + "\n@@exclude a == b")
+  expect desk.press(ctrl_x).contains("Export to")
+
+  desk.app.set_outcome(:too_many)
+  screen = desk.press("")
+  expect screen.starts_with(" More than 100,000 runs") and not screen.contains("Export to")
+  expect desk.press(ctrl_x).contains("too many runs to export")
 }
 
 test "the preview steps through the permitted runs, and goes round" {
@@ -121,6 +154,28 @@ test "an export writes the previewed files, and the next one only what's new" {
   expect desk.press(ctrl_r + "nn").contains("run-0004.in · new")
   expect desk.press(ctrl_x).contains("write 2 files")
   expect desk.press("\r").contains(": 3-4") and Fs.files["out/run-0004.in"] == "P=2 T=350"
+}
+
+test "the table, the preview and the search show a run's number, and not its position" {
+  var desk = Desk(`T={{1.50, 2.50}}`)
+  _ = desk.press(ctrl_x + "\r")
+
+  desk = Desk(`T={{3.50, 2.50, 1.50}}`)
+  var screen = desk.press(ctrl_r)
+  rows = screen.lines().map(line => line.replace("│", " ").words().list().join(" "))
+  expect rows.has("3 new 3.50") and rows.has("2 exported 2.50") and rows.has("1 exported 1.50")
+  expect screen.contains("run-0003.in · new · 1 of 3")
+
+  screen = desk.press("g1\r")
+  expect screen.contains("run-0001.in · exported · 3 of 3") and screen.contains("T=1.50")
+}
+
+test "an export says how many files it will write, and doesn't save the text" {
+  var desk = Desk(`T={{1..3}}`)
+  _ = desk.press(ctrl_x + "\r")
+  expect desk.press("#" + end + left + left + ", 4" + ctrl_x).contains("write 1 file")
+  expect desk.press("o").contains("write 4 files")
+  expect desk.press("\r").contains("Wrote 4 files") and Fs.files["melt.in"] == `T={{1..3}}`
 }
 
 test "the user chooses whether missing and outdated files are written" {
@@ -169,4 +224,32 @@ const fragments: List<Text> =
 test "no keys upset the screen, whatever its size" (picks: List<u8>, columns: u8, rows: u8) {
   var desk = Desk(`a {{1, 2}} b {{3, x}}` + "\n", (columns, rows % 30))
   for pick in picks { expect desk.press(fragments[pick % fragments.size]) succeeds }
+}
+
+const edits: List<Text> = [
+  "1",
+  "2",
+  ",",
+  "..",
+  "\x7f",
+  "\x1a",
+  "\x1bz",
+  "\x0b",
+  "\x19",
+  left,
+  down,
+  end,
+  ctrl_x + "\r" + escape,
+]
+
+test "after any edits and exports, the runs are those that a fresh start would find" (
+  picks: List<u8>,
+) {
+  var desk = Desk(`a {{1, 2}}` + "\n" + `b {{3, 4}}` + "\n@@exclude a + b == 5")
+  _ = desk.press(end + left + left)
+  for pick in picks {
+    headline = desk.press(edits[pick % edits.size]).lines()[0]
+    var fresh = Desk(desk.app.document.text())
+    expect headline == fresh.press("").lines()[0] and desk.app.runs() == fresh.app.runs()
+  }
 }
