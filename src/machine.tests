@@ -1,0 +1,51 @@
+// These tests run whole processes on a simulated machine, which can fail in the middle of a write.
+import server/scenarios { HostProcess, read_file, start_command, write_file }
+import ./main
+
+const export = "\x18\r"
+const quit = "\x11"
+const export_with_outdated = "\x18o\r"
+
+fn open_editor(file: Str, text: Str) -> HostProcess {
+  write_file(file, text)
+  start_command("{file} --out out", has_terminal: true)
+}
+
+// Types the keys, quits, and returns the exit code.
+fn finish(editor: HostProcess, keys: Str) -> Int? {
+  editor.type_text(keys + quit)
+  editor.wait_for_exit(1m)
+}
+
+fn run_files(count: Int) -> List<Text?> {
+  List.filled_by(count, index => read_file("out/run-000{index + 1}.in"))
+}
+
+test "a kill or a power cut in the middle of an export loses no file, and moves no number"
+    with scenarios {
+  scenarios.run(main.main, autostart: false, () => {
+    expect finish(open_editor("melt.in", `T {{1}} a`), export) == 0
+    editor = open_editor("melt.in", `T {{1, 2, 3}} b`)
+    simulate(() => _ = finish(editor, export_with_outdated))
+    seen = run_files(3)
+
+    expect finish(open_editor("melt.in", `T {{3, 2, 1}} b`), export_with_outdated) == 0
+    finished = run_files(4)
+    expect finished == ["T 1 b", "T 2 b", "T 3 b", none]
+      or (finished == ["T 1 b", "T 3 b", "T 2 b", none] and seen[1..] == [none, none])
+    expect read_file("out/replaced/run-0001.in.1") == "T 1 a"
+  })
+}
+
+test "an editor that's been open since before another's export doesn't reuse its numbers"
+    with scenarios {
+  scenarios.run(main.main, autostart: false, () => {
+    slow = open_editor("slow.in", `T {{3, 2}}`)
+    slow.type_text("\x18")
+    expect scenarios.becomes_true(1m, () => slow.terminal_output().contains("write 2 files"))
+
+    expect finish(open_editor("quick.in", `T {{1, 2}}`), export) == 0
+    expect finish(slow, "\r") == 0
+    expect run_files(4) == ["T 1", "T 2", "T 3", none]
+  })
+}
