@@ -8,6 +8,10 @@ pub type RunNumber = Int where it >= 1
 // sorted, and `ids` has a value's id for each.
 pub data Combination { names: List<Text>, ids: List<Text> }
 
+pub spec fn Combination.is_well_formed(self) -> Bool {
+  @names.strictly_sorted((a, b) => a < b) and @ids.size == @names.size
+}
+
 pub type Ledger {
   // The digest of each run's file, from run 1 on. A run is never dropped, so no number is reused.
   pub readonly digests: List<Text> = [],

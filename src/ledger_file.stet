@@ -10,29 +10,100 @@ SavedLedger is Json { is_saved = true }
 SavedRun is Json
 
 pub fn encode(recorded: Ledger) -> Text {
+  "\{\"runs\":[\n{to_runs(recorded).map(run => json.encode(run)).join(",\n")}\n]}\n"
+}
+
+pub fn decode(contents: [u8]) -> Ledger { from_runs(json.decode_saved<SavedLedger>(contents).runs) }
+
+// If the runs come back from the JSON as they went in and are accepted, every combination has the
+// number that it had, and every run has its digest.
+pub proof fn saving_keeps_numbers(recorded: Ledger) {
+  claim if from_runs(to_runs(recorded)) returns restored {
+    restored.digests == recorded.digests and every known, number in recorded.numbers {
+      if known.is_well_formed() { restored.numbers.get(known) == number }
+    }
+  }
+
+  prove every a: Combination {
+    every b: Combination {
+      every values: Map<Text, Text> {
+        if spells(values, a) and spells(values, b) { a == b }
+      }
+    }
+  } by {
+    same_members_sorted(a.names, b.names, (left, right) => left < right)
+  }
+}
+
+spec fn spells(values: Map<Text, Text>, known: Combination) -> Bool {
+  known.is_well_formed()
+    and (every name, _ in values { known.names.has(name) })
+    and every index, name in known.names { values.get(name) == known.ids[index] }
+}
+
+fn to_runs(recorded: Ledger) -> List<SavedRun> {
+  claim result.size == recorded.digests.size
+    and every index, run in result { run.sha256 == recorded.digests[index] }
+  claim every known, number in recorded.numbers {
+    if known.is_well_formed() {
+      any values in result[number - 1].values { spells(values, known) }
+    }
+  }
+
   var runs = List<SavedRun>()
   for index, sha256 in recorded.digests {
     runs.push(SavedRun { number: index + 1, values: [], sha256 })
   }
 
   for combination, number in recorded.numbers {
-    var values = Map<Text, Text>()
-    for index, name in combination.names { values[name] = combination.ids[index] }
-    runs[number - 1].values.push(values)
+    invariant runs.size == recorded.digests.size
+      and every index, run in runs { run.sha256 == recorded.digests[index] }
+    invariant every known, held in recorded.numbers {
+      if known.is_well_formed() and not _rest.has(known) {
+        any values in runs[held - 1].values { spells(values, known) }
+      }
+    }
+
+    runs[number - 1].values.push(to_values(combination))
   }
 
-  "\{\"runs\":[\n{runs.map(run => json.encode(run)).join(",\n")}\n]}\n"
+  runs
 }
 
-pub fn decode(contents: [u8]) -> Ledger {
+fn to_values(combination: Combination) -> Map<Text, Text> {
+  claim if combination.is_well_formed() { spells(result, combination) }
+
+  var values = Map<Text, Text>()
+  for index, name in combination.names { values[name] = combination.ids[index] }
+  values
+}
+
+fn from_runs(runs: [SavedRun]) -> Ledger {
+  claim if succeeds { result.digests == runs.map(run => run.sha256) }
+  claim if succeeds {
+    every index, run in runs {
+      every values in run.values { has_entry(result, values, index + 1) }
+    }
+  }
+
   var recorded = Ledger.new()
-  for run in json.decode_saved<SavedLedger>(contents).runs {
+  for at, run in runs {
+    invariant recorded.digests == runs[..at].map(done => done.sha256)
+    invariant every index, done in runs[..at] {
+      every values in done.values { has_entry(recorded, values, index + 1) }
+    }
+
     number = recorded.add_run(run.sha256)
     if run.number != number { fail error.other("run {number} isn't in its place") }
 
-    for values in run.values {
-      names = values.keys().sorted()
-      combination = Combination { ids: names.map(name => values[name]), names }
+    for place, values in run.values {
+      invariant every index, done in runs[..at] {
+        every earlier in done.values { has_entry(recorded, earlier, index + 1) }
+      }
+
+      invariant every earlier in run.values[..place] { has_entry(recorded, earlier, number) }
+
+      combination = from_values(values)
       if recorded.numbers.has(combination) or not recorded.is_free(combination.names, number) {
         fail error.other("the values of run {number} clash with others")
       }
@@ -42,4 +113,15 @@ pub fn decode(contents: [u8]) -> Ledger {
   }
 
   recorded
+}
+
+spec fn has_entry(recorded: Ledger, values: Map<Text, Text>, number: Int) -> Bool {
+  any known, held in recorded.numbers { held == number and spells(values, known) }
+}
+
+fn from_values(values: Map<Text, Text>) -> Combination {
+  claim spells(values, result)
+
+  names = values.keys().sorted()
+  Combination { ids: names.map(name => values[name]), names }
 }

@@ -235,9 +235,8 @@ pub fn Sweep.combination(self, steps: [Size]) -> Combination {
 
 // Whether the combination has each list's name and value, in the order of the names.
 pub spec fn Sweep.is_known_as(self, steps: [Size], known: Combination) -> Bool {
-  known.names.strictly_sorted((a, b) => a < b)
+  known.is_well_formed()
     and (every name, _ in @places { known.names.has(name) })
-    and known.ids.size == known.names.size
     and every i, name in known.names { @value_at(name, steps)?.id == known.ids[i] }
 }
 
