@@ -72,6 +72,21 @@ fn the_largest_sweep_is_listed() {
   edit_sweep([("", "100,000 runs   100,000 new"), ("\x10", "a=1000 b=101")])
 }
 
+// The ledger is saved and read at its full size. Only the last file is written, to spare the disk.
+fn the_largest_ledger_is_read_back() {
+  rows = List.filled_by(99_999, index => {
+    "\{\"number\":{index + 1},\"values\":[\{\"n\":\"{index + 1}\"}],\"sha256\":\"{"0".repeat(64)}\"}"
+  })
+
+  io.remove_tree("melt.in.runs")
+  io.make_folders("melt.in.runs")
+  io.save("melt.in.runs/ledger.json", `{"runs":[` + rows.join(",") + `]}`)
+  io.save("melt.in", `n={{100000..1}}`)
+  edit_sweep([("", "1 new   99,999 outdated"), (export, "write 1 file"), ("\r", ": 100000")])
+  edit_sweep([("", "0 new   1 exported   99,999 outdated")])
+  check_run("100000", "n=100000")
+}
+
 fn a_count_that_would_take_days_gives_way() {
   endless = "@@exclude a > 0\n" + `a={{1..1000}} b={{1..1000}} c={{1..1000}} d={{1..1000}}`
   io.save("melt.in", endless)
@@ -83,4 +98,5 @@ fn main() {
   numbers_last_from_one_session_to_the_next()
   the_largest_sweep_is_listed()
   a_count_that_would_take_days_gives_way()
+  the_largest_ledger_is_read_back()
 }
