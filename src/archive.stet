@@ -191,13 +191,6 @@ fn Archive.retire_outdated(self, folder: Folder, sweep: Sweep, runs: [Run], edit
 
   for at, run in runs {
     invariant differ_only_in(recorded, old recorded, runs[..at])
-    invariant if runs.all_distinct(each => each.number) {
-      every done in runs[..at] {
-        if done.status is :outdated or describes(old recorded, done, sweep) {
-          describes(recorded, done, sweep)
-        }
-      }
-    }
 
     if run.status is not :outdated { continue }
     set_aside(folder, @file_name(run.number))

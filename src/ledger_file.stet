@@ -56,14 +56,6 @@ fn to_runs(recorded: Ledger) -> List<SavedRun> {
   }
 
   for combination, number in recorded.numbers {
-    invariant runs.size == recorded.digests.size
-      and every index, run in runs { run.sha256 == recorded.digests[index] }
-    invariant every known, held in recorded.numbers {
-      if known.is_well_formed() and not _rest.has(known) {
-        any values in runs[held - 1].values { spells(values, known) }
-      }
-    }
-
     runs[number - 1].values.push(to_values(combination))
   }
 

@@ -72,7 +72,6 @@ proof fn entries_differ(sweep: Sweep, recorded: Ledger, a: Run, b: Run) {
   } by {
     combinations_differ(sweep, a.steps, b.steps, y)
     same_members_sorted(x.names, y.names, (left, right) => left < right)
-    ledger.numbers_are_not_shared(recorded, x, y)
   }
 }
 
@@ -83,7 +82,4 @@ proof fn combinations_differ(sweep: Sweep, a: [Size], b: [Size], known: Combinat
   claim not sweep.is_known_as(a, known)
 
   steps_are_not_alike(sweep, a, b)
-  if sweep.is_known_as(a, known) {
-    values_make_the_combination(sweep, a, known, sweep, b, known)
-  }
 }

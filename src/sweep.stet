@@ -156,14 +156,8 @@ pub fn Sweep.sizes(self) -> List<Size> {
 pub fn Sweep.combination_count(self) -> Nat {
   claim result.value() == grid.count(@sizes())
 
-  sizes = @sizes()
   var product = Nat.from_u64(1)
-  for at, size in sizes {
-    invariant product.value() == grid.count(sizes[..at])
-
-    product = product.mul(Nat.from_u64(u64(size)))
-  }
-
+  for size in @sizes() { product = product.mul(Nat.from_u64(u64(size))) }
   product
 }
 
@@ -245,9 +239,7 @@ pub fn Sweep.render(self, steps: [Size]) -> Text {
   claim result.bytes == @file_at(steps)
 
   var file = ""
-  for at, piece in @pieces {
-    invariant file.bytes == @pieces[..at].flat_map(done => @filled_in(done, steps))
-
+  for piece in @pieces {
     match piece {
       :fixed(text) => file.add(text)
       :value(name) => file.add(@value(name, steps).text)

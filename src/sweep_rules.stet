@@ -34,8 +34,6 @@ pub proof fn values_make_the_combination(
   claim (a_known == b_known) == have_same_values(a, a_steps, b, b_steps)
 
   if have_same_values(a, a_steps, b, b_steps) {
-    prove every name in a_known.names { b_known.names.has(name) }
-    prove every name in b_known.names { a_known.names.has(name) }
     same_members_sorted(a_known.names, b_known.names, (x, y) => x < y)
   }
 }
@@ -45,14 +43,6 @@ pub proof fn steps_are_not_alike(sweep: Sweep, a: [Size], b: [Size]) {
   require is_combination(a, sweep.sizes()), is_combination(b, sweep.sizes()), a != b
 
   claim not have_same_values(sweep, a, sweep, b)
-
-  prove every index, axis in sweep.axes {
-    if a[index] != b[index] {
-      any choice in axis.choices {
-        sweep.value_at(choice.name, a)?.id != sweep.value_at(choice.name, b)?.id
-      }
-    }
-  }
 }
 
 // Any choice of a place along each axis, even at a repeat, has steps that give the same values.

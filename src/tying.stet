@@ -55,8 +55,6 @@ pub fn make_axes(choices: [Choice], ties: [Tie], source: Scanner) -> List<Axis> 
       every axis in axes { done.is_kept_by(axis.choices, choices) }
     }
 
-    invariant every axis in axes { are_chained(axis.choices, ties) }
-
     tied = tie.gather(axes)
     proof tie_is_gathered(tie, axes, choices, tied)
     proof gathering_keeps_ties(tie, axes, choices, tied, ties[..at])
@@ -198,6 +196,7 @@ proof fn gathering_chains(tie: Tie, axes: [Axis], tied: [Choice], ties: [Tie]) {
 
   claim are_chained(tied, ties)
 
+  // Each gathered axis is on one side, and has a list of the tie, so all are on the tie's side.
   prove every side: Set<Text> {
     if splits_no_tie(side, ties) {
       every a in tied { side.has(a.name) == side.has(tie.names[0]) }
