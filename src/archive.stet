@@ -237,7 +237,7 @@ fn save_ledger(folder: Folder, recorded: Ledger) {
 }
 
 fn Archive.write_files(self, folder: Folder, sweep: Sweep, runs: [Run]) {
-  claim never uses files except [file_changes.save_many, SaveBatch.stage]
+  claim never uses files except [file_changes.save_many, stage_file]
   claim if succeeds { file_changes.save_many returned _ }
   claim before stage_file(_, _, name, contents) {
     any run in runs {
@@ -261,6 +261,7 @@ fn Archive.write_files(self, folder: Folder, sweep: Sweep, runs: [Run]) {
 }
 
 fn stage_file(edit batch: SaveBatch, folder: Folder, name: Str, contents: Str) {
+  claim never uses files except [SaveBatch.stage]
   claim before SaveBatch.stage(_, _, staged, options) {
     staged == name and options.overwrite is :nothing
   }
