@@ -53,15 +53,17 @@ Each run is a file such as run-0007.in. The folder's ledger.json has a line for 
 | outdated | its file would now be different | skips it, unless you press `o`. The old file then moves to replaced/ |
 
 ## What's proved, and what's tested
-Proved:
-- Tied lists are accepted exactly when their lengths are equal. The steps through a list, or through tied lists, include each different value or row once.
-- When the search for a sweep's runs finishes, it has every combination of those steps that's judged to be permitted, once each, and no other. Each becomes one run.
-- Nothing that's done to a ledger changes a combination's number, and no two combinations of the same lists share one. A used number only goes to another combination if its file has the same digest.
-- An export saves the ledger before it writes any run's file. It writes no run that it found to be exported, and sets no file aside unless you asked.
+The proofs start from the lists and the @@ lines as they've been read. They cover the calls that return, and don't rule out a panic. A file is compared by its SHA-256 digest.
 
-Only tested:
-- Reading the text, expanding ranges, telling which values are the same, and judging conditions. Whole sweeps are compared with nested loops.
-- The count of a sweep that's too large to list, and the factor at the caret.
-- Recognizing a combination after edits, choosing its status, and saving and reading the ledger.
-- Exports that meet crashes, a failing disk or other exports.
-- The editor and the screen, including that the preview is the file that's exported.
+| Rule | Proved | Only tested |
+|-|-|-|
+| The count | A finished search has each combination for which no exclusion holds, once, and no other. No two have the same values, and no choice of values is left out. It gives up only above the limit, or at a condition that can't be judged. The count on the screen is the number that it found. For a sweep that's too large to list, the sizes are multiplied exactly | Reading the text, expanding ranges, telling which values are the same, and judging one condition. That the search on the screen is the latest text's. The rest of the count's line, and the factor at the caret |
+| Ties | Ties are refused exactly when one has lists of different lengths. Each @@tie line's lists are on one axis, and lists that no chain of ties links aren't. A run's file is the text with its values filled in, and those of tied lists all come from the same place | Finding the @@tie lines, and reading their names |
+| Run numbers | A combination is its lists' names and values, whatever their order, their other values or their ties. Each run has the ledger's number for its combination, and nothing that's done to a ledger changes that. No two runs of a sweep share a number. A used number goes to a new combination only if it has the same file, and such a number is always taken if one is free. A ledger that's rebuilt from its saved rows has the same numbers and digests | Writing those rows as JSON and reading them, and that a saved ledger is accepted. The order in which new runs are numbered |
+| Exports | Each run's status follows from its file, the ledger and the files that are present. An export locks the folder, reads the ledger, and saves the updated one before it writes any run's file, even if there's none to write. If it succeeds, it has saved a file under the name of every new run, and every missing or outdated one that you asked for. It writes no other run, deletes none and overwrites none. It sets aside only outdated files, and only if you asked | Finding which files are present, and naming them. The last step, in which a run's text goes to the disk. That an export does succeed. Exports that meet kills, power cuts, a failing disk or other exports |
+| The preview | | That it shows the file that's exported, and its number |
+| Unsaved text | If the editor ends without your quitting it, modified text is handed to the folder of runs, and something is printed if that fails | Telling whether the text is modified, saving it, asking before you quit, and what a rescue writes or prints |
+
+Drawn histories of edits and exports are also compared with a plain model, src/model.tests. They have ranges, ties, other spellings, and lists that are added, renamed or made fixed, and each export reads the saved ledger.
+
+Checked at run time: a ledger.json whose numbers are out of place or clash is refused, and so is a new run whose file name is taken.
