@@ -77,6 +77,9 @@ pub fn Archive.export(self, sweep: Sweep, census: Census, wanted: Wanted) -> Lis
   }
 
   claim if not wanted.outdated { set_aside never called }
+  claim before Archive.retire_outdated(_, _, _, runs) {
+    last Plan.of returned fresh and runs == needed_in(fresh, wanted)
+  }
 
   // The plan is made once, from what the folder holds after it's been locked.
   claim Plan.of.calls.size <= 1
@@ -121,7 +124,7 @@ pub fn Archive.export(self, sweep: Sweep, census: Census, wanted: Wanted) -> Lis
     files.read,
     Folder.open_or_create,
     Folder.lock,
-    set_aside,
+    Archive.retire_outdated,
     save_ledger,
     Archive.write_files,
   ]
@@ -168,6 +171,7 @@ spec fn differ_only_in(a: Ledger, b: Ledger, runs: [Run]) -> Bool {
 
 // Sets aside the files of the runs that are outdated, and records the ones that will replace them.
 fn Archive.retire_outdated(self, folder: Folder, sweep: Sweep, runs: [Run], edit recorded: Ledger) {
+  claim never uses files except [set_aside]
   claim before set_aside(_, name) {
     any run in runs { run.status is :outdated and name == @file_name(run.number) }
   }
