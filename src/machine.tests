@@ -1,4 +1,5 @@
 // These tests run whole processes on a simulated machine, which can fail in the middle of a write.
+import tasks
 import server/scenarios { HostProcess, read_file, start_command, write_file }
 import ./main
 
@@ -47,5 +48,24 @@ test "an editor that's been open since before another's export doesn't reuse its
     expect finish(open_editor("quick.in", `T {{1, 2}}`), export) == 0
     expect finish(slow, "\r") == 0
     expect run_files(4) == ["T 1", "T 2", "T 3", none]
+  })
+}
+
+test "unsaved text is kept if the connection drops while a slow disk holds up an export"
+    with scenarios {
+  scenarios.run(main.main, autostart: false, () => {
+    expect finish(open_editor("melt.in", `T {{1}}`), export) == 0
+    editor = open_editor("melt.in", `T {{1, 2}}`)
+    editor.type_text("# ")
+    expect scenarios.becomes_true(1m, () => editor.terminal_output().contains("modified"))
+
+    scenarios.main_host().edit_disk(disk => _ = disk.stall("out"))
+    editor.type_text(export)
+    _ = tasks.sleep(1s)
+    editor.signal(:hup)
+    _ = tasks.sleep(10s)
+    scenarios.main_host().edit_disk(disk => _ = disk.stall(none))
+    expect editor.wait_for_exit(1m) == 129
+    expect read_file("out/unsaved.1") == `# T {{1, 2}}`
   })
 }
