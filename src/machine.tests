@@ -1,5 +1,6 @@
 // These tests run whole processes on a simulated machine, which can fail in the middle of a write.
 import tasks
+import unix { SignalKind }
 import server/scenarios { HostProcess, read_file, start_command, write_file }
 import ./main
 
@@ -51,21 +52,41 @@ test "an editor that's been open since before another's export doesn't reuse its
   })
 }
 
+fn type_a_comment(editor: HostProcess) {
+  editor.type_text("# ")
+  expect scenarios.becomes_true(1m, () => editor.terminal_output().contains("modified"))
+}
+
+// The folder of runs stops answering, the keys are typed, and then the signal comes. Returns what's
+// rescued once the folder answers again.
+fn rescued_after_stall(keys: Str, signal: SignalKind, stall: Duration) -> Text? {
+  expect finish(open_editor("melt.in", `T {{1}}`), export) == 0
+  editor = open_editor("melt.in", `T {{1, 2}}`)
+  type_a_comment(editor)
+
+  scenarios.main_host().edit_disk(disk => _ = disk.stall("out"))
+  editor.type_text(keys)
+  _ = tasks.sleep(1s)
+  editor.signal(signal)
+  _ = tasks.sleep(stall)
+  scenarios.main_host().edit_disk(disk => _ = disk.stall(none))
+  expect editor.wait_for_exit(1m) == 128 + signal.number
+  read_file("out/unsaved.1")
+}
+
 test "unsaved text is kept if the connection drops while a slow disk holds up an export"
     with scenarios {
   scenarios.run(main.main, autostart: false, () => {
-    expect finish(open_editor("melt.in", `T {{1}}`), export) == 0
-    editor = open_editor("melt.in", `T {{1, 2}}`)
-    editor.type_text("# ")
-    expect scenarios.becomes_true(1m, () => editor.terminal_output().contains("modified"))
+    expect rescued_after_stall(export, :hup, 10s) == `# T {{1, 2}}`
+  })
+}
 
-    scenarios.main_host().edit_disk(disk => _ = disk.stall("out"))
-    editor.type_text(export)
-    _ = tasks.sleep(1s)
-    editor.signal(:hup)
-    _ = tasks.sleep(10s)
-    scenarios.main_host().edit_disk(disk => _ = disk.stall(none))
-    expect editor.wait_for_exit(1m) == 129
-    expect read_file("out/unsaved.1") == `# T {{1, 2}}`
+test "whatever the editor is doing at a signal, and however long that takes, the text is kept"
+    with scenarios {
+  keys = each("", "\x18", export_with_outdated, quit)
+  signal: SignalKind = each(:hup, :term, :int, :quit)
+  stall = each(0s, 1m, 24h)
+  scenarios.run(main.main, autostart: false, () => {
+    expect rescued_after_stall(keys, signal, stall) == `# T {{1, 2}}`
   })
 }
