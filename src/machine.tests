@@ -57,15 +57,18 @@ fn type_a_comment(editor: HostProcess) {
   expect scenarios.becomes_true(1m, () => editor.terminal_output().contains("modified"))
 }
 
-// The folder of runs stops answering, the keys are typed, and then the signal comes. Returns what's
+// The folder of runs stops answering before the last key, and then the signal comes. Returns what's
 // rescued once the folder answers again.
 fn rescued_after_stall(keys: Str, signal: SignalKind, stall: Duration) -> Text? {
   expect finish(open_editor("melt.in", `T {{1}}`), export) == 0
   editor = open_editor("melt.in", `T {{1, 2}}`)
   type_a_comment(editor)
+  last_key = keys.last_bytes(1)
+  editor.type_text(keys.trim_suffix(last_key))
+  _ = tasks.sleep(1s)
 
   scenarios.main_host().edit_disk(disk => _ = disk.stall("out"))
-  editor.type_text(keys)
+  editor.type_text(last_key)
   _ = tasks.sleep(1s)
   editor.signal(signal)
   _ = tasks.sleep(stall)

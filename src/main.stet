@@ -20,8 +20,9 @@ data Options {
 
 Options is cli.Cli { file as "FILE", out as "--out FOLDER" }
 
-// How long the program has to finish after a signal such as SIGTERM.
-const time_to_stop = 5s
+// How long the program has to finish after a signal such as SIGHUP. Any limit would lose the
+// unsaved text of an editor that a slow disk, a stalled terminal or a large sweep is holding up.
+const time_to_stop = forever
 
 const poll_interval = 30ms
 
