@@ -93,3 +93,13 @@ test "whatever the editor is doing at a signal, and however long that takes, the
     expect rescued_after_stall(keys, signal, stall) == `# T {{1, 2}}`
   })
 }
+
+test "two editors that lose their connection together both keep their text" with scenarios {
+  scenarios.run(main.main, autostart: false, () => {
+    editors = [open_editor("a.in", "a"), open_editor("b.in", "b")]
+    for editor in editors { type_a_comment(editor) }
+    for editor in editors { editor.signal(:hup) }
+    for editor in editors { expect editor.wait_for_exit(1m) == 129 }
+    expect [1, 2].filter_map(n => read_file("out/unsaved.{n}")).sorted() == ["# a", "# b"]
+  })
+}
