@@ -278,9 +278,13 @@ fn stage_file(edit batch: SaveBatch, folder: Folder, name: Str, contents: Str) {
 // Keeps a sweep's text that the user had no chance to save, and returns where it is.
 pub fn Archive.rescue(self, text: Str) -> Text {
   folder = Folder.open_or_create(@path)
-  name = unused_name(folder, rescued_stem)
-  folder.save_new(name, text)
-  folder.name_of(name)
+  loop {
+    // Another editor, on the same dropped connection, may take the name first. Unlike a Folder's
+    // `save_new`, this one waits for that editor.
+    name = unused_name(folder, rescued_stem)
+    io.save_new("{@path}/{name}", text) catch io.Error { reason: :exists, .. } { continue }
+    return folder.name_of(name)
+  }
 }
 
 // Returns where the latest text that `rescue` kept is, until the user removes it.
