@@ -196,6 +196,15 @@ test "a Windows file's runs have its line endings" {
   expect Fs.files["out/run-0001.in"] == "T=2\r\nend\r\n"
 }
 
+const mark = "\u{feff}"
+
+test "a byte-order mark doesn't hide an @@ line, or move down the file" {
+  expect Desk(mark + "@@exclude T == 1\n" + `T={{1, 2}}`).press("").starts_with(" 1 run ")
+
+  _ = Desk(mark + `T={{1}}`).press("# note\r" + ctrl_x + "\r")
+  expect Fs.files["out/run-0001.in"] == mark + "# note\nT=1"
+}
+
 test "it says why it can't export" {
   var desk = Desk(`T={{1, 2}}`)
   Fs.free_bytes = 0
