@@ -262,3 +262,23 @@ test "after any edits and exports, the runs are those that a fresh start would f
     expect headline == fresh.press("").lines()[0] and desk.app.runs() == fresh.app.runs()
   }
 }
+
+// Edits, saves and exports a file. Returns the screen, and the sweep's file followed by its runs'.
+fn work_on(contents: Str, picks: [u8]) -> (Text, List<Text>) {
+  io.remove_tree("out")
+  var desk = Desk(contents)
+  for pick in picks { _ = desk.press(edits[pick % edits.size]) }
+  screen = desk.press(ctrl_s + ctrl_x + "\r")
+  names = Fs.files.keys().filter(name => name.ends_with(".in")).sorted()
+  (screen, names.map(name => Fs.files[name].utf8_lossy()))
+}
+
+type FewPicks = List<u8> where it.size <= 8
+
+test "a file's mark and line endings go to its runs, and change nothing else" (picks: FewPicks) {
+  (start, line_break) = each((mark, "\n"), (mark, "\r\n"), ("", "\r\n"))
+  text = each("", "@@exclude a == 1\n", "@@tie a b\n") + `a {{1, 2}}` + "\n" + `b {{3, 4}}`
+  (screen, files) = work_on(text, picks)
+  expect work_on(start + text.replace("\n", line_break), picks)
+    == (screen, files.map(file => start + file.replace("\n", line_break)))
+}
