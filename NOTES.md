@@ -28,5 +28,5 @@
 - A new run's number is provisional until it's exported. New runs are numbered with the last list changing fastest.
 - An export uses the text on the screen, and doesn't save it. It doesn't notice hand edits to exported files, and refuses to go on if a new run's file name is taken.
 - The folder is read at the start, and before and after each export. A damaged ledger keeps the editor from starting, as does a file that isn't UTF-8.
-- A file that has only CR LF line endings keeps them, and so do its runs.
+- A file that has only CR LF line endings keeps them, and so do its runs. A byte-order mark likewise stays at the start of each.
 - After a signal or a dropped connection, unsaved text goes to unsaved.N in the folder of runs, and each start mentions it until it's removed. If it can't be written there, it's printed to standard error. So an editor that's waiting for its disk or its terminal doesn't end at a signal until that wait does.

@@ -48,7 +48,7 @@ pub fn App.edit_text(edit self, event: Event, page_lines: Size) -> Bool {
 
 fn App.recount(edit self) {
   @revision += 1
-  sweep = Sweep.parse(@document.text(), @document.line_break) catch e {
+  sweep = Sweep.parse(@document.text(), @document.encoding) catch e {
     @sweep = none
     @outcome = :faulty(Problem { offset: e.offset, message: e.message })
     return

@@ -2,22 +2,21 @@
 import file_changes { Snapshot }
 import io
 import extra/tui { Editor, Event }
+import ./encoding { Encoding }
 
 pub type Document {
   editor: Editor,
-  // The editor's text always has LF. A file that has only CR LF gets those back when it's written.
-  pub readonly line_break: Text,
+  pub readonly encoding: Encoding,
   // What the file held when it was last read or saved, or none if it didn't exist.
   on_disk: Text?,
 }
 
 pub fn Document.new(take on_disk: Text?) -> Document {
   contents = on_disk else ""
-  has_only_crlf = 0 < contents.count("\r\n") == contents.count("\n")
-  line_break = if has_only_crlf { "\r\n" } else { "\n" }
-  var editor = Editor.with_text(contents.replace(line_break, "\n"), [])
+  encoding = Encoding.of(contents)
+  var editor = Editor.with_text(encoding.decode(contents), [])
   editor.set_cursor(0)
-  Document { editor, line_break, on_disk }
+  Document { editor, encoding, on_disk }
 }
 
 pub fn Document.open(path: Path) -> Document {
@@ -38,7 +37,7 @@ pub fn Document.overwrite(edit self, path: Path) {
 pub fn Document.text(self) -> Text { @editor.text() }
 
 // Returns the text as it's written to a file.
-pub fn Document.contents(self) -> Text { @text().replace("\n", @line_break) }
+pub fn Document.contents(self) -> Text { @encoding.encode(@text()) }
 
 pub fn Document.is_modified(self) -> Bool { @contents() != (@on_disk else "") }
 

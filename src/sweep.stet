@@ -3,6 +3,7 @@ import big { Nat }
 import scan
 import ./axis { Axis }
 import ./condition { Condition, Operand }
+import ./encoding { Encoding }
 import ./grid { is_combination }
 import ./ledger { Combination }
 import ./template { Choice, Piece, Reference, Span, Template }
@@ -38,11 +39,11 @@ pub data Exclusion { condition: Condition, span: Span }
 // `exclusion` is a position in the sweep's exclusions.
 pub type Verdict = permitted | excluded(exclusion: Size) | undefined(exclusion: Size, reason: Text)
 
-// `line_break` is what each LF of the text becomes in a run's file.
-pub fn Sweep.parse(text: Str, line_break: Str = "\n") -> Sweep {
+// `encoding` is for the runs' files.
+pub fn Sweep.parse(text: Str, encoding: Encoding = Encoding {}) -> Sweep {
   // It has the lists that were typed, and no others.
   claim if succeeds {
-    Template.parse(text, line_break) returns typed
+    Template.parse(text, encoding) returns typed
       and result.pieces == typed.pieces
       and (every choice in typed.choices {
         result.places.has(choice.name) and result.choice(choice.name) == choice
@@ -54,7 +55,7 @@ pub fn Sweep.parse(text: Str, line_break: Str = "\n") -> Sweep {
 
   // Its ties and exclusions are those of the @@ lines.
   claim if succeeds {
-    Template.parse(text, line_break) returns typed
+    Template.parse(text, encoding) returns typed
       and read_directives(text, typed.directives, typed.choices) == (result.ties, result.exclusions)
   }
 
@@ -63,7 +64,7 @@ pub fn Sweep.parse(text: Str, line_break: Str = "\n") -> Sweep {
     every axis in result.axes { tying.are_chained(axis.choices, result.ties) }
   }
 
-  Template { pieces, choices, references, directives } = Template.parse(text, line_break)
+  Template { pieces, choices, references, directives } = Template.parse(text, encoding)
   (ties, exclusions) = read_directives(text, directives, choices)
   axes = tying.make_axes(choices, ties, scan.new(text))
   places = find_places(axes, choices)

@@ -1,6 +1,7 @@
 // Splits a sweep's text into its fixed text, its {{lists}} and its @@ lines.
 import scan { Scanner }
 import unicode
+import ./encoding { Encoding }
 import ./values { Value, blanks }
 
 // The bytes of the sweep's text from `start` up to `end`.
@@ -25,10 +26,11 @@ pub data Reference { name: Text, span: Span }
 // A caret that's just before or just after the text touches it too.
 pub fn Span.touches(self, offset: Size) -> Bool { @start <= offset <= @end }
 
-pub fn Template.parse(text: Str, line_break: Str = "\n") -> Template {
+pub fn Template.parse(text: Str, encoding: Encoding = Encoding {}) -> Template {
   claim if succeeds { has_distinct_names(result.choices) }
 
   var template = Template {}, input = scan.new(text)
+  template.add_fixed(encoding.mark)
   while not input.is_at_end() {
     if input.rest[input.rest.skip(0, blanks)..].starts_with("@@") {
       input.skip_while(blanks)
@@ -38,7 +40,7 @@ pub fn Template.parse(text: Str, line_break: Str = "\n") -> Template {
       _ = input.eat("\n")
     } else {
       template.read_line(edit input)
-      if input.eat("\n") { template.add_fixed(line_break) }
+      if input.eat("\n") { template.add_fixed(encoding.line_break) }
     }
   }
 
