@@ -26,6 +26,11 @@ test "an undefined condition stops the count, unless another line excludes that 
   expect census_of([grid_of_12, "@@exclude a / b > 1", "@@exclude b == 0"]).permitted.size == 6
 }
 
+test "a no-break space, pasted from a paper, doesn't switch an exclusion off" {
+  expect census_of([`a {{1, 2}}`, "\u{a0}@@exclude a == 2"]).permitted.size == 1
+  expect Sweep.parse("a \{\{1,\u{a0}2}}\n@@exclude a == 2") fails _
+}
+
 test "it gives up only when there are more runs than the limit" {
   sweep = Sweep.parse(grid_of_12 + "\n@@exclude a == 3")
   expect Census.of(sweep, 8).permitted.size == 8
