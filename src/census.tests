@@ -72,3 +72,12 @@ test "the runs are those that nested loops find" (
   files = Census.of(sweep, 1000).permitted.map(steps => sweep.render(steps))
   expect files.sorted() == expected.keys().sorted()
 }
+
+test "wherever an unseen character stands, the sweep is refused or has the same runs" {
+  text = `{{a: 1 .. 3 , 2 }} {{b: x , y }} {{c: 5 , 6 }}` + "\n @@tie b c \n @@exclude a == 2 "
+  unseen = each("\u{a0}", "\u{2009}", "\u{3000}", "\u{200b}", "\u{feff}", "\u{ad}", "\u{200e}")
+  at = each(List.filled_by(text.size, offset => offset).filter(offset => text[offset] == ' '))
+  sweep = Sweep.parse(text[..at] + unseen + text[at..]) catch _ { return }
+  expect Census.of(sweep, 1000).permitted.map(steps => sweep.combination(steps).ids.join(""))
+    == ["1x5", "1y6", "3x5", "3y6"]
+}
