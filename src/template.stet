@@ -32,8 +32,10 @@ pub fn Template.parse(text: Str, encoding: Encoding = Encoding {}) -> Template {
   var template = Template {}, input = scan.new(text)
   template.add_fixed(encoding.mark)
   while not input.is_at_end() {
-    if input.rest[input.rest.skip(0, blanks)..].starts_with("@@") {
-      input.skip_while(blanks)
+    var ahead = input
+    _ = ahead.eat_chars_while(values.is_unseen)
+    if ahead.rest.starts_with("@@") {
+      input = ahead
       start = input.offset()
       _ = input.eat_until('\n')
       template.directives.push(Span { start, end: input.offset() })

@@ -1,5 +1,6 @@
 // The values of one list, such as `1, 2.5, 10..50 by 10, "a, b"`.
 import scan { Scanner }
+import unicode
 import ./number { Number }
 import ./numeral { Numeral, Style }
 
@@ -9,6 +10,11 @@ const max_range_size = 100_000
 const max_range_value_bytes = 100
 
 pub const blanks = ascii_set(" \t\r")
+
+// Whether a character within a line looks like a blank or like nothing, as a no-break space does.
+pub fn is_unseen(c: Char) -> Bool {
+  (c.is_space() and c != '\n') or unicode.is_default_ignorable(c)
+}
 
 pub data Value {
   text: Text,  // This is what goes in a run's file.
@@ -58,6 +64,10 @@ fn read_item(edit input: Scanner) -> List<Value> {
 
   start = input.offset()
   while input.peek() is some(c) and c is not ',' | '\n' and not is_at_braces(input) {
+    if is_unseen(c) and c is not ' ' | '\t' | '\r' {
+      fail input.error("there's an unseen character here; delete it, or put the value in quotes")
+    }
+
     _ = input.next()
   }
 
