@@ -31,6 +31,12 @@ test "a no-break space, pasted from a paper, doesn't switch an exclusion off" {
   expect Sweep.parse("a \{\{1,\u{a0}2}}\n@@exclude a == 2") fails _
 }
 
+test "a value that's left out of a condition isn't taken for the empty one" {
+  lists = `flag {{"", x, y}}`
+  expect census_of([lists, `@@exclude flag in (x, "")`]).permitted.size == 1
+  expect census_of([lists, "@@exclude " + each("flag in (x, )", "flag ==")]) fails _
+}
+
 test "it gives up only when there are more runs than the limit" {
   sweep = Sweep.parse(grid_of_12 + "\n@@exclude a == 3")
   expect Census.of(sweep, 8).permitted.size == 8
