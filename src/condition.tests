@@ -62,3 +62,14 @@ test "a slip is refused, and doesn't just exclude nothing" {
   expect verdict("") == "1: expected a list's name"
   expect verdict("(a > 1").starts_with("7: expected")
 }
+
+test "a condition that lacks any one of its words is refused, whatever its list holds" {
+  choices = Template.parse("a \{\{x, {each("y", `""`, `" "`, `")"`, `","`)}}}").choices
+  words = "( a == x ) and a in ( x , 2 ) or a != x".words().list()
+  var whole = scan.new(words.join(" "))
+  expect Condition.read(edit whole, choices) succeeds
+
+  lost = each(0..words.size)
+  var damaged = scan.new((words[..lost] + words[lost + 1..]).join(" "))
+  expect Condition.read(edit damaged, choices) fails _
+}
