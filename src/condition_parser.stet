@@ -67,8 +67,7 @@ fn read_comparison(edit input: Scanner, choices: [Choice]) -> Condition {
 // After a list's name, its own values can be written as they are in the list, even 6-31G*.
 fn read_right_side(edit input: Scanner, choices: [Choice], left: Term) -> Term {
   var ahead = input
-  _ = ahead.skip_to_token()
-  word = values.read_quoted(edit ahead) else ahead.eat_until_one_of(value_ends)
+  word = read_word(edit ahead) else fail ahead.error("expected a value")
   is_alone = ahead.skip_to_token() is not some('+' | '-' | '*' | '/')
   if is_alone and left is :list(name) and find_value(choices, name, word) is some(operand) {
     input = ahead
@@ -76,6 +75,12 @@ fn read_right_side(edit input: Scanner, choices: [Choice], left: Term) -> Term {
   }
 
   read_sum(edit input, choices)
+}
+
+// Returns none if nothing is there. An empty value has to be in quotes.
+fn read_word(edit input: Scanner) -> Text? {
+  if value_ends.has(try input.skip_to_token()) { return none }
+  values.read_quoted(edit input) else input.eat_until_one_of(value_ends)
 }
 
 fn find_value(choices: [Choice], name: Str, text: Str) -> Operand? {
