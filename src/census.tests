@@ -37,6 +37,11 @@ test "a value that's left out of a condition isn't taken for the empty one" {
   expect census_of([lists, "@@exclude " + each("flag in (x, )", "flag ==")]) fails _
 }
 
+test "a number and its quoted spelling aren't one value in a list, but two in a condition" {
+  expect census_of([`v {{"3.1", 3.10}}`, "@@exclude v == 3.10"]) fails NoCensus.undefined(0, _)
+  expect census_of([`v {{"1", "2"}} w {{1, 2}}`, "@@exclude v != w"]) fails NoCensus.undefined(0, _)
+}
+
 test "it gives up only when there are more runs than the limit" {
   sweep = Sweep.parse(grid_of_12 + "\n@@exclude a == 3")
   expect Census.of(sweep, 8).permitted.size == 8
