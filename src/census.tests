@@ -92,3 +92,18 @@ test "wherever an unseen character stands, the sweep is refused or has the same 
   expect Census.of(sweep, 1000).permitted.map(steps => sweep.combination(steps).ids.join(""))
     == ["1x5", "1y6", "3x5", "3y6"]
 }
+
+test "a condition never disagrees with a list about which values are the same" {
+  spellings = `1 1.0 "1" "1.0" 3.1 3.10 "3.1" "3.10" -0 "0" "-0" cg "cg" ""`.words().list()
+  (a, b) = (each(spellings), each(spellings))
+  are_same = census_of(["v \{\{{a}, {b}}}"]).permitted.size == 1
+  found = census_of([
+    "v \{\{{a}}} w \{\{{b}}}",
+    "@@exclude " + each("v == w", "not v != w"),
+  ]) catch _ {
+    expect are_same and a.has('"') != b.has('"') and not a.contains("cg")
+    return
+  }
+
+  expect found.permitted.is_empty() == are_same
+}
