@@ -54,8 +54,8 @@ pub fn Condition.holds(self, value_of: fn(Str) -> Operand) -> Bool {
 
 fn Relation.holds(self, left: Operand, right: Operand) -> Bool {
   match self {
-    :equal => left == right
-    :unequal => left != right
+    :equal => left.equals(right)
+    :unequal => not left.equals(right)
     :at_most => left.compare(right) <= 0
     :at_least => left.compare(right) >= 0
     :below => left.compare(right) < 0
@@ -81,6 +81,21 @@ fn Operator.apply(self, left: Number, right: Number) -> Number {
     :times => left.times(right)
     :divided_by => left.divided_by(right) else fail Undefined { reason: "this divides by zero" }
   }
+}
+
+// A list takes the text "3.1" for the number 3.10, so they can't be called different. But to call
+// them equal would let `version == 3.10` exclude version "3.1".
+fn Operand.equals(self, other: Operand) -> Bool {
+  if (self, other) is (:text(text), :number(number)) | (:number(number), :text(text)) {
+    unquoted = Value.of_word(text)
+    if unquoted.id == text and unquoted.number == number {
+      fail Undefined {
+        reason: "this compares \"{text}\" with the number {text}; quote both or neither",
+      }
+    }
+  }
+
+  self == other
 }
 
 fn Operand.compare(self, other: Operand) -> Int { @as_number().compare(other.as_number()) }
