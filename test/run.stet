@@ -94,9 +94,17 @@ fn a_count_that_would_take_days_gives_way() {
   edit_sweep([("", "Counting"), ("\x1b[F + 5", "More than 100,000 runs")])
 }
 
+fn a_huge_condition_does_not_overflow_the_stack() {
+  io.save("melt.in", `a={{1..3}}` + "\n@@exclude a" + " + 1".repeat(200_000) + " == 200002")
+  edit_sweep([("", "2 runs   2 new")])
+  io.save("melt.in", `a={{1..3}}` + "\n@@exclude " + "(".repeat(100_000))
+  edit_sweep([("", "nested too deeply")])
+}
+
 fn main() {
   numbers_last_from_one_session_to_the_next()
   the_largest_sweep_is_listed()
   a_count_that_would_take_days_gives_way()
+  a_huge_condition_does_not_overflow_the_stack()
   the_largest_ledger_is_read_back()
 }
