@@ -73,3 +73,17 @@ test "a condition that lacks any one of its words is refused, whatever its list 
   var damaged = scan.new((words[..lost] + words[lost + 1..]).join(" "))
   expect Condition.read(edit damaged, choices) fails _
 }
+
+test "every way to nest a condition has a limit, far beyond what a person would write" {
+  (before, inner, after, rest) = each(
+    ("(", "a == 2", ")", ""),
+    ("not ", "a == 2", "", ""),
+    ("(a == 3 or ", "a == 2", ")", ""),
+    ("(", "a", ")", " == 2"),
+    ("-", "a", "", " == 2"),
+    ("1 * (0 + ", "a", ")", " == 2"),
+  )
+  expect verdict(before.repeat(50) + inner + after.repeat(50) + rest) == "true"
+  expect verdict(before.repeat(200) + inner + after.repeat(200) + rest)
+    == "1: this is nested too deeply"
+}
