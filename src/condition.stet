@@ -13,7 +13,10 @@ pub type Condition =
   | any_of(List<Condition>)
   | opposite(Condition)
 
-pub type Term = list(name: Text) | constant(Operand) | arithmetic(Term, Operator, Term)
+// Operations are applied from left to right. They're in a list so that a long sum isn't a deep
+// tree.
+pub type Term = list(name: Text) | constant(Operand) | arithmetic(Term, List<(Operator, Term)>)
+
 pub type Operand = number(Number) | text(Text)
 
 // The parser tries these in order, so <= has to come before <.
@@ -67,9 +70,14 @@ fn Term.evaluate(self, value_of: fn(Str) -> Operand) -> Operand {
   match self {
     :list(name) => value_of(name)
     :constant(operand) => operand
-    :arithmetic(left, operator, right) => {
-      (a, b) = (left.evaluate(value_of), right.evaluate(value_of))
-      :number(operator.apply(a.as_number(), b.as_number()))
+    :arithmetic(first, operations) => {
+      var total = first.evaluate(value_of)
+      for (operator, term) in operations {
+        right = term.evaluate(value_of)
+        total = :number(operator.apply(total.as_number(), right.as_number()))
+      }
+
+      total
     }
   }
 }

@@ -4,9 +4,16 @@ part of condition
 
 const value_ends = ascii_set(" \t\r,)")
 
+// Reading and judging a condition both recurse, and mustn't run out of stack.
+const max_nesting = 100
+
 // Reads all that's left of the input. `choices` are the lists that the condition may name.
 pub fn Condition.read(edit input: Scanner, choices: [Choice]) -> Condition {
-  whole = read_any_of(edit input, choices)
+  start = input.offset()
+  whole = read_any_of(edit input, choices) catch TooDeep(_) {
+    fail input.error_at(start, "this is nested too deeply")
+  }
+
   if input.skip_to_token() is not none { fail input.error(`expected "and" or "or"`) }
   whole
 }
@@ -24,6 +31,8 @@ fn read_all_of(edit input: Scanner, choices: [Choice]) -> Condition {
 }
 
 fn read_clause(edit input: Scanner, choices: [Choice]) -> Condition {
+  max_depth max_nesting
+
   if eat_keyword(edit input, "not") { return :opposite(read_clause(edit input, choices)) }
 
   // A parenthesis opens either a term, as in (a + b) > 1, or a condition.
@@ -38,7 +47,7 @@ fn read_clause(edit input: Scanner, choices: [Choice]) -> Condition {
 
 fn is_at_term(input: Scanner, choices: [Choice]) -> Bool {
   var ahead = input
-  _ = read_factor(edit ahead, choices) catch _ { return false }
+  _ = read_factor(edit ahead, choices) catch scan.ParseError(_) { return false }
   true
 }
 
@@ -91,7 +100,7 @@ fn find_value(choices: [Choice], name: Str, text: Str) -> Operand? {
 fn read_sum(edit input: Scanner, choices: [Choice]) -> Term {
   var sum = read_product(edit input, choices)
   while eat_operator(edit input, [:plus, :minus]) is some(operator) {
-    sum = :arithmetic(sum, operator, read_product(edit input, choices))
+    sum.extend(operator, read_product(edit input, choices))
   }
 
   sum
@@ -100,13 +109,20 @@ fn read_sum(edit input: Scanner, choices: [Choice]) -> Term {
 fn read_product(edit input: Scanner, choices: [Choice]) -> Term {
   var product = read_factor(edit input, choices)
   while eat_operator(edit input, [:times, :divided_by]) is some(operator) {
-    product = :arithmetic(product, operator, read_factor(edit input, choices))
+    product.extend(operator, read_factor(edit input, choices))
   }
 
   product
 }
 
+fn Term.extend(edit self, operator: Operator, take right: Term) {
+  if edit self is :arithmetic(_, operations) { return operations.push((operator, right)) }
+  self = :arithmetic(self, [(operator, right)])
+}
+
 fn read_factor(edit input: Scanner, choices: [Choice]) -> Term {
+  max_depth max_nesting
+
   if input.eat_token("(") {
     inner = read_sum(edit input, choices)
     input.expect_token(")")
@@ -114,7 +130,7 @@ fn read_factor(edit input: Scanner, choices: [Choice]) -> Term {
   }
 
   if input.eat_token("-") {
-    return :arithmetic(:constant(:number(Number(0))), :minus, read_factor(edit input, choices))
+    return :arithmetic(:constant(:number(Number(0))), [(:minus, read_factor(edit input, choices))])
   }
 
   if values.read_quoted(edit input) is some(text) { return :constant(:text(text)) }
