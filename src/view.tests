@@ -116,6 +116,10 @@ test "a count that gave up isn't shown as exact, and can't be exported" {
   expect desk.press(ctrl_x).contains("too many runs to export")
 }
 
+test "it doesn't say that no file is needed when there are too many to list" {
+  expect not Desk(`a {{1..1000}} b {{1..1000}}`).press(ctrl_r + "n").contains("No file is needed")
+}
+
 test "the preview steps through the permitted runs, and goes round" {
   var desk = Desk(`T={{300..303}} K` + "\n@@exclude T == 301", each((100, 24), (60, 24)))
   expect desk.press("").contains("T=300 K")
