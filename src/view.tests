@@ -2,6 +2,7 @@
 import io
 import system { FakeDisk, FakeLog }
 import ./archive { Archive }
+import ./survey { Problem }
 
 with Fs, Disk, FileInfo, FileControl = FakeDisk.new(), Log = FakeLog.new()
 
@@ -118,6 +119,13 @@ test "a count that gave up isn't shown as exact, and can't be exported" {
 
 test "it doesn't say that no file is needed when there are too many to list" {
   expect not Desk(`a {{1..1000}} b {{1..1000}}`).press(ctrl_r + "n").contains("No file is needed")
+}
+
+test "without a list of the runs, no search answers for them" {
+  var desk = Desk(`a {{1, 2}}`)
+  _ = desk.press(ctrl_r)
+  desk.app.set_outcome(each(:pending, :too_many, :faulty(Problem { offset: 0, message: "slip" })))
+  expect desk.press(each("n", "g1\r", "g3\r")).contains("The runs haven't been listed.")
 }
 
 test "the preview steps through the permitted runs, and goes round" {
