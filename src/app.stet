@@ -80,7 +80,11 @@ pub fn App.move_selection(edit self, distance: Int) {
   if not @runs().is_empty() { @selected = (@selected + distance).floor_mod(@runs().size) }
 }
 
+const not_listed = "The runs haven't been listed."
+
 pub fn App.select_next_needed(edit self) {
+  if @outcome is not :surveyed(_) { return @notice.add(not_listed) }
+
   for _ in 0..@runs().size {
     @move_selection(1)
     if @runs()[@selected].status is not :exported { return }
@@ -90,6 +94,8 @@ pub fn App.select_next_needed(edit self) {
 }
 
 pub fn App.select_number(edit self, typed: Str) {
+  if @outcome is not :surveyed(_) { return @notice.add(not_listed) }
+
   number = typed.trim().to_int()
   match @runs().find_where(run => number == run.number) {
     some(position) => @selected = position
