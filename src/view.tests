@@ -143,6 +143,10 @@ test "the preview follows the caret, and can be scrolled from the table" {
   expect desk.press(each(down.repeat(80), ctrl_r + "j".repeat(16))).contains("n=7")
 }
 
+test "the preview shows a value at the end of a long line" {
+  expect Desk("x ".repeat(600) + `T={{7, 8}}`, (80, 24)).press(end).contains("T=7")
+}
+
 test "any run can be chosen from the table" {
   var desk = Desk(`a={{1..30}} b={{1..20}}`)
   expect desk.press(ctrl_r + down).contains("a=1 b=2")
