@@ -147,6 +147,35 @@ test "the preview shows a value at the end of a long line" {
   expect Desk("x ".repeat(600) + `T={{7, 8}}`, (80, 24)).press(end).contains("T=7")
 }
 
+// Has the lists v0 to v11, each after this many words. Only the preview can show "v3=7".
+fn wordy_text(words: Size, lists_per_line: Size) -> Text {
+  List
+    .filled_by(12, index => {
+      ending = if (index + 1) % lists_per_line == 0 { "\n" } else { " " }
+      "é ".repeat(words) + "v{index}=\{\{7{", 7".repeat(30)}}}{ending}"
+    })
+    .join("")
+}
+
+test "however long the lines are, the preview shows the value at the caret" {
+  var desk = Desk("@@exclude v0 == 1\n" + wordy_text(each(0, 90, 400), each(1, 5, 12)), (80, 24))
+  for name in desk.app.parsed().places.keys() {
+    desk.app.document.move_caret(desk.app.parsed().choice(name).span.end - 3)
+    expect desk.press("").contains("{name}=7")
+  }
+}
+
+test "however long the lines are, scrolling from the table passes every value" {
+  set_time_limit(120s)
+  var desk = Desk(wordy_text(each(0, 90), each(1, 12)), (80, 24))
+  _ = desk.press(ctrl_r)
+  for key in ["j", "k"] {
+    var seen = desk.press("")
+    for _ in 0..30 { seen.add(desk.press(key)) }
+    for index in 0..12 { expect seen.contains("v{index}=7") }
+  }
+}
+
 test "any run can be chosen from the table" {
   var desk = Desk(`a={{1..30}} b={{1..20}}`)
   expect desk.press(ctrl_r + down).contains("a=1 b=2")
