@@ -47,12 +47,28 @@ pub fn Document.caret(self) -> Size { @editor.before_cursor.size }
 // Lines and columns are counted from 0.
 pub fn Document.caret_line(self) -> Size { @editor.before_cursor.count("\n") }
 
-pub fn Document.caret_column(self) -> Size {
+pub fn Document.caret_column(self) -> Size { tui.display_width(@left_of_caret()) }
+
+pub fn Document.left_of_caret(self) -> Str {
   (above, line) = @editor.before_cursor.cut_last('\n')
-  tui.display_width(line else above)
+  line else above
 }
 
 pub fn Document.move_caret(edit self, offset: Size) { @editor.set_cursor(offset) }
+
+// A skip is a few lines, or less if they're long enough to wrap in the preview.
+const skip_lines = 5
+const max_skip_bytes = 160
+
+pub fn Document.skip_forward(edit self) {
+  lines = @editor.after_cursor.first_bytes(max_skip_bytes).split('\n').list()
+  @move_caret(@caret() + lines.first_items(skip_lines + 1).join("\n").size)
+}
+
+pub fn Document.skip_back(edit self) {
+  lines = @editor.before_cursor.last_bytes(max_skip_bytes).split('\n').list()
+  @move_caret(@caret() - lines.last_items(skip_lines + 1).join("\n").size)
+}
 
 // Returns false if the event has nothing to do with editing.
 pub fn Document.handle(edit self, event: Event, page_lines: Size) -> Bool {

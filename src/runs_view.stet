@@ -4,6 +4,7 @@ import extra/tui { Frame, Run }
 import ./app { App }
 import ./palette
 import ./sweep { Sweep }
+import ./template { Span }
 
 pub fn show_table(edit app: App) {
   :surveyed(survey) = copy app.outcome else return
@@ -35,17 +36,20 @@ pub fn show_preview(app: App) {
   })
 }
 
-// Draws the part of a run's file that's around the caret's line.
+// Draws the part of a run's file that's around the caret.
 fn draw_file(edit frame: Frame, app: App, sweep: Sweep, steps: [Size]) {
   file = sweep.render(steps)
   styles = sweep.value_spans(steps).map(span => palette.paint(span, palette.list))
-  target = app.document.caret_line() - sweep.directives_above(app.document.caret())
+  caret = app.document.caret()
+  target = app.document.caret_line() - sweep.directives_above(caret)
+  left_of_caret = Span { start: caret - app.document.left_of_caret().size, end: caret }
+  target_byte = sweep.rendered_size(left_of_caret, steps)
 
   var rows = List<List<Run>>(), target_row = 0, offset = 0
   for index, line in file.split('\n').list() {
-    if index == target { target_row = rows.size }
     if (index - target).abs() < frame.rows {
       wrapped = tui.wrap(tui.styled_runs(line.trim_suffix("\r"), styles, offset), frame.columns)
+      if index == target { target_row = rows.size + row_of(wrapped, target_byte) }
       if wrapped.is_empty() { rows.push([]) } else { rows.append(wrapped) }
     }
 
@@ -54,4 +58,15 @@ fn draw_file(edit frame: Frame, app: App, sweep: Sweep, steps: [Size]) {
 
   top = max(min(target_row - frame.rows / 2, rows.size - frame.rows), 0)
   for index, row in rows { frame.put_row(0, index - top, row) }
+}
+
+// Returns which row of a wrapped line has this byte of it. What's past its end is on the last.
+fn row_of(rows: [List<Run>], byte: Size) -> Size {
+  var end = 0
+  for index, row in rows {
+    end += row.sum(run => run.text.size)
+    if byte < end { return index }
+  }
+
+  max(rows.size - 1, 0)
 }

@@ -278,6 +278,21 @@ pub fn Sweep.value_spans(self, steps: [Size]) -> List<Span> {
   spans
 }
 
+// Returns how many bytes of a run's file a part of one line makes. It's a few too many for each
+// {{="text"}}, which is near enough to scroll by.
+pub fn Sweep.rendered_size(self, typed: Span, steps: [Size]) -> Size {
+  lists = @places.map((name, _) => Reference { name, span: @choice(name).span })
+  var size = typed.end - typed.start
+  for Reference { name, span } in lists + @references {
+    if not typed.start <= span.start < typed.end { continue }
+
+    (covered, value) = (min(span.end, typed.end) - span.start, @value(name, steps).text.size)
+    size += (if span.end <= typed.end { value } else { min(value, covered) }) - covered
+  }
+
+  size
+}
+
 // Counts the @@ lines above this offset of the text, which a run's file doesn't have.
 pub fn Sweep.directives_above(self, offset: Size) -> Size {
   @ties.count(tie => tie.span.end < offset) + @exclusions.count(line => line.span.end < offset)

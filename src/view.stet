@@ -61,8 +61,8 @@ fn handle_browsing_keys(edit app: App) {
   if ui.is_pressed(:char('g'), help: "go to") { app.dialog = :go_to("") }
 
   // The preview follows the caret.
-  if ui.is_pressed(:char('j')) { _ = app.edit_text(:key(:page_down, :plain), page_lines: 5) }
-  if ui.is_pressed(:char('k')) { _ = app.edit_text(:key(:page_up, :plain), page_lines: 5) }
+  if ui.is_pressed(:char('j')) { app.document.skip_forward() }
+  if ui.is_pressed(:char('k')) { app.document.skip_back() }
 }
 
 fn handle_common_keys(edit app: App) {
