@@ -258,6 +258,13 @@ test "it says why it can't export" {
   expect desk.press(`{{x` + ctrl_x).contains("Mend the mistake")
 }
 
+test "a run that a stopped export never wrote isn't said to have been exported" {
+  var desk = Desk(`T={{1, 2}}` + "\n".repeat(5000))
+  Fs.free_bytes = 4500  // There's room for the ledger, but not for a run.
+  expect desk.press(ctrl_x + "\r").contains("The export stopped")
+  expect desk.press(ctrl_x).contains("2 missing   moved away, or its export never finished")
+}
+
 test "the help can be read to its end on a small screen" {
   var desk = Desk("", (80, 24))
   screen = desk.press("\x1bOP")
