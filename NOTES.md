@@ -2,7 +2,7 @@
 
 ## Open questions
 - SPEC.md doesn't say what happens when the text around the lists changes after an export. Here a combination keeps its number, its run is called *outdated*, and its file is replaced only if the user asks. Should a changed fixed value make new runs instead?
-- Is a file still needed if it was exported and has since left the folder? It may have been lost, or moved to the cluster. Here it's called *missing*, and is written again unless the user says not to.
+- Is a file still needed if it was exported and has since left the folder? It may have been lost, or moved to the cluster. Here it's called *missing*, and is written again unless the user says not to. Runs that a stopped export never wrote are called missing too, since their numbers are saved first. So after a full disk, someone who moves the finished files away can't write just the rest. Should the ledger record which files were written? After a kill it still couldn't be sure.
 - SPEC.md speaks of hundreds of runs, and gives no limit. A slip of the finger can mean billions, so at most 100,000 are listed or exported. Above that the count is exact if there are no exclusions, and otherwise reads "More than 100,000". A range may have 100,000 values, of 100 characters each. Is that enough?
 - A quoted value that's a number's shortest spelling is the same value as that number. So putting quotes around 3.1 keeps its runs, but `{{"3.1", 3.10}}` is one run, and the caret's line says that a repeat is ignored. Should it be two? Telling them apart would renumber runs that are already exported with such a quoted value.
 

@@ -49,7 +49,7 @@ Each run is a file such as run-0007.in. The folder's ledger.json has a line for 
 |-|-|-|
 | new | it has never been exported | writes it, under the next number |
 | exported | its file is in the folder | leaves it alone |
-| missing | its file has left the folder | writes it again, unless you press `m` |
+| missing | its file has left the folder, or an export stopped before writing it | writes it again, unless you press `m` |
 | outdated | its file would now be different | skips it, unless you press `o`. The old file then moves to replaced/ |
 
 ## What's proved, and what's tested

@@ -53,7 +53,7 @@ fn ask_for_number(edit app: App) {
 table explain(status: Status) -> Str {
   :new      => "never exported"
   :exported => "already in the folder"
-  :missing  => "exported, but no longer in the folder"
+  :missing  => "moved away, or its export never finished"
   :outdated => "the text has changed; old files go to replaced/"
 }
 

@@ -12,7 +12,7 @@ pub data Exports { ledger: Ledger = Ledger.new(), present: Set<Int> = Set() }
 pub type Status =
   | new       // It has never been exported.
   | exported  // Its file is in the folder.
-  | missing   // It was exported, but its file has left the folder.
+  | missing   // Its file has left the folder, or an export stopped before writing it.
   | outdated  // It was exported, but its file would now be different.
 
 pub data Run { number: RunNumber, status: Status, steps: List<Size> }
