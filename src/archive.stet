@@ -51,6 +51,10 @@ fn Archive.read_exports(self, folder: Folder) -> Exports {
       or (last ledger_file.decode returned decoded and identical(result.ledger, decoded))
   }
 
+  // It's the file that `save_ledger` writes.
+  claim before Folder.read(_, name) { name == ledger_name }
+  claim before ledger_file.decode(given) { last Folder.read returned saved and given == saved }
+
   contents = folder.read(ledger_name) catch io.Error { reason: :missing, .. } { return Exports {} }
   recorded = ledger_file.decode(contents) catch e {
     fail error.other("{folder.name_of(ledger_name)} is damaged: {e}")
@@ -215,6 +219,10 @@ fn Archive.refuse_strangers(self, folder: Folder, runs: [Run]) {
 // Keeps a file that's about to be replaced, since there may be results that came from it.
 fn set_aside(folder: Folder, name: Str) {
   claim never uses files except [files.read, Folder.make_folders, Folder.rename_new]
+  claim before Folder.rename_new(_, moved, _) { moved == name }
+  claim if succeeds {
+    Folder.exists(_, name) returned false or Folder.rename_new returned _
+  }
 
   if not folder.exists(name) { return }
 
@@ -277,6 +285,13 @@ fn stage_file(edit batch: SaveBatch, folder: Folder, name: Str, contents: Str) {
 
 // Keeps a sweep's text that the user had no chance to save, and returns where it is.
 pub fn Archive.rescue(self, text: Str) -> Text {
+  // The whole text is saved, and no file is replaced.
+  claim if succeeds {
+    any io.save_new(_, saved) returned _ { saved == text.bytes }
+  }
+
+  claim never uses files except [files.read, Folder.open_or_create, io.save_new]
+
   folder = Folder.open_or_create(@path)
   loop {
     // Another editor, on the same dropped connection, may take the name first. Unlike a Folder's
