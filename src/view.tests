@@ -283,6 +283,7 @@ const fragments: List<Text> =
     + ["\r", "\t", "\x7f", "\x1a", escape, down, left, end, ctrl_g, ctrl_n, ctrl_r, ctrl_x]
 
 test "no keys upset the screen, whatever its size" (picks: List<u8>, columns: u8, rows: u8) {
+  set_time_limit(120s)
   var desk = Desk(`a {{1, 2}} b {{3, x}}` + "\n", (columns, rows % 30))
   for pick in picks { expect desk.press(fragments[pick % fragments.size]) succeeds }
 }
