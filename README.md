@@ -5,7 +5,7 @@ A terminal editor in which one simulation input file holds lists and ranges. It 
     stet build
     tmp/main examples/melt.in
 
-The runs go to the folder FILE.runs, or to the one that `--out FOLDER` names. The program may only touch the working folder and the paths that you give it, so a file that's elsewhere needs `--out`.
+The runs go to the folder FILE.runs, or to the one that `--out FOLDER` names. The program may only touch the working folder and the paths that you give it, so a file that's elsewhere needs `--out`. It won't follow a symbolic link out of the working folder, so give the real path instead.
 
 ## Writing a sweep
 This is examples/melt.in, which means 156 runs:
