@@ -281,16 +281,18 @@ pub fn Sweep.value_spans(self, steps: [Size]) -> List<Span> {
 // Returns how many bytes of a run's file a part of one line makes. It's a few too many for each
 // {{="text"}}, which is near enough to scroll by.
 pub fn Sweep.rendered_size(self, typed: Span, steps: [Size]) -> Size {
-  lists = @places.map((name, _) => Reference { name, span: @choice(name).span })
   var size = typed.end - typed.start
-  for Reference { name, span } in lists + @references {
-    if not typed.start <= span.start < typed.end { continue }
-
-    (covered, value) = (min(span.end, typed.end) - span.start, @value(name, steps).text.size)
-    size += (if span.end <= typed.end { value } else { min(value, covered) }) - covered
-  }
-
+  for name, _ in @places { size += @growth(name, @choice(name).span, typed, steps) }
+  for reference in @references { size += @growth(reference.name, reference.span, typed, steps) }
   size
+}
+
+// Returns how much longer `typed` gets when these braces are replaced by the list's value.
+fn Sweep.growth(self, name: Str, braces: Span, typed: Span, steps: [Size]) -> Int {
+  if not typed.start <= braces.start < typed.end { return 0 }
+
+  (covered, value) = (min(braces.end, typed.end) - braces.start, @value(name, steps).text.size)
+  if braces.end <= typed.end { value - covered } else { min(value - covered, 0) }
 }
 
 // Counts the @@ lines above this offset of the text, which a run's file doesn't have.
