@@ -282,8 +282,10 @@ const fragments: List<Text> =
       .map(text => "{text}")
     + ["\r", "\t", "\x7f", "\x1a", escape, down, left, end, ctrl_g, ctrl_n, ctrl_r, ctrl_x]
 
-test "no keys upset the screen, whatever its size" (picks: List<u8>, columns: u8, rows: u8) {
-  set_time_limit(120s)
+// The screen is drawn after each pick, so thousands of them would take minutes.
+type Picks = List<u8> where it.size <= 200
+
+test "no keys upset the screen, whatever its size" (picks: Picks, columns: u8, rows: u8) {
   var desk = Desk(`a {{1, 2}} b {{3, x}}` + "\n", (columns, rows % 30))
   for pick in picks { expect desk.press(fragments[pick % fragments.size]) succeeds }
 }
@@ -305,7 +307,7 @@ const edits: List<Text> = [
 ]
 
 test "after any edits and exports, the runs are those that a fresh start would find" (
-  picks: List<u8>,
+  picks: Picks,
 ) {
   var desk = Desk(`a {{1, 2}}` + "\n" + `b {{3, 4}}` + "\n@@exclude a + b == 5")
   _ = desk.press(end + left + left)
