@@ -283,7 +283,10 @@ pub fn Sweep.value_spans(self, steps: [Size]) -> List<Span> {
 pub fn Sweep.rendered_size(self, typed: Span, steps: [Size]) -> Size {
   var size = typed.end - typed.start
   for name, _ in @places { size += @growth(name, @choice(name).span, typed, steps) }
-  for reference in @references { size += @growth(reference.name, reference.span, typed, steps) }
+  for reference in @references {
+    size += @growth(reference.name, reference.span, typed, steps)
+  }
+
   size
 }
 
