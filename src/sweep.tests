@@ -48,3 +48,17 @@ test "a faulty tie is refused" {
   expect problem_with([lists, "@@tie a a"]) == "2:10 name two or more lists to tie"
   expect problem_with([lists, "@@tye a b"]).starts_with("2:1 expected @@tie")
 }
+
+test "a quoted value and a number that are easily taken for each other are a mistake" {
+  one_value = `1:5 "3.1" and 3.10 are one value spelled differently; quote both or neither`
+  expect problem_with([`v {{"3.1", 3.10}}`]) == one_value
+  expect problem_with([`v {{3.10, "3.1"}}`]) == one_value
+  expect problem_with([`v {{"1.0", 1.0}}`])
+    == `1:5 "1.0" and 1.0 are two values spelled alike; quote both or neither`
+  expect problem_with([`v {{0.5..1.5 by 0.5, "1"}}`]).contains(`"1" and 1.0 are one value`)
+}
+
+test "other mixtures of quotes and spellings are counted" {
+  expect Sweep.parse(each(`v {{"3.1", 3.1}}`, `v {{3.1, 3.10}}`)).sizes() == [1]
+  expect Sweep.parse(each(`v {{3.1, "3.10"}}`, `v {{"3.1", "3.10"}}`)).sizes() == [2]
+}
