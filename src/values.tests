@@ -90,3 +90,18 @@ test "values that are nearly alike are different" {
 test "quotes around a number's shortest spelling don't make it another value" {
   expect values_of(`"3.1", 3.10, "3", 3.0`).map(value => value.id) == ["3.1", "3.1", "3", "3"]
 }
+
+test "a list is refused exactly if a quoted value and a number don't differ as they seem to" {
+  quoted = `"1" "1.0" "0" "-0" "1e0" "cg"`.words().list()
+  unquoted = `1|1.0|01|1e0|-0|0..1|0.0..1|cg`.split('|').list()
+  for a in quoted + unquoted {
+    for b in quoted + unquoted {
+      for c in quoted + unquoted {
+        texts = [a, b, c].filter(item => quoted.has(item)).flat_map(item => values_of(item))
+        others = [a, b, c].filter(item => unquoted.has(item)).flat_map(item => values_of(item))
+        is_clear = texts.all(x => others.all(y => (x.id == y.id) == (x.text == y.text)))
+        expect expanded("{a}, {b}, {c}").ends_with("quote both or neither") == not is_clear
+      }
+    }
+  }
+}
