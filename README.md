@@ -32,6 +32,8 @@ This is examples/melt.in, which means 156 runs:
 | `@@tie dt size` | Lists that advance together |
 | `@@exclude dt / size > 0.5 and n in (1, 2)` | Combinations to leave out. A condition can use `== != < <= > >= in + - * / and or not` and parentheses |
 
+Put quotes around versions such as 3.10 before their first export. Without them, 3.10 is the number 3.1, and is recorded as that. If you then wrote `{{"3.1", "3.10"}}`, its runs' numbers would go to "3.1". A list is a mistake if it has a quoted value and a number that are one value spelled differently, as in `{{"3.1", 3.10}}`, or two values spelled alike, as in `{{"1.0", 1.0}}`.
+
 ## Keys
 | Key | What it does |
 |-|-|

@@ -38,7 +38,8 @@ test "a value that's left out of a condition isn't taken for the empty one" {
 }
 
 test "a number and its quoted spelling aren't one value in a list, but two in a condition" {
-  expect census_of([`v {{"3.1", 3.10}}`, "@@exclude v == 3.10"]) fails NoCensus.undefined(0, _)
+  expect Sweep.parse(`v {{"3.1", 3.10}}` + "\n@@exclude v == 3.10") fails _
+  expect census_of([`v {{"3.1", 3.1}}`, "@@exclude v == 3.10"]) fails NoCensus.undefined(0, _)
   expect census_of([`v {{"1", "2"}} w {{1, 2}}`, "@@exclude v != w"]) fails NoCensus.undefined(0, _)
 }
 
@@ -96,7 +97,11 @@ test "wherever an unseen character stands, the sweep is refused or has the same 
 test "a condition never disagrees with a list about which values are the same" {
   spellings = `1 1.0 "1" "1.0" 3.1 3.10 "3.1" "3.10" -0 "0" "-0" cg "cg" ""`.words().list()
   (a, b) = (each(spellings), each(spellings))
-  are_same = census_of(["v \{\{{a}, {b}}}"]).permitted.size == 1
+  are_same = (Sweep.parse("v \{\{{a}, {b}}}").sizes() == [1]) catch e {
+    expect e.message.ends_with("quote both or neither")
+    e.message.contains("are one value")
+  }
+
   found = census_of([
     "v \{\{{a}}} w \{\{{b}}}",
     "@@exclude " + each("v == w", "not v != w"),

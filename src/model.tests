@@ -101,10 +101,15 @@ pub fn Draft.text(self) -> Text {
   text
 }
 
-// Returns none if the tied lists differ in length.
+fn Line.has_lookalikes(self) -> Bool {
+  @spellings.any(a => @spellings.any(b => a.text == b.text and a.value != b.value))
+}
+
+// Returns none if the tied lists differ in length, or a list has two values that are spelled alike.
 pub fn Draft.runs(self) -> List<ModelRun>? {
   [top, middle, bottom] = @lines() else panic("there are three lines")
   if @has_tie() and top.spellings.size != bottom.spellings.size { return none }
+  if @lines().any(line => line.has_lookalikes()) { return none }
 
   var runs = List<ModelRun>()
   for i, a in top.spellings {

@@ -36,13 +36,39 @@ fn Value.of_number(number: Number, text: Str) -> Value {
 
 // Reads values and ranges with commas between them, and stops before the `}}` that closes them.
 pub fn read_list(edit input: Scanner) -> List<Value> {
+  start = input.offset()
   var values = List<Value>()
   loop {
     input.skip_while(blanks)
     values.append(read_item(edit input))
     input.skip_while(blanks)
-    if not input.eat(",") { return values }
+    if not input.eat(",") { break }
   }
+
+  if find_confusion(values) is some(confusion) {
+    fail input.error_at(start, "{confusion}; quote both or neither")
+  }
+
+  values
+}
+
+// Describes a text and a number that would make one run where two files seem to be meant, or two
+// runs of one file.
+fn find_confusion(values: [Value]) -> Text? {
+  texts = Set.of(values.filter(value => value.number is none).map(value => value.text))
+  for value in values {
+    if value.text == value.id { continue }  // It's text, or a number's shortest spelling.
+
+    if texts.has(value.id) {
+      return "\"{value.id}\" and {value.text} are one value spelled differently"
+    }
+
+    if texts.has(value.text) {
+      return "\"{value.text}\" and {value.text} are two values spelled alike"
+    }
+  }
+
+  none
 }
 
 // Reads text in double quotes, in which "" stands for one. Returns none if no quote comes next.

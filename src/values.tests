@@ -66,7 +66,7 @@ test "a huge range is refused" {
 }
 
 test "a number's spelling isn't part of its identity, unless it's quoted" {
-  expect values_of(`3.1, 3.10, 31e-1, "3.10"`).map(value => value.id)
+  expect (values_of(`3.1, 3.10, 31e-1`) + values_of(`"3.10"`)).map(value => value.id)
     == ["3.1", "3.1", "3.1", "3.10"]
 }
 
@@ -82,13 +82,14 @@ test "a number's id is that number, so no other has it" (digits: Int, exponent: 
 }
 
 test "values that are nearly alike are different" {
-  list = `cg, CG, " cg", "cg ", 1, -1, 1., "1.", 0.1, 0.1000000000000000000001, 1e-999, 0, -0.0`
-  expect Set.of(values_of(list).map(value => value.id)).size == 11  // 1. is 1, and -0.0 is 0.
+  list = `cg, CG, " cg", "cg ", 1, -1, 1., 0.1, 0.1000000000000000000001, 1e-999, 0, -0.0`
+  values = values_of(list) + values_of(`"1."`)
+  expect Set.of(values.map(value => value.id)).size == 11  // 1. is 1, and -0.0 is 0.
 }
 
 // Saved ledgers have these ids, so a change to them would renumber runs.
 test "quotes around a number's shortest spelling don't make it another value" {
-  expect values_of(`"3.1", 3.10, "3", 3.0`).map(value => value.id) == ["3.1", "3.1", "3", "3"]
+  expect values_of(each(`"3.1", "3"`, `3.10, 3.0`)).map(value => value.id) == ["3.1", "3"]
 }
 
 test "a list is refused exactly if a quoted value and a number don't differ as they seem to" {
