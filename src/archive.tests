@@ -112,6 +112,46 @@ test "a run's file has the sweep's extension, if it has one" {
   expect Archive.new("out", each("INCAR", "./INCAR")).file_name(12345) == "run-12345"
 }
 
+// Makes a ledger as they were before extensions were recorded, in which run 1 has this file.
+fn save_early_ledger(contents: Str) {
+  run = `{"number":1,"values":[{"a":"1"}],"sha256":"` + ledger.digest_of(contents) + `"}`
+  Fs.write_file("out/ledger.json", `{"runs":[` + run + `]}`)
+}
+
+fn runs_of(text: Str) -> Text {
+  sweep = Sweep.parse(text)
+  runs = Plan.of(sweep, Census.of(sweep, 1000), out().load()).runs
+  runs.map(run => "{run.number} {run.status.name}").join(", ")
+}
+
+test "in a folder that's been shared already, an old file doesn't pass for the other sweep's" {
+  save_early_ledger("a 1 dt 6")
+  Fs.write_file("out/run-0001.in", "a 1 dt 5")
+  Fs.write_file("out/run-0001.inp", "a 1 dt 6")
+  expect runs_of(`a {{1}} dt 6`) == "1 outdated" and runs_of(`a {{1}} dt 5`) == "1 exported"
+
+  expect export_text(`a {{1}} dt 6`).is_empty()
+  io.remove("out/run-0001.inp")
+  expect runs_of(`a {{1}} dt 6`) == "1 outdated"
+}
+
+test "a hand edit still goes unnoticed if the run's results are beside it" {
+  save_early_ledger("a 1")
+  Fs.write_file("out/run-0001.in", "edited by hand")
+  Fs.write_file(each("out/run-0001.log", "out/run-0001/energy"), "results")
+  expect runs_of(`a {{1}}`) == "1 exported"
+}
+
+test "an early folder keeps its numbers, and takes the extension of its next export" {
+  save_early_ledger("a 1")
+  other = Archive { ..out(), extension: ".inp" }
+  expect runs_of(`a {{2, 1}}`) == "2 new, 1 missing"
+  expect other.load() succeeds
+
+  expect export_text(`a {{1}}`, Wanted { missing: false }).is_empty()
+  expect other.load() fails error.Error { .. }
+}
+
 type LowNumber = Int where 1 <= it <= 6
 type Edits = List<Edit> where it.size <= 2
 type Session { edits: Edits, wanted: Wanted, moved_away: LowNumber? }

@@ -111,3 +111,19 @@ test "a damaged ledger is refused, and isn't taken for an empty one" {
   Fs.write_file("melt.in.runs/ledger.json", "[")
   expect main() == 1 and Log.lines.any(line => line.contains("is damaged"))
 }
+
+test "a sweep is refused a folder whose runs have another extension, even once they've left it" {
+  run_as_written()
+  Fs.write_file("melt.in", `a {{1, 2}}`)
+  var first = App.open("melt.in", Archive.new("runs", "melt.in"))
+  first.export(archive.Wanted {})
+  for name in ["run-0001.in", "run-0002.in"] { io.remove("runs/{name}") }
+
+  (file, code, words) =
+    each(("melt.inp", 1, ".inp"), ("INCAR", 1, "no extension"), ("other.in", 0, ""))
+  Fs.write_file(file, `a {{1, 2}}`)
+  Env.arguments = [file, "--out", "runs"]
+  Stdin.after(1s, quit)
+  expect main() == code
+  expect Log.lines.count(line => [".in,", words, "--out"].all(word => line.contains(word))) == code
+}

@@ -265,6 +265,19 @@ test "a run that a stopped export never wrote isn't said to have been exported" 
   expect desk.press(ctrl_x).contains("2 missing   moved away, or its export never finished")
 }
 
+test "an export to a folder that another extension has taken is refused, and the text stays" {
+  var first = Desk(`a {{1, 2}}`), second = Desk(`a {{1, 2}}`, (80, 24))
+  second.app.archive = Archive.new("out", "melt.inp")
+  (earlier_keys, later_keys) = each(("", ctrl_x), (ctrl_x, "\r"))
+  _ = second.press(earlier_keys)
+  _ = first.press(ctrl_x + "\r")
+
+  before = copy Fs.files
+  screen = second.press(later_keys)
+  expect [".in,", ".inp", "--out"].all(word => screen.contains(word))
+  expect Fs.files == before and screen.contains(`a {{1, 2}}`) and not second.session.has_quit()
+}
+
 test "the help can be read to its end on a small screen" {
   var desk = Desk("", (80, 24))
   screen = desk.press("\x1bOP")
