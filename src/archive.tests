@@ -152,6 +152,41 @@ test "an early folder keeps its numbers, and takes the extension of its next exp
   expect other.load() fails error.Error { .. }
 }
 
+type Sharer = Int where 0 <= it <= 2
+type Turn { sharer: Sharer, dt: Bool, wanted: Wanted }
+type Turns = List<Turn> where it.size <= 8
+
+test "whoever shares a folder, an exported run has its file, and only the first extension is let in" (
+  turns: Turns,
+) {
+  for Turn { sharer, dt, wanted } in turns {
+    folder = Archive.new("out", ["melt.in", "melt.inp", "INCAR"][sharer])
+    sweep = Sweep.parse(`a {{1, 2}}` + " dt {dt}")
+    (census, before) = (Census.of(sweep, 1000), copy Fs.files)
+    if sharer != turns[0].sharer {
+      expect folder.load() fails error.Error { .. }
+      expect folder.export(sweep, census, wanted) fails error.Error { .. }
+      expect Fs.files == before
+      continue
+    }
+
+    _ = folder.export(sweep, census, wanted)
+    for run in Plan.of(sweep, census, folder.load()).runs {
+      expect (run.status is :exported)
+        == (file(folder.file_name(run.number)) == sweep.render(run.steps))
+    }
+  }
+}
+
+test "of the sweeps that make a folder's first export together, only one extension gets it" {
+  sweep = Sweep.parse(`a {{1}}`)
+  written = simulate(only: [], () => tasks.map(["melt.in", "melt.inp", "INCAR"], name => {
+    Archive.new("out", name).export(sweep, Census.of(sweep, 1000), Wanted {}).size catch _ { 0 }
+  }))
+
+  expect written.sum() == 1 and Fs.files.count((name, _) => name.starts_with("out/run-")) == 1
+}
+
 type LowNumber = Int where 1 <= it <= 6
 type Edits = List<Edit> where it.size <= 2
 type Session { edits: Edits, wanted: Wanted, moved_away: LowNumber? }
