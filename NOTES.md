@@ -4,7 +4,6 @@
 - SPEC.md doesn't say what happens when the text around the lists changes after an export. Here a combination keeps its number, its run is called *outdated*, and its file is replaced only if the user asks. Should a changed fixed value make new runs instead? It matters most after exporting `dt 5` and then `dt {{5, 6}}`: `dt 6` is then the first export's runs, outdated. Replacing those repeats files that other runs have, and ledger.json still lists dt as 5 for them.
 - Is a file still needed if it was exported and has since left the folder? It may have been lost, or moved to the cluster. Here it's called *missing*, and is written again unless the user says not to. Runs that a stopped export never wrote are called missing too, since their numbers are saved first. So after a full disk, someone who moves the finished files away can't write just the rest. Should the ledger record which files were written? After a kill it still couldn't be sure.
 - SPEC.md speaks of hundreds of runs, and gives no limit. A slip of the finger can mean billions, so at most 100,000 are listed or exported. Above that the count is exact if there are no exclusions, and otherwise reads "More than 100,000". A range may have 100,000 values, of 100 characters each. Is that enough?
-- The ledger doesn't record the files' extension. So if melt.in and melt.inp share a folder of runs, each finds the other's runs missing, and after one replaces a run, the other can take its own old file for exported. Should a folder be refused to a sweep with another extension?
 
 ## Rules that must always hold
 1. The count that I see is the number of different combinations that my exclusions permit.
@@ -14,6 +13,7 @@
 5. An export writes only the files that are still needed, and never destroys one.
 6. The file that's exported is the one that I previewed.
 7. What I've typed isn't lost when I quit or my connection drops, unless I say so.
+8. A run is called exported only if the file that I preview was written under that name.
 
 ## Other rules
 - A combination is its lists' names and values. One that the ledger doesn't know takes over an earlier run's number if it makes exactly that run's file, and no combination of the same names has that number. So renaming a list, or turning a fixed value into a list or back into that value, doesn't repeat runs. The next export records the match, even if it writes nothing. If other text changes before that, the runs are new.

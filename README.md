@@ -54,6 +54,8 @@ Each run is a file such as run-0007.in. The folder's ledger.json has a line for 
 | missing | its file has left the folder, or an export stopped before writing it | writes it again, unless you press `m` |
 | outdated | its file would now be different | skips it, unless you press `o`. The old file then moves to replaced/ |
 
+A folder belongs to the extension of its first export, and having none counts as one. A sweep with another is refused, so give it its own `--out`. A folder from before extensions were recorded takes that of its next export.
+
 ## What's proved, and what's tested
 The proofs start from the lists and the @@ lines as they've been read. They cover the calls that return, and don't rule out a panic. A file is compared by its SHA-256 digest.
 

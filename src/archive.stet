@@ -45,19 +45,21 @@ pub fn Archive.load(self) -> Exports {
 }
 
 fn Archive.read_exports(self, folder: Folder) -> Exports {
-  // Only a ledger that isn't there is taken for an empty one.
   claim if succeeds {
-    Folder.read failed io.Error { reason: :missing, .. }
-      or (last ledger_file.decode returned decoded and identical(result.ledger, decoded))
+    last read_ledger returned saved and identical(result.ledger, saved)
   }
 
-  // It's the file that `save_ledger` writes.
-  claim before Folder.read(_, name) { name == ledger_name }
-  claim before ledger_file.decode(given) { last Folder.read returned saved and given == saved }
+  // A folder that belongs to another extension is refused.
+  claim if succeeds {
+    last read_ledger returned saved and (saved.extension is none or saved.extension == @extension)
+  }
 
-  contents = folder.read(ledger_name) catch io.Error { reason: :missing, .. } { return Exports {} }
-  recorded = ledger_file.decode(contents) catch e {
-    fail error.other("{folder.name_of(ledger_name)} is damaged: {e}")
+  recorded = read_ledger(folder)
+  if recorded.extension is some(owner) and owner != @extension {
+    (theirs, ours) = (describe_extension(owner), describe_extension(@extension))
+    fail error.other(
+      "the runs in {folder.name} have {theirs}, but this sweep has {ours}; give another --out"
+    )
   }
 
   names = Set.of(folder.list_names())
@@ -67,6 +69,27 @@ fn Archive.read_exports(self, folder: Folder) -> Exports {
   }
 
   Exports { ledger: recorded, present }
+}
+
+fn describe_extension(extension: Str) -> LogLine {
+  if extension.is_empty() { "no extension" } else { "the extension {extension}" }
+}
+
+fn read_ledger(folder: Folder) -> Ledger {
+  // Only a ledger that isn't there is taken for an empty one.
+  claim if succeeds {
+    Folder.read failed io.Error { reason: :missing, .. }
+      or (last ledger_file.decode returned decoded and identical(result, decoded))
+  }
+
+  // It's the file that `save_ledger` writes.
+  claim before Folder.read(_, name) { name == ledger_name }
+  claim before ledger_file.decode(given) { last Folder.read returned saved and given == saved }
+
+  contents = folder.read(ledger_name) catch io.Error { reason: :missing, .. } { return Ledger() }
+  ledger_file.decode(contents) catch e {
+    fail error.other("{folder.name_of(ledger_name)} is damaged: {e}")
+  }
 }
 
 // Writes the files that are needed, and returns their run numbers in order.
@@ -100,6 +123,9 @@ pub fn Archive.export(self, sweep: Sweep, census: Census, wanted: Wanted) -> Lis
   claim before save_ledger(_, saved) {
     last Plan.of returned fresh and differ_only_in(saved, fresh.ledger, needed_in(fresh, wanted))
   }
+
+  // From then on, the folder belongs to this extension.
+  claim before save_ledger(_, saved) { saved.extension == @extension }
 
   // It describes each file that's about to be written.
   claim before save_ledger(_, saved) {
@@ -146,6 +172,7 @@ pub fn Archive.export(self, sweep: Sweep, census: Census, wanted: Wanted) -> Lis
   needed = fresh.runs.filter(run => wanted.includes(run.status))
   @refuse_strangers(folder, needed)
   @retire_outdated(folder, sweep, needed, edit fresh.ledger)
+  fresh.ledger.extension = @extension
   save_ledger(folder, fresh.ledger)
   @write_files(folder, sweep, needed)
   needed.map(run => Int(run.number)).sorted()

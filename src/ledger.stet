@@ -13,6 +13,8 @@ pub spec fn Combination.is_well_formed(self) -> Bool {
 }
 
 pub type Ledger {
+  // The extension of the runs' files, which may be empty. It's none until an export records it.
+  pub extension: Text? = none,
   // The digest of each run's file, from run 1 on. A run is never dropped, so no number is reused.
   pub readonly digests: List<Text> = [],
   pub readonly numbers: Map<Combination, RunNumber> = Map(),

@@ -3,17 +3,23 @@ import error
 import json { Json }
 import ./ledger { Combination, Ledger }
 
-data SavedLedger { runs: List<SavedRun> }
+data SavedLedger { extension: Text?, runs: List<SavedRun> }
 data SavedRun { number: Int, values: List<Map<Text, Text>>, sha256: Text }
 
 SavedLedger is Json { is_saved = true }
 SavedRun is Json
 
 pub fn encode(recorded: Ledger) -> Text {
-  "\{\"runs\":[\n{to_runs(recorded).map(run => json.encode(run)).join(",\n")}\n]}\n"
+  head = if recorded.extension is some(known) { "\"extension\":{json.quote(known)}," } else { "" }
+  "\{{head}\"runs\":[\n{to_runs(recorded).map(run => json.encode(run)).join(",\n")}\n]}\n"
 }
 
-pub fn decode(contents: [u8]) -> Ledger { from_runs(json.decode_saved<SavedLedger>(contents).runs) }
+pub fn decode(contents: [u8]) -> Ledger {
+  saved = json.decode_saved<SavedLedger>(contents)
+  var recorded = from_runs(saved.runs)
+  recorded.extension = saved.extension
+  recorded
+}
 
 // If the runs come back from the JSON as they went in and are accepted, every combination has the
 // number that it had, and every run has its digest.
