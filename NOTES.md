@@ -27,6 +27,7 @@
 - The factor at the caret is the total, divided by the number of combinations of the other lists that are run at all. With exclusions it can be a fraction.
 - A new run's number is provisional until it's exported. New runs are numbered with the last list changing fastest.
 - An export uses the text on the screen, and doesn't save it. It doesn't notice hand edits to exported files, and refuses to go on if a new run's file name is taken.
+- In a folder from before extensions were recorded, a run's recorded file may be there under another extension, beside a different one under this sweep's. The run then counts as exported with this sweep's file. If the other has left the folder, ours can't be told from a hand edit, and passes for the recorded one.
 - The folder is read at the start, and before and after each export. A damaged ledger keeps the editor from starting, as does a file that isn't UTF-8.
 - An export that's killed can leave hidden files that end in `.saving~`. They aren't taken for runs.
 - A file that has only CR LF line endings keeps them, and so do its runs. A byte-order mark likewise stays at the start of each.

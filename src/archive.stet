@@ -1,9 +1,11 @@
 // The folder of exported files, with its ledger.
+import codec
 import error
 import file_changes { SaveBatch, SaveOptions }
 import io { Folder }
+import sha256
 import ./census { Census }
-import ./ledger { Ledger }
+import ./ledger { Ledger, RunNumber }
 import ./ledger_file
 import ./plan { Exports, Plan, Run, Status }
 import ./sweep { Sweep }
@@ -45,8 +47,12 @@ pub fn Archive.load(self) -> Exports {
 }
 
 fn Archive.read_exports(self, folder: Folder) -> Exports {
+  // The numbers are the saved ones. So are the digests, unless the folder may have been shared.
   claim if succeeds {
-    last read_ledger returned saved and identical(result.ledger, saved)
+    last read_ledger returned saved
+      and identical(result.ledger.numbers, saved.numbers)
+      and result.ledger.digests.size == saved.digests.size
+      and (saved.extension is none or result.ledger.digests == saved.digests)
   }
 
   // A folder that belongs to another extension is refused.
@@ -54,7 +60,7 @@ fn Archive.read_exports(self, folder: Folder) -> Exports {
     last read_ledger returned saved and (saved.extension is none or saved.extension == @extension)
   }
 
-  recorded = read_ledger(folder)
+  var recorded = read_ledger(folder)
   if recorded.extension is some(owner) and owner != @extension {
     (theirs, ours) = (describe_extension(owner), describe_extension(@extension))
     fail error.other(
@@ -68,7 +74,39 @@ fn Archive.read_exports(self, folder: Folder) -> Exports {
     if names.has(@file_name(number)) { present.add(number) }
   }
 
+  if recorded.extension is none { @recognize_old_files(folder, names, edit recorded) }
   Exports { ledger: recorded, present }
+}
+
+// Before extensions were recorded, a sweep with another could replace a run, and leave this one's
+// file as it was. Where the ledger describes the other's file, this has it describe ours.
+fn Archive.recognize_old_files(self, folder: Folder, names: Set<Text>, edit recorded: Ledger) {
+  for other in names {
+    number = run_number_in(other) else continue
+    name = @file_name(number)
+    if other == name or number > recorded.digests.size or not names.has(name) { continue }
+
+    ours = digest_in(folder, name) else continue
+    listed = recorded.digests[number - 1]
+    if ours != listed and digest_in(folder, other) == listed { recorded.replace_file(number, ours) }
+  }
+}
+
+fn run_number_in(name: Str) -> RunNumber? {
+  digits = try name.cut('.').0.strip_prefix("run-")
+  RunNumber.of(try digits.to_int())
+}
+
+// Returns none unless a file that we may read has this name. It may be a run's huge output.
+fn digest_in(folder: Folder, name: Str) -> Text? {
+  opened = folder.open(name) catch e {
+    if e.reason is :missing | :is_folder | :not_file | :link | :denied { return none }
+    fail e
+  }
+
+  var hash = sha256.Sha256.new()
+  opened.read_with(chunk => hash.add(chunk))
+  codec.hex(hash.digest())
 }
 
 fn describe_extension(extension: Str) -> LogLine {
