@@ -152,6 +152,78 @@ test "an early folder keeps its numbers, and takes the extension of its next exp
   expect other.load() fails error.Error { .. }
 }
 
+// Takes the runs' files out of the folder, and returns each one's name and contents.
+fn move_away() -> List<(Text, Text)> {
+  paths = Fs.files.keys().filter(path => path.starts_with("out/run-"))
+  moved = paths.map(path => ("{path.trim_prefix("out/")}", Fs.files[path].utf8_lossy()))
+  for path in paths { io.remove("out/{path.trim_prefix("out/")}") }
+  moved
+}
+
+test "after a write has failed, skipping the missing still writes the rest" {
+  set_time_limit(120s)
+  _ = export_text(`a {{1..3}}`)
+  _ = move_away()
+  Fs.failing_changes = [1500]
+  expect export_text(`a {{1..1000}}`, Wanted { missing: false }) fails io.Error { .. }
+
+  rest = List.filled_by(997, index => index + 4).filter(n => file(out().file_name(n)) is none)
+  expect 0 < move_away().size < 997
+  for index, run in runs_of(`a {{1..1000}}`).split(',').list() {
+    expect run.trim() == "{index + 1} {if rest.has(index + 1) { "unfinished" } else { "missing" }}"
+  }
+
+  expect export_text(`a {{1..1000}}`, Wanted { missing: false }) == rest
+  expect move_away().sorted() == rest.map(n => (out().file_name(n), "a {n}"))
+  expect not runs_of(`a {{1..1000}}`).contains("unfinished")
+}
+
+// The disk takes only this many changes, as if the editor were then killed.
+fn export_and_kill(text: Str, wanted: Wanted, changes: Int) {
+  Fs.failing_changes = [changes] + List.filled(100, 0)
+  _ = export_text(text, wanted) catch _ { [] }
+  Fs.failing_changes = []
+}
+
+// Exports the earlier texts to an empty folder, and kills the next export as soon as it's time.
+fn kill_when(earlier: [Str], text: Str, is_time: fn() -> Bool) {
+  for changes in 0..100 {
+    io.remove_tree("out")
+    for done in earlier { _ = export_text(done) }
+    export_and_kill(text, Wanted { outdated: true }, changes)
+    if is_time() { return }
+  }
+
+  panic("the time never came")
+}
+
+test "after a kill, the files in the folder count as written, and the next export records that" {
+  kill_when([], `a {{1..4}} dt 5`, () => file("run-0002.in") is not none)
+  if each(false, true) { io.save("out/run-0001.in", "edited by hand") }
+  expect runs_of(`a {{1..4}} dt 5`) == "1 exported, 2 exported, 3 unfinished, 4 unfinished"
+
+  changed = `a {{4, 3, 2, 1}} dt 6`
+  expect runs_of(changed) == "4 unfinished, 3 unfinished, 2 outdated, 1 outdated"
+  expect export_text(changed) == [3, 4]
+  expect file("run-0003.in") == "a 3 dt 6" and file("run-0004.in") == "a 4 dt 6"
+  _ = move_away()
+  expect runs_of(changed) == "4 missing, 3 missing, 2 outdated, 1 outdated"
+}
+
+test "a replacement that was killed is unfinished, even if the old file comes back" {
+  changed = `a {{1, 2}} dt 6`
+  kill_when([`a {{1, 2}} dt 5`], changed, () => {
+    Fs.files["out/ledger.json"].contains(ledger.digest_of("a 1 dt 6"))
+  })
+
+  expect files_set_aside() == ["a 1 dt 5", "a 2 dt 5"]
+  returned = each(0, 1)
+  if returned == 1 { io.save("out/run-0001.in", "a 1 dt 5") }
+  expect runs_of(changed) == "1 unfinished, 2 unfinished"
+  expect export_text(changed) == [1, 2] and files_set_aside().size == 2 + returned
+  expect file("run-0001.in") == "a 1 dt 6" and file("run-0002.in") == "a 2 dt 6"
+}
+
 type Sharer = Int where 0 <= it <= 2
 type Turn { sharer: Sharer, dt: Bool, wanted: Wanted }
 type Turns = List<Turn> where it.size <= 8

@@ -94,6 +94,20 @@ test "whatever the editor is doing at a signal, and however long that takes, the
   })
 }
 
+test "an export that a dropped connection stops still records what it wrote" with scenarios {
+  scenarios.run(main.main, autostart: false, () => {
+    editor = open_editor("melt.in", `T {{1..300}}`)
+    editor.type_text(export)
+    while read_file("out/run-0001.in") is none { _ = tasks.sleep(100us) }
+    editor.signal(:hup)
+    expect editor.wait_for_exit(1m) == 129 and read_file("out/run-0300.in") is none
+
+    scenarios.main_host().edit_disk(disk => _ = disk.files.swap_remove("out/run-0001.in"))
+    expect finish(open_editor("melt.in", `T {{1, 300}}`), "\x18m\r") == 0
+    expect read_file("out/run-0001.in") is none and read_file("out/run-0300.in") == "T 300"
+  })
+}
+
 test "two editors that lose their connection together both keep their text" with scenarios {
   scenarios.run(main.main, autostart: false, () => {
     editors = [open_editor("a.in", "a"), open_editor("b.in", "b")]

@@ -262,7 +262,13 @@ test "a run that a stopped export never wrote isn't said to have been exported" 
   var desk = Desk(`T={{1, 2}}` + "\n".repeat(5000))
   Fs.free_bytes = 4500  // There's room for the ledger, but not for a run.
   expect desk.press(ctrl_x + "\r").contains("The export stopped")
-  expect desk.press(ctrl_x).contains("2 missing   moved away, or its export never finished")
+
+  Fs.free_bytes = 1_000_000
+  desk = Desk(desk.app.document.text(), (80, 24))
+  screen = desk.press(ctrl_r + "n")
+  expect screen.starts_with(" 2 runs   0 new   2 unfinished")
+  expect screen.contains("run-0002.in · unfinished") and screen.count("unfinished") == 4
+  expect desk.press(ctrl_x).contains("write       2 unfinished")
 }
 
 test "an export to a folder that another extension has taken is refused, and the text stays" {
