@@ -179,18 +179,16 @@ test "after a write has failed, skipping the missing still writes the rest" {
 }
 
 // The disk takes only this many changes, as if the editor were then killed.
-fn export_and_kill(text: Str, wanted: Wanted, changes: Int) {
-  Fs.failing_changes = [changes] + List.filled(100, 0)
-  _ = export_text(text, wanted) catch _ { [] }
-  Fs.failing_changes = []
-}
+fn kill_after(changes: Int) { Fs.failing_changes = [changes] + List.filled(100, 0) }
 
 // Exports the earlier texts to an empty folder, and kills the next export as soon as it's time.
 fn kill_when(earlier: [Str], text: Str, is_time: fn() -> Bool) {
   for changes in 0..100 {
     io.remove_tree("out")
     for done in earlier { _ = export_text(done) }
-    export_and_kill(text, Wanted { outdated: true }, changes)
+    kill_after(changes)
+    _ = export_text(text, Wanted { outdated: true }) catch _ { [] }
+    Fs.failing_changes = []
     if is_time() { return }
   }
 
@@ -222,6 +220,45 @@ test "a replacement that was killed is unfinished, even if the old file comes ba
   expect runs_of(changed) == "1 unfinished, 2 unfinished"
   expect export_text(changed) == [1, 2] and files_set_aside().size == 2 + returned
   expect file("run-0001.in") == "a 1 dt 6" and file("run-0002.in") == "a 2 dt 6"
+}
+
+type Stop = one_failure | kill | power_cut
+
+test "wherever an export stops, skipping the missing then writes just the rest" {
+  set_time_limit(120s)
+  _ = export_text(`a {{1, 2}} dt 5`)
+  _ = export_text(`a {{3}} dt 6`)
+  var on_cluster = move_away()
+  _ = export_text(`a {{1}} dt 5`)
+
+  // This has two outdated runs, of which one is in the folder, a missing one, and two new ones.
+  (text, everything) = (`a {{1..5}} dt 6`, Wanted { outdated: true })
+  (stop, changes, start) = (each(Stop.all), each(0..60), Fs.changes_tried)
+  match stop {
+    :one_failure => Fs.failing_changes = [changes]
+    :kill => kill_after(changes)
+    :power_cut => Disk.power_loss_after = changes
+  }
+
+  _ = export_text(text, everything) catch _ { [] }
+  expect changes < 59 or Fs.changes_tried - start < 59  // The last stop is past the end.
+  Fs.failing_changes = []
+  if stop is :power_cut { Disk.restart(each(0..4)) }
+
+  is_moved_early = each(false, true)
+  if is_moved_early { on_cluster.append(move_away()) }
+
+  // An export that stopped before it saved its ledger has left the outdated runs as they were.
+  has_begun = Fs.files["out/ledger.json"].contains(ledger.digest_of("a 5 dt 6"))
+  _ = export_text(text, Wanted { missing: false, outdated: not has_begun })
+  on_cluster.append(move_away())
+  for number in 1..=5 {
+    copies = on_cluster.count(moved => moved == (out().file_name(number), "a {number} dt 6"))
+    may_repeat = number == 3 or (is_moved_early and stop is not :one_failure)
+    expect copies == 1 or (copies == 2 and may_repeat)
+  }
+
+  expect runs_of(text) == "1 missing, 2 missing, 3 missing, 4 missing, 5 missing"
 }
 
 type Sharer = Int where 0 <= it <= 2
