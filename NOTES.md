@@ -2,8 +2,6 @@
 
 ## Open questions
 - SPEC.md doesn't say what happens when the text around the lists changes after an export. Here a combination keeps its number, its run is called *outdated*, and its file is replaced only if the user asks. Should a changed fixed value make new runs instead? It matters most after exporting `dt 5` and then `dt {{5, 6}}`: `dt 6` is then the first export's runs, outdated. Replacing those repeats files that other runs have, and ledger.json still lists dt as 5 for them.
-- Is a file still needed if it was exported and has since left the folder? It may have been lost, or moved to the cluster. Here it's called *missing*, and is written again unless the user says not to. Runs that a stopped export never wrote are called missing too, since their numbers are saved first. So after a full disk, someone who moves the finished files away can't write just the rest. Should the ledger record which files were written? After a kill it still couldn't be sure.
-- SPEC.md speaks of hundreds of runs, and gives no limit. A slip of the finger can mean billions, so at most 100,000 are listed or exported. Above that the count is exact if there are no exclusions, and otherwise reads "More than 100,000". A range may have 100,000 values, of 100 characters each. Is that enough?
 
 ## Rules that must always hold
 1. The count that I see is the number of different combinations that my exclusions permit.
@@ -14,10 +12,12 @@
 6. The file that's exported is the one that I previewed.
 7. What I've typed isn't lost when I quit or my connection drops, unless I say so.
 8. A run is called exported only if the file that I preview was written under that name.
+9. An export never skips a run of my sweep whose file was never written.
 
 ## Other rules
 - A combination is its lists' names and values. One that the ledger doesn't know takes over an earlier run's number if it makes exactly that run's file, and no combination of the same names has that number. So renaming a list, or turning a fixed value into a list or back into that value, doesn't repeat runs. The next export records the match, even if it writes nothing. If other text changes before that, the runs are new.
 - Numbers are the same value however they're spelled (0.5, 0.50, 5e-1, 5d-1), and the first spelling in a list is written. A quoted value is text, so `"3.1"` and `"3.10"` differ, though `"3.1"` is the same value as the number 3.1. Inside quotes, `""` is one quote.
+- At most 100,000 runs are listed or exported. Above that the count is exact if there are no exclusions, and otherwise reads "More than 100,000". A range may have 100,000 values, of 100 characters each.
 - A range's values are written like its first number, with at least its decimals and leading zeros, and its exponent letter. Respelling a value keeps its runs' numbers, and makes them outdated.
 - A range includes its end only if a step lands on it. One whose ends aren't whole needs a step.
 - Tied lists are measured with their repeats, and only a whole repeated row is dropped. Ties that share a list join up.
@@ -29,6 +29,8 @@
 - An export uses the text on the screen, and doesn't save it. It doesn't notice hand edits to exported files, and refuses to go on if a new run's file name is taken.
 - In a folder from before extensions were recorded, a run's recorded file may be there under another extension, beside a different one under this sweep's. The run then counts as exported with this sweep's file. If the other has left the folder, ours can't be told from a hand edit, and passes for the recorded one.
 - The folder is read at the start, and before and after each export. A damaged ledger keeps the editor from starting, as does a file that isn't UTF-8.
+- An export that stops before it has saved the ledger leaves its runs new or outdated, as they were.
+- If a different file has an unfinished run's name, as its old version may, the run stays unfinished, and the export moves that file to replaced/. But after a kill, any file with the name of a run that was new is taken for its own.
 - An export that's killed can leave hidden files that end in `.saving~`. They aren't taken for runs.
 - A file that has only CR LF line endings keeps them, and so do its runs. A byte-order mark likewise stays at the start of each.
 - After a signal or a dropped connection, unsaved text goes to unsaved.N in the folder of runs, and each start mentions it until it's removed. If it can't be written there, it's printed to standard error. So an editor that's waiting for its disk or its terminal doesn't end at a signal until that wait does.

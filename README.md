@@ -51,8 +51,11 @@ Each run is a file such as run-0007.in. The folder's ledger.json has a line for 
 |-|-|-|
 | new | it has never been exported | writes it, under the next number |
 | exported | its file is in the folder | leaves it alone |
-| missing | its file has left the folder, or an export stopped before writing it | writes it again, unless you press `m` |
+| missing | its file was written, and has left the folder | writes it again, unless you press `m` |
 | outdated | its file would now be different | skips it, unless you press `o`. The old file then moves to replaced/ |
+| unfinished | it was new or outdated, and an export stopped before writing it | always writes it, from the present text |
+
+An export records which files it wrote, even if it stops. Where it can't, as after a kill or on a disk that stays full, the editor goes by which files are in the folder, and the next export records that. Files that you move away before then are written twice.
 
 A folder belongs to the extension of its first export, and having none counts as one. A sweep with another is refused, so give it its own `--out`. A folder from before extensions were recorded takes that of its next export.
 

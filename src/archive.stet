@@ -4,8 +4,9 @@ import error
 import file_changes { SaveBatch, SaveOptions }
 import io { Folder }
 import sha256
+import tasks
 import ./census { Census }
-import ./ledger { Ledger, RunNumber }
+import ./ledger { Ledger, Progress, RunNumber }
 import ./ledger_file
 import ./plan { Exports, Plan, Run, Status }
 import ./sweep { Sweep }
@@ -17,15 +18,18 @@ const rescued_stem = "unsaved"
 // How long to wait for another editor that's exporting to the same folder.
 const lock_wait = 5s
 
+// How many files are put in place together. It's as many as a SaveBatch holds.
+const batch_size = 200
+
 // `extension` ends the name of each run's file, and includes its dot.
 pub data Archive { path: Path, extension: Text }
 
-// Which runs the user wants written, besides the new ones.
+// Which runs the user wants written, besides the new and the unfinished.
 pub data Wanted { missing: Bool = true, outdated: Bool = false }
 
 pub fn Wanted.includes(self, status: Status) -> Bool {
   match status {
-    :new => true
+    :new | :unfinished => true
     :exported => false
     :missing => @missing
     :outdated => @outdated
@@ -75,7 +79,29 @@ fn Archive.read_exports(self, folder: Folder) -> Exports {
   }
 
   if recorded.extension is none { @recognize_old_files(folder, names, edit recorded) }
+  begun = present.filter(number => recorded.unwritten.get(number) == :started)
+  recorded.unwritten = @find_unfinished(folder, recorded, begun)
   Exports { ledger: recorded, present }
+}
+
+// Returns the ledger's unwritten runs, but for those in `written`, and those whose very file is in
+// the folder.
+fn Archive.find_unfinished(
+  self,
+  folder: Folder,
+  recorded: Ledger,
+  written: Set<Int>,
+) -> Map<RunNumber, Progress> {
+  var unfinished = Map<RunNumber, Progress>()
+  for number, _ in recorded.unwritten {
+    if written.has(number) { continue }
+
+    found = digest_in(folder, @file_name(number))
+    if found is some(digest) and recorded.has_file(number, digest) { continue }
+    unfinished[number] = :unfinished
+  }
+
+  unfinished
 }
 
 // Before extensions were recorded, a sweep with another could replace a run, and leave this one's
@@ -133,7 +159,7 @@ fn read_ledger(folder: Folder) -> Ledger {
 // Writes the files that are needed, and returns their run numbers in order.
 //
 // The steps are ordered so that, wherever a crash falls, each run's file is either absent or the
-// one that the ledger describes. The next export then finds the absent ones missing.
+// one that the ledger describes. The ledger has a file as unwritten until it's in place.
 pub fn Archive.export(self, sweep: Sweep, census: Census, wanted: Wanted) -> List<Int> {
   claim before save_ledger(_) { Archive.retire_outdated returned _ }
   claim before Archive.write_files(_) { save_ledger returned _ }
@@ -141,7 +167,13 @@ pub fn Archive.export(self, sweep: Sweep, census: Census, wanted: Wanted) -> Lis
     every run in runs { run.status is not :exported }
   }
 
-  claim if not wanted.outdated { set_aside never called }
+  claim before set_aside(_, name) {
+    last Plan.of returned fresh and any run in fresh.runs {
+      name == @file_name(run.number)
+        and (run.status is :unfinished or (run.status is :outdated and wanted.outdated))
+    }
+  }
+
   claim before Archive.retire_outdated(_, _, _, runs) {
     last Plan.of returned fresh and runs == needed_in(fresh, wanted)
   }
@@ -195,6 +227,7 @@ pub fn Archive.export(self, sweep: Sweep, census: Census, wanted: Wanted) -> Lis
     Archive.retire_outdated,
     save_ledger,
     Archive.write_files,
+    Archive.record_written,
   ]
 
   folder = Folder.open_or_create(@path)
@@ -211,14 +244,51 @@ pub fn Archive.export(self, sweep: Sweep, census: Census, wanted: Wanted) -> Lis
   @refuse_strangers(folder, needed)
   @retire_outdated(folder, sweep, needed, edit fresh.ledger)
   fresh.ledger.extension = @extension
+  mark_unwritten(needed, edit fresh.ledger.unwritten)
   save_ledger(folder, fresh.ledger)
-  @write_files(folder, sweep, needed)
+
+  var done: Size = 0
+  {
+    @write_files(folder, sweep, needed, edit done)
+    @record_written(needed, fresh.ledger)
+  } catch e {
+    // If this fails too, the next export goes by the files that are in the folder.
+    @record_written(needed[..done], fresh.ledger) catch _ {}
+    fail e
+  }
+
   needed.map(run => Int(run.number)).sorted()
+}
+
+// A missing run has been written before, so it stays missing if this export stops.
+fn mark_unwritten(runs: [Run], edit unwritten: Map<RunNumber, Progress>) {
+  for run in runs {
+    match run.status {
+      :new => unwritten[run.number] = :started
+      :outdated | :unfinished => unwritten[run.number] = :unfinished
+      :exported | :missing => {}
+    }
+  }
+}
+
+// Records that these runs were written, even if their files have been moved already, and so were
+// any others whose files are there. A signal that stops the export doesn't stop this.
+fn Archive.record_written(self, runs: [Run], recorded: Ledger) {
+  if recorded.unwritten.is_empty() { return }
+
+  written = Set.of(runs.map(run => Int(run.number)))
+  tasks.uncanceled(forever, () => {
+    // The folder is opened again, since a handle whose sync has failed refuses all later ones.
+    folder = Folder.open_to_edit(@path)
+    var settled = copy recorded
+    settled.unwritten = @find_unfinished(folder, recorded, written)
+    save_ledger(folder, settled)
+  })
 }
 
 spec fn needed_in(fresh: Plan, wanted: Wanted) -> [Run] {
   fresh.runs.filter(
-    run => run.status is :new
+    run => run.status is :new | :unfinished
       or (run.status is :missing and wanted.missing)
       or (run.status is :outdated and wanted.outdated)
   )
@@ -239,15 +309,18 @@ spec fn differ_only_in(a: Ledger, b: Ledger, runs: [Run]) -> Bool {
 }
 
 // Sets aside the files of the runs that are outdated, and records the ones that will replace them.
+// An unfinished run is treated the same way, since its old file may have been put back.
 fn Archive.retire_outdated(self, folder: Folder, sweep: Sweep, runs: [Run], edit recorded: Ledger) {
   claim never uses files except [set_aside]
   claim before set_aside(_, name) {
-    any run in runs { run.status is :outdated and name == @file_name(run.number) }
+    any run in runs {
+      run.status is :outdated | :unfinished and name == @file_name(run.number)
+    }
   }
 
   claim if succeeds {
     every run in runs {
-      if run.status is :outdated {
+      if run.status is :outdated | :unfinished {
         any set_aside(_, name) returned _ { name == @file_name(run.number) }
       }
     }
@@ -256,7 +329,7 @@ fn Archive.retire_outdated(self, folder: Folder, sweep: Sweep, runs: [Run], edit
   claim differ_only_in(recorded, old recorded, runs)
   claim if succeeds and runs.all_distinct(run => run.number) {
     every run in runs {
-      if run.status is :outdated or describes(old recorded, run, sweep) {
+      if run.status is :outdated | :unfinished or describes(old recorded, run, sweep) {
         describes(recorded, run, sweep)
       }
     }
@@ -265,7 +338,7 @@ fn Archive.retire_outdated(self, folder: Folder, sweep: Sweep, runs: [Run], edit
   for at, run in runs {
     invariant differ_only_in(recorded, old recorded, runs[..at])
 
-    if run.status is not :outdated { continue }
+    if run.status is not :outdated | :unfinished { continue }
     set_aside(folder, @file_name(run.number))
     recorded.replace_file(run.number, ledger.digest_of(sweep.render(run.steps)))
   }
@@ -302,7 +375,7 @@ fn unused_name(folder: Folder, stem: Str) -> Text {
 }
 
 fn save_ledger(folder: Folder, recorded: Ledger) {
-  claim never uses files except [Folder.save]
+  claim never uses files except [Folder.sync, Folder.save]
   claim Folder.save.calls.size <= 1
   claim if succeeds {
     any Folder.save(_, name, contents) returned _ {
@@ -310,11 +383,14 @@ fn save_ledger(folder: Folder, recorded: Ledger) {
     }
   }
 
+  // A stopped export may not have synced the files that this ledger calls written.
+  folder.sync()
   folder.save(ledger_name, ledger_file.encode(recorded))
 }
 
-fn Archive.write_files(self, folder: Folder, sweep: Sweep, runs: [Run]) {
-  claim never uses files except [file_changes.save_many, stage_file]
+// If it fails, at least the first `done` of the runs have been written.
+fn Archive.write_files(self, folder: Folder, sweep: Sweep, runs: [Run], edit done: Size) {
+  claim never uses files except [file_changes.save_many, stage_file, SaveBatch.commit]
   claim if succeeds { file_changes.save_many returned _ }
   claim before stage_file(_, _, name, contents) {
     any run in runs {
@@ -331,8 +407,12 @@ fn Archive.write_files(self, folder: Folder, sweep: Sweep, runs: [Run]) {
   }
 
   file_changes.save_many((edit batch) => {
-    for run in runs {
+    for index, run in runs {
       stage_file(edit batch, folder, @file_name(run.number), sweep.render(run.steps))
+      if (index + 1) % batch_size == 0 {
+        batch.commit()
+        done = index + 1
+      }
     }
   })
 }

@@ -51,10 +51,11 @@ fn ask_for_number(edit app: App) {
 }
 
 table explain(status: Status) -> Str {
-  :new      => "never exported"
-  :exported => "already in the folder"
-  :missing  => "moved away, or its export never finished"
-  :outdated => "the text has changed; old files go to replaced/"
+  :new        => "never exported"
+  :exported   => "already in the folder"
+  :missing    => "exported, but no longer in the folder"
+  :outdated   => "the text has changed; old files go to replaced/"
+  :unfinished => "an export stopped before writing it"
 }
 
 fn ask_to_export(edit app: App) {
@@ -67,7 +68,7 @@ fn ask_to_export(edit app: App) {
     if count == 0 { continue }
     if is_written { total += count }
 
-    line = "{count.with_commas().pad_start(7)} {status.name.pad_end(9)} {explain(status)}"
+    line = "{count.with_commas().pad_start(7)} {status.name.pad_end(10)} {explain(status)}"
     if is_written {
       ui.label("write {line}", palette.of_status(status))
     } else {

@@ -12,9 +12,15 @@ pub spec fn Combination.is_well_formed(self) -> Bool {
   @names.strictly_sorted((a, b) => a < b) and @ids.size == @names.size
 }
 
+// How to treat a run's file that an export set out to write, until it's recorded as written.
+pub type Progress =
+  | started     // The run was new and its name was free, so a file of that name is taken for it.
+  | unfinished  // A file of its name may be an older one, so only the right contents will do.
+
 pub type Ledger {
   // The extension of the runs' files, which may be empty. It's none until an export records it.
   pub extension: Text? = none,
+  pub unwritten: Map<RunNumber, Progress> = Map(),
   // The digest of each run's file, from run 1 on. A run is never dropped, so no number is reused.
   pub readonly digests: List<Text> = [],
   pub readonly numbers: Map<Combination, RunNumber> = Map(),

@@ -1,10 +1,10 @@
 // The ledger as JSON, with a line for each run, so that people and scripts can look up its values.
 import error
 import json { Json }
-import ./ledger { Combination, Ledger }
+import ./ledger { Combination, Ledger, Progress }
 
 data SavedLedger { extension: Text?, runs: List<SavedRun> }
-data SavedRun { number: Int, values: List<Map<Text, Text>>, sha256: Text }
+data SavedRun { number: Int, values: List<Map<Text, Text>>, sha256: Text, progress: Progress? }
 
 SavedLedger is Json { is_saved = true }
 SavedRun is Json
@@ -58,7 +58,8 @@ fn to_runs(recorded: Ledger) -> List<SavedRun> {
 
   var runs = List<SavedRun>()
   for index, sha256 in recorded.digests {
-    runs.push(SavedRun { number: index + 1, values: [], sha256 })
+    progress = recorded.unwritten.get(index + 1)
+    runs.push(SavedRun { number: index + 1, values: [], sha256, progress })
   }
 
   for combination, number in recorded.numbers {
@@ -93,6 +94,7 @@ fn from_runs(runs: [SavedRun]) -> Ledger {
 
     number = recorded.add_run(run.sha256)
     if run.number != number { fail error.other("run {number} isn't in its place") }
+    if run.progress is some(progress) { recorded.unwritten[number] = progress }
 
     for place, values in run.values {
       invariant every index, done in runs[..at] {

@@ -108,6 +108,22 @@ test "an export that a dropped connection stops still records what it wrote" wit
   })
 }
 
+test "a stopped export counts a file that left meanwhile as written, but not a stranger"
+    with scenarios {
+  scenarios.run(main.main, autostart: false, () => {
+    editor = open_editor("melt.in", `T {{1..300}}`)
+    editor.type_text(export)
+    while read_file("out/run-0001.in") is none { _ = tasks.sleep(100us) }
+    scenarios.main_host().edit_disk(disk => _ = disk.files.swap_remove("out/run-0001.in"))
+    write_file("out/run-0300.in", "a stranger")
+    expect finish(editor, "") == 0 and read_file("out/run-0300.in") == "a stranger"
+
+    expect finish(open_editor("melt.in", `T {{1, 300}}`), "\x18m\r") == 0
+    expect read_file("out/run-0001.in") is none and read_file("out/run-0300.in") == "T 300"
+    expect read_file("out/replaced/run-0300.in.1") == "a stranger"
+  })
+}
+
 test "two editors that lose their connection together both keep their text" with scenarios {
   scenarios.run(main.main, autostart: false, () => {
     editors = [open_editor("a.in", "a"), open_editor("b.in", "b")]

@@ -9,10 +9,11 @@ pub const problem = Style { color: :red, bold: true }
 pub const muted = Style { dim: true }
 
 pub table of_status(status: Status) -> Style {
-  :new      => Style { color: :green, bold: true }
-  :exported => Style {}
-  :missing  => Style { color: :yellow }
-  :outdated => Style { color: :red }
+  :new        => Style { color: :green, bold: true }
+  :exported   => Style {}
+  :missing    => Style { color: :yellow }
+  :outdated   => Style { color: :red }
+  :unfinished => Style { color: :magenta, bold: true }
 }
 
 pub fn paint(span: Span, style: Style) -> StyledRange {

@@ -10,10 +10,11 @@ part plan_rules
 pub data Exports { ledger: Ledger = Ledger.new(), present: Set<Int> = Set() }
 
 pub type Status =
-  | new       // It has never been exported.
-  | exported  // Its file is in the folder.
-  | missing   // Its file has left the folder, or an export stopped before writing it.
-  | outdated  // It was exported, but its file would now be different.
+  | new         // It has never been exported.
+  | exported    // Its file is in the folder.
+  | missing     // Its file has left the folder.
+  | outdated    // It was exported, but its file would now be different.
+  | unfinished  // An export set out to write it, as new or outdated, and didn't.
 
 pub data Run { number: RunNumber, status: Status, steps: List<Size> }
 
@@ -79,16 +80,19 @@ pub spec fn Run.is_accounted_for(self, sweep: Sweep, earlier: Ledger, updated: L
 // Whether a run whose file has this digest has the right status.
 pub spec fn Exports.bears_out(self, run: Run, digest: Str) -> Bool {
   recorded = @ledger.digests.get(run.number - 1)
+  was_written = not @ledger.unwritten.has(run.number)
   match run.status {
     :new => recorded is none
-    :exported => recorded == digest and @present.has(run.number)
-    :missing => recorded == digest and not @present.has(run.number)
-    :outdated => recorded is some(other) and other != digest
+    :exported => was_written and recorded == digest and @present.has(run.number)
+    :missing => was_written and recorded == digest and not @present.has(run.number)
+    :outdated => was_written and recorded is some(other) and other != digest
+    :unfinished => not was_written and recorded is not none
   }
 }
 
 fn Exports.status(self, number: RunNumber, digest: Str) -> Status {
   if number > @ledger.digests.size { return :new }
+  if @ledger.unwritten.has(number) { return :unfinished }
   if not @ledger.has_file(number, digest) { return :outdated }
   if @present.has(number) { :exported } else { :missing }
 }

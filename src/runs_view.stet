@@ -12,7 +12,7 @@ pub fn show_table(edit app: App) {
   names = sweep.places.keys()
   var columns: List<ui.TableColumn> = [
     ui.TableColumn { title: "Run", width: :fixed(6), align: :right },
-    ui.TableColumn { title: "Status", width: :fixed(9) },
+    ui.TableColumn { title: "Status", width: :fixed(10) },
   ]
   for name in names { columns.push(ui.TableColumn { title: name }) }
 
