@@ -261,6 +261,48 @@ test "wherever an export stops, skipping the missing then writes just the rest" 
   expect runs_of(text) == "1 missing, 2 missing, 3 missing, 4 missing, 5 missing"
 }
 
+fn export_then_vary_dt() {
+  _ = export_text(`a {{1, 2}} dt 5`)
+  _ = export_text(`a {{1, 2}} dt {{5, 6}}`)
+}
+
+test "pinning a value finds the runs that have those very files" {
+  export_then_vary_dt()
+  before = copy Fs.files
+  expect runs_of(`a {{1, 2}} dt 6`) == "3 exported, 4 exported"
+  expect export_text(`a {{1, 2}} dt 6`, Wanted { outdated: each(false, true) }).is_empty()
+  expect Fs.files == before
+
+  expect runs_of(`a {{3, 2, 1}} dt 6`) == "5 new, 4 exported, 3 exported"
+  expect export_text(`a {{3, 2, 1}} dt 6`) == [5]
+  expect runs_of(`a {{1, 2}} dt 5`) == "1 exported, 2 exported"
+
+  io.remove("out/run-0003.in")
+  expect runs_of(`a {{1, 2}} dt 6`) == "3 missing, 4 exported"
+  expect export_text(`a {{1, 2}} dt 6`) == [3] and file("run-0003.in") == "a 1 dt 6"
+}
+
+test "pinning a value may find only some of the runs" {
+  _ = export_text(`a {{1, 2}} dt 5`)
+  expect export_text(`a 1 dt {{5, 6}}`) == [3]
+  expect runs_of(`a {{1, 2}} dt 6`) == "3 exported, 2 outdated"
+  expect export_text(`a {{1, 2}} dt 6`).is_empty()
+  expect runs_of(`a {{1, 2}} dt 5`) == "1 exported, 2 exported"
+}
+
+fn first_row() -> Text { Fs.files["out/ledger.json"].utf8_lossy().lines()[1] }
+
+test "a replaced file's values start afresh, and the former ones keep the number" {
+  export_then_vary_dt()
+  expect runs_of(`a {{1, 2}} dt 7`) == "1 outdated, 2 outdated"
+  _ = export_text(`a {{1, 2}} dt 7`, Wanted { outdated: true })
+  expect first_row().contains(`"values":[{"a":"1"}],"former_values":[{"a":"1","dt":"5"}]`)
+
+  expect runs_of(`a {{1, 2}} dt {{5, 6}}`) == "1 outdated, 3 exported, 2 outdated, 4 exported"
+  _ = export_text(`a {{1, 2}} dt {{5, 6}}`, Wanted { outdated: true })
+  expect first_row().contains(`"values":[{"a":"1","dt":"5"}],"former_values":[{"a":"1"}]`)
+}
+
 type Sharer = Int where 0 <= it <= 2
 type Turn { sharer: Sharer, dt: Bool, wanted: Wanted }
 type Turns = List<Turn> where it.size <= 8
