@@ -1,7 +1,8 @@
+import json
 import sim
 import system { FakeDisk, FakeLog }
 import tasks
-import ./model { Draft, Edit, ModelFolder }
+import ./model { Draft, Edit, ModelFolder, Pin }
 
 with Fs, Disk, FileInfo, FileControl = FakeDisk.new(), Log = FakeLog.new()
 
@@ -340,50 +341,88 @@ test "of the sweeps that make a folder's first export together, only one extensi
 
 type LowNumber = Int where 1 <= it <= 6
 type Edits = List<Edit> where it.size <= 2
-type Session { edits: Edits, wanted: Wanted, moved_away: LowNumber? }
-type History = List<Session> where it.size <= 10
 
-// Every session reads the ledger back from the folder.
+// If there's a `fault`, the disk fails once, after that many changes.
+type Session { wanted: Wanted, fault: u8?, moved_away: LowNumber? }
+type History = List<(Edits, Session)> where it.size <= 10
+type Pinnings = List<([Pin; 3], Session)> where 6 <= it.size <= 16
+
 test "through any history of edits and exports, the folder agrees with a model" (
   first: Draft,
   history: History,
 ) {
   set_time_limit(120s)
   var draft = first, folder = ModelFolder.new()
-  for Session { edits, wanted, moved_away } in history {
+  for (edits, session) in history {
     for change in edits { draft.apply(change) }
-    expected = draft.runs() else {
-      expect Sweep.parse(draft.text()) fails _
+    export_in_both(draft, session, edit folder)
+  }
+}
+
+test "however values are pinned and varied again, the folder agrees with a model" (
+  history: Pinnings,
+) {
+  set_time_limit(120s)
+  var folder = ModelFolder.new()
+  for (pins, session) in history { export_in_both(Draft.pinned(pins), session, edit folder) }
+}
+
+// Every session reads the ledger back from the folder.
+fn export_in_both(draft: Draft, session: Session, edit folder: ModelFolder) {
+  expected = draft.runs() else {
+    expect Sweep.parse(draft.text()) fails _
+    return
+  }
+
+  sweep = Sweep.parse(draft.text())
+  census = Census.of(sweep, 1000)
+  previewed = Plan.of(sweep, census, out().load()).runs
+  expect previewed.map(run => sweep.render(run.steps)) == expected.map(run => run.file)
+
+  var entered = copy folder
+  shown = entered.enter(expected)
+  expect previewed.map(run => (Int(run.number), "{run.status.name}")) == shown
+
+  earlier_ledger = file("ledger.json")
+  if session.fault is some(changes) { Fs.failing_changes = [changes] }
+  reported = some(out().export(sweep, census, session.wanted)) catch _ { none }
+  Fs.failing_changes = []
+  has_begun = file("ledger.json") != earlier_ledger
+  if has_begun { folder = entered }
+
+  var needed = List<Int>()
+  for index, (number, status) in shown {
+    if status == "exported"
+        or (status == "missing" and not session.wanted.missing)
+        or (status == "outdated" and not session.wanted.outdated) {
       continue
     }
 
-    sweep = Sweep.parse(draft.text())
-    census = Census.of(sweep, 1000)
-    previewed = Plan.of(sweep, census, out().load()).runs
-    expect previewed.map(run => sweep.render(run.steps)) == expected.map(run => run.file)
-
-    var written = List<Int>()
-    for index, run in expected {
-      (number, status) = folder.enter(run)
-      expect previewed[index].number == number and previewed[index].status.name == status
-      if status == "new"
-          or (status == "missing" and wanted.missing)
-          or (status == "outdated" and wanted.outdated) {
-        folder.write(number, run.file)
-        written.push(number)
-      }
-    }
-
-    expect out().export(sweep, census, wanted) == written.sorted()
-    files = folder.files() + [none]
-    expect List.filled_by(files.size, index => file(out().file_name(index + 1))) == files
-    expect files_set_aside() == folder.set_aside.sorted()
-
-    if moved_away is some(number) {
-      io.remove("out/{out().file_name(number)}")
-      folder.remove(number)
+    needed.push(number)
+    found = file(out().file_name(number))
+    is_finished = reported is not none or found == expected[index].file
+    if is_finished or (has_begun and status != "missing") {
+      folder.write(number, expected[index], is_finished)
+    } else if found is none {
+      folder.put_aside(number)
     }
   }
+
+  expect reported == needed.sorted() or (reported is none and session.fault is not none)
+  files = folder.files() + [none]
+  expect List.filled_by(files.size, index => file(out().file_name(index + 1))) == files
+  expect files_set_aside() == folder.set_aside.sorted()
+  expect listed_values() == folder.values()
+
+  if session.moved_away is some(number) {
+    io.remove("out/{out().file_name(number)}")
+    folder.remove(number)
+  }
+}
+
+fn listed_values() -> List<List<Map<Text, Text>>> {
+  saved = json.parse(file("ledger.json") else return [])
+  saved.at("runs").items().map(run => run.at("values").decode<List<Map<Text, Text>>>())
 }
 
 fn files_set_aside() -> List<Text> {

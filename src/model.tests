@@ -14,7 +14,7 @@ table Item      | typed: Str        | expansion: Str {
   fortran       | "20D-1"           | "20D-1=2"
   word          | "cg"              | "cg=cg"
   quoted_word   | `"cg"`            | "cg=cg"
-  quoted_number | `"1.0"`           | "1.0=text"
+  quoted_number | `"1.0"`           | "1.0=1.0"
 }
 
 type Items = List<Item> where 1 <= it.size <= 2
@@ -47,6 +47,21 @@ pub fn Draft.apply(edit self, change: Edit) {
     :switch_exclusion => @excludes_ones = not @excludes_ones
     :lay_out(layout) => @layout = layout
   }
+}
+
+// A few ways to write a line, so that sweeps with different lists often make the same files.
+pub type Pin = varied | renamed | at_one | at_word
+
+table pinned_slot(pin: Pin) -> Slot {
+  :varied  => Slot { items: [:one, :word], form: :list }
+  :renamed => Slot { items: [:word, :one], form: :renamed_list }
+  :at_one  => Slot { items: [:one], form: :fixed }
+  :at_word => Slot { items: [:word], form: :fixed }
+}
+
+pub fn Draft.pinned(pins: [Pin; 3]) -> Draft {
+  (x, y, z) = (pinned_slot(pins[0]), pinned_slot(pins[1]), pinned_slot(pins[2]))
+  Draft { x, y, z, ties_x_to_z: false, excludes_ones: false, layout: :plain }
 }
 
 fn Draft.slot(self, which: Which) -> edit Slot {
@@ -132,34 +147,77 @@ pub fn Draft.runs(self) -> List<ModelRun>? {
   runs
 }
 
-// What's been exported under one number. `held_by` has the values of each combination that has it.
-data Exported { file: Text, is_present: Bool, held_by: List<Map<Text, Text>> }
+// What's been exported under one number. `held_by` has the values of each combination that has it,
+// and `values` those that ledger.json should give for its file.
+data Exported {
+  file: Text,
+  is_present: Bool = false,
+  is_unfinished: Bool = false,
+  held_by: List<Map<Text, Text>> = [],
+  values: List<Map<Text, Text>> = [],
+}
+
+// Whether it has the run's file, and belongs to no combination of the run's lists.
+fn Exported.could_serve(self, run: ModelRun) -> Bool {
+  @file == run.file and @held_by.all(values => values.keys().sorted() != run.values.keys().sorted())
+}
 
 pub type ModelFolder { exported: List<Exported> = [], pub readonly set_aside: List<Text> = [] }
 
 pub fn ModelFolder.new() -> ModelFolder { ModelFolder {} }
 
-// Returns the run's number and its status, and counts it as exported if it's new.
-pub fn ModelFolder.enter(edit self, run: ModelRun) -> (Int, Text) {
-  names = run.values.keys().sorted()
-  index = @exported.find_where(earlier => earlier.held_by.has(run.values))
-    else @exported.find_where(earlier => {
-      earlier.file == run.file and earlier.held_by.all(values => values.keys().sorted() != names)
-    }) else {
-      @exported.push(Exported { file: run.file, is_present: false, held_by: [run.values] })
-      return (@exported.size, "new")
-    }
+// Enters the runs of a sweep, and returns the number and the status that each is shown with.
+pub fn ModelFolder.enter(edit self, runs: [ModelRun]) -> List<(Int, Text)> {
+  known = @exported.size
+  own = runs.map(run => @own_index(run))
 
-  edit earlier = @exported[index]
-  earlier.held_by.push_unique(run.values)
-  if earlier.file != run.file { return (index + 1, "outdated") }
-  (index + 1, if earlier.is_present { "exported" } else { "missing" })
+  var shown = List<(Int, Text)>()
+  for at, run in runs {
+    stand_ins = List.filled_by(known, index => index).filter(index => {
+      @exported[own[at]].file != run.file
+        and @exported[index].could_serve(run)
+        and @exported[index].held_by.any(values => values.any((name, _) => not run.values.has(name)))
+        and shown.all(other => other.0 != index + 1)
+    })
+
+    index = stand_ins.first() else own[at]
+    shown.push((index + 1, if index >= known { "new" } else { @exported[index].status_of(run) }))
+  }
+
+  shown
 }
 
-pub fn ModelFolder.write(edit self, number: Int, file: Str) {
+fn Exported.status_of(self, run: ModelRun) -> Text {
+  if @is_unfinished { return "unfinished" }
+  if @file != run.file { return "outdated" }
+  if @is_present { "exported" } else { "missing" }
+}
+
+fn ModelFolder.own_index(edit self, run: ModelRun) -> Int {
+  if @exported.find_where(earlier => earlier.held_by.has(run.values)) is some(own) { return own }
+
+  index = @exported.find_where(earlier => earlier.could_serve(run)) else @exported.size
+  if index == @exported.size { @exported.push(Exported { file: run.file }) }
+  @exported[index].held_by.push(run.values)
+  @exported[index].values.push(run.values)
+  index
+}
+
+pub fn ModelFolder.put_aside(edit self, number: Int) {
+  if @exported.get(number - 1) is some(earlier) and earlier.is_present {
+    @set_aside.push(earlier.file)
+  }
+
+  @remove(number)
+}
+
+// An export sets out to write the run's file, and may stop before it has.
+pub fn ModelFolder.write(edit self, number: Int, run: ModelRun, is_finished: Bool) {
+  @put_aside(number)
   edit earlier = @exported[number - 1]
-  if earlier.is_present { @set_aside.push(earlier.file) }
-  (earlier.file, earlier.is_present) = (file, true)
+  if earlier.file != run.file { earlier.values = [run.values] }
+  (earlier.file, earlier.is_present) = (run.file, is_finished)
+  earlier.is_unfinished = not is_finished
 }
 
 pub fn ModelFolder.remove(edit self, number: Int) {
@@ -169,4 +227,8 @@ pub fn ModelFolder.remove(edit self, number: Int) {
 // Returns each run's file, from run 1 on, or none where it isn't in the folder.
 pub fn ModelFolder.files(self) -> List<Text?> {
   @exported.map(earlier => if earlier.is_present { some(earlier.file) } else { none })
+}
+
+pub fn ModelFolder.values(self) -> List<List<Map<Text, Text>>> {
+  @exported.map(earlier => earlier.values)
 }
