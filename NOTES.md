@@ -1,12 +1,12 @@
 # Notes
 
 ## Open questions
-- SPEC.md doesn't say what happens when the text around the lists changes after an export. Here a combination keeps its number, its run is called *outdated*, and its file is replaced only if the user asks. Should a changed fixed value make new runs instead? It matters most after exporting `dt 5` and then `dt {{5, 6}}`: `dt 6` is then the first export's runs, outdated. Replacing those repeats files that other runs have, and ledger.json still lists dt as 5 for them.
+None.
 
 ## Rules that must always hold
 1. The count that I see is the number of different combinations that my exclusions permit.
 2. Lists that I tie advance together, and tied lists of different lengths are refused.
-3. A combination that I've exported keeps its run number, however I extend or reorder the lists.
+3. A combination that I've exported keeps its run number, however I extend or reorder the lists. It's shown under another only if that run has its very file.
 4. No two combinations of a sweep share a run number, and the number of a run that I dropped isn't given to a different file.
 5. An export writes only the files that are still needed, and never destroys one.
 6. The file that's exported is the one that I previewed.
@@ -16,6 +16,7 @@
 
 ## Other rules
 - A combination is its lists' names and values. One that the ledger doesn't know takes over an earlier run's number if it makes exactly that run's file, and no combination of the same names has that number. So renaming a list, or turning a fixed value into a list or back into that value, doesn't repeat runs. The next export records the match, even if it writes nothing. If other text changes before that, the runs are new.
+- A run stands in for at most one run of a sweep, the first in the table. It doesn't if any combination of the same names has its number, or is about to take it over. Its former combinations count as its own.
 - Numbers are the same value however they're spelled (0.5, 0.50, 5e-1, 5d-1), and the first spelling in a list is written. A quoted value is text, so `"3.1"` and `"3.10"` differ, though `"3.1"` is the same value as the number 3.1. Inside quotes, `""` is one quote.
 - At most 100,000 runs are listed or exported. Above that the count is exact if there are no exclusions, and otherwise reads "More than 100,000". A range may have 100,000 values, of 100 characters each.
 - A range's values are written like its first number, with at least its decimals and leading zeros, and its exponent letter. Respelling a value keeps its runs' numbers, and makes them outdated.

@@ -57,6 +57,8 @@ Each run is a file such as run-0007.in. The folder's ledger.json has a line for 
 
 An export records which files it wrote, even if it stops. Where it can't, as after a kill or on a disk that stays full, the editor goes by which files are in the folder, and the next export records that. Files that you move away before then are written twice.
 
+Suppose that you export `dt 5`, then `dt {{5, 6}}`, and settle on `dt 6`. The runs that have those very files then stand in for the first export's, and you see their numbers and statuses. A stand-in is the lowest run that has exactly the file, was exported with a list that the sweep no longer has, and belongs to no combination of the present lists. This changes no number in the ledger, and lasts only while the files match. After any other change to the fixed text, you're back at the first export's runs, outdated. Write `dt {{6}}` to avoid that.
+
 A folder belongs to the extension of its first export, and having none counts as one. A sweep with another is refused, so give it its own `--out`. A folder from before extensions were recorded takes that of its next export.
 
 ## What's proved, and what's tested

@@ -114,6 +114,25 @@ fn Ledger.find_twin(self, names: List<Text>, digest: Str) -> RunNumber? {
   candidates.first_where(number => @has_file(number, digest) and @is_free(names, number))
 }
 
+// Returns the runs that may stand in for those of a sweep with these lists. They were exported with
+// a list that it no longer has, and no combination of its lists has their number.
+pub fn Ledger.spare_runs(self, names: List<Text>) -> Set<RunNumber> {
+  var spare = Set<RunNumber>()
+  for combination, number in @numbers {
+    if combination.names.any(name => not names.has(name)) and @is_free(names, number) {
+      spare.add(number)
+    }
+  }
+
+  spare
+}
+
+// Returns the lowest of these runs that has this file.
+pub fn Ledger.find_stand_in(self, spare: Set<RunNumber>, digest: Str) -> RunNumber? {
+  candidates = try @by_digest.get(digest)
+  candidates.filter(number => spare.has(number) and @has_file(number, digest)).min()
+}
+
 // Whether no combination of these lists has the number.
 pub fn Ledger.is_free(self, names: List<Text>, number: RunNumber) -> Bool {
   not @holders.has((names, number))

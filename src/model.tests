@@ -176,7 +176,9 @@ pub fn ModelFolder.enter(edit self, runs: [ModelRun]) -> List<(Int, Text)> {
     stand_ins = List.filled_by(known, index => index).filter(index => {
       @exported[own[at]].file != run.file
         and @exported[index].could_serve(run)
-        and @exported[index].held_by.any(values => values.any((name, _) => not run.values.has(name)))
+        and @exported[index].held_by.any(
+          values => values.any((name, _) => not run.values.has(name))
+        )
         and shown.all(other => other.0 != index + 1)
     })
 

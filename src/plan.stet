@@ -21,7 +21,35 @@ pub data Run { number: RunNumber, status: Status, steps: List<Size> }
 // `ledger` is the earlier one, with these runs entered in it.
 pub data Plan { runs: List<Run>, ledger: Ledger }
 
+// A run whose own number has a different file is shown under that of a spare run with its very
+// file, if there is one. That's how runs are found after a list is pinned to a value that it didn't
+// begin with. The ledger doesn't record it.
 pub fn Plan.of(sweep: Sweep, census: Census, earlier: Exports) -> Plan {
+  // Every combination is entered first, since a new one may take a spare run's number for good.
+  own = Plan.by_own_numbers(sweep, census, earlier)
+  var runs = List<Run>(), spare = own.ledger.spare_runs(sweep.names())
+  if spare.is_empty() { return own }
+
+  for run in own.runs {
+    if run.status is not :outdated | :unfinished {
+      runs.push(run)
+      continue
+    }
+
+    digest = ledger.digest_of(sweep.render(run.steps))
+    if not own.ledger.has_file(run.number, digest)
+        and own.ledger.find_stand_in(spare, digest) is some(number) {
+      _ = spare.swap_remove(number)
+      runs.push(Run { number, status: earlier.status(number, digest), steps: run.steps })
+    } else {
+      runs.push(run)
+    }
+  }
+
+  Plan { runs, ledger: own.ledger }
+}
+
+fn Plan.by_own_numbers(sweep: Sweep, census: Census, earlier: Exports) -> Plan {
   claim result.runs.size == census.permitted.size
   claim every i, run in result.runs { run.steps == census.permitted[i] }
 

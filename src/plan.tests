@@ -77,8 +77,24 @@ test "a replaced file is known by what it holds now, when its list is renamed" {
 
 test "a combination keeps its number even if its file comes to match another run's" {
   expect runs_after(["a 1.0", `a {{1..2}}`, `a {{0.5..1 by 0.5}}`]) == "4 new, 2 outdated"
-  expect runs_after([`a {{1, 2}} dt 5`, `a {{1, 2}} dt {{5, 6}}`, `a {{1, 2}} dt 6`])
-    == "1 outdated, 2 outdated"
+}
+
+test "a run stands in only while the files match" {
+  (text, runs) = each(("6", "3 exported, 4 exported"), ("6 # note", "1 outdated, 2 outdated"))
+  expect runs_after([`a {{1, 2}} dt 5`, `a {{1, 2}} dt {{5, 6}}`, `a {{1, 2}} dt ` + text]) == runs
+}
+
+test "runs with the same file get the lowest stand-ins, and don't share one" {
+  (marked, pinned) = (`{{a: 1, 11}}{{b: 1, 11}}!`, `{{a: 1, 11}}{{b: 1, 11}}`)
+  expect runs_after([marked, `{{x: 1, 11}}{{y: 1, 11}}`, pinned])
+    == "5 exported, 6 exported, 7 exported, 8 exported"
+  expect runs_after([marked, `{{x: 111}}`, pinned])
+    == "1 outdated, 5 exported, 3 outdated, 4 outdated"
+}
+
+test "a run doesn't stand in if a new combination, even a later one, takes its number" {
+  expect runs_after([`{{a: 1}}{{b: 11}}!`, `{{x: 111}}`, `{{a: 1, 11}}{{b: 11, 1}}`])
+    == "1 outdated, 3 new, 4 new, 2 exported"
 }
 
 test "two combinations that happen to make the same file are still two runs" {

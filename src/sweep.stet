@@ -221,10 +221,12 @@ pub fn Sweep.meets(self, condition: Condition, steps: [Size]) -> Bool {
   condition.holds(name => Operand.of(@value(name, steps)))
 }
 
+pub fn Sweep.names(self) -> List<Text> { @places.keys().sorted() }
+
 pub fn Sweep.combination(self, steps: [Size]) -> Combination {
   claim @is_known_as(steps, result)
 
-  names = @places.keys().sorted()
+  names = @names()
   Combination { ids: names.map(name => @value(name, steps).id), names }
 }
 
