@@ -17,6 +17,7 @@ None.
 ## Other rules
 - A combination is its lists' names and values. One that the ledger doesn't know takes over an earlier run's number if it makes exactly that run's file, and no combination of the same names has that number. So renaming a list, or turning a fixed value into a list or back into that value, doesn't repeat runs. The next export records the match, even if it writes nothing. If other text changes before that, the runs are new.
 - A run stands in for at most one run of a sweep, the first in the table. It doesn't if any combination of the same names has its number, or is about to take it over. Its former combinations count as its own.
+- A former combination returns to `values` only by replacing the file again. Values that went stale before former ones were listed apart stay until the file is next replaced.
 - Numbers are the same value however they're spelled (0.5, 0.50, 5e-1, 5d-1), and the first spelling in a list is written. A quoted value is text, so `"3.1"` and `"3.10"` differ, though `"3.1"` is the same value as the number 3.1. Inside quotes, `""` is one quote.
 - At most 100,000 runs are listed or exported. Above that the count is exact if there are no exclusions, and otherwise reads "More than 100,000". A range may have 100,000 values, of 100 characters each.
 - A range's values are written like its first number, with at least its decimals and leading zeros, and its exponent letter. Respelling a value keeps its runs' numbers, and makes them outdated.

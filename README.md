@@ -45,7 +45,7 @@ Put quotes around versions such as 3.10 before their first export. Without them,
 | F1 | Shows the rest |
 
 ## Exports
-Each run is a file such as run-0007.in. The folder's ledger.json has a line for each run, with its values. Keep it, since that's where the numbers are remembered.
+Each run is a file such as run-0007.in. The folder's ledger.json has a line for each run, with its values. Keep it, since that's where the numbers are remembered. When a file is replaced, its `values` start afresh with the combination that replaced it. The others move to `former_values`, and keep the number.
 
 | A run is | If | An export |
 |-|-|-|

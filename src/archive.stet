@@ -335,13 +335,18 @@ fn Archive.retire_outdated(self, folder: Folder, sweep: Sweep, runs: [Run], edit
     }
   }
 
+  var replaced = Set<RunNumber>()
   for at, run in runs {
     invariant differ_only_in(recorded, old recorded, runs[..at])
 
     if run.status is not :outdated | :unfinished { continue }
     set_aside(folder, @file_name(run.number))
-    recorded.replace_file(run.number, ledger.digest_of(sweep.render(run.steps)))
+    digest = ledger.digest_of(sweep.render(run.steps))
+    if not recorded.has_file(run.number, digest) { replaced.add(run.number) }
+    recorded.replace_file(run.number, digest)
   }
+
+  recorded.start_values_afresh(sweep.names(), replaced)
 }
 
 // A file that the ledger doesn't know would be taken for the new run that gets its name.

@@ -24,6 +24,8 @@ pub type Ledger {
   // The digest of each run's file, from run 1 on. A run is never dropped, so no number is reused.
   pub readonly digests: List<Text> = [],
   pub readonly numbers: Map<Combination, RunNumber> = Map(),
+  // The combinations whose run's file has since been replaced by another's. They keep the number.
+  pub former: Set<Combination> = Set(),
   // The reverse of `numbers`. A run can have a combination for each set of names, as it does once
   // a fixed value has been made into a list.
   holders: Map<(List<Text>, RunNumber), List<Text>> = Map(),
@@ -163,4 +165,16 @@ pub fn Ledger.replace_file(edit self, number: RunNumber, digest: Str) {
 
   @digests[number - 1] = digest
   @by_digest.get_or_insert(digest, []).push_unique(number)
+}
+
+// Records that a sweep with these lists has replaced these runs' files.
+pub fn Ledger.start_values_afresh(edit self, names: List<Text>, replaced: Set<RunNumber>) {
+  for combination, number in @numbers {
+    if not replaced.has(number) { continue }
+    if combination.names == names {
+      _ = @former.swap_remove(combination)
+    } else {
+      @former.add(combination)
+    }
+  }
 }

@@ -4,10 +4,19 @@ import json { Json }
 import ./ledger { Combination, Ledger, Progress }
 
 data SavedLedger { extension: Text?, runs: List<SavedRun> }
-data SavedRun { number: Int, values: List<Map<Text, Text>>, sha256: Text, progress: Progress? }
+
+data SavedRun {
+  number: Int,
+  values: List<Map<Text, Text>>,
+  former_values: List<Map<Text, Text>>?,
+  sha256: Text,
+  progress: Progress?,
+}
 
 SavedLedger is Json { is_saved = true }
 SavedRun is Json
+
+fn SavedRun.all_values(self) -> List<Map<Text, Text>> { @values + (@former_values else []) }
 
 pub fn encode(recorded: Ledger) -> Text {
   head = if recorded.extension is some(known) { "\"extension\":{json.quote(known)}," } else { "" }
@@ -52,18 +61,23 @@ fn to_runs(recorded: Ledger) -> List<SavedRun> {
     and every index, run in result { run.sha256 == recorded.digests[index] }
   claim every known, number in recorded.numbers {
     if known.is_well_formed() {
-      any values in result[number - 1].values { spells(values, known) }
+      any values in result[number - 1].all_values() { spells(values, known) }
     }
   }
 
   var runs = List<SavedRun>()
   for index, sha256 in recorded.digests {
     progress = recorded.unwritten.get(index + 1)
-    runs.push(SavedRun { number: index + 1, values: [], sha256, progress })
+    runs.push(SavedRun { number: index + 1, values: [], former_values: none, sha256, progress })
   }
 
   for combination, number in recorded.numbers {
-    runs[number - 1].values.push(to_values(combination))
+    edit run = runs[number - 1]
+    if recorded.former.has(combination) {
+      run.former_values = (run.former_values else []) + [to_values(combination)]
+    } else {
+      run.values.push(to_values(combination))
+    }
   }
 
   runs
@@ -81,7 +95,7 @@ fn from_runs(runs: [SavedRun]) -> Ledger {
   claim if succeeds { result.digests == runs.map(run => run.sha256) }
   claim if succeeds {
     every index, run in runs {
-      every values in run.values { has_entry(result, values, index + 1) }
+      every values in run.all_values() { has_entry(result, values, index + 1) }
     }
   }
 
@@ -89,19 +103,20 @@ fn from_runs(runs: [SavedRun]) -> Ledger {
   for at, run in runs {
     invariant recorded.digests == runs[..at].map(done => done.sha256)
     invariant every index, done in runs[..at] {
-      every values in done.values { has_entry(recorded, values, index + 1) }
+      every values in done.all_values() { has_entry(recorded, values, index + 1) }
     }
 
     number = recorded.add_run(run.sha256)
     if run.number != number { fail error.other("run {number} isn't in its place") }
     if run.progress is some(progress) { recorded.unwritten[number] = progress }
 
-    for place, values in run.values {
+    listed = run.all_values()
+    for place, values in listed {
       invariant every index, done in runs[..at] {
-        every earlier in done.values { has_entry(recorded, earlier, index + 1) }
+        every earlier in done.all_values() { has_entry(recorded, earlier, index + 1) }
       }
 
-      invariant every earlier in run.values[..place] { has_entry(recorded, earlier, number) }
+      invariant every earlier in listed[..place] { has_entry(recorded, earlier, number) }
 
       combination = from_values(values)
       if recorded.numbers.has(combination) or not recorded.is_free(combination.names, number) {
@@ -109,6 +124,7 @@ fn from_runs(runs: [SavedRun]) -> Ledger {
       }
 
       recorded.assign(combination, number)
+      if place >= run.values.size { recorded.former.add(combination) }
     }
   }
 

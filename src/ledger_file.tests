@@ -1,19 +1,19 @@
 import ./sweep { Sweep }
 
-type Entry { has_two_lists: Bool, id: Text, digest: Bool }
+type Entry { has_two_lists: Bool, id: Text, digest: Bool, progress: Progress?, is_former: Bool }
 
-test "a ledger reads back as it was written" (entries: List<Entry>) {
+test "a ledger reads back as it was written" (entries: List<Entry>, extension: Text?) {
   var written = Ledger.new()
+  written.extension = extension
   for entry in entries {
     names: List<Text> = if entry.has_two_lists { ["a", "b"] } else { ["a"] }
-    _ = written.enter(
-      Combination { ids: names.map(name => name + entry.id), names },
-      "{entry.digest}",
-    )
+    combination = Combination { ids: names.map(name => name + entry.id), names }
+    number = written.enter(combination, "{entry.digest}")
+    if entry.progress is some(progress) { written.unwritten[number] = progress }
+    if entry.is_former { written.former.add(combination) }
   }
 
-  restored = decode(encode(written))
-  expect restored.numbers == written.numbers and restored.digests == written.digests
+  expect decode(encode(written)) == written
 }
 
 test "the format" {
