@@ -92,6 +92,18 @@ fn Archive.find_unfinished(
   recorded: Ledger,
   written: Set<Int>,
 ) -> Map<RunNumber, Progress> {
+  claim if succeeds {
+    every number, _ in result { recorded.unwritten.has(number) and not written.has(number) }
+  }
+
+  claim if succeeds {
+    every number, _ in recorded.unwritten {
+      result.has(number) or written.has(number) or any digest_in(_, name) returned found {
+        name == @file_name(number) and found is some(digest) and recorded.has_file(number, digest)
+      }
+    }
+  }
+
   var unfinished = Map<RunNumber, Progress>()
   for number, _ in recorded.unwritten {
     if written.has(number) { continue }
@@ -205,6 +217,12 @@ pub fn Archive.export(self, sweep: Sweep, census: Census, wanted: Wanted) -> Lis
     }
   }
 
+  // Before any file is written, the saved ledger has each new or replaced one as unwritten.
+  claim before Archive.write_files(_, _, _, runs) {
+    last save_ledger(_, saved) returned _
+      and every run in runs { run.status is :missing or saved.unwritten.has(run.number) }
+  }
+
   // It writes the file of each run that's wanted, and no other, and reports those.
   claim before Archive.write_files(archive, _, source, runs) {
     identical(source, sweep)
@@ -262,6 +280,10 @@ pub fn Archive.export(self, sweep: Sweep, census: Census, wanted: Wanted) -> Lis
 
 // A missing run has been written before, so it stays missing if this export stops.
 fn mark_unwritten(runs: [Run], edit unwritten: Map<RunNumber, Progress>) {
+  claim every run in runs {
+    run.status is :exported | :missing or unwritten.has(run.number)
+  }
+
   for run in runs {
     match run.status {
       :new => unwritten[run.number] = :started
@@ -274,6 +296,13 @@ fn mark_unwritten(runs: [Run], edit unwritten: Map<RunNumber, Progress>) {
 // Records that these runs were written, even if their files have been moved already, and so were
 // any others whose files are there. A signal that stops the export doesn't stop this.
 fn Archive.record_written(self, runs: [Run], recorded: Ledger) {
+  claim never uses files except [files.read, Folder.open_to_edit, save_ledger]
+  claim before save_ledger(_, saved) {
+    identical(saved.numbers, recorded.numbers)
+      and saved.digests == recorded.digests
+      and saved.extension == recorded.extension
+  }
+
   if recorded.unwritten.is_empty() { return }
 
   written = Set.of(runs.map(run => Int(run.number)))

@@ -12,6 +12,10 @@ pub spec fn Combination.is_well_formed(self) -> Bool {
   @names.strictly_sorted((a, b) => a < b) and @ids.size == @names.size
 }
 
+pub spec fn Combination.has_list_besides(self, names: [Text]) -> Bool {
+  any name in @names { not names.has(name) }
+}
+
 // How to treat a run's file that an export set out to write, until it's recorded as written.
 pub type Progress =
   | started     // The run was new and its name was free, so a file of that name is taken for it.
@@ -119,8 +123,17 @@ fn Ledger.find_twin(self, names: List<Text>, digest: Str) -> RunNumber? {
 // Returns the runs that may stand in for those of a sweep with these lists. They were exported with
 // a list that it no longer has, and no combination of its lists has their number.
 pub fn Ledger.spare_runs(self, names: List<Text>) -> Set<RunNumber> {
+  claim every number: RunNumber { result.has(number) == @is_spare(names, number) }
+
   var spare = Set<RunNumber>()
   for combination, number in @numbers {
+    invariant every found in spare { @is_spare(names, found) }
+    invariant every other, held in @numbers {
+      if not _rest.has(other) and other.has_list_besides(names) and @is_free(names, held) {
+        spare.has(held)
+      }
+    }
+
     if combination.names.any(name => not names.has(name)) and @is_free(names, number) {
       spare.add(number)
     }
@@ -129,14 +142,26 @@ pub fn Ledger.spare_runs(self, names: List<Text>) -> Set<RunNumber> {
   spare
 }
 
+pub spec fn Ledger.is_spare(self, names: [Text], number: Int) -> Bool {
+  (any other, held in @numbers { held == number and other.has_list_besides(names) })
+    and every other, held in @numbers { held != number or other.names != names }
+}
+
 // Returns the lowest of these runs that has this file.
 pub fn Ledger.find_stand_in(self, spare: Set<RunNumber>, digest: Str) -> RunNumber? {
+  claim if result is some(found) { spare.has(found) and @digests.get(found - 1) == digest }
+  claim every number in spare {
+    if @digests.get(number - 1) == digest { result is some(found) and found <= number }
+  }
+
   candidates = try @by_digest.get(digest)
   candidates.filter(number => spare.has(number) and @has_file(number, digest)).min()
 }
 
 // Whether no combination of these lists has the number.
 pub fn Ledger.is_free(self, names: List<Text>, number: RunNumber) -> Bool {
+  claim result == every other, held in @numbers { held != number or other.names != names }
+
   not @holders.has((names, number))
 }
 

@@ -16,7 +16,7 @@ data SavedRun {
 SavedLedger is Json { is_saved = true }
 SavedRun is Json
 
-fn SavedRun.all_values(self) -> List<Map<Text, Text>> { @values + (@former_values else []) }
+spec fn SavedRun.all_values(self) -> [Map<Text, Text>] { @values + (@former_values else []) }
 
 pub fn encode(recorded: Ledger) -> Text {
   head = if recorded.extension is some(known) { "\"extension\":{json.quote(known)}," } else { "" }
@@ -110,7 +110,7 @@ fn from_runs(runs: [SavedRun]) -> Ledger {
     if run.number != number { fail error.other("run {number} isn't in its place") }
     if run.progress is some(progress) { recorded.unwritten[number] = progress }
 
-    listed = run.all_values()
+    listed = run.values + (run.former_values else [])
     for place, values in listed {
       invariant every index, done in runs[..at] {
         every earlier in done.all_values() { has_entry(recorded, earlier, index + 1) }

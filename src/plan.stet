@@ -25,12 +25,77 @@ pub data Plan { runs: List<Run>, ledger: Ledger }
 // file, if there is one. That's how runs are found after a list is pinned to a value that it didn't
 // begin with. The ledger doesn't record it.
 pub fn Plan.of(sweep: Sweep, census: Census, earlier: Exports) -> Plan {
+  claim result.runs.size == census.permitted.size
+  claim every i, run in result.runs { run.steps == census.permitted[i] }
+  claim result.ledger.builds_on(earlier.ledger)
+
+  // Each run's status compares its own file with the one that was exported under its number.
+  claim every run in result.runs { earlier.bears_out(run, digest_at(sweep, run.steps)) }
+
+  // Stand-ins change nothing in the ledger, and each has the very file that a run's own number
+  // lacks.
+  claim if Plan.by_own_numbers(sweep, census, earlier) returns own {
+    identical(result.ledger, own.ledger) and every i, run in result.runs {
+      run == own.runs[i] or own.runs[i].could_be_shown_as(run.number, own.ledger, sweep)
+    }
+  }
+
+  // A run that has a stand-in gets the lowest that no other run has.
+  claim if Plan.by_own_numbers(sweep, census, earlier) returns own {
+    every i, run in result.runs {
+      every number: RunNumber {
+        if census.lists_steps_of(sweep)
+            and own.runs[i].could_be_shown_as(number, own.ledger, sweep) {
+          (run != own.runs[i] and run.number < number)
+            or any other in result.runs { other.number == number }
+        }
+      }
+    }
+  }
+
+  // No two runs of a sweep share a number, and a dropped run's never goes to a different file.
+  claim if census.lists_steps_of(sweep) { result.runs.all_distinct(run => run.number) }
+  claim if census.lists_steps_of(sweep) {
+    every run in result.runs { run.is_accounted_for(sweep, earlier.ledger, result.ledger) }
+  }
+
   // Every combination is entered first, since a new one may take a spare run's number for good.
   own = Plan.by_own_numbers(sweep, census, earlier)
+  prove if census.lists_steps_of(sweep) { own.runs.all_distinct(run => run.number) } by {
+    numbers_differ(sweep, census, earlier)
+  }
+
   var runs = List<Run>(), spare = own.ledger.spare_runs(sweep.names())
   if spare.is_empty() { return own }
 
-  for run in own.runs {
+  prove every run in own.runs { not spare.has(run.number) } by {
+    own_number_is_not_spare(sweep, own.ledger, run)
+  }
+
+  for at, run in own.runs {
+    invariant runs.size == at and every i, shown in runs { shown.steps == own.runs[i].steps }
+    invariant every shown in runs { earlier.bears_out(shown, digest_at(sweep, shown.steps)) }
+    invariant every i, shown in runs {
+      shown == own.runs[i] or own.runs[i].could_be_shown_as(shown.number, own.ledger, sweep)
+    }
+
+    invariant every number: RunNumber {
+      spare.has(number)
+        == (own.ledger.is_spare(sweep.names(), number)
+          and every shown in runs { shown.number != number })
+    }
+
+    invariant every other in own.runs { not own.ledger.is_spare(sweep.names(), other.number) }
+    invariant if census.lists_steps_of(sweep) { runs.all_distinct(shown => shown.number) }
+    invariant every i, shown in runs {
+      every number in spare {
+        if census.lists_steps_of(sweep)
+            and own.runs[i].could_be_shown_as(number, own.ledger, sweep) {
+          shown != own.runs[i] and shown.number < number
+        }
+      }
+    }
+
     if run.status is not :outdated | :unfinished {
       runs.push(run)
       continue
@@ -49,7 +114,7 @@ pub fn Plan.of(sweep: Sweep, census: Census, earlier: Exports) -> Plan {
   Plan { runs, ledger: own.ledger }
 }
 
-fn Plan.by_own_numbers(sweep: Sweep, census: Census, earlier: Exports) -> Plan {
+pub fn Plan.by_own_numbers(sweep: Sweep, census: Census, earlier: Exports) -> Plan {
   claim result.runs.size == census.permitted.size
   claim every i, run in result.runs { run.steps == census.permitted[i] }
 
@@ -99,6 +164,13 @@ pub spec fn digest_at(sweep: Sweep, steps: [Size]) -> Text { ledger.digest_of(sw
 
 pub spec fn Run.is_entered_in(self, recorded: Ledger, sweep: Sweep) -> Bool {
   any known, number in recorded.numbers { number == @number and sweep.is_known_as(@steps, known) }
+}
+
+// Whether the run with this number could stand in for this one.
+pub spec fn Run.could_be_shown_as(self, number: Int, recorded: Ledger, sweep: Sweep) -> Bool {
+  recorded.digests.get(@number - 1) != digest_at(sweep, @steps)
+    and recorded.digests.get(number - 1) == digest_at(sweep, @steps)
+    and recorded.is_spare(sweep.names(), number)
 }
 
 pub spec fn Run.is_accounted_for(self, sweep: Sweep, earlier: Ledger, updated: Ledger) -> Bool {

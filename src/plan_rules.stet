@@ -1,4 +1,5 @@
-// What's true of run numbers, from one plan to another. None of this runs.
+// What's true of run numbers, from one plan to another. None of this runs. `Plan.of` says when a
+// run is shown under a number that isn't its own.
 part of plan
 
 // However the lists were extended or reordered, and whatever else was exported in between, a
@@ -11,9 +12,9 @@ pub proof fn numbers_last(
   later_census: Census,
   at_later: Exports,
 ) {
-  claim if Plan.of(first, first_census, at_first) returns one
+  claim if Plan.by_own_numbers(first, first_census, at_first) returns one
       and at_later.ledger.keeps_numbers_of(one.ledger)
-      and Plan.of(later, later_census, at_later) returns two {
+      and Plan.by_own_numbers(later, later_census, at_later) returns two {
     every a in one.runs {
       every b in two.runs {
         if have_same_values(first, a.steps, later, b.steps) { a.number == b.number }
@@ -21,8 +22,8 @@ pub proof fn numbers_last(
     }
   }
 
-  if Plan.of(first, first_census, at_first) returns one
-      and Plan.of(later, later_census, at_later) returns two {
+  if Plan.by_own_numbers(first, first_census, at_first) returns one
+      and Plan.by_own_numbers(later, later_census, at_later) returns two {
     prove every x, _ in one.ledger.numbers {
       every y, _ in two.ledger.numbers {
         every a in one.runs {
@@ -43,11 +44,11 @@ pub proof fn numbers_last(
 pub proof fn numbers_differ(sweep: Sweep, census: Census, earlier: Exports) {
   require census.lists_steps_of(sweep)
 
-  claim if Plan.of(sweep, census, earlier) returns plan {
+  claim if Plan.by_own_numbers(sweep, census, earlier) returns plan {
     plan.runs.all_distinct(run => run.number)
   }
 
-  if Plan.of(sweep, census, earlier) returns plan {
+  if Plan.by_own_numbers(sweep, census, earlier) returns plan {
     prove every a in plan.runs {
       every b in plan.runs {
         if a.steps != b.steps { a.number != b.number }
@@ -82,4 +83,16 @@ proof fn combinations_differ(sweep: Sweep, a: [Size], b: [Size], known: Combinat
   claim not sweep.is_known_as(a, known)
 
   steps_are_not_alike(sweep, a, b)
+}
+
+proof fn own_number_is_not_spare(sweep: Sweep, recorded: Ledger, run: Run) {
+  require run.is_entered_in(recorded, sweep)
+
+  claim not recorded.is_spare(sweep.names(), run.number)
+
+  prove every known, _ in recorded.numbers {
+    if sweep.is_known_as(run.steps, known) { known.names == sweep.names() }
+  } by {
+    same_members_sorted(known.names, sweep.names(), (left, right) => left < right)
+  }
 }

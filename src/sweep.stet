@@ -221,7 +221,12 @@ pub fn Sweep.meets(self, condition: Condition, steps: [Size]) -> Bool {
   condition.holds(name => Operand.of(@value(name, steps)))
 }
 
-pub fn Sweep.names(self) -> List<Text> { @places.keys().sorted() }
+pub fn Sweep.names(self) -> List<Text> {
+  claim result.strictly_sorted((a, b) => a < b)
+  claim every name: Text { result.has(name) == @places.has(name) }
+
+  @places.keys().sorted()
+}
 
 pub fn Sweep.combination(self, steps: [Size]) -> Combination {
   claim @is_known_as(steps, result)
