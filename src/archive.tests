@@ -249,8 +249,9 @@ test "wherever an export stops, skipping the missing then writes just the rest" 
   is_moved_early = each(false, true)
   if is_moved_early { on_cluster.append(move_away()) }
 
-  // An export that stopped before it saved its ledger has left the outdated runs as they were.
+  // Only an export that has changed nothing may leave the outdated runs as they were.
   has_begun = Fs.files["out/ledger.json"].contains(ledger.digest_of("a 5 dt 6"))
+    or not files_set_aside().is_empty()
   _ = export_text(text, Wanted { missing: false, outdated: not has_begun })
   on_cluster.append(move_away())
   for number in 1..=5 {
