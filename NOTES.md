@@ -31,7 +31,7 @@ None.
 - An export uses the text on the screen, and doesn't save it. It doesn't notice hand edits to exported files, and refuses to go on if a new run's file name is taken.
 - In a folder from before extensions were recorded, a run's recorded file may be there under another extension, beside a different one under this sweep's. The run then counts as exported with this sweep's file. If the other has left the folder, ours can't be told from a hand edit, and passes for the recorded one.
 - The folder is read at the start, and before and after each export. A damaged ledger keeps the editor from starting, as does a file that isn't UTF-8.
-- An export that stops before it has saved the ledger leaves its runs new or outdated, as they were.
+- An export that can't even save the ledger changes nothing, so its runs stay new or outdated.
 - If a different file has an unfinished run's name, as its old version may, the run stays unfinished, and the export moves that file to replaced/. But after a kill, any file with the name of a run that was new is taken for its own.
 - An export that's killed can leave hidden files that end in `.saving~`. They aren't taken for runs.
 - A file that has only CR LF line endings keeps them, and so do its runs. A byte-order mark likewise stays at the start of each.

@@ -69,7 +69,7 @@ The proofs start from the lists and the @@ lines as they've been read. They cove
 | The count | A finished search has each combination for which no exclusion holds, once, and no other. No two have the same values, and no choice of values is left out. It gives up only above the limit, or at a condition that can't be judged. The count on the screen is the number that it found. For a sweep that's too large to list, the sizes are multiplied exactly | Reading the text, expanding ranges, telling which values are the same, and judging one condition. That the search on the screen is the latest text's. The rest of the count's line, and the factor at the caret |
 | Ties | Ties are refused exactly when one has lists of different lengths. Each @@tie line's lists are on one axis, and lists that no chain of ties links aren't. A run's file is the text with its values filled in, and those of tied lists all come from the same place | Finding the @@tie lines, and reading their names |
 | Run numbers | A combination is its lists' names and values, whatever their order, their other values or their ties. Nothing that's done to a ledger changes a combination's number. A run is shown under that number, unless its file differs and a stand-in has its very file. It then gets the lowest stand-in that no other run has, and the ledger is the same as without it. No two runs of a sweep share a number. A used number goes to a new combination only if it has the same file, and such a number is always taken if one is free. A ledger that's rebuilt from its saved rows has the same numbers and digests | Writing those rows as JSON and reading them, and that a saved ledger is accepted. The order in which new runs are numbered |
-| Exports | Each run's status follows from its file, the ledger and the files that are present. An export locks the folder, reads the ledger, and saves the updated one before it writes any run's file, even if there's none to write. That ledger has each file that it's about to write as unwritten, except the missing, and a run is unfinished for as long as it's marked so. If it succeeds, it has saved a file under the name of every new or unfinished run, and every missing or outdated one that you asked for. It writes no other run, deletes none and overwrites none. It sets aside only outdated files, if you asked, and those in an unfinished run's way. It records the extension, and a folder whose ledger has another is refused | Saving those marks and the extension, and clearing a mark exactly when its file was written. Finding which files are present, and naming them. Which `values` are former ones. Old files in a folder that was shared before extensions were recorded. The last step, in which a run's text goes to the disk. That an export does succeed, and holds its lock to the end. Exports that meet kills, power cuts, a failing disk or other exports |
+| Exports | Each run's status follows from its file, the ledger and the files that are present. An export locks the folder, reads the ledger, and saves the updated one before it moves or writes any run's file, even if there's none to write. That ledger has each file that it's about to write as unwritten, except the missing, and a run whose mark hasn't been cleared is unfinished. If it succeeds, it has saved a file under the name of every new or unfinished run, and every missing or outdated one that you asked for. It writes no other run, deletes none and overwrites none. It sets aside only outdated files, if you asked, and those in an unfinished run's way. It records the extension, and a folder whose ledger has another is refused | Saving those marks and the extension, and clearing a mark exactly when its file was written. Finding which files are present, and naming them. Which `values` are former ones. Old files in a folder that was shared before extensions were recorded. The last step, in which a run's text goes to the disk. That an export does succeed, and holds its lock to the end. Exports that meet kills, power cuts, a failing disk or other exports |
 | The preview | | That it shows the file that's exported, and its number |
 | Unsaved text | If the editor ends without your quitting it, modified text is saved whole in a new file, or something is printed if that fails | Telling whether the text is modified, saving it, and asking before you quit. Where a rescue goes and what it prints. That a signal leaves time for it, and that it succeeds beside other rescues |
 

@@ -170,11 +170,12 @@ fn read_ledger(folder: Folder) -> Ledger {
 
 // Writes the files that are needed, and returns their run numbers in order.
 //
-// The steps are ordered so that, wherever a crash falls, each run's file is either absent or the
-// one that the ledger describes. The ledger has a file as unwritten until it's in place.
+// The ledger is saved first, and has each new or replaced file as unwritten until it's in place. So
+// wherever a crash falls after that, the next export knows which runs are unfinished.
 pub fn Archive.export(self, sweep: Sweep, census: Census, wanted: Wanted) -> List<Int> {
-  claim before save_ledger(_) { Archive.retire_outdated returned _ }
+  claim before Archive.retire_old_files(_) { save_ledger returned _ }
   claim before Archive.write_files(_) { save_ledger returned _ }
+  claim before Archive.write_files(_) { Archive.retire_old_files returned _ }
   claim before Archive.write_files(_, _, _, runs) {
     every run in runs { run.status is not :exported }
   }
@@ -186,7 +187,7 @@ pub fn Archive.export(self, sweep: Sweep, census: Census, wanted: Wanted) -> Lis
     }
   }
 
-  claim before Archive.retire_outdated(_, _, _, runs) {
+  claim before Archive.retire_old_files(_, _, runs) {
     last Plan.of returned fresh and runs == needed_in(fresh, wanted)
   }
 
@@ -242,7 +243,7 @@ pub fn Archive.export(self, sweep: Sweep, census: Census, wanted: Wanted) -> Lis
     files.read,
     Folder.open_or_create,
     Folder.lock,
-    Archive.retire_outdated,
+    Archive.retire_old_files,
     save_ledger,
     Archive.write_files,
     Archive.record_written,
@@ -254,19 +255,17 @@ pub fn Archive.export(self, sweep: Sweep, census: Census, wanted: Wanted) -> Lis
   // Another editor may have exported since this one last looked.
   earlier = @read_exports(folder)
   var fresh = Plan.of(sweep, census, earlier)
-  prove if census.lists_steps_of(sweep) { fresh.runs.all_distinct(run => run.number) } by {
-    plan.numbers_differ(sweep, census, earlier)
-  }
-
   needed = fresh.runs.filter(run => wanted.includes(run.status))
   @refuse_strangers(folder, needed)
-  @retire_outdated(folder, sweep, needed, edit fresh.ledger)
+
+  record_replacements(sweep, needed, edit fresh.ledger)
   fresh.ledger.extension = @extension
   mark_unwritten(needed, edit fresh.ledger.unwritten)
   save_ledger(folder, fresh.ledger)
 
   var done: Size = 0
   {
+    @retire_old_files(folder, needed)
     @write_files(folder, sweep, needed, edit done)
     @record_written(needed, fresh.ledger)
   } catch e {
@@ -337,9 +336,8 @@ spec fn differ_only_in(a: Ledger, b: Ledger, runs: [Run]) -> Bool {
     }
 }
 
-// Sets aside the files of the runs that are outdated, and records the ones that will replace them.
-// An unfinished run is treated the same way, since its old file may have been put back.
-fn Archive.retire_outdated(self, folder: Folder, sweep: Sweep, runs: [Run], edit recorded: Ledger) {
+// Sets aside the files of the runs that are outdated. An unfinished run may still have its old one.
+fn Archive.retire_old_files(self, folder: Folder, runs: [Run]) {
   claim never uses files except [set_aside]
   claim before set_aside(_, name) {
     any run in runs {
@@ -355,8 +353,15 @@ fn Archive.retire_outdated(self, folder: Folder, sweep: Sweep, runs: [Run], edit
     }
   }
 
+  for run in runs {
+    if run.status is :outdated | :unfinished { set_aside(folder, @file_name(run.number)) }
+  }
+}
+
+// Has the ledger describe the files that the outdated and the unfinished runs are about to get.
+fn record_replacements(sweep: Sweep, runs: [Run], edit recorded: Ledger) {
   claim differ_only_in(recorded, old recorded, runs)
-  claim if succeeds and runs.all_distinct(run => run.number) {
+  claim if runs.all_distinct(run => run.number) {
     every run in runs {
       if run.status is :outdated | :unfinished or describes(old recorded, run, sweep) {
         describes(recorded, run, sweep)
@@ -369,7 +374,6 @@ fn Archive.retire_outdated(self, folder: Folder, sweep: Sweep, runs: [Run], edit
     invariant differ_only_in(recorded, old recorded, runs[..at])
 
     if run.status is not :outdated | :unfinished { continue }
-    set_aside(folder, @file_name(run.number))
     digest = ledger.digest_of(sweep.render(run.steps))
     if not recorded.has_file(run.number, digest) { replaced.add(run.number) }
     recorded.replace_file(run.number, digest)

@@ -211,9 +211,7 @@ test "after a kill, the files in the folder count as written, and the next expor
 
 test "a replacement that was killed is unfinished, even if the old file comes back" {
   changed = `a {{1, 2}} dt 6`
-  kill_when([`a {{1, 2}} dt 5`], changed, () => {
-    Fs.files["out/ledger.json"].contains(ledger.digest_of("a 1 dt 6"))
-  })
+  kill_when([`a {{1, 2}} dt 5`], changed, () => files_set_aside().size == 2)
 
   expect files_set_aside() == ["a 1 dt 5", "a 2 dt 5"]
   returned = each(0, 1)
@@ -384,11 +382,12 @@ fn export_in_both(draft: Draft, session: Session, edit folder: ModelFolder) {
   shown = entered.enter(expected)
   expect previewed.map(run => (Int(run.number), "{run.status.name}")) == shown
 
-  earlier_ledger = file("ledger.json")
+  before = copy Fs.files
   if session.fault is some(changes) { Fs.failing_changes = [changes] }
   reported = some(out().export(sweep, census, session.wanted)) catch _ { none }
   Fs.failing_changes = []
-  has_begun = file("ledger.json") != earlier_ledger
+  added = Fs.files.keys().filter(path => not before.has(path))
+  has_begun = Fs.files.get("out/ledger.json") != before.get("out/ledger.json")
   if has_begun { folder = entered }
 
   var needed = List<Int>()
@@ -400,13 +399,16 @@ fn export_in_both(draft: Draft, session: Session, edit folder: ModelFolder) {
     }
 
     needed.push(number)
-    found = file(out().file_name(number))
-    is_finished = reported is not none or found == expected[index].file
-    if is_finished or (has_begun and status != "missing") {
-      folder.write(number, expected[index], is_finished)
-    } else if found is none {
+    if has_begun and status != "missing" { folder.begin(number, expected[index]) }
+    if not has_begun and status != "missing" and reported is none { continue }
+
+    // Only the folder can tell how far an export got before it failed.
+    name = out().file_name(number)
+    if reported is not none or added.any(path => path.starts_with("out/replaced/{name}")) {
       folder.put_aside(number)
     }
+
+    if reported is not none or file(name) == expected[index].file { folder.finish(number) }
   }
 
   expect reported == needed.sorted() or (reported is none and session.fault is not none)

@@ -151,7 +151,7 @@ pub fn Draft.runs(self) -> List<ModelRun>? {
 // and `values` those that ledger.json should give for its file.
 data Exported {
   file: Text,
-  is_present: Bool = false,
+  in_folder: Text? = none,
   is_unfinished: Bool = false,
   held_by: List<Map<Text, Text>> = [],
   values: List<Map<Text, Text>> = [],
@@ -192,7 +192,7 @@ pub fn ModelFolder.enter(edit self, runs: [ModelRun]) -> List<(Int, Text)> {
 fn Exported.status_of(self, run: ModelRun) -> Text {
   if @is_unfinished { return "unfinished" }
   if @file != run.file { return "outdated" }
-  if @is_present { "exported" } else { "missing" }
+  if @in_folder == run.file { "exported" } else { "missing" }
 }
 
 fn ModelFolder.own_index(edit self, run: ModelRun) -> Int {
@@ -206,30 +206,27 @@ fn ModelFolder.own_index(edit self, run: ModelRun) -> Int {
 }
 
 pub fn ModelFolder.put_aside(edit self, number: Int) {
-  if @exported.get(number - 1) is some(earlier) and earlier.is_present {
-    @set_aside.push(earlier.file)
-  }
-
-  @remove(number)
+  if @exported[number - 1].in_folder.take() is some(old_file) { @set_aside.push(old_file) }
 }
 
-// An export sets out to write the run's file, and may stop before it has.
-pub fn ModelFolder.write(edit self, number: Int, run: ModelRun, is_finished: Bool) {
-  @put_aside(number)
+// An export sets out to write the run's file.
+pub fn ModelFolder.begin(edit self, number: Int, run: ModelRun) {
   edit earlier = @exported[number - 1]
   if earlier.file != run.file { earlier.values = [run.values] }
-  (earlier.file, earlier.is_present) = (run.file, is_finished)
-  earlier.is_unfinished = not is_finished
+  (earlier.file, earlier.is_unfinished) = (run.file, true)
+}
+
+pub fn ModelFolder.finish(edit self, number: Int) {
+  edit earlier = @exported[number - 1]
+  (earlier.in_folder, earlier.is_unfinished) = (earlier.file, false)
 }
 
 pub fn ModelFolder.remove(edit self, number: Int) {
-  if edit @exported.get(number - 1) is some(earlier) { earlier.is_present = false }
+  if edit @exported.get(number - 1) is some(earlier) { earlier.in_folder = none }
 }
 
 // Returns each run's file, from run 1 on, or none where it isn't in the folder.
-pub fn ModelFolder.files(self) -> List<Text?> {
-  @exported.map(earlier => if earlier.is_present { some(earlier.file) } else { none })
-}
+pub fn ModelFolder.files(self) -> List<Text?> { @exported.map(earlier => earlier.in_folder) }
 
 pub fn ModelFolder.values(self) -> List<List<Map<Text, Text>>> {
   @exported.map(earlier => earlier.values)
