@@ -67,6 +67,13 @@ fn numbers_last_from_one_session_to_the_next() {
   check_run("0401", "P=200 T=400")
 }
 
+fn a_pinned_value_finds_its_runs() {
+  io.save("melt.in", `P={{1..200}} T=300`)
+  edit_sweep([("", "200 exported"), (export, "write 0 files"), ("\r", "No file was written")])
+  io.save("melt.in", `P={{200..1}} T=400`)
+  edit_sweep([("", "0 new   200 exported"), ("", "run-0401.in · exported")])
+}
+
 fn the_largest_sweep_is_listed() {
   io.save("melt.in", `a={{1..1000}} b={{1..101}}` + "\n@@exclude b == 7")
   edit_sweep([("", "100,000 runs   100,000 new"), ("\x10", "a=1000 b=101")])
@@ -103,6 +110,7 @@ fn a_huge_condition_does_not_overflow_the_stack() {
 
 fn main() {
   numbers_last_from_one_session_to_the_next()
+  a_pinned_value_finds_its_runs()
   the_largest_sweep_is_listed()
   a_count_that_would_take_days_gives_way()
   a_huge_condition_does_not_overflow_the_stack()
