@@ -221,6 +221,18 @@ test "a replacement that was killed is unfinished, even if the old file comes ba
   expect file("run-0001.in") == "a 1 dt 6" and file("run-0002.in") == "a 2 dt 6"
 }
 
+test "a replacement that stops twice keeps the old file, and is finished by a plain export" {
+  _ = export_text(`a {{1}} dt 5`)
+  for changes in [7, each(0..20)] {
+    Fs.failing_changes = [changes]
+    _ = export_text(`a {{1}} dt 6`, Wanted { outdated: true }) catch _ { [] }
+  }
+
+  Fs.failing_changes = []
+  _ = export_text(`a {{1}} dt 6`, Wanted { missing: false })
+  expect file("run-0001.in") == "a 1 dt 6" and files_set_aside() == ["a 1 dt 5"]
+}
+
 type Stop = one_failure | kill | power_cut
 
 test "wherever an export stops, skipping the missing then writes just the rest" {
@@ -400,7 +412,6 @@ fn export_in_both(draft: Draft, session: Session, edit folder: ModelFolder) {
 
     needed.push(number)
     if has_begun and status != "missing" { folder.begin(number, expected[index]) }
-    if not has_begun and status != "missing" and reported is none { continue }
 
     // Only the folder can tell how far an export got before it failed.
     name = out().file_name(number)
@@ -408,7 +419,8 @@ fn export_in_both(draft: Draft, session: Session, edit folder: ModelFolder) {
       folder.put_aside(number)
     }
 
-    if reported is not none or file(name) == expected[index].file { folder.finish(number) }
+    is_written = (has_begun or status == "missing") and file(name) == expected[index].file
+    if reported is not none or is_written { folder.finish(number) }
   }
 
   expect reported == needed.sorted() or (reported is none and session.fault is not none)
