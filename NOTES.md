@@ -9,13 +9,17 @@ None.
 3. A combination that I've exported keeps its run number, however I extend or reorder the lists. It's shown under another only if that run has its very file.
 4. No two combinations of a sweep share a run number, and the number of a run that I dropped isn't given to a different file.
 5. An export writes only the files that are still needed, and never destroys one.
-6. The file that's exported is the one that I previewed.
+6. The file that's exported is the one that I previewed, but for its number if another editor has taken that meanwhile.
 7. What I've typed isn't lost when I quit or my connection drops, unless I say so.
 8. A run is called exported only if the file that I preview was written under that name.
 9. An export never skips a run of my sweep whose file was never written.
+10. An export never changes or deletes my results, and never puts a different input beside them.
+11. The number in a run's file is the one that it's written under.
+12. Every run that's written is in jobs.txt once an export has finished.
 
 ## Other rules
 - A combination is its lists' names and values. One that the ledger doesn't know takes over an earlier run's number if it makes exactly that run's file, and no combination of the same names has that number. So renaming a list, or turning a fixed value into a list or back into that value, doesn't repeat runs. The next export records the match, even if it writes nothing. If other text changes before that, the runs are new.
+- A file with `{{=#}}` is compared with an earlier run's as it would be under that run's number. Under other lists, that run is found only if its latest export with `{{=#}}` had it in the same places.
 - A run stands in for at most one run of a sweep, the first in the table. It doesn't if any combination of the same names has its number, or is about to take it over. Its former combinations count as its own.
 - A former combination returns to `values` only by replacing the file again. Values that went stale before former ones were listed apart stay until the file is next replaced.
 - Numbers are the same value however they're spelled (0.5, 0.50, 5e-1, 5d-1), and the first spelling in a list is written. A quoted value is text, so `"3.1"` and `"3.10"` differ, though `"3.1"` is the same value as the number 3.1. Inside quotes, `""` is one quote.
@@ -28,11 +32,16 @@ None.
 - A condition that divides by zero, orders or adds text, or compares `"3.1"` with the number 3.1, is a mistake, unless another line excludes those combinations. While there's a mistake, there's no count, preview or export.
 - The factor at the caret is the total, divided by the number of combinations of the other lists that are run at all. With exclusions it can be a fraction.
 - A new run's number is provisional until it's exported. New runs are numbered with the last list changing fastest.
-- An export uses the text on the screen, and doesn't save it. It doesn't notice hand edits to exported files, and refuses to go on if a new run's file name is taken.
+- An export uses the text on the screen, and doesn't save it. It doesn't notice hand edits to exported files, and refuses to go on if the name of a new run's file or folder is taken.
 - In a folder from before extensions were recorded, a run's recorded file may be there under another extension, beside a different one under this sweep's. The run then counts as exported with this sweep's file. If the other has left the folder, ours can't be told from a hand edit, and passes for the recorded one.
 - The folder is read at the start, and before and after each export. A damaged ledger keeps the editor from starting, as does a file that isn't UTF-8.
 - An export that can't even save the ledger changes nothing, so its runs stay new or outdated.
 - If a different file has an unfinished run's name, as its old version may, the run stays unfinished, and the export moves that file to replaced/. But after a kill, any file with the name of a run that was new is taken for its own.
+- With a folder for each run, an unfinished run's folder moves to replaced/ even without `o`, since its results may be from an older input. One that holds nothing, or only what a killed export left, is used as it is.
+- A link in place of a run's folder isn't followed, so the run is missing. An export that would write a missing input there, or where a file has the folder's name, is refused.
+- An editor without `--as` follows the folder of runs, even if another editor's export gave that its input name after this one started. `--as` is refused in a folder with runs from before extensions were recorded. A name that `--as` can't take gives exit code 2, like any other wrong option.
+- runs.csv is saved before jobs.txt, so an export that can't save the table adds no line. Anything else that's called runs.csv, such as a folder or a link, moves to replaced/ like an edited table.
+- A run that a stopped export wrote is in the next line of jobs.txt even if it has since left the folder or the sweep. What was written before there was a jobs.txt isn't listed, even if that export stopped.
 - An export that's killed can leave hidden files that end in `.saving~`. They aren't taken for runs.
 - A file that has only CR LF line endings keeps them, and so do its runs. A byte-order mark likewise stays at the start of each.
 - After a signal or a dropped connection, unsaved text goes to unsaved.N in the folder of runs, and each start mentions it until it's removed. If it can't be written there, it's printed to standard error. So an editor that's waiting for its disk or its terminal doesn't end at a signal until that wait does.
