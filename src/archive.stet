@@ -43,7 +43,9 @@ pub fn Archive.new(take path: Path, sweep_file: Str) -> Archive {
   Archive { path, extension }
 }
 
-pub fn Archive.file_name(self, number: Int) -> Text { "run-{number.zero_pad(4)}{@extension}" }
+pub fn Archive.file_name(self, number: Int) -> Text {
+  "run-{ledger.spell_number(number)}{@extension}"
+}
 
 pub fn Archive.load(self) -> Exports {
   folder = Folder.open_to_read(@path) catch io.Error { reason: :missing, .. } { return Exports {} }
@@ -324,7 +326,7 @@ spec fn needed_in(fresh: Plan, wanted: Wanted) -> [Run] {
 
 // Whether the ledger has the digest of the run's file.
 spec fn describes(recorded: Ledger, run: Run, sweep: Sweep) -> Bool {
-  recorded.digests.get(run.number - 1) == plan.digest_at(sweep, run.steps)
+  recorded.digests.get(run.number - 1) == plan.digest_at(sweep, run.steps, run.number)
 }
 
 // Whether two ledgers differ at most in the digests of these runs.
@@ -374,7 +376,7 @@ fn record_replacements(sweep: Sweep, runs: [Run], edit recorded: Ledger) {
     invariant differ_only_in(recorded, old recorded, runs[..at])
 
     if run.status is not :outdated | :unfinished { continue }
-    digest = ledger.digest_of(sweep.render(run.steps))
+    digest = ledger.digest_of(sweep.render(run.steps, run.number))
     if not recorded.has_file(run.number, digest) { replaced.add(run.number) }
     recorded.replace_file(run.number, digest)
   }
@@ -432,21 +434,21 @@ fn Archive.write_files(self, folder: Folder, sweep: Sweep, runs: [Run], edit don
   claim if succeeds { file_changes.save_many returned _ }
   claim before stage_file(_, _, name, contents) {
     any run in runs {
-      name == @file_name(run.number) and contents == sweep.render(run.steps)
+      name == @file_name(run.number) and contents == sweep.render(run.steps, run.number)
     }
   }
 
   claim if succeeds {
     every run in runs {
       any stage_file(_, _, name, contents) returned _ {
-        name == @file_name(run.number) and contents == sweep.render(run.steps)
+        name == @file_name(run.number) and contents == sweep.render(run.steps, run.number)
       }
     }
   }
 
   file_changes.save_many((edit batch) => {
     for index, run in runs {
-      stage_file(edit batch, folder, @file_name(run.number), sweep.render(run.steps))
+      stage_file(edit batch, folder, @file_name(run.number), sweep.render(run.steps, run.number))
       if (index + 1) % batch_size == 0 {
         batch.commit()
         done = index + 1

@@ -302,6 +302,25 @@ test "pinning a value may find only some of the runs" {
   expect runs_of(`a {{1, 2}} dt 5`) == "1 exported, 2 exported"
 }
 
+test "a run's file has the number that it's written under" {
+  _ = export_text(`a {{1, 2}} log m{{=#}}.log`)
+  expect file("run-0002.in") == "a 2 log m0002.log"
+
+  extended = `a {{3, 2, 1}} log m{{=#}}.log`
+  expect runs_of(extended) == "3 new, 2 exported, 1 exported"
+  expect export_text(extended) == [3] and file("run-0003.in") == "a 3 log m0003.log"
+
+  expect export_text(`a {{2}} {{=#}}`, Wanted { outdated: true }) == [2]
+  expect file("run-0002.in") == "a 2 0002" and runs_of(`a {{2}} {{=#}}`) == "2 exported"
+}
+
+test "a status goes by the file, whether its number was typed or filled in" {
+  (typed, filled_in) = (`a {{1, 2}} log 0002`, `a {{1, 2}} log {{=#}}`)
+  (first, second) = each((typed, filled_in), (filled_in, typed))
+  _ = export_text(first)
+  expect runs_of(second) == "1 outdated, 2 exported"
+}
+
 fn first_row() -> Text { Fs.files["out/ledger.json"].utf8_lossy().lines()[1] }
 
 test "a replaced file's values start afresh, and the former ones keep the number" {
@@ -336,7 +355,7 @@ test "whoever shares a folder, an exported run has its file, and only the first 
     _ = folder.export(sweep, census, wanted)
     for run in Plan.of(sweep, census, folder.load()).runs {
       expect (run.status is :exported)
-        == (file(folder.file_name(run.number)) == sweep.render(run.steps))
+        == (file(folder.file_name(run.number)) == sweep.render(run.steps, run.number))
     }
   }
 }
@@ -388,7 +407,7 @@ fn export_in_both(draft: Draft, session: Session, edit folder: ModelFolder) {
   sweep = Sweep.parse(draft.text())
   census = Census.of(sweep, 1000)
   previewed = Plan.of(sweep, census, out().load()).runs
-  expect previewed.map(run => sweep.render(run.steps)) == expected.map(run => run.file)
+  expect previewed.map(run => sweep.render(run.steps, run.number)) == expected.map(run => run.file)
 
   var entered = copy folder
   shown = entered.enter(expected)

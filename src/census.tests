@@ -81,7 +81,7 @@ test "the runs are those that nested loops find" (
       listed("y", ys),
     ].join("")
   )
-  files = Census.of(sweep, 1000).permitted.map(steps => sweep.render(steps))
+  files = Census.of(sweep, 1000).permitted.map(steps => sweep.render(steps, 1))
   expect files.sorted() == expected.keys().sorted()
 }
 

@@ -62,6 +62,7 @@ fn highlights(app: App) -> List<StyledRange> {
   sweep = app.parsed()
   sweep.places.map((name, _) => palette.paint(sweep.choice(name).span, palette.list))
     + sweep.references.map(reference => palette.paint(reference.span, palette.list))
+    + sweep.number_spans.map(span => palette.paint(span, palette.list))
     + sweep.ties.map(tie => palette.paint(tie.span, palette.directive))
     + sweep.exclusions.map(exclusion => palette.paint(exclusion.span, palette.directive))
 }

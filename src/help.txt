@@ -6,6 +6,7 @@ In the text
   {{1..64 times 2}}      A range that multiplies
   {{"a, b", ""}}         Quoted values; the quotes aren't written
   {{=dt}}                The value of dt again
+  {{=#}}                 The run's number, such as 0007
   {{="{{"}}              Text to write as it is
   @@tie dt steps         These lists advance together
   @@exclude dt / dx > 0.5 and solver in (cg, gmres)

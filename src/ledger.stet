@@ -4,6 +4,9 @@ import sha256
 
 pub type RunNumber = Int where it >= 1
 
+// Writes a run's number for its file's name, and for the file itself.
+pub fn spell_number(number: Int) -> Text { number.zero_pad(4) }
+
 // Says which value each list has, and nothing about where those stand in the text. `names` is
 // sorted, and `ids` has a value's id for each.
 pub data Combination { names: List<Text>, ids: List<Text> }
@@ -77,19 +80,26 @@ pub fn Ledger.has_file(self, number: RunNumber, digest: Str) -> Bool {
   number <= @digests.size and @digests[number - 1] == digest
 }
 
-// Returns the run number of a combination whose file has this digest, and records it.
-pub fn Ledger.enter(edit self, combination: Combination, digest: Str) -> RunNumber {
-  claim @numbers.get(combination) == result
+// Records a combination, and returns its run number and its file's digest under that number.
+// `digest_as` gives that digest for any number, and `key` is what earlier runs are looked up by.
+pub fn Ledger.enter(
+  edit self,
+  combination: Combination,
+  key: Str,
+  digest_as: pure fn(RunNumber) -> Text,
+) -> (RunNumber, Text) {
+  claim @numbers.get(combination) == result.0 and result.1 == digest_as(result.0)
 
   // A number that's been used only goes to a new combination that has the very same file.
   claim if not (old @numbers).has(combination) {
-    result == (old @digests).size + 1 or (old self).has_file(result, digest)
+    result.0 == (old @digests).size + 1 or (old self).has_file(result.0, result.1)
   }
 
   // And it always does, unless another combination of the same lists has that number.
   claim every number in 1..=(old @digests).size {
-    if (old self).could_take_over(combination.names, number, digest) {
-      result <= (old @digests).size
+    if (old self).could_take_over(combination.names, number, digest_as(number))
+        and (old self).has_key(number, key) {
+      result.0 <= (old @digests).size
     }
   }
 
@@ -98,14 +108,17 @@ pub fn Ledger.enter(edit self, combination: Combination, digest: Str) -> RunNumb
   }
 
   claim @digests
-    == if result > (old @digests).size { old @digests + [digest] } else { old @digests }
+    == if result.0 > (old @digests).size { old @digests + [result.1] } else { old @digests }
 
-  if @numbers.get(combination) is some(earlier) { return earlier }
+  if @numbers.get(combination) is some(earlier) { return (earlier, digest_as(earlier)) }
 
-  number = @find_twin(combination.names, digest) else @add_run(digest)
+  number = @find_twin(combination.names, key, digest_as) else @add_run(digest_as(@digests.size + 1))
   @assign(combination, number)
-  number
+  (number, @digests[number - 1])
 }
+
+// Whether a search by this key considers the run.
+pub spec fn Ledger.has_key(self, number: Int, key: Str) -> Bool { @digests.get(number - 1) == key }
 
 pub spec fn Ledger.could_take_over(self, names: [Text], number: Int, digest: Str) -> Bool {
   @digests.get(number - 1) == digest
@@ -115,9 +128,14 @@ pub spec fn Ledger.could_take_over(self, names: [Text], number: Int, digest: Str
 // Finds a run with this file that was exported from other lists than these. That's how runs are
 // recognized after a list is renamed, a fixed value is made into a list, or a list into a fixed
 // one.
-fn Ledger.find_twin(self, names: List<Text>, digest: Str) -> RunNumber? {
-  candidates = try @by_digest.get(digest)
-  candidates.first_where(number => @has_file(number, digest) and @is_free(names, number))
+fn Ledger.find_twin(
+  self,
+  names: List<Text>,
+  key: Str,
+  digest_as: pure fn(RunNumber) -> Text,
+) -> RunNumber? {
+  candidates = try @by_digest.get(key)
+  candidates.first_where(number => @is_free(names, number) and @has_file(number, digest_as(number)))
 }
 
 // Returns the runs that may stand in for those of a sweep with these lists. They were exported with
@@ -148,14 +166,24 @@ pub spec fn Ledger.is_spare(self, names: [Text], number: Int) -> Bool {
 }
 
 // Returns the lowest of these runs that has this file.
-pub fn Ledger.find_stand_in(self, spare: Set<RunNumber>, digest: Str) -> RunNumber? {
-  claim if result is some(found) { spare.has(found) and @digests.get(found - 1) == digest }
-  claim every number in spare {
-    if @digests.get(number - 1) == digest { result is some(found) and found <= number }
+pub fn Ledger.find_stand_in(
+  self,
+  spare: Set<RunNumber>,
+  key: Str,
+  digest_as: pure fn(RunNumber) -> Text,
+) -> RunNumber? {
+  claim if result is some(found) {
+    spare.has(found) and @digests.get(found - 1) == digest_as(found)
   }
 
-  candidates = try @by_digest.get(digest)
-  candidates.filter(number => spare.has(number) and @has_file(number, digest)).min()
+  claim every number in spare {
+    if @digests.get(number - 1) == digest_as(number) and @has_key(number, key) {
+      result is some(found) and found <= number
+    }
+  }
+
+  candidates = try @by_digest.get(key)
+  candidates.filter(number => spare.has(number) and @has_file(number, digest_as(number))).min()
 }
 
 // Whether no combination of these lists has the number.

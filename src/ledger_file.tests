@@ -8,7 +8,7 @@ test "a ledger reads back as it was written" (entries: List<Entry>, extension: T
   for entry in entries {
     names: List<Text> = if entry.has_two_lists { ["a", "b"] } else { ["a"] }
     combination = Combination { ids: names.map(name => name + entry.id), names }
-    number = written.enter(combination, "{entry.digest}")
+    (number, _) = written.enter(combination, "{entry.digest}", _ => "{entry.digest}")
     if entry.progress is some(progress) { written.unwritten[number] = progress }
     if entry.is_former { written.former.add(combination) }
   }
@@ -18,7 +18,7 @@ test "a ledger reads back as it was written" (entries: List<Entry>, extension: T
 
 test "the format" {
   var written = Ledger.new()
-  _ = written.enter(Combination { names: ["T"], ids: ["300"] }, "ab")
+  _ = written.enter(Combination { names: ["T"], ids: ["300"] }, "ab", _ => "ab")
   expect encode(written).lines()
     == [`{"runs":[`, `{"number":1,"values":[{"T":"300"}],"sha256":"ab"}`, `]}`]
 }

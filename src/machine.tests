@@ -52,6 +52,19 @@ test "an editor that's been open since before another's export doesn't reuse its
   })
 }
 
+test "a run whose number another editor has taken gets its new one in its file" with scenarios {
+  scenarios.run(main.main, autostart: false, () => {
+    slow = open_editor("slow.in", `a {{7}} log={{=#}}`)
+    slow.type_text("\x18")
+    expect scenarios.becomes_true(1m, () => slow.terminal_output().contains("write 1 file"))
+    expect slow.terminal_output().contains("0001")
+
+    expect finish(open_editor("quick.in", `a {{1, 2}} log={{=#}}`), export) == 0
+    expect finish(slow, "\r") == 0
+    expect run_files(4) == ["a 1 log=0001", "a 2 log=0002", "a 7 log=0003", none]
+  })
+}
+
 fn type_a_comment(editor: HostProcess) {
   editor.type_text("# ")
   expect scenarios.becomes_true(1m, () => editor.terminal_output().contains("modified"))

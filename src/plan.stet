@@ -30,7 +30,9 @@ pub fn Plan.of(sweep: Sweep, census: Census, earlier: Exports) -> Plan {
   claim result.ledger.builds_on(earlier.ledger)
 
   // Each run's status compares its own file with the one that was exported under its number.
-  claim every run in result.runs { earlier.bears_out(run, digest_at(sweep, run.steps)) }
+  claim every run in result.runs {
+    earlier.bears_out(run, digest_at(sweep, run.steps, run.number))
+  }
 
   // Stand-ins change nothing in the ledger, and each has the very file that a run's own number
   // lacks.
@@ -74,7 +76,10 @@ pub fn Plan.of(sweep: Sweep, census: Census, earlier: Exports) -> Plan {
 
   for at, run in own.runs {
     invariant runs.size == at and every i, shown in runs { shown.steps == own.runs[i].steps }
-    invariant every shown in runs { earlier.bears_out(shown, digest_at(sweep, shown.steps)) }
+    invariant every shown in runs {
+      earlier.bears_out(shown, digest_at(sweep, shown.steps, shown.number))
+    }
+
     invariant every i, shown in runs {
       shown == own.runs[i] or own.runs[i].could_be_shown_as(shown.number, own.ledger, sweep)
     }
@@ -101,11 +106,13 @@ pub fn Plan.of(sweep: Sweep, census: Census, earlier: Exports) -> Plan {
       continue
     }
 
-    digest = ledger.digest_of(sweep.render(run.steps))
-    if not own.ledger.has_file(run.number, digest)
-        and own.ledger.find_stand_in(spare, digest) is some(number) {
+    file = RunFile.of(sweep, run.steps)
+    if not own.ledger.has_file(run.number, file.digest_as(run.number))
+        and own.ledger.find_stand_in(spare, file.key, other => file.digest_as(other))
+          is some(number) {
       _ = spare.swap_remove(number)
-      runs.push(Run { number, status: earlier.status(number, digest), steps: run.steps })
+      status = earlier.status(number, own.ledger.digests[number - 1])
+      runs.push(Run { number, status, steps: run.steps })
     } else {
       runs.push(run)
     }
@@ -123,7 +130,9 @@ pub fn Plan.by_own_numbers(sweep: Sweep, census: Census, earlier: Exports) -> Pl
   claim result.ledger.builds_on(earlier.ledger)
 
   // Each run's status compares its own file with the one that was exported under its number.
-  claim every run in result.runs { earlier.bears_out(run, digest_at(sweep, run.steps)) }
+  claim every run in result.runs {
+    earlier.bears_out(run, digest_at(sweep, run.steps, run.number))
+  }
 
   // Unless a combination had its number already, that run is recorded with the very same file. So a
   // dropped run's number never goes to a different one.
@@ -136,7 +145,10 @@ pub fn Plan.by_own_numbers(sweep: Sweep, census: Census, earlier: Exports) -> Pl
     invariant runs.size == index and every i, run in runs { run.steps == census.permitted[i] }
     invariant every run in runs { run.is_entered_in(updated, sweep) }
     invariant updated.builds_on(earlier.ledger)
-    invariant every run in runs { earlier.bears_out(run, digest_at(sweep, run.steps)) }
+    invariant every run in runs {
+      earlier.bears_out(run, digest_at(sweep, run.steps, run.number))
+    }
+
     invariant every known, _ in updated.numbers {
       earlier.ledger.numbers.has(known) or any run in runs { sweep.is_known_as(run.steps, known) }
     }
@@ -145,7 +157,7 @@ pub fn Plan.by_own_numbers(sweep: Sweep, census: Census, earlier: Exports) -> Pl
       every run in runs { run.is_accounted_for(sweep, earlier.ledger, updated) }
     }
 
-    digest = ledger.digest_of(sweep.render(steps))
+    file = RunFile.of(sweep, steps)
     combination = sweep.combination(steps)
     prove every run in runs {
       if census.lists_steps_of(sweep) { not sweep.is_known_as(run.steps, combination) }
@@ -153,14 +165,31 @@ pub fn Plan.by_own_numbers(sweep: Sweep, census: Census, earlier: Exports) -> Pl
       combinations_differ(sweep, run.steps, steps, combination)
     }
 
-    number = updated.enter(combination, digest)
+    (number, digest) = updated.enter(combination, file.key, other => file.digest_as(other))
     runs.push(Run { number, status: earlier.status(number, digest), steps })
   }
 
   Plan { runs, ledger: updated }
 }
 
-pub spec fn digest_at(sweep: Sweep, steps: [Size]) -> Text { ledger.digest_of(sweep.render(steps)) }
+// A combination's file, while its number is still to be settled. Without {{=#}} that makes no
+// difference, so it's hashed just once.
+type RunFile { sweep: read Sweep, steps: [Size], key: Text }
+
+fn RunFile.of(sweep: Sweep, steps: [Size]) -> RunFile {
+  RunFile { sweep, steps, key: key_of(sweep, steps) }
+}
+
+fn RunFile.digest_as(self, number: RunNumber) -> Text {
+  if @sweep.is_numbered() { ledger.digest_of(@sweep.render(@steps, number)) } else { @key }
+}
+
+// Returns what the earlier runs that may have a combination's file are looked up by.
+pub fn key_of(sweep: Sweep, steps: [Size]) -> Text { ledger.digest_of(sweep.render(steps, 0)) }
+
+pub spec fn digest_at(sweep: Sweep, steps: [Size], number: Int) -> Text {
+  ledger.digest_of(sweep.render(steps, number))
+}
 
 pub spec fn Run.is_entered_in(self, recorded: Ledger, sweep: Sweep) -> Bool {
   any known, number in recorded.numbers { number == @number and sweep.is_known_as(@steps, known) }
@@ -168,13 +197,15 @@ pub spec fn Run.is_entered_in(self, recorded: Ledger, sweep: Sweep) -> Bool {
 
 // Whether the run with this number could stand in for this one.
 pub spec fn Run.could_be_shown_as(self, number: Int, recorded: Ledger, sweep: Sweep) -> Bool {
-  recorded.digests.get(@number - 1) != digest_at(sweep, @steps)
-    and recorded.digests.get(number - 1) == digest_at(sweep, @steps)
+  recorded.digests.get(@number - 1) != digest_at(sweep, @steps, @number)
+    and recorded.digests.get(number - 1) == digest_at(sweep, @steps, number)
+    and recorded.has_key(number, key_of(sweep, @steps))
     and recorded.is_spare(sweep.names(), number)
 }
 
 pub spec fn Run.is_accounted_for(self, sweep: Sweep, earlier: Ledger, updated: Ledger) -> Bool {
-  @is_entered_in(earlier, sweep) or updated.digests.get(@number - 1) == digest_at(sweep, @steps)
+  @is_entered_in(earlier, sweep)
+    or updated.digests.get(@number - 1) == digest_at(sweep, @steps, @number)
 }
 
 // Whether a run whose file has this digest has the right status.

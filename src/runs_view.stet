@@ -32,18 +32,18 @@ pub fn show_preview(app: App) {
 
   position = "{(app.selected + 1).with_commas()} of {app.runs().size.with_commas()}"
   ui.panel("{app.archive.file_name(run.number)} · {run.status.name} · {position}", () => {
-    ui.canvas((edit frame) => draw_file(edit frame, app, app.parsed(), run.steps))
+    ui.canvas((edit frame) => draw_file(edit frame, app, app.parsed(), run.steps, run.number))
   })
 }
 
 // Draws the part of a run's file that's around the caret.
-fn draw_file(edit frame: Frame, app: App, sweep: Sweep, steps: [Size]) {
-  file = sweep.render(steps)
-  styles = sweep.value_spans(steps).map(span => palette.paint(span, palette.list))
+fn draw_file(edit frame: Frame, app: App, sweep: Sweep, steps: [Size], number: Int) {
+  file = sweep.render(steps, number)
+  styles = sweep.value_spans(steps, number).map(span => palette.paint(span, palette.list))
   caret = app.document.caret()
   target = app.document.caret_line() - sweep.directives_above(caret)
   left_of_caret = Span { start: caret - app.document.left_of_caret().size, end: caret }
-  target_byte = sweep.rendered_size(left_of_caret, steps)
+  target_byte = sweep.rendered_size(left_of_caret, steps, number)
 
   var rows = List<List<Run>>(), target_row = 0, offset = 0
   for index, line in file.split('\n').list() {

@@ -17,6 +17,7 @@ pub type Sweep {
   pub readonly axes: List<Axis>,
   pub readonly places: Map<Text, Place>,  // These are by name, in the order of the text.
   pub readonly references: List<Reference>,
+  pub readonly number_spans: List<Span>,
   pub readonly ties: List<Tie>,
   pub readonly exclusions: List<Exclusion>,
   pub readonly pieces: List<Piece>,
@@ -64,11 +65,12 @@ pub fn Sweep.parse(text: Str, encoding: Encoding = Encoding {}) -> Sweep {
     every axis in result.axes { tying.are_chained(axis.choices, result.ties) }
   }
 
-  Template { pieces, choices, references, directives } = Template.parse(text, encoding)
+  Template { pieces, choices, references, number_spans, directives } =
+    Template.parse(text, encoding)
   (ties, exclusions) = read_directives(text, directives, choices)
   axes = tying.make_axes(choices, ties, scan.new(text))
   places = find_places(axes, choices)
-  Sweep { axes, places, references, ties, exclusions, pieces }
+  Sweep { axes, places, references, number_spans, ties, exclusions, pieces }
 }
 
 fn read_directives(text: Str, spans: [Span], choices: [Choice]) -> (List<Tie>, List<Exclusion>) {
@@ -242,44 +244,49 @@ pub spec fn Sweep.is_known_as(self, steps: [Size], known: Combination) -> Bool {
     and every i, name in known.names { @value_at(name, steps)?.id == known.ids[i] }
 }
 
-// Returns the input file of a combination.
-pub fn Sweep.render(self, steps: [Size]) -> Text {
-  claim result.bytes == @file_at(steps)
+// Whether a run's file has its number in it.
+pub fn Sweep.is_numbered(self) -> Bool { @pieces.any(piece => piece is :number) }
+
+// Returns the input file of a combination, as the run with this number.
+pub fn Sweep.render(self, steps: [Size], number: Int) -> Text {
+  claim result.bytes == @file_at(steps, number)
 
   var file = ""
   for piece in @pieces {
     match piece {
       :fixed(text) => file.add(text)
       :value(name) => file.add(@value(name, steps).text)
+      :number => file.add(ledger.spell_number(number))
     }
   }
 
   file
 }
 
-pub spec fn Sweep.file_at(self, steps: [Size]) -> [u8] {
-  @pieces.flat_map(piece => @filled_in(piece, steps))
+pub spec fn Sweep.file_at(self, steps: [Size], number: Int) -> [u8] {
+  @pieces.flat_map(piece => @filled_in(piece, steps, number))
 }
 
-spec fn Sweep.filled_in(self, piece: Piece, steps: [Size]) -> [u8] {
+spec fn Sweep.filled_in(self, piece: Piece, steps: [Size], number: Int) -> [u8] {
   match piece {
     :fixed(text) => text.bytes
     :value(name) => if @value_at(name, steps) is some(value) { value.text.bytes } else { [] }
+    :number => ledger.spell_number(number).bytes
   }
 }
 
-// Returns where the lists' values are in what `render` returns.
-pub fn Sweep.value_spans(self, steps: [Size]) -> List<Span> {
+// Returns where the lists' values and the number are in what `render` returns.
+pub fn Sweep.value_spans(self, steps: [Size], number: Int) -> List<Span> {
   var spans = List<Span>(), offset = 0
   for piece in @pieces {
-    match piece {
-      :fixed(text) => offset += text.size
-      :value(name) => {
-        start = offset
-        offset += @value(name, steps).text.size
-        spans.push(Span { start, end: offset })
-      }
+    start = offset
+    offset += match piece {
+      :fixed(text) => text.size
+      :value(name) => @value(name, steps).text.size
+      :number => ledger.spell_number(number).size
     }
+
+    if piece is not :fixed(_) { spans.push(Span { start, end: offset }) }
   }
 
   spans
@@ -287,22 +294,25 @@ pub fn Sweep.value_spans(self, steps: [Size]) -> List<Span> {
 
 // Returns how many bytes of a run's file a part of one line makes. It's a few too many for each
 // {{="text"}}, which is near enough to scroll by.
-pub fn Sweep.rendered_size(self, typed: Span, steps: [Size]) -> Size {
+pub fn Sweep.rendered_size(self, typed: Span, steps: [Size], number: Int) -> Size {
   var size = typed.end - typed.start
-  for name, _ in @places { size += @growth(name, @choice(name).span, typed, steps) }
-  for reference in @references {
-    size += @growth(reference.name, reference.span, typed, steps)
+  for name, _ in @places {
+    size += growth(@value(name, steps).text, @choice(name).span, typed)
   }
 
-  size
+  for reference in @references {
+    size += growth(@value(reference.name, steps).text, reference.span, typed)
+  }
+
+  size + @number_spans.sum(span => growth(ledger.spell_number(number), span, typed))
 }
 
-// Returns how much longer `typed` gets when these braces are replaced by the list's value.
-fn Sweep.growth(self, name: Str, braces: Span, typed: Span, steps: [Size]) -> Int {
+// Returns how much longer `typed` gets when these braces are replaced by the value.
+fn growth(value: Str, braces: Span, typed: Span) -> Int {
   if not typed.start <= braces.start < typed.end { return 0 }
 
-  (covered, value) = (min(braces.end, typed.end) - braces.start, @value(name, steps).text.size)
-  if braces.end <= typed.end { value - covered } else { min(value - covered, 0) }
+  covered = min(braces.end, typed.end) - braces.start
+  if braces.end <= typed.end { value.size - covered } else { min(value.size - covered, 0) }
 }
 
 // Counts the @@ lines above this offset of the text, which a run's file doesn't have.

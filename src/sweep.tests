@@ -8,30 +8,37 @@ fn problem_with(lines: [Str]) -> Text {
 test "a file has each list's value wherever the list or its name is" {
   sweep = parse_lines([`out_{{=T}}`, `T = {{300, 350}}, P = {{1..3}}`])
   expect sweep.sizes() == [2, 3]
-  expect sweep.render([1, 2]) == "out_350\nT = 350, P = 3"
+  expect sweep.render([1, 2], 1) == "out_350\nT = 350, P = 3"
+}
+
+test "a file has its run's number as the file's name has it" {
+  sweep = parse_lines([`n {{1, 2}} {{=#}}`, `m{{=#}}.log`])
+  expect sweep.sizes() == [2]
+  expect sweep.render([0], 7) == "n 1 0007\nm0007.log"
+  expect sweep.render([1], 10_000) == "n 2 10000\nm10000.log"
 }
 
 test "a repeated value is one step, and keeps its first spelling" {
   sweep = parse_lines([`n {{2.0, 1..3, 1}}`])
   expect sweep.sizes() == [3]
-  expect [0, 1, 2].map(step => sweep.render([step])) == ["n 2.0", "n 1", "n 3"]
+  expect [0, 1, 2].map(step => sweep.render([step], 1)) == ["n 2.0", "n 1", "n 3"]
 }
 
 test "tied lists advance together, and only a whole row can be a repeat" {
   sweep = parse_lines(["@@tie a, b", `{{a: 1, 1, 2, 1}}{{b: x, y, x, x}}`])
   expect sweep.sizes() == [3]
-  expect [0, 1, 2].map(step => sweep.render([step])) == ["1x", "1y", "2x"]
+  expect [0, 1, 2].map(step => sweep.render([step], 1)) == ["1x", "1y", "2x"]
 }
 
 test "ties chain" {
   lists = `{{a: 1, 2}}{{b: 3, 4}}{{c: 5, 6}}{{d: 7, 8}}`
   sweep = parse_lines(["@@tie a b", "@@tie c d", "@@tie d a", "@@tie b c", lists])
-  expect sweep.sizes() == [2] and sweep.render([1]) == "2468"
+  expect sweep.sizes() == [2] and sweep.render([1], 1) == "2468"
 }
 
 test "one line can tie more than two lists" {
   sweep = parse_lines(["@@tie c a b", `{{a: 1, 2}}{{d: x, y, z}}{{b: 3, 4}}{{c: 5, 6}}`])
-  expect sweep.sizes() == [2, 3] and sweep.render([1, 2]) == "2z46"
+  expect sweep.sizes() == [2, 3] and sweep.render([1, 2], 1) == "2z46"
 }
 
 test "@@ lines are obeyed in a file with mixed line endings" {

@@ -10,14 +10,16 @@ pub data Span { start: Size, end: Size }
 // A list as it was typed, with any repeats.
 pub data Choice { name: Text, values: List<Value>, span: Span }
 
-// A part of a run's file. A `value` comes from the list with that name.
-pub type Piece = fixed(Text) | value(Text)
+// A part of a run's file. A `value` comes from the list with that name, and `number` is the
+// run's own.
+pub type Piece = fixed(Text) | value(Text) | number
 
 pub data Template {
   pieces: List<Piece> = [],
   choices: List<Choice> = [],
   references: List<Reference> = [],
-  directives: List<Span> = [],  // These are the @@ lines, without their line breaks.
+  number_spans: List<Span> = [],  // Each is a {{=#}}.
+  directives: List<Span> = [],    // These are the @@ lines, without their line breaks.
 }
 
 // A {{=name}}, which repeats the value of a list.
@@ -132,12 +134,17 @@ fn Template.read_braces(edit self, edit input: Scanner, before: Str) {
   @pieces.push(:value(name))
 }
 
-// Reads the rest of a {{=name}} or a {{="text"}}.
+// Reads the rest of a {{=name}}, a {{=#}} or a {{="text"}}.
 fn Template.read_insertion(edit self, edit input: Scanner, start: Size) {
   input.skip_while(blanks)
   if values.read_quoted(edit input) is some(text) {
     _ = close_braces(edit input, start)
     return @add_fixed(text)
+  }
+
+  if input.eat("#") {
+    @number_spans.push(close_braces(edit input, start))
+    return @pieces.push(:number)
   }
 
   name = read_name(edit input)

@@ -5,6 +5,7 @@ fn outline(text: Str) -> Text {
     .map(piece => match piece {
       :fixed(fixed) => fixed
       :value(name) => "<{name}>"
+      :number => "<#>"
     })
     .join("")
 }
@@ -25,6 +26,12 @@ test "a list's values and place are kept" {
 
 test "a value can be repeated, even above its list" {
   expect outline(`log {{=n}}, n {{1, 2}}, {{ = n }}`) == "log <n>, n <n>, <n>"
+}
+
+test "the run's number can go anywhere, and isn't a list" {
+  expect outline(`log m{{=#}}.log {{ = # }} {{="#"}} c {{#}}`) == "log m<#>.log <#> # c <c>"
+  expect Template.parse(`log {{=#}}`).choices.is_empty()
+  expect outline(`a {{=#1}}`) == `1:7 expected }} to close the {{`
 }
 
 test "@@ lines are left out, and quoted text is put in as it is" {

@@ -215,6 +215,19 @@ test "the table, the preview and the search show a run's number, and not its pos
   expect screen.contains("run-0001.in · exported · 3 of 3") and screen.contains("T=1.50")
 }
 
+test "the preview has the run's number, which the help explains" {
+  _ = Desk(`a={{1, 2}} m{{=#}}.log`).press(ctrl_x + "\r")
+  var desk = Desk(`a={{3, 2, 1}} m{{=#}}.log`)
+  expect desk.press("").contains("a=3 m0003.log") and desk.press(ctrl_p).contains("a=1 m0001.log")
+  expect desk.press("\x1bOP").contains("The run's number")
+}
+
+test "the preview shows a value that comes after many numbers" {
+  expect Desk(`{{ = # }} `.repeat(600) + `T={{7}} ` + "x ".repeat(600), (80, 24))
+    .press(end + left.repeat(1201))
+    .contains("T=7")
+}
+
 test "an export says how many files it will write, and doesn't save the text" {
   var desk = Desk(`T={{1..3}}`)
   _ = desk.press(ctrl_x + "\r")
