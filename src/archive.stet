@@ -261,6 +261,7 @@ pub fn Archive.export(self, sweep: Sweep, census: Census, wanted: Wanted) -> Lis
   @refuse_strangers(folder, needed)
 
   record_replacements(sweep, needed, edit fresh.ledger)
+  record_outlines(sweep, fresh.runs, wanted, edit fresh.ledger)
   fresh.ledger.extension = @extension
   mark_unwritten(needed, edit fresh.ledger.unwritten)
   save_ledger(folder, fresh.ledger)
@@ -382,6 +383,19 @@ fn record_replacements(sweep: Sweep, runs: [Run], edit recorded: Ledger) {
   }
 
   recorded.start_values_afresh(sweep.names(), replaced)
+}
+
+// Lets a sweep with other lists find the runs that have this one's files, {{=#}} and all.
+fn record_outlines(sweep: Sweep, runs: [Run], wanted: Wanted, edit recorded: Ledger) {
+  claim identical(recorded.numbers, old recorded.numbers)
+    and recorded.digests == old recorded.digests
+
+  if not sweep.is_numbered() { return }
+
+  for run in runs {
+    if run.status is :outdated and not wanted.outdated { continue }
+    recorded.set_outline(run.number, plan.key_of(sweep, run.steps))
+  }
 }
 
 // A file that the ledger doesn't know would be taken for the new run that gets its name.

@@ -321,6 +321,39 @@ test "a status goes by the file, whether its number was typed or filled in" {
   expect runs_of(second) == "1 outdated, 2 exported"
 }
 
+test "runs with their numbers in them are found when a list is renamed" {
+  _ = export_text(`a {{1, 2}} log m{{=#}}.log`)
+  _ = export_text(`a {{3, 2, 1}} log m{{=#}}.log`)
+  expect export_text(`a {{1, 2, 3}} other {{=#}}`).is_empty()
+  expect runs_of(`a {{b: 3, 2, 1}} log m{{=#}}.log`) == "3 exported, 2 exported, 1 exported"
+  expect runs_of(`a {{b: 2, 1}} log m0002.log`) == "2 exported, 4 new"
+}
+
+test "runs with their numbers in them are found when a value is varied, and then pinned" {
+  _ = export_text(`a {{1, 2}} dt 5 log {{=#}}`)
+  varied = `a {{1, 2}} dt {{5, 6}} log {{=#}}`
+  expect runs_of(varied) == "1 exported, 3 new, 2 exported, 4 new"
+  expect export_text(varied) == [3, 4]
+  expect runs_of(`a {{1, 2}} dt 6 log {{=#}}`) == "3 exported, 4 exported"
+  expect runs_of(`a {{1, 2}} dt 7 log {{=#}}`) == "1 outdated, 2 outdated"
+
+  io.remove("out/run-0004.in")
+  expect export_text(`a {{1, 2}} dt 6 log {{=#}}`) == [4]
+  expect file("run-0004.in") == "a 2 dt 6 log 0004"
+}
+
+test "a replaced run is found by its new file, number and all" {
+  _ = export_text(each(`a {{1, 2}} old {{=#}}`, `a {{1, 2}} old`))
+  _ = export_text(`a {{1, 2}} new {{=#}}`, Wanted { outdated: true })
+  expect runs_of(`a {{b: 2, 1}} new {{=#}}`) == "2 exported, 1 exported"
+  expect runs_of(`a {{b: 2, 1}} old {{=#}}`) == "3 new, 4 new"
+}
+
+test "files with the same outline aren't taken for each other" {
+  _ = export_text(`a {{1}} {{=#}} 0000`)
+  expect runs_of(`a {{b: 1}} 0000 {{=#}}`) == "2 new"
+}
+
 fn first_row() -> Text { Fs.files["out/ledger.json"].utf8_lossy().lines()[1] }
 
 test "a replaced file's values start afresh, and the former ones keep the number" {
@@ -391,10 +424,13 @@ test "through any history of edits and exports, the folder agrees with a model" 
 
 test "however values are pinned and varied again, the folder agrees with a model" (
   history: Pinnings,
+  is_numbered: Bool,
 ) {
   set_time_limit(120s)
   var folder = ModelFolder.new()
-  for (pins, session) in history { export_in_both(Draft.pinned(pins), session, edit folder) }
+  for (pins, session) in history {
+    export_in_both(Draft.pinned(pins, is_numbered), session, edit folder)
+  }
 }
 
 // Every session reads the ledger back from the folder.
@@ -407,11 +443,13 @@ fn export_in_both(draft: Draft, session: Session, edit folder: ModelFolder) {
   sweep = Sweep.parse(draft.text())
   census = Census.of(sweep, 1000)
   previewed = Plan.of(sweep, census, out().load()).runs
-  expect previewed.map(run => sweep.render(run.steps, run.number)) == expected.map(run => run.file)
 
   var entered = copy folder
   shown = entered.enter(expected)
   expect previewed.map(run => (Int(run.number), "{run.status.name}")) == shown
+  for index, run in previewed {
+    expect sweep.render(run.steps, run.number) == expected[index].file(run.number)
+  }
 
   before = copy Fs.files
   if session.fault is some(changes) { Fs.failing_changes = [changes] }
@@ -438,7 +476,7 @@ fn export_in_both(draft: Draft, session: Session, edit folder: ModelFolder) {
       folder.put_aside(number)
     }
 
-    is_written = (has_begun or status == "missing") and file(name) == expected[index].file
+    is_written = (has_begun or status == "missing") and file(name) == expected[index].file(number)
     if reported is not none or is_written { folder.finish(number) }
   }
 

@@ -1,6 +1,7 @@
 // The record of which run number each combination was exported under.
 import codec
 import sha256
+import xxh
 
 pub type RunNumber = Int where it >= 1
 
@@ -30,14 +31,16 @@ pub type Ledger {
   pub unwritten: Map<RunNumber, Progress> = Map(),
   // The digest of each run's file, from run 1 on. A run is never dropped, so no number is reused.
   pub readonly digests: List<Text> = [],
+  // The outline of each file that was exported with {{=#}}.
+  pub readonly outlines: Map<RunNumber, Text> = Map(),
   pub readonly numbers: Map<Combination, RunNumber> = Map(),
   // The combinations whose run's file has since been replaced by another's. They keep the number.
   pub former: Set<Combination> = Set(),
   // The reverse of `numbers`. A run can have a combination for each set of names, as it does once
   // a fixed value has been made into a list.
   holders: Map<(List<Text>, RunNumber), List<Text>> = Map(),
-  // The runs that have, or once had, each digest.
-  by_digest: Map<Text, List<RunNumber>> = Map(),
+  // The runs that have, or once had, each digest or outline.
+  by_key: Map<Text, List<RunNumber>> = Map(),
 }
   claim every combination, number in @numbers {
     number <= @digests.size and @holders.get((combination.names, number)) == combination.ids
@@ -46,7 +49,10 @@ pub type Ledger {
     @numbers.get(Combination { names, ids }) == number
   }
   claim every index, digest in @digests {
-    @by_digest.get(digest) is some(runs) and runs.has(index + 1)
+    @by_key.get(digest) is some(runs) and runs.has(index + 1)
+  }
+  claim every number, outline in @outlines {
+    @by_key.get(outline) is some(runs) and runs.has(number)
   }
   // Nothing changes a combination's number, or drops a run.
   claim every method {
@@ -73,6 +79,11 @@ pub spec fn Ledger.builds_on(self, earlier: Ledger) -> Bool {
 pub fn Ledger.new() -> Ledger { Ledger {} }
 
 pub fn digest_of(file: Str) -> Text { codec.hex(sha256.sha256(file)) }
+
+// An outline is a checksum of a file that has 0000 for its number, so it's the same for any run
+// that could have that file. It only narrows a search, and the digest decides, so a quick one will
+// do.
+pub fn outline_of(file: Str) -> Text { codec.hex(xxh.xxh64(file).be_bytes()) }
 
 pub fn Ledger.has_file(self, number: RunNumber, digest: Str) -> Bool {
   claim result == (@digests.get(number - 1) == digest)
@@ -117,8 +128,11 @@ pub fn Ledger.enter(
   (number, @digests[number - 1])
 }
 
-// Whether a search by this key considers the run.
-pub spec fn Ledger.has_key(self, number: Int, key: Str) -> Bool { @digests.get(number - 1) == key }
+// Whether this is the run's digest or its outline.
+pub spec fn Ledger.has_key(self, number: Int, key: Str) -> Bool {
+  @digests.get(number - 1) == key
+    or any held, outline in @outlines { held == number and outline == key }
+}
 
 pub spec fn Ledger.could_take_over(self, names: [Text], number: Int, digest: Str) -> Bool {
   @digests.get(number - 1) == digest
@@ -134,7 +148,7 @@ fn Ledger.find_twin(
   key: Str,
   digest_as: pure fn(RunNumber) -> Text,
 ) -> RunNumber? {
-  candidates = try @by_digest.get(key)
+  candidates = try @by_key.get(key)
   candidates.first_where(number => @is_free(names, number) and @has_file(number, digest_as(number)))
 }
 
@@ -182,7 +196,7 @@ pub fn Ledger.find_stand_in(
     }
   }
 
-  candidates = try @by_digest.get(key)
+  candidates = try @by_key.get(key)
   candidates.filter(number => spare.has(number) and @has_file(number, digest_as(number))).min()
 }
 
@@ -205,7 +219,7 @@ pub fn Ledger.assign(edit self, combination: Combination, number: RunNumber) {
 
 pub fn Ledger.add_run(edit self, digest: Str) -> RunNumber {
   @digests.push(digest)
-  @by_digest.get_or_insert(digest, []).push(@digests.size)
+  @by_key.get_or_insert(digest, []).push(@digests.size)
   @digests.size
 }
 
@@ -217,7 +231,12 @@ pub fn Ledger.replace_file(edit self, number: RunNumber, digest: Str) {
   claim @digests == (old @digests).with_item_at(number - 1, digest)
 
   @digests[number - 1] = digest
-  @by_digest.get_or_insert(digest, []).push_unique(number)
+  @by_key.get_or_insert(digest, []).push_unique(number)
+}
+
+pub fn Ledger.set_outline(edit self, number: RunNumber, outline: Str) {
+  @outlines[number] = outline
+  @by_key.get_or_insert(outline, []).push_unique(number)
 }
 
 // Records that a sweep with these lists has replaced these runs' files.

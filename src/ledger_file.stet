@@ -10,6 +10,7 @@ data SavedRun {
   values: List<Map<Text, Text>>,
   former_values: List<Map<Text, Text>>?,
   sha256: Text,
+  outline: Text?,
   progress: Progress?,
 }
 
@@ -67,8 +68,9 @@ fn to_runs(recorded: Ledger) -> List<SavedRun> {
 
   var runs = List<SavedRun>()
   for index, sha256 in recorded.digests {
-    progress = recorded.unwritten.get(index + 1)
-    runs.push(SavedRun { number: index + 1, values: [], former_values: none, sha256, progress })
+    number = index + 1
+    (outline, progress) = (recorded.outlines.get(number), recorded.unwritten.get(number))
+    runs.push(SavedRun { number, values: [], former_values: none, sha256, outline, progress })
   }
 
   for combination, number in recorded.numbers {
@@ -108,6 +110,7 @@ fn from_runs(runs: [SavedRun]) -> Ledger {
 
     number = recorded.add_run(run.sha256)
     if run.number != number { fail error.other("run {number} isn't in its place") }
+    if run.outline is some(outline) { recorded.set_outline(number, outline) }
     if run.progress is some(progress) { recorded.unwritten[number] = progress }
 
     listed = run.values + (run.former_values else [])

@@ -1,6 +1,13 @@
 import ./sweep { Sweep }
 
-type Entry { has_two_lists: Bool, id: Text, digest: Bool, progress: Progress?, is_former: Bool }
+type Entry {
+  has_two_lists: Bool,
+  id: Text,
+  digest: Bool,
+  has_outline: Bool,
+  progress: Progress?,
+  is_former: Bool,
+}
 
 test "a ledger reads back as it was written" (entries: List<Entry>, extension: Text?) {
   var written = Ledger.new()
@@ -10,6 +17,7 @@ test "a ledger reads back as it was written" (entries: List<Entry>, extension: T
     combination = Combination { ids: names.map(name => name + entry.id), names }
     (number, _) = written.enter(combination, "{entry.digest}", _ => "{entry.digest}")
     if entry.progress is some(progress) { written.unwritten[number] = progress }
+    if entry.has_outline { written.set_outline(number, "outline {number}") }
     if entry.is_former { written.former.add(combination) }
   }
 
@@ -37,6 +45,9 @@ test "a ledger that's already in use still gives its runs" {
   expect [0, 1].map(step => recorded.numbers[sweep.combination([0, step])]) == [2, 1]
   expect recorded.has_file(2, ledger.digest_of("abc"))
 }
+
+// Ledgers hold these, so another checksum would lose their runs.
+expect ledger.outline_of("abc") == "44bc2cf5ad770999"
 
 test "a ledger that would muddle the numbers is refused" {
   first = `{"number":1,"values":[{"T":"1"}],"sha256":"ab"}`

@@ -26,7 +26,7 @@ type Form = list | renamed_list | fixed
 // One version of a sweep's text.
 pub type Draft { x: Slot, y: Slot, z: Slot, ties_x_to_z: Bool, excludes_ones: Bool, layout: Layout }
 
-type Layout = plain | with_note | reversed
+type Layout = plain | with_note | with_number | reversed
 
 type Which = x | y | z
 
@@ -59,9 +59,10 @@ table pinned_slot(pin: Pin) -> Slot {
   :at_word => Slot { items: [:word], form: :fixed }
 }
 
-pub fn Draft.pinned(pins: [Pin; 3]) -> Draft {
+pub fn Draft.pinned(pins: [Pin; 3], is_numbered: Bool) -> Draft {
   (x, y, z) = (pinned_slot(pins[0]), pinned_slot(pins[1]), pinned_slot(pins[2]))
-  Draft { x, y, z, ties_x_to_z: false, excludes_ones: false, layout: :plain }
+  layout: Layout = if is_numbered { :with_number } else { :plain }
+  Draft { x, y, z, ties_x_to_z: false, excludes_ones: false, layout }
 }
 
 fn Draft.slot(self, which: Which) -> edit Slot {
@@ -74,8 +75,12 @@ fn Draft.slot(self, which: Which) -> edit Slot {
 
 data Line { word: Text, name: Text?, typed: Text, spellings: List<Spelling> }
 
-// `values` has each list's name and value.
-pub data ModelRun { values: Map<Text, Text>, file: Text }
+// `values` has each list's name and value, and `text` is the file but for its number.
+pub data ModelRun { values: Map<Text, Text>, text: Text }
+
+pub fn ModelRun.file(self, number: Int) -> Text {
+  @text.replace(`{{=#}}`, "{number}".pad_start(4, '0'))
+}
 
 fn Slot.line(self, word: Str) -> Line {
   spellings = @items.flat_map(item => item.expansion.words().map(pair => {
@@ -97,7 +102,11 @@ fn Draft.lines(self) -> List<Line> {
 }
 
 fn Draft.note(self) -> Str {
-  if @layout is :with_note { "# note\n" } else { "" }
+  match @layout {
+    :with_note => "# note\n"
+    :with_number => "# run \{\{=#}}\n"
+    :plain | :reversed => ""
+  }
 }
 
 fn Draft.has_tie(self) -> Bool {
@@ -132,10 +141,10 @@ pub fn Draft.runs(self) -> List<ModelRun>? {
       for k, c in bottom.spellings {
         if @has_tie() and i != k { continue }
 
-        var run = ModelRun { values: Map(), file: @note() }
+        var run = ModelRun { values: Map(), text: @note() }
         for (line, spelling) in [(top, a), (middle, b), (bottom, c)] {
           if line.name is some(name) { run.values[name] = spelling.value }
-          run.file.add("{line.word} = {spelling.text}\n")
+          run.text.add("{line.word} = {spelling.text}\n")
         }
 
         is_excluded = @has_exclusion() and run.values["x"] == "1" and run.values["y"] != "1"
@@ -150,6 +159,7 @@ pub fn Draft.runs(self) -> List<ModelRun>? {
 // What's been exported under one number. `held_by` has the values of each combination that has it,
 // and `values` those that ledger.json should give for its file.
 data Exported {
+  number: Int,
   file: Text,
   in_folder: Text? = none,
   is_unfinished: Bool = false,
@@ -159,7 +169,8 @@ data Exported {
 
 // Whether it has the run's file, and belongs to no combination of the run's lists.
 fn Exported.could_serve(self, run: ModelRun) -> Bool {
-  @file == run.file and @held_by.all(values => values.keys().sorted() != run.values.keys().sorted())
+  @file == run.file(@number)
+    and @held_by.all(values => values.keys().sorted() != run.values.keys().sorted())
 }
 
 pub type ModelFolder { exported: List<Exported> = [], pub readonly set_aside: List<Text> = [] }
@@ -174,7 +185,7 @@ pub fn ModelFolder.enter(edit self, runs: [ModelRun]) -> List<(Int, Text)> {
   var shown = List<(Int, Text)>()
   for at, run in runs {
     stand_ins = List.filled_by(known, index => index).filter(index => {
-      @exported[own[at]].file != run.file
+      @exported[own[at]].file != run.file(own[at] + 1)
         and @exported[index].could_serve(run)
         and @exported[index].held_by.any(
           values => values.any((name, _) => not run.values.has(name))
@@ -191,15 +202,18 @@ pub fn ModelFolder.enter(edit self, runs: [ModelRun]) -> List<(Int, Text)> {
 
 fn Exported.status_of(self, run: ModelRun) -> Text {
   if @is_unfinished { return "unfinished" }
-  if @file != run.file { return "outdated" }
-  if @in_folder == run.file { "exported" } else { "missing" }
+  if @file != run.file(@number) { return "outdated" }
+  if @in_folder == run.file(@number) { "exported" } else { "missing" }
 }
 
 fn ModelFolder.own_index(edit self, run: ModelRun) -> Int {
   if @exported.find_where(earlier => earlier.held_by.has(run.values)) is some(own) { return own }
 
   index = @exported.find_where(earlier => earlier.could_serve(run)) else @exported.size
-  if index == @exported.size { @exported.push(Exported { file: run.file }) }
+  if index == @exported.size {
+    @exported.push(Exported { number: index + 1, file: run.file(index + 1) })
+  }
+
   @exported[index].held_by.push(run.values)
   @exported[index].values.push(run.values)
   index
@@ -212,8 +226,8 @@ pub fn ModelFolder.put_aside(edit self, number: Int) {
 // An export sets out to write the run's file.
 pub fn ModelFolder.begin(edit self, number: Int, run: ModelRun) {
   edit earlier = @exported[number - 1]
-  if earlier.file != run.file { earlier.values = [run.values] }
-  (earlier.file, earlier.is_unfinished) = (run.file, true)
+  if earlier.file != run.file(number) { earlier.values = [run.values] }
+  (earlier.file, earlier.is_unfinished) = (run.file(number), true)
 }
 
 pub fn ModelFolder.finish(edit self, number: Int) {

@@ -185,7 +185,10 @@ fn RunFile.digest_as(self, number: RunNumber) -> Text {
 }
 
 // Returns what the earlier runs that may have a combination's file are looked up by.
-pub fn key_of(sweep: Sweep, steps: [Size]) -> Text { ledger.digest_of(sweep.render(steps, 0)) }
+pub fn key_of(sweep: Sweep, steps: [Size]) -> Text {
+  file = sweep.render(steps, 0)
+  if sweep.is_numbered() { ledger.outline_of(file) } else { ledger.digest_of(file) }
+}
 
 pub spec fn digest_at(sweep: Sweep, steps: [Size], number: Int) -> Text {
   ledger.digest_of(sweep.render(steps, number))
