@@ -2,6 +2,7 @@
 import extra/tui { Event }
 import ./archive { Archive, Wanted }
 import ./document { Document }
+import ./layout { Layout }
 import ./plan { Exports, Run }
 import ./survey { Outcome, Problem, Request }
 import ./sweep { Sweep }
@@ -37,6 +38,8 @@ pub fn App.open(take path: Path, take archive: Archive) -> App {
 
 // Returns the sweep, which is there unless the outcome is faulty.
 pub fn App.parsed(self) -> Frozen<Sweep> { @sweep else panic("the text has been parsed") }
+
+pub fn App.layout(self) -> Layout { @archive.layout_for(@exports.ledger) }
 
 // Returns false if the event has nothing to do with editing.
 pub fn App.edit_text(edit self, event: Event, page_lines: Size) -> Bool {

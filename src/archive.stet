@@ -6,6 +6,7 @@ import io { Folder }
 import sha256
 import tasks
 import ./census { Census }
+import ./layout { InputName, Layout }
 import ./ledger { Ledger, Progress, RunNumber }
 import ./ledger_file
 import ./plan { Exports, Plan, Run, Status }
@@ -18,11 +19,14 @@ const rescued_stem = "unsaved"
 // How long to wait for another editor that's exporting to the same folder.
 const lock_wait = 5s
 
-// How many files are put in place together. It's as many as a SaveBatch holds.
-const batch_size = 200
+// How many runs are put in place together. It's as many files or folders as a SaveBatch holds.
+table batch_size(layout: Layout) -> Int {
+  :files(_)   => 200
+  :folders(_) => 50
+}
 
-// `extension` ends the name of each run's file, and includes its dot.
-pub data Archive { path: Path, extension: Text }
+// `asked` is the layout that the command line asks for.
+pub data Archive { path: Path, asked: Layout }
 
 // Which runs the user wants written, besides the new and the unfinished.
 pub data Wanted { missing: Bool = true, outdated: Bool = false }
@@ -36,15 +40,21 @@ pub fn Wanted.includes(self, status: Status) -> Bool {
   }
 }
 
-// The runs' files get the extension of the sweep's own file.
-pub fn Archive.new(take path: Path, sweep_file: Str) -> Archive {
-  (_, ending) = sweep_file.cut_last('.')
-  extension = if ending is some(letters) and not letters.has('/') { ".{letters}" } else { "" }
-  Archive { path, extension }
+// With an `input` name, each run gets a folder.
+pub fn Archive.new(take path: Path, sweep_file: Str, take input: InputName? = none) -> Archive {
+  Archive {
+    path,
+    asked: if input is some(name) { :folders(name) } else { Layout.like(sweep_file) },
+  }
 }
 
-pub fn Archive.file_name(self, number: Int) -> Text {
-  "run-{ledger.spell_number(number)}{@extension}"
+// A folder of runs remembers its input name, so that needn't be asked for again.
+pub fn Archive.layout_for(self, recorded: Ledger) -> Layout {
+  if @asked is :files(_) and recorded.layout is some(:folders(input)) {
+    :folders(input)
+  } else {
+    @asked
+  }
 }
 
 pub fn Archive.load(self) -> Exports {
@@ -58,17 +68,25 @@ fn Archive.read_exports(self, folder: Folder) -> Exports {
     last read_ledger returned saved
       and identical(result.ledger.numbers, saved.numbers)
       and result.ledger.digests.size == saved.digests.size
-      and (saved.extension is none or result.ledger.digests == saved.digests)
+      and (saved.layout is none or result.ledger.digests == saved.digests)
   }
 
-  // A folder that belongs to another extension is refused.
+  // A folder that belongs to another layout is refused, and one from before those were recorded has
+  // plain files.
   claim if succeeds {
-    last read_ledger returned saved and (saved.extension is none or saved.extension == @extension)
+    last read_ledger returned saved
+      and result.ledger.layout == saved.layout
+      and if saved.layout is some(owner) {
+        owner == @layout_for(saved)
+      } else {
+        @asked is :files(_) or saved.digests.is_empty()
+      }
   }
 
   var recorded = read_ledger(folder)
-  if recorded.extension is some(owner) and owner != @extension {
-    (theirs, ours) = (describe_extension(owner), describe_extension(@extension))
+  layout = @layout_for(recorded)
+  if clash_with(recorded, layout) is some(theirs) {
+    ours = layout.describe()
     fail error.other(
       "the runs in {folder.name} have {theirs}, but this sweep has {ours}; give another --out"
     )
@@ -77,20 +95,38 @@ fn Archive.read_exports(self, folder: Folder) -> Exports {
   names = Set.of(folder.list_names())
   var present = Set<Int>()
   for number in 1..=recorded.digests.size {
-    if names.has(@file_name(number)) { present.add(number) }
+    if not names.has(layout.entry_name(number)) { continue }
+    if layout is :files(_) or is_there(folder, layout.file_name(number)) { present.add(number) }
   }
 
-  if recorded.extension is none { @recognize_old_files(folder, names, edit recorded) }
+  if recorded.layout is none { recognize_old_files(folder, layout, names, edit recorded) }
   begun = present.filter(number => recorded.unwritten.get(number) == :started)
-  recorded.unwritten = @find_unfinished(folder, recorded, begun)
+  recorded.unwritten = find_unfinished(folder, layout, recorded, begun)
   Exports { ledger: recorded, present }
+}
+
+// Describes what the folder's runs have, if that rules out this layout.
+fn clash_with(recorded: Ledger, layout: Layout) -> LogLine? {
+  match recorded.layout {
+    some(owner) if owner != layout => owner.describe()
+    none if layout is :folders(_) and not recorded.digests.is_empty() => "plain files"
+    else => none
+  }
+}
+
+// A run's folder that can't be looked into mustn't keep the others from being used.
+fn is_there(folder: Folder, name: Str) -> Bool {
+  folder.exists(name) catch e {
+    if e.reason is :link | :denied { return false }
+    fail e
+  }
 }
 
 // Returns the ledger's unwritten runs, but for those in `written`, and those whose very file is in
 // the folder.
-fn Archive.find_unfinished(
-  self,
+fn find_unfinished(
   folder: Folder,
+  layout: Layout,
   recorded: Ledger,
   written: Set<Int>,
 ) -> Map<RunNumber, Progress> {
@@ -101,7 +137,9 @@ fn Archive.find_unfinished(
   claim if succeeds {
     every number, _ in recorded.unwritten {
       result.has(number) or written.has(number) or any digest_in(_, name) returned found {
-        name == @file_name(number) and found is some(digest) and recorded.has_file(number, digest)
+        name == layout.file_name(number)
+          and found is some(digest)
+          and recorded.has_file(number, digest)
       }
     }
   }
@@ -110,7 +148,7 @@ fn Archive.find_unfinished(
   for number, _ in recorded.unwritten {
     if written.has(number) { continue }
 
-    found = digest_in(folder, @file_name(number))
+    found = digest_in(folder, layout.file_name(number))
     if found is some(digest) and recorded.has_file(number, digest) { continue }
     unfinished[number] = :unfinished
   }
@@ -120,10 +158,10 @@ fn Archive.find_unfinished(
 
 // Before extensions were recorded, a sweep with another could replace a run, and leave this one's
 // file as it was. Where the ledger describes the other's file, this has it describe ours.
-fn Archive.recognize_old_files(self, folder: Folder, names: Set<Text>, edit recorded: Ledger) {
+fn recognize_old_files(folder: Folder, layout: Layout, names: Set<Text>, edit recorded: Ledger) {
   for other in names {
     number = run_number_in(other) else continue
-    name = @file_name(number)
+    name = layout.file_name(number)
     if other == name or number > recorded.digests.size or not names.has(name) { continue }
 
     ours = digest_in(folder, name) else continue
@@ -140,17 +178,13 @@ fn run_number_in(name: Str) -> RunNumber? {
 // Returns none unless a file that we may read has this name. It may be a run's huge output.
 fn digest_in(folder: Folder, name: Str) -> Text? {
   opened = folder.open(name) catch e {
-    if e.reason is :missing | :is_folder | :not_file | :link | :denied { return none }
+    if e.reason is :missing | :is_folder | :not_folder | :not_file | :link | :denied { return none }
     fail e
   }
 
   var hash = sha256.Sha256.new()
   opened.read_with(chunk => hash.add(chunk))
   codec.hex(hash.digest())
-}
-
-fn describe_extension(extension: Str) -> LogLine {
-  if extension.is_empty() { "no extension" } else { "the extension {extension}" }
 }
 
 fn read_ledger(folder: Folder) -> Ledger {
@@ -175,21 +209,23 @@ fn read_ledger(folder: Folder) -> Ledger {
 // The ledger is saved first, and has each new or replaced file as unwritten until it's in place. So
 // wherever a crash falls after that, the next export knows which runs are unfinished.
 pub fn Archive.export(self, sweep: Sweep, census: Census, wanted: Wanted) -> List<Int> {
-  claim before Archive.retire_old_files(_) { save_ledger returned _ }
-  claim before Archive.write_files(_) { save_ledger returned _ }
-  claim before Archive.write_files(_) { Archive.retire_old_files returned _ }
-  claim before Archive.write_files(_, _, _, runs) {
+  claim before retire_old_files(_) { save_ledger returned _ }
+  claim before write_files(_) { save_ledger returned _ }
+  claim before write_files(_) { retire_old_files returned _ }
+  claim before write_files(_, _, _, runs) {
     every run in runs { run.status is not :exported }
   }
 
   claim before set_aside(_, name) {
-    last Plan.of returned fresh and any run in fresh.runs {
-      name == @file_name(run.number)
-        and (run.status is :unfinished or (run.status is :outdated and wanted.outdated))
-    }
+    last Archive.read_exports returned found
+      and last Plan.of returned fresh
+      and any run in fresh.runs {
+        name == @layout_for(found.ledger).entry_name(run.number)
+          and (run.status is :unfinished or (run.status is :outdated and wanted.outdated))
+      }
   }
 
-  claim before Archive.retire_old_files(_, _, runs) {
+  claim before retire_old_files(_, _, runs) {
     last Plan.of returned fresh and runs == needed_in(fresh, wanted)
   }
 
@@ -209,8 +245,10 @@ pub fn Archive.export(self, sweep: Sweep, census: Census, wanted: Wanted) -> Lis
     last Plan.of returned fresh and differ_only_in(saved, fresh.ledger, needed_in(fresh, wanted))
   }
 
-  // From then on, the folder belongs to this extension.
-  claim before save_ledger(_, saved) { saved.extension == @extension }
+  // From then on, the folder belongs to this layout.
+  claim before save_ledger(_, saved) {
+    last Archive.read_exports returned found and saved.layout == @layout_for(found.ledger)
+  }
 
   // It describes each file that's about to be written.
   claim before save_ledger(_, saved) {
@@ -221,21 +259,22 @@ pub fn Archive.export(self, sweep: Sweep, census: Census, wanted: Wanted) -> Lis
   }
 
   // Before any file is written, the saved ledger has each new or replaced one as unwritten.
-  claim before Archive.write_files(_, _, _, runs) {
+  claim before write_files(_, _, _, runs) {
     last save_ledger(_, saved) returned _
       and every run in runs { run.status is :missing or saved.unwritten.has(run.number) }
   }
 
   // It writes the file of each run that's wanted, and no other, and reports those.
-  claim before Archive.write_files(archive, _, source, runs) {
+  claim before write_files(_, used, source, runs) {
     identical(source, sweep)
-      and archive.extension == @extension
+      and last Archive.read_exports returned found
+      and used == @layout_for(found.ledger)
       and last Plan.of returned fresh
       and runs == needed_in(fresh, wanted)
   }
 
   claim if succeeds {
-    any Archive.write_files(_, _, _, runs) returned _ {
+    any write_files(_, _, _, runs) returned _ {
       is_permutation(result, runs.map(run => Int(run.number)))
     }
   }
@@ -245,9 +284,9 @@ pub fn Archive.export(self, sweep: Sweep, census: Census, wanted: Wanted) -> Lis
     files.read,
     Folder.open_or_create,
     Folder.lock,
-    Archive.retire_old_files,
+    retire_old_files,
     save_ledger,
-    Archive.write_files,
+    write_files,
     Archive.record_written,
   ]
 
@@ -256,20 +295,21 @@ pub fn Archive.export(self, sweep: Sweep, census: Census, wanted: Wanted) -> Lis
 
   // Another editor may have exported since this one last looked.
   earlier = @read_exports(folder)
+  layout = @layout_for(earlier.ledger)
   var fresh = Plan.of(sweep, census, earlier)
   needed = fresh.runs.filter(run => wanted.includes(run.status))
-  @refuse_strangers(folder, needed)
+  refuse_strangers(folder, layout, needed)
 
   record_replacements(sweep, needed, edit fresh.ledger)
   record_outlines(sweep, fresh.runs, wanted, edit fresh.ledger)
-  fresh.ledger.extension = @extension
+  fresh.ledger.layout = layout
   mark_unwritten(needed, edit fresh.ledger.unwritten)
   save_ledger(folder, fresh.ledger)
 
   var done: Size = 0
   {
-    @retire_old_files(folder, needed)
-    @write_files(folder, sweep, needed, edit done)
+    retire_old_files(folder, layout, needed)
+    write_files(folder, layout, sweep, needed, edit done)
     @record_written(needed, fresh.ledger)
   } catch e {
     // If this fails too, the next export goes by the files that are in the folder.
@@ -302,7 +342,7 @@ fn Archive.record_written(self, runs: [Run], recorded: Ledger) {
   claim before save_ledger(_, saved) {
     identical(saved.numbers, recorded.numbers)
       and saved.digests == recorded.digests
-      and saved.extension == recorded.extension
+      and saved.layout == recorded.layout
   }
 
   if recorded.unwritten.is_empty() { return }
@@ -312,7 +352,7 @@ fn Archive.record_written(self, runs: [Run], recorded: Ledger) {
     // The folder is opened again, since a handle whose sync has failed refuses all later ones.
     folder = Folder.open_to_edit(@path)
     var settled = copy recorded
-    settled.unwritten = @find_unfinished(folder, recorded, written)
+    settled.unwritten = find_unfinished(folder, @layout_for(recorded), recorded, written)
     save_ledger(folder, settled)
   })
 }
@@ -339,25 +379,26 @@ spec fn differ_only_in(a: Ledger, b: Ledger, runs: [Run]) -> Bool {
     }
 }
 
-// Sets aside the files of the runs that are outdated. An unfinished run may still have its old one.
-fn Archive.retire_old_files(self, folder: Folder, runs: [Run]) {
+// Sets aside the files or the whole folders of the runs that are outdated. An unfinished run may
+// still have its old one.
+fn retire_old_files(folder: Folder, layout: Layout, runs: [Run]) {
   claim never uses files except [set_aside]
   claim before set_aside(_, name) {
     any run in runs {
-      run.status is :outdated | :unfinished and name == @file_name(run.number)
+      run.status is :outdated | :unfinished and name == layout.entry_name(run.number)
     }
   }
 
   claim if succeeds {
     every run in runs {
       if run.status is :outdated | :unfinished {
-        any set_aside(_, name) returned _ { name == @file_name(run.number) }
+        any set_aside(_, name) returned _ { name == layout.entry_name(run.number) }
       }
     }
   }
 
   for run in runs {
-    if run.status is :outdated | :unfinished { set_aside(folder, @file_name(run.number)) }
+    if run.status is :outdated | :unfinished { set_aside(folder, layout.entry_name(run.number)) }
   }
 }
 
@@ -398,17 +439,25 @@ fn record_outlines(sweep: Sweep, runs: [Run], wanted: Wanted, edit recorded: Led
   }
 }
 
-// A file that the ledger doesn't know would be taken for the new run that gets its name.
-fn Archive.refuse_strangers(self, folder: Folder, runs: [Run]) {
+// A file or a folder that the ledger doesn't know would be taken for the new run that gets its
+// name.
+fn refuse_strangers(folder: Folder, layout: Layout, runs: [Run]) {
   for run in runs {
-    name = @file_name(run.number)
+    name = layout.entry_name(run.number)
     if run.status is :new and folder.exists(name) {
       fail error.other("{name} is already there, but {ledger_name} doesn't list it")
+    }
+
+    if run.status is :missing
+        and layout is :folders(_)
+        and folder.stat(name) is some(found)
+        and found.kind is not :folder {
+      fail error.other("{name} is already there, but is a file or a link, and not a folder")
     }
   }
 }
 
-// Keeps a file that's about to be replaced, since there may be results that came from it.
+// Keeps a file or a folder that's about to be replaced, since results may have come from it.
 fn set_aside(folder: Folder, name: Str) {
   claim never uses files except [files.read, Folder.make_folders, Folder.rename_new]
   claim before Folder.rename_new(_, moved, _) { moved == name }
@@ -443,32 +492,55 @@ fn save_ledger(folder: Folder, recorded: Ledger) {
 }
 
 // If it fails, at least the first `done` of the runs have been written.
-fn Archive.write_files(self, folder: Folder, sweep: Sweep, runs: [Run], edit done: Size) {
-  claim never uses files except [file_changes.save_many, stage_file, SaveBatch.commit]
+fn write_files(folder: Folder, layout: Layout, sweep: Sweep, runs: [Run], edit done: Size) {
+  claim never uses files except [file_changes.save_many, stage_run, SaveBatch.commit]
   claim if succeeds { file_changes.save_many returned _ }
-  claim before stage_file(_, _, name, contents) {
-    any run in runs {
-      name == @file_name(run.number) and contents == sweep.render(run.steps, run.number)
+  claim before stage_run(_, _, used, number, contents) {
+    used == layout and any run in runs {
+      number == run.number and contents == sweep.render(run.steps, run.number)
     }
   }
 
   claim if succeeds {
     every run in runs {
-      any stage_file(_, _, name, contents) returned _ {
-        name == @file_name(run.number) and contents == sweep.render(run.steps, run.number)
+      any stage_run(_, _, _, number, contents) returned _ {
+        number == run.number and contents == sweep.render(run.steps, run.number)
       }
     }
   }
 
   file_changes.save_many((edit batch) => {
     for index, run in runs {
-      stage_file(edit batch, folder, @file_name(run.number), sweep.render(run.steps, run.number))
-      if (index + 1) % batch_size == 0 {
+      stage_run(edit batch, folder, layout, run.number, sweep.render(run.steps, run.number))
+      if (index + 1) % batch_size(layout) == 0 {
         batch.commit()
         done = index + 1
       }
     }
   })
+}
+
+fn stage_run(edit batch: SaveBatch, folder: Folder, layout: Layout, number: Int, contents: Str) {
+  claim never uses files except [files.read, Folder.make_folders, stage_file]
+  claim if succeeds { stage_file returned _ }
+  claim before stage_file(_, _, name, staged) {
+    staged == contents and match layout {
+      :files(_) => name == layout.file_name(number)
+      :folders(input) => name == input
+        and last Folder.subfolder(_, opened) returned _
+        and opened == layout.entry_name(number)
+    }
+  }
+
+  name = layout.entry_name(number)
+  match layout {
+    :files(_) => stage_file(edit batch, folder, name, contents)
+    :folders(input) => {
+      // `save_ledger` syncs the new folder's name before it calls the run written.
+      folder.make_folders(name, durable: false)
+      stage_file(edit batch, folder.subfolder(name), input, contents)
+    }
+  }
 }
 
 fn stage_file(edit batch: SaveBatch, folder: Folder, name: Str, contents: Str) {

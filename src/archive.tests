@@ -1,3 +1,4 @@
+import file_details
 import json
 import sim
 import system { FakeDisk, FakeLog }
@@ -6,7 +7,16 @@ import ./model { Draft, Edit, ModelFolder, Pin }
 
 with Fs, Disk, FileInfo, FileControl = FakeDisk.new(), Log = FakeLog.new()
 
-fn out() -> Archive { Archive { path: "out", extension: ".in" } }
+fn out() -> Archive { Archive.new("out", "melt.in") }
+
+// Has the folder remember --as INCAR, as after an export of no runs.
+fn use_folders() {
+  sweep = Sweep.parse("@@exclude 1 == 1")
+  _ = Archive.new("out", "melt.in", "INCAR").export(sweep, Census.of(sweep, 1000), Wanted {})
+}
+
+// Names a run's file as a plain file.
+fn Archive.file_name(self, number: Int) -> Text { @asked.file_name(number) }
 
 fn export_text(text: Str, wanted: Wanted = Wanted {}) -> List<Int> {
   sweep = Sweep.parse(text)
@@ -145,7 +155,7 @@ test "a hand edit still goes unnoticed if the run's results are beside it" {
 
 test "an early folder keeps its numbers, and takes the extension of its next export" {
   save_early_ledger("a 1")
-  other = Archive { ..out(), extension: ".inp" }
+  other = Archive.new("out", "melt.inp")
   expect runs_of(`a {{2, 1}}`) == "2 new, 1 missing"
   expect other.load() succeeds
 
@@ -365,6 +375,93 @@ test "a replaced file's values start afresh, and the former ones keep the number
   expect runs_of(`a {{1, 2}} dt {{5, 6}}`) == "1 outdated, 3 exported, 2 outdated, 4 exported"
   _ = export_text(`a {{1, 2}} dt {{5, 6}}`, Wanted { outdated: true })
   expect first_row().contains(`"values":[{"a":"1","dt":"5"}],"former_values":[{"a":"1"}]`)
+}
+
+// Returns each file below the folders with this prefix, and what it holds.
+fn files_in(prefix: Str) -> List<Text> {
+  paths = Fs.files.keys().filter(path => path.starts_with("out/{prefix}")).sorted()
+  paths.map(path => "{path.trim_prefix("out/")}: {Fs.files[path].utf8_lossy()}")
+}
+
+// Run 1 then has its input and its results, run 2 has only its results, and run 3 has left.
+fn export_folders_and_run_them() {
+  use_folders()
+  _ = export_text(`a {{1..3}} dt 5`)
+  for number in 1..=3 { io.save("out/run-000{number}/OUTCAR", "result {number}") }
+  io.remove("out/run-0002/INCAR")
+  io.rename("out/run-0003", "elsewhere")
+}
+
+test "a missing input is written again beside its results" {
+  export_folders_and_run_them()
+  expect runs_of(`a {{1..3}} dt 5`) == "1 exported, 2 missing, 3 missing"
+  expect export_text(`a {{1..3}} dt 5`) == [2, 3] and files_set_aside().is_empty()
+  expect files_in("run-") == [
+    "run-0001/INCAR: a 1 dt 5",
+    "run-0001/OUTCAR: result 1",
+    "run-0002/INCAR: a 2 dt 5",
+    "run-0002/OUTCAR: result 2",
+    "run-0003/INCAR: a 3 dt 5",
+  ]
+}
+
+test "a run's whole folder moves before it gets a different input, even if the old one has gone" {
+  export_folders_and_run_them()
+  _ = export_text(`a {{1..3}} dt 5`)
+  io.remove("out/run-0002/INCAR")
+  expect export_text(`a {{1..3}} dt 6`).is_empty() and files_set_aside().is_empty()
+
+  expect export_text(`a {{1..3}} dt 6`, Wanted { outdated: true }) == [1, 2, 3]
+  expect files_in("run-") == [1, 2, 3].map(n => "run-000{n}/INCAR: a {n} dt 6")
+  expect files_in("replaced/") == [
+    "replaced/run-0001.1/INCAR: a 1 dt 5",
+    "replaced/run-0001.1/OUTCAR: result 1",
+    "replaced/run-0002.1/OUTCAR: result 2",
+    "replaced/run-0003.1/INCAR: a 3 dt 5",
+  ]
+
+  _ = export_text(`a {{1}} dt 7`, Wanted { outdated: true })
+  expect file("replaced/run-0001.2/INCAR") == "a 1 dt 6"
+}
+
+test "an export changes nothing if anything has the name of a new run's folder" {
+  export_folders_and_run_them()
+  match each("folder", "empty folder", "file") {
+    "folder" => Fs.write_file("out/run-0004/notes", "mine")
+    "empty folder" => io.make_folders("out/run-0004")
+    else => io.save("out/run-0004", "mine")
+  }
+
+  before = copy Fs.files
+  expect export_text(`a {{1..4}} dt 6`, Wanted { outdated: true }) fails error.Error { .. }
+  expect Fs.files == before
+}
+
+test "a file or a link in place of a run's folder isn't written through, and stops no other run" {
+  export_folders_and_run_them()
+  if each(false, true) {
+    io.save("out/run-0003", "mine")
+  } else {
+    file_details.make_symlink("../elsewhere", "out/run-0003")
+  }
+
+  expect runs_of(`a {{1..4}} dt 5`) == "1 exported, 2 missing, 3 missing, 4 new"
+
+  before = copy Fs.files
+  expect export_text(`a {{1..4}} dt 5`) fails error.Error { .. }
+  expect Fs.files == before and export_text(`a {{1..4}} dt 5`, Wanted { missing: false }) == [4]
+}
+
+test "a folder with an input name takes a sweep of any extension, but no other name" {
+  export_folders_and_run_them()
+  expect Archive.new("out", each("s.txt", "INCAR"), each(none, "INCAR")).load().present
+    == Set.of([1])
+  expect Archive.new("out", "melt.in", "POSCAR").load() fails error.Error { .. }
+}
+
+test "a folder of plain files takes no input name, even if it's from before extensions were recorded" {
+  if each(false, true) { save_early_ledger("a 1") } else { _ = export_text(`a {{1}}`) }
+  expect Archive.new("out", "melt.in", "INCAR").load() fails error.Error { .. }
 }
 
 type Sharer = Int where 0 <= it <= 2

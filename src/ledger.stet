@@ -2,11 +2,9 @@
 import codec
 import sha256
 import xxh
+import ./layout { Layout }
 
 pub type RunNumber = Int where it >= 1
-
-// Writes a run's number for its file's name, and for the file itself.
-pub fn spell_number(number: Int) -> Text { number.zero_pad(4) }
 
 // Says which value each list has, and nothing about where those stand in the text. `names` is
 // sorted, and `ids` has a value's id for each.
@@ -26,8 +24,7 @@ pub type Progress =
   | unfinished  // A file of its name may be an older one, so only the right contents will do.
 
 pub type Ledger {
-  // The extension of the runs' files, which may be empty. It's none until an export records it.
-  pub extension: Text? = none,
+  pub layout: Layout? = none,  // It's none until an export records it.
   pub unwritten: Map<RunNumber, Progress> = Map(),
   // The digest of each run's file, from run 1 on. A run is never dropped, so no number is reused.
   pub readonly digests: List<Text> = [],

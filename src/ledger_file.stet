@@ -1,9 +1,10 @@
 // The ledger as JSON, with a line for each run, so that people and scripts can look up its values.
 import error
 import json { Json }
+import ./layout { InputName }
 import ./ledger { Combination, Ledger, Progress }
 
-data SavedLedger { extension: Text?, runs: List<SavedRun> }
+data SavedLedger { extension: Text?, input_name: InputName?, runs: List<SavedRun> }
 
 data SavedRun {
   number: Int,
@@ -20,14 +21,20 @@ SavedRun is Json
 spec fn SavedRun.all_values(self) -> [Map<Text, Text>] { @values + (@former_values else []) }
 
 pub fn encode(recorded: Ledger) -> Text {
-  head = if recorded.extension is some(known) { "\"extension\":{json.quote(known)}," } else { "" }
+  head = match recorded.layout {
+    some(:files(extension)) => "\"extension\":{json.quote(extension)},"
+    some(:folders(input)) => "\"input_name\":{json.quote(input)},"
+    none => ""
+  }
+
   "\{{head}\"runs\":[\n{to_runs(recorded).map(run => json.encode(run)).join(",\n")}\n]}\n"
 }
 
 pub fn decode(contents: [u8]) -> Ledger {
   saved = json.decode_saved<SavedLedger>(contents)
   var recorded = from_runs(saved.runs)
-  recorded.extension = saved.extension
+  if saved.extension is some(extension) { recorded.layout = :files(extension) }
+  if saved.input_name is some(input) { recorded.layout = :folders(input) }
   recorded
 }
 

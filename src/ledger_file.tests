@@ -1,3 +1,4 @@
+import ./layout { Layout }
 import ./sweep { Sweep }
 
 type Entry {
@@ -9,9 +10,9 @@ type Entry {
   is_former: Bool,
 }
 
-test "a ledger reads back as it was written" (entries: List<Entry>, extension: Text?) {
+test "a ledger reads back as it was written" (entries: List<Entry>, layout: Layout?) {
   var written = Ledger.new()
-  written.extension = extension
+  written.layout = layout
   for entry in entries {
     names: List<Text> = if entry.has_two_lists { ["a", "b"] } else { ["a"] }
     combination = Combination { ids: names.map(name => name + entry.id), names }
@@ -57,4 +58,9 @@ test "a ledger that would muddle the numbers is refused" {
     `{"number":2,"values":[{"T":"2"},{"T":"3"}],"sha256":"cd"}`,
   )
   expect decode(`{"runs":[` + first + "," + second + `]}`) fails error.Error { .. }
+}
+
+test "a ledger whose input name would lead out of a run's folder is refused" {
+  expect decode(`{"input_name":"INCAR","runs":[]}`).layout == :folders("INCAR")
+  expect decode(`{"input_name":"` + each("", "..", "../jobs.txt") + `","runs":[]}`) fails _
 }

@@ -31,7 +31,7 @@ pub fn show_preview(app: App) {
     else return ui.panel("Preview", :fill, :fill, () => ui.label("No run to show", palette.muted))
 
   position = "{(app.selected + 1).with_commas()} of {app.runs().size.with_commas()}"
-  ui.panel("{app.archive.file_name(run.number)} · {run.status.name} · {position}", () => {
+  ui.panel("{app.layout().file_name(run.number)} · {run.status.name} · {position}", () => {
     ui.canvas((edit frame) => draw_file(edit frame, app, app.parsed(), run.steps, run.number))
   })
 }

@@ -5,6 +5,7 @@ import ./axis { Axis }
 import ./condition { Condition, Operand }
 import ./encoding { Encoding }
 import ./grid { is_combination }
+import ./layout { spell_number }
 import ./ledger { Combination }
 import ./template { Choice, Piece, Reference, Span, Template }
 import ./tying { Tie }
@@ -256,7 +257,7 @@ pub fn Sweep.render(self, steps: [Size], number: Int) -> Text {
     match piece {
       :fixed(text) => file.add(text)
       :value(name) => file.add(@value(name, steps).text)
-      :number => file.add(ledger.spell_number(number))
+      :number => file.add(spell_number(number))
     }
   }
 
@@ -271,7 +272,7 @@ spec fn Sweep.filled_in(self, piece: Piece, steps: [Size], number: Int) -> [u8] 
   match piece {
     :fixed(text) => text.bytes
     :value(name) => if @value_at(name, steps) is some(value) { value.text.bytes } else { [] }
-    :number => ledger.spell_number(number).bytes
+    :number => spell_number(number).bytes
   }
 }
 
@@ -283,7 +284,7 @@ pub fn Sweep.value_spans(self, steps: [Size], number: Int) -> List<Span> {
     offset += match piece {
       :fixed(text) => text.size
       :value(name) => @value(name, steps).text.size
-      :number => ledger.spell_number(number).size
+      :number => spell_number(number).size
     }
 
     if piece is not :fixed(_) { spans.push(Span { start, end: offset }) }
@@ -304,7 +305,7 @@ pub fn Sweep.rendered_size(self, typed: Span, steps: [Size], number: Int) -> Siz
     size += growth(@value(reference.name, steps).text, reference.span, typed)
   }
 
-  size + @number_spans.sum(span => growth(ledger.spell_number(number), span, typed))
+  size + @number_spans.sum(span => growth(spell_number(number), span, typed))
 }
 
 // Returns how much longer `typed` gets when these braces are replaced by the value.
