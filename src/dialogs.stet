@@ -60,6 +60,7 @@ table explain(status: Status) -> Str {
 
 fn ask_to_export(edit app: App) {
   :surveyed(survey) = app.outcome else return ui.spinner("Counting")
+  has_folders = app.layout() is :folders(_)
   some(:export(wanted)) = edit app.dialog else return
 
   var total = 0
@@ -74,6 +75,12 @@ fn ask_to_export(edit app: App) {
     } else {
       ui.label("skip  {line}", palette.muted)
     }
+  }
+
+  if has_folders and survey.count(:outdated) + survey.count(:unfinished) > 0 {
+    ui.text(
+      "\nWriting an outdated or unfinished run moves its folder to replaced/.\nIts results move too."
+    )
   }
 
   is_confirmed = ui.is_pressed(:enter, help: "write {total.with_noun("file", "files")}")

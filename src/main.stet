@@ -1,4 +1,4 @@
-// sweep FILE [--out FOLDER]
+// sweep FILE [--out FOLDER] [--as NAME]
 //
 // A full-screen editor for a simulation's input file that holds lists and ranges.
 import cli
@@ -10,15 +10,17 @@ import extra/term_ui as ui
 import ./app { App }
 import ./archive { Archive }
 import ./background { Mailbox, Surveyor }
+import ./layout { InputName }
 import ./view
 
 // Edits an input file that holds lists and ranges, and exports a file for each run.
 data Options {
   file: cli.File,
-  out: cli.File?,  // export to FOLDER, and not to FILE.runs
+  out: cli.File?,     // export to FOLDER, and not to FILE.runs
+  input: InputName?,  // give each run a folder, with its file as NAME
 }
 
-Options is cli.Cli { file as "FILE", out as "--out FOLDER" }
+Options is cli.Cli { file as "FILE", out as "--out FOLDER", input as "--as NAME" }
 
 // How long the program has to finish after a signal such as SIGHUP. Any limit would lose the
 // unsaved text of an editor that a slow disk, a stalled terminal or a large sweep is holding up.
@@ -90,7 +92,7 @@ fn main() -> u8 {
   options = cli.read<Options>("sweep") catch e { return cli.report(e) }
   path = options.file.path()
   folder: Path = if options.out is some(out) { out.path() } else { "{path}.runs" }
-  var app = App.open(path, Archive.new(folder, options.file.text())) catch e {
+  var app = App.open(path, Archive.new(folder, options.file.text(), options.input)) catch e {
     if e is io.Error { reason: :denied, .. } and options.out is none {
       return io.report(1, "sweep: {e} (for a file outside the working folder, give --out)")
     }

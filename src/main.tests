@@ -127,3 +127,37 @@ test "a sweep is refused a folder whose runs have another extension, even once t
   expect main() == code
   expect Log.lines.count(line => [".in,", words, "--out"].all(word => line.contains(word))) == code
 }
+
+test "a folder of runs remembers --as, and refuses another name" {
+  run_as_written()
+  for file in ["s.in", "s.txt"] { Fs.write_file(file, `a {{1..3}}`) }
+  Env.arguments = ["s.in", "--as", "INCAR"]
+  Stdin.after(1s, export + quit)
+  expect main() == 0 and Fs.files["s.in.runs/run-0003/INCAR"] == "a 3"
+
+  Env.arguments = ["s.in", "--as", "POSCAR"]
+  expect main() == 1
+  expect Log.lines.any(line => ["INCAR", "POSCAR", "--out"].all(word => line.contains(word)))
+
+  io.remove("s.in.runs/run-0003/INCAR")
+  Env.arguments = [each("s.in", "s.txt"), "--out", "s.in.runs"]
+  Stdin.after(2s, export + quit)
+  expect main() == 0 and Fs.files["s.in.runs/run-0003/INCAR"] == "a 3"
+}
+
+test "--as is refused where plain files were exported" {
+  run_as_written()
+  Fs.write_file("melt.in", `a {{1, 2}}`)
+  var first = App.open("melt.in", Archive.new("runs", "melt.in"))
+  first.export(archive.Wanted {})
+
+  Env.arguments = ["melt.in", "--out", "runs", "--as", "INCAR"]
+  expect main() == 1
+  expect Log.lines.any(line => [".in,", "INCAR", "--out"].all(word => line.contains(word)))
+}
+
+test "--as is refused anything but a file's name" {
+  run_as_written()
+  Env.arguments = ["melt.in", "--as", each("a/b", "/", "INCAR/", ".", "..", "")]
+  expect main() == 2 and Fs.files.is_empty() and not Fs.is_folder("melt.in.runs")
+}

@@ -297,6 +297,18 @@ test "an export to a folder that another extension has taken is refused, and the
   expect Fs.files == before and screen.contains(`a {{1, 2}}`) and not second.session.has_quit()
 }
 
+test "a run with a folder is shown so, and the question says that its results move too" {
+  var first = Desk(`a {{1, 2}}`), second = Desk(`a {{1, 2}}`, (80, 24))
+  first.app.archive = Archive.new("out", "melt.in", "INCAR")
+  screen = first.press(ctrl_x)
+  expect not screen.contains("results") and first.press("\r").contains("run-0001/INCAR · exported")
+
+  // This one started before the folder had its input name.
+  expect second.press("#" + ctrl_x).contains("Its results move too.")
+  expect second.press("o\r").contains("run-0001/INCAR · exported")
+  expect Fs.files["out/run-0001/INCAR"] == "#a 1"
+}
+
 test "the help can be read to its end on a small screen" {
   var desk = Desk("", (80, 24))
   screen = desk.press("\x1bOP")
