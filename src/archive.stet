@@ -10,6 +10,7 @@ import ./layout { InputName, Layout }
 import ./ledger { Ledger, Progress, RunNumber }
 import ./ledger_file
 import ./plan { Exports, Plan, Run, Status }
+import ./reports { Reports, table_name }
 import ./sweep { Sweep }
 
 const ledger_name = "ledger.json"
@@ -38,6 +39,11 @@ pub fn Wanted.includes(self, status: Status) -> Bool {
     :missing => @missing
     :outdated => @outdated
   }
+}
+
+// Returns a run as it's shown once an export has finished.
+fn Wanted.after_export(self, run: Run) -> Run {
+  if @includes(run.status) { Run { ..run, status: :exported } } else { run }
 }
 
 // With an `input` name, each run gets a folder.
@@ -204,7 +210,7 @@ fn read_ledger(folder: Folder) -> Ledger {
   }
 }
 
-// Writes the files that are needed, and returns their run numbers in order.
+// Writes the files that are needed and then the table, and returns those files' numbers in order.
 //
 // The ledger is saved first, and has each new or replaced file as unwritten until it's in place. So
 // wherever a crash falls after that, the next export knows which runs are unfinished.
@@ -217,12 +223,13 @@ pub fn Archive.export(self, sweep: Sweep, census: Census, wanted: Wanted) -> Lis
   }
 
   claim before set_aside(_, name) {
-    last Archive.read_exports returned found
-      and last Plan.of returned fresh
-      and any run in fresh.runs {
-        name == @layout_for(found.ledger).entry_name(run.number)
-          and (run.status is :unfinished or (run.status is :outdated and wanted.outdated))
-      }
+    name == table_name
+      or last Archive.read_exports returned found
+        and last Plan.of returned fresh
+        and any run in fresh.runs {
+          name == @layout_for(found.ledger).entry_name(run.number)
+            and (run.status is :unfinished or (run.status is :outdated and wanted.outdated))
+        }
   }
 
   claim before retire_old_files(_, _, runs) {
@@ -287,6 +294,7 @@ pub fn Archive.export(self, sweep: Sweep, census: Census, wanted: Wanted) -> Lis
     retire_old_files,
     save_ledger,
     write_files,
+    save_table,
     Archive.record_written,
   ]
 
@@ -304,16 +312,19 @@ pub fn Archive.export(self, sweep: Sweep, census: Census, wanted: Wanted) -> Lis
   record_outlines(sweep, fresh.runs, wanted, edit fresh.ledger)
   fresh.ledger.layout = layout
   mark_unwritten(needed, edit fresh.ledger.unwritten)
+  table = reports.table_of(sweep, layout, fresh.runs.map(run => wanted.after_export(run)))
+  fresh.ledger.reports.tables.push_unique(ledger.digest_of(table))
   save_ledger(folder, fresh.ledger)
 
-  var done: Size = 0
+  var done: Size = 0, reported = copy fresh.ledger.reports
   {
     retire_old_files(folder, layout, needed)
     write_files(folder, layout, sweep, needed, edit done)
-    @record_written(needed, fresh.ledger)
+    save_table(folder, table, edit reported)
+    @record_written(needed, fresh.ledger, reported)
   } catch e {
     // If this fails too, the next export goes by the files that are in the folder.
-    @record_written(needed[..done], fresh.ledger) catch _ {}
+    @record_written(needed[..done], fresh.ledger, reported) catch _ {}
     fail e
   }
 
@@ -337,7 +348,7 @@ fn mark_unwritten(runs: [Run], edit unwritten: Map<RunNumber, Progress>) {
 
 // Records that these runs were written, even if their files have been moved already, and so were
 // any others whose files are there. A signal that stops the export doesn't stop this.
-fn Archive.record_written(self, runs: [Run], recorded: Ledger) {
+fn Archive.record_written(self, runs: [Run], recorded: Ledger, reported: Reports) {
   claim never uses files except [files.read, Folder.open_to_edit, save_ledger]
   claim before save_ledger(_, saved) {
     identical(saved.numbers, recorded.numbers)
@@ -345,13 +356,14 @@ fn Archive.record_written(self, runs: [Run], recorded: Ledger) {
       and saved.layout == recorded.layout
   }
 
-  if recorded.unwritten.is_empty() { return }
+  if recorded.unwritten.is_empty() and recorded.reports.is_settled() { return }
 
   written = Set.of(runs.map(run => Int(run.number)))
   tasks.uncanceled(forever, () => {
     // The folder is opened again, since a handle whose sync has failed refuses all later ones.
     folder = Folder.open_to_edit(@path)
     var settled = copy recorded
+    settled.reports = reported
     settled.unwritten = find_unfinished(folder, @layout_for(recorded), recorded, written)
     save_ledger(folder, settled)
   })
@@ -518,6 +530,8 @@ fn write_files(folder: Folder, layout: Layout, sweep: Sweep, runs: [Run], edit d
       }
     }
   })
+
+  done = runs.size
 }
 
 fn stage_run(edit batch: SaveBatch, folder: Folder, layout: Layout, number: Int, contents: Str) {
@@ -552,6 +566,29 @@ fn stage_file(edit batch: SaveBatch, folder: Folder, name: Str, contents: Str) {
   claim if succeeds { SaveBatch.stage returned _ }
 
   batch.stage(folder, name, SaveOptions { mode: 0o666, overwrite: :nothing }, add => add(contents))
+}
+
+// The user may have added columns, so only a table that the editor left is overwritten.
+fn save_table(folder: Folder, contents: Str, edit reported: Reports) {
+  claim never uses files except [files.read, set_aside, Folder.save]
+  claim before set_aside(_, name) { name == table_name }
+  claim before Folder.save(_, name, _) {
+    name == table_name
+      and (set_aside returned _
+        or last digest_in(_, read) returned found
+          and read == table_name
+          and found is some(digest)
+          and (old reported).tables.has(digest))
+  }
+
+  claim if succeeds {
+    any Folder.save(_, _, saved) returned _ { saved == contents.bytes }
+  }
+
+  is_ours = digest_in(folder, table_name) is some(digest) and reported.tables.has(digest)
+  if not is_ours { set_aside(folder, table_name) }
+  folder.save(table_name, contents)
+  reported.tables = [ledger.digest_of(contents)]
 }
 
 // Keeps a sweep's text that the user had no chance to save, and returns where it is.

@@ -3,6 +3,7 @@ import json
 import sim
 import system { FakeDisk, FakeLog }
 import tasks
+import ./encoding
 import ./model { Draft, Edit, ModelFolder, Pin }
 
 with Fs, Disk, FileInfo, FileControl = FakeDisk.new(), Log = FakeLog.new()
@@ -290,10 +291,10 @@ fn export_then_vary_dt() {
 
 test "pinning a value finds the runs that have those very files" {
   export_then_vary_dt()
-  before = copy Fs.files
+  before = (files_in("run-"), ledger_rows())
   expect runs_of(`a {{1, 2}} dt 6`) == "3 exported, 4 exported"
   expect export_text(`a {{1, 2}} dt 6`, Wanted { outdated: each(false, true) }).is_empty()
-  expect Fs.files == before
+  expect (files_in("run-"), ledger_rows()) == before and files_set_aside().is_empty()
 
   expect runs_of(`a {{3, 2, 1}} dt 6`) == "5 new, 4 exported, 3 exported"
   expect export_text(`a {{3, 2, 1}} dt 6`) == [5]
@@ -364,7 +365,11 @@ test "files with the same outline aren't taken for each other" {
   expect runs_of(`a {{b: 1}} 0000 {{=#}}`) == "2 new"
 }
 
-fn first_row() -> Text { Fs.files["out/ledger.json"].utf8_lossy().lines()[1] }
+fn ledger_rows() -> List<Text> {
+  Fs.files["out/ledger.json"].utf8_lossy().lines()[1..].map(line => "{line}")
+}
+
+fn first_row() -> Text { ledger_rows()[0] }
 
 test "a replaced file's values start afresh, and the former ones keep the number" {
   export_then_vary_dt()
@@ -462,6 +467,59 @@ test "a folder with an input name takes a sweep of any extension, but no other n
 test "a folder of plain files takes no input name, even if it's from before extensions were recorded" {
   if each(false, true) { save_early_ledger("a 1") } else { _ = export_text(`a {{1}}`) }
   expect Archive.new("out", "melt.in", "INCAR").load() fails error.Error { .. }
+}
+
+test "the table has each run as it's shown after the export, and one that I've edited is kept" {
+  _ = export_text(`T {{0.80, 0.70}} run {{"a, b", ""}}`)
+  io.remove("out/run-0002.in")
+  (changed, skipping) = (`T {{0.9, 0.80, 0.7}} run {{"a, b", ""}}`, Wanted { missing: false })
+  expect export_text(changed, skipping) == [5, 6] and files_set_aside().is_empty()
+
+  expected = """
+    run.number,run.file,run.status,T,run
+    1,run-0001.in,exported,0.80,"a, b"
+    2,run-0002.in,missing,0.80,
+    3,run-0003.in,outdated,0.7,"a, b"
+    4,run-0004.in,outdated,0.7,
+    5,run-0005.in,exported,0.9,"a, b"
+    6,run-0006.in,exported,0.9,
+
+    """
+  expect file("runs.csv") == expected
+
+  mine = expected.replace("\n", ",energy\n")
+  io.save("out/runs.csv", mine)
+  expect export_text(changed, skipping).is_empty() and file("runs.csv") == expected
+  expect files_in("replaced/") == ["replaced/runs.csv.1: {mine}"]
+}
+
+test "the table's lists are in the order of the text, and its lines end in LF whatever the sweep's do" {
+  text = "@@tie a z\n" + `z {{"6"" pipe", x y}} m {{3}} a {{1, 2}} {{=z}} {{=#}}`
+  sweep = Sweep.parse(text, encoding.Encoding { mark: "\u{feff}", line_break: "\r\n" })
+  _ = Archive.new("out", "melt.in", "IN,CAR").export(sweep, Census.of(sweep, 1000), Wanted {})
+  expect file("runs.csv") == """
+    run.number,run.file,run.status,z,m,a
+    1,"run-0001/IN,CAR",exported,"6"" pipe",3,1
+    2,"run-0002/IN,CAR",exported,x y,3,2
+
+    """
+}
+
+test "whatever had the table's name before the first export is kept" {
+  name = each("runs.csv", "runs.csv/notes")
+  Fs.write_file("out/{name}", "mine")
+  _ = export_text("@@exclude 1 == 1")
+  expect file("runs.csv") == "run.number,run.file,run.status\n" and files_set_aside() == ["mine"]
+}
+
+test "the editor's own table is never set aside, wherever an export stops" {
+  _ = export_text(`a {{1}}`)
+  if each(false, true) { kill_after(each(0..40)) } else { Fs.failing_changes = [each(0..40)] }
+  _ = export_text(`a {{1, 2}}`) catch _ { [] }
+  Fs.failing_changes = []
+  _ = export_text(`a {{2}}`)
+  expect file("runs.csv") == "run.number,run.file,run.status,a\n2,run-0002.in,exported,2\n"
+  expect files_set_aside().is_empty()
 }
 
 type Sharer = Int where 0 <= it <= 2
@@ -582,6 +640,11 @@ fn export_in_both(draft: Draft, session: Session, edit folder: ModelFolder) {
   expect List.filled_by(files.size, index => file(out().file_name(index + 1))) == files
   expect files_set_aside() == folder.set_aside.sorted()
   expect listed_values() == folder.values()
+  if reported is not none {
+    expect file("runs.csv") == folder.table(draft, expected)
+    expect runs_of(draft.text())
+      == folder.enter(expected).map(((number, status)) => "{number} {status}").join(", ")
+  }
 
   if session.moved_away is some(number) {
     io.remove("out/{out().file_name(number)}")

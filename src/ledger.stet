@@ -3,6 +3,7 @@ import codec
 import sha256
 import xxh
 import ./layout { Layout }
+import ./reports { Reports }
 
 pub type RunNumber = Int where it >= 1
 
@@ -26,6 +27,7 @@ pub type Progress =
 pub type Ledger {
   pub layout: Layout? = none,  // It's none until an export records it.
   pub unwritten: Map<RunNumber, Progress> = Map(),
+  pub reports: Reports = Reports {},
   // The digest of each run's file, from run 1 on. A run is never dropped, so no number is reused.
   pub readonly digests: List<Text> = [],
   // The outline of each file that was exported with {{=#}}.

@@ -4,7 +4,12 @@ import json { Json }
 import ./layout { InputName }
 import ./ledger { Combination, Ledger, Progress }
 
-data SavedLedger { extension: Text?, input_name: InputName?, runs: List<SavedRun> }
+data SavedLedger {
+  extension: Text?,
+  input_name: InputName?,
+  table_sha256: List<Text>?,
+  runs: List<SavedRun>,
+}
 
 data SavedRun {
   number: Int,
@@ -21,11 +26,14 @@ SavedRun is Json
 spec fn SavedRun.all_values(self) -> [Map<Text, Text>] { @values + (@former_values else []) }
 
 pub fn encode(recorded: Ledger) -> Text {
-  head = match recorded.layout {
+  var head = match recorded.layout {
     some(:files(extension)) => "\"extension\":{json.quote(extension)},"
     some(:folders(input)) => "\"input_name\":{json.quote(input)},"
     none => ""
   }
+
+  tables = recorded.reports.tables
+  if not tables.is_empty() { head.add("\"table_sha256\":{json.encode(tables)},") }
 
   "\{{head}\"runs\":[\n{to_runs(recorded).map(run => json.encode(run)).join(",\n")}\n]}\n"
 }
@@ -35,6 +43,7 @@ pub fn decode(contents: [u8]) -> Ledger {
   var recorded = from_runs(saved.runs)
   if saved.extension is some(extension) { recorded.layout = :files(extension) }
   if saved.input_name is some(input) { recorded.layout = :folders(input) }
+  recorded.reports.tables = saved.table_sha256 else []
   recorded
 }
 

@@ -10,9 +10,14 @@ type Entry {
   is_former: Bool,
 }
 
-test "a ledger reads back as it was written" (entries: List<Entry>, layout: Layout?) {
+test "a ledger reads back as it was written" (
+  entries: List<Entry>,
+  layout: Layout?,
+  tables: List<Text>,
+) {
   var written = Ledger.new()
   written.layout = layout
+  written.reports.tables = tables
   for entry in entries {
     names: List<Text> = if entry.has_two_lists { ["a", "b"] } else { ["a"] }
     combination = Combination { ids: names.map(name => name + entry.id), names }

@@ -75,8 +75,9 @@ fn Draft.slot(self, which: Which) -> edit Slot {
 
 data Line { word: Text, name: Text?, typed: Text, spellings: List<Spelling> }
 
-// `values` has each list's name and value, and `text` is the file but for its number.
-pub data ModelRun { values: Map<Text, Text>, text: Text }
+// `values` has each list's name and value, `spelled` those values as they're written, and `text` is
+// the file but for its number.
+pub data ModelRun { values: Map<Text, Text>, spelled: List<Text>, text: Text }
 
 pub fn ModelRun.file(self, number: Int) -> Text {
   @text.replace(`{{=#}}`, "{number}".pad_start(4, '0'))
@@ -141,9 +142,13 @@ pub fn Draft.runs(self) -> List<ModelRun>? {
       for k, c in bottom.spellings {
         if @has_tie() and i != k { continue }
 
-        var run = ModelRun { values: Map(), text: @note() }
+        var run = ModelRun { values: Map(), spelled: [], text: @note() }
         for (line, spelling) in [(top, a), (middle, b), (bottom, c)] {
-          if line.name is some(name) { run.values[name] = spelling.value }
+          if line.name is some(name) {
+            run.values[name] = spelling.value
+            run.spelled.push(spelling.text)
+          }
+
           run.text.add("{line.word} = {spelling.text}\n")
         }
 
@@ -244,4 +249,21 @@ pub fn ModelFolder.files(self) -> List<Text?> { @exported.map(earlier => earlier
 
 pub fn ModelFolder.values(self) -> List<List<Map<Text, Text>>> {
   @exported.map(earlier => earlier.values)
+}
+
+// Returns the table of a sweep that's just been exported. None of the model's values needs quotes.
+pub fn ModelFolder.table(self, draft: Draft, runs: [ModelRun]) -> Text {
+  var text = "run.number,run.file,run.status", reopened = copy self
+  for line in draft.lines() {
+    if line.name is some(name) { text.add(",{name}") }
+  }
+
+  shown = reopened.enter(runs)
+  for number in 1..=@exported.size {
+    at = shown.find_where(other => other.0 == number) else continue
+    text.add("\n{number},run-{number.zero_pad(4)}.in,{shown[at].1}")
+    for value in runs[at].spelled { text.add(",{value}") }
+  }
+
+  text + "\n"
 }
