@@ -4,6 +4,7 @@ import ./archive { Archive, Wanted }
 import ./document { Document }
 import ./layout { Layout }
 import ./plan { Exports, Run }
+import ./reports { as_ranges }
 import ./survey { Outcome, Problem, Request }
 import ./sweep { Sweep }
 
@@ -151,17 +152,3 @@ fn App.describe_export(self, numbers: [Int]) -> Text {
   if numbers.is_empty() { return "No file was written." }
   "Wrote {numbers.size.with_noun("file", "files")} to {@archive.path.display()}: {as_ranges(numbers)}"
 }
-
-// Writes rising numbers the way that a scheduler's job array takes them.
-fn as_ranges(numbers: [Int]) -> Text {
-  var ranges = List<Text>(), start = 0
-  for index, number in numbers {
-    if numbers.get(index + 1) == number + 1 { continue }
-    ranges.push(if index == start { "{number}" } else { "{numbers[start]}-{number}" })
-    start = index + 1
-  }
-
-  ranges.join(",")
-}
-
-expect as_ranges([1, 2, 3, 7, 9, 10]) == "1-3,7,9-10"

@@ -10,7 +10,7 @@ import ./layout { InputName, Layout }
 import ./ledger { Ledger, Progress, RunNumber }
 import ./ledger_file
 import ./plan { Exports, Plan, Run, Status }
-import ./reports { Reports, table_name }
+import ./reports { Job, Reports, jobs_name, table_name }
 import ./sweep { Sweep }
 
 const ledger_name = "ledger.json"
@@ -107,7 +107,7 @@ fn Archive.read_exports(self, folder: Folder) -> Exports {
 
   if recorded.layout is none { recognize_old_files(folder, layout, names, edit recorded) }
   begun = present.filter(number => recorded.unwritten.get(number) == :started)
-  recorded.unwritten = find_unfinished(folder, layout, recorded, begun)
+  settle(folder, layout, begun, edit recorded)
   Exports { ledger: recorded, present }
 }
 
@@ -126,6 +126,24 @@ fn is_there(folder: Folder, name: Str) -> Bool {
     if e.reason is :link | :denied { return false }
     fail e
   }
+}
+
+// Has the ledger say which of the files that an export set out to write it did write. Those are the
+// runs in `written`, and any others whose files are there.
+fn settle(folder: Folder, layout: Layout, written: Set<Int>, edit recorded: Ledger) {
+  unfinished = find_unfinished(folder, layout, recorded, written)
+  var jobs = Map<RunNumber, Job>()
+  for number, job in recorded.reports.jobs {
+    if job is :due or unfinished.has(number) {
+      jobs[number] = job
+    } else if written.has(number) or recorded.unwritten.has(number) {
+      jobs[number] = :due
+    } else if is_there(folder, layout.file_name(number)) {
+      jobs[number] = :due  // It was missing, and a missing run isn't marked as unwritten.
+    }
+  }
+
+  (recorded.unwritten, recorded.reports.jobs) = (unfinished, jobs)
 }
 
 // Returns the ledger's unwritten runs, but for those in `written`, and those whose very file is in
@@ -210,7 +228,8 @@ fn read_ledger(folder: Folder) -> Ledger {
   }
 }
 
-// Writes the files that are needed and then the table, and returns those files' numbers in order.
+// Writes the files that are needed and then the table and the jobs, and returns those files' run
+// numbers in order.
 //
 // The ledger is saved first, and has each new or replaced file as unwritten until it's in place. So
 // wherever a crash falls after that, the next export knows which runs are unfinished.
@@ -295,6 +314,7 @@ pub fn Archive.export(self, sweep: Sweep, census: Census, wanted: Wanted) -> Lis
     save_ledger,
     write_files,
     save_table,
+    list_jobs,
     Archive.record_written,
   ]
 
@@ -312,6 +332,7 @@ pub fn Archive.export(self, sweep: Sweep, census: Census, wanted: Wanted) -> Lis
   record_outlines(sweep, fresh.runs, wanted, edit fresh.ledger)
   fresh.ledger.layout = layout
   mark_unwritten(needed, edit fresh.ledger.unwritten)
+  fresh.ledger.reports.plan_jobs(needed)
   table = reports.table_of(sweep, layout, fresh.runs.map(run => wanted.after_export(run)))
   fresh.ledger.reports.tables.push_unique(ledger.digest_of(table))
   save_ledger(folder, fresh.ledger)
@@ -320,7 +341,9 @@ pub fn Archive.export(self, sweep: Sweep, census: Census, wanted: Wanted) -> Lis
   {
     retire_old_files(folder, layout, needed)
     write_files(folder, layout, sweep, needed, edit done)
+    reported.mark_due(needed)
     save_table(folder, table, edit reported)
+    tasks.uncanceled(forever, () => list_jobs(folder, edit reported))
     @record_written(needed, fresh.ledger, reported)
   } catch e {
     // If this fails too, the next export goes by the files that are in the folder.
@@ -364,7 +387,7 @@ fn Archive.record_written(self, runs: [Run], recorded: Ledger, reported: Reports
     folder = Folder.open_to_edit(@path)
     var settled = copy recorded
     settled.reports = reported
-    settled.unwritten = find_unfinished(folder, @layout_for(recorded), recorded, written)
+    settle(folder, @layout_for(recorded), written, edit settled)
     save_ledger(folder, settled)
   })
 }
@@ -589,6 +612,28 @@ fn save_table(folder: Folder, contents: Str, edit reported: Reports) {
   if not is_ours { set_aside(folder, table_name) }
   folder.save(table_name, contents)
   reported.tables = [ledger.digest_of(contents)]
+}
+
+// Adds a line for the runs that are due. The file is saved whole, since a scheduler would take part
+// of a line for all of it.
+fn list_jobs(folder: Folder, edit reported: Reports) {
+  claim never uses files except [files.read, Folder.save]
+
+  numbers = reported.due_jobs()
+  if numbers.is_empty() { return }
+
+  contents = reports.with_line(read_jobs(folder), numbers)
+  folder.save(jobs_name, contents) catch e {
+    // The line is there if only the last sync failed, and mustn't be added again.
+    if read_jobs(folder) == contents { reported.drop_due_jobs() }
+    fail e
+  }
+
+  reported.drop_due_jobs()
+}
+
+fn read_jobs(folder: Folder) -> List<u8> {
+  folder.read(jobs_name) catch io.Error { reason: :missing, .. } { [] }
 }
 
 // Keeps a sweep's text that the user had no chance to save, and returns where it is.

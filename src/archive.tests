@@ -95,6 +95,7 @@ test "editors that export at the same time don't give out a number twice" {
   expect written.flat_map(numbers => numbers).sorted() == [1, 2, 3, 4]
   expect [1, 2, 3, 4].filter_map(n => file(out().file_name(n))).sorted()
     == ["T 1", "T 2", "T 3", "T 4"]
+  expect listed_jobs().sorted() == [1, 2, 3, 4] and files_set_aside().is_empty()
 }
 
 test "however rescues interleave, each text is in the file that its editor names" {
@@ -180,14 +181,14 @@ test "after a write has failed, skipping the missing still writes the rest" {
   expect export_text(`a {{1..1000}}`, Wanted { missing: false }) fails io.Error { .. }
 
   rest = List.filled_by(997, index => index + 4).filter(n => file(out().file_name(n)) is none)
-  expect 0 < move_away().size < 997
+  expect 0 < move_away().size < 997 and jobs() == "1-3 / "
   for index, run in runs_of(`a {{1..1000}}`).split(',').list() {
     expect run.trim() == "{index + 1} {if rest.has(index + 1) { "unfinished" } else { "missing" }}"
   }
 
   expect export_text(`a {{1..1000}}`, Wanted { missing: false }) == rest
   expect move_away().sorted() == rest.map(n => (out().file_name(n), "a {n}"))
-  expect not runs_of(`a {{1..1000}}`).contains("unfinished")
+  expect not runs_of(`a {{1..1000}}`).contains("unfinished") and jobs() == "1-3 / 4-1000 / "
 }
 
 // The disk takes only this many changes, as if the editor were then killed.
@@ -280,6 +281,13 @@ test "wherever an export stops, skipping the missing then writes just the rest" 
     may_repeat = number == 3 or (is_moved_early and stop is not :one_failure)
     expect copies == 1 or (copies == 2 and may_repeat)
   }
+
+  // Run 3 was skipped, unless the stopped export wrote it. Only a kill may list a run twice.
+  new_jobs = listed_jobs()[4..]
+  for number in [1, 2, 4, 5] { expect new_jobs.has(number) }
+  is_rewritten = on_cluster.count(moved => moved.0 == "run-0003.in") == 2
+  expect new_jobs.has(3) == is_rewritten or (is_moved_early and stop is not :one_failure)
+  expect Set.of(new_jobs).size == new_jobs.size or stop is not :one_failure
 
   expect runs_of(text) == "1 missing, 2 missing, 3 missing, 4 missing, 5 missing"
 }
@@ -408,6 +416,8 @@ test "a missing input is written again beside its results" {
     "run-0002/OUTCAR: result 2",
     "run-0003/INCAR: a 3 dt 5",
   ]
+  expect file("runs.csv")?.ends_with("\n3,run-0003/INCAR,exported,3\n") == true
+  expect jobs() == "1-3 / 2-3 / "
 }
 
 test "a run's whole folder moves before it gets a different input, even if the old one has gone" {
@@ -490,6 +500,7 @@ test "the table has each run as it's shown after the export, and one that I've e
   mine = expected.replace("\n", ",energy\n")
   io.save("out/runs.csv", mine)
   expect export_text(changed, skipping).is_empty() and file("runs.csv") == expected
+  expect jobs() == "1-4 / 5-6 / "
   expect files_in("replaced/") == ["replaced/runs.csv.1: {mine}"]
 }
 
@@ -520,6 +531,68 @@ test "the editor's own table is never set aside, wherever an export stops" {
   _ = export_text(`a {{2}}`)
   expect file("runs.csv") == "run.number,run.file,run.status,a\n2,run-0002.in,exported,2\n"
   expect files_set_aside().is_empty()
+}
+
+fn jobs() -> Text { (file("jobs.txt") else "").replace("\n", " / ") }
+
+// Returns the numbers in jobs.txt, in the order that they come.
+fn listed_jobs() -> List<Int> {
+  (file("jobs.txt") else "").replace(",", " ").words().list().flat_map(range => {
+    (first, last) = range.cut('-')
+    [low, high] = [first, last else first].map(
+      end => end.to_int() else panic("{range} is no range")
+    ) else panic("it has two ends")
+    List.filled_by(high - low + 1, index => low + index)
+  })
+}
+
+test "each export that writes runs adds a line of jobs" {
+  expect export_text("@@exclude 1 == 1").is_empty() and file("jobs.txt") is none
+  _ = export_text(`a {{1..6}}`)
+  _ = export_text(`a {{1..6}}`)
+  for number in [1, 2, 3, 5] { io.remove("out/run-000{number}.in") }
+  _ = export_text(`a {{7, 1..4}}`)
+  expect file("jobs.txt") == "1-6\n1-3,7\n"
+
+  io.save("out/jobs.txt", "1-6 submitted")
+  _ = export_text(`a {{1..5}}`)
+  expect file("jobs.txt") == "1-6 submitted\n5\n"
+}
+
+test "an earlier folder's jobs begin with its next export, even after a kill" {
+  save_early_ledger("a 1")
+  if each(false, true) {
+    io.save(
+      "out/ledger.json",
+      io.read_text("out/ledger.json").replace(`"sha256"`, `"progress":"started","sha256"`),
+    )
+  }
+
+  Fs.write_file("out/run-0001.in", "a 1")
+  expect export_text(`a {{1, 2}}`) == [2] and jobs() == "2 / "
+}
+
+test "if the table or the jobs can't be saved, the export stops, and the next makes up for it" {
+  _ = export_text(`a {{1}}`)
+  Fs.denied = [each("out/runs.csv", "out/jobs.txt")]
+  expect export_text(`a {{1..3}}`) fails io.Error { .. }
+  Fs.denied = []
+  expect jobs() == "1 / " and move_away().size == 3
+
+  expect export_text(`a {{2}}`, Wanted { missing: false }).is_empty() and jobs() == "1 / 2-3 / "
+  expect file("runs.csv") == "run.number,run.file,run.status,a\n2,run-0002.in,missing,2\n"
+  expect files_set_aside().is_empty()
+}
+
+test "a missing run isn't a job if a stopped export never wrote it, even once it's back" {
+  _ = export_text(`a {{1}}` + "\n".repeat(5000))
+  [(name, contents)] = move_away() else panic("there's one run")
+  Fs.free_bytes = 4500  // There's room for the ledger, but not for a run.
+  expect export_text(`a {{1}}` + "\n".repeat(5000)) fails io.Error { .. }
+
+  Fs.free_bytes = 1_000_000
+  io.save("out/{name}", contents)
+  expect export_text(`a {{2}}`) == [2] and jobs() == "1 / 2 / "
 }
 
 type Sharer = Int where 0 <= it <= 2
@@ -640,6 +713,15 @@ fn export_in_both(draft: Draft, session: Session, edit folder: ModelFolder) {
   expect List.filled_by(files.size, index => file(out().file_name(index + 1))) == files
   expect files_set_aside() == folder.set_aside.sorted()
   expect listed_values() == folder.values()
+
+  // An export that stops at its very end has added its line already.
+  if reported is not none or Fs.files.get("out/jobs.txt") != before.get("out/jobs.txt") {
+    expect needed.all(number => folder.unlisted.has(number))
+    folder.list_jobs()
+  }
+
+  expect listed_jobs() == folder.jobs.flat_map(line => line)
+  expect (file("jobs.txt") else "").count("\n") == folder.jobs.size
   if reported is not none {
     expect file("runs.csv") == folder.table(draft, expected)
     expect runs_of(draft.text())

@@ -3,6 +3,7 @@ import error
 import json { Json }
 import ./layout { InputName }
 import ./ledger { Combination, Ledger, Progress }
+import ./reports { Job }
 
 data SavedLedger {
   extension: Text?,
@@ -18,6 +19,7 @@ data SavedRun {
   sha256: Text,
   outline: Text?,
   progress: Progress?,
+  job: Job?,
 }
 
 SavedLedger is Json { is_saved = true }
@@ -84,9 +86,15 @@ fn to_runs(recorded: Ledger) -> List<SavedRun> {
 
   var runs = List<SavedRun>()
   for index, sha256 in recorded.digests {
-    number = index + 1
-    (outline, progress) = (recorded.outlines.get(number), recorded.unwritten.get(number))
-    runs.push(SavedRun { number, values: [], former_values: none, sha256, outline, progress })
+    runs.push(SavedRun {
+      number: index + 1,
+      values: [],
+      former_values: none,
+      sha256,
+      outline: recorded.outlines.get(index + 1),
+      progress: recorded.unwritten.get(index + 1),
+      job: recorded.reports.jobs.get(index + 1),
+    })
   }
 
   for combination, number in recorded.numbers {
@@ -128,6 +136,7 @@ fn from_runs(runs: [SavedRun]) -> Ledger {
     if run.number != number { fail error.other("run {number} isn't in its place") }
     if run.outline is some(outline) { recorded.set_outline(number, outline) }
     if run.progress is some(progress) { recorded.unwritten[number] = progress }
+    if run.job is some(job) { recorded.reports.jobs[number] = job }
 
     listed = run.values + (run.former_values else [])
     for place, values in listed {

@@ -7,6 +7,7 @@ type Entry {
   digest: Bool,
   has_outline: Bool,
   progress: Progress?,
+  job: Job?,
   is_former: Bool,
 }
 
@@ -23,6 +24,7 @@ test "a ledger reads back as it was written" (
     combination = Combination { ids: names.map(name => name + entry.id), names }
     (number, _) = written.enter(combination, "{entry.digest}", _ => "{entry.digest}")
     if entry.progress is some(progress) { written.unwritten[number] = progress }
+    if entry.job is some(job) { written.reports.jobs[number] = job }
     if entry.has_outline { written.set_outline(number, "outline {number}") }
     if entry.is_former { written.former.add(combination) }
   }

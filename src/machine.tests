@@ -3,6 +3,7 @@ import tasks
 import unix { SignalKind }
 import server/scenarios { HostProcess, read_file, start_command, write_file }
 import ./main
+import ./reports
 
 const export = "\x18\r"
 const quit = "\x11"
@@ -36,6 +37,8 @@ test "a kill or a power cut in the middle of an export loses no file, and moves 
     expect finished == ["T 1 b", "T 2 b", "T 3 b", none]
       or (finished == ["T 1 b", "T 3 b", "T 2 b", none] and seen[1..] == [none, none])
     expect read_file("out/replaced/run-0001.in.1") == "T 1 a"
+    expect read_file("out/jobs.txt") is some("1\n1-3\n" | "1\n1-3\n1-3\n")
+    expect read_file("out/replaced/runs.csv.1") is none
   })
 }
 
@@ -62,6 +65,7 @@ test "a run whose number another editor has taken gets its new one in its file" 
     expect finish(open_editor("quick.in", `a {{1, 2}} log={{=#}}`), export) == 0
     expect finish(slow, "\r") == 0
     expect run_files(4) == ["a 1 log=0001", "a 2 log=0002", "a 7 log=0003", none]
+    expect read_file("out/jobs.txt") == "1-2\n3\n" and read_file("out/replaced/runs.csv.1") is none
   })
 }
 
@@ -114,10 +118,14 @@ test "an export that a dropped connection stops still records what it wrote" wit
     while read_file("out/run-0001.in") is none { _ = tasks.sleep(100us) }
     editor.signal(:hup)
     expect editor.wait_for_exit(1m) == 129 and read_file("out/run-0300.in") is none
+    written = List
+      .filled_by(300, index => index + 1)
+      .filter(number => read_file("out/run-{number.zero_pad(4)}.in") is not none)
 
     scenarios.main_host().edit_disk(disk => _ = disk.files.swap_remove("out/run-0001.in"))
     expect finish(open_editor("melt.in", `T {{1, 300}}`), "\x18m\r") == 0
     expect read_file("out/run-0001.in") is none and read_file("out/run-0300.in") == "T 300"
+    expect read_file("out/jobs.txt") == reports.as_ranges(written + [300]) + "\n"
   })
 }
 

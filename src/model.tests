@@ -178,7 +178,12 @@ fn Exported.could_serve(self, run: ModelRun) -> Bool {
     and @held_by.all(values => values.keys().sorted() != run.values.keys().sorted())
 }
 
-pub type ModelFolder { exported: List<Exported> = [], pub readonly set_aside: List<Text> = [] }
+pub type ModelFolder {
+  exported: List<Exported> = [],
+  pub readonly set_aside: List<Text> = [],
+  pub readonly jobs: List<List<Int>> = [],  // These are the lines of jobs.txt.
+  pub readonly unlisted: List<Int> = [],
+}
 
 pub fn ModelFolder.new() -> ModelFolder { ModelFolder {} }
 
@@ -238,6 +243,12 @@ pub fn ModelFolder.begin(edit self, number: Int, run: ModelRun) {
 pub fn ModelFolder.finish(edit self, number: Int) {
   edit earlier = @exported[number - 1]
   (earlier.in_folder, earlier.is_unfinished) = (earlier.file, false)
+  @unlisted.push_unique(number)
+}
+
+pub fn ModelFolder.list_jobs(edit self) {
+  if not @unlisted.is_empty() { @jobs.push(@unlisted.sorted()) }
+  @unlisted.clear()
 }
 
 pub fn ModelFolder.remove(edit self, number: Int) {
