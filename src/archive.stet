@@ -2,6 +2,7 @@
 import codec
 import error
 import file_changes { SaveBatch, SaveOptions }
+import file_trees
 import io { Folder }
 import sha256
 import tasks
@@ -417,7 +418,7 @@ spec fn differ_only_in(a: Ledger, b: Ledger, runs: [Run]) -> Bool {
 // Sets aside the files or the whole folders of the runs that are outdated. An unfinished run may
 // still have its old one.
 fn retire_old_files(folder: Folder, layout: Layout, runs: [Run]) {
-  claim never uses files except [set_aside]
+  claim never uses files except [files.read, set_aside]
   claim before set_aside(_, name) {
     any run in runs {
       run.status is :outdated | :unfinished and name == layout.entry_name(run.number)
@@ -427,14 +428,31 @@ fn retire_old_files(folder: Folder, layout: Layout, runs: [Run]) {
   claim if succeeds {
     every run in runs {
       if run.status is :outdated | :unfinished {
-        any set_aside(_, name) returned _ { name == layout.entry_name(run.number) }
+        (any set_aside(_, name) returned _ { name == layout.entry_name(run.number) })
+          or (run.status is :unfinished
+            and layout is :folders(_)
+            and any is_bare(_, name) returned true { name == layout.entry_name(run.number) })
       }
     }
   }
 
   for run in runs {
-    if run.status is :outdated | :unfinished { set_aside(folder, layout.entry_name(run.number)) }
+    if run.status is not :outdated | :unfinished { continue }
+
+    name = layout.entry_name(run.number)
+    if run.status is :unfinished and layout is :folders(_) and is_bare(folder, name) { continue }
+    set_aside(folder, name)
   }
+}
+
+// Whether this is a folder with no more in it than a stopped export leaves.
+fn is_bare(folder: Folder, name: Str) -> Bool {
+  inside = folder.list_names(name) catch e {
+    if e.reason is :missing | :not_folder | :link | :denied { return false }
+    fail e
+  }
+
+  inside.all(left => file_trees.is_unfinished(left))
 }
 
 // Has the ledger describe the files that the outdated and the unfinished runs are about to get.
@@ -513,7 +531,7 @@ fn unused_name(folder: Folder, stem: Str) -> Text {
 }
 
 fn save_ledger(folder: Folder, recorded: Ledger) {
-  claim never uses files except [Folder.sync, Folder.save]
+  claim never uses files except [file_changes.sync_reachable, Folder.sync, Folder.save]
   claim Folder.save.calls.size <= 1
   claim if succeeds {
     any Folder.save(_, name, contents) returned _ {
@@ -522,6 +540,13 @@ fn save_ledger(folder: Folder, recorded: Ledger) {
   }
 
   // A stopped export may not have synced the files that this ledger calls written.
+  if recorded.layout is some(layout) and layout is :folders(_) {
+    file_changes.sync_reachable(
+      folder,
+      recorded.reports.due_jobs().map(due => layout.entry_name(due)),
+    )
+  }
+
   folder.sync()
   folder.save(ledger_name, ledger_file.encode(recorded))
 }

@@ -192,12 +192,13 @@ test "after a write has failed, skipping the missing still writes the rest" {
 }
 
 // The disk takes only this many changes, as if the editor were then killed.
-fn kill_after(changes: Int) { Fs.failing_changes = [changes] + List.filled(100, 0) }
+fn kill_after(changes: Int) { Fs.failing_changes = [changes] + List.filled(1000, 0) }
 
 // Exports the earlier texts to an empty folder, and kills the next export as soon as it's time.
-fn kill_when(earlier: [Str], text: Str, is_time: fn() -> Bool) {
+fn kill_when(earlier: [Str], text: Str, has_folders: Bool = false, is_time: fn() -> Bool) {
   for changes in 0..100 {
     io.remove_tree("out")
+    if has_folders { use_folders() }
     for done in earlier { _ = export_text(done) }
     kill_after(changes)
     _ = export_text(text, Wanted { outdated: true }) catch _ { [] }
@@ -247,6 +248,21 @@ test "a replacement that stops twice keeps the old file, and is finished by a pl
 
 type Stop = one_failure | kill | power_cut
 
+// Has the export stop at each of its changes to the disk in turn, and lastly not at all.
+fn export_and_stop(stop: Stop, text: Str, wanted: Wanted, max_changes: Int) {
+  (changes, start) = (each(0..=max_changes), Fs.changes_tried)
+  match stop {
+    :one_failure => Fs.failing_changes = [changes]
+    :kill => kill_after(changes)
+    :power_cut => Disk.power_loss_after = changes
+  }
+
+  _ = export_text(text, wanted) catch _ { [] }
+  expect changes < max_changes or Fs.changes_tried - start < max_changes
+  Fs.failing_changes = []
+  if stop is :power_cut { Disk.restart(each(0..4)) }
+}
+
 test "wherever an export stops, skipping the missing then writes just the rest" {
   set_time_limit(120s)
   _ = export_text(`a {{1, 2}} dt 5`)
@@ -256,17 +272,8 @@ test "wherever an export stops, skipping the missing then writes just the rest" 
 
   // This has two outdated runs, of which one is in the folder, a missing one, and two new ones.
   (text, everything) = (`a {{1..5}} dt 6`, Wanted { outdated: true })
-  (stop, changes, start) = (each(Stop.all), each(0..60), Fs.changes_tried)
-  match stop {
-    :one_failure => Fs.failing_changes = [changes]
-    :kill => kill_after(changes)
-    :power_cut => Disk.power_loss_after = changes
-  }
-
-  _ = export_text(text, everything) catch _ { [] }
-  expect changes < 59 or Fs.changes_tried - start < 59  // The last stop is past the end.
-  Fs.failing_changes = []
-  if stop is :power_cut { Disk.restart(each(0..4)) }
+  stop = each(Stop.all)
+  export_and_stop(stop, text, everything, max_changes: 59)
 
   is_moved_early = each(false, true)
   if is_moved_early { on_cluster.append(move_away()) }
@@ -437,6 +444,69 @@ test "a run's whole folder moves before it gets a different input, even if the o
 
   _ = export_text(`a {{1}} dt 7`, Wanted { outdated: true })
   expect file("replaced/run-0001.2/INCAR") == "a 1 dt 6"
+}
+
+test "wherever a replacement stops, the results are kept, and are never beside another input" {
+  set_time_limit(120s)
+  export_folders_and_run_them()
+  (text, stop) = (`a {{1..4}} dt 6`, each(Stop.all))
+  export_and_stop(stop, text, Wanted { outdated: true }, max_changes: 69)
+  for number in [1, 2] {
+    expect file("run-000{number}/OUTCAR") is none
+      or file("run-000{number}/INCAR") != "a {number} dt 6"
+  }
+
+  _ = export_text(text, Wanted { outdated: true })
+  expect files_in("run-") == [1, 2, 3, 4].map(n => "run-000{n}/INCAR: a {n} dt 6")
+  expect files_in("replaced/") == [
+    "replaced/run-0001.1/INCAR: a 1 dt 5",
+    "replaced/run-0001.1/OUTCAR: result 1",
+    "replaced/run-0002.1/OUTCAR: result 2",
+  ]
+  expect io.list_names("out/replaced") == ["run-0001.1", "run-0002.1"]
+  expect jobs() == "1-3 / 1-4 / " or (stop is not :one_failure and jobs() == "1-3 / 1-4 / 1-4 / ")
+}
+
+test "a power cut can't take back a run that the ledger has as written, even after a kill" {
+  set_time_limit(120s)
+  use_folders()
+  export_and_stop(each(:one_failure, :kill), `a {{1, 2}}`, Wanted {}, max_changes: 49)
+  _ = export_text(`a {{3}}`)
+  Disk.restart(each(0..4))
+  expect not runs_of(`a {{1..3}}`).contains("missing")
+}
+
+test "a stopped export's runs are jobs even if their folders have left" {
+  use_folders()
+  Fs.denied = ["out/jobs.txt"]
+  last = each(2, 40)  // Many folders are synced in another way than a few.
+  expect export_text("a \{\{1..{last}}}") fails io.Error { .. }
+  Fs.denied = []
+  io.remove_tree("out/run-0001")
+  expect export_text(`a {{2}}`).is_empty() and jobs() == "1-{last} / "
+}
+
+test "a folder without its input isn't an exported run, and what's in it is kept" {
+  kill_when([], `a {{1}}`, has_folders: true, () => Fs.is_folder("out/run-0001"))
+  Fs.write_file("out/run-0001/OUTCAR", "of unknown origin")
+  expect runs_of(`a {{1}}`) == "1 unfinished" and export_text(`a {{1}}`) == [1]
+  expect files_in("run-") == ["run-0001/INCAR: a 1"]
+  expect files_in("replaced/") == ["replaced/run-0001.1/OUTCAR: of unknown origin"]
+}
+
+test "after a large export has stopped, only the unfinished are written, and all are jobs" {
+  set_time_limit(120s)
+  if each(false, true) { use_folders() }
+  _ = export_text(`a {{1..3}}`)
+  if each(false, true) { kill_after(1500) } else { Fs.failing_changes = [1500] }
+  expect export_text(`a {{1..1000}}`) fails io.Error { .. }
+  Fs.failing_changes = []
+
+  layout = out().layout_for(out().load().ledger)
+  rest = List.filled_by(1000, index => index + 1).filter(n => file(layout.file_name(n)) is none)
+  expect 0 < rest.size < 997 and jobs() == "1-3 / "
+  expect export_text(`a {{1..1000}}`) == rest and jobs() == "1-3 / 4-1000 / "
+  expect not Fs.is_folder("out/replaced")
 }
 
 test "an export changes nothing if anything has the name of a new run's folder" {
