@@ -731,6 +731,59 @@ test "however values are pinned and varied again, the folder agrees with a model
   }
 }
 
+type Line = Int where 0 <= it <= 5
+type Mishap = failure(u8) | kill(u8) | input_deleted(LowNumber)
+type Visit { line: Line, wanted: Wanted, mishap: Mishap? }
+type Visits = List<Visit> where 4 <= it.size <= 10
+
+const visited_lines: List<Text> = [
+  `a {{1, 2}} dt 5`,
+  `a {{2, 1}} dt 6`,
+  `a {{1, 2}} dt {{5, 6}}`,
+  `a {{b: 3, 1}} dt 6`,
+  `a {{1..3}} dt 7`,
+  `a {{2}} dt {{7, 5}}`,
+]
+
+// Each job's result is a copy of its input, and every input that's seen is run at once.
+test "through any history, no result is lost or meets another input, and no input misses its job" (
+  visits: Visits,
+) {
+  set_time_limit(120s)
+  use_folders()
+  var results = List<Text>(), awaited = Set<Int>()
+  for Visit { line, wanted, mishap } in visits {
+    (before, jobs_before) = (copy Fs.files, listed_jobs())
+    match mishap {
+      some(:failure(changes)) => Fs.failing_changes = [changes % 80]
+      some(:kill(changes)) => kill_after(changes % 80)
+      else => {}
+    }
+
+    has_finished = some(export_text(visited_lines[line] + ` log {{=#}}`, wanted)) catch _ { none }
+    Fs.failing_changes = []
+    for number in 1..=out().load().ledger.digests.size {
+      folder = "run-{number.zero_pad(4)}"
+      input = file("{folder}/INCAR") else continue
+      expect input.ends_with(folder.trim_prefix("run-"))
+      if before.get("out/{folder}/INCAR") != input.bytes { awaited.add(number) }
+      if file("{folder}/OUTCAR") is none {
+        Fs.write_file("out/{folder}/OUTCAR", input)
+        results.push(input)
+      }
+
+      expect file("{folder}/OUTCAR") == input
+    }
+
+    kept = Fs.files.keys().filter(path => path.ends_with("/OUTCAR"))
+    expect kept.map(path => Fs.files[path].utf8_lossy()).sorted() == results.sorted()
+    expect listed_jobs()[..jobs_before.size] == jobs_before
+    for number in listed_jobs()[jobs_before.size..] { _ = awaited.swap_remove(number) }
+    expect has_finished is none or awaited.is_empty()
+    if mishap is some(:input_deleted(number)) { io.remove("out/run-000{number}/INCAR") }
+  }
+}
+
 // Every session reads the ledger back from the folder.
 fn export_in_both(draft: Draft, session: Session, edit folder: ModelFolder) {
   expected = draft.runs() else {

@@ -42,6 +42,26 @@ test "a kill or a power cut in the middle of an export loses no file, and moves 
   })
 }
 
+test "a kill or a power cut while run folders are replaced keeps the results from the new inputs"
+    with scenarios {
+  scenarios.run(main.main, autostart: false, () => {
+    write_file("melt.in", `T {{1, 2}} a`)
+    expect finish(start_command("melt.in --out out --as INCAR", has_terminal: true), export) == 0
+    for number in [1, 2] { write_file("out/run-000{number}/OUTCAR", "result {number}") }
+
+    editor = open_editor("melt.in", `T {{1, 2, 3}} b`)
+    simulate(() => _ = finish(editor, export_with_outdated))
+    expect finish(open_editor("melt.in", `T {{1, 2, 3}} b`), export_with_outdated) == 0
+    for number in [1, 2, 3] {
+      expect read_file("out/run-000{number}/INCAR") == "T {number} b"
+      expect read_file("out/run-000{number}/OUTCAR") is none
+    }
+
+    expect [1, 2].all(n => read_file("out/replaced/run-000{n}.1/OUTCAR") == "result {n}")
+    expect read_file("out/jobs.txt") is some("1-2\n1-3\n" | "1-2\n1-3\n1-3\n")
+  })
+}
+
 test "an editor that's been open since before another's export doesn't reuse its numbers"
     with scenarios {
   scenarios.run(main.main, autostart: false, () => {

@@ -46,10 +46,12 @@ fn edit_sweep(steps: [(Str, Str)]) {
   if not exec.wait_for_end(child) is :exited(0) { panic("it didn't end cleanly") }
 }
 
-fn check_run(number: Str, expected: Str) {
-  found = io.read_text("melt.in.runs/run-{number}.in")
-  if found != expected { panic("run {number} is {found}") }
+fn check_file(name: Str, expected: Str) {
+  found = io.Folder.open_to_read("melt.in.runs").read_text(name)
+  if found != expected { panic("{name} is {found}") }
 }
+
+fn check_run(number: Str, expected: Str) { check_file("run-{number}.in", expected) }
 
 fn numbers_last_from_one_session_to_the_next() {
   io.save("melt.in", `P={{1..200}} T={{300, 350}}`)
@@ -74,9 +76,31 @@ fn a_pinned_value_finds_its_runs() {
   edit_sweep([("", "0 new   200 exported"), ("", "run-0401.in · exported")])
 }
 
+fn a_sweep_becomes_a_job_array() {
+  io.remove_tree("melt.in.runs")
+  io.make_folders("melt.in.runs")
+  io.save("melt.in.runs/ledger.json", `{"input_name":"INCAR","runs":[]}`)
+  io.save("melt.in", `P={{1..110}} log={{=#}}`)
+  edit_sweep([("", "run-0001/INCAR"), (export, "write 110 files"), ("\r", ": 1-110")])
+  io.save("melt.in.runs/run-0007/OUTCAR", "result")
+
+  io.save("melt.in", `P={{7, 111}} log={{=#}}!`)
+  edit_sweep([("", "1 new   1 outdated"), (export, "results move too"), ("o\r", ": 7,111")])
+  check_file("run-0007/INCAR", "P=7 log=0007!")
+  check_file("replaced/run-0007.1/OUTCAR", "result")
+  check_file("jobs.txt", "1-110\n7,111\n")
+  check_file(
+    "runs.csv",
+    "run.number,run.file,run.status,P\n7,run-0007/INCAR,exported,7\n111,run-0111/INCAR,exported,111\n",
+  )
+}
+
 fn the_largest_sweep_is_listed() {
   io.save("melt.in", `a={{1..1000}} b={{1..101}}` + "\n@@exclude b == 7")
   edit_sweep([("", "100,000 runs   100,000 new"), ("\x10", "a=1000 b=101")])
+  io.remove_tree("melt.in.runs")
+  io.save("melt.in", `n {{1..100000}} log={{=#}}`)
+  edit_sweep([("", "100,000 runs   100,000 new"), ("\x10", "n 100000 log=100000")])
 }
 
 // The ledger is saved and read at its full size. Only the last file is written, to spare the disk.
@@ -92,6 +116,7 @@ fn the_largest_ledger_is_read_back() {
   edit_sweep([("", "1 new   99,999 outdated"), (export, "write 1 file"), ("\r", ": 100000")])
   edit_sweep([("", "0 new   1 exported   99,999 outdated")])
   check_run("100000", "n=100000")
+  if io.read_text("melt.in.runs/runs.csv").count("\n") != 100_001 { panic("the table lacks rows") }
 }
 
 fn a_count_that_would_take_days_gives_way() {
@@ -115,4 +140,5 @@ fn main() {
   a_count_that_would_take_days_gives_way()
   a_huge_condition_does_not_overflow_the_stack()
   the_largest_ledger_is_read_back()
+  a_sweep_becomes_a_job_array()
 }
