@@ -10,7 +10,7 @@ import ./census { Census }
 import ./layout { InputName, Layout }
 import ./ledger { Ledger, Progress, RunNumber }
 import ./ledger_file
-import ./plan { Exports, Plan, Run, Status }
+import ./plan { Exports, Plan, Run, RunFile, Status }
 import ./reports { Job, Reports, jobs_name, table_name }
 import ./sweep { Sweep }
 
@@ -132,6 +132,18 @@ fn is_there(folder: Folder, name: Str) -> Bool {
 // Has the ledger say which of the files that an export set out to write it did write. Those are the
 // runs in `written`, and any others whose files are there.
 fn settle(folder: Folder, layout: Layout, written: Set<Int>, edit recorded: Ledger) {
+  // No job is dropped that's due, or whose run is in `written` or was unwritten.
+  claim if succeeds {
+    every number, job in old recorded.reports.jobs {
+      if job is :due or written.has(number) or (old recorded.unwritten).has(number) {
+        recorded.reports.jobs.get(number) == :due
+          or (job is :planned
+            and recorded.reports.jobs.has(number)
+            and recorded.unwritten.has(number))
+      }
+    }
+  }
+
   unfinished = find_unfinished(folder, layout, recorded, written)
   var jobs = Map<RunNumber, Job>()
   for number, job in recorded.reports.jobs {
@@ -306,6 +318,26 @@ pub fn Archive.export(self, sweep: Sweep, census: Census, wanted: Wanted) -> Lis
     }
   }
 
+  // Before any file is written, the saved ledger has its job.
+  claim before write_files(_, _, _, runs) {
+    last save_ledger(_, saved) returned _
+      and every run in runs { saved.reports.jobs.has(run.number) }
+  }
+
+  // An export that finishes has saved the table, and has listed the runs that it wrote and those
+  // that were due.
+  claim if succeeds { save_table returned _ and list_jobs returned _ }
+  claim before list_jobs(_, pending) {
+    last write_files(_, _, _, runs) returned _
+      and every run in runs { pending.jobs.get(run.number) == :due }
+  }
+
+  claim before list_jobs(_, pending) {
+    last Archive.read_exports returned found and every number, job in found.ledger.reports.jobs {
+      job is :planned or pending.jobs.get(number) == :due
+    }
+  }
+
   // Nothing else changes the folder.
   claim never uses files except [
     files.read,
@@ -471,7 +503,7 @@ fn record_replacements(sweep: Sweep, runs: [Run], edit recorded: Ledger) {
     invariant differ_only_in(recorded, old recorded, runs[..at])
 
     if run.status is not :outdated | :unfinished { continue }
-    digest = ledger.digest_of(sweep.render(run.steps, run.number))
+    digest = RunFile.of(sweep, run.steps).digest_as(run.number)
     if not recorded.has_file(run.number, digest) { replaced.add(run.number) }
     recorded.replace_file(run.number, digest)
   }
@@ -643,6 +675,16 @@ fn save_table(folder: Folder, contents: Str, edit reported: Reports) {
 // of a line for all of it.
 fn list_jobs(folder: Folder, edit reported: Reports) {
   claim never uses files except [files.read, Folder.save]
+  claim Folder.save.calls.size <= 1
+  claim before Folder.save(_, name, saved) {
+    name == jobs_name
+      and last read_jobs returned earlier
+      and saved == reports.with_line(earlier, (old reported).due_jobs())
+  }
+
+  claim if succeeds {
+    (Folder.save returned _) == any _, job in (old reported).jobs { job is :due }
+  }
 
   numbers = reported.due_jobs()
   if numbers.is_empty() { return }

@@ -28,6 +28,7 @@ pub fn Plan.of(sweep: Sweep, census: Census, earlier: Exports) -> Plan {
   claim result.runs.size == census.permitted.size
   claim every i, run in result.runs { run.steps == census.permitted[i] }
   claim result.ledger.builds_on(earlier.ledger)
+  claim identical(result.ledger.reports, earlier.ledger.reports)
 
   // Each run's status compares its own file with the one that was exported under its number.
   claim every run in result.runs {
@@ -47,7 +48,10 @@ pub fn Plan.of(sweep: Sweep, census: Census, earlier: Exports) -> Plan {
     every i, run in result.runs {
       every number: RunNumber {
         if census.lists_steps_of(sweep)
-            and own.runs[i].could_be_shown_as(number, own.ledger, sweep) {
+            and RunFile.of(sweep, own.runs[i].steps) returns file
+            and file.digest_as(number) returns _
+            and own.runs[i].could_be_shown_as(number, own.ledger, sweep)
+            and file.would_find(number, own.ledger) {
           (run != own.runs[i] and run.number < number)
             or any other in result.runs { other.number == number }
         }
@@ -95,7 +99,10 @@ pub fn Plan.of(sweep: Sweep, census: Census, earlier: Exports) -> Plan {
     invariant every i, shown in runs {
       every number in spare {
         if census.lists_steps_of(sweep)
-            and own.runs[i].could_be_shown_as(number, own.ledger, sweep) {
+            and RunFile.of(sweep, own.runs[i].steps) returns file
+            and file.digest_as(number) returns _
+            and own.runs[i].could_be_shown_as(number, own.ledger, sweep)
+            and file.would_find(number, own.ledger) {
           shown != own.runs[i] and shown.number < number
         }
       }
@@ -128,6 +135,7 @@ pub fn Plan.by_own_numbers(sweep: Sweep, census: Census, earlier: Exports) -> Pl
   // Each run has the number that the ledger has for its combination.
   claim every run in result.runs { run.is_entered_in(result.ledger, sweep) }
   claim result.ledger.builds_on(earlier.ledger)
+  claim identical(result.ledger.reports, earlier.ledger.reports)
 
   // Each run's status compares its own file with the one that was exported under its number.
   claim every run in result.runs {
@@ -174,13 +182,17 @@ pub fn Plan.by_own_numbers(sweep: Sweep, census: Census, earlier: Exports) -> Pl
 
 // A combination's file, while its number is still to be settled. Without {{=#}} that makes no
 // difference, so it's hashed just once.
-type RunFile { sweep: read Sweep, steps: [Size], key: Text }
+pub type RunFile { sweep: read Sweep, steps: [Size], key: Text }
 
-fn RunFile.of(sweep: Sweep, steps: [Size]) -> RunFile {
+pub fn RunFile.of(sweep: Sweep, steps: [Size]) -> RunFile {
   RunFile { sweep, steps, key: key_of(sweep, steps) }
 }
 
-fn RunFile.digest_as(self, number: RunNumber) -> Text {
+pub fn RunFile.digest_as(self, number: RunNumber) -> Text {
+  claim if key_of(@sweep, @steps) returns key and key == @key {
+    result == digest_at(@sweep, @steps, number)
+  }
+
   if @sweep.is_numbered() { ledger.digest_of(@sweep.render(@steps, number)) } else { @key }
 }
 
@@ -190,8 +202,9 @@ pub fn key_of(sweep: Sweep, steps: [Size]) -> Text {
   if sweep.is_numbered() { ledger.outline_of(file) } else { ledger.digest_of(file) }
 }
 
+// `digest_is_of_the_file` shows that this is right for a sweep without {{=#}} too.
 pub spec fn digest_at(sweep: Sweep, steps: [Size], number: Int) -> Text {
-  ledger.digest_of(sweep.render(steps, number))
+  ledger.digest_of(sweep.render(steps, if sweep.is_numbered() { number } else { 0 }))
 }
 
 pub spec fn Run.is_entered_in(self, recorded: Ledger, sweep: Sweep) -> Bool {
@@ -202,8 +215,12 @@ pub spec fn Run.is_entered_in(self, recorded: Ledger, sweep: Sweep) -> Bool {
 pub spec fn Run.could_be_shown_as(self, number: Int, recorded: Ledger, sweep: Sweep) -> Bool {
   recorded.digests.get(@number - 1) != digest_at(sweep, @steps, @number)
     and recorded.digests.get(number - 1) == digest_at(sweep, @steps, number)
-    and recorded.has_key(number, key_of(sweep, @steps))
     and recorded.is_spare(sweep.names(), number)
+}
+
+// A file with {{=#}} is only looked for among the runs that have its outline.
+pub spec fn RunFile.would_find(self, number: Int, recorded: Ledger) -> Bool {
+  not @sweep.is_numbered() or recorded.has_key(number, @key)
 }
 
 pub spec fn Run.is_accounted_for(self, sweep: Sweep, earlier: Ledger, updated: Ledger) -> Bool {

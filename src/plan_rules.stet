@@ -40,6 +40,13 @@ pub proof fn numbers_last(
   }
 }
 
+// The digest that a run is judged by is that of the file that's written under its number.
+pub proof fn digest_is_of_the_file(sweep: Sweep, steps: [Size], number: Int) {
+  claim if sweep.render(steps, number) returns file and sweep.render(steps, 0) returns _ {
+    digest_at(sweep, steps, number) == ledger.digest_of(file)
+  }
+}
+
 // No two runs of a sweep share a number.
 pub proof fn numbers_differ(sweep: Sweep, census: Census, earlier: Exports) {
   require census.lists_steps_of(sweep)

@@ -26,17 +26,25 @@ pub fn Reports.is_settled(self) -> Bool { @tables.size <= 1 and @jobs.is_empty()
 
 // A run that's due stays so, whether or not it's written again.
 pub fn Reports.plan_jobs(edit self, runs: [Run]) {
+  claim every run in runs { @jobs.has(run.number) }
+  claim every number, job in old @jobs { @jobs.get(number) == job }
+
   for run in runs {
     if not @jobs.has(run.number) { @jobs[run.number] = :planned }
   }
 }
 
 pub fn Reports.mark_due(edit self, runs: [Run]) {
+  claim every run in runs { @jobs.get(run.number) == :due }
+  claim every number, job in old @jobs { job is :planned or @jobs.get(number) == :due }
+
   for run in runs { @jobs[run.number] = :due }
 }
 
 // Returns the runs of the next line, in order.
 pub fn Reports.due_jobs(self) -> List<Int> {
+  claim every number: RunNumber { result.has(number) == (@jobs.get(number) == :due) }
+
   @jobs.filter_map((number, job) => if job is :due { Int(number) } else { none }).sorted()
 }
 
@@ -44,6 +52,8 @@ pub fn Reports.drop_due_jobs(edit self) { @jobs.retain((_, job) => job is :plann
 
 // Returns what jobs.txt holds with a line added. The user may have left its last one open.
 pub fn with_line(earlier: [u8], numbers: [Int]) -> List<u8> {
+  claim earlier.is_prefix_of(result)
+
   is_open = not earlier.is_empty() and not earlier.ends_with("\n")
   concat([earlier, if is_open { "\n" } else { "" }, as_ranges(numbers), "\n"])
 }

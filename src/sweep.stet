@@ -251,6 +251,7 @@ pub fn Sweep.is_numbered(self) -> Bool { @pieces.any(piece => piece is :number) 
 // Returns the input file of a combination, as the run with this number.
 pub fn Sweep.render(self, steps: [Size], number: Int) -> Text {
   claim result.bytes == @file_at(steps, number)
+  claim if not @is_numbered() { result.bytes == @file_at(steps, 0) }
 
   var file = ""
   for piece in @pieces {
