@@ -41,7 +41,7 @@ None.
 - A link in place of a run's folder isn't followed, so the run is missing. An export that would write a missing input there, or where a file has the folder's name, is refused.
 - An editor without `--as` follows the folder of runs, even if another editor's export gave that its input name after this one started. `--as` is refused in a folder with runs from before extensions were recorded. A name that `--as` can't take gives exit code 2, like any other wrong option.
 - runs.csv is saved before jobs.txt, so an export that can't save the table adds no line. Anything else that's called runs.csv, such as a folder or a link, moves to replaced/ like an edited table.
-- A run that a stopped export wrote is in the next line of jobs.txt even if it has since left the folder or the sweep. What was written before there was a jobs.txt isn't listed, even if that export stopped.
+- A run that a stopped export wrote is in the next line of jobs.txt even if it has since left the folder or the sweep. An export that stops after it has added its line has listed its runs. What an earlier version of the editor wrote isn't listed, even if that export stopped.
 - An export that's killed can leave hidden files that end in `.saving~`. They aren't taken for runs.
 - A file that has only CR LF line endings keeps them, and so do its runs. A byte-order mark likewise stays at the start of each.
 - After a signal or a dropped connection, unsaved text goes to unsaved.N in the folder of runs, and each start mentions it until it's removed. If it can't be written there, it's printed to standard error. So an editor that's waiting for its disk or its terminal doesn't end at a signal until that wait does.

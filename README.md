@@ -7,6 +7,27 @@ A terminal editor in which one simulation input file holds lists and ranges. It 
 
 The runs go to the folder FILE.runs, or to the one that `--out FOLDER` names. The program may only touch the working folder and the paths that you give it, so a file that's elsewhere needs `--out`. It won't follow a symbolic link out of the working folder, so give the real path instead.
 
+## From a sweep to a job array
+1. Write the lists into the input file. If the runs will share a folder, give each its own output with a line such as `log melt-{{=#}}.log`.
+2. Open it. If your program needs its input to have a certain name, give that with `--as`, and each run gets a folder, as in melt.in.runs/run-0007/INCAR. Later starts don't need the option.
+
+       tmp/main melt.in --as INCAR
+
+3. Press Ctrl-X, and then Enter.
+4. Write a job script that finds its run by its number. This is job.sh, for Slurm:
+
+       #!/bin/sh
+       cd "$(printf 'run-%04d' "$SLURM_ARRAY_TASK_ID")" && vasp_std
+
+5. Submit the last line of jobs.txt, which looks like `1-3,7`:
+
+       cd melt.in.runs
+       sbatch --array="$(tail -n 1 jobs.txt)" ../job.sh
+
+6. Read runs.csv into your analysis, to see which values each run has.
+
+After you extend the sweep, repeat steps 3 and 5. An export that has no runs to list adds no line, so the last one is then the one that you've submitted already.
+
 ## Writing a sweep
 This is examples/melt.in, which means 156 runs:
 
@@ -28,6 +49,7 @@ This is examples/melt.in, which means 156 runs:
 | `n {{1..8, 20}}`, `x {{0..1 by 0.25}}`, `tol {{1e-6..1e-3 times 10}}` | Ranges, in exact decimals |
 | `flags {{"a, b", ""}}` | Values that have commas, or are empty. The quotes aren't written |
 | `{{=dt}}` | A list's value again |
+| `{{=#}}` | The run's number as its file's name has it, such as 0007 |
 | `{{="{{"}}`, `{{="@@"}}` | Text that would otherwise be read as markup |
 | `@@tie dt size` | Lists that advance together |
 | `@@exclude dt / size > 0.5 and n in (1, 2)` | Combinations to leave out. A condition can use `== != < <= > >= in + - * / and or not` and parentheses |
@@ -45,7 +67,7 @@ Put quotes around versions such as 3.10 before their first export. Without them,
 | F1 | Shows the rest |
 
 ## Exports
-Each run is a file such as run-0007.in. The folder's ledger.json has a line for each run, with its values. Keep it, since that's where the numbers are remembered. When a file is replaced, its `values` start afresh with the combination that replaced it. The others move to `former_values`, and keep the number.
+Each run is a file such as run-0007.in, or with `--as INCAR`, run-0007/INCAR. The folder's ledger.json has a line for each run, with its values. Keep it, since that's where the numbers are remembered. When a file is replaced, its `values` start afresh with the combination that replaced it. The others move to `former_values`, and keep the number.
 
 | A run is | If | An export |
 |-|-|-|
@@ -57,9 +79,15 @@ Each run is a file such as run-0007.in. The folder's ledger.json has a line for 
 
 An export records which files it wrote, even if it stops. Where it can't, as after a kill or on a disk that stays full, the editor goes by which files are in the folder, and the next export records that. Files that you move away before then are written twice.
 
+With `--as`, a run's status goes by its input alone, and whatever else is in its folder is your results. A missing input is written again beside them. Before an outdated or unfinished run is written, its whole folder moves to replaced/run-0007.1, then .2, and so on. If anything has the name of a new run's folder, the export is refused.
+
+Each export that finishes also leaves two files in the folder of runs. If it can't save one, it says that it stopped, and the next export makes up for it.
+- **runs.csv** has a row for each run of the present sweep, by rising number: `run.number`, `run.file`, `run.status` and then the lists' values. If you've changed it, your version first moves to replaced/runs.csv.1, then .2.
+- **jobs.txt** gains a line with the runs that were written since its last one, by this export or by ones that stopped. After a kill, or on a disk that stays full, a run may be listed twice. And if such an export wrote a file that you move away before the next, that run isn't listed until it's written again.
+
 Suppose that you export `dt 5`, then `dt {{5, 6}}`, and settle on `dt 6`. The runs that have those very files then stand in for the first export's, and you see their numbers and statuses. A stand-in is the lowest run that has exactly the file, was exported with a list that the sweep no longer has, and belongs to no combination of the present lists. This changes no number in the ledger, and lasts only while the files match. After any other change to the fixed text, you're back at the first export's runs, outdated. Write `dt {{6}}` to avoid that.
 
-A folder belongs to the extension of its first export, and having none counts as one. A sweep with another is refused, so give it its own `--out`. A folder from before extensions were recorded takes that of its next export.
+A folder belongs to the `--as` name of its first export, or else to its extension, and having none counts as one. A sweep with another is refused, so give it its own `--out`. With a name, the sweep's extension doesn't matter. A folder from before extensions were recorded takes that of its next export.
 
 ## What's proved, and what's tested
 The proofs start from the lists and the @@ lines as they've been read. They cover the calls that return, and don't rule out a panic. A file is compared by its SHA-256 digest.
@@ -67,12 +95,14 @@ The proofs start from the lists and the @@ lines as they've been read. They cove
 | Rule | Proved | Only tested |
 |-|-|-|
 | The count | A finished search has each combination for which no exclusion holds, once, and no other. No two have the same values, and no choice of values is left out. It gives up only above the limit, or at a condition that can't be judged. The count on the screen is the number that it found. For a sweep that's too large to list, the sizes are multiplied exactly | Reading the text, expanding ranges, telling which values are the same, and judging one condition. That the search on the screen is the latest text's. The rest of the count's line, and the factor at the caret |
-| Ties | Ties are refused exactly when one has lists of different lengths. Each @@tie line's lists are on one axis, and lists that no chain of ties links aren't. A run's file is the text with its values filled in, and those of tied lists all come from the same place | Finding the @@tie lines, and reading their names |
-| Run numbers | A combination is its lists' names and values, whatever their order, their other values or their ties. Nothing that's done to a ledger changes a combination's number. A run is shown under that number, unless its file differs and a stand-in has its very file. It then gets the lowest stand-in that no other run has, and the ledger is the same as without it. No two runs of a sweep share a number. A used number goes to a new combination only if it has the same file, and such a number is always taken if one is free. A ledger that's rebuilt from its saved rows has the same numbers and digests | Writing those rows as JSON and reading them, and that a saved ledger is accepted. The order in which new runs are numbered |
-| Exports | Each run's status follows from its file, the ledger and the files that are present. An export locks the folder, reads the ledger, and saves the updated one before it moves or writes any run's file, even if there's none to write. That ledger has each file that it's about to write as unwritten, except the missing, and a run whose mark hasn't been cleared is unfinished. If it succeeds, it has saved a file under the name of every new or unfinished run, and every missing or outdated one that you asked for. It writes no other run, deletes none and overwrites none. It sets aside only outdated files, if you asked, and those in an unfinished run's way. It records the extension, and a folder whose ledger has another is refused | Saving those marks and the extension, and clearing a mark exactly when its file was written. Finding which files are present, and naming them. Which `values` are former ones. Old files in a folder that was shared before extensions were recorded. The last step, in which a run's text goes to the disk. That an export does succeed, and holds its lock to the end. Exports that meet kills, power cuts, a failing disk or other exports |
+| Ties | Ties are refused exactly when one has lists of different lengths. Each @@tie line's lists are on one axis, and lists that no chain of ties links aren't. A run's file is the text with its values and its number filled in, and the values of tied lists all come from the same place | Finding the @@tie lines, and reading their names |
+| Run numbers | A combination is its lists' names and values, whatever their order, their other values or their ties. Nothing that's done to a ledger changes a combination's number. A run is shown under that number, unless its file differs and a stand-in has its very file. It then gets the lowest stand-in that no other run has, and the ledger is the same as without it. No two runs of a sweep share a number. A used number goes to a new combination only if it has the same file, and such a number is always taken if one is free. With `{{=#}}`, files are compared under the earlier run's number, and one is sure to be found only if the ledger has its outline, which is a checksum of the file with 0000 for its number. A ledger that's rebuilt from its saved rows has the same numbers and digests | Writing those rows as JSON and reading them, and that a saved ledger is accepted. The order in which new runs are numbered. That outlines are recorded, and find the runs that had `{{=#}}` in the same places |
+| Exports | Each run's status follows from its file, the ledger and the files that are present. An export locks the folder, reads the ledger, and saves the updated one before it moves or writes any run's file, even if there's none to write. That ledger has each file that it's about to write as unwritten, except the missing, and a run whose mark hasn't been cleared is unfinished. If it succeeds, it has saved a file under the name of every new or unfinished run, and every missing or outdated one that you asked for. Each has the number that it's written under. It writes no other run, deletes none and overwrites none. It sets aside only outdated runs' files or folders, if you asked, those in an unfinished run's way, and runs.csv. It has set aside all of those runs' before it writes any, except a folder that it found empty. It records the extension or the `--as` name, and a folder whose ledger has another is refused | Saving those marks, the extension and the name, telling that a folder is empty, and clearing a mark exactly when its file was written. Finding which files are present, and naming them. Which `values` are former ones. Old files in a folder that was shared before extensions were recorded. The last step, in which a run's text goes to the disk. That an export does succeed, and holds its lock to the end. Exports that meet kills, power cuts, a failing disk or other exports |
+| runs.csv | An export that succeeds has saved it. What had its name is set aside first, unless the ledger has its digest | Its rows, and that only the editor's own tables get their digests in the ledger |
+| jobs.txt | Each run is marked as a job in the saved ledger before its file is written. An export that succeeds has saved a line for the runs that it wrote and those that it found due, or none if there are none, after what it read from the file | Spelling the line, and that it has no other run. That a stopped export's runs are found due by the next, and are listed just once unless it was killed |
 | The preview | | That it shows the file that's exported, and its number |
 | Unsaved text | If the editor ends without your quitting it, modified text is saved whole in a new file, or something is printed if that fails | Telling whether the text is modified, saving it, and asking before you quit. Where a rescue goes and what it prints. That a signal leaves time for it, and that it succeeds beside other rescues |
 
-Drawn histories of edits and exports are also compared with a plain model, src/model.tests. They have ranges, ties, other spellings, and lists that are added, renamed or made fixed. Each export reads the saved ledger, and some meet a failing disk.
+Drawn histories of edits and exports are also compared with a plain model, src/model.tests. They have ranges, ties, other spellings, `{{=#}}`, and lists that are added, renamed or made fixed. Each export reads the saved ledger, and some meet a failing disk. The model has runs.csv and jobs.txt too. Other histories, with `--as` and kills, check that no result is lost or meets a different input.
 
-Checked at run time: a ledger.json whose numbers are out of place or clash is refused, and so is a new run whose file name is taken.
+Checked at run time: a ledger.json whose numbers are out of place or clash is refused, and so is a new run whose file's or folder's name is taken.
