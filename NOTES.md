@@ -1,7 +1,7 @@
 # Notes
 
 ## Open questions
-None.
+- Should a missing run that has results get fresh copies? Its WAVECAR is by then a result, and its POSCAR is what the results came from, so copying over either would break rule 10. For now it keeps the files that it has, and gets only those that it lacks. Move its folder away to get fresh ones. Copies aren't recorded, so one that it lacks may differ from the one that it ran with.
 
 ## Rules that must always hold
 1. The count that I see is the number of different combinations that my exclusions permit.
@@ -16,6 +16,7 @@ None.
 10. An export never changes or deletes my results, and never puts a different input beside them.
 11. The number in a run's file is the one that it's written under.
 12. Every run that's written is in jobs.txt once an export has finished.
+13. An export that stops never leaves part of a copy under its name, or an input that it wrote without the @@copy files beside it.
 
 ## Other rules
 - A combination is its lists' names and values. One that the ledger doesn't know takes over an earlier run's number if it makes exactly that run's file, and no combination of the same names has that number. So renaming a list, or turning a fixed value into a list or back into that value, doesn't repeat runs. The next export records the match, even if it writes nothing. If other text changes before that, the runs are new.
@@ -37,7 +38,11 @@ None.
 - The folder is read at the start, and before and after each export. A damaged ledger keeps the editor from starting, as does a file that isn't UTF-8.
 - An export that can't even save the ledger changes nothing, so its runs stay new or outdated.
 - If a different file has an unfinished run's name, as its old version may, the run stays unfinished, and the export moves that file to replaced/. But after a kill, any file with the name of a run that was new is taken for its own.
-- With a folder for each run, an unfinished run's folder moves to replaced/ even without `o`, since its results may be from an older input. One that holds nothing, or only what a killed export left, is used as it is.
+- With a folder for each run, an unfinished run's folder moves to replaced/ even without `o`, since its results may be from an older input. One that holds nothing, or only what a stopped export left, is used as it is, unless a copy in it differs from its file.
+- A missing run has results if its folder has any name that no @@copy line gives. If it has none, and a copy in it differs from its file, the folder moves to replaced/ and the run gets fresh copies. An export that would write a missing run is refused if a folder or a link has a copy's name there.
+- An @@copy path is taken as it's typed, with no quotes, lists or `~`. It may have `..`, begin with a slash or be a link, if it leads to a file within the editor's reach. A slash at its end doesn't count as a part.
+- The @@copy files are checked at Enter, even if there's no run to write. An export stops if one of them is rewritten while it's being copied.
+- A copy has its file's permissions, as with cp, but its owner may always read and write it.
 - A link in place of a run's folder isn't followed, so the run is missing. An export that would write a missing input there, or where a file has the folder's name, is refused.
 - An editor without `--as` follows the folder of runs, even if another editor's export gave that its input name after this one started. `--as` is refused in a folder with runs from before extensions were recorded. A name that `--as` can't take gives exit code 2, like any other wrong option.
 - runs.csv is saved before jobs.txt, so an export that can't save the table adds no line. Anything else that's called runs.csv, such as a folder or a link, moves to replaced/ like an edited table.
