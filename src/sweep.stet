@@ -3,6 +3,7 @@ import big { Nat }
 import scan
 import ./axis { Axis }
 import ./condition { Condition, Operand }
+import ./copy_line { CopyLine }
 import ./encoding { Encoding }
 import ./grid { is_combination }
 import ./layout { spell_number }
@@ -21,6 +22,7 @@ pub type Sweep {
   pub readonly number_spans: List<Span>,
   pub readonly ties: List<Tie>,
   pub readonly exclusions: List<Exclusion>,
+  pub readonly copies: List<CopyLine>,
   pub readonly pieces: List<Piece>,
 }
   claim are_places_of(@places, @axes)
@@ -55,10 +57,11 @@ pub fn Sweep.parse(text: Str, encoding: Encoding = Encoding {}) -> Sweep {
       }
   }
 
-  // Its ties and exclusions are those of the @@ lines.
+  // Its ties, exclusions and copies are those of the @@ lines.
   claim if succeeds {
     Template.parse(text, encoding) returns typed
-      and read_directives(text, typed.directives, typed.choices) == (result.ties, result.exclusions)
+      and read_directives(text, typed.directives, typed.choices)
+        == (result.ties, result.exclusions, result.copies)
   }
 
   // Lists that no chain of ties links are on different axes.
@@ -68,29 +71,40 @@ pub fn Sweep.parse(text: Str, encoding: Encoding = Encoding {}) -> Sweep {
 
   Template { pieces, choices, references, number_spans, directives } =
     Template.parse(text, encoding)
-  (ties, exclusions) = read_directives(text, directives, choices)
+  (ties, exclusions, copies) = read_directives(text, directives, choices)
   axes = tying.make_axes(choices, ties, scan.new(text))
   places = find_places(axes, choices)
-  Sweep { axes, places, references, number_spans, ties, exclusions, pieces }
+  Sweep { axes, places, references, number_spans, ties, exclusions, copies, pieces }
 }
 
-fn read_directives(text: Str, spans: [Span], choices: [Choice]) -> (List<Tie>, List<Exclusion>) {
+fn read_directives(
+  text: Str,
+  spans: [Span],
+  choices: [Choice],
+) -> (List<Tie>, List<Exclusion>, List<CopyLine>) {
   claim if succeeds {
     every tie in result.0 { tie.is_among(choices) }
   }
 
-  var ties = List<Tie>(), exclusions = List<Exclusion>()
+  var ties = List<Tie>(), exclusions = List<Exclusion>(), copies = List<CopyLine>()
   for span in spans {
     match read_directive(text, span, choices) {
       :tie(tie) => ties.push(tie)
       :exclusion(exclusion) => exclusions.push(exclusion)
+      :copy_line(line) => {
+        if copies.any(earlier => earlier.name == line.name) {
+          fail scan.new(text).error_at(span.start, "two copies would be named {line.name}")
+        }
+
+        copies.push(line)
+      }
     }
   }
 
-  (ties, exclusions)
+  (ties, exclusions, copies)
 }
 
-type Directive = tie(Tie) | exclusion(Exclusion)
+type Directive = tie(Tie) | exclusion(Exclusion) | copy_line(CopyLine)
 
 fn read_directive(text: Str, span: Span, choices: [Choice]) -> Directive {
   claim if succeeds and result is :tie(tie) { tie.is_among(choices) }
@@ -102,7 +116,8 @@ fn read_directive(text: Str, span: Span, choices: [Choice]) -> Directive {
   match template.read_name(edit input) {
     "tie" => :tie(Tie { names: tying.read_names(edit input, choices), span })
     "exclude" => :exclusion(Exclusion { condition: Condition.read(edit input, choices), span })
-    else => fail input.error_at(span.start, "expected @@tie or @@exclude")
+    "copy" => :copy_line(CopyLine.read(edit input, span))
+    else => fail input.error_at(span.start, "expected @@tie, @@exclude or @@copy")
   }
 }
 
@@ -319,5 +334,7 @@ fn growth(value: Str, braces: Span, typed: Span) -> Int {
 
 // Counts the @@ lines above this offset of the text, which a run's file doesn't have.
 pub fn Sweep.directives_above(self, offset: Size) -> Size {
-  @ties.count(tie => tie.span.end < offset) + @exclusions.count(line => line.span.end < offset)
+  @ties.count(tie => tie.span.end < offset)
+    + @exclusions.count(line => line.span.end < offset)
+    + @copies.count(line => line.span.end < offset)
 }

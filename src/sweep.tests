@@ -56,6 +56,19 @@ test "a faulty tie is refused" {
   expect problem_with([lists, "@@tye a b"]).starts_with("2:1 expected @@tie")
 }
 
+test "an @@copy line has a path, which is taken as it's typed, and isn't in the runs" {
+  sweep = parse_lines(["@@copy \t my cell  \r", `a {{1, 2}}`, `  @@copy ../pots/{{1, 2}}`, "end"])
+  expect sweep.copies.map(line => (line.path, line.name))
+    == [("my cell", "my cell"), (`../pots/{{1, 2}}`, `{{1, 2}}`)]
+  expect sweep.sizes() == [2] and sweep.render([1], 1) == "a 2\nend"
+}
+
+test "an @@copy line needs a path, with a last part of its own" {
+  expect problem_with([`a {{1, 2}}`, each("@@copy", "@@copy \t\r"), "POSCAR"]).starts_with("2:")
+  expect problem_with([`a {{1, 2}}`, "@@copy POSCAR", each("@@copy old/POSCAR", "@@copy POSCAR/ ")])
+    == "3:1 two copies would be named POSCAR"
+}
+
 test "a quoted value and a number that are easily taken for each other are a mistake" {
   one_value = `1:5 "3.1" and 3.10 are one value spelled differently; quote both or neither`
   expect problem_with([`v {{"3.1", 3.10}}`]) == one_value

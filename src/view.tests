@@ -143,6 +143,11 @@ test "the preview follows the caret, and can be scrolled from the table" {
   expect desk.press(each(down.repeat(80), ctrl_r + "j".repeat(16))).contains("n=7")
 }
 
+test "the preview follows the caret past @@copy lines" {
+  lines = List.filled_by(40, index => "@@copy f{index}\n").join("")
+  expect Desk(lines + `n={{7, 8}}` + "\n".repeat(80)).press(down.repeat(40)).contains("n=7")
+}
+
 test "the preview shows a value at the end of a long line" {
   expect Desk("x ".repeat(600) + `T={{7, 8}}`, (80, 24)).press(end).contains("T=7")
 }
