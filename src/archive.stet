@@ -10,6 +10,7 @@ import ./census { Census }
 import ./layout { InputName, Layout }
 import ./ledger { Ledger, Progress, RunNumber }
 import ./ledger_file
+import ./originals { Original }
 import ./plan { Exports, Plan, Run, RunFile, Status }
 import ./reports { Job, Reports, jobs_name, table_name }
 import ./sweep { Sweep }
@@ -28,7 +29,7 @@ table batch_size(layout: Layout) -> Int {
 }
 
 // `asked` is the layout that the command line asks for.
-pub data Archive { path: Path, asked: Layout }
+pub data Archive { path: Path, sweep_file: Text, asked: Layout }
 
 // Which runs the user wants written, besides the new and the unfinished.
 pub data Wanted { missing: Bool = true, outdated: Bool = false }
@@ -51,6 +52,7 @@ fn Wanted.after_export(self, run: Run) -> Run {
 pub fn Archive.new(take path: Path, sweep_file: Str, take input: InputName? = none) -> Archive {
   Archive {
     path,
+    sweep_file,
     asked: if input is some(name) { :folders(name) } else { Layout.like(sweep_file) },
   }
 }
@@ -351,12 +353,19 @@ pub fn Archive.export(self, sweep: Sweep, census: Census, wanted: Wanted) -> Lis
     Archive.record_written,
   ]
 
+  // An export that's refused doesn't even make the folder.
+  if not sweep.copies.is_empty() and not io.exists(@path) {
+    originals.check_places(sweep.copies, @asked)
+  }
+
+  _sources = sweep.copies.map(line => Original.open(line, @sweep_file))
   folder = Folder.open_or_create(@path)
   _lock = folder.lock(lock_wait)
 
   // Another editor may have exported since this one last looked.
   earlier = @read_exports(folder)
   layout = @layout_for(earlier.ledger)
+  originals.check_places(sweep.copies, layout)
   var fresh = Plan.of(sweep, census, earlier)
   needed = fresh.runs.filter(run => wanted.includes(run.status))
   refuse_strangers(folder, layout, needed)
