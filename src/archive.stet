@@ -358,7 +358,7 @@ pub fn Archive.export(self, sweep: Sweep, census: Census, wanted: Wanted) -> Lis
     originals.check_places(sweep.copies, @asked)
   }
 
-  _sources = sweep.copies.map(line => Original.open(line, @sweep_file))
+  sources = sweep.copies.map(line => Original.open(line, @sweep_file))
   folder = Folder.open_or_create(@path)
   _lock = folder.lock(lock_wait)
 
@@ -382,7 +382,7 @@ pub fn Archive.export(self, sweep: Sweep, census: Census, wanted: Wanted) -> Lis
   var done: Size = 0, reported = copy fresh.ledger.reports
   {
     retire_old_files(folder, layout, needed)
-    write_files(folder, layout, sweep, needed, edit done)
+    write_files(folder, layout, sweep, needed, sources, edit done)
     reported.mark_due(needed)
     save_table(folder, table, edit reported)
     tasks.uncanceled(forever, () => list_jobs(folder, edit reported))
@@ -593,8 +593,15 @@ fn save_ledger(folder: Folder, recorded: Ledger) {
 }
 
 // If it fails, at least the first `done` of the runs have been written.
-fn write_files(folder: Folder, layout: Layout, sweep: Sweep, runs: [Run], edit done: Size) {
-  claim never uses files except [file_changes.save_many, stage_run, SaveBatch.commit]
+fn write_files(
+  folder: Folder,
+  layout: Layout,
+  sweep: Sweep,
+  runs: [Run],
+  sources: [Original],
+  edit done: Size,
+) {
+  claim never uses files except [file_changes.save_many, write_copies, stage_run, SaveBatch.commit]
   claim if succeeds { file_changes.save_many returned _ }
   claim before stage_run(_, _, used, number, contents) {
     used == layout and any run in runs {
@@ -612,6 +619,11 @@ fn write_files(folder: Folder, layout: Layout, sweep: Sweep, runs: [Run], edit d
 
   file_changes.save_many((edit batch) => {
     for index, run in runs {
+      // The copies are on the disk before their inputs are begun, so no stop can leave one without.
+      if index % batch_size(layout) == 0 and not sources.is_empty() {
+        write_copies(folder, layout, runs[index..].first_items(batch_size(layout)), sources)
+      }
+
       stage_run(edit batch, folder, layout, run.number, sweep.render(run.steps, run.number))
       if (index + 1) % batch_size(layout) == 0 {
         batch.commit()
@@ -621,6 +633,17 @@ fn write_files(folder: Folder, layout: Layout, sweep: Sweep, runs: [Run], edit d
   })
 
   done = runs.size
+}
+
+fn write_copies(folder: Folder, layout: Layout, runs: [Run], sources: [Original]) {
+  file_changes.save_many((edit batch) => {
+    for run in runs {
+      name = layout.entry_name(run.number)
+      folder.make_folders(name, durable: false)
+      inside = folder.subfolder(name)
+      for source in sources { source.stage_copy(edit batch, inside) }
+    }
+  })
 }
 
 fn stage_run(edit batch: SaveBatch, folder: Folder, layout: Layout, number: Int, contents: Str) {

@@ -1,20 +1,22 @@
 // The files that a sweep's @@copy lines name, as an export finds them.
 import error
+import file_changes { SaveBatch, SaveOptions }
 import file_details
-import io
+import io { Folder }
 import system
 import ./copy_line { CopyLine }
 import ./layout { Layout }
 
 // It's kept open and isn't held in memory, since a WAVECAR can have many gigabytes.
-pub type Original { pub readonly name: Text, file: io.File }
+pub type Original { pub readonly name: Text, file: io.File, as_opened: io.Stat, mode: Int }
 
 // Fails unless all of the file can be read. `sweep_file` is as the command line gave it.
 pub fn Original.open(line: CopyLine, sweep_file: Str) -> Original {
   {
     file = file_details.open_regular_file(locate(line.path, sweep_file))
+    (as_opened, mode) = (file.stat(), file_details.metadata_of(file).mode)
     file.read_with(_ => {})
-    Original { name: line.name, file }
+    Original { name: line.name, file, as_opened, mode }
   } catch e {
     fail error.other("can't copy {e}")
   }
@@ -24,6 +26,16 @@ pub fn Original.open(line: CopyLine, sweep_file: Str) -> Original {
 fn locate(path: Str, sweep_file: Str) -> Path {
   folder = if sweep_file.find_last('/') is some(slash) { sweep_file[..slash + 1] } else { "" }
   system.any_path(if path.starts_with("/") { path } else { folder + path })
+}
+
+// Fails if the file has changed since it was opened, as the copy might mix two versions.
+pub fn Original.stage_copy(self, edit batch: SaveBatch, folder: Folder) {
+  // A run has to be able to write its WAVECAR, even if the original is read-only.
+  options = SaveOptions { mode: (@mode & 0o777) | 0o600, overwrite: :nothing }
+  batch.stage(folder, @name, options, add => {
+    @file.read_with(chunk => add(chunk))
+    if @file.stat() != @as_opened { fail @file.error(:changed) }
+  })
 }
 
 // Fails unless each run has a place for these copies.
