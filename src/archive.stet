@@ -1,10 +1,8 @@
 // The folder of exported files, with its ledger.
-import codec
 import error
 import file_changes { SaveBatch, SaveOptions }
 import file_trees
 import io { Folder }
-import sha256
 import tasks
 import ./census { Census }
 import ./layout { InputName, Layout }
@@ -221,9 +219,7 @@ fn digest_in(folder: Folder, name: Str) -> Text? {
     fail e
   }
 
-  var hash = sha256.Sha256.new()
-  opened.read_with(chunk => hash.add(chunk))
-  codec.hex(hash.digest())
+  originals.digest_of(opened)
 }
 
 fn read_ledger(folder: Folder) -> Ledger {
@@ -368,7 +364,7 @@ pub fn Archive.export(self, sweep: Sweep, census: Census, wanted: Wanted) -> Lis
   originals.check_places(sweep.copies, layout)
   var fresh = Plan.of(sweep, census, earlier)
   needed = fresh.runs.filter(run => wanted.includes(run.status))
-  refuse_strangers(folder, layout, needed)
+  refuse_strangers(folder, layout, needed, sources)
 
   record_replacements(sweep, needed, edit fresh.ledger)
   record_outlines(sweep, fresh.runs, wanted, edit fresh.ledger)
@@ -381,7 +377,7 @@ pub fn Archive.export(self, sweep: Sweep, census: Census, wanted: Wanted) -> Lis
 
   var done: Size = 0, reported = copy fresh.ledger.reports
   {
-    retire_old_files(folder, layout, needed)
+    retire_old_files(folder, layout, needed, sources)
     write_files(folder, layout, sweep, needed, sources, edit done)
     reported.mark_due(needed)
     save_table(folder, table, edit reported)
@@ -457,8 +453,8 @@ spec fn differ_only_in(a: Ledger, b: Ledger, runs: [Run]) -> Bool {
 }
 
 // Sets aside the files or the whole folders of the runs that are outdated. An unfinished run may
-// still have its old one.
-fn retire_old_files(folder: Folder, layout: Layout, runs: [Run]) {
+// still have its old one, and a missing run's folder may have nothing but old copies.
+fn retire_old_files(folder: Folder, layout: Layout, runs: [Run], sources: [Original]) {
   claim never uses files except [files.read, set_aside]
   claim before set_aside(_, name) {
     any run in runs {
@@ -472,28 +468,46 @@ fn retire_old_files(folder: Folder, layout: Layout, runs: [Run]) {
         (any set_aside(_, name) returned _ { name == layout.entry_name(run.number) })
           or (run.status is :unfinished
             and layout is :folders(_)
-            and any is_bare(_, name) returned true { name == layout.entry_name(run.number) })
+            and any look_into(_, name) returned :bare { name == layout.entry_name(run.number) })
       }
     }
   }
 
   for run in runs {
-    if run.status is not :outdated | :unfinished { continue }
-
     name = layout.entry_name(run.number)
-    if run.status is :unfinished and layout is :folders(_) and is_bare(folder, name) { continue }
-    set_aside(folder, name)
+    is_in_the_way = match run.status {
+      :new | :exported => false
+      :missing => not sources.is_empty() and look_into(folder, name, sources) is :old_copies
+      :outdated => true
+      :unfinished => layout is :files(_) or look_into(folder, name, sources) is not :bare
+    }
+
+    if is_in_the_way { set_aside(folder, name) }
   }
 }
 
-// Whether this is a folder with no more in it than a stopped export leaves.
-fn is_bare(folder: Folder, name: Str) -> Bool {
+// What has the name of a run's folder.
+type Occupant =
+  | bare        // A folder with no more in it than this export would leave if it stopped.
+  | old_copies  // One with no other names either, but with a copy that differs from its original.
+  | other       // Results, something that isn't a folder, or nothing.
+
+fn look_into(folder: Folder, name: Str, sources: [Original]) -> Occupant {
   inside = folder.list_names(name) catch e {
-    if e.reason is :missing | :not_folder | :link | :denied { return false }
+    if e.reason is :missing | :not_folder | :link | :denied { return :other }
     fail e
   }
 
-  inside.all(left => file_trees.is_unfinished(left))
+  if inside.any(
+    left => not file_trees.is_unfinished(left) and sources.all(source => source.name != left)
+  ) {
+    return :other
+  }
+
+  differs = sources.any(
+    source => inside.has(source.name) and digest_in(folder, "{name}/{source.name}") != source.digest
+  )
+  if differs { :old_copies } else { :bare }
 }
 
 // Has the ledger describe the files that the outdated and the unfinished runs are about to get.
@@ -534,8 +548,8 @@ fn record_outlines(sweep: Sweep, runs: [Run], wanted: Wanted, edit recorded: Led
 }
 
 // A file or a folder that the ledger doesn't know would be taken for the new run that gets its
-// name.
-fn refuse_strangers(folder: Folder, layout: Layout, runs: [Run]) {
+// name. Likewise, whatever has a copy's name beside a missing run's results is taken for the copy.
+fn refuse_strangers(folder: Folder, layout: Layout, runs: [Run], sources: [Original]) {
   for run in runs {
     name = layout.entry_name(run.number)
     if run.status is :new and folder.exists(name) {
@@ -547,6 +561,14 @@ fn refuse_strangers(folder: Folder, layout: Layout, runs: [Run]) {
         and folder.stat(name) is some(found)
         and found.kind is not :folder {
       fail error.other("{name} is already there, but is a file or a link, and not a folder")
+    }
+
+    if run.status is not :missing { continue }
+    for source in sources {
+      place = "{name}/{source.name}"
+      if folder.stat(place) is some(found) and found.kind is not :file {
+        fail error.other("{place} is already there, but is a folder or a link, and not a file")
+      }
     }
   }
 }
@@ -635,13 +657,21 @@ fn write_files(
   done = runs.size
 }
 
+// A file that has a copy's name already is kept. It's either that very copy, or is among a missing
+// run's results, which an export mustn't change or give a different input.
 fn write_copies(folder: Folder, layout: Layout, runs: [Run], sources: [Original]) {
   file_changes.save_many((edit batch) => {
     for run in runs {
       name = layout.entry_name(run.number)
       folder.make_folders(name, durable: false)
       inside = folder.subfolder(name)
-      for source in sources { source.stage_copy(edit batch, inside) }
+      for source in sources {
+        if inside.exists(source.name) {
+          inside.sync()  // The export that left it may have stopped before it synced the name.
+        } else {
+          source.stage_copy(edit batch, inside)
+        }
+      }
     }
   })
 }

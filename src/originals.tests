@@ -138,3 +138,125 @@ test "plain files can't have copies, but a folder that remembers --as can" {
   expect refusal_of("@@copy INCAR", plain).contains("the input's name")
   expect export_text(text, archive: plain) == [1, 2]
 }
+
+const with_wave = `a {{1}}` + both_lines + "\n@@copy WAVECAR"
+
+// Run 1 then has its copies, but no input.
+fn export_and_delete_the_input() {
+  io.save("WAVECAR", "guess")
+  _ = export_text(with_wave)
+  io.remove("out/run-0001/INCAR")
+}
+
+test "a missing run keeps its results and the files that they came from, and gets those it lacks" {
+  export_and_delete_the_input()
+  io.save("out/run-0001/WAVECAR", "converged")
+  io.save("out/run-0001/OUTCAR", "result")
+  io.remove("out/run-0001/POTCAR")
+  io.save("POSCAR", "cell 9")
+
+  expect export_text(with_wave) == [1] and not Fs.is_folder("out/replaced")
+  expect ["INCAR", "POSCAR", "WAVECAR", "OUTCAR"].map(name => file("run-0001/{name}"))
+    == ["a 1\n", first_cell, "converged", "result"]
+  expect Fs.files["out/run-0001/POTCAR"] == every_byte()
+}
+
+test "a missing run without results gets fresh copies, and different ones move with its folder" {
+  export_and_delete_the_input()
+  wave = each("guess", "better guess")
+  io.save("WAVECAR", wave)
+  expect export_text(with_wave, Wanted { missing: false }).is_empty()
+  expect file("run-0001/WAVECAR") == "guess"
+
+  expect export_text(with_wave) == [1] and file("run-0001/WAVECAR") == wave
+  expect file("replaced/run-0001.1/WAVECAR") == if wave == "guess" { none } else { "guess" }
+}
+
+test "a folder or a link doesn't pass for a missing run's copy" {
+  export_and_delete_the_input()
+  io.remove("out/run-0001/POSCAR")
+  if each(false, true) {
+    io.make_folders("out/run-0001/POSCAR")
+  } else {
+    file_details.make_symlink("nowhere", "out/run-0001/POSCAR")
+  }
+
+  expect refusal_of(with_wave).contains("run-0001/POSCAR")
+}
+
+type Stop = one_failure | kill | power_cut
+
+// Returns whether the export tried that many changes to the disk, and so met its stop.
+fn export_and_stop(text: Str, stop: Stop, changes: Int) -> Bool {
+  start = Fs.changes_tried
+  match stop {
+    :one_failure => Fs.failing_changes = [changes]
+    :kill => Fs.failing_changes = [changes] + List.filled(1000, 0)
+    :power_cut => Disk.power_loss_after = changes
+  }
+
+  _ = export_text(text, Wanted { outdated: true }) catch _ { [] }
+  (Fs.failing_changes, Disk.power_loss_after) = ([], -1)
+  Fs.changes_tried - start >= changes
+}
+
+// Whether each copy that's there is whole, and no input is there without both.
+fn is_sound(number: Int) -> Bool {
+  folder = "run-{number.zero_pad(4)}"
+  (cell, pot) = (file("{folder}/POSCAR"), Fs.files.get("out/{folder}/POTCAR"))
+  (cell is none or cell == first_cell)
+    and (pot is none or pot == every_byte())
+    and (file("{folder}/INCAR") is none or (cell is not none and pot is not none))
+}
+
+test "wherever an export stops, no input lacks its copies, and the next one's are fresh" {
+  set_time_limit(120s)
+  _ = export_text(`a {{1}} old` + both_lines)
+  _ = export_text(`a {{2}}` + both_lines)
+  io.remove_tree("out/run-0002")
+
+  // This has an outdated run, a missing one and a new one.
+  (text, stop, changes) = (`a {{1..3}}` + both_lines, each(Stop.all), each(0..=99))
+  expect not export_and_stop(text, stop, changes) or changes < 99
+  if stop is :power_cut { Disk.restart(each(0..4)) }
+  expect [1, 2, 3].all(number => is_sound(number))
+
+  cell = each(first_cell, "cell 9")
+  io.save("POSCAR", cell)
+  written = export_text(text, Wanted { outdated: true })
+  for n in 1..=3 {
+    expect file("run-000{n}/INCAR") == "a {n}\n"
+      and Fs.files["out/run-000{n}/POTCAR"] == every_byte()
+    expect file("run-000{n}/POSCAR") == if written.has(n) { cell } else { first_cell }
+  }
+
+  expect cell != first_cell or io.list_names("out/replaced") == ["run-0001.1"]
+}
+
+test "a power cut can't take back a copy that a killed export left for the next" {
+  set_time_limit(120s)
+  text = `a {{1}}` + both_lines
+  for changes in 0..50 {
+    io.remove_tree("out")
+    _ = export_and_stop(text, :kill, changes)
+    if file("run-0001/POTCAR") is not none { break }
+  }
+
+  expect file("run-0001/POTCAR") is not none and file("run-0001/INCAR") is none
+  _ = export_and_stop(text, :power_cut, each(0..30))
+  Disk.restart(each(0..12))
+  expect is_sound(1)
+}
+
+test "after a large export has stopped, the next gives every run its three files" {
+  set_time_limit(120s)
+  text = `a {{1..1000}}` + both_lines
+  expect export_and_stop(text, each(:one_failure, :kill), 3000)
+  numbers = List.filled_by(1000, index => index + 1)
+  rest = numbers.filter(number => file("run-{number.zero_pad(4)}/INCAR") is none)
+  expect 0 < rest.size < 1000 and numbers.all(number => is_sound(number))
+
+  expect export_text(text) == rest and file("jobs.txt") == "1-1000\n"
+  expect numbers.all(n => file("run-{n.zero_pad(4)}/INCAR") == "a {n}\n" and is_sound(n))
+  expect not Fs.is_folder("out/replaced")
+}
