@@ -61,6 +61,7 @@ table explain(status: Status) -> Str {
 fn ask_to_export(edit app: App) {
   :surveyed(survey) = app.outcome else return ui.spinner("Counting")
   has_folders = app.layout() is :folders(_)
+  copied = app.parsed().copies.map(line => line.path)
   some(:export(wanted)) = edit app.dialog else return
 
   var total = 0
@@ -74,6 +75,13 @@ fn ask_to_export(edit app: App) {
       ui.label("write {line}", palette.of_status(status))
     } else {
       ui.label("skip  {line}", palette.muted)
+    }
+  }
+
+  if not copied.is_empty() {
+    ui.text("\nEach run that's written gets a copy of {copied.join(", ")}.")
+    if survey.count(:missing) > 0 and wanted.missing {
+      ui.text("A missing run with results keeps any of those that it already has.")
     }
   }
 

@@ -11,6 +11,8 @@ In the text
   @@tie dt steps         These lists advance together
   @@exclude dt / dx > 0.5 and solver in (cg, gmres)
                          It has == != < <= > >= in + - * / and or not
+  @@copy pots/POTCAR     Copy this file into each run's folder. Needs
+                         --as. The path is from the sweep's folder
 
 Keys
   Ctrl-N, Ctrl-P         Preview the next or the previous run

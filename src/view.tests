@@ -314,6 +314,22 @@ test "a run with a folder is shown so, and the question says that its results mo
   expect Fs.files["out/run-0001/INCAR"] == "#a 1"
 }
 
+test "the question names the files to copy, which the help explains" {
+  var desk = Desk(`a {{1, 2}}` + "\n@@copy POSCAR\n@@copy pots/POTCAR", (80, 24))
+  desk.app.archive = Archive.new("out", "melt.in", "INCAR")
+  io.save("POSCAR", "cell")
+  screen = desk.press(ctrl_x)
+  expect screen.contains("a copy of POSCAR, pots/POTCAR.") and not screen.contains("keeps")
+  expect desk.press("\r").contains("can't copy \"pots/POTCAR\": no such file")
+
+  Fs.write_file("pots/POTCAR", "pot")
+  expect desk.press(ctrl_x + "\r").starts_with(" 2 runs   0 new   2 exported")
+  io.remove("out/run-0001/INCAR")
+  expect desk.press(ctrl_x).contains("A missing run with results keeps")
+  expect desk.press(escape).contains("1 missing")
+    and desk.press("\x1bOP").contains("Copy this file")
+}
+
 test "the help can be read to its end on a small screen" {
   var desk = Desk("", (80, 24))
   screen = desk.press("\x1bOP")
