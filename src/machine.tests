@@ -62,6 +62,31 @@ test "a kill or a power cut while run folders are replaced keeps the results fro
   })
 }
 
+test "a kill or a power cut leaves no part of a copy, and no input without its copies"
+    with scenarios {
+  scenarios.run(main.main, autostart: false, () => {
+    wave = "0123456789".repeat(1000)
+    write_file("study/s.in", `a {{1, 2}}` + "\n@@copy POSCAR\n@@copy ../WAVECAR")
+    write_file("study/POSCAR", "cell")
+    write_file("WAVECAR", wave)
+    editor = start_command("study/s.in --out out --as INCAR", has_terminal: true)
+    simulate(() => _ = finish(editor, export))
+    for number in [1, 2] {
+      has_input = read_file("out/run-000{number}/INCAR") is not none
+      for (name, contents) in [("POSCAR", "cell"), ("WAVECAR", wave[..])] {
+        found = read_file("out/run-000{number}/{name}")
+        expect found == contents or (found is none and not has_input)
+      }
+    }
+
+    expect finish(start_command("study/s.in --out out --as INCAR", has_terminal: true), export) == 0
+    for number in [1, 2] {
+      expect ["INCAR", "POSCAR", "WAVECAR"].map(name => read_file("out/run-000{number}/{name}"))
+        == ["a {number}\n", "cell", wave]
+    }
+  })
+}
+
 test "an editor that's been open since before another's export doesn't reuse its numbers"
     with scenarios {
   scenarios.run(main.main, autostart: false, () => {

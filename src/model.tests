@@ -278,3 +278,28 @@ pub fn ModelFolder.table(self, draft: Draft, runs: [ModelRun]) -> Text {
 
   text + "\n"
 }
+
+// The folder of one run that was exported with --as INCAR. Each Map has files by their names.
+pub data ModelRunFolder {
+  files: Map<Text, Text> = Map(),
+  replaced: List<Map<Text, Text>> = [],
+  last_input: Text? = none,
+}
+
+// Missing and outdated runs are both wanted. Returns whether the run is written.
+pub fn ModelRunFolder.export(edit self, input: Text, copies: Map<Text, Text>) -> Bool {
+  if @last_input == input and @files.has("INCAR") { return false }
+
+  has_results = @files.any((name, _) => not copies.has(name))
+  has_old_copies = not has_results and @files.any((name, contents) => copies[name] != contents)
+  if @last_input is not none and (@last_input != input or has_old_copies) {
+    @replaced.push(replace(edit @files, Map()))
+  }
+
+  for name, contents in copies {
+    if not @files.has(name) { @files[name] = contents }
+  }
+
+  (@files["INCAR"], @last_input) = (input, input)
+  true
+}

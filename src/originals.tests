@@ -2,6 +2,7 @@
 import system { FakeDisk, FakeLog }
 import ./archive { Archive, Wanted }
 import ./census { Census }
+import ./model { ModelRunFolder }
 import ./plan { Plan }
 import ./sweep { Sweep }
 
@@ -259,4 +260,58 @@ test "after a large export has stopped, the next gives every run its three files
   expect export_text(text) == rest and file("jobs.txt") == "1-1000\n"
   expect numbers.all(n => file("run-{n.zero_pad(4)}/INCAR") == "a {n}\n" and is_sound(n))
   expect not Fs.is_folder("out/replaced")
+}
+
+table Input | file: Str {
+  cell      | "POSCAR"
+  wave      | "WAVECAR"
+}
+
+type Chore =
+  | rewrite(Input)
+  | switch_line(Input)
+  | change_dt
+  | run_job
+  | delete_input
+  | delete(Input)
+
+type Chores = List<Chore> where it.size <= 4
+type Days = List<Chores> where 4 <= it.size <= 12
+
+fn files_in(path: Str) -> Map<Text, Text> {
+  folder = Folder.open_to_read("out")
+  Map.of(folder.list_names(path), name => (name, folder.read_text("{path}/{name}")))
+}
+
+test "through any history of copies and jobs, a run's folder agrees with a model" (days: Days) {
+  var expected = ModelRunFolder {}, dt = 1, named = Set.of([Input.cell, Input.wave])
+  io.save("WAVECAR", "guess")
+  for day, chores in days {
+    copies = Map.of(named.keys(), input => ("{input.file}", io.read_text("./{input.file}")))
+    written = export_text(
+      "dt {dt}\n" + copies.keys().map(name => "@@copy {name}").join("\n"),
+      Wanted { outdated: true },
+    )
+    expect (written == [1]) == expected.export("dt {dt}\n", copies)
+    expect files_in("run-0001") == expected.files
+    expect not Fs.is_folder("out/replaced/run-0001.{expected.replaced.size + 1}")
+    for index, files in expected.replaced {
+      expect files_in("replaced/run-0001.{index + 1}") == files
+    }
+
+    for chore in chores {
+      match chore {
+        :rewrite(input) => io.save("./{input.file}", "version {day}")
+        :switch_line(input) => if not named.swap_remove(input) { named.add(input) }
+        :change_dt => dt += 1
+        :run_job => for name in ["OUTCAR", "WAVECAR"] {
+          io.save("out/run-0001/{name}", "result {day}")
+        }
+        :delete_input => io.remove("out/run-0001/INCAR")
+        :delete(input) => io.remove("out/run-0001/{input.file}")
+      }
+    }
+
+    expected.files = files_in("run-0001")
+  }
 }

@@ -95,6 +95,18 @@ fn a_sweep_becomes_a_job_array() {
   )
 }
 
+// This goes on in the folder that has an input name.
+fn files_within_reach_are_copied() {
+  wave = "0123456789".repeat(500_000)
+  io.save("WAVECAR", wave)
+  io.save("melt.in", `P={{112, 113}}` + "\n@@copy WAVECAR\n@@copy ../POTCAR")
+  edit_sweep([("", "2 new"), (export, "WAVECAR, ../POTCAR"), ("\r", "access is denied")])
+
+  io.save("melt.in", `P={{112, 113}}` + "\n@@copy melt.in.runs/../WAVECAR")
+  edit_sweep([("", "2 new"), (export, "write 2 files"), ("\r", ": 112-113")])
+  check_file("run-0113/WAVECAR", wave)
+}
+
 fn the_largest_sweep_is_listed() {
   io.save("melt.in", `a={{1..1000}} b={{1..101}}` + "\n@@exclude b == 7")
   edit_sweep([("", "100,000 runs   100,000 new"), ("\x10", "a=1000 b=101")])
@@ -141,4 +153,5 @@ fn main() {
   a_huge_condition_does_not_overflow_the_stack()
   the_largest_ledger_is_read_back()
   a_sweep_becomes_a_job_array()
+  files_within_reach_are_copied()
 }
