@@ -258,7 +258,11 @@ pub fn Archive.export(self, sweep: Sweep, census: Census, wanted: Wanted) -> Lis
         and last Plan.of returned fresh
         and any run in fresh.runs {
           name == @layout_for(found.ledger).entry_name(run.number)
-            and (run.status is :unfinished or (run.status is :outdated and wanted.outdated))
+            and (run.status is :unfinished
+              or (run.status is :outdated and wanted.outdated)
+              or (run.status is :missing
+                and wanted.missing
+                and any look_into(_, seen) returned :old_copies { seen == name }))
         }
   }
 
@@ -334,6 +338,19 @@ pub fn Archive.export(self, sweep: Sweep, census: Census, wanted: Wanted) -> Lis
     last Archive.read_exports returned found and every number, job in found.ledger.reports.jobs {
       job is :planned or pending.jobs.get(number) == :due
     }
+  }
+
+  // Nothing is saved until each @@copy line has a place and a file, and those are what's copied.
+  claim before save_ledger(_) {
+    last Archive.read_exports returned found and every line in sweep.copies {
+      @layout_for(found.ledger) is :folders(input)
+        and line.name != input
+        and any Original.open(opened, _) returned _ { opened == line }
+    }
+  }
+
+  claim before write_files(_, _, _, _, given) {
+    given.size == sweep.copies.size and every i, line in sweep.copies { given[i].name == line.name }
   }
 
   // Nothing else changes the folder.
@@ -458,7 +475,10 @@ fn retire_old_files(folder: Folder, layout: Layout, runs: [Run], sources: [Origi
   claim never uses files except [files.read, set_aside]
   claim before set_aside(_, name) {
     any run in runs {
-      run.status is :outdated | :unfinished and name == layout.entry_name(run.number)
+      name == layout.entry_name(run.number)
+        and (run.status is :outdated | :unfinished
+          or (run.status is :missing
+            and any look_into(_, seen) returned :old_copies { seen == name }))
     }
   }
 
@@ -639,41 +659,69 @@ fn write_files(
     }
   }
 
+  // No input is begun until its copies are in place, so no stop can leave it without them.
+  claim before stage_run(_, _, _, number, _) {
+    sources.is_empty()
+      or last write_copies(_, used, group, given) returned _
+        and used == layout
+        and identical(given, sources)
+        and any run in group { run.number == number }
+  }
+
   file_changes.save_many((edit batch) => {
-    for index, run in runs {
-      // The copies are on the disk before their inputs are begun, so no stop can leave one without.
-      if index % batch_size(layout) == 0 and not sources.is_empty() {
-        write_copies(folder, layout, runs[index..].first_items(batch_size(layout)), sources)
+    var start: Size = 0
+    while start < runs.size {
+      end = min(start + batch_size(layout), runs.size)
+      if not sources.is_empty() { write_copies(folder, layout, runs[start..end], sources) }
+      for run in runs[start..end] {
+        stage_run(edit batch, folder, layout, run.number, sweep.render(run.steps, run.number))
       }
 
-      stage_run(edit batch, folder, layout, run.number, sweep.render(run.steps, run.number))
-      if (index + 1) % batch_size(layout) == 0 {
-        batch.commit()
-        done = index + 1
-      }
+      batch.commit()
+      (start, done) = (end, end)
     }
   })
+}
 
-  done = runs.size
+fn write_copies(folder: Folder, layout: Layout, runs: [Run], sources: [Original]) {
+  claim never uses files except [files.read, file_changes.save_many, stage_copies]
+  claim if succeeds { file_changes.save_many returned _ }
+  claim if succeeds {
+    every run in runs {
+      any stage_copies(_, _, name, given) returned _ {
+        name == layout.entry_name(run.number) and identical(given, sources)
+      }
+    }
+  }
+
+  file_changes.save_many((edit batch) => {
+    for run in runs {
+      stage_copies(edit batch, folder, layout.entry_name(run.number), sources)
+    }
+  })
 }
 
 // A file that has a copy's name already is kept. It's either that very copy, or is among a missing
 // run's results, which an export mustn't change or give a different input.
-fn write_copies(folder: Folder, layout: Layout, runs: [Run], sources: [Original]) {
-  file_changes.save_many((edit batch) => {
-    for run in runs {
-      name = layout.entry_name(run.number)
-      folder.make_folders(name, durable: false)
-      inside = folder.subfolder(name)
-      for source in sources {
-        if inside.exists(source.name) {
-          inside.sync()  // The export that left it may have stopped before it synced the name.
-        } else {
-          source.stage_copy(edit batch, inside)
-        }
-      }
+fn stage_copies(edit batch: SaveBatch, folder: Folder, name: Str, sources: [Original]) {
+  claim never uses files except [files.read, Folder.make_folders, Folder.sync, Original.stage_copy]
+  claim before Folder.subfolder(_, opened) { opened == name }
+  claim if succeeds {
+    every source in sources {
+      (any Original.stage_copy(staged, _, _) returned _ { staged.name == source.name })
+        or any Folder.exists(_, found) returned true { found == source.name }
     }
-  })
+  }
+
+  folder.make_folders(name, durable: false)
+  inside = folder.subfolder(name)
+  for source in sources {
+    if inside.exists(source.name) {
+      inside.sync()  // The export that left it may have stopped before it synced the name.
+    } else {
+      source.stage_copy(edit batch, inside)
+    }
+  }
 }
 
 fn stage_run(edit batch: SaveBatch, folder: Folder, layout: Layout, number: Int, contents: Str) {

@@ -20,6 +20,8 @@ pub type Original {
 
 // Fails unless all of the file can be read. `sweep_file` is as the command line gave it.
 pub fn Original.open(line: CopyLine, sweep_file: Str) -> Original {
+  claim if succeeds { result.name == line.name }
+
   {
     file = file_details.open_regular_file(locate(line.path, sweep_file))
     (as_opened, mode) = (file.stat(), file_details.metadata_of(file).mode)
@@ -43,6 +45,13 @@ fn locate(path: Str, sweep_file: Str) -> Path {
 
 // Fails if the file has changed since it was opened, as the copy might mix two versions.
 pub fn Original.stage_copy(self, edit batch: SaveBatch, folder: Folder) {
+  claim never uses files except [files.read, SaveBatch.stage]
+  claim before SaveBatch.stage(_, _, staged, used) {
+    staged == @name and used.overwrite is :nothing
+  }
+
+  claim if succeeds { SaveBatch.stage returned _ }
+
   // A run has to be able to write its WAVECAR, even if the original is read-only.
   options = SaveOptions { mode: (@mode & 0o777) | 0o600, overwrite: :nothing }
   batch.stage(folder, @name, options, add => {
@@ -53,6 +62,8 @@ pub fn Original.stage_copy(self, edit batch: SaveBatch, folder: Folder) {
 
 // Fails unless each run has a place for these copies.
 pub fn check_places(lines: [CopyLine], layout: Layout) {
+  claim succeeds == every line in lines { layout is :folders(input) and line.name != input }
+
   for line in lines {
     :folders(input) =
       layout else fail error.other("can't copy {line.path}, since runs only get folders with --as")
