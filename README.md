@@ -99,20 +99,73 @@ Suppose that you export `dt 5`, then `dt {{5, 6}}`, and settle on `dt 6`. The ru
 A folder belongs to the `--as` name of its first export, or else to its extension, and having none counts as one. A sweep with another is refused, so give it its own `--out`. With a name, the sweep's extension doesn't matter. A folder from before extensions were recorded takes that of its next export.
 
 ## What's proved, and what's tested
-The proofs start from the lists and the @@ lines as they've been read. They cover the calls that return, and don't rule out a panic. A file is compared by its SHA-256 digest.
+The proofs start from the lists and the @@ lines as they've been read, and don't rule out a crash. Files are compared by their SHA-256 digests. These things are only tested, and several rules rely on them:
+- **Reading the sweep:** its lists, ranges and @@ lines, which values are the same, and whether a condition holds.
+- **The screen:** that the count is for the latest text, and that an export gets that text and your choices of `m` and `o`.
+- **The folder:** seeing what's in it, naming each file, and getting its bytes into the right folder on the disk.
+- **ledger.json:** that what's saved is read back the same. Only a part of that is proved: the numbers and digests survive being put into rows and taken out again.
+- **Trouble:** what's left after a kill, a power cut, a failing disk or two exports at once, and that an export succeeds when nothing's wrong.
 
-| Rule | Proved | Only tested |
-|-|-|-|
-| The count | A finished search has each combination for which no exclusion holds, once, and no other. No two have the same values, and no choice of values is left out. It gives up only above the limit, or at a condition that can't be judged. The count on the screen is the number that it found. For a sweep that's too large to list, the sizes are multiplied exactly | Reading the text, expanding ranges, telling which values are the same, and judging one condition. That the search on the screen is the latest text's. The rest of the count's line, and the factor at the caret |
-| Ties | Ties are refused exactly when one has lists of different lengths. Each @@tie line's lists are on one axis, and lists that no chain of ties links aren't. A run's file is the text with its values and its number filled in, and the values of tied lists all come from the same place | Finding the @@tie lines, and reading their names |
-| Run numbers | A combination is its lists' names and values, whatever their order, their other values or their ties. Nothing that's done to a ledger changes a combination's number. A run is shown under that number, unless its file differs and a stand-in has its very file. It then gets the lowest stand-in that no other run has, and the ledger is the same as without it. No two runs of a sweep share a number. A used number goes to a new combination only if it has the same file, and such a number is always taken if one is free. With `{{=#}}`, files are compared under the earlier run's number, and one is sure to be found only if the ledger has its outline, which is a checksum of the file with 0000 for its number. A ledger that's rebuilt from its saved rows has the same numbers and digests | Writing those rows as JSON and reading them, and that a saved ledger is accepted. The order in which new runs are numbered. That outlines are recorded, and find the runs that had `{{=#}}` in the same places |
-| Exports | Each run's status follows from its file, the ledger and the files that are present. An export locks the folder, reads the ledger, and saves the updated one before it moves or writes any run's file, even if there's none to write. That ledger has each file that it's about to write as unwritten, except the missing, and a run whose mark hasn't been cleared is unfinished. If it succeeds, it has saved a file under the name of every new or unfinished run, and every missing or outdated one that you asked for. Each has the number that it's written under. It writes no other run, deletes none and overwrites none. It sets aside only outdated runs' files or folders, if you asked, those in an unfinished run's way, a missing run's folder that it found to have only old copies, and runs.csv. It has set aside all of the outdated and unfinished runs' before it writes any, except a folder that it found bare, with no more than a stopped export leaves. It records the extension or the `--as` name, and a folder whose ledger has another is refused | Saving those marks, the extension and the name, telling that a folder is bare or has only old copies, and clearing a mark exactly when its file was written. Finding which files are present, and naming them. Which `values` are former ones. Old files in a folder that was shared before extensions were recorded. The last step, in which a run's text goes to the disk. That an export does succeed, and holds its lock to the end. Exports that meet kills, power cuts, a failing disk or other exports |
-| Copies | An export doesn't save its ledger, or move or write a run, until each @@copy line's file has been opened, the runs have folders, and no copy has the input's name. No input is begun until a copy of each file has been saved for its run, or its folder was found to have that name already. No copy overwrites anything | A copy's name, its bytes and the folder that it lands in. Finding the file from its path, and reading all of it beforehand. What kills, power cuts and a failing disk leave. Which files a missing run keeps. That the lines change no count, number or status |
-| runs.csv | An export that succeeds has saved it. What had its name is set aside first, unless the ledger has its digest | Its rows, and that only the editor's own tables get their digests in the ledger |
-| jobs.txt | Each run is marked as a job in the saved ledger before its file is written. An export that succeeds has saved a line for the runs that it wrote and those that it found due, or none if there are none, after what it read from the file | Spelling the line, and that it has no other run. That a stopped export's runs are found due by the next, and are listed just once unless it was killed |
-| The preview | | That it shows the file that's exported, and its number |
-| Unsaved text | If the editor ends without your quitting it, modified text is saved whole in a new file, or something is printed if that fails | Telling whether the text is modified, saving it, and asking before you quit. Where a rescue goes and what it prints. That a signal leaves time for it, and that it succeeds beside other rescues |
+### The count
+Proved:
+- Each combination that no exclusion rules out is counted once, and nothing else is. The screen shows that number.
+- Counting gives up only above the limit, or at a condition that can't be judged.
+- For a sweep that's too large to list, the lists' sizes are multiplied exactly.
 
+Only tested: the rest of the count's line, and the factor at the caret.
+
+### Ties and files
+Proved:
+- A tie is refused for its lengths exactly when they differ.
+- Tied lists advance together, and lists that no chain of ties links vary separately.
+- A run's text is the sweep's, with its values and its number filled in.
+
+Only tested: that the preview shows the file that's exported, and its number.
+
+### Run numbers
+Proved:
+- A combination keeps its number, however you extend, reorder or tie the lists.
+- A run is shown under that number, unless its file has changed and a stand-in has its very file (see Exports). It then gets the lowest stand-in that no other run has, and the ledger doesn't change.
+- No two runs of a sweep share a number.
+- A used number goes to a new combination only if it has the same file.
+
+Only tested: that the earlier run with the same file is found, as when you rename a list, and that a stand-in is found for a file with `{{=#}}`. Also the order in which new runs are numbered, which `values` become former ones, and folders from before extensions were recorded.
+
+### What an export writes and moves
+Proved:
+- Each run's status follows from its file, the ledger and the files that were found.
+- An export locks the folder, reads the ledger and saves the updated one, before it moves or writes any run. That ledger marks the new and replaced runs as unwritten, and a run with that mark is unfinished.
+- An export that succeeds has written every new or unfinished run, and the missing or outdated ones that it was asked for. It writes no other run.
+- The number in a run's file is the one that it's written under.
+- No run's file is deleted or overwritten.
+- An export moves nothing aside but runs.csv, outdated runs if it was asked to, whatever is in an unfinished run's way, and a missing run's folder that has only old copies.
+- It moves the outdated and unfinished runs that it replaces before it writes any run. An unfinished run's folder may stay if it has no more than a stopped export leaves.
+- The folder's extension or `--as` name is recorded, and a sweep with another is refused.
+
+Only tested: telling results from what an export left, clearing a run's mark exactly when its file is written, and holding the lock to the end.
+
+### Copies
+Proved:
+- An export doesn't save the ledger, or move or write a run, unless every @@copy file has been opened, the runs have folders, and no copy has the input's name.
+- Before a run's input is begun, each file has been copied, or skipped because one of its name was found.
+- No copy overwrites anything.
+
+Only tested: that a copy has the right file's bytes, that a file which can't be read to its end is refused, and which files a run keeps in place of fresh copies. Also that these lines change no count, number or status. REVIEWS.md has a case of old copies being kept, and one of a status changing.
+
+### runs.csv and jobs.txt
+Proved:
+- An export that succeeds has saved runs.csv. The old one moves aside first, unless the ledger has its digest.
+- Each run is marked as a job in the ledger before it's written.
+- An export that succeeds in writing runs has saved jobs.txt, and kept the lines that it read there.
+
+Only tested: the rows of runs.csv, and that a table which you've edited isn't taken for the editor's own. Also that the new line of jobs.txt has every run that was written, even by a stopped export, and no other, and that a run is listed just once unless an export was killed.
+
+### Unsaved text
+Proved: if the editor shuts down without your quitting it, as at a dropped connection, it saves your unsaved text whole in a new file, or prints something if it can't. That doesn't cover a crash, `kill -9` or a power cut.
+
+Only tested: telling whether the text is modified, saving it with Ctrl-S, and asking before you quit. Also where the rescued text goes, what's printed, that a signal leaves time for the rescue, and that several editors can rescue at once.
+
+### Other checks
 Drawn histories of edits and exports are also compared with a plain model, src/model.tests. They have ranges, ties, other spellings, `{{=#}}`, and lists that are added, renamed or made fixed. Each export reads the saved ledger, and some meet a failing disk. The model has runs.csv and jobs.txt too. Other histories, with `--as` and kills, check that no result is lost or meets a different input. Histories of `@@copy` lines, jobs and deleted files are compared with a model of one run's folder.
 
 Checked at run time: a ledger.json whose numbers are out of place or clash is refused, and so is a new run whose file's or folder's name is taken.
