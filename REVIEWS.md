@@ -48,3 +48,40 @@ In a scratch copy I planted six slips at once, and all 185 claims were still pro
 | `stage_copies` | Looks for an existing copy in the folder of runs, and not in the run's own |
 | `with_line` | Adds nothing to jobs.txt for more than five runs |
 | `Archive.export` | Lists every run of the sweep as a job, even if none was written |
+
+## 2027-01-08, second review, of 429cefc
+I drove the built program in a terminal, and looked where the review above didn't: reading lists and conditions, editing and saving, the screen, signals and the time to count. The code hasn't changed since that review, so its two bugs are still open. A slash with blanks around it is a line break.
+
+### Bugs
+**1. If a list's last value ends in `}`, the other values' runs get a stray brace, and extending the list changes a run's number.**
+- Input: export `temp {{${Tlow}, ${Tmid}}}`, with variables as LAMMPS or a shell writes them. Then extend it to `temp {{${Tlow}, ${Tmid}, ${Thigh}}}`, and export again.
+- Right answer: the files are `temp ${Tlow}`, `temp ${Tmid}` and `temp ${Thigh}`, as runs 1 to 3, or else the list is called a mistake. README.md asks for quotes only around values that have commas, are empty or are versions. SPEC.md says that a combination keeps its number however its lists are extended.
+- What it did: it reported no mistake. run-0001.in is `temp ${Tlow}}`, and runs.csv gives run 2's value as `${Tmid`. After the extension it showed 2 new and 1 exported. `${Tmid}` went from run 2 to run 3, whose file is `temp ${Tmid}}`, and jobs.txt gained `3-4`. The preview does show the stray brace, but not for the last value's run.
+- With quotes, or a blank before the closing `}}`, the files are right.
+
+**2. A sweep of mixtures takes minutes to count, and any edit starts that again.**
+- Input: eight lines, from `a {{0..100 by 10}}` to `h {{0..100 by 10}}`, and `@@exclude a+b+c+d+e+f+g+h != 100`. That's every alloy of eight elements, in steps of 10%.
+- Right answer: 19,448 runs, within seconds. That's a fifth of the limit of 100,000, and neither README.md nor NOTES.md gives another limit. A Python script that drops a mixture once it's over 100 lists them in 0.08 s.
+- What it did: it showed "Counting…" for 263 s, and then the right count. Until then there's no preview or export. Typing `#` on an empty line, which can't change the count, sent it back to "Counting…". Six elements in steps of 5 (53,130 runs) took 79 s. Typing and quitting stay quick meanwhile.
+
+**3. Unsaved text is lost when the editor reaches a soft limit on CPU time.**
+- Input: run the editor under `ulimit -S -t 5`, as a stand-in for a login node's limit. Open the six elements of bug 2, type `my note`, and wait.
+- Right answer: the text is in s.in.runs/unsaved.1. NOTES.md promises that "after a signal", and in rule 7. README.md excepts only a crash, `kill -9` and a power cut, and a program can catch SIGXCPU.
+- What it did: it ended with status 152, saved nothing and printed nothing. SIGUSR1 and SIGALRM lose the text too. SIGHUP, SIGTERM, SIGINT, SIGQUIT and closing the terminal all rescue it.
+
+### For the owner to decide
+I saw each of these. They follow from the rules in README.md and NOTES.md, but could hurt.
+- **An export can do much more than its question said,** since it plans again at Enter. With "write 1 file" on the screen, I moved 100 exported runs away. Enter wrote 101, and gave no chance to press `m`. With "1 outdated" and `o` on the screen, another editor exported 49 runs of an older text. Enter moved all 50 folders to replaced/.
+- **Refining a range can make all of its runs outdated.** Export `x {{0.1..0.5 by 0.1}}`, and change it to `x {{0.05..0.5 by 0.05}}`. 0.1 is now spelled 0.10, so all five are outdated, and `o` repeats them. The question only says that the text has changed.
+- **Some renamings and new lists do repeat runs,** though NOTES.md concludes that they don't. Export `box {{x: 1, 2}} {{y: 3, 4}}`, swap the two names, and export: runs 5 to 8 have the very files of runs 1 to 4. Or export `dt {{5, 6}}`, `dt 5`, `dt 7` with `o`, and `dt {{6, 7}}`: runs 1 and 3 are both `dt 7`.
+- **What only looks like a range or a number is taken as text, with no warning.** `T {{300K..500K by 50K}}` is one run with those words in it, and so is `x {{−5..5}}` with a pasted minus sign. `f {{1/3, 1/2}} / @@exclude f == 0.5` excludes nothing.
+- **A matrix is taken for a list.** `m = {{1,2},{3,4}}` is four runs, with `1`, `2}`, `{3` and `4`.
+- **The table of runs can't show many lists.** At 80 columns with nine lists, 0.000125 is cut to `0.00…` or `0.000…`, and can't be told from 0.000150.
+
+### What else I tried, and found right
+- 400 drawn sweeps with nested conditions, arithmetic and division by zero. Each count or mistake agreed with Python's exact fractions.
+- 160 sessions of 500 random keys and pastes, with resizes, wide and combining characters and CR LF, each ended by a hang-up. None crashed. Nor did any pane or the help, export, quit and go-to dialogs, on screens down to 1 by 1.
+- Saving through a link, outside the working folder, and over a file that was changed or deleted. Also undo past a save, mixed line endings, keys typed ahead, pastes of up to 20 MB, and odd `--out` folders.
+- A sweep of 200,000 lines takes about 50 ms a key. 100,000 runs of 20 lists took 14 s to export, and their 43 MB ledger took 3 s to open.
+
+I didn't try power cuts, or files that only a user other than root is denied. As the issue asked, I didn't go through what README.md calls proved.
