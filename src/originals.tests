@@ -315,3 +315,52 @@ test "through any history of copies and jobs, a run's folder agrees with a model
     expected.files = files_in("run-0001")
   }
 }
+
+fn names_in(path: Str) -> List<Text> { io.Folder.open_to_read("out").list_names(path) }
+
+// There's room on the disk for this sweep's ledger and its copies, but not for an input.
+fn long_sweep(copied: [Str]) -> Text {
+  `a {{1, 2}}` + "\n{"#".repeat(5000)}\n" + copied.map(name => "@@copy {name}\n").join("")
+}
+
+fn export_without_room(text: Str) {
+  Fs.free_bytes = 4096
+  expect export_text(text) fails io.Error { .. }
+  Fs.free_bytes = 1_000_000
+}
+
+fn export_with_old_cell() {
+  io.save("POSCAR", "old")
+  io.save("WAVECAR", "guess")
+  _ = export_text(long_sweep(["POSCAR", "WAVECAR"]))
+}
+
+test "what a stopped export left isn't results, even once its line has been taken out" {
+  export_with_old_cell()
+  for run in ["run-0001", "run-0002"] { io.rename("out/{run}", "./{run}") }
+  export_without_room(long_sweep(["POSCAR", "WAVECAR"]))
+  expect names_in("run-0002") == ["POSCAR", "WAVECAR"]
+
+  io.save("POSCAR", "new")
+  expect export_text(long_sweep(["POSCAR"])) == [1, 2]
+  for run in ["run-0001", "run-0002"] {
+    expect names_in(run) == ["INCAR", "POSCAR"] and file("{run}/POSCAR") == "new"
+  }
+}
+
+test "a result under a copy's name stays where it is, even through a stopped export" {
+  export_with_old_cell()
+  for run in ["run-0001", "run-0002"] {
+    io.remove("out/{run}/INCAR")
+    io.save("out/{run}/WAVECAR", "result")
+  }
+
+  text = long_sweep([each("POSCAR", "WAVECAR")])
+  export_without_room(text)
+  io.save("POSCAR", "new")
+  expect export_text(text) == [1, 2] and not Fs.is_folder("out/replaced")
+  for run in ["run-0001", "run-0002"] {
+    expect names_in(run) == ["INCAR", "POSCAR", "WAVECAR"]
+    expect file("{run}/POSCAR") == "old" and file("{run}/WAVECAR") == "result"
+  }
+}
