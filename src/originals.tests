@@ -364,3 +364,55 @@ test "a result under a copy's name stays where it is, even through a stopped exp
     expect file("{run}/POSCAR") == "old" and file("{run}/WAVECAR") == "result"
   }
 }
+
+type Changes = Int where 0 <= it <= 40
+type Departure = folder_moved | input_deleted | job_run_and_input_deleted
+
+// Each `lines` says which of the inputs an export's sweep copies.
+type Attempt { lines: [Bool; 2], is_rewritten: Bool, stop: Stop, changes: Changes }
+type Attempts = List<Attempt> where 1 <= it.size <= 3
+type Round { departure: Departure, stopped: Attempts, lines: [Bool; 2] }
+type Rounds = List<Round> where 2 <= it.size <= 5
+
+fn copied_by(lines: [Bool; 2]) -> List<Text> {
+  Input.all.filter(input => lines[Int(input)]).map(input => "{input.file}")
+}
+
+fn text_with(lines: [Bool; 2]) -> Text {
+  "dt 1\n" + copied_by(lines).map(name => "@@copy {name}\n").join("")
+}
+
+// The test knows that there are results because it ran the job, and not from any file's name.
+test "whatever stopped before, a run without results gets the present copies and no others" (
+  rounds: Rounds,
+) {
+  set_time_limit(120s)
+  io.save("WAVECAR", "guess")
+  _ = export_text(text_with([true, true]))
+  var results = Map<Text, Text>()
+  for round, Round { departure, stopped, lines } in rounds {
+    io.remove("out/run-0001/INCAR")
+    if departure is :folder_moved {
+      io.rename("out/run-0001", "./moved-{round}")
+      results.clear()
+    } else if departure is :job_run_and_input_deleted {
+      for name in ["OUTCAR", "WAVECAR"] { io.save("out/run-0001/{name}", "result {round}") }
+      results = files_in("run-0001")
+      results.retain((name, _) => not name.starts_with("."))
+    }
+
+    for at, attempt in stopped {
+      if attempt.is_rewritten { io.save("POSCAR", "cell {round}.{at}") }
+      _ = export_and_stop(text_with(attempt.lines), attempt.stop, attempt.changes)
+      if attempt.stop is :power_cut { Disk.restart(attempt.changes % 4) }
+      io.remove("out/run-0001/INCAR")
+    }
+
+    expect export_text(text_with(lines)) == [1]
+    var expected = Map.of(copied_by(lines), name => (name, io.read_text("./{name}")))
+    expected["INCAR"] = "dt 1\n"
+    found = files_in("run-0001")
+    if results.is_empty() { expect found == expected }
+    expect results.all((name, contents) => found.get(name) == contents)
+  }
+}
