@@ -17,6 +17,7 @@
 11. The number in a run's file is the one that it's written under.
 12. Every run that's written is in jobs.txt once an export has finished.
 13. An export that stops never leaves part of a copy under its name, or an input that it wrote without the @@copy files beside it.
+14. A run without results gets the present @@copy files, and no others, whenever its input is written.
 
 ## Other rules
 - A combination is its lists' names and values. One that the ledger doesn't know takes over an earlier run's number if it makes exactly that run's file, and no combination of the same names has that number. So renaming a list, or turning a fixed value into a list or back into that value, doesn't repeat runs. The next export records the match, even if it writes nothing. If other text changes before that, the runs are new.
@@ -38,8 +39,8 @@
 - The folder is read at the start, and before and after each export. A damaged ledger keeps the editor from starting, as does a file that isn't UTF-8.
 - An export that can't even save the ledger changes nothing, so its runs stay new or outdated.
 - If a different file has an unfinished run's name, as its old version may, the run stays unfinished, and the export moves that file to replaced/. But after a kill, any file with the name of a run that was new is taken for its own.
-- With a folder for each run, an unfinished run's folder moves to replaced/ even without `o`, since its results may be from an older input. One that holds nothing, or only what a stopped export left, is used as it is, unless a copy in it differs from its file.
-- A missing run has results if its folder has any name that no @@copy line gives. If it has none, and a copy in it differs from its file, the folder moves to replaced/ and the run gets fresh copies. An export that would write a missing run is refused if a folder or a link has a copy's name there.
+- With a folder for each run, an unfinished run's folder moves to replaced/ even without `o`, since its results may be from an older input. One that holds nothing, or only what a stopped export left, is used as it is, unless a copy in it differs from its file or has lost its line.
+- A missing run has results if its folder has a name that no @@copy line gives, unless each file there has the name and the bytes of a copy that some export set out to give that run. If it has none, and has a copy that differs from its file or has lost its line, the folder moves to replaced/ and the run gets fresh copies. Copies from before the ledger recorded them are known only by the present lines. An export that would write a missing run is refused if a folder or a link has a copy's name there.
 - An @@copy path is taken as it's typed, with no quotes, lists or `~`. It may have `..`, begin with a slash or be a link, if it leads to a file within the editor's reach. A slash at its end doesn't count as a part.
 - The @@copy files are checked at Enter, even if there's no run to write. An export stops if one of them is rewritten while it's being copied.
 - A copy has its file's permissions, as with cp, but its owner may always read and write it.

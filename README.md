@@ -88,7 +88,7 @@ An export records which files it wrote, even if it stops. Where it can't, as aft
 
 With `--as`, a run's status goes by its input alone, and whatever else is in its folder is your results. A missing input is written again beside them. Before an outdated or unfinished run is written, its whole folder moves to replaced/run-0007.1, then .2, and so on. If anything has the name of a new run's folder, the export is refused.
 
-Each run that's written also gets a copy of every `@@copy` file, with the bytes that it has at that export. The copies come first, so an export that stops leaves no input without them. They have no bearing on a run's status, so changing POSCAR or adding a line does nothing to the runs that are exported. To give one fresh copies, move its folder away and export again. Deleting just its input isn't enough once it has results, since it then keeps the files that it has, such as its own WAVECAR. The export is refused if a file can't be read or is out of the editor's reach, if its copy would have the input's name, or if the runs have no folders.
+Each run that's written also gets a copy of every `@@copy` file, with the bytes that it has at that export. The copies come first, so an export that stops leaves no input without them. They have no bearing on a run's status, so changing POSCAR or adding a line does nothing to the runs that are exported. To give one fresh copies, move its folder away and export again. Deleting just its input isn't enough once it has results, since it then keeps the files that it has, such as its own WAVECAR. A copy that's as an export left it isn't a result, even if that export stopped or you've since taken its line out. The export is refused if a file can't be read or is out of the editor's reach, if its copy would have the input's name, or if the runs have no folders.
 
 Each export that finishes also leaves two files in the folder of runs. If it can't save one, it says that it stopped, and the next export makes up for it.
 - **runs.csv** has a row for each run of the present sweep, by rising number: `run.number`, `run.file`, `run.status` and then the lists' values. If you've changed it, your version first moves to replaced/runs.csv.1, then .2.
@@ -150,7 +150,7 @@ Proved:
 - Before a run's input is begun, each file has been copied, or skipped because one of its name was found.
 - No copy overwrites anything.
 
-Only tested: that a copy has the right file's bytes, that a file which can't be read to its end is refused, and which files a run keeps in place of fresh copies. Also that these lines change no count, number or status. REVIEWS.md has a case of old copies being kept, and one of a status changing.
+Only tested: that a copy has the right file's bytes, that a file which can't be read to its end is refused, and which files a run keeps in place of fresh copies. Also that these lines change no count, number or status. REVIEWS.md has a case of a status changing.
 
 ### runs.csv and jobs.txt
 Proved:
@@ -166,6 +166,6 @@ Proved: if the editor shuts down without your quitting it, as at a dropped conne
 Only tested: telling whether the text is modified, saving it with Ctrl-S, and asking before you quit. Also where the rescued text goes, what's printed, that a signal leaves time for the rescue, and that several editors can rescue at once.
 
 ### Other checks
-Drawn histories of edits and exports are also compared with a plain model, src/model.tests. They have ranges, ties, other spellings, `{{=#}}`, and lists that are added, renamed or made fixed. Each export reads the saved ledger, and some meet a failing disk. The model has runs.csv and jobs.txt too. Other histories, with `--as` and kills, check that no result is lost or meets a different input. Histories of `@@copy` lines, jobs and deleted files are compared with a model of one run's folder.
+Drawn histories of edits and exports are also compared with a plain model, src/model.tests. They have ranges, ties, other spellings, `{{=#}}`, and lists that are added, renamed or made fixed. Each export reads the saved ledger, and some meet a failing disk. The model has runs.csv and jobs.txt too. Other histories, with `--as` and kills, check that no result is lost or meets a different input. Histories of `@@copy` lines, jobs and deleted files are compared with a model of one run's folder. Others, with exports that stop, check that a run without results gets just the present copies.
 
 Checked at run time: a ledger.json whose numbers are out of place or clash is refused, and so is a new run whose file's or folder's name is taken.

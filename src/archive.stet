@@ -5,6 +5,7 @@ import file_trees
 import io { Folder }
 import tasks
 import ./census { Census }
+import ./copy_log { CopyLog }
 import ./layout { InputName, Layout }
 import ./ledger { Ledger, Progress, RunNumber }
 import ./ledger_file
@@ -385,6 +386,7 @@ pub fn Archive.export(self, sweep: Sweep, census: Census, wanted: Wanted) -> Lis
 
   record_replacements(sweep, needed, edit fresh.ledger)
   record_outlines(sweep, fresh.runs, wanted, edit fresh.ledger)
+  record_copies(needed, sources, edit fresh.ledger.copies)
   fresh.ledger.layout = layout
   mark_unwritten(needed, edit fresh.ledger.unwritten)
   fresh.ledger.reports.plan_jobs(needed)
@@ -394,7 +396,7 @@ pub fn Archive.export(self, sweep: Sweep, census: Census, wanted: Wanted) -> Lis
 
   var done: Size = 0, reported = copy fresh.ledger.reports
   {
-    retire_old_files(folder, layout, needed, sources)
+    retire_old_files(folder, layout, needed, sources, fresh.ledger.copies)
     write_files(folder, layout, sweep, needed, sources, edit done)
     reported.mark_due(needed)
     save_table(folder, table, edit reported)
@@ -471,7 +473,13 @@ spec fn differ_only_in(a: Ledger, b: Ledger, runs: [Run]) -> Bool {
 
 // Sets aside the files or the whole folders of the runs that are outdated. An unfinished run may
 // still have its old one, and a missing run's folder may have nothing but old copies.
-fn retire_old_files(folder: Folder, layout: Layout, runs: [Run], sources: [Original]) {
+fn retire_old_files(
+  folder: Folder,
+  layout: Layout,
+  runs: [Run],
+  sources: [Original],
+  copies: CopyLog,
+) {
   claim never uses files except [files.read, set_aside]
   claim before set_aside(_, name) {
     any run in runs {
@@ -497,9 +505,11 @@ fn retire_old_files(folder: Folder, layout: Layout, runs: [Run], sources: [Origi
     name = layout.entry_name(run.number)
     is_in_the_way = match run.status {
       :new | :exported => false
-      :missing => not sources.is_empty() and look_into(folder, name, sources) is :old_copies
+      :missing => not copies.is_empty()
+        and look_into(folder, name, run.number, sources, copies) is :old_copies
       :outdated => true
-      :unfinished => layout is :files(_) or look_into(folder, name, sources) is not :bare
+      :unfinished =>
+        layout is :files(_) or look_into(folder, name, run.number, sources, copies) is not :bare
     }
 
     if is_in_the_way { set_aside(folder, name) }
@@ -509,25 +519,52 @@ fn retire_old_files(folder: Folder, layout: Layout, runs: [Run], sources: [Origi
 // What has the name of a run's folder.
 type Occupant =
   | bare        // A folder with no more in it than this export would leave if it stopped.
-  | old_copies  // One with no other names either, but with a copy that differs from its original.
+  | old_copies  // One with no results either, but with a copy that this export wouldn't make.
   | other       // Results, something that isn't a folder, or nothing.
 
-fn look_into(folder: Folder, name: Str, sources: [Original]) -> Occupant {
+fn look_into(
+  folder: Folder,
+  name: Str,
+  number: RunNumber,
+  sources: [Original],
+  copies: CopyLog,
+) -> Occupant {
   inside = folder.list_names(name) catch e {
     if e.reason is :missing | :not_folder | :link | :denied { return :other }
     fail e
   }
 
-  if inside.any(
-    left => not file_trees.is_unfinished(left) and sources.all(source => source.name != left)
-  ) {
-    return :other
+  whole = inside.filter(left => not file_trees.is_unfinished(left))
+  if not are_copied(whole, sources) {
+    // The names come first, to spare hashing a run's huge output.
+    given = copies.names_for(number)
+    are_as_given = whole.all(left => given.has(left))
+      and whole.all(
+        left => digest_in(folder, "{name}/{left}") is some(digest)
+          and copies.has(number, left, digest)
+      )
+    return if are_as_given { :old_copies } else { :other }
+  }
+
+  // A kill can leave part of a copy under a hidden name, which only the same copy would use again.
+  if whole.size < inside.size and not are_copied(copies.names_for(number), sources) {
+    return :old_copies
   }
 
   differs = sources.any(
     source => inside.has(source.name) and digest_in(folder, "{name}/{source.name}") != source.digest
   )
   if differs { :old_copies } else { :bare }
+}
+
+fn are_copied(names: [Text], sources: [Original]) -> Bool {
+  names.all(name => sources.any(source => source.name == name))
+}
+
+fn record_copies(runs: [Run], sources: [Original], edit copies: CopyLog) {
+  for source in sources {
+    for run in runs { copies.add(run.number, source.name, source.digest) }
+  }
 }
 
 // Has the ledger describe the files that the outdated and the unfinished runs are about to get.

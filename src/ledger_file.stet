@@ -1,6 +1,7 @@
 // The ledger as JSON, with a line for each run, so that people and scripts can look up its values.
 import error
 import json { Json }
+import ./copy_log { CopyLog }
 import ./layout { InputName }
 import ./ledger { Combination, Ledger, Progress }
 import ./reports { Job }
@@ -9,6 +10,7 @@ data SavedLedger {
   extension: Text?,
   input_name: InputName?,
   table_sha256: List<Text>?,
+  copies: CopyLog?,
   runs: List<SavedRun>,
 }
 
@@ -36,6 +38,7 @@ pub fn encode(recorded: Ledger) -> Text {
 
   tables = recorded.reports.tables
   if not tables.is_empty() { head.add("\"table_sha256\":{json.encode(tables)},") }
+  if not recorded.copies.is_empty() { head.add("\"copies\":{json.encode(recorded.copies)},") }
 
   "\{{head}\"runs\":[\n{to_runs(recorded).map(run => json.encode(run)).join(",\n")}\n]}\n"
 }
@@ -46,6 +49,7 @@ pub fn decode(contents: [u8]) -> Ledger {
   if saved.extension is some(extension) { recorded.layout = :files(extension) }
   if saved.input_name is some(input) { recorded.layout = :folders(input) }
   recorded.reports.tables = saved.table_sha256 else []
+  recorded.copies = saved.copies else CopyLog.new()
   recorded
 }
 

@@ -284,14 +284,17 @@ pub data ModelRunFolder {
   files: Map<Text, Text> = Map(),
   replaced: List<Map<Text, Text>> = [],
   last_input: Text? = none,
+  given: List<(Text, Text)> = [],  // The name and the contents of each copy that it was to get.
 }
 
 // Missing and outdated runs are both wanted. Returns whether the run is written.
 pub fn ModelRunFolder.export(edit self, input: Text, copies: Map<Text, Text>) -> Bool {
   if @last_input == input and @files.has("INCAR") { return false }
 
+  for name, contents in copies { @given.push((name, contents)) }
   has_results = @files.any((name, _) => not copies.has(name))
-  has_old_copies = not has_results and @files.any((name, contents) => copies[name] != contents)
+    and @files.any((name, contents) => not @given.has((name, contents)))
+  has_old_copies = not has_results and @files.any((name, contents) => copies.get(name) != contents)
   if @last_input is not none and (@last_input != input or has_old_copies) {
     @replaced.push(replace(edit @files, Map()))
   }
