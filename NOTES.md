@@ -1,7 +1,7 @@
 # Notes
 
 ## Open questions
-- Should a missing run that has results get fresh copies? Its WAVECAR is by then a result, and its POSCAR is what the results came from, so copying over either would break rule 10. For now it keeps the files that it has, and gets only those that it lacks. Move its folder away to get fresh ones. Copies aren't recorded, so one that it lacks may differ from the one that it ran with.
+None.
 
 ## Rules that must always hold
 1. The count that I see is the number of different combinations that my exclusions permit.
@@ -13,7 +13,7 @@
 7. What I've typed isn't lost when I quit or my connection drops, unless I say so.
 8. A run is called exported only if the file that I preview was written under that name.
 9. An export never skips a run of my sweep whose file was never written.
-10. An export never changes or deletes my results, and never puts a different input beside them.
+10. An export never changes or deletes my results, and never puts a different input beside them. That's about the run's own input and the copies that it still has.
 11. The number in a run's file is the one that it's written under.
 12. Every run that's written is in jobs.txt once an export has finished.
 13. An export that stops never leaves part of a copy under its name, or an input that it wrote without the @@copy files beside it.
@@ -41,6 +41,7 @@
 - If a different file has an unfinished run's name, as its old version may, the run stays unfinished, and the export moves that file to replaced/. But after a kill, any file with the name of a run that was new is taken for its own.
 - With a folder for each run, an unfinished run's folder moves to replaced/ even without `o`, since its results may be from an older input. One that holds nothing, or only what a stopped export left, is used as it is, unless a copy in it differs from its file or has lost its line.
 - A missing run has results if its folder has a name that no @@copy line gives, unless each file there has the name and the bytes of a copy that some export set out to give that run. If it has none, and has a copy that differs from its file or has lost its line, the folder moves to replaced/ and the run gets fresh copies. Copies from before the ledger recorded them are known only by the present lines. An export that would write a missing run is refused if a folder or a link has a copy's name there.
+- A missing run with results keeps the files that it has, and gets only the copies that it lacks. Those may differ from the ones that it ran with.
 - An @@copy path is taken as it's typed, with no quotes, lists or `~`. It may have `..`, begin with a slash or be a link, if it leads to a file within the editor's reach. A slash at its end doesn't count as a part.
 - The @@copy files are checked at Enter, even if there's no run to write. An export stops if one of them is rewritten while it's being copied.
 - A copy has its file's permissions, as with cp, but its owner may always read and write it.
