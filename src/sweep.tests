@@ -82,3 +82,29 @@ test "other mixtures of quotes and spellings are counted" {
   expect Sweep.parse(each(`v {{"3.1", 3.1}}`, `v {{3.1, 3.10}}`)).sizes() == [1]
   expect Sweep.parse(each(`v {{3.1, "3.10"}}`, `v {{"3.1", "3.10"}}`)).sizes() == [2]
 }
+
+// Returns the files of a sweep that has one list.
+fn files_of(text: Str) -> List<Text> {
+  sweep = Sweep.parse(text)
+  List.filled_by(sweep.sizes()[0], step => sweep.render([step], 1))
+}
+
+test "a brace closes its value's own before it ends the list" {
+  expect files_of(`{"t": {{${a}, ${b}}}}`) == [`{"t": ${a}}`, `{"t": ${b}}`]
+  expect files_of(`t {{${a${b}}, {c}}}`) == [`t ${a${b}}`, `t {c}`]
+  expect files_of(`x^{{{1, 2}}}`) == [`x^{1}`, `x^{2}`]
+  expect files_of(`{"n": {{1, 2}}}`) == [`{"n": 1}`, `{"n": 2}`]
+  expect files_of(`t {{"}", "{"}}`) == [`t }`, `t {`]
+}
+
+test "a value whose braces don't pair up is a mistake" {
+  text = each(
+    `m = {{1,2},{3,4}}`,
+    `t {{a{1,2}, b}}`,
+    `t {{${a}, ${b}}`,
+    `t {{{a}, {b}}}`,
+    `t {{a}{b, c}}`,
+  )
+  problem = problem_with([text, ""])
+  expect problem.starts_with("1:") and problem.contains("quotes")
+}
