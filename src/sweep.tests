@@ -108,3 +108,40 @@ test "a value whose braces don't pair up is a mistake" {
   problem = problem_with([text, ""])
   expect problem.starts_with("1:") and problem.contains("quotes")
 }
+
+table Part | typed: Str {
+  word     | "a"
+  variable | `${b}`
+  nested   | `${c${d}}`
+  group    | `{e}`
+  opening  | `x{y`
+  closing  | `x}y`
+}
+
+type Parts = List<Part> where 1 <= it.size <= 3
+type Typed = List<(Parts, Bool)> where 1 <= it.size <= 4
+type Braces = Int where 0 <= it <= 3
+
+fn has_paired_braces(value: Str) -> Bool {
+  var left = value.bytes.filter(byte => byte is '{' | '}').utf8_lossy()
+  while left.contains(`{}`) { left = left.replace(`{}`, "") }
+  left.is_empty()
+}
+
+test "wherever a value stands, it's written whole, unless it needs quotes and the list is refused" (
+  typed: Typed,
+  around: Braces,
+  is_padded: Bool,
+) {
+  values = typed.map(((parts, is_quoted)) => (parts.map(part => part.typed).join(""), is_quoted))
+  items = values.map(((value, is_quoted)) => if is_quoted { "\"{value}\"" } else { value })
+  (before, after) = ("t " + `{`.repeat(around), `}`.repeat(around))
+  text = before + `{{v: ` + items.join(", ") + (if is_padded { ` }}` } else { `}}` }) + after
+
+  if values.all(((value, is_quoted)) => is_quoted or has_paired_braces(value)) {
+    expect files_of(text) == Set.of(values.map(((value, _)) => before + value + after)).keys()
+  } else if around == 0 {
+    // With braces after the list, one of those could be the value's own.
+    expect Sweep.parse(text) fails _
+  }
+}
