@@ -30,6 +30,7 @@ None.
 - A range includes its end only if a step lands on it. One whose ends aren't whole needs a step.
 - Tied lists are measured with their repeats, and only a whole repeated row is dropped. Ties that share a list join up.
 - A list stays on one line, and no two have the same name. A value with an unseen character, such as a no-break space, needs quotes.
+- In `{{{`, the first brace is the file's own. So a first value that begins with `{` needs a blank before it, or quotes. A value that has `{{` needs quotes.
 - In a condition, a word that's compared with a list is one of that list's values if it has that value, and otherwise a list's name. Any other text needs quotes. A condition may nest about 100 deep.
 - A condition that divides by zero, orders or adds text, or compares `"3.1"` with the number 3.1, is a mistake, unless another line excludes those combinations. While there's a mistake, there's no count, preview or export.
 - The factor at the caret is the total, divided by the number of combinations of the other lists that are run at all. With exclusions it can be a fraction.

@@ -54,6 +54,7 @@ This is examples/melt.in, which means 156 runs:
 | `{{size: 1, 2, 5}}` | A list with a name of its own |
 | `n {{1..8, 20}}`, `x {{0..1 by 0.25}}`, `tol {{1e-6..1e-3 times 10}}` | Ranges, in exact decimals |
 | `flags {{"a, b", ""}}` | Values that have commas, or are empty. The quotes aren't written |
+| `temp {{${Tlow}, ${Tmid}}}` | Values with braces of their own. They need quotes if those don't pair up, or have a comma between them |
 | `{{=dt}}` | A list's value again |
 | `{{=#}}` | The run's number as its file's name has it, such as 0007 |
 | `{{="{{"}}`, `{{="@@"}}` | Text that would otherwise be read as markup |

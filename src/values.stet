@@ -89,15 +89,7 @@ fn read_item(edit input: Scanner) -> List<Value> {
   if read_quoted(edit input) is some(text) { return [Value.of_text(text)] }
 
   start = input.offset()
-  while input.peek() is some(c) and c is not ',' | '\n' and not is_at_braces(input) {
-    if is_unseen(c) and c is not ' ' | '\t' | '\r' {
-      fail input.error("there's an unseen character here; delete it, or put the value in quotes")
-    }
-
-    _ = input.next()
-  }
-
-  item = input.text_since(start).trim()
+  item = read_unquoted(edit input).trim()
   if item.is_empty() {
     fail input.error(`expected a value (write "" for an empty one)`)
   }
@@ -106,8 +98,34 @@ fn read_item(edit input: Scanner) -> List<Value> {
   parse_range(item).values() catch e { fail input.error_at(start, e.message) }
 }
 
-fn is_at_braces(input: Scanner) -> Bool {
-  input.rest.starts_with(`{{`) or input.rest.starts_with(`}}`)
+// A } closes the value's own { before it can end the list, but a comma ends the value anywhere.
+fn read_unquoted(edit input: Scanner) -> Text {
+  start = input.offset()
+  var unclosed = 0
+  while input.peek() is some(c) and c is not ',' | '\n' and not input.rest.starts_with(`{{`) {
+    if is_unseen(c) and c is not ' ' | '\t' | '\r' {
+      fail input.error("there's an unseen character here; delete it, or put the value in quotes")
+    }
+
+    match c {
+      '{' => unclosed += 1
+      '}' if unclosed > 0 => unclosed -= 1
+      '}' if input.rest.starts_with(`}}`) => break
+      '}' => fail input.error_at(
+        input.offset() + 1,  // This is where a half-typed }} goes on.
+        `expected }} to close the {{, or quotes around a value with a lone }`,
+      )
+      else => {}
+    }
+
+    _ = input.next()
+  }
+
+  if unclosed > 0 {
+    fail input.error_at(start, `this value's { has no }; close it, or put the value in quotes`)
+  }
+
+  input.text_since(start)
 }
 
 // A path such as ../mesh isn't a range, but a half-typed `1..` is a faulty one.
