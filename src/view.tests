@@ -402,3 +402,47 @@ test "a file's mark and line endings go to its runs, and change nothing else" (p
   expect work_on(start + text.replace("\n", line_break), picks)
     == (screen, files.map(file => start + file.replace("\n", line_break)))
 }
+
+fn desk_with_folders(text: Str) -> Desk {
+  io.save("POSCAR", "cell")
+  var desk = Desk(text)
+  desk.app.archive = Archive.new("out", "melt.in", "INCAR")
+  desk
+}
+
+const both_exported = " 2 runs   0 new   2 exported"
+
+test "an @@ line at the end outdates no run, but a blank line does" {
+  var desk = desk_with_folders(`a {{1, 2}}`)
+  _ = desk.press(ctrl_x + "\r")
+  for keys in [end + "\r", "@@copy POSCAR", "\r"] {
+    expect desk.press(keys).starts_with(both_exported)
+  }
+
+  expect desk.press(ctrl_x + "o\r").contains("No file was written")
+  expect Fs.files["out/run-0001/INCAR"] == "a 1" and not Fs.is_folder("out/replaced")
+
+  (text, count) = each(
+    (`a {{1, 2}}` + "\n@@exclude a == 2", " 1 run   0 new   1 exported"),
+    (`a {{b: 1, 2}}` + "\n", both_exported),
+    (`a {{1, 2}}` + "\n\n", " 2 runs   0 new   2 outdated"),
+  )
+  var reopened = Desk(text)
+  expect reopened.press("").starts_with(count)
+}
+
+// The digests are those of `a 1` and `a 2`, each with a line break.
+test "an earlier version's runs are exported with or without the last line break" {
+  Fs.write_file(
+    "out/ledger.json",
+    [
+      `{"input_name":"INCAR","runs":[`,
+      `{"number":1,"values":[{"a":"1"}],"sha256":"6a03830a1811a4a0f43d6bf891c9461728aa0f1b49f389fcdc8b36e67e6560c2"},`,
+      `{"number":2,"values":[{"a":"2"}],"sha256":"737f60f768e0a49ce124ad9b87d09a3a3793996928747dbbe9fcd4bc3f14a459"}]}`,
+    ].join(""),
+  )
+  for number in [1, 2] { Fs.write_file("out/run-000{number}/INCAR", "a {number}\n") }
+
+  var desk = Desk(`a {{1, 2}}` + each("\n@@copy POSCAR\n", ""))
+  expect desk.press("").starts_with(both_exported)
+}
