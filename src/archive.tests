@@ -880,3 +880,63 @@ test "values that end in a brace are written whole, and keep their numbers" {
   expect runs_of(`temp {{"${Tmid}", ${Thigh}, ${Tlow} }}` + "\n")
     == "2 exported, 3 exported, 1 exported"
 }
+
+table Ending   | typed: Str {
+  open         | ""
+  closed       | "\n"
+  windows      | "\r\n"
+  copy_line    | "\n@@copy POSCAR"
+  closed_lines | "\n@@copy POSCAR\n@@exclude 1 == 2\n"
+}
+
+// The last of these ends with a line that's blank in some of the runs.
+table Closing   | typed: Str {
+  plain         | ""
+  numbered      | ` log {{=#}}`
+  optional_line | "\n\{\{extra: \"\", x}}"
+}
+
+type Sitting { line: Line, ending: Ending, wanted: Wanted, moved_away: LowNumber }
+type Sittings = List<Sitting> where 3 <= it.size <= 8
+
+fn numbers_and_statuses(folder: Archive, text: Str) -> List<(Int, Status)> {
+  sweep = Sweep.parse(text)
+  Plan.of(sweep, Census.of(sweep, 1000), folder.load()).runs
+    .map(run => (Int(run.number), run.status))
+}
+
+// The same sweeps go to a second folder, but always with just a line break at the end.
+test "through any history, how the sweep ends changes no number or status" (
+  sittings: Sittings,
+  closing: Closing,
+) {
+  set_time_limit(120s)
+  io.save("POSCAR", "cell")
+  (varied, steady) = (Archive.new("out", "s.in", "INCAR"), Archive.new("steady", "s.in", "INCAR"))
+  for Sitting { line, ending, wanted, moved_away } in sittings {
+    body = visited_lines[line] + closing.typed
+    expected = numbers_and_statuses(steady, body + "\n")
+    for other in Ending.all {
+      expect numbers_and_statuses(varied, body + other.typed) == expected
+    }
+
+    (sweep, plain) = (Sweep.parse(body + ending.typed), Sweep.parse(body + "\n"))
+    (census, before) = (Census.of(sweep, 1000), copy Fs.files)
+    written = varied.export(sweep, census, wanted)
+    expect written == steady.export(plain, census, wanted)
+    for index, (number, _) in expected {
+      input = "run-{number.zero_pad(4)}/INCAR"
+      if written.has(number) {
+        previewed = sweep.render(census.permitted[index], number)
+        expect file(input) == previewed
+        expect varied.load().ledger.digests[number - 1] == ledger.digest_of(previewed)
+      } else {
+        expect Fs.files.get("out/{input}") == before.get("out/{input}")
+      }
+    }
+
+    expect varied.load().ledger.former == steady.load().ledger.former
+    io.remove_tree("out/run-000{moved_away}")
+    io.remove_tree("steady/run-000{moved_away}")
+  }
+}
