@@ -1,26 +1,29 @@
 # Notes
 
 ## Open questions
-None.
+- Is a last line a blank line if it has only a list, and that list's value is empty? An added blank line is a change, but rule 15 needs this one to count the same with or without its line break. For now rule 15 wins, so adding such a line at the end doesn't change that value's runs.
 
 ## Rules that must always hold
 1. The count that I see is the number of different combinations that my exclusions permit.
 2. Lists that I tie advance together, and tied lists of different lengths are refused.
-3. A combination that I've exported keeps its run number, however I extend or reorder the lists. It's shown under another only if that run has its very file.
+3. A combination that I've exported keeps its run number, however I extend or reorder the lists. It's shown under another only if that run has the same file.
 4. No two combinations of a sweep share a run number, and the number of a run that I dropped isn't given to a different file.
 5. An export writes only the files that are still needed, and never destroys one.
 6. The file that's exported is the one that I previewed, but for its number if another editor has taken that meanwhile.
 7. What I've typed isn't lost when I quit or my connection drops, unless I say so.
-8. A run is called exported only if the file that I preview was written under that name.
+8. A run is called exported only if the file that I preview was written under that name, with or without the line break that ends its last line.
 9. An export never skips a run of my sweep whose file was never written.
 10. An export never changes or deletes my results, and never puts a different input beside them. That's about the run's own input and the copies that it still has.
 11. The number in a run's file is the one that it's written under.
 12. Every run that's written is in jobs.txt once an export has finished.
 13. An export that stops never leaves part of a copy under its name, or an input that it wrote without the @@copy files beside it.
 14. A run without results gets the present @@copy files, and no others, whenever its input is written.
+15. Adding or removing an @@copy line never changes a run's status.
+16. Each of a list's values is written whole, wherever it stands in the list.
 
 ## Other rules
-- A combination is its lists' names and values. One that the ledger doesn't know takes over an earlier run's number if it makes exactly that run's file, and no combination of the same names has that number. So renaming a list, or turning a fixed value into a list or back into that value, doesn't repeat runs. The next export records the match, even if it writes nothing. If other text changes before that, the runs are new.
+- A combination is its lists' names and values. One that the ledger doesn't know takes over an earlier run's number if it makes that run's file, and no combination of the same names has that number. So renaming a list, or turning a fixed value into a list or back into that value, doesn't repeat runs. The next export records the match, even if it writes nothing. If other text changes before that, the runs are new.
+- The last line break that a comparison ignores may be LF or CR LF, whichever the sweep has. If several earlier runs differ only in that, the lowest is found.
 - A file with `{{=#}}` is compared with an earlier run's as it would be under that run's number. Under other lists, that run is found only if its latest export with `{{=#}}` had it in the same places.
 - A run stands in for at most one run of a sweep, the first in the table. It doesn't if any combination of the same names has its number, or is about to take it over. Its former combinations count as its own.
 - A former combination returns to `values` only by replacing the file again. Values that went stale before former ones were listed apart stay until the file is next replaced.

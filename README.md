@@ -85,6 +85,8 @@ Each run is a file such as run-0007.in, or with `--as INCAR`, run-0007/INCAR. Th
 | outdated | its file would now be different | skips it, unless you press `o`. The old file then moves to replaced/ |
 | unfinished | it was new or outdated, and an export stopped before writing it | always writes it, from the present text |
 
+A run is called exported only if the file that you preview was written under its name (NOTES.md's rule 8), with one exception: a file counts as the same with or without the line break that ends its last line. That holds wherever it's compared with an earlier run's, so an @@ line at the end outdates nothing. An added blank line is still a change. A file that's there is left alone, and one that's written is exactly as previewed.
+
 An export records which files it wrote, even if it stops. Where it can't, as after a kill or on a disk that stays full, the editor goes by which files are in the folder, and the next export records that. Files that you move away before then are written twice.
 
 With `--as`, a run's status goes by its input alone, and whatever else is in its folder is your results. A missing input is written again beside them. Before an outdated or unfinished run is written, its whole folder moves to replaced/run-0007.1, then .2, and so on. If anything has the name of a new run's folder, the export is refused.
@@ -95,13 +97,14 @@ Each export that finishes also leaves two files in the folder of runs. If it can
 - **runs.csv** has a row for each run of the present sweep, by rising number: `run.number`, `run.file`, `run.status` and then the lists' values. If you've changed it, your version first moves to replaced/runs.csv.1, then .2.
 - **jobs.txt** gains a line with the runs that were written since its last one, by this export or by ones that stopped. After a kill, or on a disk that stays full, a run may be listed twice. And if such an export wrote a file that you move away before the next, that run isn't listed until it's written again.
 
-Suppose that you export `dt 5`, then `dt {{5, 6}}`, and settle on `dt 6`. The runs that have those very files then stand in for the first export's, and you see their numbers and statuses. A stand-in is the lowest run that has exactly the file, was exported with a list that the sweep no longer has, and belongs to no combination of the present lists. This changes no number in the ledger, and lasts only while the files match. After any other change to the fixed text, you're back at the first export's runs, outdated. Write `dt {{6}}` to avoid that.
+Suppose that you export `dt 5`, then `dt {{5, 6}}`, and settle on `dt 6`. The runs that have those files then stand in for the first export's, and you see their numbers and statuses. A stand-in is the lowest run that has the same file, was exported with a list that the sweep no longer has, and belongs to no combination of the present lists. This changes no number in the ledger, and lasts only while the files match. After any other change to the fixed text, you're back at the first export's runs, outdated. Write `dt {{6}}` to avoid that.
 
 A folder belongs to the `--as` name of its first export, or else to its extension, and having none counts as one. A sweep with another is refused, so give it its own `--out`. With a name, the sweep's extension doesn't matter. A folder from before extensions were recorded takes that of its next export.
 
 ## What's proved, and what's tested
 The proofs start from the lists and the @@ lines as they've been read, and don't rule out a crash. Files are compared by their SHA-256 digests. These things are only tested, and several rules rely on them:
 - **Reading the sweep:** its lists, ranges and @@ lines, which values are the same, and whether a condition holds.
+- **Comparing files:** that the digests are the file's own and those of the same file with another last line break, and no others.
 - **The screen:** that the count is for the latest text, and that an export gets that text and your choices of `m` and `o`.
 - **The folder:** seeing what's in it, naming each file, and getting its bytes into the right folder on the disk.
 - **ledger.json:** that what's saved is read back the same. Only a part of that is proved: the numbers and digests survive being put into rows and taken out again.
@@ -126,7 +129,7 @@ Only tested: that the preview shows the file that's exported, and its number.
 ### Run numbers
 Proved:
 - A combination keeps its number, however you extend, reorder or tie the lists.
-- A run is shown under that number, unless its file has changed and a stand-in has its very file (see Exports). It then gets the lowest stand-in that no other run has, and the ledger doesn't change.
+- A run is shown under that number, unless its file has changed and a stand-in has the same file (see Exports). It then gets the lowest stand-in that no other run has, and the ledger doesn't change.
 - No two runs of a sweep share a number.
 - A used number goes to a new combination only if it has the same file.
 
@@ -151,7 +154,7 @@ Proved:
 - Before a run's input is begun, each file has been copied, or skipped because one of its name was found.
 - No copy overwrites anything.
 
-Only tested: that a copy has the right file's bytes, that a file which can't be read to its end is refused, and which files a run keeps in place of fresh copies. Also that these lines change no count, number or status. REVIEWS.md has a case of a status changing.
+Only tested: that a copy has the right file's bytes, that a file which can't be read to its end is refused, and which files a run keeps in place of fresh copies. Also that these lines change no count, number or status.
 
 ### runs.csv and jobs.txt
 Proved:

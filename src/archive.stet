@@ -6,6 +6,7 @@ import io { Folder }
 import tasks
 import ./census { Census }
 import ./copy_log { CopyLog }
+import ./digests { Digests }
 import ./layout { InputName, Layout }
 import ./ledger { Ledger, Progress, RunNumber }
 import ./ledger_file
@@ -160,7 +161,7 @@ fn settle(folder: Folder, layout: Layout, written: Set<Int>, edit recorded: Ledg
   (recorded.unwritten, recorded.reports.jobs) = (unfinished, jobs)
 }
 
-// Returns the ledger's unwritten runs, but for those in `written`, and those whose very file is in
+// Returns the ledger's unwritten runs, but for those in `written`, and those whose file is in
 // the folder.
 fn find_unfinished(
   folder: Folder,
@@ -174,10 +175,8 @@ fn find_unfinished(
 
   claim if succeeds {
     every number, _ in recorded.unwritten {
-      result.has(number) or written.has(number) or any digest_in(_, name) returned found {
-        name == layout.file_name(number)
-          and found is some(digest)
-          and recorded.has_file(number, digest)
+      result.has(number) or written.has(number) or any digests_in(_, name) returned found {
+        name == layout.file_name(number) and found is some(file) and recorded.has_file(number, file)
       }
     }
   }
@@ -186,8 +185,8 @@ fn find_unfinished(
   for number, _ in recorded.unwritten {
     if written.has(number) { continue }
 
-    found = digest_in(folder, layout.file_name(number))
-    if found is some(digest) and recorded.has_file(number, digest) { continue }
+    found = digests_in(folder, layout.file_name(number))
+    if found is some(file) and recorded.has_file(number, file) { continue }
     unfinished[number] = :unfinished
   }
 
@@ -214,14 +213,16 @@ fn run_number_in(name: Str) -> RunNumber? {
 }
 
 // Returns none unless a file that we may read has this name. It may be a run's huge output.
-fn digest_in(folder: Folder, name: Str) -> Text? {
+fn digests_in(folder: Folder, name: Str) -> Digests? {
   opened = folder.open(name) catch e {
     if e.reason is :missing | :is_folder | :not_folder | :not_file | :link | :denied { return none }
     fail e
   }
 
-  originals.digest_of(opened)
+  Digests.of_saved(opened)
 }
+
+fn digest_in(folder: Folder, name: Str) -> Text? { digests_in(folder, name)?.exact }
 
 fn read_ledger(folder: Folder) -> Ledger {
   // Only a ledger that isn't there is taken for an empty one.
@@ -459,7 +460,7 @@ spec fn needed_in(fresh: Plan, wanted: Wanted) -> [Run] {
 
 // Whether the ledger has the digest of the run's file.
 spec fn describes(recorded: Ledger, run: Run, sweep: Sweep) -> Bool {
-  recorded.digests.get(run.number - 1) == plan.digest_at(sweep, run.steps, run.number)
+  recorded.digests.get(run.number - 1) == plan.digests_at(sweep, run.steps, run.number).exact
 }
 
 // Whether two ledgers differ at most in the digests of these runs.
@@ -567,25 +568,21 @@ fn record_copies(runs: [Run], sources: [Original], edit copies: CopyLog) {
   }
 }
 
-// Has the ledger describe the files that the outdated and the unfinished runs are about to get.
+// Has the ledger describe the files that these runs are about to get. Even a missing run's may end
+// in another way than the one that it had.
 fn record_replacements(sweep: Sweep, runs: [Run], edit recorded: Ledger) {
   claim differ_only_in(recorded, old recorded, runs)
   claim if runs.all_distinct(run => run.number) {
-    every run in runs {
-      if run.status is :outdated | :unfinished or describes(old recorded, run, sweep) {
-        describes(recorded, run, sweep)
-      }
-    }
+    every run in runs { describes(recorded, run, sweep) }
   }
 
   var replaced = Set<RunNumber>()
   for at, run in runs {
     invariant differ_only_in(recorded, old recorded, runs[..at])
 
-    if run.status is not :outdated | :unfinished { continue }
-    digest = RunFile.of(sweep, run.steps).digest_as(run.number)
-    if not recorded.has_file(run.number, digest) { replaced.add(run.number) }
-    recorded.replace_file(run.number, digest)
+    file = RunFile.of(sweep, run.steps).digests_as(run.number)
+    if not recorded.has_file(run.number, file) { replaced.add(run.number) }
+    recorded.replace_file(run.number, file.exact)
   }
 
   recorded.start_values_afresh(sweep.names(), replaced)
@@ -600,7 +597,7 @@ fn record_outlines(sweep: Sweep, runs: [Run], wanted: Wanted, edit recorded: Led
 
   for run in runs {
     if run.status is :outdated and not wanted.outdated { continue }
-    recorded.set_outline(run.number, plan.key_of(sweep, run.steps))
+    recorded.set_outline(run.number, plan.keys_of(sweep, run.steps).exact)
   }
 }
 

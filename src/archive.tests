@@ -940,3 +940,10 @@ test "through any history, how the sweep ends changes no number or status" (
     io.remove_tree("steady/run-000{moved_away}")
   }
 }
+
+test "an unfinished run's file is known with or without its last line break" {
+  kill_when([`a {{1}} dt 5`], `a {{1}} dt 6`, () => files_set_aside().size == 1)
+  (ending, runs) = each(("\n", "1 exported"), ("\n\n", "1 unfinished"))
+  io.save("out/run-0001.in", "a 1 dt 6" + ending)
+  expect runs_of(`a {{1}} dt 6`) == runs
+}

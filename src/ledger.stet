@@ -1,8 +1,8 @@
 // The record of which run number each combination was exported under.
 import codec
 import sha256
-import xxh
 import ./copy_log { CopyLog }
+import ./digests { Digests }
 import ./layout { Layout }
 import ./reports { Reports }
 
@@ -81,36 +81,36 @@ pub fn Ledger.new() -> Ledger { Ledger {} }
 
 pub fn digest_of(file: Str) -> Text { codec.hex(sha256.sha256(file)) }
 
-// An outline is a checksum of a file that has 0000 for its number, so it's the same for any run
-// that could have that file. It only narrows a search, and the digest decides, so a quick one will
-// do.
-pub fn outline_of(file: Str) -> Text { codec.hex(xxh.xxh64(file).be_bytes()) }
+// Whether the run's file counts as the same as the one with these digests.
+pub fn Ledger.has_file(self, number: RunNumber, file: Digests) -> Bool {
+  claim result == @counts_as(number, file)
 
-pub fn Ledger.has_file(self, number: RunNumber, digest: Str) -> Bool {
-  claim result == (@digests.get(number - 1) == digest)
-
-  number <= @digests.size and @digests[number - 1] == digest
+  number <= @digests.size and file.has(@digests[number - 1])
 }
 
-// Records a combination, and returns its run number and its file's digest under that number.
-// `digest_as` gives that digest for any number, and `key` is what earlier runs are looked up by.
+pub spec fn Ledger.counts_as(self, number: Int, file: Digests) -> Bool {
+  @digests.get(number - 1) is some(digest) and file.has(digest)
+}
+
+// Records a combination, and returns its run number and its file's digests under that number.
+// `digests_as` gives those for any number, and `keys` are what earlier runs are looked up by.
 pub fn Ledger.enter(
   edit self,
   combination: Combination,
-  key: Str,
-  digest_as: pure fn(RunNumber) -> Text,
-) -> (RunNumber, Text) {
-  claim @numbers.get(combination) == result.0 and result.1 == digest_as(result.0)
+  keys: Digests,
+  digests_as: pure fn(RunNumber) -> Digests,
+) -> (RunNumber, Digests) {
+  claim @numbers.get(combination) == result.0 and result.1 == digests_as(result.0)
 
-  // A number that's been used only goes to a new combination that has the very same file.
+  // A number that's been used only goes to a new combination that has the same file.
   claim if not (old @numbers).has(combination) {
     result.0 == (old @digests).size + 1 or (old self).has_file(result.0, result.1)
   }
 
   // And it always does, unless another combination of the same lists has that number.
   claim every number in 1..=(old @digests).size {
-    if (old self).could_take_over(combination.names, number, digest_as(number))
-        and (old self).has_key(number, key) {
+    if (old self).could_take_over(combination.names, number, digests_as(number))
+        and (old self).has_key(number, keys) {
       result.0 <= (old @digests).size
     }
   }
@@ -120,23 +120,25 @@ pub fn Ledger.enter(
   }
 
   claim @digests
-    == if result.0 > (old @digests).size { old @digests + [result.1] } else { old @digests }
+    == if result.0 > (old @digests).size { old @digests + [result.1.exact] } else { old @digests }
 
-  if @numbers.get(combination) is some(earlier) { return (earlier, digest_as(earlier)) }
+  if @numbers.get(combination) is some(earlier) { return (earlier, digests_as(earlier)) }
 
-  number = @find_twin(combination.names, key, digest_as) else @add_run(digest_as(@digests.size + 1))
+  number = @find_twin(combination.names, keys, digests_as) else @digests.size + 1
+  file = digests_as(number)
+  if number > @digests.size { _ = @add_run(file.exact) }
   @assign(combination, number)
-  (number, @digests[number - 1])
+  (number, file)
 }
 
-// Whether this is the run's digest or its outline.
-pub spec fn Ledger.has_key(self, number: Int, key: Str) -> Bool {
-  @digests.get(number - 1) == key
-    or any held, outline in @outlines { held == number and outline == key }
+// Whether one of these is the run's digest or its outline.
+pub spec fn Ledger.has_key(self, number: Int, keys: Digests) -> Bool {
+  @counts_as(number, keys)
+    or any held, outline in @outlines { held == number and keys.has(outline) }
 }
 
-pub spec fn Ledger.could_take_over(self, names: [Text], number: Int, digest: Str) -> Bool {
-  @digests.get(number - 1) == digest
+pub spec fn Ledger.could_take_over(self, names: [Text], number: Int, file: Digests) -> Bool {
+  @counts_as(number, file)
     and every other, held in @numbers { held != number or other.names != names }
 }
 
@@ -146,11 +148,22 @@ pub spec fn Ledger.could_take_over(self, names: [Text], number: Int, digest: Str
 fn Ledger.find_twin(
   self,
   names: List<Text>,
-  key: Str,
-  digest_as: pure fn(RunNumber) -> Text,
+  keys: Digests,
+  digests_as: pure fn(RunNumber) -> Digests,
 ) -> RunNumber? {
-  candidates = try @by_key.get(key)
-  candidates.first_where(number => @is_free(names, number) and @has_file(number, digest_as(number)))
+  @runs_with(keys)
+    .first_where(number => @is_free(names, number) and @has_file(number, digests_as(number)))
+}
+
+// Returns the runs that may have one of these keys. They're in order, so that which one is found
+// doesn't depend on how the file ends.
+fn Ledger.runs_with(self, keys: Digests) -> List<RunNumber> {
+  var found: List<RunNumber> = @by_key.get(keys.exact) else []
+  for key in keys.alike {
+    if @by_key.get(key) is some(runs) { found.extend(runs) }
+  }
+
+  found.sorted()
 }
 
 // Returns the runs that may stand in for those of a sweep with these lists. They were exported with
@@ -184,21 +197,19 @@ pub spec fn Ledger.is_spare(self, names: [Text], number: Int) -> Bool {
 pub fn Ledger.find_stand_in(
   self,
   spare: Set<RunNumber>,
-  key: Str,
-  digest_as: pure fn(RunNumber) -> Text,
+  keys: Digests,
+  digests_as: pure fn(RunNumber) -> Digests,
 ) -> RunNumber? {
-  claim if result is some(found) {
-    spare.has(found) and @digests.get(found - 1) == digest_as(found)
-  }
-
+  claim if result is some(found) { spare.has(found) and @counts_as(found, digests_as(found)) }
   claim every number in spare {
-    if @digests.get(number - 1) == digest_as(number) and @has_key(number, key) {
+    if @counts_as(number, digests_as(number)) and @has_key(number, keys) {
       result is some(found) and found <= number
     }
   }
 
-  candidates = try @by_key.get(key)
-  candidates.filter(number => spare.has(number) and @has_file(number, digest_as(number))).min()
+  @runs_with(keys)
+    .filter(number => spare.has(number) and @has_file(number, digests_as(number)))
+    .min()
 }
 
 // Whether no combination of these lists has the number.

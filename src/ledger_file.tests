@@ -1,3 +1,4 @@
+import ./digests { Digests }
 import ./layout { Layout }
 import ./sweep { Sweep }
 
@@ -12,6 +13,8 @@ type Entry {
   copied: (Text, Text)?,
 }
 
+fn only(exact: Str) -> Digests { Digests { exact, alike: [] } }
+
 test "a ledger reads back as it was written" (
   entries: List<Entry>,
   layout: Layout?,
@@ -23,7 +26,7 @@ test "a ledger reads back as it was written" (
   for entry in entries {
     names: List<Text> = if entry.has_two_lists { ["a", "b"] } else { ["a"] }
     combination = Combination { ids: names.map(name => name + entry.id), names }
-    (number, _) = written.enter(combination, "{entry.digest}", _ => "{entry.digest}")
+    (number, _) = written.enter(combination, only("{entry.digest}"), _ => only("{entry.digest}"))
     if entry.progress is some(progress) { written.unwritten[number] = progress }
     if entry.job is some(job) { written.reports.jobs[number] = job }
     if entry.has_outline { written.set_outline(number, "outline {number}") }
@@ -36,7 +39,7 @@ test "a ledger reads back as it was written" (
 
 test "the format" {
   var written = Ledger.new()
-  _ = written.enter(Combination { names: ["T"], ids: ["300"] }, "ab", _ => "ab")
+  _ = written.enter(Combination { names: ["T"], ids: ["300"] }, only("ab"), _ => only("ab"))
   expect encode(written).lines()
     == [`{"runs":[`, `{"number":1,"values":[{"T":"300"}],"sha256":"ab"}`, `]}`]
 }
@@ -53,11 +56,11 @@ test "a ledger that's already in use still gives its runs" {
   )
   sweep = Sweep.parse(`mode {{cg}} T {{3e2, 1e-3}}`)
   expect [0, 1].map(step => recorded.numbers[sweep.combination([0, step])]) == [2, 1]
-  expect recorded.has_file(2, ledger.digest_of("abc"))
+  expect recorded.has_file(2, only(Digests.of("abc", :open).exact))
 }
 
 // Ledgers hold these, so another checksum would lose their runs.
-expect ledger.outline_of("abc") == "44bc2cf5ad770999"
+expect Digests.outlines_of("abc", :open).exact == "44bc2cf5ad770999"
 
 test "a ledger that would muddle the numbers is refused" {
   first = `{"number":1,"values":[{"T":"1"}],"sha256":"ab"}`

@@ -31,7 +31,7 @@ pub fn Original.open(line: CopyLine, sweep_file: Str) -> Original {
   }
 }
 
-pub fn digest_of(file: io.File) -> Text {
+fn digest_of(file: io.File) -> Text {
   var hash = sha256.Sha256.new()
   file.read_with(chunk => hash.add(chunk))
   codec.hex(hash.digest())

@@ -1,5 +1,6 @@
 // Compares a sweep with what's been exported: each run's number, and whether its file is needed.
 import ./census { Census }
+import ./digests { Digests }
 import ./grid { is_combination }
 import ./ledger { Combination, Ledger, RunNumber }
 import ./sweep { Sweep, have_same_values, steps_are_not_alike, values_make_the_combination }
@@ -21,7 +22,7 @@ pub data Run { number: RunNumber, status: Status, steps: List<Size> }
 // `ledger` is the earlier one, with these runs entered in it.
 pub data Plan { runs: List<Run>, ledger: Ledger }
 
-// A run whose own number has a different file is shown under that of a spare run with its very
+// A run whose own number has a different file is shown under that of a spare run with the same
 // file, if there is one. That's how runs are found after a list is pinned to a value that it didn't
 // begin with. The ledger doesn't record it.
 pub fn Plan.of(sweep: Sweep, census: Census, earlier: Exports) -> Plan {
@@ -32,10 +33,10 @@ pub fn Plan.of(sweep: Sweep, census: Census, earlier: Exports) -> Plan {
 
   // Each run's status compares its own file with the one that was exported under its number.
   claim every run in result.runs {
-    earlier.bears_out(run, digest_at(sweep, run.steps, run.number))
+    earlier.bears_out(run, digests_at(sweep, run.steps, run.number))
   }
 
-  // Stand-ins change nothing in the ledger, and each has the very file that a run's own number
+  // Stand-ins change nothing in the ledger, and each has the file that a run's own number
   // lacks.
   claim if Plan.by_own_numbers(sweep, census, earlier) returns own {
     identical(result.ledger, own.ledger) and every i, run in result.runs {
@@ -49,7 +50,7 @@ pub fn Plan.of(sweep: Sweep, census: Census, earlier: Exports) -> Plan {
       every number: RunNumber {
         if census.lists_steps_of(sweep)
             and RunFile.of(sweep, own.runs[i].steps) returns file
-            and file.digest_as(number) returns _
+            and file.digests_as(number) returns _
             and own.runs[i].could_be_shown_as(number, own.ledger, sweep)
             and file.would_find(number, own.ledger) {
           (run != own.runs[i] and run.number < number)
@@ -81,7 +82,7 @@ pub fn Plan.of(sweep: Sweep, census: Census, earlier: Exports) -> Plan {
   for at, run in own.runs {
     invariant runs.size == at and every i, shown in runs { shown.steps == own.runs[i].steps }
     invariant every shown in runs {
-      earlier.bears_out(shown, digest_at(sweep, shown.steps, shown.number))
+      earlier.bears_out(shown, digests_at(sweep, shown.steps, shown.number))
     }
 
     invariant every i, shown in runs {
@@ -100,7 +101,7 @@ pub fn Plan.of(sweep: Sweep, census: Census, earlier: Exports) -> Plan {
       every number in spare {
         if census.lists_steps_of(sweep)
             and RunFile.of(sweep, own.runs[i].steps) returns file
-            and file.digest_as(number) returns _
+            and file.digests_as(number) returns _
             and own.runs[i].could_be_shown_as(number, own.ledger, sweep)
             and file.would_find(number, own.ledger) {
           shown != own.runs[i] and shown.number < number
@@ -114,11 +115,11 @@ pub fn Plan.of(sweep: Sweep, census: Census, earlier: Exports) -> Plan {
     }
 
     file = RunFile.of(sweep, run.steps)
-    if not own.ledger.has_file(run.number, file.digest_as(run.number))
-        and own.ledger.find_stand_in(spare, file.key, other => file.digest_as(other))
+    if not own.ledger.has_file(run.number, file.digests_as(run.number))
+        and own.ledger.find_stand_in(spare, file.keys, other => file.digests_as(other))
           is some(number) {
       _ = spare.swap_remove(number)
-      status = earlier.status(number, own.ledger.digests[number - 1])
+      status = earlier.status(number, file.digests_as(number))
       runs.push(Run { number, status, steps: run.steps })
     } else {
       runs.push(run)
@@ -139,10 +140,10 @@ pub fn Plan.by_own_numbers(sweep: Sweep, census: Census, earlier: Exports) -> Pl
 
   // Each run's status compares its own file with the one that was exported under its number.
   claim every run in result.runs {
-    earlier.bears_out(run, digest_at(sweep, run.steps, run.number))
+    earlier.bears_out(run, digests_at(sweep, run.steps, run.number))
   }
 
-  // Unless a combination had its number already, that run is recorded with the very same file. So a
+  // Unless a combination had its number already, that run is recorded with the same file. So a
   // dropped run's number never goes to a different one.
   claim if census.lists_steps_of(sweep) {
     every run in result.runs { run.is_accounted_for(sweep, earlier.ledger, result.ledger) }
@@ -154,7 +155,7 @@ pub fn Plan.by_own_numbers(sweep: Sweep, census: Census, earlier: Exports) -> Pl
     invariant every run in runs { run.is_entered_in(updated, sweep) }
     invariant updated.builds_on(earlier.ledger)
     invariant every run in runs {
-      earlier.bears_out(run, digest_at(sweep, run.steps, run.number))
+      earlier.bears_out(run, digests_at(sweep, run.steps, run.number))
     }
 
     invariant every known, _ in updated.numbers {
@@ -173,8 +174,8 @@ pub fn Plan.by_own_numbers(sweep: Sweep, census: Census, earlier: Exports) -> Pl
       combinations_differ(sweep, run.steps, steps, combination)
     }
 
-    (number, digest) = updated.enter(combination, file.key, other => file.digest_as(other))
-    runs.push(Run { number, status: earlier.status(number, digest), steps })
+    (number, found) = updated.enter(combination, file.keys, other => file.digests_as(other))
+    runs.push(Run { number, status: earlier.status(number, found), steps })
   }
 
   Plan { runs, ledger: updated }
@@ -182,29 +183,37 @@ pub fn Plan.by_own_numbers(sweep: Sweep, census: Census, earlier: Exports) -> Pl
 
 // A combination's file, while its number is still to be settled. Without {{=#}} that makes no
 // difference, so it's hashed just once.
-pub type RunFile { sweep: read Sweep, steps: [Size], key: Text }
+pub type RunFile { sweep: read Sweep, steps: [Size], keys: Digests }
 
 pub fn RunFile.of(sweep: Sweep, steps: [Size]) -> RunFile {
-  RunFile { sweep, steps, key: key_of(sweep, steps) }
+  RunFile { sweep, steps, keys: keys_of(sweep, steps) }
 }
 
-pub fn RunFile.digest_as(self, number: RunNumber) -> Text {
-  claim if key_of(@sweep, @steps) returns key and key == @key {
-    result == digest_at(@sweep, @steps, number)
+pub fn RunFile.digests_as(self, number: RunNumber) -> Digests {
+  claim if keys_of(@sweep, @steps) returns keys and keys == @keys {
+    result == digests_at(@sweep, @steps, number)
   }
 
-  if @sweep.is_numbered() { ledger.digest_of(@sweep.render(@steps, number)) } else { @key }
+  if @sweep.is_numbered() {
+    Digests.of(@sweep.render(@steps, number), @sweep.last_line)
+  } else {
+    @keys
+  }
 }
 
 // Returns what the earlier runs that may have a combination's file are looked up by.
-pub fn key_of(sweep: Sweep, steps: [Size]) -> Text {
+pub fn keys_of(sweep: Sweep, steps: [Size]) -> Digests {
   file = sweep.render(steps, 0)
-  if sweep.is_numbered() { ledger.outline_of(file) } else { ledger.digest_of(file) }
+  if sweep.is_numbered() {
+    Digests.outlines_of(file, sweep.last_line)
+  } else {
+    Digests.of(file, sweep.last_line)
+  }
 }
 
-// `digest_is_of_the_file` shows that this is right for a sweep without {{=#}} too.
-pub spec fn digest_at(sweep: Sweep, steps: [Size], number: Int) -> Text {
-  ledger.digest_of(sweep.render(steps, if sweep.is_numbered() { number } else { 0 }))
+// `digests_are_of_the_file` shows that this is right for a sweep without {{=#}} too.
+pub spec fn digests_at(sweep: Sweep, steps: [Size], number: Int) -> Digests {
+  Digests.of(sweep.render(steps, if sweep.is_numbered() { number } else { 0 }), sweep.last_line)
 }
 
 pub spec fn Run.is_entered_in(self, recorded: Ledger, sweep: Sweep) -> Bool {
@@ -213,37 +222,36 @@ pub spec fn Run.is_entered_in(self, recorded: Ledger, sweep: Sweep) -> Bool {
 
 // Whether the run with this number could stand in for this one.
 pub spec fn Run.could_be_shown_as(self, number: Int, recorded: Ledger, sweep: Sweep) -> Bool {
-  recorded.digests.get(@number - 1) != digest_at(sweep, @steps, @number)
-    and recorded.digests.get(number - 1) == digest_at(sweep, @steps, number)
+  not recorded.counts_as(@number, digests_at(sweep, @steps, @number))
+    and recorded.counts_as(number, digests_at(sweep, @steps, number))
     and recorded.is_spare(sweep.names(), number)
 }
 
 // A file with {{=#}} is only looked for among the runs that have its outline.
 pub spec fn RunFile.would_find(self, number: Int, recorded: Ledger) -> Bool {
-  not @sweep.is_numbered() or recorded.has_key(number, @key)
+  not @sweep.is_numbered() or recorded.has_key(number, @keys)
 }
 
 pub spec fn Run.is_accounted_for(self, sweep: Sweep, earlier: Ledger, updated: Ledger) -> Bool {
-  @is_entered_in(earlier, sweep)
-    or updated.digests.get(@number - 1) == digest_at(sweep, @steps, @number)
+  @is_entered_in(earlier, sweep) or updated.counts_as(@number, digests_at(sweep, @steps, @number))
 }
 
-// Whether a run whose file has this digest has the right status.
-pub spec fn Exports.bears_out(self, run: Run, digest: Str) -> Bool {
+// Whether a run whose file has these digests has the right status.
+pub spec fn Exports.bears_out(self, run: Run, file: Digests) -> Bool {
   recorded = @ledger.digests.get(run.number - 1)
   was_written = not @ledger.unwritten.has(run.number)
   match run.status {
     :new => recorded is none
-    :exported => was_written and recorded == digest and @present.has(run.number)
-    :missing => was_written and recorded == digest and not @present.has(run.number)
-    :outdated => was_written and recorded is some(other) and other != digest
+    :exported => was_written and @ledger.counts_as(run.number, file) and @present.has(run.number)
+    :missing => was_written and @ledger.counts_as(run.number, file) and not @present.has(run.number)
+    :outdated => was_written and recorded is some(other) and not file.has(other)
     :unfinished => not was_written and recorded is not none
   }
 }
 
-fn Exports.status(self, number: RunNumber, digest: Str) -> Status {
+fn Exports.status(self, number: RunNumber, file: Digests) -> Status {
   if number > @ledger.digests.size { return :new }
   if @ledger.unwritten.has(number) { return :unfinished }
-  if not @ledger.has_file(number, digest) { return :outdated }
+  if not @ledger.has_file(number, file) { return :outdated }
   if @present.has(number) { :exported } else { :missing }
 }

@@ -51,9 +51,21 @@ test "a run whose file would differ is outdated, and keeps its number" {
     == "1 exported, 3 outdated, 2 outdated, 4 exported"
 }
 
-test "any change to a file's bytes makes it outdated" {
-  changed = each(`a {{1}} X`, `a {{1}} x `, `a {{1}}  x`, `a {{1}} x` + "\n")
-  expect runs_after([`a {{1}} x`, changed]) == "1 outdated"
+test "any change to a file's bytes makes it outdated, but for its last line break" {
+  changed = each(`a {{1}} X`, `a {{1}} x `, `a {{1}}  x`, `a {{1}} x` + "\n\n")
+  (first, second) = (`a {{1}} x` + each("", "\n"), `a {{1}} x` + each("", "\n", "\r\n"))
+  expect runs_after([first, changed]) == "1 outdated"
+    and runs_after([changed, first]) == "1 outdated"
+  expect runs_after([first, second]) == "1 exported" and runs_after([second, first]) == "1 exported"
+}
+
+// Before a last line break was ignored, it gave a renamed list new runs.
+test "of two earlier runs that differ only in their last line break, the first is found" {
+  var exports = Exports { present: Set.of([2]) }
+  for file in ["a 1", "a 1\n"] { _ = exports.ledger.add_run(ledger.digest_of(file)) }
+  [run] =
+    plan_for(Sweep.parse(`a {{1}}` + each("", "\n")), exports).runs else panic("there's one run")
+  expect run.number == 1 and run.status is :missing
 }
 
 test "a run is known by its file when a list is renamed, added or removed" {

@@ -40,10 +40,10 @@ pub proof fn numbers_last(
   }
 }
 
-// The digest that a run is judged by is that of the file that's written under its number.
-pub proof fn digest_is_of_the_file(sweep: Sweep, steps: [Size], number: Int) {
+// The digests that a run is judged by are those of the file that's written under its number.
+pub proof fn digests_are_of_the_file(sweep: Sweep, steps: [Size], number: Int) {
   claim if sweep.render(steps, number) returns file and sweep.render(steps, 0) returns _ {
-    digest_at(sweep, steps, number) == ledger.digest_of(file)
+    digests_at(sweep, steps, number) == Digests.of(file, sweep.last_line)
   }
 }
 

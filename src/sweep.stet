@@ -4,6 +4,7 @@ import scan
 import ./axis { Axis }
 import ./condition { Condition, Operand }
 import ./copy_line { CopyLine }
+import ./digests { LastLine }
 import ./encoding { Encoding }
 import ./grid { is_combination }
 import ./layout { spell_number }
@@ -24,6 +25,7 @@ pub type Sweep {
   pub readonly exclusions: List<Exclusion>,
   pub readonly copies: List<CopyLine>,
   pub readonly pieces: List<Piece>,
+  pub readonly last_line: LastLine,
 }
   claim are_places_of(@places, @axes)
   // The lists of a tie are on one axis.
@@ -69,12 +71,12 @@ pub fn Sweep.parse(text: Str, encoding: Encoding = Encoding {}) -> Sweep {
     every axis in result.axes { tying.are_chained(axis.choices, result.ties) }
   }
 
-  Template { pieces, choices, references, number_spans, directives } =
+  Template { pieces, choices, references, number_spans, directives, last_line } =
     Template.parse(text, encoding)
   (ties, exclusions, copies) = read_directives(text, directives, choices)
   axes = tying.make_axes(choices, ties, scan.new(text))
   places = find_places(axes, choices)
-  Sweep { axes, places, references, number_spans, ties, exclusions, copies, pieces }
+  Sweep { axes, places, references, number_spans, ties, exclusions, copies, pieces, last_line }
 }
 
 fn read_directives(

@@ -1,6 +1,7 @@
 // Splits a sweep's text into its fixed text, its {{lists}} and its @@ lines.
 import scan { Scanner }
 import unicode
+import ./digests { LastLine }
 import ./encoding { Encoding }
 import ./values { Value, blanks }
 
@@ -20,6 +21,7 @@ pub data Template {
   references: List<Reference> = [],
   number_spans: List<Span> = [],  // Each is a {{=#}}.
   directives: List<Span> = [],    // These are the @@ lines, without their line breaks.
+  last_line: LastLine = :blank,   // It's the last that isn't an @@ line.
 }
 
 // A {{=name}}, which repeats the value of a list.
@@ -43,8 +45,10 @@ pub fn Template.parse(text: Str, encoding: Encoding = Encoding {}) -> Template {
       template.directives.push(Span { start, end: input.offset() })
       _ = input.eat("\n")
     } else {
+      start = input.offset()
       template.read_line(edit input)
       if input.eat("\n") { template.add_fixed(encoding.line_break) }
+      template.last_line = LastLine.of(input.text_since(start))
     }
   }
 
