@@ -131,6 +131,22 @@ fn the_largest_ledger_is_read_back() {
   if io.read_text("melt.in.runs/runs.csv").count("\n") != 100_001 { panic("the table lacks rows") }
 }
 
+fn mixtures_are_counted_in_seconds() {
+  for (names, range, condition, runs) in [
+    ("a b c d e f g h", "0..100 by 10", "!= 100", "19,448 runs   19,448 new   (214,339,433 more"),
+    ("a b c d e f g h", "0..100 by 10", "!= 100\n@@exclude a > 50", "19,118 runs"),
+    ("a b c d e f g h", "0..1 by 0.1", "!= 1", "19,448 runs"),
+    ("a b c d e f g", "0..100 by 10", "> 100", "19,448 runs"),
+    ("a b c d e f", "0..100 by 5", "!= 100", "53,130 runs"),
+  ] {
+    lists = names.words().map(name => "{name} \{\{{range}}}\n").join("")
+    io.save("melt.in", "{lists}@@exclude {names.replace(" ", "+")} {condition}\n")
+    start = Clock.monotonic()
+    edit_sweep([("", runs)])
+    if Clock.monotonic() - start > 10s { panic("it took too long to count {runs}") }
+  }
+}
+
 fn a_count_that_would_take_days_gives_way() {
   endless = "@@exclude a > 0\n" + `a={{1..1000}} b={{1..1000}} c={{1..1000}} d={{1..1000}}`
   io.save("melt.in", endless)
@@ -149,6 +165,7 @@ fn main() {
   numbers_last_from_one_session_to_the_next()
   a_pinned_value_finds_its_runs()
   the_largest_sweep_is_listed()
+  mixtures_are_counted_in_seconds()
   a_count_that_would_take_days_gives_way()
   a_huge_condition_does_not_overflow_the_stack()
   the_largest_ledger_is_read_back()
