@@ -112,3 +112,165 @@ test "a condition never disagrees with a list about which values are the same" {
 
   expect found.permitted.is_empty() == are_same
 }
+
+type Stride = Int where 1 <= it <= 9
+type Portion = Int where 0 <= it <= 40
+
+// Its list has eleven values, a stride apart. If it's subtracted, it still adds to the total.
+type Element { stride: Stride, is_falling: Bool, is_subtracted: Bool }
+
+fn Element.line(self, name: Str) -> Text {
+  top = if @is_subtracted { -@stride } else { @stride }
+  (first, last) = if @is_falling { (top, 0) } else { (0, top) }
+  "{name} \{\{{first}..{last} by {if last < first { "-" } else { "" }}0.{@stride}}}\n"
+}
+
+table Bound | written: Str {
+  exactly   | "SUM != TOTAL"
+  turned    | "not TOTAL == SUM"
+  at_most   | "SUM > TOTAL"
+  below     | "TOTAL / 2 <= (SUM) * 0.5"
+  two_lines | "SUM > TOTAL\n@@exclude SUM < TOTAL"
+}
+
+fn Bound.permits(self, sum: Int, total: Int) -> Bool {
+  match self {
+    :exactly | :turned | :two_lines => sum == total
+    :at_most => sum <= total
+    :below => sum < total
+  }
+}
+
+// There are 214 million combinations, so this only ends in time if few of them are visited.
+test "a mixture of any eight lists is counted in about the time that its runs take" (
+  elements: [Element; 8],
+  is_reversed: Bool,
+  bound: Bound,
+  tenths: Portion,
+) {
+  var text = "", terms = List<Text>(), ways = List.filled(tenths + 1, 0)
+  ways[0] = 1
+  for index, element in elements {
+    text.add(element.line("x{index}"))
+    terms.push("{if element.is_subtracted { "-" } else { "+" }} x{index}")
+    ways = List.filled_by(
+      ways.size,
+      sum => List.filled_by(11, n => ways.get(sum - n * element.stride) else 0).sum(),
+    )
+  }
+
+  if is_reversed { terms.reverse() }
+  condition = bound.written.replace("SUM", "0 " + terms.join(" ")).replace("TOTAL", "{tenths}e-1")
+  runs =
+    List.filled_by(ways.size, sum => if bound.permits(sum, tenths) { ways[sum] } else { 0 }).sum()
+  if runs > 1000 {
+    expect census_of([text, "@@exclude " + condition]) fails NoCensus.too_many
+  } else {
+    expect census_of([text, "@@exclude " + condition]).permitted.size == runs
+  }
+}
+
+table Listing | typed: Str {
+  whole       | "0..2"
+  falling     | "2, 1, -1"
+  halves      | "0.5, 1, 2.5"
+  single      | "1"
+  vast        | "1e60, 2e60"
+  far_apart   | "1e-30, 1, 1e30"
+  with_text   | "1, cg, 2"
+}
+
+type Name = a | b | c | d
+type Factor = list(Name) | number(Digit)
+type Operation = plus | minus | times | over
+type Formula { first: Factor, rest: Operations }
+type Operations = List<(Operation, Factor, Bool)> where it.size <= 3
+type Sign = Int where 0 <= it <= 5
+type Clause { is_negated: Bool, left: Formula, sign: Sign, right: Factor }
+type Clauses = List<(Bool, Clause)> where 1 <= it.size <= 3
+type Lines = List<Clauses> where 1 <= it.size <= 3
+type RunLimit = Int where 0 <= it <= 100
+
+fn Factor.text(self) -> Text {
+  match self {
+    :list(name) => name.name
+    :number(digit) => "{digit}"
+  }
+}
+
+fn Clause.text(self) -> Text {
+  var left = @left.first.text()
+  for (operation, factor, is_grouped) in @left.rest {
+    if is_grouped { left = "({left})" }
+    left.add(" {["+", "-", "*", "/"][Int(operation)]} {factor.text()}")
+  }
+
+  "{if @is_negated { "not " } else { "" }}{left} {["==", "!=", "<", "<=", ">", ">="][@sign]} {@right.text()}"
+}
+
+// Judges each combination in turn by the conditions as they were read, in exact fractions.
+fn count_one_by_one(sweep: Sweep, max_runs: Size) -> (List<List<Size>>, List<Text>) {
+  var all: List<List<Size>> = [[]]
+  for size in sweep.sizes() {
+    all = all.flat_map(steps => List.filled_by(size, step => steps + [step]))
+  }
+
+  var permitted = List<List<Size>>(), excluded = List.filled(sweep.exclusions.size, 0)
+  for steps in all {
+    var mistake: NoCensus? = none, holder: Size? = none
+    for index, line in sweep.exclusions {
+      holds = sweep.meets(line.condition, steps) catch e {
+        mistake = NoCensus.undefined(index, e.reason)
+        false
+      }
+
+      if holds and holder is none { holder = index }
+    }
+
+    if holder is some(index) {
+      excluded[index] += 1
+    } else if mistake is some(found) {
+      fail found
+    } else if permitted.size == max_runs {
+      fail NoCensus.too_many
+    } else {
+      permitted.push(steps)
+    }
+  }
+
+  (permitted, excluded.map(count => "{count}"))
+}
+
+test "the runs, their order, each line's count and any mistake are as if judged one by one" (
+  lists: [Listing; 4],
+  has_tie: Bool,
+  lines: Lines,
+  max_runs: RunLimit,
+) {
+  var text = Name.all.map(name => "{name.name} \{\{{lists[Int(name)].typed}}}\n").join("")
+  if has_tie and lists[0].typed.count(",") == 2 == lists[2].typed.count(",") {
+    text.add("@@tie a c\n")
+  }
+
+  for clauses in lines {
+    text.add("@@exclude")
+    for index, (is_and, clause) in clauses {
+      text.add("{if index == 0 { "" } else if is_and { " and" } else { " or" }} {clause.text()}")
+    }
+
+    text.add("\n")
+  }
+
+  sweep = Sweep.parse(text)
+  expected = count_one_by_one(sweep, max_runs) catch why {
+    _ = Census.of(sweep, max_runs) catch found {
+      expect found == why
+      return
+    }
+
+    panic("it was counted")
+  }
+
+  census = Census.of(sweep, max_runs)
+  expect (census.permitted, census.excluded.map(count => "{count}")) == expected
+}
