@@ -64,6 +64,15 @@ This is examples/melt.in, which means 156 runs:
 
 Put quotes around versions such as 3.10 before their first export. Without them, 3.10 is the number 3.1, and is recorded as that. If you then wrote `{{"3.1", "3.10"}}`, its runs' numbers would go to "3.1". A list is a mistake if it has a quoted value and a number that are one value spelled differently, as in `{{"3.1", 3.10}}`, or two values spelled alike, as in `{{"1.0", 1.0}}`.
 
+### Sweeps that can be slow to count
+A condition that compares a sum of lists with a number, as a mixture's `@@exclude a+b+c+d+e+f+g+h != 100` does, rules out many combinations at a time. Its lists may be subtracted, or multiplied or divided by numbers. Eight elements in steps of 10% are counted in under a second.
+
+A sweep with many millions of combinations can still be slow if one of these has to rule them out, since it's judged for each combination of the lists that it names:
+- a condition that multiplies lists together or divides by one, such as `a*b*c*d*e*f*g*h > 100`
+- a sum with a list that has text among its values, or whose numbers span more than about 30 digits
+
+So can a bound such as `>` near the middle of a long sum's range, if the rest of the conditions then exclude nearly all that it permits. You can type and quit meanwhile, but each edit starts the count again.
+
 ## Keys
 | Key | What it does |
 |-|-|

@@ -1,4 +1,5 @@
 // Says what the list or the @@ line at the caret does to the number of runs.
+import ./counts
 import ./survey { Outcome }
 import ./sweep { Sweep }
 
@@ -8,7 +9,9 @@ pub fn describe(sweep: Sweep, outcome: Outcome, offset: Size) -> Text? {
 
   exclusion = try sweep.exclusions.find_where(line => line.span.touches(offset))
   :surveyed(survey) = outcome else return none
-  count = survey.census.excluded[exclusion].with_noun("combination", "combinations")
+  excluded = survey.census.excluded[exclusion]
+  count =
+    "{counts.with_commas(excluded)} combination{if excluded.to_u64() == 1 { "" } else { "s" }}"
   "This line excludes {count}{if exclusion > 0 { " that the lines above permit" } else { "" }}"
 }
 

@@ -1,11 +1,13 @@
 // Finds the combinations that a sweep permits.
+import big { Nat }
 import ./grid { is_before, is_combination }
+import ./sieve { Sieve }
 import ./sweep { Sweep }
 
 pub data Census {
   permitted: List<List<Size>>,
   // For each exclusion, how many combinations it rules out that those above it don't.
-  excluded: List<Int>,
+  excluded: List<Nat>,
 }
 
 pub type NoCensus = too_many | undefined(exclusion: Size, reason: Text)
@@ -15,7 +17,7 @@ pub fn Census.of(sweep: Sweep, max_runs: Size) -> Census {
   claim if succeeds {
     every steps: List<Size> {
       result.permitted.has(steps)
-        == (is_combination(steps, sweep.sizes()) and sweep.judge(steps) is :permitted)
+        == (is_combination(steps, sweep.sizes()) and Sieve.of(sweep).judge(steps) is :permitted)
     }
   }
 
@@ -38,36 +40,41 @@ pub fn Census.of(sweep: Sweep, max_runs: Size) -> Census {
 
   claim if fails NoCensus.undefined(_, _) {
     any steps: List<Size> {
-      is_combination(steps, sweep.sizes()) and sweep.judge(steps) is :undefined(_, _)
+      is_combination(steps, sweep.sizes()) and Sieve.of(sweep).judge(steps) is :undefined(_, _)
     }
   }
 
   sizes = sweep.sizes()
-  var permitted = List<List<Size>>(), excluded = List.filled(sweep.exclusions.size, 0)
-  var upcoming = grid.first(sizes)
+  sieve = Sieve.of(sweep)
+  var permitted = List<List<Size>>(), upcoming = grid.first(sizes)
   while upcoming is some(steps) {
     invariant every other: List<Size> {
       permitted.has(other)
         == (is_combination(other, sizes)
           and is_visited(other, upcoming)
-          and sweep.judge(other) is :permitted)
+          and sieve.judge(other) is :permitted)
     }
 
-    match sweep.judge(steps) {
+    if sieve.find_excluded_block(steps) is some(shared) {
+      upcoming = grid.skip(steps, shared, sizes)
+      continue
+    }
+
+    match sieve.judge(steps) {
       :permitted if permitted.size == max_runs => fail NoCensus.too_many
       :permitted => permitted.push(steps)
-      :excluded(exclusion) => excluded[exclusion] += 1
+      :excluded => {}
       :undefined(exclusion, reason) => fail NoCensus.undefined(exclusion, reason)
     }
 
     upcoming = grid.next(steps, sizes)
   }
 
-  Census { permitted, excluded }
+  Census { excluded: sieve.count_excluded(permitted.size), permitted }
 }
 
 spec fn is_run(sweep: Sweep, steps: [Size]) -> Bool {
-  is_combination(steps, sweep.sizes()) and sweep.judge(steps) is :permitted
+  is_combination(steps, sweep.sizes()) and Sieve.of(sweep).judge(steps) is :permitted
 }
 
 spec fn is_visited(steps: [Size], upcoming: List<Size>?) -> Bool {

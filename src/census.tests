@@ -1,3 +1,5 @@
+import ./condition { Operand }
+
 fn census_of(lines: [Str]) -> Census { Census.of(Sweep.parse(lines.join("\n")), 1000) }
 
 const grid_of_12 = `a {{1..3}} b {{0..3}}`
@@ -5,11 +7,12 @@ const grid_of_12 = `a {{1..3}} b {{0..3}}`
 test "a file with no lists is one run, unless that's excluded" {
   expect census_of(["plain"]).permitted.size == 1
   expect census_of(["@@exclude 1 < 2"]).permitted.size == 0
+  expect census_of(["@@exclude 1 > 2"]).permitted.size == 1
 }
 
 test "a combination that two lines exclude is only taken off once" {
   census = census_of([grid_of_12, "@@exclude a == 1", "@@exclude b == 0"])
-  expect census.permitted.size == 6 and census.excluded == [4, 2]
+  expect census.permitted.size == 6 and "{census.excluded}" == "[4, 2]"
 }
 
 test "an axis multiplies the total by its size, or less with exclusions" {
@@ -111,6 +114,18 @@ test "a condition never disagrees with a list about which values are the same" {
   }
 
   expect found.permitted.is_empty() == are_same
+}
+
+test "a mixture's runs are in order, and each line has its own count" {
+  lists = "a b c d e f g h".words().map(name => "{name} \{\{0..100 by 10}}\n").join("")
+  mixture = lists + "@@exclude a+b+c+d+e+f+g+h != 100\n"
+  all = Census.of(Sweep.parse(mixture), 100_000)
+  expect all.permitted.size == 19_448 and "{all.excluded}" == "[214339433]"
+  expect all.permitted[0] == [0, 0, 0, 0, 0, 0, 0, 10]
+    and all.permitted.last() == [10, 0, 0, 0, 0, 0, 0, 0]
+
+  fewer = Census.of(Sweep.parse(mixture + "@@exclude a > 50"), 100_000)
+  expect fewer.permitted.size == 19_118 and "{fewer.excluded}" == "[214339433, 330]"
 }
 
 type Stride = Int where 1 <= it <= 9
@@ -219,7 +234,7 @@ fn count_one_by_one(sweep: Sweep, max_runs: Size) -> (List<List<Size>>, List<Tex
   for steps in all {
     var mistake: NoCensus? = none, holder: Size? = none
     for index, line in sweep.exclusions {
-      holds = sweep.meets(line.condition, steps) catch e {
+      holds = line.condition.holds(name => Operand.of(sweep.value(name, steps))) catch e {
         mistake = NoCensus.undefined(index, e.reason)
         false
       }

@@ -55,6 +55,29 @@ pub fn Condition.holds(self, value_of: fn(Str) -> Operand) -> Bool {
   }
 }
 
+// Adds the name of each list that the condition reads.
+pub fn Condition.add_names(self, edit names: Set<Text>) {
+  match self {
+    :comparison(left, _, right) => {
+      left.add_names(edit names)
+      right.add_names(edit names)
+    }
+    :all_of(parts) | :any_of(parts) => for inner in parts { inner.add_names(edit names) }
+    :opposite(inner) => inner.add_names(edit names)
+  }
+}
+
+fn Term.add_names(self, edit names: Set<Text>) {
+  match self {
+    :list(name) => names.add(name)
+    :constant(_) => {}
+    :arithmetic(first, operations) => {
+      first.add_names(edit names)
+      for (_, term) in operations { term.add_names(edit names) }
+    }
+  }
+}
+
 fn Relation.holds(self, left: Operand, right: Operand) -> Bool {
   match self {
     :equal => left.equals(right)

@@ -58,3 +58,26 @@ pub fn next(steps: [Size], sizes: [Size]) -> List<Size>? {
 
   none
 }
+
+// A block is all of the combinations that share some steps. It's passed around as a list of those,
+// which leaves an axis open if it has `any_step` there, or ends before it.
+pub const any_step: Size = 1 << 56
+
+pub fn step_in(block: [Size], axis: Size) -> Size? {
+  step = try block.get(axis)
+  if step == any_step { none } else { step }
+}
+
+pub spec fn is_within(steps: [Size], block: [Size]) -> Bool {
+  every axis, step in block { step == any_step or steps.get(axis) == step }
+}
+
+// Returns the combination after all of those that share the first steps of this one, or none.
+pub fn skip(steps: [Size], shared: Size, sizes: [Size]) -> List<Size>? {
+  proved require is_combination(steps, sizes) and shared <= sizes.size
+
+  next(
+    List.filled_by(sizes.size, axis => if axis < shared { steps[axis] } else { sizes[axis] - 1 }),
+    sizes,
+  )
+}

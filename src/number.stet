@@ -50,6 +50,17 @@ pub fn Number.divided_by(self, other: Number) -> Number? {
 
 pub fn Number.is_whole(self) -> Bool { @denominator.to_int() == 1 }
 
+pub fn Number.as_whole(self) -> Integer? {
+  if @is_whole() { @numerator } else { none }
+}
+
+// Returns the largest number that both are whole multiples of, or zero if both are zero.
+pub fn Number.common_unit(self, other: Number) -> Number {
+  size =
+    @numerator.mul(other.denominator).magnitude.gcd(other.numerator.mul(@denominator).magnitude)
+  reduced(size.to_integer(), @denominator.mul(other.denominator))
+}
+
 pub fn Number.sign(self) -> Int { @numerator.sign() }
 
 // Returns -1, 0 or 1, as this is less than, equal to or greater than `other`.

@@ -4,6 +4,7 @@ import extra/term_ui as ui
 import extra/tui { Run, Style }
 import ./app { App }
 import ./caret
+import ./counts
 import ./palette
 import ./plan { Status }
 import ./survey { Survey, max_runs }
@@ -44,9 +45,9 @@ fn totals(survey: Survey) -> List<Run> {
     }
   }
 
-  excluded = survey.census.excluded.sum()
-  if excluded > 0 {
-    parts.push(detail("({excluded.with_commas()} more excluded)", palette.muted))
+  excluded = counts.total(survey.census.excluded)
+  if not excluded.is_zero() {
+    parts.push(detail("({counts.with_commas(excluded)} more excluded)", palette.muted))
   }
 
   parts
@@ -62,12 +63,7 @@ fn oversized(sweep: Sweep) -> List<Run> {
   [headline("{count} runs"), detail("too many to list or export", palette.problem)]
 }
 
-fn combinations(sweep: Sweep) -> Text { with_commas(sweep.combination_count().decimal()) }
-
-fn with_commas(digits: Str) -> Text {
-  if digits.size <= 3 { return digits }
-  "{with_commas(digits[..digits.size - 3])},{digits.last_bytes(3)}"
-}
+fn combinations(sweep: Sweep) -> Text { counts.with_commas(sweep.combination_count()) }
 
 fn headline(text: Str) -> Run { Run { text: " {text}", style: Style { bold: true } } }
 

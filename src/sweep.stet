@@ -2,7 +2,7 @@
 import big { Nat }
 import scan
 import ./axis { Axis }
-import ./condition { Condition, Operand }
+import ./condition { Condition }
 import ./copy_line { CopyLine }
 import ./digests { LastLine }
 import ./encoding { Encoding }
@@ -41,9 +41,6 @@ pub type Sweep {
 pub data Place { axis: Size, member: Size }
 
 pub data Exclusion { condition: Condition, span: Span }
-
-// `exclusion` is a position in the sweep's exclusions.
-pub type Verdict = permitted | excluded(exclusion: Size) | undefined(exclusion: Size, reason: Text)
 
 // `encoding` is for the runs' files.
 pub fn Sweep.parse(text: Str, encoding: Encoding = Encoding {}) -> Sweep {
@@ -217,28 +214,11 @@ pub fn Sweep.value(self, name: Str, steps: [Size]) -> read Value {
   @axes[place.axis].value(place.member, steps[place.axis])
 }
 
-// One exclusion that holds settles it, even if another is undefined, so their order doesn't matter.
-pub fn Sweep.judge(self, steps: [Size]) -> Verdict {
-  claim (result is :permitted)
-    == every exclusion in @exclusions { @meets(exclusion.condition, steps) returns false }
-  claim (result is :excluded(_))
-    == any exclusion in @exclusions { @meets(exclusion.condition, steps) returns true }
-
-  var verdict = Verdict.permitted
-  for index, exclusion in @exclusions {
-    holds = @meets(exclusion.condition, steps) catch e {
-      verdict = :undefined(index, e.reason)
-      continue
-    }
-
-    if holds { return :excluded(index) }
-  }
-
-  verdict
-}
-
-pub fn Sweep.meets(self, condition: Condition, steps: [Size]) -> Bool {
-  condition.holds(name => Operand.of(@value(name, steps)))
+// Returns the axes whose lists a condition reads, in order.
+pub fn Sweep.axes_in(self, condition: Condition) -> List<Size> {
+  var names = Set<Text>()
+  condition.add_names(edit names)
+  Set.of(names.map(name => @places[name].axis)).keys().sorted()
 }
 
 pub fn Sweep.names(self) -> List<Text> {

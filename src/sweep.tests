@@ -1,3 +1,5 @@
+import ./sieve { Sieve }
+
 fn parse_lines(lines: [Str]) -> Sweep { Sweep.parse(lines.join("\n")) }
 
 fn problem_with(lines: [Str]) -> Text {
@@ -44,7 +46,7 @@ test "one line can tie more than two lists" {
 test "@@ lines are obeyed in a file with mixed line endings" {
   sweep = parse_lines(["@@tie a b\r", "@@exclude a == x\r", `{{a: x, y}}{{b: 3, 4}}`])
   expect sweep.sizes() == [2]
-    and [0, 1].map(step => sweep.judge([step])) == [:excluded(0), :permitted]
+    and [0, 1].map(step => Sieve.of(sweep).judge([step])) == [:excluded, :permitted]
 }
 
 test "a faulty tie is refused" {

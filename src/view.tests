@@ -95,6 +95,16 @@ test "no count is shown while there's a mistake, and a key goes to it" {
   expect desk.press("\r@@exclude T / 0 > 1").contains("Line 3: this divides by zero")
 }
 
+test "a line can exclude more combinations than an Int holds" {
+  names = List.filled_by(20, i => "n{i}")
+  text = "@@exclude {names.join("+")} > 0\n" + names.map(name => name + ` {{0..9}}`).join("\n")
+  var desk = Desk(text)
+  desk.app.set_outcome(survey.Outcome.of(desk.app.parsed(), desk.app.exports))
+  screen = desk.press("")
+  expect screen.starts_with(" 1 run   1 new   (99,999,999,999,999,999,999 more excluded)")
+  expect screen.contains("This line excludes 99,999,999,999,999,999,999 combinations")
+}
+
 test "a sweep that's too large to list still has an exact count" {
   var desk = Desk(List.filled_by(20, i => "n{i} " + `{{1..10}}`).join("\n"))
   expect desk.press("").starts_with(" 100,000,000,000,000,000,000 runs   too many")

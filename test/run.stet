@@ -148,10 +148,11 @@ fn mixtures_are_counted_in_seconds() {
 }
 
 fn a_count_that_would_take_days_gives_way() {
-  endless = "@@exclude a > 0\n" + `a={{1..1000}} b={{1..1000}} c={{1..1000}} d={{1..1000}}`
+  endless =
+    "@@exclude a * b * c * d > 0\n" + `a={{1..1000}} b={{1..1000}} c={{1..1000}} d={{1..1000}}`
   io.save("melt.in", endless)
   edit_sweep([("", "Counting")])
-  edit_sweep([("", "Counting"), ("\x1b[F + 5", "More than 100,000 runs")])
+  edit_sweep([("", "Counting"), ("\x1b[F + 1e9", "More than 100,000 runs")])
 }
 
 fn a_huge_condition_does_not_overflow_the_stack() {

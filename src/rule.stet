@@ -1,0 +1,116 @@
+// An exclusion's condition, in a form that can judge a whole block of combinations at once.
+import ./condition { Condition, Operand, Relation, Term }
+import ./grid { is_within, step_in }
+import ./linear
+import ./sum { Addend, Sum }
+import ./sweep { Sweep }
+
+pub type Rule =
+  | is_zero(Sum)
+  | is_positive(Sum)
+  | plain(Condition, axes: List<Size>)  // It's only judged once each of its axes has a step.
+  | any_of(List<Rule>)
+  | opposite(Rule)
+
+// Whether a rule holds in a block. The first three are true of each of its combinations.
+pub type Outlook =
+  | yes
+  | no
+  | undefined(reason: Text)
+  | either  // It's defined throughout.
+  | unknown
+
+pub fn Rule.of(sweep: Sweep, condition: Condition) -> Rule {
+  axes = sweep.axes_in(condition)
+  if axes is [axis] {
+    return tabulate(sweep, condition, axis) else :plain(condition, axes)
+  }
+
+  match condition {
+    :comparison(left, relation, right) =>
+      compare(sweep, left, relation, right) else :plain(condition, axes)
+    :all_of([only]) | :any_of([only]) => Rule.of(sweep, only)
+    :all_of(parts) => :opposite(:any_of(parts.map(part => :opposite(Rule.of(sweep, part)))))
+    :any_of(parts) => :any_of(parts.map(part => Rule.of(sweep, part)))
+    :opposite(inner) => :opposite(Rule.of(sweep, inner))
+  }
+}
+
+// Judges a condition on one axis at each step. Returns none if it's undefined at any.
+fn tabulate(sweep: Sweep, condition: Condition, axis: Size) -> Rule? {
+  var amounts = List<i128>()
+  for step in 0..sweep.axes[axis].size() {
+    match judge_plain(sweep, condition, [axis], [step]) {
+      :yes => amounts.push(1)
+      :no => amounts.push(0)
+      else => return none
+    }
+  }
+
+  :is_positive(Sum(0, [Addend(axis, amounts)]))
+}
+
+fn compare(sweep: Sweep, left: Term, relation: Relation, right: Term) -> Rule? {
+  match relation {
+    :equal => :is_zero(try linear.difference(sweep, left, right))
+    :above => :is_positive(try linear.difference(sweep, left, right))
+    :below => :is_positive(try linear.difference(sweep, right, left))
+    :unequal => :opposite(try compare(sweep, left, :equal, right))
+    :at_most => :opposite(try compare(sweep, left, :above, right))
+    :at_least => :opposite(try compare(sweep, left, :below, right))
+  }
+}
+
+// `own_steps` has a step for each of the condition's `axes`.
+fn judge_plain(sweep: Sweep, condition: Condition, axes: [Size], own_steps: [Size]) -> Outlook {
+  holds = condition.holds(name => {
+    place = sweep.places[name]
+    step = own_steps[axes.find(place.axis) else panic("it's one of the condition's axes")]
+    Operand.of(sweep.axes[place.axis].value(place.member, step))
+  }) catch e {
+    return :undefined(e.reason)
+  }
+
+  if holds { :yes } else { :no }
+}
+
+pub fn Rule.outlook(self, sweep: Sweep, block: [Size]) -> Outlook {
+  match self {
+    :is_zero(sum) => {
+      (low, high) = sum.bounds(block)
+      if low == 0 and high == 0 { return :yes }
+      if low > 0 or high < 0 or sum.skips_zero(block) { :no } else { :either }
+    }
+    :is_positive(sum) => {
+      (low, high) = sum.bounds(block)
+      if low > 0 { :yes } else if high <= 0 { :no } else { :either }
+    }
+    :plain(condition, axes) => {
+      if axes.any(axis => step_in(block, axis) is none) { return :unknown }
+      judge_plain(sweep, condition, axes, axes.map(axis => block[axis]))
+    }
+    :any_of(parts) => {
+      var may_hold = false
+      for part in parts {
+        match part.outlook(sweep, block) {
+          :yes => return :yes
+          :no => {}
+          :either => may_hold = true
+          :undefined(reason) if not may_hold => return :undefined(reason)
+          :undefined(_) | :unknown => return :unknown
+        }
+      }
+
+      if may_hold { :either } else { :no }
+    }
+    :opposite(inner) => inner.outlook(sweep, block).opposite()
+  }
+}
+
+fn Outlook.opposite(take self) -> Outlook {
+  match self {
+    :yes => :no
+    :no => :yes
+    else => self
+  }
+}

@@ -1,0 +1,69 @@
+// A sum of whole numbers, with an addend for each of some axes. It says what a whole block of
+// combinations can add up to, without visiting them.
+import ./grid { is_within, step_in }
+
+// How many additions it's worth to list the totals that one more addend makes.
+const max_additions = 100_000
+
+// `amounts` has one for each of the axis's steps.
+pub type Addend { axis: Size, amounts: List<i128>, lowest: i128, highest: i128 }
+  claim every amount in @amounts { @lowest <= amount <= @highest }
+
+pub fn Addend.new(axis: Size, take amounts: List<i128>) -> Addend {
+  lowest = amounts.min() else panic("an axis has a step")
+  highest = amounts.max() else panic("an axis has a step")
+  Addend { axis, amounts, lowest, highest }
+}
+
+// The addends go from the last axis to the first, so that those which a block leaves open usually
+// come first. `totals[n]` has all that the first n can add up to, while those are few enough.
+pub type Sum { constant: i128, addends: List<Addend>, totals: List<Set<i128>> }
+
+pub fn Sum.new(constant: i128, take addends: List<Addend>) -> Sum {
+  addends.sort_by(addend => -addend.axis)
+  var totals = List<Set<i128>>(), latest = Set.of([i128(0)])
+  for addend in addends {
+    if latest.size * addend.amounts.size > max_additions { break }
+    totals.push(latest)
+    latest = add_each(latest, addend.amounts)
+  }
+
+  totals.push(latest)
+  Sum { constant, addends, totals }
+}
+
+fn add_each(totals: Set<i128>, amounts: [i128]) -> Set<i128> {
+  var sums = Set<i128>()
+  for total in totals {
+    for amount in amounts { sums.add(total + amount) }
+  }
+
+  sums
+}
+
+// Returns the least and the most that the block's combinations add up to.
+pub fn Sum.bounds(self, block: [Size]) -> (i128, i128) {
+  var low = @constant, high = @constant
+  for addend in @addends {
+    if step_in(block, addend.axis) is some(step) {
+      low += addend.amounts[step]
+      high += addend.amounts[step]
+    } else {
+      low += addend.lowest
+      high += addend.highest
+    }
+  }
+
+  (low, high)
+}
+
+// Whether the block is known to step over zero, as multiples of 10 step over 55.
+pub fn Sum.skips_zero(self, block: [Size]) -> Bool {
+  var known = @constant, open: Size = @addends.size
+  while open > 0 and step_in(block, @addends[open - 1].axis) is some(step) {
+    open -= 1
+    known += @addends[open].amounts[step]
+  }
+
+  @totals.get(open) is some(rest) and not rest.has(-known)
+}
