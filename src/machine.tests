@@ -119,6 +119,16 @@ fn type_a_comment(editor: HostProcess) {
   expect scenarios.becomes_true(1m, () => editor.terminal_output().contains("modified"))
 }
 
+test "unsaved text is kept at a limit on CPU time" with scenarios {
+  scenarios.run(main.main, autostart: false, () => {
+    editor = open_editor("melt.in", `a {{1, 2}}`)
+    type_a_comment(editor)
+    editor.signal(:xcpu)
+    expect editor.wait_for_exit(1m) == 152
+    expect read_file("out/unsaved.1") == `# a {{1, 2}}` and read_file("melt.in") == `a {{1, 2}}`
+  })
+}
+
 // The folder of runs stops answering before the last key, and then the signal comes. Returns what's
 // rescued once the folder answers again.
 fn rescued_after_stall(keys: Str, signal: SignalKind, stall: Duration) -> Text? {
