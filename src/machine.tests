@@ -166,6 +166,41 @@ test "whatever the editor is doing at a signal, and however long that takes, the
   })
 }
 
+// These can be caught too, but don't end a program.
+const harmless_signals: List<SignalKind> = [:winch, :chld, :cont, :tstp]
+
+fn fatal_signals() -> List<SignalKind> {
+  SignalKind.all.filter(signal => signal.can_be_received and not harmless_signals.has(signal))
+}
+
+test "every signal that would end the editor, and that it can catch, leaves the text kept"
+    with scenarios {
+  signal = each(fatal_signals())
+  (keys, stall) = each(("", 0s), ("", 1m), (export, 1m))
+  scenarios.run(main.main, autostart: false, () => {
+    expect rescued_after_stall(keys, signal, stall) == `# T {{1, 2}}`
+  })
+}
+
+// A limit on CPU time sends its signal again each second.
+test "a signal that comes again doesn't cut the rescue short" with scenarios {
+  (first, second): (SignalKind, SignalKind) = each((:xcpu, :xcpu), (:usr1, :alrm), (:hup, :xcpu))
+  scenarios.run(main.main, autostart: false, () => {
+    expect finish(open_editor("melt.in", `T {{1}}`), export) == 0
+    editor = open_editor("melt.in", `T {{1}}`)
+    type_a_comment(editor)
+    scenarios.main_host().edit_disk(disk => _ = disk.stall("out"))
+    for signal in [first, second] {
+      editor.signal(signal)
+      _ = tasks.sleep(10s)
+    }
+
+    scenarios.main_host().edit_disk(disk => _ = disk.stall(none))
+    expect editor.wait_for_exit(1m) == 128 + first.number
+    expect read_file("out/unsaved.1") == `# T {{1}}`
+  })
+}
+
 test "an export that a dropped connection stops still records what it wrote" with scenarios {
   scenarios.run(main.main, autostart: false, () => {
     editor = open_editor("melt.in", `T {{1..300}}`)
