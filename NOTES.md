@@ -55,4 +55,5 @@
 - A run that a stopped export wrote is in the next line of jobs.txt even if it has since left the folder or the sweep. An export that stops after it has added its line has listed its runs. What an earlier version of the editor wrote isn't listed, even if that export stopped.
 - An export that's killed can leave hidden files that end in `.saving~`. They aren't taken for runs.
 - A file that has only CR LF line endings keeps them, and so do its runs. A byte-order mark likewise stays at the start of each.
-- After a signal or a dropped connection, unsaved text goes to unsaved.N in the folder of runs, and each start mentions it until it's removed. If it can't be written there, it's printed to standard error. So an editor that's waiting for its disk or its terminal doesn't end at a signal until that wait does.
+- The signals that end the editor with its text kept are SIGHUP, SIGINT, SIGQUIT, SIGTERM, SIGXCPU, SIGUSR1, SIGUSR2, SIGALRM, SIGVTALRM, SIGPROF, SIGIO, SIGPWR and the real-time ones. All but the first four do so even if they were ignored at the start.
+- After one of those signals or a dropped connection, unsaved text goes to unsaved.N in the folder of runs, and each start mentions it until it's removed. If it can't be written there, it's printed to standard error. So an editor that's waiting for its disk or its terminal doesn't end at a signal until that wait does.

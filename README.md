@@ -174,9 +174,9 @@ Proved:
 Only tested: the rows of runs.csv, and that a table which you've edited isn't taken for the editor's own. Also that the new line of jobs.txt has every run that was written, even by a stopped export, and no other, and that a run is listed just once unless an export was killed.
 
 ### Unsaved text
-Proved: if the editor shuts down without your quitting it, as at a dropped connection, it saves your unsaved text whole in a new file, or prints something if it can't. That doesn't cover a crash, `kill -9` or a power cut.
+Proved: if the editor shuts down without your quitting it, as at a dropped connection, it saves your unsaved text whole in a new file, or prints something if it can't. That doesn't cover a crash, a power cut, or a signal that it can't catch, such as that of `kill -9` or of a hard limit on CPU time.
 
-Only tested: telling whether the text is modified, saving it with Ctrl-S, and asking before you quit. Also where the rescued text goes, what's printed, that a signal leaves time for the rescue, and that several editors can rescue at once.
+Only tested: telling whether the text is modified, saving it with Ctrl-S, and asking before you quit. Also that it shuts down in this way at SIGHUP, SIGINT, SIGQUIT, SIGTERM, SIGXCPU, SIGUSR1, SIGUSR2, SIGALRM, SIGVTALRM, SIGPROF, SIGIO, SIGPWR and the real-time signals, where the rescued text goes, what's printed, that a signal leaves time for the rescue, and that several editors can rescue at once.
 
 ### Other checks
 Drawn histories of edits and exports are also compared with a plain model, src/model.tests. They have ranges, ties, other spellings, `{{=#}}`, and lists that are added, renamed or made fixed. Each export reads the saved ledger, and some meet a failing disk. The model has runs.csv and jobs.txt too. Other histories, with `--as` and kills, check that no result is lost or meets a different input. Histories of `@@copy` lines, jobs and deleted files are compared with a model of one run's folder. Others, with exports that stop, check that a run without results gets just the present copies.

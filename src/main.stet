@@ -4,8 +4,10 @@
 import cli
 import io
 import screen_io { ScreenIo }
+import sockets { SignalQueue }
 import tasks
 import terminal
+import unix { SignalKind }
 import extra/term_ui as ui
 import ./app { App }
 import ./archive { Archive }
@@ -28,6 +30,15 @@ const time_to_stop = forever
 
 const poll_interval = 30ms
 
+// Returns the signals that would end the program and can be caught, but for those that
+// `terminal.full_screen` catches itself.
+fn other_fatal_signals() -> List<SignalKind> {
+  SignalKind.all.filter(
+    signal => signal.can_be_received
+      and signal is not :term | :int | :hup | :quit | :winch | :chld | :cont | :tstp
+  )
+}
+
 fn run_view(edit app: App) -> ui.Ending {
   options = ui.Options { uses_mouse: false }
   ui.run(edit app, options, (edit draft, edit provider) => with ui.View = edit provider {
@@ -43,11 +54,17 @@ fn collect_survey(edit app: App) {
   }
 }
 
-// Takes over the terminal, runs the view until it ends, and then puts the terminal back.
-fn run_on_screen(edit app: App) -> ui.Ending {
+// Takes over the terminal, runs the view until it ends or one of the `others` is `caught`, and then
+// puts the terminal back.
+fn run_on_screen(edit app: App, others: SignalQueue, edit caught: SignalKind?) -> ui.Ending {
   (ending, received) = terminal.full_screen(time_to_stop, screen => with ScreenIo = screen.io() {
     with Surveyor = Mailbox.new() {
-      tasks.cancel_when(() => run_view(edit app), background.serve)
+      (ended, signal) = tasks.race(
+        () => tasks.cancel_when(() => run_view(edit app), background.serve),
+        () => others.next(),
+      )
+      caught = signal
+      ended
     }
   })
 
@@ -78,14 +95,23 @@ fn edit_until_done(edit app: App) -> u8 {
   claim run_on_screen returned :quit
     or any rescue_text(left) returned _ { identical(left.document, app.document) }
 
-  ending = run_on_screen(edit app) catch e {
-    rescue_text(app)
-    return io.report(1, "sweep: can't use the terminal: {e}")
-  }
+  // The signals are still caught during the rescue, since a limit on CPU time sends one each
+  // second.
+  var caught: SignalKind? = none
+  exit_code = sockets.receive_signals(other_fatal_signals(), others => {
+    ending = run_on_screen(edit app, others, edit caught) catch e {
+      rescue_text(app)
+      return io.report(1, "sweep: can't use the terminal: {e}")
+    }
 
-  if ending is :quit { return 0 }
-  rescue_text(app)
-  130  // This is how a shell reports Ctrl-C.
+    if ending is :quit { return 0 }
+    rescue_text(app)
+    130  // This is how a shell reports Ctrl-C.
+  })
+
+  // This comes after the rescue, since it leaves the program only a few seconds.
+  if caught is some(signal) { Signals.exit_with_signal(signal) }
+  exit_code
 }
 
 fn main() -> u8 {

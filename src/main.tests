@@ -47,9 +47,10 @@ test "unsaved text is kept after a signal, without touching the file" {
   Fs.write_file("melt.in", "old")
   Fs.write_file("melt.in.runs/unsaved.1", "from an earlier time")
   Stdin.after(1s, "new ")
-  Signals.after(2s, :term)
+  signal: SignalKind = each(:term, :xcpu)
+  Signals.after(2s, signal)
   _ = main()
-  expect Terminal.mode is :normal and Signals.exit_signal == :term
+  expect Terminal.mode is :normal and Signals.exit_signal == signal
   expect Fs.files["melt.in"] == "old" and Fs.files["melt.in.runs/unsaved.2"] == "new old"
 }
 
