@@ -162,3 +162,11 @@ test "--as is refused anything but a file's name" {
   Env.arguments = ["melt.in", "--as", each("a/b", "/", "INCAR/", ".", "..", "")]
   expect main() == 2 and Fs.files.is_empty() and not Fs.is_folder("melt.in.runs")
 }
+
+test "--as is refused a name of more than 255 bytes" {
+  run_as_written()
+  Env.arguments = ["s.in", "--as", each("x".repeat(256), "é".repeat(128))]
+  Stdin.after(1s, export + quit)
+  expect main() == 2 and Fs.files.is_empty() and not Fs.is_folder("s.in.runs")
+  expect Log.lines.any(line => line.contains("--as"))
+}
