@@ -170,3 +170,22 @@ test "--as is refused a name of more than 255 bytes" {
   expect main() == 2 and Fs.files.is_empty() and not Fs.is_folder("s.in.runs")
   expect Log.lines.any(line => line.contains("--as"))
 }
+
+type Length = Int where 240 <= it <= 270
+
+test "an --as name is refused at the start, or else its runs are exported and can be opened again" (
+  length: Length,
+  is_accented: Bool,
+) {
+  run_as_written()
+  name = (if is_accented { "é".repeat(length) } else { "x".repeat(length) }).first_bytes(length)
+  Fs.write_file("s.in", `a {{1, 2}}`)
+  Env.arguments = ["s.in", "--as", name]
+  Stdin.after(1s, export + quit)
+  if main() == 2 {
+    expect io.save("./{name}", "") fails _
+    expect not Fs.is_folder("s.in.runs")
+  } else {
+    expect Archive.new("s.in.runs", "s.in").load().present == Set.of([1, 2])
+  }
+}
