@@ -9,7 +9,7 @@ The runs go to the folder FILE.runs, or to the one that `--out FOLDER` names. Th
 
 ## From a sweep to a job array
 1. Write the lists into the input file. If the runs will share a folder, give each its own output with a line such as `log melt-{{=#}}.log`.
-2. Open it. If your program needs its input to have a certain name, give that with `--as`, and each run gets a folder, as in melt.in.runs/run-0007/INCAR. Later starts don't need the option.
+2. Open it. If your program needs its input to have a certain name, give that with `--as`, and each run gets a folder, as in melt.in.runs/run-0007/INCAR. The name can have up to 255 bytes. Later starts don't need the option.
 
        tmp/main melt.in --as INCAR
 

@@ -15,11 +15,14 @@ import ./background { Mailbox, Surveyor }
 import ./layout { InputName }
 import ./view
 
+// No file can have a longer name. InputName has no limit, since an earlier ledger may have any.
+type NewInputName = InputName where it.size <= 255, "can't be longer than 255 bytes"
+
 // Edits an input file that holds lists and ranges, and exports a file for each run.
 data Options {
   file: cli.File,
-  out: cli.File?,     // export to FOLDER, and not to FILE.runs
-  input: InputName?,  // give each run a folder, with its file as NAME
+  out: cli.File?,        // export to FOLDER, and not to FILE.runs
+  input: NewInputName?,  // give each run a folder, with its file as NAME
 }
 
 Options is cli.Cli { file as "FILE", out as "--out FOLDER", input as "--as NAME" }
