@@ -112,7 +112,7 @@ A folder belongs to the `--as` name of its first export, or else to its extensio
 
 ## What's proved, and what's tested
 The proofs start from the lists and the @@ lines as they've been read, and don't rule out a crash. Files are compared by their SHA-256 digests. These things are only tested, and several rules rely on them:
-- **Reading the sweep:** its lists, ranges and @@ lines, which values are the same, and whether a condition holds.
+- **Reading the sweep:** its lists, ranges and @@ lines, which values are the same, and whether a condition holds, which includes turning it into sums of whole numbers.
 - **Comparing files:** that the digests are the file's own and those of the same file with another last line break, and no others.
 - **The screen:** that the count is for the latest text, and that an export gets that text and your choices of `m` and `o`.
 - **The folder:** seeing what's in it, naming each file, and getting its bytes into the right folder on the disk.
@@ -122,10 +122,11 @@ The proofs start from the lists and the @@ lines as they've been read, and don't
 ### The count
 Proved:
 - Each combination that no exclusion rules out is counted once, and nothing else is. The screen shows that number.
+- Combinations are skipped together only if an exclusion holds for each of them.
 - Counting gives up only above the limit, or at a condition that can't be judged.
 - For a sweep that's too large to list, the lists' sizes are multiplied exactly.
 
-Only tested: the rest of the count's line, and the factor at the caret.
+Only tested: the rest of the count's line, how many combinations each exclusion rules out, how long counting takes, and the factor at the caret. Drawn conditions are compared with a plain count that judges each combination in exact fractions.
 
 ### Ties and files
 Proved:
@@ -163,7 +164,7 @@ Proved:
 - Before a run's input is begun, each file has been copied, or skipped because one of its name was found.
 - No copy overwrites anything.
 
-Only tested: that a copy has the right file's bytes, that a file which can't be read to its end is refused, and which files a run keeps in place of fresh copies. Also that these lines change no count, number or status.
+Only tested: that a copy has the right file's bytes, that a file which can't be read to its end is refused, and which files a run keeps in place of fresh copies. Also that a run without results gets the present copies and no others, and that these lines change no count, number or status.
 
 ### runs.csv and jobs.txt
 Proved:

@@ -17,7 +17,7 @@ pub fn Census.of(sweep: Sweep, max_runs: Size) -> Census {
   claim if succeeds {
     every steps: List<Size> {
       result.permitted.has(steps)
-        == (is_combination(steps, sweep.sizes()) and Sieve.of(sweep).judge(steps) is :permitted)
+        == (is_combination(steps, sweep.sizes()) and Sieve.of(sweep).permits(steps))
     }
   }
 
@@ -40,7 +40,9 @@ pub fn Census.of(sweep: Sweep, max_runs: Size) -> Census {
 
   claim if fails NoCensus.undefined(_, _) {
     any steps: List<Size> {
-      is_combination(steps, sweep.sizes()) and Sieve.of(sweep).judge(steps) is :undefined(_, _)
+      is_combination(steps, sweep.sizes())
+        and not Sieve.of(sweep).permits(steps)
+        and not Sieve.of(sweep).excludes(steps)
     }
   }
 
@@ -50,9 +52,7 @@ pub fn Census.of(sweep: Sweep, max_runs: Size) -> Census {
   while upcoming is some(steps) {
     invariant every other: List<Size> {
       permitted.has(other)
-        == (is_combination(other, sizes)
-          and is_visited(other, upcoming)
-          and sieve.judge(other) is :permitted)
+        == (is_combination(other, sizes) and is_visited(other, upcoming) and sieve.permits(other))
     }
 
     if sieve.find_excluded_block(steps) is some(shared) {
@@ -74,7 +74,7 @@ pub fn Census.of(sweep: Sweep, max_runs: Size) -> Census {
 }
 
 spec fn is_run(sweep: Sweep, steps: [Size]) -> Bool {
-  is_combination(steps, sweep.sizes()) and Sieve.of(sweep).judge(steps) is :permitted
+  is_combination(steps, sweep.sizes()) and Sieve.of(sweep).permits(steps)
 }
 
 spec fn is_visited(steps: [Size], upcoming: List<Size>?) -> Bool {

@@ -76,6 +76,16 @@ pub spec fn is_within(steps: [Size], block: [Size]) -> Bool {
 pub fn skip(steps: [Size], shared: Size, sizes: [Size]) -> List<Size>? {
   proved require is_combination(steps, sizes) and shared <= sizes.size
 
+  claim if result is some(after) { is_combination(after, sizes) }
+
+  // Only that block is skipped, and none comes round again.
+  claim every other: List<Size> {
+    if is_combination(other, sizes) {
+      (is_before(other, steps) or every axis in 0..shared { other[axis] == steps[axis] })
+        == if result is some(after) { is_before(other, after) } else { true }
+    }
+  }
+
   next(
     List.filled_by(sizes.size, axis => if axis < shared { steps[axis] } else { sizes[axis] - 1 }),
     sizes,

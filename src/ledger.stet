@@ -158,8 +158,18 @@ fn Ledger.find_twin(
 // Returns the runs that may have one of these keys. They're in order, so that which one is found
 // doesn't depend on how the file ends.
 fn Ledger.runs_with(self, keys: Digests) -> List<RunNumber> {
+  claim every number: RunNumber {
+    if @has_key(number, keys) { result.has(number) }
+  }
+
   var found: List<RunNumber> = @by_key.get(keys.exact) else []
-  for key in keys.alike {
+  for at, key in keys.alike {
+    invariant every done, runs in @by_key {
+      if done == keys.exact or keys.alike[..at].has(done) {
+        every number in runs { found.has(number) }
+      }
+    }
+
     if @by_key.get(key) is some(runs) { found.extend(runs) }
   }
 

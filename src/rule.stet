@@ -1,6 +1,6 @@
 // An exclusion's condition, in a form that can judge a whole block of combinations at once.
 import ./condition { Condition, Operand, Relation, Term }
-import ./grid { is_within, step_in }
+import ./grid { is_combination, is_within, step_in }
 import ./linear
 import ./sum { Addend, Sum }
 import ./sweep { Sweep }
@@ -74,7 +74,40 @@ fn judge_plain(sweep: Sweep, condition: Condition, axes: [Size], own_steps: [Siz
   if holds { :yes } else { :no }
 }
 
+// What a rule says of one combination.
+pub spec fn Rule.truth(self, sweep: Sweep, steps: [Size]) -> Outlook {
+  match self {
+    :is_zero(sum) => if sum.value_at(steps) == 0 { :yes } else { :no }
+    :is_positive(sum) => if sum.value_at(steps) > 0 { :yes } else { :no }
+    :plain(condition, axes) =>
+      judge_plain(sweep, condition, axes, axes.map(axis => steps.get(axis) else 0))
+    :any_of(parts) => truth_of_any(parts, sweep, steps)
+    :opposite(inner) => inner.truth(sweep, steps).opposite()
+  }
+}
+
+// The first part that holds or is undefined decides.
+spec fn truth_of_any(parts: [Rule], sweep: Sweep, steps: [Size]) -> Outlook {
+  first = parts.first() else return :no
+  truth = first.truth(sweep, steps)
+  if truth is :no { truth_of_any(parts[1..], sweep, steps) } else { truth }
+}
+
+pub spec fn Outlook.allows(self, truth: Outlook) -> Bool {
+  match self {
+    :yes | :no | :undefined(_) => truth == self
+    :either => truth is :yes | :no
+    :unknown => true
+  }
+}
+
 pub fn Rule.outlook(self, sweep: Sweep, block: [Size]) -> Outlook {
+  claim every steps: List<Size> {
+    if is_combination(steps, sweep.sizes()) and is_within(steps, block) {
+      result.allows(@truth(sweep, steps))
+    }
+  }
+
   match self {
     :is_zero(sum) => {
       (low, high) = sum.bounds(block)
@@ -89,22 +122,37 @@ pub fn Rule.outlook(self, sweep: Sweep, block: [Size]) -> Outlook {
       if axes.any(axis => step_in(block, axis) is none) { return :unknown }
       judge_plain(sweep, condition, axes, axes.map(axis => block[axis]))
     }
-    :any_of(parts) => {
-      var may_hold = false
-      for part in parts {
-        match part.outlook(sweep, block) {
-          :yes => return :yes
-          :no => {}
-          :either => may_hold = true
-          :undefined(reason) if not may_hold => return :undefined(reason)
-          :undefined(_) | :unknown => return :unknown
-        }
-      }
-
-      if may_hold { :either } else { :no }
-    }
+    :any_of(parts) => outlook_of_any(parts, sweep, block)
     :opposite(inner) => inner.outlook(sweep, block).opposite()
   }
+}
+
+fn outlook_of_any(parts: [Rule], sweep: Sweep, block: [Size]) -> Outlook {
+  claim every steps: List<Size> {
+    if is_combination(steps, sweep.sizes()) and is_within(steps, block) {
+      result.allows(truth_of_any(parts, sweep, steps))
+    }
+  }
+
+  var may_hold = false
+  for at, part in parts {
+    invariant every steps: List<Size> {
+      if is_combination(steps, sweep.sizes()) and is_within(steps, block) {
+        truth_of_any(parts, sweep, steps) == truth_of_any(parts[at..], sweep, steps)
+          or (may_hold and truth_of_any(parts, sweep, steps) is :yes)
+      }
+    }
+
+    match part.outlook(sweep, block) {
+      :yes => return :yes
+      :no => {}
+      :either => may_hold = true
+      :undefined(reason) if not may_hold => return :undefined(reason)
+      :undefined(_) | :unknown => return :unknown
+    }
+  }
+
+  if may_hold { :either } else { :no }
 }
 
 fn Outlook.opposite(take self) -> Outlook {

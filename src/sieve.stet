@@ -1,22 +1,38 @@
 // All of a sweep's exclusions, for judging its combinations one by one or in blocks.
 import big { Nat }
 import ./counts
-import ./grid { any_step, is_within }
+import ./grid { any_step, is_combination, is_within }
 import ./rule { Rule }
 import ./sweep { Sweep }
 
-// It has a rule for each exclusion.
 pub type Sieve { sweep: read Sweep, rules: List<Rule> }
 
 // `exclusion` is a position in the sweep's exclusions.
 pub type Verdict = permitted | excluded | undefined(exclusion: Size, reason: Text)
 
 pub fn Sieve.of(sweep: Sweep) -> Sieve {
+  claim result.rules.size == sweep.exclusions.size and every i, line in sweep.exclusions {
+    identical(result.rules[i], Rule.of(sweep, line.condition))
+  }
+
   Sieve { sweep, rules: sweep.exclusions.map(line => Rule.of(sweep, line.condition)) }
+}
+
+pub spec fn Sieve.permits(self, steps: [Size]) -> Bool {
+  every rule in @rules { rule.truth(@sweep, steps) is :no }
+}
+
+pub spec fn Sieve.excludes(self, steps: [Size]) -> Bool {
+  any rule in @rules { rule.truth(@sweep, steps) is :yes }
 }
 
 // One exclusion that holds settles it, even if another is undefined, so their order doesn't matter.
 pub fn Sieve.judge(self, steps: [Size]) -> Verdict {
+  proved require is_combination(steps, @sweep.sizes())
+
+  claim (result is :permitted) == @permits(steps)
+  claim (result is :excluded) == @excludes(steps)
+
   var verdict = Verdict.permitted
   for index, rule in @rules {
     match rule.outlook(@sweep, steps) {
@@ -33,6 +49,14 @@ pub fn Sieve.judge(self, steps: [Size]) -> Verdict {
 // Looks among the blocks that begin at this combination for the largest that's wholly excluded, and
 // returns how many of the first axes keep their steps in it.
 pub fn Sieve.find_excluded_block(self, steps: [Size]) -> Size? {
+  claim if result is some(shared) {
+    shared <= steps.size and every other: List<Size> {
+      if is_combination(other, @sweep.sizes()) and is_within(other, steps[..shared]) {
+        @excludes(other)
+      }
+    }
+  }
+
   shortest = if steps.find_last_where(step => step > 0) is some(axis) { axis + 1 } else { 0 }
   for shared in shortest..steps.size {
     if @sweep.axes[shared].size() == 1 { continue }  // The next block is the same one.

@@ -7,6 +7,7 @@ const max_additions = 100_000
 
 // `amounts` has one for each of the axis's steps.
 pub type Addend { axis: Size, amounts: List<i128>, lowest: i128, highest: i128 }
+  claim @amounts.has(@lowest)
   claim every amount in @amounts { @lowest <= amount <= @highest }
 
 pub fn Addend.new(axis: Size, take amounts: List<i128>) -> Addend {
@@ -15,14 +16,37 @@ pub fn Addend.new(axis: Size, take amounts: List<i128>) -> Addend {
   Addend { axis, amounts, lowest, highest }
 }
 
+// A step that the axis doesn't have gets some amount too, so that claims needn't rule it out.
+spec fn Addend.amount_at(self, steps: [Size]) -> i128 {
+  claim @amounts.has(result)
+
+  if steps.get(@axis) is some(step) and step < @amounts.size { @amounts[step] } else { @lowest }
+}
+
+spec fn total_at(addends: [Addend], steps: [Size]) -> Int {
+  addends.sum(addend => addend.amount_at(steps))
+}
+
+spec fn has_each_total(totals: Set<i128>, addends: [Addend]) -> Bool {
+  every steps: List<Size> {
+    any total in totals { total == total_at(addends, steps) }
+  }
+}
+
 // The addends go from the last axis to the first, so that those which a block leaves open usually
 // come first. `totals[n]` has all that the first n can add up to, while those are few enough.
 pub type Sum { constant: i128, addends: List<Addend>, totals: List<Set<i128>> }
+  claim every n, listed in @totals { n <= @addends.size and has_each_total(listed, @addends[..n]) }
+
+pub spec fn Sum.value_at(self, steps: [Size]) -> Int { @constant + total_at(@addends, steps) }
 
 pub fn Sum.new(constant: i128, take addends: List<Addend>) -> Sum {
   addends.sort_by(addend => -addend.axis)
   var totals = List<Set<i128>>(), latest = Set.of([i128(0)])
-  for addend in addends {
+  for at, addend in addends {
+    invariant totals.size == at and has_each_total(latest, addends[..at])
+    invariant every n, listed in totals { has_each_total(listed, addends[..n]) }
+
     if latest.size * addend.amounts.size > max_additions { break }
     totals.push(latest)
     latest = add_each(latest, addend.amounts)
@@ -33,6 +57,12 @@ pub fn Sum.new(constant: i128, take addends: List<Addend>) -> Sum {
 }
 
 fn add_each(totals: Set<i128>, amounts: [i128]) -> Set<i128> {
+  claim every total in totals {
+    every amount in amounts {
+      any sum in result { sum == total + amount }
+    }
+  }
+
   var sums = Set<i128>()
   for total in totals {
     for amount in amounts { sums.add(total + amount) }
@@ -43,8 +73,16 @@ fn add_each(totals: Set<i128>, amounts: [i128]) -> Set<i128> {
 
 // Returns the least and the most that the block's combinations add up to.
 pub fn Sum.bounds(self, block: [Size]) -> (i128, i128) {
+  claim every steps: List<Size> {
+    if is_within(steps, block) { result.0 <= @value_at(steps) <= result.1 }
+  }
+
   var low = @constant, high = @constant
-  for addend in @addends {
+  for at, addend in @addends {
+    invariant every steps: List<Size> {
+      if is_within(steps, block) { low <= @constant + total_at(@addends[..at], steps) <= high }
+    }
+
     if step_in(block, addend.axis) is some(step) {
       low += addend.amounts[step]
       high += addend.amounts[step]
@@ -59,8 +97,19 @@ pub fn Sum.bounds(self, block: [Size]) -> (i128, i128) {
 
 // Whether the block is known to step over zero, as multiples of 10 step over 55.
 pub fn Sum.skips_zero(self, block: [Size]) -> Bool {
+  claim every steps: List<Size> {
+    if result and is_within(steps, block) { @value_at(steps) != 0 }
+  }
+
   var known = @constant, open: Size = @addends.size
   while open > 0 and step_in(block, @addends[open - 1].axis) is some(step) {
+    invariant open <= @addends.size
+    invariant every steps: List<Size> {
+      if is_within(steps, block) {
+        @value_at(steps) == known + total_at(@addends[..open], steps)
+      }
+    }
+
     open -= 1
     known += @addends[open].amounts[step]
   }

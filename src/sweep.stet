@@ -48,6 +48,7 @@ pub fn Sweep.parse(text: Str, encoding: Encoding = Encoding {}) -> Sweep {
   claim if succeeds {
     Template.parse(text, encoding) returns typed
       and result.pieces == typed.pieces
+      and result.last_line == typed.last_line
       and (every choice in typed.choices {
         result.places.has(choice.name) and result.choice(choice.name) == choice
       })
