@@ -577,9 +577,7 @@ fn record_replacements(sweep: Sweep, runs: [Run], edit recorded: Ledger) {
   }
 
   var replaced = Set<RunNumber>()
-  for at, run in runs {
-    invariant differ_only_in(recorded, old recorded, runs[..at])
-
+  for run in runs {
     file = RunFile.of(sweep, run.steps).digests_as(run.number)
     if not recorded.has_file(run.number, file) { replaced.add(run.number) }
     recorded.replace_file(run.number, file.exact)

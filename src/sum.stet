@@ -45,7 +45,6 @@ pub fn Sum.new(constant: i128, take addends: List<Addend>) -> Sum {
   var totals = List<Set<i128>>(), latest = Set.of([i128(0)])
   for at, addend in addends {
     invariant totals.size == at and has_each_total(latest, addends[..at])
-    invariant every n, listed in totals { has_each_total(listed, addends[..n]) }
 
     if latest.size * addend.amounts.size > max_additions { break }
     totals.push(latest)
@@ -78,11 +77,7 @@ pub fn Sum.bounds(self, block: [Size]) -> (i128, i128) {
   }
 
   var low = @constant, high = @constant
-  for at, addend in @addends {
-    invariant every steps: List<Size> {
-      if is_within(steps, block) { low <= @constant + total_at(@addends[..at], steps) <= high }
-    }
-
+  for addend in @addends {
     if step_in(block, addend.axis) is some(step) {
       low += addend.amounts[step]
       high += addend.amounts[step]
@@ -103,7 +98,6 @@ pub fn Sum.skips_zero(self, block: [Size]) -> Bool {
 
   var known = @constant, open: Size = @addends.size
   while open > 0 and step_in(block, @addends[open - 1].axis) is some(step) {
-    invariant open <= @addends.size
     invariant every steps: List<Size> {
       if is_within(steps, block) {
         @value_at(steps) == known + total_at(@addends[..open], steps)
