@@ -94,7 +94,7 @@ Each run is a file such as run-0007.in, or with `--as INCAR`, run-0007/INCAR. Th
 | outdated | its file would now be different | skips it, unless you press `o`. The old file then moves to replaced/ |
 | unfinished | it was new or outdated, and an export stopped before writing it | always writes it, from the present text |
 
-A run is called exported only if the file that you preview was written under its name (NOTES.md's rule 8), with one exception: a file counts as the same with or without the line break that ends its last line. That holds wherever it's compared with an earlier run's, so an @@ line at the end outdates nothing. An added blank line is still a change. A file that's there is left alone, and one that's written is exactly as previewed.
+A run is called exported only if the file that you preview was written under its name, with one exception: a file counts as the same with or without the line break that ends its last line. That holds wherever it's compared with an earlier run's, so an @@ line at the end outdates nothing. An added blank line is still a change. A file that's there is left alone, even if you've edited it, and one that's written is exactly as previewed.
 
 An export records which files it wrote, even if it stops. Where it can't, as after a kill or on a disk that stays full, the editor goes by which files are in the folder, and the next export records that. Files that you move away before then are written twice.
 
@@ -177,7 +177,7 @@ Only tested: the rows of runs.csv, and that a table which you've edited isn't ta
 ### Unsaved text
 Proved: if the editor shuts down without your quitting it, as at a dropped connection, it saves your unsaved text whole in a new file, or prints something if it can't. That doesn't cover a crash, a power cut, or a signal that it can't catch, such as that of `kill -9` or of a hard limit on CPU time.
 
-Only tested: telling whether the text is modified, saving it with Ctrl-S, and asking before you quit. Also that it shuts down in this way at SIGHUP, SIGINT, SIGQUIT, SIGTERM, SIGXCPU, SIGUSR1, SIGUSR2, SIGALRM, SIGVTALRM, SIGPROF, SIGIO, SIGPWR and the real-time signals, where the rescued text goes, what's printed, that a signal leaves time for the rescue, and that several editors can rescue at once.
+Only tested: telling whether the text is modified, saving it with Ctrl-S, and asking before you quit. Also that it shuts down in this way at each signal that NOTES.md lists, where the rescued text goes, what's printed, that a signal leaves time for the rescue, and that several editors can rescue at once.
 
 ### Other checks
 Drawn histories of edits and exports are also compared with a plain model, src/model.tests. They have ranges, ties, other spellings, `{{=#}}`, and lists that are added, renamed or made fixed. Each export reads the saved ledger, and some meet a failing disk. The model has runs.csv and jobs.txt too. Other histories, with `--as` and kills, check that no result is lost or meets a different input. Histories of `@@copy` lines, jobs and deleted files are compared with a model of one run's folder. Others, with exports that stop, check that a run without results gets just the present copies.
