@@ -4,27 +4,14 @@ import sim
 import system { FakeDisk, FakeLog }
 import tasks
 import ./encoding
+import ./exporting {
+  Stop, export_and_stop, export_text, file, files_set_aside, jobs, kill_when, listed_jobs,
+  listing_of, mend_disk, move_away, out, out_as_incar, plain_name, planned_runs, runs_of,
+  stop_after, stop_at_each_change, use_folders,
+}
 import ./model { Draft, Edit, ModelFolder, Pin }
 
 with Fs, Disk, FileInfo, FileControl = FakeDisk.new(), Log = FakeLog.new()
-
-fn out() -> Archive { Archive.new("out", "melt.in") }
-
-// Has the folder remember --as INCAR, as after an export of no runs.
-fn use_folders() {
-  sweep = Sweep.parse("@@exclude 1 == 1")
-  _ = Archive.new("out", "melt.in", "INCAR").export(sweep, Census.of(sweep, 1000), Wanted {})
-}
-
-// Names a run's file as a plain file.
-fn Archive.file_name(self, number: Int) -> Text { @asked.file_name(number) }
-
-fn export_text(text: Str, wanted: Wanted = Wanted {}) -> List<Int> {
-  sweep = Sweep.parse(text)
-  out().export(sweep, Census.of(sweep, 1000), wanted)
-}
-
-fn file(name: Str) -> Text? { Fs.files.get("out/{name}")?.utf8_lossy() }
 
 test "a second export writes only the new runs, and leaves the others alone" {
   expect export_text(`T {{300, 350}}`) == [1, 2]
@@ -93,8 +80,7 @@ test "a run whose number outgrows four digits is found in the folder" {
 test "editors that export at the same time don't give out a number twice" {
   written = tasks.map([`T {{1, 2}}`, `T {{3, 2}}`, `T {{4, 1}}`], text => export_text(text))
   expect written.flat_map(numbers => numbers).sorted() == [1, 2, 3, 4]
-  expect [1, 2, 3, 4].filter_map(n => file(out().file_name(n))).sorted()
-    == ["T 1", "T 2", "T 3", "T 4"]
+  expect [1, 2, 3, 4].filter_map(n => file(plain_name(n))).sorted() == ["T 1", "T 2", "T 3", "T 4"]
   expect listed_jobs().sorted() == [1, 2, 3, 4] and files_set_aside().is_empty()
 }
 
@@ -121,20 +107,14 @@ test "whatever fails during an export, the next one finishes it and no file chan
 }
 
 test "a run's file has the sweep's extension, if it has one" {
-  expect Archive.new("out", "a/melt.v2.in").file_name(7) == "run-0007.in"
-  expect Archive.new("out", each("INCAR", "./INCAR")).file_name(12345) == "run-12345"
+  expect Archive.new("out", "a/melt.v2.in").asked.file_name(7) == "run-0007.in"
+  expect Archive.new("out", each("INCAR", "./INCAR")).asked.file_name(12345) == "run-12345"
 }
 
 // Makes a ledger as they were before extensions were recorded, in which run 1 has this file.
 fn save_early_ledger(contents: Str) {
   run = `{"number":1,"values":[{"a":"1"}],"sha256":"` + ledger.digest_of(contents) + `"}`
   Fs.write_file("out/ledger.json", `{"runs":[` + run + `]}`)
-}
-
-fn runs_of(text: Str) -> Text {
-  sweep = Sweep.parse(text)
-  runs = Plan.of(sweep, Census.of(sweep, 1000), out().load()).runs
-  runs.map(run => "{run.number} {run.status.name}").join(", ")
 }
 
 test "in a folder that's been shared already, an old file doesn't pass for the other sweep's" {
@@ -165,48 +145,22 @@ test "an early folder keeps its numbers, and takes the extension of its next exp
   expect other.load() fails error.Error { .. }
 }
 
-// Takes the runs' files out of the folder, and returns each one's name and contents.
-fn move_away() -> List<(Text, Text)> {
-  paths = Fs.files.keys().filter(path => path.starts_with("out/run-"))
-  moved = paths.map(path => ("{path.trim_prefix("out/")}", Fs.files[path].utf8_lossy()))
-  for path in paths { io.remove("out/{path.trim_prefix("out/")}") }
-  moved
-}
-
 test "after a write has failed, skipping the missing still writes the rest" {
   set_time_limit(120s)
   _ = export_text(`a {{1..3}}`)
   _ = move_away()
-  Fs.failing_changes = [1500]
+  stop_after(:one_failure, 1500)
   expect export_text(`a {{1..1000}}`, Wanted { missing: false }) fails io.Error { .. }
 
-  rest = List.filled_by(997, index => index + 4).filter(n => file(out().file_name(n)) is none)
+  rest = List.filled_by(997, index => index + 4).filter(n => file(plain_name(n)) is none)
   expect 0 < move_away().size < 997 and jobs() == "1-3 / "
   for index, run in runs_of(`a {{1..1000}}`).split(',').list() {
     expect run.trim() == "{index + 1} {if rest.has(index + 1) { "unfinished" } else { "missing" }}"
   }
 
   expect export_text(`a {{1..1000}}`, Wanted { missing: false }) == rest
-  expect move_away().sorted() == rest.map(n => (out().file_name(n), "a {n}"))
+  expect move_away().sorted() == rest.map(n => (plain_name(n), "a {n}"))
   expect not runs_of(`a {{1..1000}}`).contains("unfinished") and jobs() == "1-3 / 4-1000 / "
-}
-
-// The disk takes only this many changes, as if the editor were then killed.
-fn kill_after(changes: Int) { Fs.failing_changes = [changes] + List.filled(1000, 0) }
-
-// Exports the earlier texts to an empty folder, and kills the next export as soon as it's time.
-fn kill_when(earlier: [Str], text: Str, has_folders: Bool = false, is_time: fn() -> Bool) {
-  for changes in 0..100 {
-    io.remove_tree("out")
-    if has_folders { use_folders() }
-    for done in earlier { _ = export_text(done) }
-    kill_after(changes)
-    _ = export_text(text, Wanted { outdated: true }) catch _ { [] }
-    Fs.failing_changes = []
-    if is_time() { return }
-  }
-
-  panic("the time never came")
 }
 
 test "after a kill, the files in the folder count as written, and the next export records that" {
@@ -236,31 +190,10 @@ test "a replacement that was killed is unfinished, even if the old file comes ba
 
 test "a replacement that stops twice keeps the old file, and is finished by a plain export" {
   _ = export_text(`a {{1}} dt 5`)
-  for changes in [7, each(0..20)] {
-    Fs.failing_changes = [changes]
-    _ = export_text(`a {{1}} dt 6`, Wanted { outdated: true }) catch _ { [] }
-  }
+  for changes in [7, each(0..20)] { _ = export_and_stop(`a {{1}} dt 6`, :one_failure, changes) }
 
-  Fs.failing_changes = []
   _ = export_text(`a {{1}} dt 6`, Wanted { missing: false })
   expect file("run-0001.in") == "a 1 dt 6" and files_set_aside() == ["a 1 dt 5"]
-}
-
-type Stop = one_failure | kill | power_cut
-
-// Has the export stop at each of its changes to the disk in turn, and lastly not at all.
-fn export_and_stop(stop: Stop, text: Str, wanted: Wanted, max_changes: Int) {
-  (changes, start) = (each(0..=max_changes), Fs.changes_tried)
-  match stop {
-    :one_failure => Fs.failing_changes = [changes]
-    :kill => kill_after(changes)
-    :power_cut => Disk.power_loss_after = changes
-  }
-
-  _ = export_text(text, wanted) catch _ { [] }
-  expect changes < max_changes or Fs.changes_tried - start < max_changes
-  Fs.failing_changes = []
-  if stop is :power_cut { Disk.restart(each(0..4)) }
 }
 
 test "wherever an export stops, skipping the missing then writes just the rest" {
@@ -271,9 +204,8 @@ test "wherever an export stops, skipping the missing then writes just the rest" 
   _ = export_text(`a {{1}} dt 5`)
 
   // This has two outdated runs, of which one is in the folder, a missing one, and two new ones.
-  (text, everything) = (`a {{1..5}} dt 6`, Wanted { outdated: true })
-  stop = each(Stop.all)
-  export_and_stop(stop, text, everything, max_changes: 59)
+  (text, stop) = (`a {{1..5}} dt 6`, each(Stop.all))
+  stop_at_each_change(text, stop, max_changes: 59)
 
   is_moved_early = each(false, true)
   if is_moved_early { on_cluster.append(move_away()) }
@@ -284,7 +216,7 @@ test "wherever an export stops, skipping the missing then writes just the rest" 
   _ = export_text(text, Wanted { missing: false, outdated: not has_begun })
   on_cluster.append(move_away())
   for number in 1..=5 {
-    copies = on_cluster.count(moved => moved == (out().file_name(number), "a {number} dt 6"))
+    copies = on_cluster.count(moved => moved == (plain_name(number), "a {number} dt 6"))
     may_repeat = number == 3 or (is_moved_early and stop is not :one_failure)
     expect copies == 1 or (copies == 2 and may_repeat)
   }
@@ -306,10 +238,10 @@ fn export_then_vary_dt() {
 
 test "pinning a value finds the runs that have those very files" {
   export_then_vary_dt()
-  before = (files_in("run-"), ledger_rows())
+  before = (listing_of("run-"), ledger_rows())
   expect runs_of(`a {{1, 2}} dt 6`) == "3 exported, 4 exported"
   expect export_text(`a {{1, 2}} dt 6`, Wanted { outdated: each(false, true) }).is_empty()
-  expect (files_in("run-"), ledger_rows()) == before and files_set_aside().is_empty()
+  expect (listing_of("run-"), ledger_rows()) == before and files_set_aside().is_empty()
 
   expect runs_of(`a {{3, 2, 1}} dt 6`) == "5 new, 4 exported, 3 exported"
   expect export_text(`a {{3, 2, 1}} dt 6`) == [5]
@@ -397,12 +329,6 @@ test "a replaced file's values start afresh, and the former ones keep the number
   expect first_row().contains(`"values":[{"a":"1","dt":"5"}],"former_values":[{"a":"1"}]`)
 }
 
-// Returns each file below the folders with this prefix, and what it holds.
-fn files_in(prefix: Str) -> List<Text> {
-  paths = Fs.files.keys().filter(path => path.starts_with("out/{prefix}")).sorted()
-  paths.map(path => "{path.trim_prefix("out/")}: {Fs.files[path].utf8_lossy()}")
-}
-
 // Run 1 then has its input and its results, run 2 has only its results, and run 3 has left.
 fn export_folders_and_run_them() {
   use_folders()
@@ -416,7 +342,7 @@ test "a missing input is written again beside its results" {
   export_folders_and_run_them()
   expect runs_of(`a {{1..3}} dt 5`) == "1 exported, 2 missing, 3 missing"
   expect export_text(`a {{1..3}} dt 5`) == [2, 3] and files_set_aside().is_empty()
-  expect files_in("run-") == [
+  expect listing_of("run-") == [
     "run-0001/INCAR: a 1 dt 5",
     "run-0001/OUTCAR: result 1",
     "run-0002/INCAR: a 2 dt 5",
@@ -434,8 +360,8 @@ test "a run's whole folder moves before it gets a different input, even if the o
   expect export_text(`a {{1..3}} dt 6`).is_empty() and files_set_aside().is_empty()
 
   expect export_text(`a {{1..3}} dt 6`, Wanted { outdated: true }) == [1, 2, 3]
-  expect files_in("run-") == [1, 2, 3].map(n => "run-000{n}/INCAR: a {n} dt 6")
-  expect files_in("replaced/") == [
+  expect listing_of("run-") == [1, 2, 3].map(n => "run-000{n}/INCAR: a {n} dt 6")
+  expect listing_of("replaced/") == [
     "replaced/run-0001.1/INCAR: a 1 dt 5",
     "replaced/run-0001.1/OUTCAR: result 1",
     "replaced/run-0002.1/OUTCAR: result 2",
@@ -450,15 +376,15 @@ test "wherever a replacement stops, the results are kept, and are never beside a
   set_time_limit(120s)
   export_folders_and_run_them()
   (text, stop) = (`a {{1..4}} dt 6`, each(Stop.all))
-  export_and_stop(stop, text, Wanted { outdated: true }, max_changes: 69)
+  stop_at_each_change(text, stop, max_changes: 69)
   for number in [1, 2] {
     expect file("run-000{number}/OUTCAR") is none
       or file("run-000{number}/INCAR") != "a {number} dt 6"
   }
 
   _ = export_text(text, Wanted { outdated: true })
-  expect files_in("run-") == [1, 2, 3, 4].map(n => "run-000{n}/INCAR: a {n} dt 6")
-  expect files_in("replaced/") == [
+  expect listing_of("run-") == [1, 2, 3, 4].map(n => "run-000{n}/INCAR: a {n} dt 6")
+  expect listing_of("replaced/") == [
     "replaced/run-0001.1/INCAR: a 1 dt 5",
     "replaced/run-0001.1/OUTCAR: result 1",
     "replaced/run-0002.1/OUTCAR: result 2",
@@ -470,7 +396,7 @@ test "wherever a replacement stops, the results are kept, and are never beside a
 test "a power cut can't take back a run that the ledger has as written, even after a kill" {
   set_time_limit(120s)
   use_folders()
-  export_and_stop(each(:one_failure, :kill), `a {{1, 2}}`, Wanted {}, max_changes: 49)
+  stop_at_each_change(`a {{1, 2}}`, each(:one_failure, :kill), max_changes: 49)
   _ = export_text(`a {{3}}`)
   Disk.restart(each(0..4))
   expect not runs_of(`a {{1..3}}`).contains("missing")
@@ -490,17 +416,17 @@ test "a folder without its input isn't an exported run, and what's in it is kept
   kill_when([], `a {{1}}`, has_folders: true, () => Fs.is_folder("out/run-0001"))
   Fs.write_file("out/run-0001/OUTCAR", "of unknown origin")
   expect runs_of(`a {{1}}`) == "1 unfinished" and export_text(`a {{1}}`) == [1]
-  expect files_in("run-") == ["run-0001/INCAR: a 1"]
-  expect files_in("replaced/") == ["replaced/run-0001.1/OUTCAR: of unknown origin"]
+  expect listing_of("run-") == ["run-0001/INCAR: a 1"]
+  expect listing_of("replaced/") == ["replaced/run-0001.1/OUTCAR: of unknown origin"]
 }
 
 test "after a large export has stopped, only the unfinished are written, and all are jobs" {
   set_time_limit(120s)
   if each(false, true) { use_folders() }
   _ = export_text(`a {{1..3}}`)
-  if each(false, true) { kill_after(1500) } else { Fs.failing_changes = [1500] }
+  stop_after(each(:one_failure, :kill), 1500)
   expect export_text(`a {{1..1000}}`) fails io.Error { .. }
-  Fs.failing_changes = []
+  mend_disk()
 
   layout = out().layout_for(out().load().ledger)
   rest = List.filled_by(1000, index => index + 1).filter(n => file(layout.file_name(n)) is none)
@@ -546,7 +472,7 @@ test "a folder with an input name takes a sweep of any extension, but no other n
 
 test "a folder of plain files takes no input name, even if it's from before extensions were recorded" {
   if each(false, true) { save_early_ledger("a 1") } else { _ = export_text(`a {{1}}`) }
-  expect Archive.new("out", "melt.in", "INCAR").load() fails error.Error { .. }
+  expect out_as_incar().load() fails error.Error { .. }
 }
 
 test "the table has each run as it's shown after the export, and one that I've edited is kept" {
@@ -571,7 +497,7 @@ test "the table has each run as it's shown after the export, and one that I've e
   io.save("out/runs.csv", mine)
   expect export_text(changed, skipping).is_empty() and file("runs.csv") == expected
   expect jobs() == "1-4 / 5-6 / "
-  expect files_in("replaced/") == ["replaced/runs.csv.1: {mine}"]
+  expect listing_of("replaced/") == ["replaced/runs.csv.1: {mine}"]
 }
 
 test "the table's lists are in the order of the text, and its lines end in LF whatever the sweep's do" {
@@ -595,25 +521,10 @@ test "whatever had the table's name before the first export is kept" {
 
 test "the editor's own table is never set aside, wherever an export stops" {
   _ = export_text(`a {{1}}`)
-  if each(false, true) { kill_after(each(0..40)) } else { Fs.failing_changes = [each(0..40)] }
-  _ = export_text(`a {{1, 2}}`) catch _ { [] }
-  Fs.failing_changes = []
+  _ = export_and_stop(`a {{1, 2}}`, each(:one_failure, :kill), each(0..40))
   _ = export_text(`a {{2}}`)
   expect file("runs.csv") == "run.number,run.file,run.status,a\n2,run-0002.in,exported,2\n"
   expect files_set_aside().is_empty()
-}
-
-fn jobs() -> Text { (file("jobs.txt") else "").replace("\n", " / ") }
-
-// Returns the numbers in jobs.txt, in the order that they come.
-fn listed_jobs() -> List<Int> {
-  (file("jobs.txt") else "").replace(",", " ").words().list().flat_map(range => {
-    (first, last) = range.cut('-')
-    [low, high] = [first, last else first].map(
-      end => end.to_int() else panic("{range} is no range")
-    ) else panic("it has two ends")
-    List.filled_by(high - low + 1, index => low + index)
-  })
 }
 
 test "each export that writes runs adds a line of jobs" {
@@ -686,7 +597,7 @@ test "whoever shares a folder, an exported run has its file, and only the first 
     _ = folder.export(sweep, census, wanted)
     for run in Plan.of(sweep, census, folder.load()).runs {
       expect (run.status is :exported)
-        == (file(folder.file_name(run.number)) == sweep.render(run.steps, run.number))
+        == (file(folder.asked.file_name(run.number)) == sweep.render(run.steps, run.number))
     }
   }
 }
@@ -755,13 +666,13 @@ test "through any history, no result is lost or meets another input, and no inpu
   for Visit { line, wanted, mishap } in visits {
     (before, jobs_before) = (copy Fs.files, listed_jobs())
     match mishap {
-      some(:failure(changes)) => Fs.failing_changes = [changes % 80]
-      some(:kill(changes)) => kill_after(changes % 80)
+      some(:failure(changes)) => stop_after(:one_failure, changes % 80)
+      some(:kill(changes)) => stop_after(:kill, changes % 80)
       else => {}
     }
 
     has_finished = some(export_text(visited_lines[line] + ` log {{=#}}`, wanted)) catch _ { none }
-    Fs.failing_changes = []
+    mend_disk()
     for number in 1..=out().load().ledger.digests.size {
       folder = "run-{number.zero_pad(4)}"
       input = file("{folder}/INCAR") else continue
@@ -803,9 +714,9 @@ fn export_in_both(draft: Draft, session: Session, edit folder: ModelFolder) {
   }
 
   before = copy Fs.files
-  if session.fault is some(changes) { Fs.failing_changes = [changes] }
+  if session.fault is some(changes) { stop_after(:one_failure, changes) }
   reported = some(out().export(sweep, census, session.wanted)) catch _ { none }
-  Fs.failing_changes = []
+  mend_disk()
   added = Fs.files.keys().filter(path => not before.has(path))
   has_begun = Fs.files.get("out/ledger.json") != before.get("out/ledger.json")
   if has_begun { folder = entered }
@@ -822,7 +733,7 @@ fn export_in_both(draft: Draft, session: Session, edit folder: ModelFolder) {
     if has_begun and status != "missing" { folder.begin(number, expected[index]) }
 
     // Only the folder can tell how far an export got before it failed.
-    name = out().file_name(number)
+    name = plain_name(number)
     if reported is not none or added.any(path => path.starts_with("out/replaced/{name}")) {
       folder.put_aside(number)
     }
@@ -833,7 +744,7 @@ fn export_in_both(draft: Draft, session: Session, edit folder: ModelFolder) {
 
   expect reported == needed.sorted() or (reported is none and session.fault is not none)
   files = folder.files() + [none]
-  expect List.filled_by(files.size, index => file(out().file_name(index + 1))) == files
+  expect List.filled_by(files.size, index => file(plain_name(index + 1))) == files
   expect files_set_aside() == folder.set_aside.sorted()
   expect listed_values() == folder.values()
 
@@ -852,7 +763,7 @@ fn export_in_both(draft: Draft, session: Session, edit folder: ModelFolder) {
   }
 
   if session.moved_away is some(number) {
-    io.remove("out/{out().file_name(number)}")
+    io.remove("out/{plain_name(number)}")
     folder.remove(number)
   }
 }
@@ -860,11 +771,6 @@ fn export_in_both(draft: Draft, session: Session, edit folder: ModelFolder) {
 fn listed_values() -> List<List<Map<Text, Text>>> {
   saved = json.parse(file("ledger.json") else return [])
   saved.at("runs").items().map(run => run.at("values").decode<List<Map<Text, Text>>>())
-}
-
-fn files_set_aside() -> List<Text> {
-  names = Fs.files.keys().filter(name => name.starts_with("out/replaced/"))
-  names.map(name => Fs.files[name].utf8_lossy()).sorted()
 }
 
 test "values that end in a brace are written whole, and keep their numbers" {
@@ -899,12 +805,6 @@ table Closing   | typed: Str {
 type Sitting { line: Line, ending: Ending, wanted: Wanted, moved_away: LowNumber }
 type Sittings = List<Sitting> where 3 <= it.size <= 8
 
-fn numbers_and_statuses(folder: Archive, text: Str) -> List<(Int, Status)> {
-  sweep = Sweep.parse(text)
-  Plan.of(sweep, Census.of(sweep, 1000), folder.load()).runs
-    .map(run => (Int(run.number), run.status))
-}
-
 // The same sweeps go to a second folder, but always with just a line break at the end.
 test "through any history, how the sweep ends changes no number or status" (
   sittings: Sittings,
@@ -912,19 +812,17 @@ test "through any history, how the sweep ends changes no number or status" (
 ) {
   set_time_limit(120s)
   io.save("POSCAR", "cell")
-  (varied, steady) = (Archive.new("out", "s.in", "INCAR"), Archive.new("steady", "s.in", "INCAR"))
+  (varied, steady) = (out_as_incar(), Archive.new("steady", "melt.in", "INCAR"))
   for Sitting { line, ending, wanted, moved_away } in sittings {
     body = visited_lines[line] + closing.typed
-    expected = numbers_and_statuses(steady, body + "\n")
-    for other in Ending.all {
-      expect numbers_and_statuses(varied, body + other.typed) == expected
-    }
+    expected = planned_runs(body + "\n", steady)
+    for other in Ending.all { expect planned_runs(body + other.typed, varied) == expected }
 
     (sweep, plain) = (Sweep.parse(body + ending.typed), Sweep.parse(body + "\n"))
     (census, before) = (Census.of(sweep, 1000), copy Fs.files)
     written = varied.export(sweep, census, wanted)
     expect written == steady.export(plain, census, wanted)
-    for index, (number, _) in expected {
+    for index, Run { number, .. } in expected {
       input = "run-{number.zero_pad(4)}/INCAR"
       if written.has(number) {
         previewed = sweep.render(census.permitted[index], number)

@@ -1,9 +1,11 @@
 // These tests export sweeps that have @@copy lines.
 import system { FakeDisk, FakeLog }
 import ./archive { Archive, Wanted }
-import ./census { Census }
+import ./exporting {
+  Stop, export_and_stop, export_as_incar, export_text, file, files_in, names_in, out_as_incar,
+  runs_of, stop_at_each_change,
+}
 import ./model { ModelRunFolder }
-import ./plan { Plan }
 import ./sweep { Sweep }
 
 with Fs, Disk, FileInfo, FileControl = disk_with_inputs(), Log = FakeLog.new()
@@ -19,48 +21,32 @@ fn disk_with_inputs() -> FakeDisk {
   disk
 }
 
-fn out() -> Archive { Archive.new("out", "s.in", "INCAR") }
-
-fn export_text(text: Str, wanted: Wanted = Wanted {}, archive: Archive = out()) -> List<Int> {
-  sweep = Sweep.parse(text)
-  archive.export(sweep, Census.of(sweep, 1000), wanted)
-}
-
-fn runs_of(text: Str) -> Text {
-  sweep = Sweep.parse(text)
-  runs = Plan.of(sweep, Census.of(sweep, 1000), out().load()).runs
-  runs.map(run => "{run.number} {run.status.name}").join(", ")
-}
-
-fn file(name: Str) -> Text? { Fs.files.get("out/{name}")?.utf8_lossy() }
-
 const both_lines = "\n@@copy POSCAR\n@@copy pots/POTCAR"
 
 // Whether a folder has just these two files and POTCAR.
 fn holds(folder: Str, input: Str, cell: Str) -> Bool {
-  names = io.Folder.open_to_read("out").list_names(folder)
-  names == ["INCAR", "POSCAR", "POTCAR"]
+  names_in(folder) == ["INCAR", "POSCAR", "POTCAR"]
     and file("{folder}/INCAR") == input
     and file("{folder}/POSCAR") == cell
     and Fs.files["out/{folder}/POTCAR"] == every_byte()
 }
 
 test "each run that's written gets the files as they are then, and the others get nothing" {
-  expect export_text(`a {{1, 2}}` + both_lines) == [1, 2] and file("jobs.txt") == "1-2\n"
+  expect export_as_incar(`a {{1, 2}}` + both_lines) == [1, 2] and file("jobs.txt") == "1-2\n"
   expect [1, 2].all(n => holds("run-000{n}", "a {n}\n", first_cell))
 
   io.save("POSCAR", "cell 9")
   text = `a {{1..3}}` + both_lines
-  expect runs_of(text) == "1 exported, 2 exported, 3 new" and export_text(text) == [3]
+  expect runs_of(text) == "1 exported, 2 exported, 3 new" and export_as_incar(text) == [3]
   expect holds("run-0003", "a 3\n", "cell 9")
   expect [1, 2].all(n => holds("run-000{n}", "a {n}\n", first_cell))
   expect runs_of(`a {{1..3}}` + "\n") == "1 exported, 2 exported, 3 exported"
 
   io.rename("out/run-0001", "elsewhere")
-  expect export_text(text) == [1] and holds("run-0001", "a 1\n", "cell 9")
+  expect export_as_incar(text) == [1] and holds("run-0001", "a 1\n", "cell 9")
   expect file("jobs.txt") == "1-2\n3\n1\n"
 
-  expect export_text(text + "\ndt 6", Wanted { outdated: true }) == [1, 2, 3]
+  expect export_as_incar(text + "\ndt 6", Wanted { outdated: true }) == [1, 2, 3]
   expect holds("replaced/run-0002.1", "a 2\n", first_cell)
   expect holds("run-0002", "a 2\ndt 6", "cell 9")
 }
@@ -75,17 +61,17 @@ test "a path is from the sweep's folder, and may leave that" {
 }
 
 test "a file can be copied from a run that the same export replaces" {
-  _ = export_text(`a {{1, 2}}`)
+  _ = export_as_incar(`a {{1, 2}}`)
   wave = "0123456789".repeat(30_000)
   io.save("out/run-0001/WAVECAR", wave)
-  _ = export_text(`a {{1, 2}} b` + "\n@@copy out/run-0001/WAVECAR", Wanted { outdated: true })
+  _ = export_as_incar(`a {{1, 2}} b` + "\n@@copy out/run-0001/WAVECAR", Wanted { outdated: true })
   expect ["run-0001", "run-0002", "replaced/run-0001.1"].all(run => file("{run}/WAVECAR") == wave)
 }
 
 test "a copy has its file's permissions, but its owner can write it" {
   (mode, expected) = each((0o755, 0o755), (0o400, 0o600), (0o444, 0o644))
   file_details.chmod("POSCAR", mode)
-  _ = export_text("@@copy POSCAR")
+  _ = export_as_incar("@@copy POSCAR")
   expect file_details.metadata("out/run-0001/POSCAR", false).map(found => found.mode & 0o777)
     == expected
 }
@@ -101,7 +87,7 @@ test "a file that's rewritten during an export isn't copied" {
 }
 
 // Returns why the export is refused, and checks that it changed nothing.
-fn refusal_of(text: Str, archive: Archive = out()) -> Text {
+fn refusal_of(text: Str, archive: Archive = out_as_incar()) -> Text {
   (before, had_folder) = (copy Fs.files, Fs.is_folder("out"))
   _ = export_text(text, Wanted { outdated: true }, archive) catch e {
     expect Fs.files == before and Fs.is_folder("out") == had_folder
@@ -115,7 +101,7 @@ test "an export is refused if a file can't be read, or its copy would have the i
   for name in ["old/INCAR", "secret"] { Fs.write_file(name, "") }
   Fs.denied = ["secret"]
   file_details.make_pipe("pipe", 0o600)
-  if each(false, true) { _ = export_text(`a {{1, 2}} old`) }
+  if each(false, true) { _ = export_as_incar(`a {{1, 2}} old`) }
 
   path = each("KPOINTS", "pots", "pots/", "..", "POSCAR/KPOINTS", "secret", "pipe", "old/INCAR")
   expect refusal_of(`a {{1, 2}}` + "\n@@copy POSCAR\n@@copy {path}").contains(path)
@@ -124,7 +110,7 @@ test "an export is refused if a file can't be read, or its copy would have the i
 test "a file that isn't there leaves the runs as they were, but refuses even an export of none" {
   text = `a {{1, 2}}` + "\n@@copy KPOINTS"
   expect runs_of(text) == "1 new, 2 new"
-  _ = export_text(`a {{1, 2}}` + "\n")
+  _ = export_as_incar(`a {{1, 2}}` + "\n")
   expect runs_of(text) == "1 exported, 2 exported" and refusal_of(text).contains("KPOINTS")
 }
 
@@ -134,7 +120,7 @@ test "plain files can't have copies, but a folder that remembers --as can" {
   expect refusal_of(text, plain).contains("--as")
 
   io.remove_tree("out")
-  _ = export_text("@@exclude 1 == 1")
+  _ = export_as_incar("@@exclude 1 == 1")
   Fs.write_file("INCAR", "")
   expect refusal_of("@@copy INCAR", plain).contains("the input's name")
   expect export_text(text, archive: plain) == [1, 2]
@@ -145,7 +131,7 @@ const with_wave = `a {{1}}` + both_lines + "\n@@copy WAVECAR"
 // Run 1 then has its copies, but no input.
 fn export_and_delete_the_input() {
   io.save("WAVECAR", "guess")
-  _ = export_text(with_wave)
+  _ = export_as_incar(with_wave)
   io.remove("out/run-0001/INCAR")
 }
 
@@ -156,7 +142,7 @@ test "a missing run keeps its results and the files that they came from, and get
   io.remove("out/run-0001/POTCAR")
   io.save("POSCAR", "cell 9")
 
-  expect export_text(with_wave) == [1] and not Fs.is_folder("out/replaced")
+  expect export_as_incar(with_wave) == [1] and not Fs.is_folder("out/replaced")
   expect ["INCAR", "POSCAR", "WAVECAR", "OUTCAR"].map(name => file("run-0001/{name}"))
     == ["a 1\n", first_cell, "converged", "result"]
   expect Fs.files["out/run-0001/POTCAR"] == every_byte()
@@ -166,10 +152,10 @@ test "a missing run without results gets fresh copies, and different ones move w
   export_and_delete_the_input()
   wave = each("guess", "better guess")
   io.save("WAVECAR", wave)
-  expect export_text(with_wave, Wanted { missing: false }).is_empty()
+  expect export_as_incar(with_wave, Wanted { missing: false }).is_empty()
   expect file("run-0001/WAVECAR") == "guess"
 
-  expect export_text(with_wave) == [1] and file("run-0001/WAVECAR") == wave
+  expect export_as_incar(with_wave) == [1] and file("run-0001/WAVECAR") == wave
   expect file("replaced/run-0001.1/WAVECAR") == if wave == "guess" { none } else { "guess" }
 }
 
@@ -185,22 +171,6 @@ test "a folder or a link doesn't pass for a missing run's copy" {
   expect refusal_of(with_wave).contains("run-0001/POSCAR")
 }
 
-type Stop = one_failure | kill | power_cut
-
-// Returns whether the export tried that many changes to the disk, and so met its stop.
-fn export_and_stop(text: Str, stop: Stop, changes: Int) -> Bool {
-  start = Fs.changes_tried
-  match stop {
-    :one_failure => Fs.failing_changes = [changes]
-    :kill => Fs.failing_changes = [changes] + List.filled(1000, 0)
-    :power_cut => Disk.power_loss_after = changes
-  }
-
-  _ = export_text(text, Wanted { outdated: true }) catch _ { [] }
-  (Fs.failing_changes, Disk.power_loss_after) = ([], -1)
-  Fs.changes_tried - start >= changes
-}
-
 // Whether each copy that's there is whole, and no input is there without both.
 fn is_sound(number: Int) -> Bool {
   folder = "run-{number.zero_pad(4)}"
@@ -212,19 +182,18 @@ fn is_sound(number: Int) -> Bool {
 
 test "wherever an export stops, no input lacks its copies, and the next one's are fresh" {
   set_time_limit(120s)
-  _ = export_text(`a {{1}} old` + both_lines)
-  _ = export_text(`a {{2}}` + both_lines)
+  _ = export_as_incar(`a {{1}} old` + both_lines)
+  _ = export_as_incar(`a {{2}}` + both_lines)
   io.remove_tree("out/run-0002")
 
   // This has an outdated run, a missing one and a new one.
-  (text, stop, changes) = (`a {{1..3}}` + both_lines, each(Stop.all), each(0..=99))
-  expect not export_and_stop(text, stop, changes) or changes < 99
-  if stop is :power_cut { Disk.restart(each(0..4)) }
+  text = `a {{1..3}}` + both_lines
+  stop_at_each_change(text, each(Stop.all), 99, out_as_incar())
   expect [1, 2, 3].all(number => is_sound(number))
 
   cell = each(first_cell, "cell 9")
   io.save("POSCAR", cell)
-  written = export_text(text, Wanted { outdated: true })
+  written = export_as_incar(text, Wanted { outdated: true })
   for n in 1..=3 {
     expect file("run-000{n}/INCAR") == "a {n}\n"
       and Fs.files["out/run-000{n}/POTCAR"] == every_byte()
@@ -239,12 +208,12 @@ test "a power cut can't take back a copy that a killed export left for the next"
   text = `a {{1}}` + both_lines
   for changes in 0..50 {
     io.remove_tree("out")
-    _ = export_and_stop(text, :kill, changes)
+    _ = export_and_stop(text, :kill, changes, out_as_incar())
     if file("run-0001/POTCAR") is not none { break }
   }
 
   expect file("run-0001/POTCAR") is not none and file("run-0001/INCAR") is none
-  _ = export_and_stop(text, :power_cut, each(0..30))
+  _ = export_and_stop(text, :power_cut, each(0..30), out_as_incar())
   Disk.restart(each(0..12))
   expect is_sound(1)
 }
@@ -252,12 +221,12 @@ test "a power cut can't take back a copy that a killed export left for the next"
 test "after a large export has stopped, the next gives every run its three files" {
   set_time_limit(120s)
   text = `a {{1..1000}}` + both_lines
-  expect export_and_stop(text, each(:one_failure, :kill), 3000)
+  expect export_and_stop(text, each(:one_failure, :kill), 3000, out_as_incar())
   numbers = List.filled_by(1000, index => index + 1)
   rest = numbers.filter(number => file("run-{number.zero_pad(4)}/INCAR") is none)
   expect 0 < rest.size < 1000 and numbers.all(number => is_sound(number))
 
-  expect export_text(text) == rest and file("jobs.txt") == "1-1000\n"
+  expect export_as_incar(text) == rest and file("jobs.txt") == "1-1000\n"
   expect numbers.all(n => file("run-{n.zero_pad(4)}/INCAR") == "a {n}\n" and is_sound(n))
   expect not Fs.is_folder("out/replaced")
 }
@@ -278,17 +247,12 @@ type Chore =
 type Chores = List<Chore> where it.size <= 4
 type Days = List<Chores> where 4 <= it.size <= 12
 
-fn files_in(path: Str) -> Map<Text, Text> {
-  folder = Folder.open_to_read("out")
-  Map.of(folder.list_names(path), name => (name, folder.read_text("{path}/{name}")))
-}
-
 test "through any history of copies and jobs, a run's folder agrees with a model" (days: Days) {
   var expected = ModelRunFolder {}, dt = 1, named = Set.of([Input.cell, Input.wave])
   io.save("WAVECAR", "guess")
   for day, chores in days {
     copies = Map.of(named.keys(), input => ("{input.file}", io.read_text("./{input.file}")))
-    written = export_text(
+    written = export_as_incar(
       "dt {dt}\n" + copies.keys().map(name => "@@copy {name}").join("\n"),
       Wanted { outdated: true },
     )
@@ -316,8 +280,6 @@ test "through any history of copies and jobs, a run's folder agrees with a model
   }
 }
 
-fn names_in(path: Str) -> List<Text> { io.Folder.open_to_read("out").list_names(path) }
-
 // There's room on the disk for this sweep's ledger and its copies, but not for an input.
 fn long_sweep(copied: [Str]) -> Text {
   `a {{1, 2}}` + "\n{"#".repeat(5000)}\n" + copied.map(name => "@@copy {name}\n").join("")
@@ -325,14 +287,14 @@ fn long_sweep(copied: [Str]) -> Text {
 
 fn export_without_room(text: Str) {
   Fs.free_bytes = 4096
-  expect export_text(text) fails io.Error { .. }
+  expect export_as_incar(text) fails io.Error { .. }
   Fs.free_bytes = 1_000_000
 }
 
 fn export_with_old_cell() {
   io.save("POSCAR", "old")
   io.save("WAVECAR", "guess")
-  _ = export_text(long_sweep(["POSCAR", "WAVECAR"]))
+  _ = export_as_incar(long_sweep(["POSCAR", "WAVECAR"]))
 }
 
 test "what a stopped export left isn't results, even once its line has been taken out" {
@@ -342,7 +304,7 @@ test "what a stopped export left isn't results, even once its line has been take
   expect names_in("run-0002") == ["POSCAR", "WAVECAR"]
 
   io.save("POSCAR", "new")
-  expect export_text(long_sweep(["POSCAR"])) == [1, 2]
+  expect export_as_incar(long_sweep(["POSCAR"])) == [1, 2]
   for run in ["run-0001", "run-0002"] {
     expect names_in(run) == ["INCAR", "POSCAR"] and file("{run}/POSCAR") == "new"
   }
@@ -358,7 +320,7 @@ test "a result under a copy's name stays where it is, even through a stopped exp
   text = long_sweep([each("POSCAR", "WAVECAR")])
   export_without_room(text)
   io.save("POSCAR", "new")
-  expect export_text(text) == [1, 2] and not Fs.is_folder("out/replaced")
+  expect export_as_incar(text) == [1, 2] and not Fs.is_folder("out/replaced")
   for run in ["run-0001", "run-0002"] {
     expect names_in(run) == ["INCAR", "POSCAR", "WAVECAR"]
     expect file("{run}/POSCAR") == "old" and file("{run}/WAVECAR") == "result"
@@ -388,7 +350,7 @@ test "whatever stopped before, a run without results gets the present copies and
 ) {
   set_time_limit(120s)
   io.save("WAVECAR", "guess")
-  _ = export_text(text_with([true, true]))
+  _ = export_as_incar(text_with([true, true]))
   var results = Map<Text, Text>()
   for round, Round { departure, stopped, lines } in rounds {
     io.remove("out/run-0001/INCAR")
@@ -403,12 +365,12 @@ test "whatever stopped before, a run without results gets the present copies and
 
     for at, attempt in stopped {
       if attempt.is_rewritten { io.save("POSCAR", "cell {round}.{at}") }
-      _ = export_and_stop(text_with(attempt.lines), attempt.stop, attempt.changes)
+      _ = export_and_stop(text_with(attempt.lines), attempt.stop, attempt.changes, out_as_incar())
       if attempt.stop is :power_cut { Disk.restart(attempt.changes % 4) }
       io.remove("out/run-0001/INCAR")
     }
 
-    expect export_text(text_with(lines)) == [1]
+    expect export_as_incar(text_with(lines)) == [1]
     var expected = Map.of(copied_by(lines), name => (name, io.read_text("./{name}")))
     expected["INCAR"] = "dt 1\n"
     found = files_in("run-0001")
