@@ -4,10 +4,7 @@ import unix { SignalKind }
 import server/scenarios { HostProcess, read_file, start_command, write_file }
 import ./main
 import ./reports
-
-const export = "\x18\r"
-const quit = "\x11"
-const export_with_outdated = "\x18o\r"
+import /test/keys { ctrl_q, ctrl_x, enter, export, export_with_outdated, export_without_missing }
 
 fn open_editor(file: Str, text: Str) -> HostProcess {
   write_file(file, text)
@@ -16,7 +13,7 @@ fn open_editor(file: Str, text: Str) -> HostProcess {
 
 // Types the keys, quits, and returns the exit code.
 fn finish(editor: HostProcess, keys: Str) -> Int? {
-  editor.type_text(keys + quit)
+  editor.type_text(keys + ctrl_q)
   editor.wait_for_exit(1m)
 }
 
@@ -91,11 +88,11 @@ test "an editor that's been open since before another's export doesn't reuse its
     with scenarios {
   scenarios.run(main.main, autostart: false, () => {
     slow = open_editor("slow.in", `T {{3, 2}}`)
-    slow.type_text("\x18")
+    slow.type_text(ctrl_x)
     expect scenarios.becomes_true(1m, () => slow.terminal_output().contains("write 2 files"))
 
     expect finish(open_editor("quick.in", `T {{1, 2}}`), export) == 0
-    expect finish(slow, "\r") == 0
+    expect finish(slow, enter) == 0
     expect run_files(4) == ["T 1", "T 2", "T 3", none]
   })
 }
@@ -103,12 +100,12 @@ test "an editor that's been open since before another's export doesn't reuse its
 test "a run whose number another editor has taken gets its new one in its file" with scenarios {
   scenarios.run(main.main, autostart: false, () => {
     slow = open_editor("slow.in", `a {{7}} log={{=#}}`)
-    slow.type_text("\x18")
+    slow.type_text(ctrl_x)
     expect scenarios.becomes_true(1m, () => slow.terminal_output().contains("write 1 file"))
     expect slow.terminal_output().contains("0001")
 
     expect finish(open_editor("quick.in", `a {{1, 2}} log={{=#}}`), export) == 0
-    expect finish(slow, "\r") == 0
+    expect finish(slow, enter) == 0
     expect run_files(4) == ["a 1 log=0001", "a 2 log=0002", "a 7 log=0003", none]
     expect read_file("out/jobs.txt") == "1-2\n3\n" and read_file("out/replaced/runs.csv.1") is none
   })
@@ -158,7 +155,7 @@ test "unsaved text is kept if the connection drops while a slow disk holds up an
 
 test "whatever the editor is doing at a signal, and however long that takes, the text is kept"
     with scenarios {
-  keys = each("", "\x18", export_with_outdated, quit)
+  keys = each("", ctrl_x, export_with_outdated, ctrl_q)
   signal: SignalKind = each(:hup, :term, :int, :quit)
   stall = each(0s, 1m, 24h)
   scenarios.run(main.main, autostart: false, () => {
@@ -213,7 +210,7 @@ test "an export that a dropped connection stops still records what it wrote" wit
       .filter(number => read_file("out/run-{number.zero_pad(4)}.in") is not none)
 
     scenarios.main_host().edit_disk(disk => _ = disk.files.swap_remove("out/run-0001.in"))
-    expect finish(open_editor("melt.in", `T {{1, 300}}`), "\x18m\r") == 0
+    expect finish(open_editor("melt.in", `T {{1, 300}}`), export_without_missing) == 0
     expect read_file("out/run-0001.in") is none and read_file("out/run-0300.in") == "T 300"
     expect read_file("out/jobs.txt") == reports.as_ranges(written + [300]) + "\n"
   })
@@ -229,7 +226,7 @@ test "a stopped export counts a file that left meanwhile as written, but not a s
     write_file("out/run-0300.in", "a stranger")
     expect finish(editor, "") == 0 and read_file("out/run-0300.in") == "a stranger"
 
-    expect finish(open_editor("melt.in", `T {{1, 300}}`), "\x18m\r") == 0
+    expect finish(open_editor("melt.in", `T {{1, 300}}`), export_without_missing) == 0
     expect read_file("out/run-0001.in") is none and read_file("out/run-0300.in") == "T 300"
     expect read_file("out/replaced/run-0300.in.1") == "a stranger"
   })

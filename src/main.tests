@@ -3,6 +3,7 @@
 import sockets { FakeSignals }
 import system { FakeDisk, FakeEnv, FakeLog, FakeStdin, FakeStdout }
 import unix { FakeStderr, FakeTerminal }
+import /test/keys { backspace, ctrl_q, ctrl_s, end, export }
 
 with Env = FakeEnv { vars: Map(), arguments: ["melt.in"] },
   Fs, Disk, FileInfo, FileControl = FakeDisk.new(),
@@ -13,13 +14,9 @@ with Env = FakeEnv { vars: Map(), arguments: ["melt.in"] },
   Stdout, Console = FakeStdout.new(),
   Terminal = FakeTerminal.new()
 
-const save = "\x13"
-const export = "\x18\r"
-const quit = "\x11"
-
 test "a new file is typed and saved, and the terminal is put back" {
   run_as_written()
-  Stdin.after(1s, "T = 300\r" + save + quit)
+  Stdin.after(1s, "T = 300\r" + ctrl_s + ctrl_q)
   expect main() == 0 and Terminal.mode is :normal
   expect Fs.files["melt.in"] == "T = 300\n"
 }
@@ -28,7 +25,7 @@ test "a large sweep is counted in the background, and then exported" {
   run_as_written()
   Fs.write_file("melt.in", `a={{1..60}} b={{1..60}}` + "\n@@exclude a + b < 119")
   Stdin.after(1s, "# ")
-  Stdin.after(1m, export + save + quit)
+  Stdin.after(1m, export + ctrl_s + ctrl_q)
   expect main() == 0 and Stdout.out.contains("3,600 combinations to check")
   expect Fs.files["melt.in.runs/run-0003.in"] == "# a=60 b=60\n"
 }
@@ -36,8 +33,8 @@ test "a large sweep is counted in the background, and then exported" {
 test "the export is of the latest text, even if it was typed while another was being counted" {
   run_as_written()
   Fs.write_file("melt.in", "@@exclude a + b < 11\n" + `a={{1..60}} b={{1..60}}`)
-  Stdin.after(1s, "\x1b[F9" + "\x7f\x7f20")  // The bound becomes 119, and then 120.
-  Stdin.after(1m, export + save + quit)
+  Stdin.after(1s, end + "9" + backspace.repeat(2) + "20")  // The bound becomes 119, and then 120.
+  Stdin.after(1m, export + ctrl_s + ctrl_q)
   expect main() == 0 and Fs.files["melt.in.runs/run-0001.in"] == "a=60 b=60"
   expect not Fs.files.has("melt.in.runs/run-0002.in")
 }
@@ -65,7 +62,7 @@ test "a Windows file's unsaved text is kept with its line endings" {
 test "unsaved text is kept when the input ends, even with a dialog open" {
   run_as_written()
   Stdin.stays_open = false
-  Stdin.after(1s, "new" + each("", quit))
+  Stdin.after(1s, "new" + each("", ctrl_q))
   expect main() == 130 and Fs.files["melt.in.runs/unsaved.1"] == "new"
   expect Stderr.bytes.contains("melt.in.runs/unsaved.1")
 }
@@ -91,7 +88,7 @@ test "unsaved text is printed if the disk can't take it" {
 test "nothing is rescued that was saved or discarded" {
   run_as_written()
   Stdin.stays_open = false
-  (keys, code) = each((save, 130), (quit + "d", 0))
+  (keys, code) = each((ctrl_s, 130), (ctrl_q + "d", 0))
   Stdin.after(1s, "new" + keys)
   expect main() == code and not Fs.files.has("melt.in.runs/unsaved.1")
 }
@@ -124,7 +121,7 @@ test "a sweep is refused a folder whose runs have another extension, even once t
     each(("melt.inp", 1, ".inp"), ("INCAR", 1, "no extension"), ("other.in", 0, ""))
   Fs.write_file(file, `a {{1, 2}}`)
   Env.arguments = [file, "--out", "runs"]
-  Stdin.after(1s, quit)
+  Stdin.after(1s, ctrl_q)
   expect main() == code
   expect Log.lines.count(line => [".in,", words, "--out"].all(word => line.contains(word))) == code
 }
@@ -133,7 +130,7 @@ test "a folder of runs remembers --as, and refuses another name" {
   run_as_written()
   for file in ["s.in", "s.txt"] { Fs.write_file(file, `a {{1..3}}`) }
   Env.arguments = ["s.in", "--as", "INCAR"]
-  Stdin.after(1s, export + quit)
+  Stdin.after(1s, export + ctrl_q)
   expect main() == 0 and Fs.files["s.in.runs/run-0003/INCAR"] == "a 3"
 
   Env.arguments = ["s.in", "--as", "POSCAR"]
@@ -142,7 +139,7 @@ test "a folder of runs remembers --as, and refuses another name" {
 
   io.remove("s.in.runs/run-0003/INCAR")
   Env.arguments = [each("s.in", "s.txt"), "--out", "s.in.runs"]
-  Stdin.after(2s, export + quit)
+  Stdin.after(2s, export + ctrl_q)
   expect main() == 0 and Fs.files["s.in.runs/run-0003/INCAR"] == "a 3"
 }
 
@@ -166,7 +163,7 @@ test "--as is refused anything but a file's name" {
 test "--as is refused a name of more than 255 bytes" {
   run_as_written()
   Env.arguments = ["s.in", "--as", each("x".repeat(256), "é".repeat(128))]
-  Stdin.after(1s, export + quit)
+  Stdin.after(1s, export + ctrl_q)
   expect main() == 2 and Fs.files.is_empty() and not Fs.is_folder("s.in.runs")
   expect Log.lines.any(line => line.contains("--as"))
 }
@@ -181,7 +178,7 @@ test "an --as name is refused at the start, or else its runs are exported and ca
   name = (if is_accented { "é".repeat(length) } else { "x".repeat(length) }).first_bytes(length)
   Fs.write_file("s.in", `a {{1, 2}}`)
   Env.arguments = ["s.in", "--as", name]
-  Stdin.after(1s, export + quit)
+  Stdin.after(1s, export + ctrl_q)
   if main() == 2 {
     expect io.save("./{name}", "") fails _
     expect not Fs.is_folder("s.in.runs")

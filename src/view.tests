@@ -3,21 +3,12 @@ import io
 import system { FakeDisk, FakeLog }
 import ./archive { Archive }
 import ./survey { Problem }
+import /test/keys {
+  alt_z, backspace, ctrl_c, ctrl_g, ctrl_k, ctrl_n, ctrl_p, ctrl_q, ctrl_r, ctrl_s, ctrl_x, ctrl_y,
+  ctrl_z, down, end, enter, escape, export, export_with_outdated, export_without_missing, f1, left,
+}
 
 with Fs, Disk, FileInfo, FileControl = FakeDisk.new(), Log = FakeLog.new()
-
-const escape = "\x1b"
-const down = "\x1b[B"
-const left = "\x1b[D"
-const end = "\x1b[F"
-const ctrl_c = "\x03"
-const ctrl_g = "\x07"
-const ctrl_n = "\x0e"
-const ctrl_p = "\x10"
-const ctrl_q = "\x11"
-const ctrl_r = "\x12"
-const ctrl_s = "\x13"
-const ctrl_x = "\x18"
 
 type Desk { app: App, session: ui.Session }
 
@@ -51,7 +42,7 @@ test "quitting asks about unsaved changes" {
 
 test "even a blank is an unsaved change, and Ctrl-C asks about it too" {
   var desk = Desk("a")
-  expect desk.press(each(" ", "\r") + each(ctrl_q, ctrl_c)).contains("Save your changes")
+  expect desk.press(each(" ", enter) + each(ctrl_q, ctrl_c)).contains("Save your changes")
   expect not desk.session.has_quit()
 }
 
@@ -114,7 +105,7 @@ test "an earlier count isn't shown, or exported, while a large sweep is being co
   var desk = Desk(`a {{1..60}} b {{1..6}}`)
   expect desk.press("").starts_with(" 360 runs")
   expect desk.press(end + left + left + "0").starts_with(" Counting…")
-  expect not desk.press(ctrl_x + "\r").contains("write") and Fs.files.keys() == ["melt.in"]
+  expect not desk.press(export).contains("write") and Fs.files.keys() == ["melt.in"]
 }
 
 test "a count that gave up isn't shown as exact, and can't be exported" {
@@ -205,20 +196,20 @@ test "an export writes the previewed files, and the next one only what's new" {
   var desk = Desk(`P={{1, 2}} T={{300}}`)
   expect desk.press("").contains("P=1 T=300")
 
-  screen = desk.press(ctrl_x + "\r")
+  screen = desk.press(export)
   expect screen.starts_with(" 2 runs   0 new   2 exported")
   expect screen.contains("Wrote 2 files to out: 1-2") and Fs.files["out/run-0001.in"] == "P=1 T=300"
   expect desk.press(ctrl_r + "n").contains("No file is needed.")
 
-  expect desk.press("\r" + end + left + left + ", 350").starts_with(" 4 runs   2 new   2 exported")
+  expect desk.press(enter + end + left + left + ", 350").starts_with(" 4 runs   2 new   2 exported")
   expect desk.press(ctrl_r + "nn").contains("run-0004.in · new")
   expect desk.press(ctrl_x).contains("write 2 files")
-  expect desk.press("\r").contains(": 3-4") and Fs.files["out/run-0004.in"] == "P=2 T=350"
+  expect desk.press(enter).contains(": 3-4") and Fs.files["out/run-0004.in"] == "P=2 T=350"
 }
 
 test "the table, the preview and the search show a run's number, and not its position" {
   var desk = Desk(`T={{1.50, 2.50}}`)
-  _ = desk.press(ctrl_x + "\r")
+  _ = desk.press(export)
 
   desk = Desk(`T={{3.50, 2.50, 1.50}}`)
   var screen = desk.press(ctrl_r)
@@ -231,10 +222,10 @@ test "the table, the preview and the search show a run's number, and not its pos
 }
 
 test "the preview has the run's number, which the help explains" {
-  _ = Desk(`a={{1, 2}} m{{=#}}.log`).press(ctrl_x + "\r")
+  _ = Desk(`a={{1, 2}} m{{=#}}.log`).press(export)
   var desk = Desk(`a={{3, 2, 1}} m{{=#}}.log`)
   expect desk.press("").contains("a=3 m0003.log") and desk.press(ctrl_p).contains("a=1 m0001.log")
-  expect desk.press("\x1bOP").contains("The run's number")
+  expect desk.press(f1).contains("The run's number")
 }
 
 test "the preview shows a value that comes after many numbers" {
@@ -245,27 +236,27 @@ test "the preview shows a value that comes after many numbers" {
 
 test "an export says how many files it will write, and doesn't save the text" {
   var desk = Desk(`T={{1..3}}`)
-  _ = desk.press(ctrl_x + "\r")
+  _ = desk.press(export)
   expect desk.press("#" + end + left + left + ", 4" + ctrl_x).contains("write 1 file")
   expect desk.press("o").contains("write 4 files")
-  expect desk.press("\r").contains("Wrote 4 files") and Fs.files["melt.in"] == `T={{1..3}}`
+  expect desk.press(enter).contains("Wrote 4 files") and Fs.files["melt.in"] == `T={{1..3}}`
 }
 
 test "the user chooses whether missing and outdated files are written" {
   var desk = Desk(`T={{1..3}}`)
-  _ = desk.press(ctrl_x + "\r")
+  _ = desk.press(export)
   io.remove("out/run-0002.in")
-  expect desk.press(ctrl_x + "m\r").starts_with(" 3 runs   0 new   2 exported   1 missing")
-  expect desk.press(ctrl_x + "\r").contains("Wrote 1 file to out: 2")
+  expect desk.press(export_without_missing).starts_with(" 3 runs   0 new   2 exported   1 missing")
+  expect desk.press(export).contains("Wrote 1 file to out: 2")
 
   expect desk.press("#").starts_with(" 3 runs   0 new   3 outdated")
-  expect desk.press(ctrl_x + "\r").contains("No file was written.")
-  expect desk.press(ctrl_x + "o\r").starts_with(" 3 runs   0 new   3 exported")
+  expect desk.press(export).contains("No file was written.")
+  expect desk.press(export_with_outdated).starts_with(" 3 runs   0 new   3 exported")
 }
 
 test "a Windows file's runs have its line endings" {
   var desk = Desk(`T={{1, 2}}` + "\r\n@@exclude T == 1\r\nend\r\n")
-  _ = desk.press(ctrl_x + "\r")
+  _ = desk.press(export)
   expect Fs.files["out/run-0001.in"] == "T=2\r\nend\r\n"
 }
 
@@ -274,14 +265,14 @@ const mark = "\u{feff}"
 test "a byte-order mark doesn't hide an @@ line, or move down the file" {
   expect Desk(mark + "@@exclude T == 1\n" + `T={{1, 2}}`).press("").starts_with(" 1 run ")
 
-  _ = Desk(mark + `T={{1}}`).press("# note\r" + ctrl_x + "\r")
+  _ = Desk(mark + `T={{1}}`).press("# note\r" + export)
   expect Fs.files["out/run-0001.in"] == mark + "# note\nT=1"
 }
 
 test "it says why it can't export" {
   var desk = Desk(`T={{1, 2}}`)
   Fs.free_bytes = 0
-  screen = desk.press(ctrl_x + "\r")
+  screen = desk.press(export)
   expect screen.contains("The export stopped") and screen.starts_with(" 2 runs   2 new")
   expect desk.press(`{{x` + ctrl_x).contains("Mend the mistake")
 }
@@ -289,7 +280,7 @@ test "it says why it can't export" {
 test "a run that a stopped export never wrote isn't said to have been exported" {
   var desk = Desk(`T={{1, 2}}` + "\n".repeat(5000))
   Fs.free_bytes = 4500  // There's room for the ledger, but not for a run.
-  expect desk.press(ctrl_x + "\r").contains("The export stopped")
+  expect desk.press(export).contains("The export stopped")
 
   Fs.free_bytes = 1_000_000
   desk = Desk(desk.app.document.text(), (80, 24))
@@ -302,9 +293,9 @@ test "a run that a stopped export never wrote isn't said to have been exported" 
 test "an export to a folder that another extension has taken is refused, and the text stays" {
   var first = Desk(`a {{1, 2}}`), second = Desk(`a {{1, 2}}`, (80, 24))
   second.app.archive = Archive.new("out", "melt.inp")
-  (earlier_keys, later_keys) = each(("", ctrl_x), (ctrl_x, "\r"))
+  (earlier_keys, later_keys) = each(("", ctrl_x), (ctrl_x, enter))
   _ = second.press(earlier_keys)
-  _ = first.press(ctrl_x + "\r")
+  _ = first.press(export)
 
   before = copy Fs.files
   screen = second.press(later_keys)
@@ -316,11 +307,11 @@ test "a run with a folder is shown so, and the question says that its results mo
   var first = Desk(`a {{1, 2}}`), second = Desk(`a {{1, 2}}`, (80, 24))
   first.app.archive = Archive.new("out", "melt.in", "INCAR")
   screen = first.press(ctrl_x)
-  expect not screen.contains("results") and first.press("\r").contains("run-0001/INCAR · exported")
+  expect not screen.contains("results") and first.press(enter).contains("run-0001/INCAR · exported")
 
   // This one started before the folder had its input name.
   expect second.press("#" + ctrl_x).contains("Its results move too.")
-  expect second.press("o\r").contains("run-0001/INCAR · exported")
+  expect second.press("o" + enter).contains("run-0001/INCAR · exported")
   expect Fs.files["out/run-0001/INCAR"] == "#a 1"
 }
 
@@ -330,19 +321,18 @@ test "the question names the files to copy, which the help explains" {
   io.save("POSCAR", "cell")
   screen = desk.press(ctrl_x)
   expect screen.contains("a copy of POSCAR, pots/POTCAR.") and not screen.contains("keeps")
-  expect desk.press("\r").contains("can't copy \"pots/POTCAR\": no such file")
+  expect desk.press(enter).contains("can't copy \"pots/POTCAR\": no such file")
 
   Fs.write_file("pots/POTCAR", "pot")
-  expect desk.press(ctrl_x + "\r").starts_with(" 2 runs   0 new   2 exported")
+  expect desk.press(export).starts_with(" 2 runs   0 new   2 exported")
   io.remove("out/run-0001/INCAR")
   expect desk.press(ctrl_x).contains("A missing run with results keeps")
-  expect desk.press(escape).contains("1 missing")
-    and desk.press("\x1bOP").contains("Copy this file")
+  expect desk.press(escape).contains("1 missing") and desk.press(f1).contains("Copy this file")
 }
 
 test "the help can be read to its end on a small screen" {
   var desk = Desk("", (80, 24))
-  screen = desk.press("\x1bOP")
+  screen = desk.press(f1)
   expect screen.contains("These lists advance together") and screen.contains("go back")
   expect desk.press(end).contains("Scroll the preview")
 }
@@ -355,7 +345,7 @@ test "text that was rescued is mentioned at the next start" {
 const fragments: List<Text> =
   `{{|}}|{{=a}}|..|,|"|1|-| by | |é|字|@@tie a b|@@exclude a > |g|n|o`.split('|')
       .map(text => "{text}")
-    + ["\r", "\t", "\x7f", "\x1a", escape, down, left, end, ctrl_g, ctrl_n, ctrl_r, ctrl_x]
+    + [enter, "\t", backspace, ctrl_z, escape, down, left, end, ctrl_g, ctrl_n, ctrl_r, ctrl_x]
 
 // The screen is drawn after each pick, so thousands of them would take minutes.
 type Picks = List<u8> where it.size <= 200
@@ -370,15 +360,15 @@ const edits: List<Text> = [
   "2",
   ",",
   "..",
-  "\x7f",
-  "\x1a",
-  "\x1bz",
-  "\x0b",
-  "\x19",
+  backspace,
+  ctrl_z,
+  alt_z,
+  ctrl_k,
+  ctrl_y,
   left,
   down,
   end,
-  ctrl_x + "\r" + escape,
+  export + escape,
 ]
 
 test "after any edits and exports, the runs are those that a fresh start would find" (
@@ -398,7 +388,7 @@ fn work_on(contents: Str, picks: [u8]) -> (Text, List<Text>) {
   io.remove_tree("out")
   var desk = Desk(contents)
   for pick in picks { _ = desk.press(edits[pick % edits.size]) }
-  screen = desk.press(ctrl_s + ctrl_x + "\r")
+  screen = desk.press(ctrl_s + export)
   names = Fs.files.keys().filter(name => name.ends_with(".in")).sorted()
   (screen, names.map(name => Fs.files[name].utf8_lossy()))
 }
@@ -424,12 +414,12 @@ const both_exported = " 2 runs   0 new   2 exported"
 
 test "an @@ line at the end outdates no run, but a blank line does" {
   var desk = desk_with_folders(`a {{1, 2}}`)
-  _ = desk.press(ctrl_x + "\r")
-  for keys in [end + "\r", "@@copy POSCAR", "\r"] {
+  _ = desk.press(export)
+  for keys in [end + enter, "@@copy POSCAR", enter] {
     expect desk.press(keys).starts_with(both_exported)
   }
 
-  expect desk.press(ctrl_x + "o\r").contains("No file was written")
+  expect desk.press(export_with_outdated).contains("No file was written")
   expect Fs.files["out/run-0001/INCAR"] == "a 1" and not Fs.is_folder("out/replaced")
 
   (text, count) = each(

@@ -6,11 +6,7 @@ import net
 import settings
 import tasks
 import extra/tui
-
-const before_closing_braces = "\x1b[F\x1b[D\x1b[D"
-const export = "\x18"
-const save = "\x13"
-const quit = "\x11"
+import ./keys { ctrl_p, ctrl_q, ctrl_s, ctrl_x, end, enter, left }
 
 // Plays the program's output on `screen`, which is a terminal emulator, until that shows `text`.
 fn wait_for(terminal: net.Conn, edit screen: tui.Pane, text: Str) {
@@ -39,7 +35,7 @@ fn edit_sweep(steps: [(Str, Str)]) {
     wait_for(terminal, edit screen, text)
   }
 
-  terminal.add((save + quit).bytes)
+  terminal.add((ctrl_s + ctrl_q).bytes)
 
   // Read to the end, since it can't end while the terminal's buffer is full.
   while tasks.limit_waits(60s, () => terminal.next()) is not none {}
@@ -55,15 +51,15 @@ fn check_run(number: Str, expected: Str) { check_file("run-{number}.in", expecte
 
 fn numbers_last_from_one_session_to_the_next() {
   io.save("melt.in", `P={{1..200}} T={{300, 350}}`)
-  edit_sweep([("", "400 runs   400 new"), (export, "write 400 files"), ("\r", ": 1-400")])
+  edit_sweep([("", "400 runs   400 new"), (ctrl_x, "write 400 files"), (enter, ": 1-400")])
 
   io.save("melt.in", `P={{200..1}} T={{350, 300}}`)
   edit_sweep([
     ("", "400 runs   0 new"),
-    (before_closing_braces, "T ×2"),
+    (end + left + left, "T ×2"),
     (", 400", "600 runs   200 new   400 exported"),
-    (export, "write 200 files"),
-    ("\r", ": 401-600"),
+    (ctrl_x, "write 200 files"),
+    (enter, ": 401-600"),
   ])
   check_run("0001", "P=1 T=300")
   check_run("0401", "P=200 T=400")
@@ -71,7 +67,7 @@ fn numbers_last_from_one_session_to_the_next() {
 
 fn a_pinned_value_finds_its_runs() {
   io.save("melt.in", `P={{1..200}} T=300`)
-  edit_sweep([("", "200 exported"), (export, "write 0 files"), ("\r", "No file was written")])
+  edit_sweep([("", "200 exported"), (ctrl_x, "write 0 files"), (enter, "No file was written")])
   io.save("melt.in", `P={{200..1}} T=400`)
   edit_sweep([("", "0 new   200 exported"), ("", "run-0401.in · exported")])
 }
@@ -81,11 +77,11 @@ fn a_sweep_becomes_a_job_array() {
   io.make_folders("melt.in.runs")
   io.save("melt.in.runs/ledger.json", `{"input_name":"INCAR","runs":[]}`)
   io.save("melt.in", `P={{1..110}} log={{=#}}`)
-  edit_sweep([("", "run-0001/INCAR"), (export, "write 110 files"), ("\r", ": 1-110")])
+  edit_sweep([("", "run-0001/INCAR"), (ctrl_x, "write 110 files"), (enter, ": 1-110")])
   io.save("melt.in.runs/run-0007/OUTCAR", "result")
 
   io.save("melt.in", `P={{7, 111}} log={{=#}}!`)
-  edit_sweep([("", "1 new   1 outdated"), (export, "results move too"), ("o\r", ": 7,111")])
+  edit_sweep([("", "1 new   1 outdated"), (ctrl_x, "results move too"), ("o" + enter, ": 7,111")])
   check_file("run-0007/INCAR", "P=7 log=0007!")
   check_file("replaced/run-0007.1/OUTCAR", "result")
   check_file("jobs.txt", "1-110\n7,111\n")
@@ -100,19 +96,19 @@ fn files_within_reach_are_copied() {
   wave = "0123456789".repeat(500_000)
   io.save("WAVECAR", wave)
   io.save("melt.in", `P={{112, 113}}` + "\n@@copy WAVECAR\n@@copy ../POTCAR")
-  edit_sweep([("", "2 new"), (export, "WAVECAR, ../POTCAR"), ("\r", "access is denied")])
+  edit_sweep([("", "2 new"), (ctrl_x, "WAVECAR, ../POTCAR"), (enter, "access is denied")])
 
   io.save("melt.in", `P={{112, 113}}` + "\n@@copy melt.in.runs/../WAVECAR")
-  edit_sweep([("", "2 new"), (export, "write 2 files"), ("\r", ": 112-113")])
+  edit_sweep([("", "2 new"), (ctrl_x, "write 2 files"), (enter, ": 112-113")])
   check_file("run-0113/WAVECAR", wave)
 }
 
 fn the_largest_sweep_is_listed() {
   io.save("melt.in", `a={{1..1000}} b={{1..101}}` + "\n@@exclude b == 7")
-  edit_sweep([("", "100,000 runs   100,000 new"), ("\x10", "a=1000 b=101")])
+  edit_sweep([("", "100,000 runs   100,000 new"), (ctrl_p, "a=1000 b=101")])
   io.remove_tree("melt.in.runs")
   io.save("melt.in", `n {{1..100000}} log={{=#}}`)
-  edit_sweep([("", "100,000 runs   100,000 new"), ("\x10", "n 100000 log=100000")])
+  edit_sweep([("", "100,000 runs   100,000 new"), (ctrl_p, "n 100000 log=100000")])
 }
 
 // The ledger is saved and read at its full size. Only the last file is written, to spare the disk.
@@ -125,7 +121,7 @@ fn the_largest_ledger_is_read_back() {
   io.make_folders("melt.in.runs")
   io.save("melt.in.runs/ledger.json", `{"runs":[` + rows.join(",") + `]}`)
   io.save("melt.in", `n={{100000..1}}`)
-  edit_sweep([("", "1 new   99,999 outdated"), (export, "write 1 file"), ("\r", ": 100000")])
+  edit_sweep([("", "1 new   99,999 outdated"), (ctrl_x, "write 1 file"), (enter, ": 100000")])
   edit_sweep([("", "0 new   1 exported   99,999 outdated")])
   check_run("100000", "n=100000")
   if io.read_text("melt.in.runs/runs.csv").count("\n") != 100_001 { panic("the table lacks rows") }
@@ -152,7 +148,7 @@ fn a_count_that_would_take_days_gives_way() {
     "@@exclude a * b * c * d > 0\n" + `a={{1..1000}} b={{1..1000}} c={{1..1000}} d={{1..1000}}`
   io.save("melt.in", endless)
   edit_sweep([("", "Counting")])
-  edit_sweep([("", "Counting"), ("\x1b[F + 1e9", "More than 100,000 runs")])
+  edit_sweep([("", "Counting"), (end + " + 1e9", "More than 100,000 runs")])
 }
 
 fn a_huge_condition_does_not_overflow_the_stack() {
