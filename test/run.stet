@@ -1,5 +1,5 @@
 // Types into the built program, PROGRAM, on a terminal of its own, and checks what it draws and
-// writes.
+// writes. Each check starts in an empty folder, so they can run in any order.
 import exec
 import io
 import net
@@ -42,6 +42,20 @@ fn edit_sweep(steps: [(Str, Str)]) {
   if not exec.wait_for_end(child) is :exited(0) { panic("it didn't end cleanly") }
 }
 
+// Exports an earlier version of the sweep, which has to write these runs.
+fn export_earlier(text: Str, numbers: Str) {
+  io.save("melt.in", text)
+  edit_sweep([(ctrl_x, "enter write"), (enter, ": {numbers}")])
+}
+
+fn save_ledger(contents: Str) {
+  io.make_folders("melt.in.runs")
+  io.save("melt.in.runs/ledger.json", contents)
+}
+
+// Has the folder of runs remember --as INCAR.
+fn use_folders() { save_ledger(`{"input_name":"INCAR","runs":[]}`) }
+
 fn check_file(name: Str, expected: Str) {
   found = io.Folder.open_to_read("melt.in.runs").read_text(name)
   if found != expected { panic("{name} is {found}") }
@@ -66,6 +80,9 @@ fn numbers_last_from_one_session_to_the_next() {
 }
 
 fn a_pinned_value_finds_its_runs() {
+  export_earlier(`P={{1..200}} T={{300, 350}}`, "1-400")
+  export_earlier(`P={{200..1}} T={{350, 300, 400}}`, "401-600")
+
   io.save("melt.in", `P={{1..200}} T=300`)
   edit_sweep([("", "200 exported"), (ctrl_x, "write 0 files"), (enter, "No file was written")])
   io.save("melt.in", `P={{200..1}} T=400`)
@@ -73,9 +90,7 @@ fn a_pinned_value_finds_its_runs() {
 }
 
 fn a_sweep_becomes_a_job_array() {
-  io.remove_tree("melt.in.runs")
-  io.make_folders("melt.in.runs")
-  io.save("melt.in.runs/ledger.json", `{"input_name":"INCAR","runs":[]}`)
+  use_folders()
   io.save("melt.in", `P={{1..110}} log={{=#}}`)
   edit_sweep([("", "run-0001/INCAR"), (ctrl_x, "write 110 files"), (enter, ": 1-110")])
   io.save("melt.in.runs/run-0007/OUTCAR", "result")
@@ -91,8 +106,10 @@ fn a_sweep_becomes_a_job_array() {
   )
 }
 
-// This goes on in the folder that has an input name.
 fn files_within_reach_are_copied() {
+  use_folders()
+  export_earlier(`P={{1..111}} log={{=#}}`, "1-111")
+
   wave = "0123456789".repeat(500_000)
   io.save("WAVECAR", wave)
   io.save("melt.in", `P={{112, 113}}` + "\n@@copy WAVECAR\n@@copy ../POTCAR")
@@ -104,6 +121,7 @@ fn files_within_reach_are_copied() {
 }
 
 fn the_largest_sweep_is_listed() {
+  export_earlier(`P={{1..200}} T={{300, 350, 400}}`, "1-600")
   io.save("melt.in", `a={{1..1000}} b={{1..101}}` + "\n@@exclude b == 7")
   edit_sweep([("", "100,000 runs   100,000 new"), (ctrl_p, "a=1000 b=101")])
   io.remove_tree("melt.in.runs")
@@ -117,9 +135,7 @@ fn the_largest_ledger_is_read_back() {
     "\{\"number\":{index + 1},\"values\":[\{\"n\":\"{index + 1}\"}],\"sha256\":\"{"0".repeat(64)}\"}"
   })
 
-  io.remove_tree("melt.in.runs")
-  io.make_folders("melt.in.runs")
-  io.save("melt.in.runs/ledger.json", `{"runs":[` + rows.join(",") + `]}`)
+  save_ledger(`{"runs":[` + rows.join(",") + `]}`)
   io.save("melt.in", `n={{100000..1}}`)
   edit_sweep([("", "1 new   99,999 outdated"), (ctrl_x, "write 1 file"), (enter, ": 100000")])
   edit_sweep([("", "0 new   1 exported   99,999 outdated")])
@@ -158,14 +174,19 @@ fn a_huge_condition_does_not_overflow_the_stack() {
   edit_sweep([("", "nested too deeply")])
 }
 
+fn in_empty_folder<E>(check: fn() fails E) {
+  for name in io.list_names(".") { io.remove_tree("./{name}") }
+  check()
+}
+
 fn main() {
-  numbers_last_from_one_session_to_the_next()
-  a_pinned_value_finds_its_runs()
-  the_largest_sweep_is_listed()
-  mixtures_are_counted_in_seconds()
-  a_count_that_would_take_days_gives_way()
-  a_huge_condition_does_not_overflow_the_stack()
-  the_largest_ledger_is_read_back()
-  a_sweep_becomes_a_job_array()
-  files_within_reach_are_copied()
+  in_empty_folder(numbers_last_from_one_session_to_the_next)
+  in_empty_folder(a_pinned_value_finds_its_runs)
+  in_empty_folder(a_sweep_becomes_a_job_array)
+  in_empty_folder(files_within_reach_are_copied)
+  in_empty_folder(the_largest_sweep_is_listed)
+  in_empty_folder(the_largest_ledger_is_read_back)
+  in_empty_folder(mixtures_are_counted_in_seconds)
+  in_empty_folder(a_count_that_would_take_days_gives_way)
+  in_empty_folder(a_huge_condition_does_not_overflow_the_stack)
 }
