@@ -2,9 +2,10 @@
 import system { FakeDisk, FakeLog }
 import ./archive { Archive, Wanted }
 import ./exporting {
-  Stop, export_and_stop, export_as_incar, export_text, file, files_in, names_in, out_as_incar,
-  runs_of, stop_at_each_change,
+  Stop, export_and_stop, export_as_incar, export_text, file, files_in, listing_of, names_in,
+  out_as_incar, runs_of, stop_at_each_change,
 }
+import ./ledger
 import ./model { ModelRunFolder }
 import ./sweep { Sweep }
 
@@ -308,6 +309,32 @@ test "what a stopped export left isn't results, even once its line has been take
   for run in ["run-0001", "run-0002"] {
     expect names_in(run) == ["INCAR", "POSCAR"] and file("{run}/POSCAR") == "new"
   }
+}
+
+test "a ledger that's already in use still tells an old copy from a file of mine" {
+  copied = `"copies":{"runs":{"POSCAR":{"` + ledger.digest_of("cell") + `":[1]}}}`
+  run = `{"number":1,"values":[{"a":"1"}],"sha256":"` + ledger.digest_of("a 1\n") + `"}`
+  Fs.write_file("out/ledger.json", `{"input_name":"INCAR",` + copied + `,"runs":[` + run + `]}`)
+  (cell, place) = each(("cell", "replaced/run-0001.1"), ("mine", "run-0001"))
+  Fs.write_file("out/run-0001/POSCAR", cell)
+
+  text = `a {{1}}` + "\n"
+  expect runs_of(text) == "1 missing" and export_text(text) == [1]
+  expect (listing_of("run-") + listing_of("replaced/"))
+    == ["run-0001/INCAR: a 1\n", "{place}/POSCAR: {cell}"]
+}
+
+test "a file is only an old copy in the runs that were given it" {
+  io.save("WAVECAR", "w")
+  _ = export_as_incar(`a {{1}}` + "\n@@copy WAVECAR\n")
+  text = `a {{1, 2}}` + "\n"
+  _ = export_as_incar(text)
+  io.save("out/run-0002/WAVECAR", "w")
+  for number in [1, 2] { io.remove("out/run-000{number}/INCAR") }
+
+  expect export_as_incar(text) == [1, 2]
+  expect names_in("run-0001") == ["INCAR"] and names_in("run-0002") == ["INCAR", "WAVECAR"]
+  expect listing_of("replaced/") == ["replaced/run-0001.1/WAVECAR: w"]
 }
 
 test "a result under a copy's name stays where it is, even through a stopped export" {

@@ -242,6 +242,14 @@ test "an export says how many files it will write, and doesn't save the text" {
   expect desk.press(enter).contains("Wrote 4 files") and Fs.files["melt.in"] == `T={{1..3}}`
 }
 
+test "an export plans again at Enter, and so may write more than it offered to" {
+  _ = Desk(`a {{1..3}}` + "\n").press(export)
+  var desk = Desk(`a {{1..4}}` + "\n")
+  expect desk.press(ctrl_x).contains("write 1 file")
+  for number in [1, 3] { io.remove("out/run-000{number}.in") }
+  expect desk.press(enter).contains("Wrote 3 files") and Fs.files["out/jobs.txt"] == "1-3\n1,3-4\n"
+}
+
 test "the user chooses whether missing and outdated files are written" {
   var desk = Desk(`T={{1..3}}`)
   _ = desk.press(export)
