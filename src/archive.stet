@@ -6,7 +6,7 @@ import io { Folder }
 import tasks
 import ./census { Census }
 import ./copy_log { CopyLog }
-import ./digests { Digests }
+import ./digests { Digests, sha256_of_text }
 import ./layout { InputName, Layout }
 import ./ledger { Ledger, Progress, RunNumber }
 import ./ledger_file
@@ -175,9 +175,13 @@ fn find_unfinished(
 
   claim if succeeds {
     every number, _ in recorded.unwritten {
-      result.has(number) or written.has(number) or any digests_in(_, name) returned found {
-        name == layout.file_name(number) and found is some(file) and recorded.has_file(number, file)
-      }
+      result.has(number)
+        or written.has(number)
+        or any Digests.read(_, name) returned found {
+          name == layout.file_name(number)
+            and found is some(file)
+            and recorded.has_file(number, file)
+        }
     }
   }
 
@@ -185,7 +189,7 @@ fn find_unfinished(
   for number, _ in recorded.unwritten {
     if written.has(number) { continue }
 
-    found = digests_in(folder, layout.file_name(number))
+    found = Digests.read(folder, layout.file_name(number))
     if found is some(file) and recorded.has_file(number, file) { continue }
     unfinished[number] = :unfinished
   }
@@ -201,9 +205,11 @@ fn recognize_old_files(folder: Folder, layout: Layout, names: Set<Text>, edit re
     name = layout.file_name(number)
     if other == name or number > recorded.digests.size or not names.has(name) { continue }
 
-    ours = digest_in(folder, name) else continue
+    ours = Digests.read(folder, name)?.exact else continue
     listed = recorded.digests[number - 1]
-    if ours != listed and digest_in(folder, other) == listed { recorded.replace_file(number, ours) }
+    if ours != listed and Digests.read(folder, other)?.exact == listed {
+      recorded.replace_file(number, ours)
+    }
   }
 }
 
@@ -211,18 +217,6 @@ fn run_number_in(name: Str) -> RunNumber? {
   digits = try name.cut('.').0.strip_prefix("run-")
   RunNumber.of(try digits.to_int())
 }
-
-// Returns none unless a file that we may read has this name. It may be a run's huge output.
-fn digests_in(folder: Folder, name: Str) -> Digests? {
-  opened = folder.open(name) catch e {
-    if e.reason is :missing | :is_folder | :not_folder | :not_file | :link | :denied { return none }
-    fail e
-  }
-
-  Digests.of_saved(opened)
-}
-
-fn digest_in(folder: Folder, name: Str) -> Text? { digests_in(folder, name)?.exact }
 
 fn read_ledger(folder: Folder) -> Ledger {
   // Only a ledger that isn't there is taken for an empty one.
@@ -392,7 +386,7 @@ pub fn Archive.export(self, sweep: Sweep, census: Census, wanted: Wanted) -> Lis
   mark_unwritten(needed, edit fresh.ledger.unwritten)
   fresh.ledger.reports.plan_jobs(needed)
   table = reports.table_of(sweep, layout, fresh.runs.map(run => wanted.after_export(run)))
-  fresh.ledger.reports.tables.push_unique(ledger.digest_of(table))
+  fresh.ledger.reports.tables.push_unique(sha256_of_text(table))
   save_ledger(folder, fresh.ledger)
 
   var done: Size = 0, reported = copy fresh.ledger.reports
@@ -541,8 +535,8 @@ fn look_into(
     given = copies.names_for(number)
     are_as_given = whole.all(left => given.has(left))
       and whole.all(
-        left => digest_in(folder, "{name}/{left}") is some(digest)
-          and copies.has(number, left, digest)
+        left => Digests.read(folder, "{name}/{left}") is some(file)
+          and copies.has(number, left, file.exact)
       )
     return if are_as_given { :old_copies } else { :other }
   }
@@ -553,7 +547,8 @@ fn look_into(
   }
 
   differs = sources.any(
-    source => inside.has(source.name) and digest_in(folder, "{name}/{source.name}") != source.digest
+    source => inside.has(source.name)
+      and Digests.read(folder, "{name}/{source.name}")?.exact != source.digest
   )
   if differs { :old_copies } else { :bare }
 }
@@ -797,20 +792,20 @@ fn save_table(folder: Folder, contents: Str, edit reported: Reports) {
   claim before Folder.save(_, name, _) {
     name == table_name
       and (set_aside returned _
-        or last digest_in(_, read) returned found
+        or last Digests.read(_, read) returned found
           and read == table_name
-          and found is some(digest)
-          and (old reported).tables.has(digest))
+          and found is some(file)
+          and (old reported).tables.has(file.exact))
   }
 
   claim if succeeds {
     any Folder.save(_, _, saved) returned _ { saved == contents.bytes }
   }
 
-  is_ours = digest_in(folder, table_name) is some(digest) and reported.tables.has(digest)
+  is_ours = Digests.read(folder, table_name) is some(file) and reported.tables.has(file.exact)
   if not is_ours { set_aside(folder, table_name) }
   folder.save(table_name, contents)
-  reported.tables = [ledger.digest_of(contents)]
+  reported.tables = [sha256_of_text(contents)]
 }
 
 // Adds a line for the runs that are due. The file is saved whole, since a scheduler would take part

@@ -113,7 +113,7 @@ test "a run's file has the sweep's extension, if it has one" {
 
 // Makes a ledger as they were before extensions were recorded, in which run 1 has this file.
 fn save_early_ledger(contents: Str) {
-  run = `{"number":1,"values":[{"a":"1"}],"sha256":"` + ledger.digest_of(contents) + `"}`
+  run = `{"number":1,"values":[{"a":"1"}],"sha256":"` + sha256_of_text(contents) + `"}`
   Fs.write_file("out/ledger.json", `{"runs":[` + run + `]}`)
 }
 
@@ -211,7 +211,7 @@ test "wherever an export stops, skipping the missing then writes just the rest" 
   if is_moved_early { on_cluster.append(move_away()) }
 
   // Only an export that has changed nothing may leave the outdated runs as they were.
-  has_begun = Fs.files["out/ledger.json"].contains(ledger.digest_of("a 5 dt 6"))
+  has_begun = Fs.files["out/ledger.json"].contains(sha256_of_text("a 5 dt 6"))
     or not files_set_aside().is_empty()
   _ = export_text(text, Wanted { missing: false, outdated: not has_begun })
   on_cluster.append(move_away())
@@ -827,7 +827,7 @@ test "through any history, how the sweep ends changes no number or status" (
       if written.has(number) {
         previewed = sweep.render(census.permitted[index], number)
         expect file(input) == previewed
-        expect varied.load().ledger.digests[number - 1] == ledger.digest_of(previewed)
+        expect varied.load().ledger.digests[number - 1] == sha256_of_text(previewed)
       } else {
         expect Fs.files.get("out/{input}") == before.get("out/{input}")
       }

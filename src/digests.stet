@@ -1,9 +1,18 @@
 // How a run's file is compared with an earlier one, of which the ledger has only a digest. A file
 // counts as the same with or without the line break that ends its last line.
 import codec
-import io
+import io { Folder }
 import sha256 { Sha256 }
 import xxh
+
+// A digest is a SHA-256, in hex. These two give that of just the bytes, as for a copy or a table.
+pub fn sha256_of_text(text: Str) -> Text { codec.hex(sha256.sha256(text)) }
+
+pub fn sha256_of_file(file: io.File) -> Text {
+  var hash = Sha256.new()
+  file.read_with(chunk => hash.add(chunk))
+  codec.hex(hash.digest())
+}
 
 // `exact` is the file's own, and `alike` has those of the other files that count as the same.
 pub data Digests { exact: Text, alike: List<Text> }
@@ -37,7 +46,13 @@ pub fn Digests.of(file: [u8], last_line: LastLine) -> Digests {
   Digests.by_tail(file[at..], last_line, tail => hash.digest_with(tail))
 }
 
-pub fn Digests.of_saved(file: io.File) -> Digests {
+// Returns none unless a file that we may read has this name. It may be a run's huge output.
+pub fn Digests.read(folder: Folder, name: Str) -> Digests? {
+  file = folder.open(name) catch e {
+    if e.reason is :missing | :is_folder | :not_folder | :not_file | :link | :denied { return none }
+    fail e
+  }
+
   size = file.size()
   at = max(size - tail_bytes, 0)
   saved = file.read_exact(at, size - at) else fail file.error(:changed)

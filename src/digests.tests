@@ -1,5 +1,4 @@
 import system { FakeDisk }
-import ./ledger
 
 with Fs, Disk, FileInfo, FileControl = FakeDisk.new()
 
@@ -15,7 +14,7 @@ type Pieces = List<Piece> where it.size <= 6
 test "a file's digests are those of its lines, however the last one ends" (pieces: Pieces) {
   file = pieces.map(piece => piece.text).join("")
   found = Digests.of(file, LastLine.of(file))
-  expect found.exact == ledger.digest_of(file)
+  expect found.exact == sha256_of_text(file)
 
   var same: List<Text> = [file]
   if file.lines().last() is some(last) and not last.is_empty() {
@@ -23,8 +22,8 @@ test "a file's digests are those of its lines, however the last one ends" (piece
     same = [stem, stem + "\n", stem + "\r\n"]
   }
 
-  expect (found.alike + [found.exact]).sorted() == same.map(text => ledger.digest_of(text)).sorted()
+  expect (found.alike + [found.exact]).sorted() == same.map(text => sha256_of_text(text)).sorted()
 
   io.save("file", file)
-  expect Digests.of_saved(io.open("file")) == found
+  expect Digests.read(Folder.open_to_read("."), "file") == found
 }

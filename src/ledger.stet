@@ -1,6 +1,4 @@
 // The record of which run number each combination was exported under.
-import codec
-import sha256
 import ./copy_log { CopyLog }
 import ./digests { Digests }
 import ./layout { Layout }
@@ -78,8 +76,6 @@ pub spec fn Ledger.builds_on(self, earlier: Ledger) -> Bool {
 }
 
 pub fn Ledger.new() -> Ledger { Ledger {} }
-
-pub fn digest_of(file: Str) -> Text { codec.hex(sha256.sha256(file)) }
 
 // Whether the run's file counts as the same as the one with these digests.
 pub fn Ledger.has_file(self, number: RunNumber, file: Digests) -> Bool {

@@ -1,12 +1,11 @@
 // The files that a sweep's @@copy lines name, as an export finds them.
-import codec
 import error
 import file_changes { SaveBatch, SaveOptions }
 import file_details
 import io { Folder }
-import sha256
 import system
 import ./copy_line { CopyLine }
+import ./digests { sha256_of_file }
 import ./layout { Layout }
 
 // It's kept open and isn't held in memory, since a WAVECAR can have many gigabytes.
@@ -25,16 +24,10 @@ pub fn Original.open(line: CopyLine, sweep_file: Str) -> Original {
   {
     file = file_details.open_regular_file(locate(line.path, sweep_file))
     (as_opened, mode) = (file.stat(), file_details.metadata_of(file).mode)
-    Original { name: line.name, digest: digest_of(file), file, as_opened, mode }
+    Original { name: line.name, digest: sha256_of_file(file), file, as_opened, mode }
   } catch e {
     fail error.other("can't copy {e}")
   }
-}
-
-fn digest_of(file: io.File) -> Text {
-  var hash = sha256.Sha256.new()
-  file.read_with(chunk => hash.add(chunk))
-  codec.hex(hash.digest())
 }
 
 // The path may climb out of the sweep's folder. The limits in package.stet say how far.

@@ -5,7 +5,6 @@ import ./exporting {
   Stop, export_and_stop, export_as_incar, export_text, file, files_in, listing_of, names_in,
   out_as_incar, runs_of, stop_at_each_change,
 }
-import ./ledger
 import ./model { ModelRunFolder }
 import ./sweep { Sweep }
 
@@ -312,8 +311,8 @@ test "what a stopped export left isn't results, even once its line has been take
 }
 
 test "a ledger that's already in use still tells an old copy from a file of mine" {
-  copied = `"copies":{"runs":{"POSCAR":{"` + ledger.digest_of("cell") + `":[1]}}}`
-  run = `{"number":1,"values":[{"a":"1"}],"sha256":"` + ledger.digest_of("a 1\n") + `"}`
+  copied = `"copies":{"runs":{"POSCAR":{"` + digests.sha256_of_text("cell") + `":[1]}}}`
+  run = `{"number":1,"values":[{"a":"1"}],"sha256":"` + digests.sha256_of_text("a 1\n") + `"}`
   Fs.write_file("out/ledger.json", `{"input_name":"INCAR",` + copied + `,"runs":[` + run + `]}`)
   (cell, place) = each(("cell", "replaced/run-0001.1"), ("mine", "run-0001"))
   Fs.write_file("out/run-0001/POSCAR", cell)

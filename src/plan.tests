@@ -62,7 +62,7 @@ test "any change to a file's bytes makes it outdated, but for its last line brea
 // Before a last line break was ignored, it gave a renamed list new runs.
 test "of two earlier runs that differ only in their last line break, the first is found" {
   var exports = Exports { present: Set.of([2]) }
-  for file in ["a 1", "a 1\n"] { _ = exports.ledger.add_run(ledger.digest_of(file)) }
+  for file in ["a 1", "a 1\n"] { _ = exports.ledger.add_run(digests.sha256_of_text(file)) }
   [run] =
     plan_for(Sweep.parse(`a {{1}}` + each("", "\n")), exports).runs else panic("there's one run")
   expect run.number == 1 and run.status is :missing
@@ -81,7 +81,7 @@ test "a run is known by its file when a list is renamed, added or removed" {
 test "a replaced file is known by what it holds now, when its list is renamed" {
   var exports = Exports {}
   exports.record(plan_for(Sweep.parse(`a {{1}} old`), exports))
-  exports.ledger.replace_file(1, ledger.digest_of("a 1 new"))
+  exports.ledger.replace_file(1, digests.sha256_of_text("a 1 new"))
 
   (text, number) = each((`a {{b: 1}} new`, 1), (`a {{b: 1}} old`, 2))
   expect plan_for(Sweep.parse(text), exports).runs[0].number == number
