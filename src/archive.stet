@@ -590,7 +590,7 @@ fn record_outlines(sweep: Sweep, runs: [Run], wanted: Wanted, edit recorded: Led
 
   for run in runs {
     if run.status is :outdated and not wanted.outdated { continue }
-    recorded.set_outline(run.number, plan.keys_of(sweep, run.steps).exact)
+    recorded.set_outline(run.number, plan.keys_of(sweep, run.steps).exact())
   }
 }
 

@@ -43,7 +43,8 @@ pub fn Digests.of(file: [u8], last_line: LastLine) -> Digests {
   at = max(file.size - tail_bytes, 0)
   var hash = Sha256.new()
   hash.add(file[..at])
-  Digests.by_tail(file[at..], last_line, tail => hash.digest_with(tail))
+  (exact, alike) = hash_each_ending(file[at..], last_line, tail => hash.digest_with(tail))
+  Digests { exact, alike }
 }
 
 // Returns none unless a file that we may read has this name. It may be a run's huge output.
@@ -58,19 +59,52 @@ pub fn Digests.read(folder: Folder, name: Str) -> Digests? {
   saved = file.read_exact(at, size - at) else fail file.error(:changed)
   var hash = Sha256.new()
   file.read_with(max_bytes: at, chunk => hash.add(chunk))
-  Digests.by_tail(saved, LastLine.of(saved), tail => hash.digest_with(tail))
+  (exact, alike) = hash_each_ending(saved, LastLine.of(saved), tail => hash.digest_with(tail))
+  Digests { exact, alike }
 }
 
 // An outline is a checksum of a file that has 0000 for its number, so it's the same for any run
 // that could have that file. It only narrows a search, and the digest decides, so a quick one will
-// do.
-pub fn Digests.outlines_of(file: [u8], last_line: LastLine) -> Digests {
+// do. `exact` and `alike` are as in Digests.
+pub data Outlines { exact: Text, alike: List<Text> }
+
+pub fn Outlines.of(file: [u8], last_line: LastLine) -> Outlines {
   at = max(file.size - tail_bytes, 0)
-  Digests.by_tail(file[at..], last_line, tail => xxh.xxh64(concat([file[..at], tail])).be_bytes())
+  (exact, alike) = hash_each_ending(
+    file[at..],
+    last_line,
+    tail => xxh.xxh64(concat([file[..at], tail])).be_bytes(),
+  )
+  Outlines { exact, alike }
 }
 
-// The files differ only in their tails, so the rest needn't be hashed more than once.
-fn Digests.by_tail<n>(tail: [u8], last_line: LastLine, hash_with: fn([u8]) -> [u8; n]) -> Digests {
+// What the earlier runs that may have a file are looked up by. A file with {{=#}} has no digests
+// until its number is settled, so it goes by its outlines.
+pub type SearchKeys = digests(Digests) | outlines(Outlines)
+
+pub fn SearchKeys.exact(self) -> Str {
+  match self {
+    :digests(digests) => digests.exact
+    :outlines(outlines) => outlines.exact
+  }
+}
+
+pub fn SearchKeys.alike(self) -> [Text] {
+  match self {
+    :digests(digests) => digests.alike
+    :outlines(outlines) => outlines.alike
+  }
+}
+
+pub spec fn SearchKeys.has(self, key: Str) -> Bool { key == @exact() or @alike().has(key) }
+
+// Returns the hash of the file, and those of the others that count as the same. They differ only in
+// their tails, so the rest needn't be hashed more than once.
+fn hash_each_ending<n>(
+  tail: [u8],
+  last_line: LastLine,
+  hash_with: fn([u8]) -> [u8; n],
+) -> (Text, List<Text>) {
   var alike = List<Text>()
   for stem in stems_of(tail, last_line) {
     for ending in endings {
@@ -79,11 +113,16 @@ fn Digests.by_tail<n>(tail: [u8], last_line: LastLine, hash_with: fn([u8]) -> [u
     }
   }
 
-  Digests { exact: codec.hex(hash_with(tail)), alike }
+  (codec.hex(hash_with(tail)), alike)
 }
 
-// Returns the tail up to the end of its last line. If empty values leave nothing on that line, the
-// one above it may be taken for the last as well.
+// A stem is the tail up to the end of its last line. There are two if empty values leave nothing on
+// that line, for the rule that adding or removing an @@copy line never changes a run's status.
+//
+// Say that `a 1` is followed by a last line with just an empty value. The file is "a 1\n", or
+// "a 1\n\n" once an @@ line follows, so those count as the same by the stem "a 1\n". But the first
+// is also "a 1" with a last line break. So both need the stem "a 1" too, or the @@ line would
+// change which runs they match.
 fn stems_of(tail: [u8], last_line: LastLine) -> List<[u8]> {
   if last_line is :blank { return [] }
 

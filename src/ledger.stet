@@ -1,6 +1,6 @@
 // The record of which run number each combination was exported under.
 import ./copy_log { CopyLog }
-import ./digests { Digests }
+import ./digests { Digests, SearchKeys }
 import ./layout { Layout }
 import ./reports { Reports }
 
@@ -93,7 +93,7 @@ pub spec fn Ledger.counts_as(self, number: Int, file: Digests) -> Bool {
 pub fn Ledger.enter(
   edit self,
   combination: Combination,
-  keys: Digests,
+  keys: SearchKeys,
   digests_as: pure fn(RunNumber) -> Digests,
 ) -> (RunNumber, Digests) {
   claim @numbers.get(combination) == result.0 and result.1 == digests_as(result.0)
@@ -128,8 +128,8 @@ pub fn Ledger.enter(
 }
 
 // Whether one of these is the run's digest or its outline.
-pub spec fn Ledger.has_key(self, number: Int, keys: Digests) -> Bool {
-  @counts_as(number, keys)
+pub spec fn Ledger.has_key(self, number: Int, keys: SearchKeys) -> Bool {
+  (@digests.get(number - 1) is some(digest) and keys.has(digest))
     or any held, outline in @outlines { held == number and keys.has(outline) }
 }
 
@@ -144,7 +144,7 @@ pub spec fn Ledger.could_take_over(self, names: [Text], number: Int, file: Diges
 fn Ledger.find_twin(
   self,
   names: List<Text>,
-  keys: Digests,
+  keys: SearchKeys,
   digests_as: pure fn(RunNumber) -> Digests,
 ) -> RunNumber? {
   @runs_with(keys)
@@ -153,15 +153,15 @@ fn Ledger.find_twin(
 
 // Returns the runs that may have one of these keys. They're in order, so that which one is found
 // doesn't depend on how the file ends.
-fn Ledger.runs_with(self, keys: Digests) -> List<RunNumber> {
+fn Ledger.runs_with(self, keys: SearchKeys) -> List<RunNumber> {
   claim every number: RunNumber {
     if @has_key(number, keys) { result.has(number) }
   }
 
-  var found: List<RunNumber> = @by_key.get(keys.exact) else []
-  for at, key in keys.alike {
+  var found: List<RunNumber> = @by_key.get(keys.exact()) else []
+  for at, key in keys.alike() {
     invariant every done, runs in @by_key {
-      if done == keys.exact or keys.alike[..at].has(done) {
+      if done == keys.exact() or keys.alike()[..at].has(done) {
         every number in runs { found.has(number) }
       }
     }
@@ -203,7 +203,7 @@ pub spec fn Ledger.is_spare(self, names: [Text], number: Int) -> Bool {
 pub fn Ledger.find_stand_in(
   self,
   spare: Set<RunNumber>,
-  keys: Digests,
+  keys: SearchKeys,
   digests_as: pure fn(RunNumber) -> Digests,
 ) -> RunNumber? {
   claim if result is some(found) { spare.has(found) and @counts_as(found, digests_as(found)) }

@@ -1,4 +1,4 @@
-import ./digests { Digests }
+import ./digests { Digests, Outlines }
 import ./layout { Layout }
 import ./sweep { Sweep }
 
@@ -26,7 +26,8 @@ test "a ledger reads back as it was written" (
   for entry in entries {
     names: List<Text> = if entry.has_two_lists { ["a", "b"] } else { ["a"] }
     combination = Combination { ids: names.map(name => name + entry.id), names }
-    (number, _) = written.enter(combination, only("{entry.digest}"), _ => only("{entry.digest}"))
+    file = only("{entry.digest}")
+    (number, _) = written.enter(combination, :digests(file), _ => file)
     if entry.progress is some(progress) { written.unwritten[number] = progress }
     if entry.job is some(job) { written.reports.jobs[number] = job }
     if entry.has_outline { written.set_outline(number, "outline {number}") }
@@ -39,7 +40,11 @@ test "a ledger reads back as it was written" (
 
 test "the format" {
   var written = Ledger.new()
-  _ = written.enter(Combination { names: ["T"], ids: ["300"] }, only("ab"), _ => only("ab"))
+  _ = written.enter(
+    Combination { names: ["T"], ids: ["300"] },
+    :digests(only("ab")),
+    _ => only("ab"),
+  )
   expect encode(written).lines()
     == [`{"runs":[`, `{"number":1,"values":[{"T":"300"}],"sha256":"ab"}`, `]}`]
 }
@@ -60,7 +65,7 @@ test "a ledger that's already in use still gives its runs" {
 }
 
 // Ledgers hold these, so another checksum would lose their runs.
-expect Digests.outlines_of("abc", :open).exact == "44bc2cf5ad770999"
+expect Outlines.of("abc", :open).exact == "44bc2cf5ad770999"
 
 test "a ledger that would muddle the numbers is refused" {
   first = `{"number":1,"values":[{"T":"1"}],"sha256":"ab"}`

@@ -1,6 +1,6 @@
 // Compares a sweep with what's been exported: each run's number, and whether its file is needed.
 import ./census { Census }
-import ./digests { Digests }
+import ./digests { Digests, Outlines, SearchKeys }
 import ./grid { is_combination }
 import ./ledger { Combination, Ledger, RunNumber }
 import ./sweep { Sweep, have_same_values, steps_are_not_alike, values_make_the_combination }
@@ -183,7 +183,7 @@ pub fn Plan.by_own_numbers(sweep: Sweep, census: Census, earlier: Exports) -> Pl
 
 // A combination's file, while its number is still to be settled. Without {{=#}} that makes no
 // difference, so it's hashed just once.
-pub type RunFile { sweep: read Sweep, steps: [Size], keys: Digests }
+pub type RunFile { sweep: read Sweep, steps: [Size], keys: SearchKeys }
 
 pub fn RunFile.of(sweep: Sweep, steps: [Size]) -> RunFile {
   RunFile { sweep, steps, keys: keys_of(sweep, steps) }
@@ -194,20 +194,18 @@ pub fn RunFile.digests_as(self, number: RunNumber) -> Digests {
     result == digests_at(@sweep, @steps, number)
   }
 
-  if @sweep.is_numbered() {
-    Digests.of(@sweep.render(@steps, number), @sweep.last_line)
-  } else {
-    @keys
+  match @keys {
+    :digests(for_any_number) => for_any_number
+    :outlines(_) => Digests.of(@sweep.render(@steps, number), @sweep.last_line)
   }
 }
 
-// Returns what the earlier runs that may have a combination's file are looked up by.
-pub fn keys_of(sweep: Sweep, steps: [Size]) -> Digests {
+pub fn keys_of(sweep: Sweep, steps: [Size]) -> SearchKeys {
   file = sweep.render(steps, 0)
   if sweep.is_numbered() {
-    Digests.outlines_of(file, sweep.last_line)
+    :outlines(Outlines.of(file, sweep.last_line))
   } else {
-    Digests.of(file, sweep.last_line)
+    :digests(Digests.of(file, sweep.last_line))
   }
 }
 
