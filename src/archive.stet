@@ -10,7 +10,7 @@ import ./digests { Digests, sha256_of_text }
 import ./layout { InputName, Layout }
 import ./ledger { Ledger, Progress, RunNumber }
 import ./ledger_file
-import ./originals { Original }
+import ./originals { Original, check_places }
 import ./plan { Exports, Plan, Run, RunFile, Status }
 import ./reports { Job, Reports, jobs_name, table_name }
 import ./sweep { Sweep }
@@ -338,7 +338,7 @@ pub fn Archive.export(self, sweep: Sweep, census: Census, wanted: Wanted) -> Lis
 
   // Nothing is saved until each @@copy line has a place and a file, and those are what's copied.
   claim before save_ledger(_) {
-    last Archive.read_exports returned found and every line in sweep.copies {
+    last Archive.read_exports returned found and every line in sweep.copy_lines {
       @layout_for(found.ledger) is :folders(input)
         and line.name != input
         and any Original.open(opened, _) returned _ { opened == line }
@@ -346,7 +346,8 @@ pub fn Archive.export(self, sweep: Sweep, census: Census, wanted: Wanted) -> Lis
   }
 
   claim before write_files(_, _, _, _, given) {
-    given.size == sweep.copies.size and every i, line in sweep.copies { given[i].name == line.name }
+    given.size == sweep.copy_lines.size
+      and every i, line in sweep.copy_lines { given[i].name == line.name }
   }
 
   // Nothing else changes the folder.
@@ -363,25 +364,25 @@ pub fn Archive.export(self, sweep: Sweep, census: Census, wanted: Wanted) -> Lis
   ]
 
   // An export that's refused doesn't even make the folder.
-  if not sweep.copies.is_empty() and not io.exists(@path) {
-    originals.check_places(sweep.copies, @asked)
+  if not sweep.copy_lines.is_empty() and not io.exists(@path) {
+    check_places(sweep.copy_lines, @asked)
   }
 
-  sources = sweep.copies.map(line => Original.open(line, @sweep_file))
+  originals = sweep.copy_lines.map(line => Original.open(line, @sweep_file))
   folder = Folder.open_or_create(@path)
   _lock = folder.lock(lock_wait)
 
   // Another editor may have exported since this one last looked.
   earlier = @read_exports(folder)
   layout = @layout_for(earlier.ledger)
-  originals.check_places(sweep.copies, layout)
+  check_places(sweep.copy_lines, layout)
   var fresh = Plan.of(sweep, census, earlier)
   needed = fresh.runs.filter(run => wanted.includes(run.status))
-  refuse_strangers(folder, layout, needed, sources)
+  refuse_strangers(folder, layout, needed, originals)
 
   record_replacements(sweep, needed, edit fresh.ledger)
   record_outlines(sweep, fresh.runs, wanted, edit fresh.ledger)
-  record_copies(needed, sources, edit fresh.ledger.copies)
+  record_copies(needed, originals, edit fresh.ledger.copy_log)
   fresh.ledger.layout = layout
   mark_unwritten(needed, edit fresh.ledger.unwritten)
   fresh.ledger.reports.plan_jobs(needed)
@@ -391,8 +392,8 @@ pub fn Archive.export(self, sweep: Sweep, census: Census, wanted: Wanted) -> Lis
 
   var done: Size = 0, reported = copy fresh.ledger.reports
   {
-    retire_old_files(folder, layout, needed, sources, fresh.ledger.copies)
-    write_files(folder, layout, sweep, needed, sources, edit done)
+    retire_old_files(folder, layout, needed, originals, fresh.ledger.copy_log)
+    write_files(folder, layout, sweep, needed, originals, edit done)
     reported.mark_due(needed)
     save_table(folder, table, edit reported)
     tasks.uncanceled(forever, () => list_jobs(folder, edit reported))
@@ -472,8 +473,8 @@ fn retire_old_files(
   folder: Folder,
   layout: Layout,
   runs: [Run],
-  sources: [Original],
-  copies: CopyLog,
+  originals: [Original],
+  copy_log: CopyLog,
 ) {
   claim never uses files except [files.read, set_aside]
   claim before set_aside(_, name) {
@@ -500,11 +501,11 @@ fn retire_old_files(
     name = layout.entry_name(run.number)
     is_in_the_way = match run.status {
       :new | :exported => false
-      :missing => not copies.is_empty()
-        and look_into(folder, name, run.number, sources, copies) is :old_copies
+      :missing => not copy_log.is_empty()
+        and look_into(folder, name, run.number, originals, copy_log) is :old_copies
       :outdated => true
       :unfinished =>
-        layout is :files(_) or look_into(folder, name, run.number, sources, copies) is not :bare
+        layout is :files(_) or look_into(folder, name, run.number, originals, copy_log) is not :bare
     }
 
     if is_in_the_way { set_aside(folder, name) }
@@ -521,8 +522,8 @@ fn look_into(
   folder: Folder,
   name: Str,
   number: RunNumber,
-  sources: [Original],
-  copies: CopyLog,
+  originals: [Original],
+  copy_log: CopyLog,
 ) -> Occupant {
   inside = folder.list_names(name) catch e {
     if e.reason is :missing | :not_folder | :link | :denied { return :other }
@@ -530,36 +531,36 @@ fn look_into(
   }
 
   whole = inside.filter(left => not file_trees.is_unfinished(left))
-  if not are_copied(whole, sources) {
+  if not are_copied(whole, originals) {
     // The names come first, to spare hashing a run's huge output.
-    given = copies.names_for(number)
+    given = copy_log.names_for(number)
     are_as_given = whole.all(left => given.has(left))
       and whole.all(
         left => Digests.read(folder, "{name}/{left}") is some(file)
-          and copies.has(number, left, file.exact)
+          and copy_log.has(number, left, file.exact)
       )
     return if are_as_given { :old_copies } else { :other }
   }
 
   // A kill can leave part of a copy under a hidden name, which only the same copy would use again.
-  if whole.size < inside.size and not are_copied(copies.names_for(number), sources) {
+  if whole.size < inside.size and not are_copied(copy_log.names_for(number), originals) {
     return :old_copies
   }
 
-  differs = sources.any(
-    source => inside.has(source.name)
-      and Digests.read(folder, "{name}/{source.name}")?.exact != source.digest
+  differs = originals.any(
+    original => inside.has(original.name)
+      and Digests.read(folder, "{name}/{original.name}")?.exact != original.digest
   )
   if differs { :old_copies } else { :bare }
 }
 
-fn are_copied(names: [Text], sources: [Original]) -> Bool {
-  names.all(name => sources.any(source => source.name == name))
+fn are_copied(names: [Text], originals: [Original]) -> Bool {
+  names.all(name => originals.any(original => original.name == name))
 }
 
-fn record_copies(runs: [Run], sources: [Original], edit copies: CopyLog) {
-  for source in sources {
-    for run in runs { copies.add(run.number, source.name, source.digest) }
+fn record_copies(runs: [Run], originals: [Original], edit copy_log: CopyLog) {
+  for original in originals {
+    for run in runs { copy_log.add(run.number, original.name, original.digest) }
   }
 }
 
@@ -596,7 +597,7 @@ fn record_outlines(sweep: Sweep, runs: [Run], wanted: Wanted, edit recorded: Led
 
 // A file or a folder that the ledger doesn't know would be taken for the new run that gets its
 // name. Likewise, whatever has a copy's name beside a missing run's results is taken for the copy.
-fn refuse_strangers(folder: Folder, layout: Layout, runs: [Run], sources: [Original]) {
+fn refuse_strangers(folder: Folder, layout: Layout, runs: [Run], originals: [Original]) {
   for run in runs {
     name = layout.entry_name(run.number)
     if run.status is :new and folder.exists(name) {
@@ -611,8 +612,8 @@ fn refuse_strangers(folder: Folder, layout: Layout, runs: [Run], sources: [Origi
     }
 
     if run.status is not :missing { continue }
-    for source in sources {
-      place = "{name}/{source.name}"
+    for original in originals {
+      place = "{name}/{original.name}"
       if folder.stat(place) is some(found) and found.kind is not :file {
         fail error.other("{place} is already there, but is a folder or a link, and not a file")
       }
@@ -667,7 +668,7 @@ fn write_files(
   layout: Layout,
   sweep: Sweep,
   runs: [Run],
-  sources: [Original],
+  originals: [Original],
   edit done: Size,
 ) {
   claim never uses files except [file_changes.save_many, write_copies, stage_run, SaveBatch.commit]
@@ -688,10 +689,10 @@ fn write_files(
 
   // No input is begun until its copies are in place, so no stop can leave it without them.
   claim before stage_run(_, _, _, number, _) {
-    sources.is_empty()
+    originals.is_empty()
       or last write_copies(_, used, group, given) returned _
         and used == layout
-        and identical(given, sources)
+        and identical(given, originals)
         and any run in group { run.number == number }
   }
 
@@ -699,7 +700,7 @@ fn write_files(
     var start: Size = 0
     while start < runs.size {
       end = min(start + batch_size(layout), runs.size)
-      if not sources.is_empty() { write_copies(folder, layout, runs[start..end], sources) }
+      if not originals.is_empty() { write_copies(folder, layout, runs[start..end], originals) }
       for run in runs[start..end] {
         stage_run(edit batch, folder, layout, run.number, sweep.render(run.steps, run.number))
       }
@@ -710,43 +711,43 @@ fn write_files(
   })
 }
 
-fn write_copies(folder: Folder, layout: Layout, runs: [Run], sources: [Original]) {
+fn write_copies(folder: Folder, layout: Layout, runs: [Run], originals: [Original]) {
   claim never uses files except [files.read, file_changes.save_many, stage_copies]
   claim if succeeds { file_changes.save_many returned _ }
   claim if succeeds {
     every run in runs {
       any stage_copies(_, _, name, given) returned _ {
-        name == layout.entry_name(run.number) and identical(given, sources)
+        name == layout.entry_name(run.number) and identical(given, originals)
       }
     }
   }
 
   file_changes.save_many((edit batch) => {
     for run in runs {
-      stage_copies(edit batch, folder, layout.entry_name(run.number), sources)
+      stage_copies(edit batch, folder, layout.entry_name(run.number), originals)
     }
   })
 }
 
 // A file that has a copy's name already is kept. It's either that very copy, or is among a missing
 // run's results, which an export mustn't change or give a different input.
-fn stage_copies(edit batch: SaveBatch, folder: Folder, name: Str, sources: [Original]) {
+fn stage_copies(edit batch: SaveBatch, folder: Folder, name: Str, originals: [Original]) {
   claim never uses files except [files.read, Folder.make_folders, Folder.sync, Original.stage_copy]
   claim before Folder.subfolder(_, opened) { opened == name }
   claim if succeeds {
-    every source in sources {
-      (any Original.stage_copy(staged, _, _) returned _ { staged.name == source.name })
-        or any Folder.exists(_, found) returned true { found == source.name }
+    every original in originals {
+      (any Original.stage_copy(staged, _, _) returned _ { staged.name == original.name })
+        or any Folder.exists(_, found) returned true { found == original.name }
     }
   }
 
   folder.make_folders(name, durable: false)
   inside = folder.subfolder(name)
-  for source in sources {
-    if inside.exists(source.name) {
+  for original in originals {
+    if inside.exists(original.name) {
       inside.sync()  // The export that left it may have stopped before it synced the name.
     } else {
-      source.stage_copy(edit batch, inside)
+      original.stage_copy(edit batch, inside)
     }
   }
 }

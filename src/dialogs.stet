@@ -61,7 +61,7 @@ table explain(status: Status) -> Str {
 fn ask_to_export(edit app: App) {
   :surveyed(survey) = app.outcome else return ui.spinner("Counting")
   has_folders = app.layout() is :folders(_)
-  copied = app.parsed().copies.map(line => line.path)
+  copied = app.parsed().copy_lines.map(line => line.path)
   some(:export(wanted)) = edit app.dialog else return
 
   var total = 0

@@ -65,7 +65,7 @@ fn highlights(app: App) -> List<StyledRange> {
     + sweep.number_spans.map(span => palette.paint(span, palette.list))
     + sweep.ties.map(tie => palette.paint(tie.span, palette.directive))
     + sweep.exclusions.map(exclusion => palette.paint(exclusion.span, palette.directive))
-    + sweep.copies.map(line => palette.paint(line.span, palette.directive))
+    + sweep.copy_lines.map(line => palette.paint(line.span, palette.directive))
 }
 
 // Moves a window that starts at `first` just far enough to show `target`.

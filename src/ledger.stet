@@ -27,7 +27,7 @@ pub type Ledger {
   pub layout: Layout? = none,  // It's none until an export records it.
   pub unwritten: Map<RunNumber, Progress> = Map(),
   pub reports: Reports = Reports {},
-  pub copies: CopyLog = CopyLog.new(),
+  pub copy_log: CopyLog = CopyLog.new(),
   // The digest of each run's file, from run 1 on. A run is never dropped, so no number is reused.
   pub readonly digests: List<Text> = [],
   // The outline of each file that was exported with {{=#}}.

@@ -38,7 +38,7 @@ pub fn encode(recorded: Ledger) -> Text {
 
   tables = recorded.reports.tables
   if not tables.is_empty() { head.add("\"table_sha256\":{json.encode(tables)},") }
-  if not recorded.copies.is_empty() { head.add("\"copies\":{json.encode(recorded.copies)},") }
+  if not recorded.copy_log.is_empty() { head.add("\"copies\":{json.encode(recorded.copy_log)},") }
 
   "\{{head}\"runs\":[\n{to_runs(recorded).map(run => json.encode(run)).join(",\n")}\n]}\n"
 }
@@ -49,7 +49,7 @@ pub fn decode(contents: [u8]) -> Ledger {
   if saved.extension is some(extension) { recorded.layout = :files(extension) }
   if saved.input_name is some(input) { recorded.layout = :folders(input) }
   recorded.reports.tables = saved.table_sha256 else []
-  recorded.copies = saved.copies else CopyLog.new()
+  recorded.copy_log = saved.copies else CopyLog.new()
   recorded
 }
 

@@ -32,7 +32,7 @@ test "a ledger reads back as it was written" (
     if entry.job is some(job) { written.reports.jobs[number] = job }
     if entry.has_outline { written.set_outline(number, "outline {number}") }
     if entry.is_former { written.former.add(combination) }
-    if entry.copied is some((name, digest)) { written.copies.add(number, name, digest) }
+    if entry.copied is some((name, digest)) { written.copy_log.add(number, name, digest) }
   }
 
   expect decode(encode(written)) == written

@@ -77,11 +77,11 @@ test "a copy has its file's permissions, but its owner can write it" {
 }
 
 test "a file that's rewritten during an export isn't copied" {
-  source = Original.open(Sweep.parse("@@copy POSCAR").copies[0], "s.in")
+  original = Original.open(Sweep.parse("@@copy POSCAR").copy_lines[0], "s.in")
   io.open_to_write("POSCAR").resize(4)
   folder = Folder.open_or_create("out")
   expect file_changes.save_many(
-    (edit batch) => source.stage_copy(edit batch, folder)
+    (edit batch) => original.stage_copy(edit batch, folder)
   ) fails io.Error { reason: :changed, .. }
   expect folder.list_names().is_empty()
 }

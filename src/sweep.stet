@@ -23,7 +23,7 @@ pub type Sweep {
   pub readonly number_spans: List<Span>,
   pub readonly ties: List<Tie>,
   pub readonly exclusions: List<Exclusion>,
-  pub readonly copies: List<CopyLine>,
+  pub readonly copy_lines: List<CopyLine>,
   pub readonly pieces: List<Piece>,
   pub readonly last_line: LastLine,
 }
@@ -57,11 +57,11 @@ pub fn Sweep.parse(text: Str, encoding: Encoding = Encoding {}) -> Sweep {
       }
   }
 
-  // Its ties, exclusions and copies are those of the @@ lines.
+  // Its ties, exclusions and @@copy lines are those of the @@ lines.
   claim if succeeds {
     Template.parse(text, encoding) returns typed
       and read_directives(text, typed.directives, typed.choices)
-        == (result.ties, result.exclusions, result.copies)
+        == (result.ties, result.exclusions, result.copy_lines)
   }
 
   // Lists that no chain of ties links are on different axes.
@@ -71,10 +71,10 @@ pub fn Sweep.parse(text: Str, encoding: Encoding = Encoding {}) -> Sweep {
 
   Template { pieces, choices, references, number_spans, directives, last_line } =
     Template.parse(text, encoding)
-  (ties, exclusions, copies) = read_directives(text, directives, choices)
+  (ties, exclusions, copy_lines) = read_directives(text, directives, choices)
   axes = tying.make_axes(choices, ties, scan.new(text))
   places = find_places(axes, choices)
-  Sweep { axes, places, references, number_spans, ties, exclusions, copies, pieces, last_line }
+  Sweep { axes, places, references, number_spans, ties, exclusions, copy_lines, pieces, last_line }
 }
 
 fn read_directives(
@@ -86,22 +86,22 @@ fn read_directives(
     every tie in result.0 { tie.is_among(choices) }
   }
 
-  var ties = List<Tie>(), exclusions = List<Exclusion>(), copies = List<CopyLine>()
+  var ties = List<Tie>(), exclusions = List<Exclusion>(), copy_lines = List<CopyLine>()
   for span in spans {
     match read_directive(text, span, choices) {
       :tie(tie) => ties.push(tie)
       :exclusion(exclusion) => exclusions.push(exclusion)
       :copy_line(line) => {
-        if copies.any(earlier => earlier.name == line.name) {
+        if copy_lines.any(earlier => earlier.name == line.name) {
           fail scan.new(text).error_at(span.start, "two copies would be named {line.name}")
         }
 
-        copies.push(line)
+        copy_lines.push(line)
       }
     }
   }
 
-  (ties, exclusions, copies)
+  (ties, exclusions, copy_lines)
 }
 
 type Directive = tie(Tie) | exclusion(Exclusion) | copy_line(CopyLine)
@@ -319,5 +319,5 @@ fn growth(value: Str, braces: Span, typed: Span) -> Int {
 pub fn Sweep.directives_above(self, offset: Size) -> Size {
   @ties.count(tie => tie.span.end < offset)
     + @exclusions.count(line => line.span.end < offset)
-    + @copies.count(line => line.span.end < offset)
+    + @copy_lines.count(line => line.span.end < offset)
 }

@@ -60,7 +60,7 @@ test "a faulty tie is refused" {
 
 test "an @@copy line has a path, which is taken as it's typed, and isn't in the runs" {
   sweep = parse_lines(["@@copy \t my cell  \r", `a {{1, 2}}`, `  @@copy ../pots/{{1, 2}}`, "end"])
-  expect sweep.copies.map(line => (line.path, line.name))
+  expect sweep.copy_lines.map(line => (line.path, line.name))
     == [("my cell", "my cell"), (`../pots/{{1, 2}}`, `{{1, 2}}`)]
   expect sweep.sizes() == [2] and sweep.render([1], 1) == "a 2\nend"
 }
