@@ -5,6 +5,7 @@ import ./document { Document }
 import ./layout { Layout }
 import ./plan { Exports, Run }
 import ./reports { as_ranges }
+import ./rescue
 import ./survey { Outcome, Problem, Request }
 import ./sweep { Sweep }
 
@@ -29,7 +30,7 @@ pub data App {
 
 pub fn App.open(take path: Path, take archive: Archive) -> App {
   var app = App { document: Document.open(path), exports: Frozen.of(archive.load()), path, archive }
-  if app.archive.find_rescued() is some(name) {
+  if rescue.find_latest(app.archive) is some(name) {
     app.notice = "Text that you didn't save is in {name}"
   }
 

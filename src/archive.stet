@@ -10,6 +10,7 @@ import ./digests { Digests, sha256_of_text }
 import ./layout { InputName, Layout }
 import ./ledger { Ledger, Progress, RunNumber }
 import ./ledger_file
+import ./lookup { is_there, unused_name }
 import ./originals { Original, check_places }
 import ./plan { Exports, Plan, Run, RunFile, Status }
 import ./reports { Job, Reports, jobs_name, table_name }
@@ -17,7 +18,6 @@ import ./sweep { Sweep }
 
 const ledger_name = "ledger.json"
 const replaced_folder = "replaced"
-const rescued_stem = "unsaved"
 
 // How long to wait for another editor that's exporting to the same folder.
 const lock_wait = 5s
@@ -120,14 +120,6 @@ fn clash_with(recorded: Ledger, layout: Layout) -> LogLine? {
     some(owner) if owner != layout => owner.describe()
     none if layout is :folders(_) and not recorded.digests.is_empty() => "plain files"
     else => none
-  }
-}
-
-// A run's folder that can't be looked into mustn't keep the others from being used.
-fn is_there(folder: Folder, name: Str) -> Bool {
-  folder.exists(name) catch e {
-    if e.reason is :link | :denied { return false }
-    fail e
   }
 }
 
@@ -635,12 +627,6 @@ fn set_aside(folder: Folder, name: Str) {
   folder.rename_new(name, unused_name(folder, "{replaced_folder}/{name}"))
 }
 
-fn unused_name(folder: Folder, stem: Str) -> Text {
-  var version = 1
-  while folder.exists("{stem}.{version}") { version += 1 }
-  "{stem}.{version}"
-}
-
 fn save_ledger(folder: Folder, recorded: Ledger) {
   claim never uses files except [file_changes.sync_reachable, Folder.sync, Folder.save]
   claim Folder.save.calls.size <= 1
@@ -839,30 +825,4 @@ fn list_jobs(folder: Folder, edit reported: Reports) {
 
 fn read_jobs(folder: Folder) -> List<u8> {
   folder.read(jobs_name) catch io.Error { reason: :missing, .. } { [] }
-}
-
-// Keeps a sweep's text that the user had no chance to save, and returns where it is.
-pub fn Archive.rescue(self, text: Str) -> Text {
-  // The whole text is saved, and no file is replaced.
-  claim if succeeds {
-    any io.save_new(_, saved) returned _ { saved == text.bytes }
-  }
-
-  claim never uses files except [files.read, Folder.open_or_create, io.save_new]
-
-  folder = Folder.open_or_create(@path)
-  loop {
-    // Another editor, on the same dropped connection, may take the name first. Unlike a Folder's
-    // `save_new`, this one waits for that editor.
-    name = unused_name(folder, rescued_stem)
-    io.save_new("{@path}/{name}", text) catch io.Error { reason: :exists, .. } { continue }
-    return folder.name_of(name)
-  }
-}
-
-// Returns where the latest text that `rescue` kept is, until the user removes it.
-pub fn Archive.find_rescued(self) -> Text? {
-  folder = Folder.open_to_read(@path) catch io.Error { reason: :missing, .. } { return none }
-  names = folder.list_names().filter(name => name.starts_with("{rescued_stem}."))
-  folder.name_of(try names.max_by(name => (name.size, name[..])))
 }

@@ -84,12 +84,6 @@ test "editors that export at the same time don't give out a number twice" {
   expect listed_jobs().sorted() == [1, 2, 3, 4] and files_set_aside().is_empty()
 }
 
-test "however rescues interleave, each text is in the file that its editor names" {
-  texts: List<Text> = ["a", "b", "c"]
-  names = simulate(only: [], () => tasks.map(texts, text => out().rescue(text)))
-  expect names.map(name => Fs.files[name].utf8_lossy()) == texts
-}
-
 test "whatever fails during an export, the next one finishes it and no file changes its number" {
   _ = export_text(`T {{1}} a`)
   simulate(() => sim.with_crashes(() => {

@@ -13,6 +13,7 @@ import ./app { App }
 import ./archive { Archive }
 import ./background { Mailbox, Surveyor }
 import ./layout { InputName }
+import ./rescue
 import ./view
 
 // No file can have a longer name. InputName has no limit, since an earlier ledger may have any.
@@ -80,12 +81,12 @@ fn run_on_screen(edit app: App, others: SignalQueue, edit caught: SignalKind?) -
 fn rescue_text(app: App) {
   // Unsaved text goes to the folder of runs, or else to standard error.
   claim if app.document.is_modified() {
-    any Archive.rescue(_, text) returned _ { text == app.document.contents() }
-      or (Archive.rescue failed _ and io.print_error called)
+    any rescue.keep(_, text) returned _ { text == app.document.contents() }
+      or (rescue.keep failed _ and io.print_error called)
   }
 
   if not app.document.is_modified() { return }
-  name = app.archive.rescue(app.document.contents()) catch e {
+  name = rescue.keep(app.archive, app.document.contents()) catch e {
     return io.print_error("{app.document.text()}\nsweep: can't keep the unsaved text above: {e}")
   }
 

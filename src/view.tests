@@ -2,6 +2,7 @@
 import io
 import system { FakeDisk, FakeLog }
 import ./archive { Archive }
+import ./rescue
 import ./survey { Problem }
 import /test/keys {
   alt_z, backspace, ctrl_c, ctrl_g, ctrl_k, ctrl_n, ctrl_p, ctrl_q, ctrl_r, ctrl_s, ctrl_x, ctrl_y,
@@ -346,7 +347,7 @@ test "the help can be read to its end on a small screen" {
 }
 
 test "text that was rescued is mentioned at the next start" {
-  _ = Archive.new("out", "melt.in").rescue("lost")
+  _ = rescue.keep(Archive.new("out", "melt.in"), "lost")
   expect Desk("").press("").contains("is in out/unsaved.1")
 }
 
