@@ -1,7 +1,6 @@
 // The folder of exported files, with its ledger.
 import error
 import file_changes { SaveBatch, SaveOptions }
-import file_trees
 import io { Folder }
 import tasks
 import ./census { Census }
@@ -14,6 +13,7 @@ import ./lookup { is_there, unused_name }
 import ./originals { Original, check_places }
 import ./plan { Exports, Plan, Run, RunFile, Status }
 import ./reports { Job, Reports, jobs_name, table_name }
+import ./run_folder { look_into }
 import ./sweep { Sweep }
 
 const ledger_name = "ledger.json"
@@ -493,6 +493,8 @@ fn retire_old_files(
     name = layout.entry_name(run.number)
     is_in_the_way = match run.status {
       :new | :exported => false
+      // With an empty log there are no @@copy lines either, so nothing can be an old copy. That
+      // spares a look into each missing run's folder, and runs that are plain files have none.
       :missing => not copy_log.is_empty()
         and look_into(folder, name, run.number, originals, copy_log) is :old_copies
       :outdated => true
@@ -502,52 +504,6 @@ fn retire_old_files(
 
     if is_in_the_way { set_aside(folder, name) }
   }
-}
-
-// What has the name of a run's folder.
-type Occupant =
-  | bare        // A folder with no more in it than this export would leave if it stopped.
-  | old_copies  // One with no results either, but with a copy that this export wouldn't make.
-  | other       // Results, something that isn't a folder, or nothing.
-
-fn look_into(
-  folder: Folder,
-  name: Str,
-  number: RunNumber,
-  originals: [Original],
-  copy_log: CopyLog,
-) -> Occupant {
-  inside = folder.list_names(name) catch e {
-    if e.reason is :missing | :not_folder | :link | :denied { return :other }
-    fail e
-  }
-
-  whole = inside.filter(left => not file_trees.is_unfinished(left))
-  if not are_copied(whole, originals) {
-    // The names come first, to spare hashing a run's huge output.
-    given = copy_log.names_for(number)
-    are_as_given = whole.all(left => given.has(left))
-      and whole.all(
-        left => Digests.read(folder, "{name}/{left}") is some(file)
-          and copy_log.has(number, left, file.exact)
-      )
-    return if are_as_given { :old_copies } else { :other }
-  }
-
-  // A kill can leave part of a copy under a hidden name, which only the same copy would use again.
-  if whole.size < inside.size and not are_copied(copy_log.names_for(number), originals) {
-    return :old_copies
-  }
-
-  differs = originals.any(
-    original => inside.has(original.name)
-      and Digests.read(folder, "{name}/{original.name}")?.exact != original.digest
-  )
-  if differs { :old_copies } else { :bare }
-}
-
-fn are_copied(names: [Text], originals: [Original]) -> Bool {
-  names.all(name => originals.any(original => original.name == name))
 }
 
 fn record_copies(runs: [Run], originals: [Original], edit copy_log: CopyLog) {
