@@ -9,15 +9,15 @@ import ./digests { Digests, sha256_of_text }
 import ./layout { InputName, Layout }
 import ./ledger { Ledger, Progress, RunNumber }
 import ./ledger_file
-import ./lookup { is_there, unused_name }
+import ./lookup { is_there }
 import ./originals { Original, check_places }
 import ./plan { Exports, Plan, Run, RunFile, Status }
+import ./replaced { retire_old_files, set_aside }
 import ./reports { Job, Reports, jobs_name, table_name }
 import ./run_folder { look_into }
 import ./sweep { Sweep }
 
 const ledger_name = "ledger.json"
-const replaced_folder = "replaced"
 
 // How long to wait for another editor that's exporting to the same folder.
 const lock_wait = 5s
@@ -459,53 +459,6 @@ spec fn differ_only_in(a: Ledger, b: Ledger, runs: [Run]) -> Bool {
     }
 }
 
-// Sets aside the files or the whole folders of the runs that are outdated. An unfinished run may
-// still have its old one, and a missing run's folder may have nothing but old copies.
-fn retire_old_files(
-  folder: Folder,
-  layout: Layout,
-  runs: [Run],
-  originals: [Original],
-  copy_log: CopyLog,
-) {
-  claim never uses files except [files.read, set_aside]
-  claim before set_aside(_, name) {
-    any run in runs {
-      name == layout.entry_name(run.number)
-        and (run.status is :outdated | :unfinished
-          or (run.status is :missing
-            and any look_into(_, seen) returned :old_copies { seen == name }))
-    }
-  }
-
-  claim if succeeds {
-    every run in runs {
-      if run.status is :outdated | :unfinished {
-        (any set_aside(_, name) returned _ { name == layout.entry_name(run.number) })
-          or (run.status is :unfinished
-            and layout is :folders(_)
-            and any look_into(_, name) returned :bare { name == layout.entry_name(run.number) })
-      }
-    }
-  }
-
-  for run in runs {
-    name = layout.entry_name(run.number)
-    is_in_the_way = match run.status {
-      :new | :exported => false
-      // With an empty log there are no @@copy lines either, so nothing can be an old copy. That
-      // spares a look into each missing run's folder, and runs that are plain files have none.
-      :missing => not copy_log.is_empty()
-        and look_into(folder, name, run.number, originals, copy_log) is :old_copies
-      :outdated => true
-      :unfinished =>
-        layout is :files(_) or look_into(folder, name, run.number, originals, copy_log) is not :bare
-    }
-
-    if is_in_the_way { set_aside(folder, name) }
-  }
-}
-
 fn record_copies(runs: [Run], originals: [Original], edit copy_log: CopyLog) {
   for original in originals {
     for run in runs { copy_log.add(run.number, original.name, original.digest) }
@@ -567,20 +520,6 @@ fn refuse_strangers(folder: Folder, layout: Layout, runs: [Run], originals: [Ori
       }
     }
   }
-}
-
-// Keeps a file or a folder that's about to be replaced, since results may have come from it.
-fn set_aside(folder: Folder, name: Str) {
-  claim never uses files except [files.read, Folder.make_folders, Folder.rename_new]
-  claim before Folder.rename_new(_, moved, _) { moved == name }
-  claim if succeeds {
-    Folder.exists(_, name) returned false or Folder.rename_new returned _
-  }
-
-  if not folder.exists(name) { return }
-
-  folder.make_folders(replaced_folder)
-  folder.rename_new(name, unused_name(folder, "{replaced_folder}/{name}"))
 }
 
 fn save_ledger(folder: Folder, recorded: Ledger) {

@@ -26,6 +26,15 @@ pub fn export_as_incar(text: Str, wanted: Wanted = Wanted {}) -> List<Int> {
 // Has the folder remember --as INCAR, as after an export of no runs.
 pub fn use_folders() { _ = export_as_incar("@@exclude 1 == 1") }
 
+// Run 1 then has its input and its results, run 2 has only its results, and run 3 has left.
+pub fn export_folders_and_run_them() {
+  use_folders()
+  _ = export_text(`a {{1..3}} dt 5`)
+  for number in 1..=3 { io.save("out/run-000{number}/OUTCAR", "result {number}") }
+  io.remove("out/run-0002/INCAR")
+  io.rename("out/run-0003", "elsewhere")
+}
+
 pub fn planned_runs(text: Str, archive: Archive = out()) -> List<Run> {
   sweep = Sweep.parse(text)
   Plan.of(sweep, Census.of(sweep, 1000), archive.load()).runs
