@@ -3,11 +3,10 @@ import json
 import sim
 import system { FakeDisk, FakeLog }
 import tasks
-import ./encoding
 import ./exporting {
   Stop, export_and_stop, export_folders_and_run_them, export_text, file, files_set_aside, jobs,
   kill_when, listed_jobs, listing_of, mend_disk, move_away, out, out_as_incar, plain_name,
-  planned_runs, runs_of, stop_after, stop_at_each_change, use_folders,
+  planned_runs, runs_of, save_early_ledger, stop_after, stop_at_each_change, use_folders,
 }
 import ./model { Draft, Edit, ModelFolder, Pin }
 
@@ -89,12 +88,6 @@ test "whatever fails during an export, the next one finishes it and no file chan
 test "a run's file has the sweep's extension, if it has one" {
   expect Archive.new("out", "a/melt.v2.in").asked.file_name(7) == "run-0007.in"
   expect Archive.new("out", each("INCAR", "./INCAR")).asked.file_name(12345) == "run-12345"
-}
-
-// Makes a ledger as they were before extensions were recorded, in which run 1 has this file.
-fn save_early_ledger(contents: Str) {
-  run = `{"number":1,"values":[{"a":"1"}],"sha256":"` + sha256_of_text(contents) + `"}`
-  Fs.write_file("out/ledger.json", `{"runs":[` + run + `]}`)
 }
 
 test "in a folder that's been shared already, an old file doesn't pass for the other sweep's" {
@@ -318,16 +311,6 @@ test "a power cut can't take back a run that the ledger has as written, even aft
   expect not runs_of(`a {{1..3}}`).contains("missing")
 }
 
-test "a stopped export's runs are jobs even if their folders have left" {
-  use_folders()
-  Fs.denied = ["out/jobs.txt"]
-  last = each(2, 40)  // Many folders are synced in another way than a few.
-  expect export_text("a \{\{1..{last}}}") fails io.Error { .. }
-  Fs.denied = []
-  io.remove_tree("out/run-0001")
-  expect export_text(`a {{2}}`).is_empty() and jobs() == "1-{last} / "
-}
-
 test "after a large export has stopped, only the unfinished are written, and all are jobs" {
   set_time_limit(120s)
   if each(false, true) { use_folders() }
@@ -381,107 +364,6 @@ test "a folder with an input name takes a sweep of any extension, but no other n
 test "a folder of plain files takes no input name, even if it's from before extensions were recorded" {
   if each(false, true) { save_early_ledger("a 1") } else { _ = export_text(`a {{1}}`) }
   expect out_as_incar().load() fails error.Error { .. }
-}
-
-test "the table has each run as it's shown after the export, and one that I've edited is kept" {
-  _ = export_text(`T {{0.80, 0.70}} run {{"a, b", ""}}`)
-  io.remove("out/run-0002.in")
-  (changed, skipping) = (`T {{0.9, 0.80, 0.7}} run {{"a, b", ""}}`, Wanted { missing: false })
-  expect export_text(changed, skipping) == [5, 6] and files_set_aside().is_empty()
-
-  expected = """
-    run.number,run.file,run.status,T,run
-    1,run-0001.in,exported,0.80,"a, b"
-    2,run-0002.in,missing,0.80,
-    3,run-0003.in,outdated,0.7,"a, b"
-    4,run-0004.in,outdated,0.7,
-    5,run-0005.in,exported,0.9,"a, b"
-    6,run-0006.in,exported,0.9,
-
-    """
-  expect file("runs.csv") == expected
-
-  mine = expected.replace("\n", ",energy\n")
-  io.save("out/runs.csv", mine)
-  expect export_text(changed, skipping).is_empty() and file("runs.csv") == expected
-  expect jobs() == "1-4 / 5-6 / "
-  expect listing_of("replaced/") == ["replaced/runs.csv.1: {mine}"]
-}
-
-test "the table's lists are in the order of the text, and its lines end in LF whatever the sweep's do" {
-  text = "@@tie a z\n" + `z {{"6"" pipe", x y}} m {{3}} a {{1, 2}} {{=z}} {{=#}}`
-  sweep = Sweep.parse(text, encoding.Encoding { mark: "\u{feff}", line_break: "\r\n" })
-  _ = Archive.new("out", "melt.in", "IN,CAR").export(sweep, Census.of(sweep, 1000), Wanted {})
-  expect file("runs.csv") == """
-    run.number,run.file,run.status,z,m,a
-    1,"run-0001/IN,CAR",exported,"6"" pipe",3,1
-    2,"run-0002/IN,CAR",exported,x y,3,2
-
-    """
-}
-
-test "whatever had the table's name before the first export is kept" {
-  name = each("runs.csv", "runs.csv/notes")
-  Fs.write_file("out/{name}", "mine")
-  _ = export_text("@@exclude 1 == 1")
-  expect file("runs.csv") == "run.number,run.file,run.status\n" and files_set_aside() == ["mine"]
-}
-
-test "the editor's own table is never set aside, wherever an export stops" {
-  _ = export_text(`a {{1}}`)
-  _ = export_and_stop(`a {{1, 2}}`, each(:one_failure, :kill), each(0..40))
-  _ = export_text(`a {{2}}`)
-  expect file("runs.csv") == "run.number,run.file,run.status,a\n2,run-0002.in,exported,2\n"
-  expect files_set_aside().is_empty()
-}
-
-test "each export that writes runs adds a line of jobs" {
-  expect export_text("@@exclude 1 == 1").is_empty() and file("jobs.txt") is none
-  _ = export_text(`a {{1..6}}`)
-  _ = export_text(`a {{1..6}}`)
-  for number in [1, 2, 3, 5] { io.remove("out/run-000{number}.in") }
-  _ = export_text(`a {{7, 1..4}}`)
-  expect file("jobs.txt") == "1-6\n1-3,7\n"
-
-  io.save("out/jobs.txt", "1-6 submitted")
-  _ = export_text(`a {{1..5}}`)
-  expect file("jobs.txt") == "1-6 submitted\n5\n"
-}
-
-test "an earlier folder's jobs begin with its next export, even after a kill" {
-  save_early_ledger("a 1")
-  if each(false, true) {
-    io.save(
-      "out/ledger.json",
-      io.read_text("out/ledger.json").replace(`"sha256"`, `"progress":"started","sha256"`),
-    )
-  }
-
-  Fs.write_file("out/run-0001.in", "a 1")
-  expect export_text(`a {{1, 2}}`) == [2] and jobs() == "2 / "
-}
-
-test "if the table or the jobs can't be saved, the export stops, and the next makes up for it" {
-  _ = export_text(`a {{1}}`)
-  Fs.denied = [each("out/runs.csv", "out/jobs.txt")]
-  expect export_text(`a {{1..3}}`) fails io.Error { .. }
-  Fs.denied = []
-  expect jobs() == "1 / " and move_away().size == 3
-
-  expect export_text(`a {{2}}`, Wanted { missing: false }).is_empty() and jobs() == "1 / 2-3 / "
-  expect file("runs.csv") == "run.number,run.file,run.status,a\n2,run-0002.in,missing,2\n"
-  expect files_set_aside().is_empty()
-}
-
-test "a missing run isn't a job if a stopped export never wrote it, even once it's back" {
-  _ = export_text(`a {{1}}` + "\n".repeat(5000))
-  [(name, contents)] = move_away() else panic("there's one run")
-  Fs.free_bytes = 4500  // There's room for the ledger, but not for a run.
-  expect export_text(`a {{1}}` + "\n".repeat(5000)) fails io.Error { .. }
-
-  Fs.free_bytes = 1_000_000
-  io.save("out/{name}", contents)
-  expect export_text(`a {{2}}`) == [2] and jobs() == "1 / 2 / "
 }
 
 type Sharer = Int where 0 <= it <= 2

@@ -3,6 +3,7 @@ import io { Folder }
 import system { FakeDisk, FakeLog }
 import ./archive { Archive, Wanted }
 import ./census { Census }
+import ./digests { sha256_of_text }
 import ./plan { Plan, Run }
 import ./sweep { Sweep }
 
@@ -33,6 +34,12 @@ pub fn export_folders_and_run_them() {
   for number in 1..=3 { io.save("out/run-000{number}/OUTCAR", "result {number}") }
   io.remove("out/run-0002/INCAR")
   io.rename("out/run-0003", "elsewhere")
+}
+
+// Makes a ledger as they were before extensions were recorded, in which run 1 has this file.
+pub fn save_early_ledger(contents: Str) {
+  run = `{"number":1,"values":[{"a":"1"}],"sha256":"` + sha256_of_text(contents) + `"}`
+  Fs.write_file("out/ledger.json", `{"runs":[` + run + `]}`)
 }
 
 pub fn planned_runs(text: Str, archive: Archive = out()) -> List<Run> {

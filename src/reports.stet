@@ -1,8 +1,11 @@
 // What an export leaves beside the runs: a table of them, and the jobs to submit.
 import csv
+import io { Folder }
+import ./digests { Digests, sha256_of_text }
 import ./layout { Layout }
 import ./ledger { RunNumber }
 import ./plan { Run }
+import ./replaced { set_aside }
 import ./sweep { Sweep }
 
 pub const table_name = "runs.csv"
@@ -84,4 +87,59 @@ pub fn table_of(sweep: Sweep, layout: Layout, runs: [Run]) -> Text {
   }
 
   text
+}
+
+// The user may have added columns, so only a table that the editor left is overwritten.
+pub fn save_table(folder: Folder, contents: Str, edit reported: Reports) {
+  claim never uses files except [files.read, set_aside, Folder.save]
+  claim before set_aside(_, name) { name == table_name }
+  claim before Folder.save(_, name, _) {
+    name == table_name
+      and (set_aside returned _
+        or last Digests.read(_, read) returned found
+          and read == table_name
+          and found is some(file)
+          and (old reported).tables.has(file.exact))
+  }
+
+  claim if succeeds {
+    any Folder.save(_, _, saved) returned _ { saved == contents.bytes }
+  }
+
+  is_ours = Digests.read(folder, table_name) is some(file) and reported.tables.has(file.exact)
+  if not is_ours { set_aside(folder, table_name) }
+  folder.save(table_name, contents)
+  reported.tables = [sha256_of_text(contents)]
+}
+
+// Adds a line for the runs that are due. The file is saved whole, since a scheduler would take part
+// of a line for all of it.
+pub fn list_jobs(folder: Folder, edit reported: Reports) {
+  claim never uses files except [files.read, Folder.save]
+  claim Folder.save.calls.size <= 1
+  claim before Folder.save(_, name, saved) {
+    name == jobs_name
+      and last read_jobs returned earlier
+      and saved == with_line(earlier, (old reported).due_jobs())
+  }
+
+  claim if succeeds {
+    (Folder.save returned _) == any _, job in (old reported).jobs { job is :due }
+  }
+
+  numbers = reported.due_jobs()
+  if numbers.is_empty() { return }
+
+  contents = with_line(read_jobs(folder), numbers)
+  folder.save(jobs_name, contents) catch e {
+    // The line is there if only the last sync failed, and mustn't be added again.
+    if read_jobs(folder) == contents { reported.drop_due_jobs() }
+    fail e
+  }
+
+  reported.drop_due_jobs()
+}
+
+fn read_jobs(folder: Folder) -> List<u8> {
+  folder.read(jobs_name) catch io.Error { reason: :missing, .. } { [] }
 }
