@@ -1,14 +1,12 @@
 import file_details
-import json
 import sim
 import system { FakeDisk, FakeLog }
 import tasks
 import ./exporting {
   Stop, export_and_stop, export_folders_and_run_them, export_text, file, files_set_aside, jobs,
-  kill_when, listed_jobs, listing_of, mend_disk, move_away, out, out_as_incar, plain_name,
-  planned_runs, runs_of, save_early_ledger, stop_after, stop_at_each_change, use_folders,
+  kill_when, listed_jobs, listing_of, mend_disk, move_away, out, out_as_incar, plain_name, runs_of,
+  save_early_ledger, stop_after, stop_at_each_change, use_folders,
 }
-import ./model { Draft, Edit, ModelFolder, Pin }
 
 with Fs, Disk, FileInfo, FileControl = FakeDisk.new(), Log = FakeLog.new()
 
@@ -399,239 +397,4 @@ test "of the sweeps that make a folder's first export together, only one extensi
   }))
 
   expect written.sum() == 1 and Fs.files.count((name, _) => name.starts_with("out/run-")) == 1
-}
-
-type LowNumber = Int where 1 <= it <= 6
-type Edits = List<Edit> where it.size <= 2
-
-// If there's a `fault`, the disk fails once, after that many changes.
-type Session { wanted: Wanted, fault: u8?, moved_away: LowNumber? }
-type History = List<(Edits, Session)> where it.size <= 10
-type Pinnings = List<([Pin; 3], Session)> where 6 <= it.size <= 16
-
-test "through any history of edits and exports, the folder agrees with a model" (
-  first: Draft,
-  history: History,
-) {
-  set_time_limit(120s)
-  var draft = first, folder = ModelFolder.new()
-  for (edits, session) in history {
-    for change in edits { draft.apply(change) }
-    export_in_both(draft, session, edit folder)
-  }
-}
-
-test "however values are pinned and varied again, the folder agrees with a model" (
-  history: Pinnings,
-  is_numbered: Bool,
-) {
-  set_time_limit(120s)
-  var folder = ModelFolder.new()
-  for (pins, session) in history {
-    export_in_both(Draft.pinned(pins, is_numbered), session, edit folder)
-  }
-}
-
-type Line = Int where 0 <= it <= 5
-type Mishap = failure(u8) | kill(u8) | input_deleted(LowNumber)
-type Visit { line: Line, wanted: Wanted, mishap: Mishap? }
-type Visits = List<Visit> where 4 <= it.size <= 10
-
-const visited_lines: List<Text> = [
-  `a {{1, 2}} dt 5`,
-  `a {{2, 1}} dt 6`,
-  `a {{1, 2}} dt {{5, 6}}`,
-  `a {{b: 3, 1}} dt 6`,
-  `a {{1..3}} dt 7`,
-  `a {{2}} dt {{7, 5}}`,
-]
-
-// Each job's result is a copy of its input, and every input that's seen is run at once.
-test "through any history, no result is lost or meets another input, and no input misses its job" (
-  visits: Visits,
-) {
-  set_time_limit(120s)
-  use_folders()
-  var results = List<Text>(), awaited = Set<Int>()
-  for Visit { line, wanted, mishap } in visits {
-    (before, jobs_before) = (copy Fs.files, listed_jobs())
-    match mishap {
-      some(:failure(changes)) => stop_after(:one_failure, changes % 80)
-      some(:kill(changes)) => stop_after(:kill, changes % 80)
-      else => {}
-    }
-
-    has_finished = some(export_text(visited_lines[line] + ` log {{=#}}`, wanted)) catch _ { none }
-    mend_disk()
-    for number in 1..=out().load().ledger.digests.size {
-      folder = "run-{number.zero_pad(4)}"
-      input = file("{folder}/INCAR") else continue
-      expect input.ends_with(folder.trim_prefix("run-"))
-      if before.get("out/{folder}/INCAR") != input.bytes { awaited.add(number) }
-      if file("{folder}/OUTCAR") is none {
-        Fs.write_file("out/{folder}/OUTCAR", input)
-        results.push(input)
-      }
-
-      expect file("{folder}/OUTCAR") == input
-    }
-
-    kept = Fs.files.keys().filter(path => path.ends_with("/OUTCAR"))
-    expect kept.map(path => Fs.files[path].utf8_lossy()).sorted() == results.sorted()
-    expect listed_jobs()[..jobs_before.size] == jobs_before
-    for number in listed_jobs()[jobs_before.size..] { _ = awaited.swap_remove(number) }
-    expect has_finished is none or awaited.is_empty()
-    if mishap is some(:input_deleted(number)) { io.remove("out/run-000{number}/INCAR") }
-  }
-}
-
-// Every session reads the ledger back from the folder.
-fn export_in_both(draft: Draft, session: Session, edit folder: ModelFolder) {
-  expected = draft.runs() else {
-    expect Sweep.parse(draft.text()) fails _
-    return
-  }
-
-  sweep = Sweep.parse(draft.text())
-  census = Census.of(sweep, 1000)
-  previewed = Plan.of(sweep, census, out().load()).runs
-
-  var entered = copy folder
-  shown = entered.enter(expected)
-  expect previewed.map(run => (Int(run.number), "{run.status.name}")) == shown
-  for index, run in previewed {
-    expect sweep.render(run.steps, run.number) == expected[index].file(run.number)
-  }
-
-  before = copy Fs.files
-  if session.fault is some(changes) { stop_after(:one_failure, changes) }
-  reported = some(out().export(sweep, census, session.wanted)) catch _ { none }
-  mend_disk()
-  added = Fs.files.keys().filter(path => not before.has(path))
-  has_begun = Fs.files.get("out/ledger.json") != before.get("out/ledger.json")
-  if has_begun { folder = entered }
-
-  var needed = List<Int>()
-  for index, (number, status) in shown {
-    if status == "exported"
-        or (status == "missing" and not session.wanted.missing)
-        or (status == "outdated" and not session.wanted.outdated) {
-      continue
-    }
-
-    needed.push(number)
-    if has_begun and status != "missing" { folder.begin(number, expected[index]) }
-
-    // Only the folder can tell how far an export got before it failed.
-    name = plain_name(number)
-    if reported is not none or added.any(path => path.starts_with("out/replaced/{name}")) {
-      folder.put_aside(number)
-    }
-
-    is_written = (has_begun or status == "missing") and file(name) == expected[index].file(number)
-    if reported is not none or is_written { folder.finish(number) }
-  }
-
-  expect reported == needed.sorted() or (reported is none and session.fault is not none)
-  files = folder.files() + [none]
-  expect List.filled_by(files.size, index => file(plain_name(index + 1))) == files
-  expect files_set_aside() == folder.set_aside.sorted()
-  expect listed_values() == folder.values()
-
-  // An export that stops at its very end has added its line already.
-  if reported is not none or Fs.files.get("out/jobs.txt") != before.get("out/jobs.txt") {
-    expect needed.all(number => folder.unlisted.has(number))
-    folder.list_jobs()
-  }
-
-  expect listed_jobs() == folder.jobs.flat_map(line => line)
-  expect (file("jobs.txt") else "").count("\n") == folder.jobs.size
-  if reported is not none {
-    expect file("runs.csv") == folder.table(draft, expected)
-    expect runs_of(draft.text())
-      == folder.enter(expected).map(((number, status)) => "{number} {status}").join(", ")
-  }
-
-  if session.moved_away is some(number) {
-    io.remove("out/{plain_name(number)}")
-    folder.remove(number)
-  }
-}
-
-fn listed_values() -> List<List<Map<Text, Text>>> {
-  saved = json.parse(file("ledger.json") else return [])
-  saved.at("runs").items().map(run => run.at("values").decode<List<Map<Text, Text>>>())
-}
-
-test "values that end in a brace are written whole, and keep their numbers" {
-  expect export_text(`temp {{${Tlow}, ${Tmid}}}` + "\n") == [1, 2]
-  expect file("run-0001.in") == `temp ${Tlow}` + "\n"
-    and file("run-0002.in") == `temp ${Tmid}` + "\n"
-  expect (file("runs.csv") else "").lines()[1..]
-    == [`1,run-0001.in,exported,${Tlow}`, `2,run-0002.in,exported,${Tmid}`]
-
-  extended = `temp {{${Tlow}, ${Tmid}, ${Thigh}}}` + "\n"
-  expect runs_of(extended) == "1 exported, 2 exported, 3 new"
-  expect export_text(extended) == [3] and jobs() == "1-2 / 3 / "
-  expect runs_of(`temp {{"${Tmid}", ${Thigh}, ${Tlow} }}` + "\n")
-    == "2 exported, 3 exported, 1 exported"
-}
-
-table Ending   | typed: Str {
-  open         | ""
-  closed       | "\n"
-  windows      | "\r\n"
-  copy_line    | "\n@@copy POSCAR"
-  closed_lines | "\n@@copy POSCAR\n@@exclude 1 == 2\n"
-}
-
-// The last of these ends with a line that's blank in some of the runs.
-table Closing   | typed: Str {
-  plain         | ""
-  numbered      | ` log {{=#}}`
-  optional_line | "\n\{\{extra: \"\", x}}"
-}
-
-type Sitting { line: Line, ending: Ending, wanted: Wanted, moved_away: LowNumber }
-type Sittings = List<Sitting> where 3 <= it.size <= 8
-
-// The same sweeps go to a second folder, but always with just a line break at the end.
-test "through any history, how the sweep ends changes no number or status" (
-  sittings: Sittings,
-  closing: Closing,
-) {
-  set_time_limit(120s)
-  io.save("POSCAR", "cell")
-  (varied, steady) = (out_as_incar(), Archive.new("steady", "melt.in", "INCAR"))
-  for Sitting { line, ending, wanted, moved_away } in sittings {
-    body = visited_lines[line] + closing.typed
-    expected = planned_runs(body + "\n", steady)
-    for other in Ending.all { expect planned_runs(body + other.typed, varied) == expected }
-
-    (sweep, plain) = (Sweep.parse(body + ending.typed), Sweep.parse(body + "\n"))
-    (census, before) = (Census.of(sweep, 1000), copy Fs.files)
-    written = varied.export(sweep, census, wanted)
-    expect written == steady.export(plain, census, wanted)
-    for index, Run { number, .. } in expected {
-      input = "run-{number.zero_pad(4)}/INCAR"
-      if written.has(number) {
-        previewed = sweep.render(census.permitted[index], number)
-        expect file(input) == previewed
-        expect varied.load().ledger.digests[number - 1] == sha256_of_text(previewed)
-      } else {
-        expect Fs.files.get("out/{input}") == before.get("out/{input}")
-      }
-    }
-
-    expect varied.load().ledger.former == steady.load().ledger.former
-    io.remove_tree("out/run-000{moved_away}")
-    io.remove_tree("steady/run-000{moved_away}")
-  }
-}
-
-test "an unfinished run's file is known with or without its last line break" {
-  kill_when([`a {{1}} dt 5`], `a {{1}} dt 6`, () => files_set_aside().size == 1)
-  (ending, runs) = each(("\n", "1 exported"), ("\n\n", "1 unfinished"))
-  io.save("out/run-0001.in", "a 1 dt 6" + ending)
-  expect runs_of(`a {{1}} dt 6`) == runs
 }

@@ -1,3 +1,8 @@
+import system { FakeDisk, FakeLog }
+import ./exporting { export_text, file, jobs, runs_of }
+
+with Fs, Disk, FileInfo, FileControl = FakeDisk.new(), Log = FakeLog.new()
+
 fn values_of(list: Str) -> List<Value> {
   var input = scan.new(list)
   read_list(edit input)
@@ -105,4 +110,18 @@ test "a list is refused exactly if a quoted value and a number don't differ as t
       }
     }
   }
+}
+
+test "values that end in a brace are written whole, and keep their numbers" {
+  expect export_text(`temp {{${Tlow}, ${Tmid}}}` + "\n") == [1, 2]
+  expect file("run-0001.in") == `temp ${Tlow}` + "\n"
+    and file("run-0002.in") == `temp ${Tmid}` + "\n"
+  expect (file("runs.csv") else "").lines()[1..]
+    == [`1,run-0001.in,exported,${Tlow}`, `2,run-0002.in,exported,${Tmid}`]
+
+  extended = `temp {{${Tlow}, ${Tmid}, ${Thigh}}}` + "\n"
+  expect runs_of(extended) == "1 exported, 2 exported, 3 new"
+  expect export_text(extended) == [3] and jobs() == "1-2 / 3 / "
+  expect runs_of(`temp {{"${Tmid}", ${Thigh}, ${Tlow} }}` + "\n")
+    == "2 exported, 3 exported, 1 exported"
 }
