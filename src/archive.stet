@@ -7,13 +7,14 @@ import ./census { Census }
 import ./copy_log { CopyLog }
 import ./digests { Digests, sha256_of_text }
 import ./layout { InputName, Layout }
-import ./ledger { Ledger, Progress, RunNumber }
+import ./ledger { Ledger, RunNumber }
 import ./ledger_file
 import ./lookup { is_there }
 import ./originals { Original, check_places }
 import ./plan { Exports, Plan, Run, RunFile, Status }
+import ./recovery
 import ./replaced { retire_old_files, set_aside }
-import ./reports { Job, Reports, list_jobs, save_table, table_name }
+import ./reports { list_jobs, save_table, table_name }
 import ./run_files { write_files }
 import ./run_folder { look_into }
 import ./sweep { Sweep }
@@ -104,8 +105,7 @@ fn Archive.read_exports(self, folder: Folder) -> Exports {
   }
 
   if recorded.layout is none { recognize_old_files(folder, layout, names, edit recorded) }
-  begun = present.filter(number => recorded.unwritten.get(number) == :started)
-  settle(folder, layout, begun, edit recorded)
+  recovery.recover(folder, layout, present, edit recorded)
   Exports { ledger: recorded, present }
 }
 
@@ -116,72 +116,6 @@ fn clash_with(recorded: Ledger, layout: Layout) -> LogLine? {
     none if layout is :folders(_) and not recorded.digests.is_empty() => "plain files"
     else => none
   }
-}
-
-// Has the ledger say which of the files that an export set out to write it did write. Those are the
-// runs in `written`, and any others whose files are there.
-fn settle(folder: Folder, layout: Layout, written: Set<Int>, edit recorded: Ledger) {
-  // No job is dropped that's due, or whose run is in `written` or was unwritten.
-  claim if succeeds {
-    every number, job in old recorded.reports.jobs {
-      if job is :due or written.has(number) or (old recorded.unwritten).has(number) {
-        recorded.reports.jobs.get(number) == :due
-          or (job is :planned
-            and recorded.reports.jobs.has(number)
-            and recorded.unwritten.has(number))
-      }
-    }
-  }
-
-  unfinished = find_unfinished(folder, layout, recorded, written)
-  var jobs = Map<RunNumber, Job>()
-  for number, job in recorded.reports.jobs {
-    if job is :due or unfinished.has(number) {
-      jobs[number] = job
-    } else if written.has(number) or recorded.unwritten.has(number) {
-      jobs[number] = :due
-    } else if is_there(folder, layout.file_name(number)) {
-      jobs[number] = :due  // It was missing, and a missing run isn't marked as unwritten.
-    }
-  }
-
-  (recorded.unwritten, recorded.reports.jobs) = (unfinished, jobs)
-}
-
-// Returns the ledger's unwritten runs, but for those in `written`, and those whose file is in
-// the folder.
-fn find_unfinished(
-  folder: Folder,
-  layout: Layout,
-  recorded: Ledger,
-  written: Set<Int>,
-) -> Map<RunNumber, Progress> {
-  claim if succeeds {
-    every number, _ in result { recorded.unwritten.has(number) and not written.has(number) }
-  }
-
-  claim if succeeds {
-    every number, _ in recorded.unwritten {
-      result.has(number)
-        or written.has(number)
-        or any Digests.read(_, name) returned found {
-          name == layout.file_name(number)
-            and found is some(file)
-            and recorded.has_file(number, file)
-        }
-    }
-  }
-
-  var unfinished = Map<RunNumber, Progress>()
-  for number, _ in recorded.unwritten {
-    if written.has(number) { continue }
-
-    found = Digests.read(folder, layout.file_name(number))
-    if found is some(file) and recorded.has_file(number, file) { continue }
-    unfinished[number] = :unfinished
-  }
-
-  unfinished
 }
 
 // Before extensions were recorded, a sweep with another could replace a run, and leave this one's
@@ -284,8 +218,9 @@ pub fn Archive.export(self, sweep: Sweep, census: Census, wanted: Wanted) -> Lis
 
   // Before any file is written, the saved ledger has each new or replaced one as unwritten.
   claim before write_files(_, _, _, runs) {
-    last save_ledger(_, saved) returned _
-      and every run in runs { run.status is :missing or saved.unwritten.has(run.number) }
+    last save_ledger(_, saved) returned _ and every run in runs {
+      run.status is :missing or saved.backlog.is_unwritten(run.number)
+    }
   }
 
   // It writes the file of each run that's wanted, and no other, and reports those.
@@ -306,20 +241,19 @@ pub fn Archive.export(self, sweep: Sweep, census: Census, wanted: Wanted) -> Lis
   // Before any file is written, the saved ledger has its job.
   claim before write_files(_, _, _, runs) {
     last save_ledger(_, saved) returned _
-      and every run in runs { saved.reports.jobs.has(run.number) }
+      and every run in runs { saved.backlog.has_job(run.number) }
   }
 
   // An export that finishes has saved the table, and has listed the runs that it wrote and those
   // that were due.
   claim if succeeds { save_table returned _ and list_jobs returned _ }
   claim before list_jobs(_, pending) {
-    last write_files(_, _, _, runs) returned _
-      and every run in runs { pending.jobs.get(run.number) == :due }
+    last write_files(_, _, _, runs) returned _ and every run in runs { pending.is_due(run.number) }
   }
 
   claim before list_jobs(_, pending) {
-    last Archive.read_exports returned found and every number, job in found.ledger.reports.jobs {
-      job is :planned or pending.jobs.get(number) == :due
+    last Archive.read_exports returned found and every number, _ in found.ledger.backlog.stages {
+      if found.ledger.backlog.is_due(number) { pending.is_due(number) }
     }
   }
 
@@ -347,7 +281,7 @@ pub fn Archive.export(self, sweep: Sweep, census: Census, wanted: Wanted) -> Lis
     write_files,
     save_table,
     list_jobs,
-    Archive.record_written,
+    Archive.record_end,
   ]
 
   // An export that's refused doesn't even make the folder.
@@ -371,64 +305,49 @@ pub fn Archive.export(self, sweep: Sweep, census: Census, wanted: Wanted) -> Lis
   record_outlines(sweep, fresh.runs, wanted, edit fresh.ledger)
   record_copies(needed, originals, edit fresh.ledger.copy_log)
   fresh.ledger.layout = layout
-  mark_unwritten(needed, edit fresh.ledger.unwritten)
-  fresh.ledger.reports.plan_jobs(needed)
+  fresh.ledger.backlog.plan(needed)
   table = reports.table_of(sweep, layout, fresh.runs.map(run => wanted.after_export(run)))
-  fresh.ledger.reports.tables.push_unique(sha256_of_text(table))
+  fresh.ledger.table_digests.push_unique(sha256_of_text(table))
   save_ledger(folder, fresh.ledger)
 
-  var done: Size = 0, reported = copy fresh.ledger.reports
+  has_end_to_record =
+    not fresh.ledger.backlog.stages.is_empty() or fresh.ledger.table_digests.size > 1
+  var done: Size = 0
   {
     retire_old_files(folder, layout, needed, originals, fresh.ledger.copy_log)
     write_files(folder, layout, sweep, needed, originals, edit done)
-    reported.mark_due(needed)
-    save_table(folder, table, edit reported)
-    tasks.uncanceled(forever, () => list_jobs(folder, edit reported))
-    @record_written(needed, fresh.ledger, reported)
+    fresh.ledger.backlog.mark_all_written(needed)
+    save_table(folder, table, edit fresh.ledger.table_digests)
+    tasks.uncanceled(forever, () => list_jobs(folder, edit fresh.ledger.backlog))
+    if has_end_to_record { @record_end(edit fresh.ledger) }
   } catch e {
+    fresh.ledger.backlog.mark_all_written(needed[..done])
+
     // If this fails too, the next export goes by the files that are in the folder.
-    @record_written(needed[..done], fresh.ledger, reported) catch _ {}
+    if has_end_to_record {
+      @record_end(edit fresh.ledger) catch _ {}
+    }
+
     fail e
   }
 
   needed.map(run => Int(run.number)).sorted()
 }
 
-// A missing run has been written before, so it stays missing if this export stops.
-fn mark_unwritten(runs: [Run], edit unwritten: Map<RunNumber, Progress>) {
-  claim every run in runs {
-    run.status is :exported | :missing or unwritten.has(run.number)
-  }
-
-  for run in runs {
-    match run.status {
-      :new => unwritten[run.number] = :started
-      :outdated | :unfinished => unwritten[run.number] = :unfinished
-      :exported | :missing => {}
-    }
-  }
-}
-
-// Records that these runs were written, even if their files have been moved already, and so were
-// any others whose files are there. A signal that stops the export doesn't stop this.
-fn Archive.record_written(self, runs: [Run], recorded: Ledger, reported: Reports) {
+// Saves how far an export got. A signal that stops the export doesn't stop this.
+fn Archive.record_end(self, edit recorded: Ledger) {
   claim never uses files except [files.read, Folder.open_to_edit, save_ledger]
   claim before save_ledger(_, saved) {
-    identical(saved.numbers, recorded.numbers)
-      and saved.digests == recorded.digests
-      and saved.layout == recorded.layout
+    identical(saved.numbers, (old recorded).numbers)
+      and saved.digests == (old recorded).digests
+      and saved.layout == (old recorded).layout
   }
 
-  if recorded.unwritten.is_empty() and recorded.reports.is_settled() { return }
-
-  written = Set.of(runs.map(run => Int(run.number)))
   tasks.uncanceled(forever, () => {
     // The folder is opened again, since a handle whose sync has failed refuses all later ones.
     folder = Folder.open_to_edit(@path)
-    var settled = copy recorded
-    settled.reports = reported
-    settle(folder, @layout_for(recorded), written, edit settled)
-    save_ledger(folder, settled)
+    recovery.settle(folder, @layout_for(recorded), edit recorded)
+    save_ledger(folder, recorded)
   })
 }
 
@@ -530,7 +449,7 @@ fn save_ledger(folder: Folder, recorded: Ledger) {
   if recorded.layout is some(layout) and layout is :folders(_) {
     file_changes.sync_reachable(
       folder,
-      recorded.reports.due_jobs().map(due => layout.entry_name(due)),
+      recorded.backlog.due_jobs().map(due => layout.entry_name(due)),
     )
   }
 

@@ -1,8 +1,8 @@
 // The record of which run number each combination was exported under.
+import ./backlog { Backlog }
 import ./copy_log { CopyLog }
 import ./digests { Digests, SearchKeys }
 import ./layout { Layout }
-import ./reports { Reports }
 
 pub type RunNumber = Int where it >= 1
 
@@ -18,15 +18,12 @@ pub spec fn Combination.has_list_besides(self, names: [Text]) -> Bool {
   any name in @names { not names.has(name) }
 }
 
-// How to treat a run's file that an export set out to write, until it's recorded as written.
-pub type Progress =
-  | started     // The run was new and its name was free, so a file of that name is taken for it.
-  | unfinished  // A file of its name may be an older one, so only the right contents will do.
-
 pub type Ledger {
   pub layout: Layout? = none,  // It's none until an export records it.
-  pub unwritten: Map<RunNumber, Progress> = Map(),
-  pub reports: Reports = Reports {},
+  pub backlog: Backlog = Backlog {},
+  // The digests of each runs.csv that the editor may have left. An export adds its own before it
+  // saves that, and drops the others afterward.
+  pub table_digests: List<Text> = [],
   pub copy_log: CopyLog = CopyLog.new(),
   // The digest of each run's file, from run 1 on. A run is never dropped, so no number is reused.
   pub readonly digests: List<Text> = [],

@@ -1,10 +1,10 @@
 // The ledger as JSON, with a line for each run, so that people and scripts can look up its values.
 import error
 import json { Json }
+import ./backlog { Stage }
 import ./copy_log { CopyLog }
 import ./layout { InputName }
-import ./ledger { Combination, Ledger, Progress }
-import ./reports { Job }
+import ./ledger { Combination, Ledger }
 
 data SavedLedger {
   extension: Text?,
@@ -27,6 +27,39 @@ data SavedRun {
 SavedLedger is Json { is_saved = true }
 SavedRun is Json
 
+// These two fields spell a run's stage in the backlog, and nothing outside this file knows them.
+type Progress = started | unfinished
+type Job = planned | due
+
+table read_stage(progress: Progress?, job: Job?) -> Stage? {
+  none              | none           => none
+  none              | some(:planned) => :restoring
+  none              | some(:due)     => :written
+  some(:started)    | some(:planned) => :unwritten(:name, :once_written)
+  some(:started)    | some(:due)     => :unwritten(:name, :next_line)
+  some(:started)    | none           => :unwritten(:name, :not_listed)
+  some(:unfinished) | some(:planned) => :unwritten(:contents, :once_written)
+  some(:unfinished) | some(:due)     => :unwritten(:contents, :next_line)
+  some(:unfinished) | none           => :unwritten(:contents, :not_listed)
+}
+
+fn spell_stage(stage: Stage?) -> (Progress?, Job?) {
+  claim read_stage(result.0, result.1) == stage
+
+  match stage else return (none, none) {
+    :restoring => (none, :planned)
+    :written => (none, :due)
+    :unwritten(evidence, listing) => {
+      progress: Progress = if evidence is :name { :started } else { :unfinished }
+      match listing {
+        :once_written => (progress, :planned)
+        :next_line => (progress, :due)
+        :not_listed => (progress, none)
+      }
+    }
+  }
+}
+
 spec fn SavedRun.all_values(self) -> [Map<Text, Text>] { @values + (@former_values else []) }
 
 pub fn encode(recorded: Ledger) -> Text {
@@ -36,7 +69,7 @@ pub fn encode(recorded: Ledger) -> Text {
     none => ""
   }
 
-  tables = recorded.reports.tables
+  tables = recorded.table_digests
   if not tables.is_empty() { head.add("\"table_sha256\":{json.encode(tables)},") }
   if not recorded.copy_log.is_empty() { head.add("\"copies\":{json.encode(recorded.copy_log)},") }
 
@@ -48,7 +81,7 @@ pub fn decode(contents: [u8]) -> Ledger {
   var recorded = from_runs(saved.runs)
   if saved.extension is some(extension) { recorded.layout = :files(extension) }
   if saved.input_name is some(input) { recorded.layout = :folders(input) }
-  recorded.reports.tables = saved.table_sha256 else []
+  recorded.table_digests = saved.table_sha256 else []
   recorded.copy_log = saved.copies else CopyLog.new()
   recorded
 }
@@ -90,14 +123,15 @@ fn to_runs(recorded: Ledger) -> List<SavedRun> {
 
   var runs = List<SavedRun>()
   for index, sha256 in recorded.digests {
+    (progress, job) = spell_stage(recorded.backlog.stages.get(index + 1))
     runs.push(SavedRun {
       number: index + 1,
       values: [],
       former_values: none,
       sha256,
       outline: recorded.outlines.get(index + 1),
-      progress: recorded.unwritten.get(index + 1),
-      job: recorded.reports.jobs.get(index + 1),
+      progress,
+      job,
     })
   }
 
@@ -139,8 +173,7 @@ fn from_runs(runs: [SavedRun]) -> Ledger {
     number = recorded.add_run(run.sha256)
     if run.number != number { fail error.other("run {number} isn't in its place") }
     if run.outline is some(outline) { recorded.set_outline(number, outline) }
-    if run.progress is some(progress) { recorded.unwritten[number] = progress }
-    if run.job is some(job) { recorded.reports.jobs[number] = job }
+    if read_stage(run.progress, run.job) is some(stage) { recorded.backlog.stages[number] = stage }
 
     listed = run.values + (run.former_values else [])
     for place, values in listed {

@@ -7,8 +7,7 @@ type Entry {
   id: Text,
   digest: Bool,
   has_outline: Bool,
-  progress: Progress?,
-  job: Job?,
+  stage: Stage?,
   is_former: Bool,
   copied: (Text, Text)?,
 }
@@ -22,14 +21,13 @@ test "a ledger reads back as it was written" (
 ) {
   var written = Ledger.new()
   written.layout = layout
-  written.reports.tables = tables
+  written.table_digests = tables
   for entry in entries {
     names: List<Text> = if entry.has_two_lists { ["a", "b"] } else { ["a"] }
     combination = Combination { ids: names.map(name => name + entry.id), names }
     file = only("{entry.digest}")
     (number, _) = written.enter(combination, :digests(file), _ => file)
-    if entry.progress is some(progress) { written.unwritten[number] = progress }
-    if entry.job is some(job) { written.reports.jobs[number] = job }
+    if entry.stage is some(stage) { written.backlog.stages[number] = stage }
     if entry.has_outline { written.set_outline(number, "outline {number}") }
     if entry.is_former { written.former.add(combination) }
     if entry.copied is some((name, digest)) { written.copy_log.add(number, name, digest) }
@@ -47,6 +45,13 @@ test "the format" {
   )
   expect encode(written).lines()
     == [`{"runs":[`, `{"number":1,"values":[{"T":"300"}],"sha256":"ab"}`, `]}`]
+}
+
+test "every progress and job that a ledger may have is written back as it was" {
+  fields = each("", `,"progress":"started"`, `,"progress":"unfinished"`)
+    + each("", `,"job":"planned"`, `,"job":"due"`)
+  saved = [`{"runs":[`, `{"number":1,"values":[],"sha256":"ab"` + fields + "}", `]}`, ""].join("\n")
+  expect encode(decode(saved)) == saved
 }
 
 // This pins the ids and the digest. The second run's keys are out of order, as a script may leave

@@ -29,7 +29,8 @@ pub fn Plan.of(sweep: Sweep, census: Census, earlier: Exports) -> Plan {
   claim result.runs.size == census.permitted.size
   claim every i, run in result.runs { run.steps == census.permitted[i] }
   claim result.ledger.builds_on(earlier.ledger)
-  claim identical(result.ledger.reports, earlier.ledger.reports)
+  claim identical(result.ledger.backlog, earlier.ledger.backlog)
+    and result.ledger.table_digests == earlier.ledger.table_digests
 
   // Each run's status compares its own file with the one that was exported under its number.
   claim every run in result.runs {
@@ -136,7 +137,8 @@ pub fn Plan.by_own_numbers(sweep: Sweep, census: Census, earlier: Exports) -> Pl
   // Each run has the number that the ledger has for its combination.
   claim every run in result.runs { run.is_entered_in(result.ledger, sweep) }
   claim result.ledger.builds_on(earlier.ledger)
-  claim identical(result.ledger.reports, earlier.ledger.reports)
+  claim identical(result.ledger.backlog, earlier.ledger.backlog)
+    and result.ledger.table_digests == earlier.ledger.table_digests
 
   // Each run's status compares its own file with the one that was exported under its number.
   claim every run in result.runs {
@@ -237,7 +239,7 @@ pub spec fn Run.is_accounted_for(self, sweep: Sweep, earlier: Ledger, updated: L
 // Whether a run whose file has these digests has the right status.
 pub spec fn Exports.bears_out(self, run: Run, file: Digests) -> Bool {
   recorded = @ledger.digests.get(run.number - 1)
-  was_written = not @ledger.unwritten.has(run.number)
+  was_written = not @ledger.backlog.is_unwritten(run.number)
   match run.status {
     :new => recorded is none
     :exported => was_written and @ledger.counts_as(run.number, file) and @present.has(run.number)
@@ -249,7 +251,7 @@ pub spec fn Exports.bears_out(self, run: Run, file: Digests) -> Bool {
 
 fn Exports.status(self, number: RunNumber, file: Digests) -> Status {
   if number > @ledger.digests.size { return :new }
-  if @ledger.unwritten.has(number) { return :unfinished }
+  if @ledger.backlog.is_unwritten(number) { return :unfinished }
   if not @ledger.has_file(number, file) { return :outdated }
   if @present.has(number) { :exported } else { :missing }
 }

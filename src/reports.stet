@@ -1,57 +1,15 @@
 // What an export leaves beside the runs: a table of them, and the jobs to submit.
 import csv
 import io { Folder }
+import ./backlog { Backlog }
 import ./digests { Digests, sha256_of_text }
 import ./layout { Layout }
-import ./ledger { RunNumber }
 import ./plan { Run }
 import ./replaced { set_aside }
 import ./sweep { Sweep }
 
 pub const table_name = "runs.csv"
 pub const jobs_name = "jobs.txt"
-
-// Where a run stands, until it's in a line of jobs.txt.
-pub type Job =
-  | planned  // An export set out to write its file.
-  | due      // Its file has been written.
-
-// What the ledger remembers about those files.
-pub data Reports {
-  // The digests of the tables that the editor may have left. An export adds its own before it saves
-  // that, and drops the others afterward.
-  tables: List<Text> = [],
-  jobs: Map<RunNumber, Job> = Map(),
-}
-
-// Whether an export that has saved this has nothing more to record.
-pub fn Reports.is_settled(self) -> Bool { @tables.size <= 1 and @jobs.is_empty() }
-
-// A run that's due stays so, whether or not it's written again.
-pub fn Reports.plan_jobs(edit self, runs: [Run]) {
-  claim every run in runs { @jobs.has(run.number) }
-  claim every number, job in old @jobs { @jobs.get(number) == job }
-
-  for run in runs {
-    if not @jobs.has(run.number) { @jobs[run.number] = :planned }
-  }
-}
-
-pub fn Reports.mark_due(edit self, runs: [Run]) {
-  claim every run in runs { @jobs.get(run.number) == :due }
-  claim every number, job in old @jobs { job is :planned or @jobs.get(number) == :due }
-
-  for run in runs { @jobs[run.number] = :due }
-}
-
-// Returns the runs of the next line, in order.
-pub fn Reports.due_jobs(self) -> List<Int> {
-  claim every number: RunNumber { result.has(number) == (@jobs.get(number) == :due) }
-
-  @jobs.filter_map((number, job) => if job is :due { Int(number) } else { none }).sorted()
-}
-
-pub fn Reports.drop_due_jobs(edit self) { @jobs.retain((_, job) => job is :planned) }
 
 // Returns what jobs.txt holds with a line added. The user may have left its last one open.
 pub fn with_line(earlier: [u8], numbers: [Int]) -> List<u8> {
@@ -90,7 +48,7 @@ pub fn table_of(sweep: Sweep, layout: Layout, runs: [Run]) -> Text {
 }
 
 // The user may have added columns, so only a table that the editor left is overwritten.
-pub fn save_table(folder: Folder, contents: Str, edit reported: Reports) {
+pub fn save_table(folder: Folder, contents: Str, edit table_digests: List<Text>) {
   claim never uses files except [files.read, set_aside, Folder.save]
   claim before set_aside(_, name) { name == table_name }
   claim before Folder.save(_, name, _) {
@@ -99,45 +57,46 @@ pub fn save_table(folder: Folder, contents: Str, edit reported: Reports) {
         or last Digests.read(_, read) returned found
           and read == table_name
           and found is some(file)
-          and (old reported).tables.has(file.exact))
+          and (old table_digests).has(file.exact))
   }
 
   claim if succeeds {
     any Folder.save(_, _, saved) returned _ { saved == contents.bytes }
   }
 
-  is_ours = Digests.read(folder, table_name) is some(file) and reported.tables.has(file.exact)
+  is_ours = Digests.read(folder, table_name) is some(file) and table_digests.has(file.exact)
   if not is_ours { set_aside(folder, table_name) }
   folder.save(table_name, contents)
-  reported.tables = [sha256_of_text(contents)]
+  table_digests = [sha256_of_text(contents)]
 }
 
 // Adds a line for the runs that are due. The file is saved whole, since a scheduler would take part
 // of a line for all of it.
-pub fn list_jobs(folder: Folder, edit reported: Reports) {
+pub fn list_jobs(folder: Folder, edit backlog: Backlog) {
   claim never uses files except [files.read, Folder.save]
   claim Folder.save.calls.size <= 1
   claim before Folder.save(_, name, saved) {
     name == jobs_name
       and last read_jobs returned earlier
-      and saved == with_line(earlier, (old reported).due_jobs())
+      and saved == with_line(earlier, (old backlog).due_jobs())
   }
 
   claim if succeeds {
-    (Folder.save returned _) == any _, job in (old reported).jobs { job is :due }
+    (Folder.save returned _)
+      == any number, _ in (old backlog).stages { (old backlog).is_due(number) }
   }
 
-  numbers = reported.due_jobs()
+  numbers = backlog.due_jobs()
   if numbers.is_empty() { return }
 
   contents = with_line(read_jobs(folder), numbers)
   folder.save(jobs_name, contents) catch e {
     // The line is there if only the last sync failed, and mustn't be added again.
-    if read_jobs(folder) == contents { reported.drop_due_jobs() }
+    if read_jobs(folder) == contents { backlog.mark_listed() }
     fail e
   }
 
-  reported.drop_due_jobs()
+  backlog.mark_listed()
 }
 
 fn read_jobs(folder: Folder) -> List<u8> {
