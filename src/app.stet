@@ -1,8 +1,10 @@
 // The state of the interface, and what the user can do to it. It knows nothing about the screen.
 import extra/tui { Event }
-import ./archive { Archive, Wanted }
+import ./archive { Archive }
 import ./document { Document }
+import ./export { export_sweep }
 import ./layout { Layout }
+import ./order { Wanted }
 import ./plan { Exports, Run }
 import ./reports { as_ranges }
 import ./rescue
@@ -132,7 +134,7 @@ pub fn App.ask_to_export(edit self) {
 pub fn App.export(edit self, wanted: Wanted) {
   :surveyed(found) = @outcome else return
   @dialog = none
-  @notice = @describe_export(@archive.export(@parsed(), found.census, wanted)) catch e {
+  @notice = @describe_export(export_sweep(@archive, @parsed(), found.census, wanted)) catch e {
     "The export stopped: {e}"
   }
 

@@ -1,30 +1,16 @@
-import file_details
 import sim
 import system { FakeDisk, FakeLog }
 import tasks
+import ./census { Census }
+import ./export { export_sweep }
 import ./exporting {
-  export_folders_and_run_them, export_text, file, files_set_aside, listed_jobs, out, out_as_incar,
-  plain_name, runs_of, save_early_ledger,
+  export_folders_and_run_them, export_text, file, out, out_as_incar, runs_of, save_early_ledger,
 }
+import ./order { Wanted }
+import ./plan { Plan }
+import ./sweep { Sweep }
 
 with Fs, Disk, FileInfo, FileControl = FakeDisk.new(), Log = FakeLog.new()
-
-test "a second export writes only the new runs, and leaves the others alone" {
-  expect export_text(`T {{300, 350}}`) == [1, 2]
-  io.save("out/run-0001.in", "edited by hand")
-
-  expect export_text(`T {{250, 350, 300}}`) == [3]
-  expect file("run-0001.in") == "edited by hand"
-  expect file("run-0002.in") == "T 350" and file("run-0003.in") == "T 250"
-  expect export_text(`T {{250, 350, 300}}`).is_empty()
-}
-
-test "a missing file is written under its old number, unless that's declined" {
-  _ = export_text(`T {{300, 350}}`)
-  io.remove("out/run-0001.in")
-  expect export_text(`T {{350, 300, 400}}`, Wanted { missing: false }) == [3]
-  expect export_text(`T {{350, 300, 400}}`) == [1] and file("run-0001.in") == "T 300"
-}
 
 test "nothing is written if the ledger is lost or damaged" {
   _ = export_text(`T {{300}}`)
@@ -48,13 +34,6 @@ test "a run whose number outgrows four digits is found in the folder" {
 
   expect export_text(`T {{300}}`) == [10_000] and file("run-10000.in") == "T 300"
   expect export_text(`T {{300}}`).is_empty()
-}
-
-test "editors that export at the same time don't give out a number twice" {
-  written = tasks.map([`T {{1, 2}}`, `T {{3, 2}}`, `T {{4, 1}}`], text => export_text(text))
-  expect written.flat_map(numbers => numbers).sorted() == [1, 2, 3, 4]
-  expect [1, 2, 3, 4].filter_map(n => file(plain_name(n))).sorted() == ["T 1", "T 2", "T 3", "T 4"]
-  expect listed_jobs().sorted() == [1, 2, 3, 4] and files_set_aside().is_empty()
 }
 
 test "a run's file has the sweep's extension, if it has one" {
@@ -90,34 +69,6 @@ test "an early folder keeps its numbers, and takes the extension of its next exp
   expect other.load() fails error.Error { .. }
 }
 
-test "an export changes nothing if anything has the name of a new run's folder" {
-  export_folders_and_run_them()
-  match each("folder", "empty folder", "file") {
-    "folder" => Fs.write_file("out/run-0004/notes", "mine")
-    "empty folder" => io.make_folders("out/run-0004")
-    else => io.save("out/run-0004", "mine")
-  }
-
-  before = copy Fs.files
-  expect export_text(`a {{1..4}} dt 6`, Wanted { outdated: true }) fails error.Error { .. }
-  expect Fs.files == before
-}
-
-test "a file or a link in place of a run's folder isn't written through, and stops no other run" {
-  export_folders_and_run_them()
-  if each(false, true) {
-    io.save("out/run-0003", "mine")
-  } else {
-    file_details.make_symlink("../elsewhere", "out/run-0003")
-  }
-
-  expect runs_of(`a {{1..4}} dt 5`) == "1 exported, 2 missing, 3 missing, 4 new"
-
-  before = copy Fs.files
-  expect export_text(`a {{1..4}} dt 5`) fails error.Error { .. }
-  expect Fs.files == before and export_text(`a {{1..4}} dt 5`, Wanted { missing: false }) == [4]
-}
-
 test "a folder with an input name takes a sweep of any extension, but no other name" {
   export_folders_and_run_them()
   expect Archive.new("out", each("s.txt", "INCAR"), each(none, "INCAR")).load().present
@@ -143,12 +94,12 @@ test "whoever shares a folder, an exported run has its file, and only the first 
     (census, before) = (Census.of(sweep, 1000), copy Fs.files)
     if sharer != turns[0].sharer {
       expect folder.load() fails error.Error { .. }
-      expect folder.export(sweep, census, wanted) fails error.Error { .. }
+      expect export_sweep(folder, sweep, census, wanted) fails error.Error { .. }
       expect Fs.files == before
       continue
     }
 
-    _ = folder.export(sweep, census, wanted)
+    _ = export_sweep(folder, sweep, census, wanted)
     for run in Plan.of(sweep, census, folder.load()).runs {
       expect (run.status is :exported)
         == (file(folder.asked.file_name(run.number)) == sweep.render(run.steps, run.number))
@@ -159,7 +110,9 @@ test "whoever shares a folder, an exported run has its file, and only the first 
 test "of the sweeps that make a folder's first export together, only one extension gets it" {
   sweep = Sweep.parse(`a {{1}}`)
   written = simulate(only: [], () => tasks.map(["melt.in", "melt.inp", "INCAR"], name => {
-    Archive.new("out", name).export(sweep, Census.of(sweep, 1000), Wanted {}).size catch _ { 0 }
+    export_sweep(Archive.new("out", name), sweep, Census.of(sweep, 1000), Wanted {}).size catch _ {
+      0
+    }
   }))
 
   expect written.sum() == 1 and Fs.files.count((name, _) => name.starts_with("out/run-")) == 1

@@ -42,6 +42,12 @@ pub spec fn Backlog.has_job(self, number: RunNumber) -> Bool {
   @stages.has(number) and @stages.get(number) is not some(:unwritten(_, :not_listed))
 }
 
+pub spec fn Backlog.keeps_due_jobs_of(self, earlier: Backlog) -> Bool {
+  every number, _ in earlier.stages {
+    if earlier.is_due(number) { @is_due(number) }
+  }
+}
+
 // Returns the runs of the next line, in order.
 pub fn Backlog.due_jobs(self) -> List<Int> {
   claim every number: RunNumber { result.has(number) == @is_due(number) }
@@ -104,9 +110,7 @@ pub fn Backlog.mark_all_written(edit self, runs: [Run]) {
     if (old self).has_job(run.number) { @is_due(run.number) }
   }
 
-  claim every number, _ in old @stages {
-    if (old self).is_due(number) { @is_due(number) }
-  }
+  claim @keeps_due_jobs_of(old self)
 
   for at, run in runs {
     invariant every number, _ in old @stages {

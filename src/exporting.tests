@@ -1,9 +1,11 @@
 // What the tests of exports share. They export to the folder "out", on a fake disk.
 import io { Folder }
 import system { FakeDisk, FakeLog }
-import ./archive { Archive, Wanted }
+import ./archive { Archive }
 import ./census { Census }
 import ./digests { sha256_of_text }
+import ./export { export_sweep }
+import ./order { Wanted }
 import ./plan { Plan, Run }
 import ./sweep { Sweep }
 
@@ -17,7 +19,7 @@ pub fn out_as_incar() -> Archive { Archive.new("out", "melt.in", "INCAR") }
 // Returns the numbers of the runs that it wrote.
 pub fn export_text(text: Str, wanted: Wanted = Wanted {}, archive: Archive = out()) -> List<Int> {
   sweep = Sweep.parse(text)
-  archive.export(sweep, Census.of(sweep, 1000), wanted)
+  export_sweep(archive, sweep, Census.of(sweep, 1000), wanted)
 }
 
 pub fn export_as_incar(text: Str, wanted: Wanted = Wanted {}) -> List<Int> {

@@ -2,13 +2,14 @@
 import io
 import json
 import system { FakeDisk, FakeLog }
-import ./archive { Wanted }
 import ./census { Census }
+import ./export { export_sweep }
 import ./exporting {
   export_text, file, files_set_aside, listed_jobs, mend_disk, out, plain_name, runs_of, stop_after,
   use_folders,
 }
 import ./model { Draft, Edit, ModelFolder, Pin }
+import ./order { Wanted }
 import ./plan { Plan }
 import ./sweep { Sweep }
 
@@ -49,7 +50,7 @@ fn export_in_both(draft: Draft, session: Session, edit folder: ModelFolder) {
 
   before = copy Fs.files
   if session.fault is some(changes) { stop_after(:one_failure, changes) }
-  reported = some(out().export(sweep, census, session.wanted)) catch _ { none }
+  reported = some(export_sweep(out(), sweep, census, session.wanted)) catch _ { none }
   mend_disk()
   added = Fs.files.keys().filter(path => not before.has(path))
   has_begun = Fs.files.get("out/ledger.json") != before.get("out/ledger.json")

@@ -2,13 +2,15 @@
 // the line break that ends its last line.
 import io
 import system { FakeDisk, FakeLog }
-import ./archive { Archive, Wanted }
+import ./archive { Archive }
 import ./census { Census }
 import ./digests { sha256_of_text }
+import ./export { export_sweep }
 import ./exporting {
   export_text, file, files_set_aside, kill_when, out_as_incar, planned_runs, runs_of,
 }
 import ./histories { Line, LowNumber, visited_lines }
+import ./order { Wanted }
 import ./plan { Run }
 import ./sweep { Sweep }
 
@@ -61,8 +63,8 @@ test "through any history, how the sweep ends changes no number or status" (
 
     (sweep, plain) = (Sweep.parse(body + ending.typed), Sweep.parse(body + "\n"))
     (census, before) = (Census.of(sweep, 1000), copy Fs.files)
-    written = varied.export(sweep, census, wanted)
-    expect written == steady.export(plain, census, wanted)
+    written = export_sweep(varied, sweep, census, wanted)
+    expect written == export_sweep(steady, plain, census, wanted)
     for index, Run { number, .. } in expected {
       input = "run-{number.zero_pad(4)}/INCAR"
       if written.has(number) {

@@ -2,8 +2,8 @@
 import file_details
 import io
 import system { FakeDisk, FakeLog }
-import ./archive { Wanted }
 import ./exporting { export_as_incar, export_text, file, jobs, listing_of, plain_name, runs_of }
+import ./order { Wanted }
 
 with Fs, Disk, FileInfo, FileControl = FakeDisk.new(), Log = FakeLog.new()
 

@@ -3,6 +3,7 @@
 import sockets { FakeSignals }
 import system { FakeDisk, FakeEnv, FakeLog, FakeStdin, FakeStdout }
 import unix { FakeStderr, FakeTerminal }
+import ./order { Wanted }
 import /test/keys { backspace, ctrl_q, ctrl_s, end, export }
 
 with Env = FakeEnv { vars: Map(), arguments: ["melt.in"] },
@@ -114,7 +115,7 @@ test "a sweep is refused a folder whose runs have another extension, even once t
   run_as_written()
   Fs.write_file("melt.in", `a {{1, 2}}`)
   var first = App.open("melt.in", Archive.new("runs", "melt.in"))
-  first.export(archive.Wanted {})
+  first.export(Wanted {})
   for name in ["run-0001.in", "run-0002.in"] { io.remove("runs/{name}") }
 
   (file, code, words) =
@@ -147,7 +148,7 @@ test "--as is refused where plain files were exported" {
   run_as_written()
   Fs.write_file("melt.in", `a {{1, 2}}`)
   var first = App.open("melt.in", Archive.new("runs", "melt.in"))
-  first.export(archive.Wanted {})
+  first.export(Wanted {})
 
   Env.arguments = ["melt.in", "--out", "runs", "--as", "INCAR"]
   expect main() == 1

@@ -1,10 +1,11 @@
 // These tests export sweeps that have @@copy lines.
 import system { FakeDisk, FakeLog }
-import ./archive { Archive, Wanted }
+import ./archive { Archive }
 import ./exporting {
   Stop, export_and_stop, export_as_incar, export_text, file, names_in, out_as_incar, runs_of,
   stop_at_each_change,
 }
+import ./order { Wanted }
 import ./sweep { Sweep }
 
 with Fs, Disk, FileInfo, FileControl = disk_with_inputs(), Log = FakeLog.new()

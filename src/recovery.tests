@@ -2,12 +2,12 @@
 import io
 import sim
 import system { FakeDisk, FakeLog }
-import ./archive { Wanted }
 import ./digests { sha256_of_text }
 import ./exporting {
   Stop, export_and_stop, export_text, file, files_set_aside, jobs, kill_when, listed_jobs,
   mend_disk, move_away, out, plain_name, runs_of, stop_after, stop_at_each_change, use_folders,
 }
+import ./order { Wanted }
 
 with Fs, Disk, FileInfo, FileControl = FakeDisk.new(), Log = FakeLog.new()
 

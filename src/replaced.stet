@@ -19,14 +19,7 @@ pub fn retire_old_files(
   copy_log: CopyLog,
 ) {
   claim never uses files except [files.read, set_aside]
-  claim before set_aside(_, name) {
-    any run in runs {
-      name == layout.entry_name(run.number)
-        and (run.status is :outdated | :unfinished
-          or (run.status is :missing
-            and any look_into(_, seen) returned :old_copies { seen == name }))
-    }
-  }
+  claim before set_aside(_, name) { may_retire(name, layout, runs) }
 
   claim if succeeds {
     every run in runs {
@@ -53,6 +46,16 @@ pub fn retire_old_files(
     }
 
     if is_in_the_way { set_aside(folder, name) }
+  }
+}
+
+// Whether the name is that of a run which is replaced, or whose folder has only old copies.
+pub spec fn may_retire(name: Str, layout: Layout, runs: [Run]) -> Bool {
+  any run in runs {
+    name == layout.entry_name(run.number)
+      and (run.status is :outdated | :unfinished
+        or (run.status is :missing
+          and any look_into(_, seen) returned :old_copies { seen == name }))
   }
 }
 

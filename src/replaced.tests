@@ -1,9 +1,9 @@
 import system { FakeDisk, FakeLog }
-import ./archive { Wanted }
 import ./exporting {
   Stop, export_folders_and_run_them, export_text, file, files_set_aside, jobs, kill_when,
   listing_of, runs_of, stop_at_each_change,
 }
+import ./order { Wanted }
 
 with Fs, Disk, FileInfo, FileControl = FakeDisk.new(), Log = FakeLog.new()
 

@@ -1,11 +1,13 @@
 import system { FakeDisk, FakeLog }
-import ./archive { Archive, Wanted }
+import ./archive { Archive }
 import ./census { Census }
 import ./encoding
+import ./export { export_sweep }
 import ./exporting {
   export_and_stop, export_text, file, files_set_aside, jobs, listing_of, move_away,
   save_early_ledger, use_folders,
 }
+import ./order { Wanted }
 
 with Fs, Disk, FileInfo, FileControl = FakeDisk.new(), Log = FakeLog.new()
 
@@ -37,7 +39,12 @@ test "the table has each run as it's shown after the export, and one that I've e
 test "the table's lists are in the order of the text, and its lines end in LF whatever the sweep's do" {
   text = "@@tie a z\n" + `z {{"6"" pipe", x y}} m {{3}} a {{1, 2}} {{=z}} {{=#}}`
   sweep = Sweep.parse(text, encoding.Encoding { mark: "\u{feff}", line_break: "\r\n" })
-  _ = Archive.new("out", "melt.in", "IN,CAR").export(sweep, Census.of(sweep, 1000), Wanted {})
+  _ = export_sweep(
+    Archive.new("out", "melt.in", "IN,CAR"),
+    sweep,
+    Census.of(sweep, 1000),
+    Wanted {},
+  )
   expect file("runs.csv") == """
     run.number,run.file,run.status,z,m,a
     1,"run-0001/IN,CAR",exported,"6"" pipe",3,1

@@ -1,12 +1,12 @@
 // These tests write runs again whose folders still have results, or copies, or both.
 import file_details
 import system { FakeLog }
-import ./archive { Wanted }
 import ./exporting {
   Stop, export_and_stop, export_as_incar, export_text, file, files_in, listing_of, names_in,
   out_as_incar, runs_of,
 }
 import ./model { ModelRunFolder }
+import ./order { Wanted }
 import ./originals { both_lines, disk_with_inputs, every_byte, first_cell, refusal_of }
 
 with Fs, Disk, FileInfo, FileControl = disk_with_inputs(), Log = FakeLog.new()
