@@ -5,7 +5,7 @@ import ./grid { is_combination }
 import ./ledger { Combination, Ledger, RunNumber }
 import ./sweep { Sweep, have_same_values, steps_are_not_alike, values_make_the_combination }
 
-part plan_rules
+part plan_proofs
 
 // What the folder of exports holds. `present` has the runs whose files are there.
 pub data Exports { ledger: Ledger = Ledger.new(), present: Set<Int> = Set() }

@@ -1,8 +1,8 @@
 // All of a sweep's exclusions, for judging its combinations one by one or in blocks.
 import big { Nat }
 import ./counts
+import ./exclusion_rule { Rule }
 import ./grid { any_step, is_combination, is_within }
-import ./rule { Rule }
 import ./sweep { Sweep }
 
 pub type Sieve { sweep: read Sweep, rules: List<Rule> }

@@ -13,7 +13,7 @@ import ./template { Choice, Piece, Reference, Span, Template }
 import ./tying { Tie }
 import ./values { Value }
 
-part sweep_rules
+part sweep_proofs
 
 // A combination has a step for each axis, and is passed around as `steps`.
 pub type Sweep {
