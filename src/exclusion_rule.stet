@@ -1,6 +1,7 @@
 // An exclusion's condition, in a form that can judge a whole block of combinations at once.
+import ./blocks { is_within, step_in }
 import ./condition { Condition, Operand, Relation, Term }
-import ./grid { is_combination, is_within, step_in }
+import ./grid { is_combination }
 import ./linear
 import ./sum { Addend, Sum }
 import ./sweep { Sweep }
@@ -12,13 +13,15 @@ pub type Rule =
   | any_of(List<Rule>)
   | opposite(Rule)
 
-// Whether a rule holds in a block. The first three are true of each of its combinations.
+// Whether a rule holds in a block. The first three are true of each of its combinations. The last
+// two both leave that open, but only `unknown` may hide a mistake. So `A or B` is sure to hold
+// where B does if A is `yes_or_no`, but not if A is `unknown`.
 pub type Outlook =
   | yes
   | no
   | undefined(reason: Text)
-  | either  // It's defined throughout.
-  | unknown
+  | yes_or_no  // It may hold for some and not for others, but it's undefined for none.
+  | unknown    // It can't be judged until more axes have steps, and may be undefined for some.
 
 pub fn Rule.of(sweep: Sweep, condition: Condition) -> Rule {
   axes = sweep.axes_in(condition)
@@ -37,6 +40,10 @@ pub fn Rule.of(sweep: Sweep, condition: Condition) -> Rule {
 }
 
 // Judges a condition on one axis at each step. Returns none if it's undefined at any.
+//
+// The answers become a sum of one addend, 1 where it holds and 0 where it doesn't, since a sum
+// already does what's needed: it looks a step up instead of judging it again, and it has an outlook
+// while its axis is open, where a `plain` rule would be `unknown`.
 fn tabulate(sweep: Sweep, condition: Condition, axis: Size) -> Rule? {
   var amounts = List<i128>()
   for step in 0..sweep.axes[axis].size() {
@@ -96,7 +103,7 @@ spec fn truth_of_any(parts: [Rule], sweep: Sweep, steps: [Size]) -> Outlook {
 pub spec fn Outlook.allows(self, truth: Outlook) -> Bool {
   match self {
     :yes | :no | :undefined(_) => truth == self
-    :either => truth is :yes | :no
+    :yes_or_no => truth is :yes | :no
     :unknown => true
   }
 }
@@ -112,11 +119,11 @@ pub fn Rule.outlook(self, sweep: Sweep, block: [Size]) -> Outlook {
     :is_zero(sum) => {
       (low, high) = sum.bounds(block)
       if low == 0 and high == 0 { return :yes }
-      if low > 0 or high < 0 or sum.skips_zero(block) { :no } else { :either }
+      if low > 0 or high < 0 or sum.skips_zero(block) { :no } else { :yes_or_no }
     }
     :is_positive(sum) => {
       (low, high) = sum.bounds(block)
-      if low > 0 { :yes } else if high <= 0 { :no } else { :either }
+      if low > 0 { :yes } else if high <= 0 { :no } else { :yes_or_no }
     }
     :plain(condition, axes) => {
       if axes.any(axis => step_in(block, axis) is none) { return :unknown }
@@ -146,13 +153,13 @@ fn outlook_of_any(parts: [Rule], sweep: Sweep, block: [Size]) -> Outlook {
     match part.outlook(sweep, block) {
       :yes => return :yes
       :no => {}
-      :either => may_hold = true
+      :yes_or_no => may_hold = true
       :undefined(reason) if not may_hold => return :undefined(reason)
       :undefined(_) | :unknown => return :unknown
     }
   }
 
-  if may_hold { :either } else { :no }
+  if may_hold { :yes_or_no } else { :no }
 }
 
 fn Outlook.opposite(take self) -> Outlook {

@@ -31,7 +31,7 @@ pub fn first(sizes: [Size]) -> List<Size>? {
 }
 
 // Returns none after the last combination.
-pub fn next(steps: [Size], sizes: [Size]) -> List<Size>? {
+pub fn next(take steps: List<Size>, sizes: [Size]) -> List<Size>? {
   proved require is_combination(steps, sizes)
 
   claim if result is some(after) { is_combination(after, sizes) }
@@ -39,14 +39,14 @@ pub fn next(steps: [Size], sizes: [Size]) -> List<Size>? {
   // None is skipped, and none comes round again.
   claim every other: List<Size> {
     if is_combination(other, sizes) {
-      (is_before(other, steps) or other == steps)
+      (is_before(other, old steps) or other == old steps)
         == if result is some(after) { is_before(other, after) } else { true }
     }
   }
 
-  var after = copy steps
+  var after = steps
   for axis in reverse 0..sizes.size {
-    invariant every i in axis..sizes.size { after[i] == 0 and steps[i] == sizes[i] - 1 }
+    invariant every i in axis..sizes.size { after[i] == 0 and (old steps)[i] == sizes[i] - 1 }
 
     if after[axis] + 1 < sizes[axis] {
       after[axis] += 1
@@ -59,21 +59,12 @@ pub fn next(steps: [Size], sizes: [Size]) -> List<Size>? {
   none
 }
 
-// A block is all of the combinations that share some steps. It's passed around as a list of those,
-// which leaves an axis open if it has `any_step` there, or ends before it.
-pub const any_step: Size = 1 << 56
-
-pub fn step_in(block: [Size], axis: Size) -> Size? {
-  step = try block.get(axis)
-  if step == any_step { none } else { step }
-}
-
-pub spec fn is_within(steps: [Size], block: [Size]) -> Bool {
-  every axis, step in block { step == any_step or steps.get(axis) == step }
+pub spec fn shares_first(shared: Size, a: [Size], b: [Size]) -> Bool {
+  every axis in 0..shared { a[axis] == b[axis] }
 }
 
 // Returns the combination after all of those that share the first steps of this one, or none.
-pub fn skip(steps: [Size], shared: Size, sizes: [Size]) -> List<Size>? {
+pub fn skip(take steps: List<Size>, shared: Size, sizes: [Size]) -> List<Size>? {
   proved require is_combination(steps, sizes) and shared <= sizes.size
 
   claim if result is some(after) { is_combination(after, sizes) }
@@ -81,13 +72,12 @@ pub fn skip(steps: [Size], shared: Size, sizes: [Size]) -> List<Size>? {
   // Only that block is skipped, and none comes round again.
   claim every other: List<Size> {
     if is_combination(other, sizes) {
-      (is_before(other, steps) or every axis in 0..shared { other[axis] == steps[axis] })
+      (is_before(other, old steps) or shares_first(shared, other, old steps))
         == if result is some(after) { is_before(other, after) } else { true }
     }
   }
 
-  next(
-    List.filled_by(sizes.size, axis => if axis < shared { steps[axis] } else { sizes[axis] - 1 }),
-    sizes,
-  )
+  var last = steps
+  for axis in shared..sizes.size { last[axis] = sizes[axis] - 1 }
+  next(last, sizes)
 }

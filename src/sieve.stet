@@ -1,8 +1,9 @@
 // All of a sweep's exclusions, for judging its combinations one by one or in blocks.
 import big { Nat }
+import ./blocks { any_step }
 import ./counts
 import ./exclusion_rule { Rule }
-import ./grid { any_step, is_combination, is_within }
+import ./grid { is_combination, shares_first }
 import ./sweep { Sweep }
 
 pub type Sieve { sweep: read Sweep, rules: List<Rule> }
@@ -39,7 +40,7 @@ pub fn Sieve.judge(self, steps: [Size]) -> Verdict {
       :yes => return :excluded
       :no => {}
       :undefined(reason) => verdict = :undefined(index, reason)
-      :either | :unknown => panic("a combination has a step for each axis")
+      :yes_or_no | :unknown => panic("a combination has a step for each axis")
     }
   }
 
@@ -51,16 +52,21 @@ pub fn Sieve.judge(self, steps: [Size]) -> Verdict {
 pub fn Sieve.find_excluded_block(self, steps: [Size]) -> Size? {
   claim if result is some(shared) {
     shared <= steps.size and every other: List<Size> {
-      if is_combination(other, @sweep.sizes()) and is_within(other, steps[..shared]) {
+      if is_combination(other, @sweep.sizes()) and shares_first(shared, other, steps) {
         @excludes(other)
       }
     }
   }
 
+  if @rules.is_empty() { return none }
+
+  // A block begins here only if this combination is at step 0 on each of its open axes.
   shortest = if steps.find_last_where(step => step > 0) is some(axis) { axis + 1 } else { 0 }
   for shared in shortest..steps.size {
     if @sweep.axes[shared].size() == 1 { continue }  // The next block is the same one.
-    if @rules.any(rule => rule.outlook(@sweep, steps[..shared]) is :yes) { return shared }
+
+    block = blocks.sharing_first(shared, steps)
+    if @rules.any(rule => rule.outlook(@sweep, block) is :yes) { return shared }
   }
 
   none

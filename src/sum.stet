@@ -1,6 +1,6 @@
 // A sum of whole numbers, with an addend for each of some axes. It says what a whole block of
 // combinations can add up to, without visiting them.
-import ./grid { is_within, step_in }
+import ./blocks { is_within, step_in }
 
 // How many additions it's worth to list the totals that one more addend makes.
 const max_additions = 100_000
