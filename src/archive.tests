@@ -3,7 +3,7 @@ import system { FakeDisk, FakeLog }
 import tasks
 import ./census { Census }
 import ./export { export_sweep }
-import ./exporting {
+import ./export_helpers {
   export_folders_and_run_them, export_text, file, out, out_as_incar, runs_of, save_early_ledger,
 }
 import ./order { Wanted }

@@ -1,6 +1,6 @@
 import file_details
 import system { FakeDisk, FakeLog }
-import ./exporting {
+import ./export_helpers {
   export_folders_and_run_them, export_text, file, files_set_aside, listed_jobs, plain_name, runs_of,
 }
 

@@ -4,7 +4,7 @@ import json
 import system { FakeDisk, FakeLog }
 import ./census { Census }
 import ./export { export_sweep }
-import ./exporting {
+import ./export_helpers {
   export_text, file, files_set_aside, listed_jobs, mend_disk, out, plain_name, runs_of, stop_after,
   use_folders,
 }

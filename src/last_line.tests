@@ -6,7 +6,7 @@ import ./archive { Archive }
 import ./census { Census }
 import ./digests { sha256_of_text }
 import ./export { export_sweep }
-import ./exporting {
+import ./export_helpers {
   export_text, file, files_set_aside, kill_when, out_as_incar, planned_runs, runs_of,
 }
 import ./histories { Line, LowNumber, visited_lines }

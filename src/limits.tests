@@ -2,7 +2,9 @@
 import file_details
 import io
 import system { FakeDisk, FakeLog }
-import ./exporting { export_as_incar, export_text, file, jobs, listing_of, plain_name, runs_of }
+import ./export_helpers {
+  export_as_incar, export_text, file, jobs, listing_of, plain_name, runs_of,
+}
 import ./order { Wanted }
 
 with Fs, Disk, FileInfo, FileControl = FakeDisk.new(), Log = FakeLog.new()

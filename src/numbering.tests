@@ -2,7 +2,7 @@
 // src/plan.tests has those that need no disk.
 import io
 import system { FakeDisk, FakeLog }
-import ./exporting { export_text, file, files_set_aside, listing_of, runs_of }
+import ./export_helpers { export_text, file, files_set_aside, listing_of, runs_of }
 import ./order { Wanted }
 
 with Fs, Disk, FileInfo, FileControl = FakeDisk.new(), Log = FakeLog.new()

@@ -1,7 +1,7 @@
 // These tests export sweeps that have @@copy lines.
 import system { FakeDisk, FakeLog }
 import ./archive { Archive }
-import ./exporting {
+import ./export_helpers {
   Stop, export_and_stop, export_as_incar, export_text, file, names_in, out_as_incar, runs_of,
   stop_at_each_change,
 }

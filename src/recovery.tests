@@ -3,7 +3,7 @@ import io
 import sim
 import system { FakeDisk, FakeLog }
 import ./digests { sha256_of_text }
-import ./exporting {
+import ./export_helpers {
   Stop, export_and_stop, export_text, file, files_set_aside, jobs, kill_when, listed_jobs,
   mend_disk, move_away, out, plain_name, runs_of, stop_after, stop_at_each_change, use_folders,
 }

@@ -1,5 +1,5 @@
 import system { FakeDisk, FakeLog }
-import ./exporting {
+import ./export_helpers {
   Stop, export_folders_and_run_them, export_text, file, files_set_aside, jobs, kill_when,
   listing_of, runs_of, stop_at_each_change,
 }

@@ -3,7 +3,7 @@ import ./archive { Archive }
 import ./census { Census }
 import ./encoding
 import ./export { export_sweep }
-import ./exporting {
+import ./export_helpers {
   export_and_stop, export_text, file, files_set_aside, jobs, listing_of, move_away,
   save_early_ledger, use_folders,
 }

@@ -1,6 +1,6 @@
 import system { FakeDisk, FakeLog }
 import tasks
-import ./exporting { out }
+import ./export_helpers { out }
 
 with Fs, Disk, FileInfo, FileControl = FakeDisk.new(), Log = FakeLog.new()
 

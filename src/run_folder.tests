@@ -1,7 +1,7 @@
 // These tests write runs again whose folders still have results, or copies, or both.
 import file_details
 import system { FakeLog }
-import ./exporting {
+import ./export_helpers {
   Stop, export_and_stop, export_as_incar, export_text, file, files_in, listing_of, names_in,
   out_as_incar, runs_of,
 }

@@ -1,5 +1,5 @@
 import system { FakeDisk, FakeLog }
-import ./exporting { export_text, file, jobs, runs_of }
+import ./export_helpers { export_text, file, jobs, runs_of }
 
 with Fs, Disk, FileInfo, FileControl = FakeDisk.new(), Log = FakeLog.new()
 
