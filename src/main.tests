@@ -22,6 +22,31 @@ test "a new file is typed and saved, and the terminal is put back" {
   expect Fs.files["melt.in"] == "T = 300\n"
 }
 
+const example_sweep: Str = embed "../examples/silicon/si.in"
+const example_poscar: Str = embed "../examples/silicon/POSCAR"
+const example_kpoints: Str = embed "../examples/silicon/KPOINTS"
+const example_potcar: Str = embed "../examples/silicon/pots/POTCAR"
+
+test "the walk-through in README.md goes as it's shown" {
+  run_as_written()
+  (sweep, runs) = ("examples/silicon/si.in", "examples/silicon/si.in.runs")
+  Fs.write_file(sweep, example_sweep)
+  Fs.write_file("examples/silicon/POSCAR", example_poscar)
+  Fs.write_file("examples/silicon/KPOINTS", example_kpoints)
+  Fs.write_file("examples/silicon/pots/POTCAR", example_potcar)
+  Env.arguments = [sweep, "--as", "INCAR"]
+  Stdin.after(1s, export + ctrl_q)
+  expect main() == 0 and Fs.files["{runs}/jobs.txt"] == "1-6\n"
+  expect io.list_names("examples/silicon/si.in.runs/run-0002")
+    == ["INCAR", "KPOINTS", "POSCAR", "POTCAR"]
+  expect Fs.files["{runs}/run-0002/INCAR"]
+    == "SYSTEM = silicon, run 0002\nENCUT  = 300\nSIGMA  = 0.1\nISMEAR = 0\n"
+
+  Fs.write_file(sweep, example_sweep.replace("500", "600"))
+  Stdin.after(2s, export + ctrl_q)
+  expect main() == 0 and Fs.files["{runs}/jobs.txt"] == "1-6\n7-8\n"
+}
+
 test "a large sweep is counted in the background, and then exported" {
   run_as_written()
   Fs.write_file("melt.in", `a={{1..60}} b={{1..60}}` + "\n@@exclude a + b < 119")
