@@ -50,6 +50,8 @@ pub fn make_axes(choices: [Choice], ties: [Tie], source: Scanner) -> List<Axis> 
 
   for at, tie in ties {
     invariant has_each_on_one(axes, choices)
+
+    // A tie whose lists differ in length would have been refused by now.
     invariant every done in ties[..at] { done.has_equal_lengths(choices) }
     invariant every done in ties[..at] {
       every axis in axes { done.is_kept_by(axis.choices, choices) }
