@@ -1,10 +1,10 @@
 // The ledger as JSON, with a line for each run, so that people and scripts can look up its values.
 import error
 import json { Json }
-import ./backlog { Stage }
+import ./backlog { Backlog, Stage }
 import ./copy_log { CopyLog }
 import ./layout { InputName }
-import ./ledger { Combination, Ledger }
+import ./ledger { Combination, Ledger, RunNumber }
 
 data SavedLedger {
   extension: Text?,
@@ -57,6 +57,15 @@ fn spell_stage(stage: Stage?) -> (Progress?, Job?) {
         :not_listed => (progress, none)
       }
     }
+  }
+}
+
+// The code and its claims ask a backlog the same questions, so this pins the answers to the fields.
+pub proof fn stages_mean_what_is_saved(backlog: Backlog, number: RunNumber) {
+  claim if spell_stage(backlog.stages.get(number)) returns (progress, job) {
+    backlog.is_unwritten(number) == (progress is not none)
+      and backlog.has_job(number) == (job is not none)
+      and backlog.is_due(number) == (job == :due)
   }
 }
 
