@@ -123,7 +123,7 @@ When a run's file is replaced, its `values` in ledger.json start afresh with the
 - **A version number needs quotes before its first export.** Without them, 3.10 is the number 3.1, and is recorded as that. If you then wrote `{{"3.1", "3.10"}}`, its runs' numbers would go to "3.1". A list is a mistake if it has a quoted value and a number that are one value spelled differently, as in `{{"3.1", 3.10}}`, or two values spelled alike, as in `{{"1.0", 1.0}}`.
 - **Refining a range can outdate its runs.** Going from `{{0.1..0.5 by 0.1}}` to `{{0.05..0.5 by 0.05}}` respells 0.1 as 0.10, so those runs' files change.
 - **Renaming a list can repeat its runs,** as when two lists swap names. Usually it doesn't, and NOTES.md gives the exceptions.
-- **An export can do more than it offered to,** since it looks at the folder again when you press Enter. If files have left meanwhile, it writes those too.
+- **An export can do more than it offered to,** since it looks at the folder again when you press Enter. If files have left meanwhile, it writes those too, and `o` covers any runs that another editor's export has just made outdated.
 - **Hand edits to exported files go unnoticed.** Anything that has an input's name passes for it, even an empty file, a folder or a link that leads nowhere.
 - **A narrow table of runs cuts values short,** so two that differ may look alike. The preview has them whole.
 
@@ -139,7 +139,7 @@ So can a bound such as `>` near the middle of a long sum's range, if the rest of
 ## When something goes wrong
 **If an export stops,** the next one makes up for it, and that includes runs.csv and jobs.txt. An export records which files it wrote even then, and a run's copies come before its input, so no input is left without them.
 
-**If an export with `o` stops, going back to the old text doesn't undo it.** Its runs stay unfinished. The next export moves their files and results to replaced/, writes the same inputs again, and lists them as jobs.
+**If an export with `o` stops, going back to the old text doesn't undo it.** The runs that it hadn't written yet stay unfinished. The next export moves their files and results to replaced/, writes the same inputs again, and lists them as jobs.
 
 **After a kill, or on a disk that stays full,** an export can't record what it wrote. The editor then goes by which files are in the folder, and the next export records that. A run may be listed twice in jobs.txt. Files that you move away before the next export are written twice, and aren't listed until they're written again.
 
